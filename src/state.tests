@@ -1,0 +1,17 @@
+// These tests break each rule in `State.rules` on purpose. The routes never do, so nothing else
+// would notice if a rule were weakened or removed.
+
+// Returns the name of the rule that stops this edit, or "" if none does.
+fn broken_rule(before: State, role: Role, make_edit: fn(edit State)) -> Text {
+  var after = copy before, tx = saved_state.fake_tx("tom", Moment.epoch(), role.rank)
+  make_edit(edit after)
+  saved_state.run_rules(before, after, edit tx)
+  if tx.broken_rule is some(failure) { "{failure.text()}" } else { "" }
+}
+
+test "only a supervisor changes the rooms" {
+  room = Room { name: "Hall A" }
+  expect broken_rule(State {}, :supervisor, state => state.rooms.put("a", room)) == ""
+  expect broken_rule(State {}, :technician, state => state.rooms.put("a", room))
+    == "only a supervisor changes the campus"
+}
