@@ -1,4 +1,7 @@
 // These tests run the real server on a simulated network, disk and clock.
+import json
+import server/access_test { Customer }
+import server/request_search
 import server/scenarios { TestClient, anonymous, as_user, kill, start }
 
 with scenarios
@@ -25,4 +28,68 @@ test "a room outlasts a crash, and only those who have logged in see it" {
     expect sue.post("/logout", "").status() == 204
     expect sue.get("/rooms").status() == 401
   })
+}
+
+// Returns the new person's id.
+fn add_person(sue: TestClient, name: Str, role: Str) -> Text {
+  body = json.object().put("name", name).put("password", "{name} password").put("role", role)
+  sue.post("/people", body.finish()).text_at("id")
+}
+
+fn hire(sue: TestClient, name: Str, role: Str) -> TestClient {
+  _ = add_person(sue, name, role)
+  log_in(name)
+}
+
+test "a supervisor hands out accounts, and takes them away" {
+  with_server(() => {
+    sue = log_in("sue")
+    id = add_person(sue, "tom", "technician")
+    tom = log_in("tom")
+    expect sue.get("/people").contains(`"name":"tom","role":"technician","disabled":false`)
+    expect tom.get("/rooms").status() == 200
+
+    expect sue.delete("/people/nobody").status() == 404
+    expect sue.delete("/people/{id}").status() == 204
+    expect tom.get("/rooms").status() == 401
+    expect anonymous().post("/login", "name=tom&password=tom+password", :form).status() == 403
+  })
+}
+
+test "a person can replace the password that the supervisor gave them" {
+  with_server(() => {
+    lea = hire(log_in("sue"), "lea", "lecturer")
+    change = `{"old_password":"lea password","new_password":"only lea knows"}`
+    expect lea.post("/password", change).status() == 200
+    expect anonymous().post("/login", "name=lea&password=lea+password", :form).status() == 401
+    expect anonymous().post("/login", "name=lea&password=only+lea+knows", :form).status() == 200
+  })
+}
+
+// The access test and the request search find each route by themselves, and start from this.
+fn set_up_department(name: Str) -> Customer {
+  sue = log_in("sue")
+  technician = hire(sue, "{name}-technician", "technician")
+  lecturer = hire(sue, "{name}-lecturer", "lecturer")
+  _ = sue.put("/rooms/{name}-hall", `{"name":"Hall"}`)
+  Customer {
+    people: [sue, technician, lecturer],
+    refused: [
+      (technician, "/people/*"),
+      (technician, "PUT DELETE /rooms/*"),
+      (lecturer, "/people/*"),
+      (lecturer, "PUT DELETE /rooms/*"),
+    ],
+  }
+}
+
+// The whole campus shares its data, so this only tests the roles.
+test "each route refuses strangers and the roles that may not use it" {
+  set_time_limit(5m)
+  access_test.run(with_server, set_up_department, [:shared("/*")])
+}
+
+test "no sequence of requests breaks a rule, panics or gets a 500" (seed: request_search.Seed) {
+  set_time_limit(5m)
+  request_search.run(with_server, seed, set_up_department)
 }

@@ -1,22 +1,75 @@
-// Logging in and out.
+// Logging in and out, and the accounts that a supervisor hands out. Nobody joins by themselves.
+import error
+import json { Json }
+import server/account { Password }
 import server/http { Anyone, NoLimit, Request, Response }
 import server/members
 import server/verbs { Verbs }
-import /src/access { Member }
+import /src/access { Member, Role, Supervisor }
 import /src/state { database }
 
 pub fn add_routes(edit router: http.Router<Text>) {
   router.write("POST /logout", log_out)
+  router.read("GET /people", list_people)
+  router.write("DELETE /people/:id", disable_person)
 
   // These hash a password, so they get a longer time limit.
-  router.with(members.slow, group => { group.write("POST /login", log_in) })
+  router.with(members.slow, group => {
+    group.write("POST /login", log_in)
+    group.write("POST /password", change_password)
+    group.write("POST /people", add_person)
+  })
 }
 
 // server/members limits the rate of logins itself.
 fn log_in(_: Anyone<NoLimit>, request: Request) -> Response {
-  members.log_in_by_name(request, database)
+  login = members.login_in(request, "name")
+  members.log_in(request, login, database, (_, member) => http.json_of(200, view(member)))
 }
 
 fn log_out(caller: Member, request: Request) -> Response {
   members.log_out(request, caller, database)
+}
+
+data PasswordChange is Json { old_password: Password, new_password: Password }
+
+fn change_password(caller: Member, request: Request, change: PasswordChange) -> Response {
+  members.new_password(
+    request,
+    caller,
+    change.old_password,
+    change.new_password,
+    database,
+    (_, member) => { http.json_of(200, view(member)) },
+  )
+}
+
+data PersonView is Json { id: Text, name: Text, role: Role, disabled: Bool }
+data PersonList is Json { people: List<PersonView> }
+
+fn view(member: members.Member) -> PersonView {
+  role = Role.all.first_where(each => each.rank == member.role) else panic("every rank is a role's")
+  PersonView { id: member.id, name: member.name, role, disabled: member.disabled }
+}
+
+fn list_people(_: Supervisor) -> PersonList {
+  PersonList { people: database.members().list().items.map(member => view(member)) }
+}
+
+data NewPerson is Json { name: Text, password: Text, role: Role }
+
+fn add_person(caller: Supervisor, request: Request, new: NewPerson) -> Response {
+  hash = members.hash_password(new.password, database)
+  database.write(request, caller, (_, tx) => {
+    id = members.add_account(edit tx, new.name, hash, database).id
+    members.set_role(edit tx, id, new.role.rank, members.as_staff(caller), database)
+    http.json_of(201, view(error.found(tx.members.get(id))))
+  })
+}
+
+fn disable_person(caller: Supervisor, request: Request, id: Str) -> Response {
+  database.write(request, caller, (_, tx) => {
+    members.disable(edit tx, id, members.as_staff(caller), database)
+    http.empty(204)
+  })
 }
