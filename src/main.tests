@@ -66,19 +66,39 @@ test "a person can replace the password that the supervisor gave them" {
   })
 }
 
+test "a room's neighbors follow the walkways" {
+  with_server(() => {
+    sue = log_in("sue")
+    for room in ["a", "b", "c"] { _ = sue.put("/rooms/{room}", `{"name":"Hall"}`) }
+    expect sue.put("/walkways/c/a", `{"seconds":30}`).status() == 200
+    expect sue.put("/walkways/b/c", `{"seconds":45}`).status() == 200
+    expect sue.put("/walkways/a/a", `{"seconds":1}`).status() == 400
+    expect sue.put("/walkways/a/b", `{"seconds":-1}`).status() == 400
+    expect sue.put("/walkways/a/attic", `{"seconds":1}`).status() == 404
+    expect sue.get("/rooms/a").json_at("neighbors")
+      == `[{"room":"c","walk_seconds":30},{"room":"b","walk_seconds":75}]`
+
+    expect sue.delete("/walkways/c/b").status() == 204
+    expect sue.get("/walkways").json_at("walkways") == `[{"from":"a","to":"c","seconds":30}]`
+    expect sue.get("/rooms/a").int_at("neighbors.size") == 1
+  })
+}
+
 // The access test and the request search find each route by themselves, and start from this.
 fn set_up_department(name: Str) -> Customer {
   sue = log_in("sue")
   technician = hire(sue, "{name}-technician", "technician")
   lecturer = hire(sue, "{name}-lecturer", "lecturer")
   _ = sue.put("/rooms/{name}-hall", `{"name":"Hall"}`)
+  _ = sue.put("/rooms/{name}-store", `{"name":"Store"}`)
+  _ = sue.put("/walkways/{name}-hall/{name}-store", `{"seconds":60}`)
   Customer {
     people: [sue, technician, lecturer],
     refused: [
       (technician, "/people/*"),
-      (technician, "PUT DELETE /rooms/*"),
+      (technician, "PUT DELETE /*"),
       (lecturer, "/people/*"),
-      (lecturer, "PUT DELETE /rooms/*"),
+      (lecturer, "PUT DELETE /*"),
     ],
   }
 }
@@ -89,7 +109,8 @@ test "each route refuses strangers and the roles that may not use it" {
   access_test.run(with_server, set_up_department, [:shared("/*")])
 }
 
+// The search cannot guess an old password, so a scene above tests changing one.
 test "no sequence of requests breaks a rule, panics or gets a 500" (seed: request_search.Seed) {
   set_time_limit(5m)
-  request_search.run(with_server, seed, set_up_department)
+  request_search.run(with_server, seed, set_up_department, except: ["POST /password"])
 }

@@ -9,9 +9,13 @@ fn broken_rule(before: State, role: Role, make_edit: fn(edit State)) -> Text {
   if tx.broken_rule is some(failure) { "{failure.text()}" } else { "" }
 }
 
-test "only a supervisor changes the rooms" {
+test "only a supervisor changes the rooms and walkways" {
   room = Room { name: "Hall A" }
   expect broken_rule(State {}, :supervisor, state => state.rooms.put("a", room)) == ""
   expect broken_rule(State {}, :technician, state => state.rooms.put("a", room))
+    == "only a supervisor changes the campus"
+
+  walkway = Walkway { seconds: 5 }
+  expect broken_rule(State {}, :technician, state => state.walkways.put(("a", "b"), walkway))
     == "only a supervisor changes the campus"
 }

@@ -7,10 +7,15 @@ import /src/access { Member, Supervisor }
 import /src/names { Id, Title }
 import /src/rooms { Room, max_rooms }
 import /src/state { database }
+import /src/walking { WalkSeconds, Walkway, max_walkways }
 
 pub fn add_routes(edit router: http.Router<Text>) {
   router.read("GET /rooms", list_rooms)
+  router.read("GET /rooms/:id", show_room)
   router.write("PUT /rooms/:id", put_room)
+  router.read("GET /walkways", list_walkways)
+  router.write("PUT /walkways/:from/:to", put_walkway)
+  router.write("DELETE /walkways/:from/:to", remove_walkway)
 }
 
 data RoomView is Json { id: Text, name: Text }
@@ -24,6 +29,22 @@ fn list_rooms(_: Member, request: Request) -> RoomList {
   })
 }
 
+data Neighbor is Json { room: Text, walk_seconds: Int }
+data RoomDetail is Json { id: Text, name: Text, neighbors: List<Neighbor> }
+
+// The neighbors are all the rooms that can be reached from this one, nearest first.
+fn show_room(_: Member, request: Request, id: Id) -> RoomDetail {
+  database.read(request, state => {
+    name = error.found(state.rooms.get(id)).name
+    var walks = state.walks()
+    neighbors = state.rooms.all().keys().filter(room => room != id).filter_map(room => {
+      Neighbor { room, walk_seconds: (try walks.between(id, room)).seconds() }
+    })
+
+    RoomDetail { id, name, neighbors: neighbors.sorted_by(neighbor => neighbor.walk_seconds) }
+  })
+}
+
 data NewRoom is Json { name: Title }
 
 fn put_room(caller: Supervisor, request: Request, id: Id, new: NewRoom) -> Response {
@@ -34,5 +55,54 @@ fn put_room(caller: Supervisor, request: Request, id: Id, new: NewRoom) -> Respo
 
     state.rooms.put(id, Room { name: new.name })
     http.json_of(200, RoomView { id, name: new.name })
+  })
+}
+
+data WalkwayView is Json { from: Text, to: Text, seconds: Int }
+data WalkwayList is Json { walkways: List<WalkwayView> }
+
+fn list_walkways(_: Member, request: Request) -> WalkwayList {
+  database.read(request, state => {
+    rows = state.walkways.all().to_list()
+    WalkwayList {
+      walkways: rows.map((((from, to), walkway)) => WalkwayView {
+        from,
+        to,
+        seconds: walkway.seconds,
+      }),
+    }
+  })
+}
+
+data NewWalkway is Json { seconds: WalkSeconds }
+
+fn put_walkway(
+  caller: Supervisor,
+  request: Request,
+  from: Id,
+  to: Id,
+  new: NewWalkway,
+) -> Response {
+  error.check(from != to, "a walkway joins two different rooms")
+  database.write(request, caller, (state, _) => {
+    if not state.rooms.has(from) or not state.rooms.has(to) { fail error.not_found() }
+
+    key = walking.key(from, to)
+    if not state.walkways.has(key) and state.walkways.size() >= max_walkways {
+      fail error.conflict("there are too many walkways", code: "over_quota")
+    }
+
+    state.walkways.put(key, Walkway { seconds: new.seconds })
+    http.json_of(200, WalkwayView { from, to, seconds: new.seconds })
+  })
+}
+
+fn remove_walkway(caller: Supervisor, request: Request, from: Id, to: Id) -> Response {
+  database.write(request, caller, (state, _) => {
+    key = walking.key(from, to)
+    if not state.walkways.has(key) { fail error.not_found() }
+
+    state.walkways.remove(key)
+    http.empty(204)
   })
 }
