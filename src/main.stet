@@ -13,11 +13,13 @@ import server/saved_state
 import ./access { Role }
 import ./routes/accounts
 import ./routes/campus
+import ./routes/lectures
 import ./state { database }
 
 fn add_routes(edit router: http.Router<Text>) {
   accounts.add_routes(edit router)
   campus.add_routes(edit router)
+  lectures.add_routes(edit router)
   router.health("/healthz", () => true)
 }
 

@@ -2,7 +2,7 @@
 import json
 import server/access_test { Customer }
 import server/request_search
-import server/scenarios { TestClient, anonymous, as_user, kill, start }
+import server/scenarios { Reply, TestClient, anonymous, as_user, day, kill, start, wait }
 
 with scenarios
 
@@ -84,6 +84,47 @@ test "a room's neighbors follow the walkways" {
   })
 }
 
+// A scene begins just after 09:00 on this day.
+fn at(time: Str) -> Text { "2027-03-01T{time}:00.000Z" }
+
+fn book(sue: TestClient, id: Str, room: Str, starts: Str, ends: Str) -> Reply {
+  body = json.object().put("room", room).put("title", "Optics").put("streamed", true)
+  sue.put("/lectures/{id}", body.put("starts", at(starts)).put("ends", at(ends)).finish())
+}
+
+test "a hall has one lecture at a time" {
+  with_server(() => {
+    sue = log_in("sue")
+    for room in ["a", "b"] { _ = sue.put("/rooms/{room}", `{"name":"Hall"}`) }
+    expect book(sue, "late", "a", "11:00", "12:00").status() == 200
+    expect book(sue, "early", "a", "10:00", "11:00").status() == 200
+    expect book(sue, "early", "a", "10:00", "11:01").text_at("error") == "clash"
+    expect book(sue, "other", "b", "10:30", "11:30").status() == 200
+    expect book(sue, "empty", "a", "13:00", "13:00").status() == 400
+    expect book(sue, "lost", "attic", "13:00", "14:00").text_at("error") == "unknown_room"
+
+    first = sue.get("/lectures?limit=2")
+    expect first.text_at("lectures.0.id") == "early" and first.text_at("lectures.1.id") == "other"
+    expect sue.get("/lectures?from={first.text_at("next")}").text_at("lectures.0.id") == "late"
+    expect sue.delete("/lectures/early").status() == 204
+    expect sue.get("/lectures?room=a").int_at("lectures.size") == 1
+  })
+}
+
+test "a lecture leaves the list when it ends, and is forgotten after 30 days" {
+  with_server(() => {
+    sue = log_in("sue")
+    _ = sue.put("/rooms/a", `{"name":"Hall"}`)
+    _ = book(sue, "first", "a", "10:00", "11:00")
+    _ = book(sue, "second", "a", "11:00", "12:00")
+    wait(day * 29)
+    expect sue.get("/lectures").int_at("lectures.size") == 0
+    expect sue.delete("/lectures/first").status() == 204
+    wait(day * 2)
+    expect log_in("sue").delete("/lectures/second").status() == 404
+  })
+}
+
 // The access test and the request search find each route by themselves, and start from this.
 fn set_up_department(name: Str) -> Customer {
   sue = log_in("sue")
@@ -92,6 +133,7 @@ fn set_up_department(name: Str) -> Customer {
   _ = sue.put("/rooms/{name}-hall", `{"name":"Hall"}`)
   _ = sue.put("/rooms/{name}-store", `{"name":"Store"}`)
   _ = sue.put("/walkways/{name}-hall/{name}-store", `{"seconds":60}`)
+  _ = book(sue, "{name}-optics", "{name}-hall", "09:00", "11:00")
   Customer {
     people: [sue, technician, lecturer],
     refused: [

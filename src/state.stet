@@ -1,13 +1,16 @@
 // The stored data, and the rules that every change to it has to pass.
+import error
 import server/saved_state { Tx }
 import server/store
 import ./access { Role }
 import ./rooms { Room }
+import ./timetable { Timetable }
 import ./walking { Walks, Walkway }
 
 pub type State {
   pub rooms: store.Table<Text, Room> = store.Table(),
   pub walkways: store.Table<(Text, Text), Walkway> = store.Table(),
+  pub lectures: Timetable = store.Table(),
 }
 
 pub State is store.Tables
@@ -16,16 +19,35 @@ pub const database = saved_state.Database<State>.new()
 
 pub fn State.walks(self) -> Walks { Walks(@walkways.all().to_list()) }
 
+// For a room that a request's body names.
+pub fn State.check_room(self, room: Str) {
+  if not @rooms.has(room) {
+    fail error.conflict("there is no such room", code: "unknown_room")
+  }
+}
+
 pub State is saved_state.Stored {
   keeps_members = true
 
   fn rules(before: State, after: State, edit tx: Tx) {
     // A new table won't compile until it's listed here. Give it a rule, or write `name: _`.
-    State { rooms, walkways } = after
+    State { rooms, walkways, lectures } = after
 
     same_campus = rooms.all_changes(before.rooms, (_, _, _) => false)
       and walkways.all_changes(before.walkways, (_, _, _) => false)
     is_supervisor = tx.role >= Role.supervisor.rank
     tx.guard_rule("only a supervisor changes the campus", is_supervisor or same_campus)
+
+    same_timetable = lectures.all_changes(before.lectures, (_, was, now) => {
+      now is none and was is some(lecture) and lecture.ends <= tx.now
+    })
+
+    tx.guard_rule("only a supervisor changes a coming lecture", is_supervisor or same_timetable)
+
+    no_clash = lectures.all_changes(before.lectures, (id, _, now) => {
+      not (now is some(lecture) and timetable.clashes(lectures, id, lecture))
+    })
+
+    tx.guard_rule("a room has one lecture at a time", no_clash)
   }
 }

@@ -19,3 +19,21 @@ test "only a supervisor changes the rooms and walkways" {
   expect broken_rule(State {}, :technician, state => state.walkways.put(("a", "b"), walkway))
     == "only a supervisor changes the campus"
 }
+
+fn lecture(room: Str, starts: Duration, ends: Duration) -> timetable.Lecture {
+  (from, to) = (Moment.epoch() + starts, Moment.epoch() + ends)
+  timetable.Lecture { room, title: "Optics", starts: from, ends: to, is_streamed: false }
+}
+
+test "only a supervisor changes a coming lecture, and never into a clash" {
+  var before = State {}
+  before.lectures.put("past", lecture("a", -2h, -1h))
+  before.lectures.put("next", lecture("a", 1h, 2h))
+  expect broken_rule(before, :lecturer, state => state.lectures.remove("past")) == ""
+  expect broken_rule(before, :technician, state => state.lectures.remove("next"))
+    == "only a supervisor changes a coming lecture"
+  expect broken_rule(before, :supervisor, state => state.lectures.put("new", lecture("a", 2h, 3h)))
+    == ""
+  expect broken_rule(before, :supervisor, state => state.lectures.put("new", lecture("a", 0h, 3h)))
+    == "a room has one lecture at a time"
+}

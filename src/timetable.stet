@@ -1,0 +1,45 @@
+// When each hall is in use.
+import server/store
+import ./names { Title }
+
+pub const max_lectures = 200_000
+pub const max_lectures_per_room = 5_000
+
+// A lecture is forgotten this long after its end, so that past terms don't use up the quota.
+const kept_for = 720h
+
+// The hall is in use from `starts`, and is free again at `ends`.
+pub data Lecture { room: Text, title: Title, starts: Moment, ends: Moment, is_streamed: Bool }
+  where starts < ends
+
+pub data LectureIndexes {
+  room_and_end: store.Index<(Text, Moment)>,
+  end: store.Index<Moment>,
+  forgotten: store.Due,
+}
+
+pub LectureIndexes is store.Indexes<Text, Lecture> {
+  fn add_keys(edit self, _id: Text, lecture: Lecture) {
+    @room_and_end.add((lecture.room, lecture.ends))
+    @end.add(lecture.ends)
+    @forgotten.add(lecture.ends + kept_for)
+  }
+}
+
+pub type Timetable = store.Table<Text, Lecture, store.InMemory, LectureIndexes>
+
+// Returns the room's first lectures that aren't over at `time`, with their ids. A room's lectures
+// never overlap, so the order of their ends is also that of their starts.
+pub fn coming(timetable: Timetable, room: Str, time: Moment, limit: Int) -> List<(Text, Lecture)> {
+  timetable.all_by(it => it.room_and_end).under(room).after((room, time)).limit(limit).to_list()
+}
+
+// Whether this lecture overlaps another in its room. The table may or may not hold it already.
+pub fn clashes(timetable: Timetable, id: Str, lecture: Lecture) -> Bool {
+  coming(timetable, lecture.room, lecture.starts, 2)
+    .any(((other_id, other)) => { other_id != id and other.starts < lecture.ends })
+}
+
+pub fn count_in(timetable: Timetable, room: Str) -> Size {
+  timetable.all_by(it => it.room_and_end).under(room).count()
+}
