@@ -13,6 +13,7 @@ import server/saved_state
 import ./access { Role }
 import ./routes/accounts
 import ./routes/campus
+import ./routes/inventory
 import ./routes/lectures
 import ./state { database }
 
@@ -20,6 +21,7 @@ fn add_routes(edit router: http.Router<Text>) {
   accounts.add_routes(edit router)
   campus.add_routes(edit router)
   lectures.add_routes(edit router)
+  inventory.add_routes(edit router)
   router.health("/healthz", () => true)
 }
 

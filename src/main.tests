@@ -125,6 +125,50 @@ test "a lecture leaves the list when it ends, and is forgotten after 30 days" {
   })
 }
 
+fn add_microphone(sue: TestClient, id: Str, plug: Str, home: Str) -> Reply {
+  body = json.object().put("id", id).put("kind", "microphone").put("plug", plug).put("home", home)
+  sue.post("/items", body.finish())
+}
+
+fn add_adapter(sue: TestClient, id: Str, socket: Str, plug: Str, home: Str) -> Reply {
+  body = json.object().put("id", id).put("kind", "adapter").put("socket", socket).put("plug", plug)
+  sue.post("/items", body.put("home", home).finish())
+}
+
+test "a supervisor keeps the inventory" {
+  with_server(() => {
+    sue = log_in("sue")
+    for room in ["a", "b"] { _ = sue.put("/rooms/{room}", `{"name":"Hall"}`) }
+    expect add_microphone(sue, "mic", "xlr", "a").status() == 201
+    expect add_microphone(sue, "mic", "usb", "b").text_at("error") == "taken"
+    expect add_microphone(sue, "loud", "XLR", "a").status() == 400
+    expect add_microphone(sue, "lost", "xlr", "attic").text_at("error") == "unknown_room"
+    expect sue.post("/items", `{"id":"x","kind":"adapter","plug":"xlr","home":"a"}`).status() == 400
+    expect add_adapter(sue, "lead", "trs", "xlr", "b").text_at("socket") == "trs"
+
+    expect sue.get("/items").int_at("items.size") == 2
+    expect sue.get("/items?room=b").text_at("items.0.id") == "lead"
+    expect sue.delete("/items/lead").status() == 204
+    expect sue.get("/items/lead").status() == 404
+  })
+}
+
+test "a lecturer reports a fault, and a technician clears it" {
+  with_server(() => {
+    sue = log_in("sue")
+    (lea, tom) = (hire(sue, "lea", "lecturer"), hire(sue, "tom", "technician"))
+    _ = sue.put("/rooms/a", `{"name":"Hall"}`)
+    _ = add_microphone(sue, "mic", "xlr", "a")
+    expect lea.post("/items/mic/fault", `{"note":"It hums"}`).status() == 201
+    expect tom.post("/items/mic/fault", `{}`).status() == 200
+    expect sue.get("/faults").text_at("items.0.fault.reported_by") == "lea"
+
+    expect lea.delete("/items/mic/fault").status() == 403
+    expect tom.delete("/items/mic/fault").status() == 204
+    expect sue.get("/faults").int_at("items.size") == 0
+  })
+}
+
 // The access test and the request search find each route by themselves, and start from this.
 fn set_up_department(name: Str) -> Customer {
   sue = log_in("sue")
@@ -134,13 +178,19 @@ fn set_up_department(name: Str) -> Customer {
   _ = sue.put("/rooms/{name}-store", `{"name":"Store"}`)
   _ = sue.put("/walkways/{name}-hall/{name}-store", `{"seconds":60}`)
   _ = book(sue, "{name}-optics", "{name}-hall", "09:00", "11:00")
+  _ = add_microphone(sue, "{name}-mic", "xlr", "{name}-hall")
+  _ = add_microphone(sue, "{name}-spare", "trs", "{name}-store")
+  _ = add_adapter(sue, "{name}-lead", "trs", "xlr", "{name}-store")
+  _ = lecturer.post("/items/{name}-mic/fault", `{"note":"It hums"}`)
   Customer {
     people: [sue, technician, lecturer],
     refused: [
       (technician, "/people/*"),
-      (technician, "PUT DELETE /*"),
+      (technician, "PUT DELETE /* except /items/:id/fault"),
+      (technician, "POST /items"),
       (lecturer, "/people/*"),
       (lecturer, "PUT DELETE /*"),
+      (lecturer, "POST /items"),
     ],
   }
 }

@@ -3,6 +3,7 @@ import error
 import server/saved_state { Tx }
 import server/store
 import ./access { Role }
+import ./items { Inventory }
 import ./rooms { Room }
 import ./timetable { Timetable }
 import ./walking { Walks, Walkway }
@@ -11,6 +12,7 @@ pub type State {
   pub rooms: store.Table<Text, Room> = store.Table(),
   pub walkways: store.Table<(Text, Text), Walkway> = store.Table(),
   pub lectures: Timetable = store.Table(),
+  pub items: Inventory = store.Table(),
 }
 
 pub State is store.Tables
@@ -31,12 +33,18 @@ pub State is saved_state.Stored {
 
   fn rules(before: State, after: State, edit tx: Tx) {
     // A new table won't compile until it's listed here. Give it a rule, or write `name: _`.
-    State { rooms, walkways, lectures } = after
+    State { rooms, walkways, lectures, items } = after
 
     same_campus = rooms.all_changes(before.rooms, (_, _, _) => false)
       and walkways.all_changes(before.walkways, (_, _, _) => false)
     is_supervisor = tx.role >= Role.supervisor.rank
     tx.guard_rule("only a supervisor changes the campus", is_supervisor or same_campus)
+
+    same_inventory = items.all_changes(before.items, (_, was, now) => {
+      was?.home == now?.home and was?.fitting == now?.fitting
+    })
+
+    tx.guard_rule("only a supervisor changes the inventory", is_supervisor or same_inventory)
 
     same_timetable = lectures.all_changes(before.lectures, (_, was, now) => {
       now is none and was is some(lecture) and lecture.ends <= tx.now

@@ -1,5 +1,6 @@
 // These tests break each rule in `State.rules` on purpose. The routes never do, so nothing else
 // would notice if a rule were weakened or removed.
+import ./fittings
 
 // Returns the name of the rule that stops this edit, or "" if none does.
 fn broken_rule(before: State, role: Role, make_edit: fn(edit State)) -> Text {
@@ -36,4 +37,18 @@ test "only a supervisor changes a coming lecture, and never into a clash" {
     == ""
   expect broken_rule(before, :supervisor, state => state.lectures.put("new", lecture("a", 0h, 3h)))
     == "a room has one lecture at a time"
+}
+
+fn microphone(home: Str) -> items.Item {
+  items.Item { fitting: fittings.Fitting { intake: :device("microphone"), plug: "xlr" }, home }
+}
+
+test "only a supervisor changes the inventory" {
+  var before = State {}
+  before.items.put("mic", microphone("a"))
+  rule = "only a supervisor changes the inventory"
+  expect broken_rule(before, :supervisor, state => state.items.remove("mic")) == ""
+  expect broken_rule(before, :technician, state => state.items.remove("mic")) == rule
+  expect broken_rule(before, :technician, state => state.items.put("mic", microphone("b"))) == rule
+  expect broken_rule(before, :technician, state => state.items.put("new", microphone("a"))) == rule
 }

@@ -1,0 +1,136 @@
+// The inventory, and the faults that people report.
+import error
+import json { Json }
+import server/http { Request, Response }
+import server/verbs { Verbs }
+import /src/access { Member, Supervisor, Technician }
+import /src/fittings { Fitting }
+import /src/items { Fault, Item, Remark, max_faults, max_items }
+import /src/names { Id }
+import /src/state { database }
+import ./lectures { PageSize }
+
+pub fn add_routes(edit router: http.Router<Text>) {
+  router.read("GET /items", list_items)
+  router.read("GET /items/:id", show_item)
+  router.write("POST /items", add_item)
+  router.write("DELETE /items/:id", remove_item)
+  router.read("GET /faults", list_faults)
+  router.write("POST /items/:id/fault", report_fault)
+  router.write("DELETE /items/:id/fault", clear_fault)
+}
+
+const adapter_kind = "adapter"
+
+data FaultView is Json { note: Text, reported_by: Text, reported_at: Moment }
+
+pub data ItemView { id: Text, kind: Text, socket: Text?, plug: Text, home: Text, fault: FaultView? }
+pub ItemView is Json
+
+pub fn view(id: Str, item: Item) -> ItemView {
+  kind: Text = if item.fitting.intake is :device(name) { name } else { adapter_kind }
+  socket: Text? = if item.fitting.intake is :adapter(connector) { connector } else { none }
+  fault = item.fault.map((Fault { note, reported_by, reported_at }) => FaultView {
+    note,
+    reported_by,
+    reported_at,
+  })
+
+  ItemView { id, kind, socket, plug: item.fitting.plug, home: item.home, fault }
+}
+
+data Wanted is http.Query { room: Id?, from: Text = "", limit: PageSize = 100 }
+data ItemPage is Json { items: List<ItemView>, next: Text? = none }
+
+fn list_items(_: Member, request: Request, wanted: Wanted) -> ItemPage {
+  database.read(request, state => {
+    page = if wanted.room is some(room) {
+      state.items
+        .all_with_key(it => it.room, room)
+        .page(wanted.from, wanted.limit, (id, item) => view(id, item))
+    } else {
+      state.items.all().page(wanted.from, wanted.limit, (id, item) => view(id, item))
+    }
+
+    ItemPage { items: page.items, next: page.next }
+  })
+}
+
+fn show_item(_: Member, id: Id) -> ItemView {
+  view(id, error.found(database.state().items.get(id)))
+}
+
+data NewItem is Json { id: Id, kind: Id, socket: Id?, plug: Id, home: Id }
+
+fn NewItem.fitting(self) -> Fitting {
+  if (@kind == adapter_kind) != (@socket is not none) {
+    fail error.bad_request("an adapter has a socket, and no other kind of item does")
+  }
+
+  Fitting {
+    intake: if @socket is some(socket) { :adapter(socket) } else { :device(@kind) },
+    plug: @plug,
+  }
+}
+
+fn add_item(caller: Supervisor, request: Request, new: NewItem) -> Response {
+  item = Item { fitting: new.fitting(), home: new.home }
+  database.write(request, caller, (state, _) => {
+    state.check_room(new.home)
+    if state.items.has(new.id) {
+      fail error.conflict("another item has that id", code: "taken")
+    }
+
+    if state.items.size() >= max_items {
+      fail error.conflict("there are too many items", code: "over_quota")
+    }
+
+    state.items.insert(new.id, item)
+    http.json_of(201, view(new.id, item))
+  })
+}
+
+fn remove_item(caller: Supervisor, request: Request, id: Id) -> Response {
+  database.write(request, caller, (state, _) => {
+    if not state.items.has(id) { fail error.not_found() }
+
+    state.items.remove(id)
+    http.empty(204)
+  })
+}
+
+fn list_faults(_: Member, request: Request) -> ItemPage {
+  database.read(request, state => ItemPage {
+    items: items.broken(state.items).map(((id, item)) => view(id, item)),
+  })
+}
+
+data Report is Json { note: Remark = "" }
+
+// A second report of the same fault changes nothing, and gets 200 in place of 201.
+fn report_fault(caller: Member, request: Request, id: Id, report: Report) -> Response {
+  database.write(request, caller, (state, tx) => {
+    var item = error.found(state.items.get(id))
+    if not item.works() { return http.json_of(200, view(id, item)) }
+    if state.items.count_by(it => it.works, false) >= max_faults {
+      fail error.conflict("there are too many open faults", code: "over_quota")
+    }
+
+    item.fault = Fault {
+      note: report.note,
+      reported_by: access.person(tx).name,
+      reported_at: tx.now,
+    }
+
+    state.items.put(id, item)
+    http.json_of(201, view(id, item))
+  })
+}
+
+fn clear_fault(technician: Technician, request: Request, id: Id) -> Response {
+  database.write(request, technician.caller, (state, _) => {
+    if not state.items.update(id, item => { item.fault = none }) { fail error.not_found() }
+
+    http.empty(204)
+  })
+}
