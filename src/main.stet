@@ -8,6 +8,7 @@ import system
 import server/auth
 import server/config
 import server/http
+import server/jobs
 import server/members
 import server/saved_state
 import ./access { Role }
@@ -22,6 +23,16 @@ fn add_routes(edit router: http.Router<Text>) {
   campus.add_routes(edit router)
   lectures.add_routes(edit router)
   inventory.add_routes(edit router)
+
+  // The dispatcher runs at the end of every change, so this one has only to happen.
+  router.background(() => {
+    jobs.when_due(
+      database,
+      state => state.alarm.times(it => it.rings),
+      (state, _, id) => state.alarm.remove(id),
+    )
+  })
+
   router.health("/healthz", () => true)
 }
 

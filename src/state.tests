@@ -1,6 +1,6 @@
 // These tests break each rule in `State.rules` on purpose. The routes never do, so nothing else
 // would notice if a rule were weakened or removed.
-import ./fittings
+import ./helpers { lecture, microphone }
 
 // Returns the name of the rule that stops this edit, or "" if none does.
 fn broken_rule(before: State, role: Role, make_edit: fn(edit State)) -> Text {
@@ -21,11 +21,6 @@ test "only a supervisor changes the rooms and walkways" {
     == "only a supervisor changes the campus"
 }
 
-fn lecture(room: Str, starts: Duration, ends: Duration) -> timetable.Lecture {
-  (from, to) = (Moment.epoch() + starts, Moment.epoch() + ends)
-  timetable.Lecture { room, title: "Optics", starts: from, ends: to, is_streamed: false }
-}
-
 test "only a supervisor changes a coming lecture, and never into a clash" {
   var before = State {}
   before.lectures.put("past", lecture("a", -2h, -1h))
@@ -37,10 +32,6 @@ test "only a supervisor changes a coming lecture, and never into a clash" {
     == ""
   expect broken_rule(before, :supervisor, state => state.lectures.put("new", lecture("a", 0h, 3h)))
     == "a room has one lecture at a time"
-}
-
-fn microphone(home: Str) -> items.Item {
-  items.Item { fitting: fittings.Fitting { intake: :device("microphone"), plug: "xlr" }, home }
 }
 
 test "only a supervisor changes the inventory" {

@@ -12,6 +12,12 @@ const kept_for = 720h
 pub data Lecture { room: Text, title: Title, starts: Moment, ends: Moment, is_streamed: Bool }
   where starts < ends
 
+// Sorts lectures by who is served first: those in progress, and then the next to start. Between two
+// of those, a streamed one goes first.
+pub fn Lecture.urgency(self, now: Moment) -> (Moment, Bool) {
+  (max(@starts, now), not @is_streamed)
+}
+
 pub data LectureIndexes {
   room_and_end: store.Index<(Text, Moment)>,
   end: store.Index<Moment>,
@@ -32,6 +38,11 @@ pub type Timetable = store.Table<Text, Lecture, store.InMemory, LectureIndexes>
 // never overlap, so the order of their ends is also that of their starts.
 pub fn coming(timetable: Timetable, room: Str, time: Moment, limit: Int) -> List<(Text, Lecture)> {
   timetable.all_by(it => it.room_and_end).under(room).after((room, time)).limit(limit).to_list()
+}
+
+// When the room next needs its own items. That's in the past if it has a lecture in progress.
+pub fn needed_at(timetable: Timetable, room: Str, now: Moment) -> Moment? {
+  coming(timetable, room, now, 1).first().map(((_, lecture)) => lecture.starts)
 }
 
 // Whether this lecture overlaps another in its room. The table may or may not hold it already.

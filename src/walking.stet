@@ -40,3 +40,10 @@ pub fn Walks.between(edit self, from: Str, to: Str) -> Duration? {
   if not @known.has(start) { @known[start] = @network.shortest_paths([start], @seconds) }
   Duration.from_seconds(try @known[start].cost(end))
 }
+
+// The time to walk from `hall` to each of these rooms and back. One tour of them all is no longer.
+pub fn Walks.round_trips(edit self, hall: Str, rooms: [Text]) -> Duration? {
+  var total = 0s
+  for room in Set.of(rooms) { total += (try @between(hall, room)) * 2 }
+  total
+}

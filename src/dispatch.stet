@@ -1,0 +1,97 @@
+// The dispatcher. It runs at the end of every change, so the loans always fit the latest faults,
+// timetable and map.
+import server/store
+import ./fittings { Fitting }
+import ./items
+import ./lenders { Lenders }
+import ./loans { Loan, can_return }
+import ./state { State }
+import ./timetable { Lecture }
+import ./walking { Walks }
+
+// A hall with a broken item gets a substitute this long before its next lecture.
+pub const lead_time = 1h
+
+// Lenders come free as time passes, so while there's work in hand, it's planned again this often.
+const pace = 1m
+
+// When to run again if nothing else has changed. The table has at most one row.
+pub data AlarmIndexes { rings: store.Due }
+pub type Alarm = store.Table<Int, Moment, store.InMemory, AlarmIndexes>
+
+pub AlarmIndexes is store.Indexes<Int, Moment> {
+  fn add_keys(edit self, _id: Int, time: Moment) { @rings.add(time) }
+}
+
+// A lecture that needs a substitute for a broken item.
+data Need { broken: Text, fitting: Fitting, lecture_id: Text, lecture: Lecture }
+
+pub fn run(edit state: State, now: Moment) {
+  needs = coming_needs(state, now)
+  pressing = needs.filter(need => need.lecture.starts <= now + lead_time)
+  if not pressing.is_empty() or state.loans.size() > 0 { plan(edit state, pressing, now) }
+
+  set_alarm(edit state, needs, now)
+}
+
+// Returns each broken item's next two lectures, so that one which follows straight on from another
+// is planned for in time. The most urgent come first.
+fn coming_needs(state: State, now: Moment) -> List<Need> {
+  var needs = List<Need>()
+  for (broken, item) in items.broken(state.items) {
+    for (lecture_id, lecture) in timetable.coming(state.lectures, item.home, now, 2) {
+      needs.push(Need { broken, fitting: item.fitting, lecture_id, lecture })
+    }
+  }
+
+  needs.sort_by(need => need.lecture.urgency(now))
+  needs
+}
+
+fn plan(edit state: State, needs: [Need], now: Moment) {
+  job_ids = withdraw_proposals(edit state)
+  var walks = state.walks(), lenders = Lenders(state, now)
+  for need in needs {
+    if stretch_loan(edit state, need, now) { continue }
+
+    Lecture { room: hall, ends: until, .. } = need.lecture
+    parts = lenders.borrow(edit walks, need.fitting, hall, until) else continue
+    id = job_ids.get((need.broken, need.lecture_id)) else state.new_job_id()
+    state.loans.insert(id, Loan {
+      broken: need.broken,
+      hall,
+      planned_for: need.lecture_id,
+      parts,
+      until,
+    })
+  }
+}
+
+// A loan that nobody has claimed is planned afresh each time, so a more urgent need can take its
+// parts. Returns their ids by broken item and lecture, so that each job can keep its own.
+fn withdraw_proposals(edit state: State) -> Map<(Text, Text), Int> {
+  var job_ids = Map<(Text, Text), Int>()
+  for (id, loan) in state.loans.all().to_list() {
+    job_ids[(loan.broken, loan.planned_for)] = id
+    state.loans.remove(id)
+  }
+
+  job_ids
+}
+
+// Returns true if a loan for this item covers the lecture, or can be kept on until it does.
+fn stretch_loan(edit state: State, need: Need, now: Moment) -> Bool {
+  until = need.lecture.ends
+  current = loans.standing_in_for(state.loans, need.broken)
+  if current.any(((_, loan)) => loan.until >= until) { return true }
+
+  (id, _) =
+    current.first_where(((_, loan)) => state.can_keep(loan.parts, until, now)) else return false
+  state.loans.update(id, loan => { loan.until = until })
+}
+
+fn set_alarm(edit state: State, needs: [Need], now: Moment) {
+  times = needs.map(need => max(need.lecture.starts - lead_time, now + pace))
+    + state.loans.all().values().map(loan => min(loan.until, now + pace))
+  if times.min() is some(time) { state.alarm.put(0, time) } else { state.alarm.remove(0) }
+}

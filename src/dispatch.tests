@@ -1,0 +1,88 @@
+import ./helpers { adapter, at, break_item, corridor, lecture, microphone }
+
+// Runs the dispatcher, and describes each loan by its hall, its parts and its end in minutes.
+fn loans_at(edit state: State, time: Duration) -> List<Text> {
+  run(edit state, at(time))
+  state.loans.all().values().map(loan => {
+    "{loan.hall}: {loan.parts.map(part => part.item).join("+")} until {(loan.until - at(0s)) / 1m}"
+  })
+}
+
+test "the nearest idle hall lends, if the item can be back in time" {
+  var state = corridor()
+  state.lectures.put("next-door", lecture("b", 66m, 2h))  // a minute's walk, and five to set up
+  expect loans_at(edit state, 10m) == ["a: mic-b until 60"]
+
+  state.lectures.put("next-door", lecture("b", 66m - 1s, 2h))
+  expect loans_at(edit state, 10m) == ["a: mic-c until 60"]
+  expect state.loans.all().keys() == [1]
+}
+
+test "a hall that's in use lends nothing until its lecture ends" {
+  var state = corridor()
+  state.lectures.put("next-door", lecture("b", 0m, 20m))
+  break_item(edit state, "mic-c")
+  expect loans_at(edit state, 19m).is_empty()
+  expect state.alarm.get(0) == at(20m)
+  expect loans_at(edit state, 20m) == ["a: mic-b until 60"]
+}
+
+test "an adapter has to be as free to borrow as the microphone" {
+  var state = corridor()
+  state.items.put("mic-b", microphone("b", "trs"))
+  state.items.put("lead-c", adapter("c", "trs", "xlr"))
+  state.items.put("lead-store", adapter("store", "trs", "xlr"))
+  state.items.remove("mic-c")
+  expect loans_at(edit state, 0m) == ["a: mic-b+lead-c until 60"]
+
+  state.lectures.put("busy", lecture("c", 30m, 40m))
+  expect loans_at(edit state, 0m) == ["a: mic-b+lead-store until 60"]
+
+  break_item(edit state, "lead-store")
+  expect loans_at(edit state, 0m).is_empty()
+}
+
+test "nothing is borrowed that can't be reached, or can't be fetched before the lecture ends" {
+  var state = corridor()
+  expect loans_at(edit state, 58m - 1s) == ["a: mic-b until 60"]
+  expect loans_at(edit state, 58m).is_empty()
+
+  state.walkways.remove(("a", "b"))
+  expect loans_at(edit state, 0m).is_empty()
+}
+
+test "of two lenders as near, the one that's needed later is chosen" {
+  var state = corridor()
+  state.walkways.put(("b", "c"), walking.Walkway { seconds: 0 })
+  state.lectures.put("soon", lecture("b", 2h, 3h))
+  expect loans_at(edit state, 0m) == ["a: mic-c until 60"]
+
+  state.lectures.put("sooner", lecture("c", 90m, 2h))
+  expect loans_at(edit state, 0m) == ["a: mic-b until 60"]
+}
+
+test "a streamed lecture takes the only spare from a job that nobody has claimed" {
+  var state = corridor()
+  state.lectures.put("live", lecture("c", 5m, 50m, is_streamed: true))
+  expect loans_at(edit state, 10m) == ["a: mic-b until 60"]
+
+  break_item(edit state, "mic-c")
+  expect loans_at(edit state, 10m) == ["c: mic-b until 50"]
+}
+
+test "a replacement is planned an hour before a later lecture" {
+  var state = corridor()
+  state.lectures.put("optics", lecture("a", 5h, 6h))
+  expect loans_at(edit state, 0m).is_empty() and state.alarm.get(0) == at(4h)
+  expect loans_at(edit state, 4h) == ["a: mic-b until 360"]
+  expect loans_at(edit state, 6h).is_empty() and state.alarm.size() == 0
+}
+
+test "a loan stretches over the next lecture, unless its lender needs it back" {
+  var state = corridor()
+  state.lectures.put("second", lecture("a", 1h, 2h))
+  expect loans_at(edit state, 10m) == ["a: mic-b until 120"]
+
+  state.lectures.put("next-door", lecture("b", 90m, 2h))
+  expect loans_at(edit state, 10m) == ["a: mic-b until 60", "a: mic-c until 120"]
+}

@@ -1,0 +1,58 @@
+// Chooses what to borrow, from walking times, connectors and the timetable.
+import ./loans { Part, can_return }
+import ./fittings { Fitting }
+import ./state { State }
+import ./substitutes { Stock }
+import ./timetable
+import ./walking { Walks }
+
+// An item that works and isn't promised to anyone.
+data Offer { item: Text, fitting: Fitting, room: Text, needed_at: Moment?, is_taken: Bool = false }
+
+// What can be borrowed at one moment. An offer's position is its part in `stock`.
+pub type Lenders { now: Moment, offers: List<Offer>, stock: Stock }
+
+pub fn Lenders.new(state: State, now: Moment) -> Lenders {
+  var offers = List<Offer>()
+  for (id, item) in state.items.all().to_list() {
+    if not item.works() or loans.holding(state.loans, id) is not none { continue }
+
+    needed_at = timetable.needed_at(state.lectures, item.home, now)
+    offers.push(Offer { item: id, fitting: item.fitting, room: item.home, needed_at })
+  }
+
+  // The search breaks a tie by position, so put first the items that will be missed last.
+  offers.sort_by(offer => (offer.needed_at is not none, now - (offer.needed_at else now)))
+  Lenders { now, stock: Stock(offers.map(offer => offer.fitting)), offers }
+}
+
+// Takes the parts of a substitute that can be fetched to `hall` before `until`, and stay till then.
+pub fn Lenders.borrow(
+  edit self,
+  edit walks: Walks,
+  wanted: Fitting,
+  hall: Str,
+  until: Moment,
+) -> List<Part>? {
+  time_left = until - @now
+  chosen = try @stock.nearest(wanted, part => {
+    offer = @offers[part]
+    if offer.is_taken { return none }
+
+    walk = try walks.between(hall, offer.room)
+    if can_return(until, walk, offer.needed_at) { walk } else { none }
+  })
+
+  if try walks.round_trips(hall, chosen.map(part => @offers[part].room)) >= time_left {
+    return none
+  }
+
+  for part in chosen { @offers[part].is_taken = true }
+  chosen.map(part => {
+    offer = @offers[part]
+    Part {
+      item: offer.item,
+      walk_home: walks.between(hall, offer.room) else panic("it was in reach"),
+    }
+  })
+}

@@ -1,0 +1,43 @@
+// A loan is one substitute for one broken item. Its key is also the id of the job that fetches it.
+import server/store
+
+// The time that's allowed for unplugging a borrowed item, and for setting it up again at home.
+pub const turnaround = 5m
+
+// `walk_home` is from the borrowing hall to the item's own.
+pub data Part { item: Text, walk_home: Duration }
+
+pub data Loan {
+  broken: Text,
+  hall: Text,
+  planned_for: Text,  // A lecture's id. The loan may go on through later ones.
+  parts: List<Part>,  // in the order that they plug together
+  until: Moment,
+}
+
+// The last moment at which an item can set off for a home that needs it at `needed_at`.
+pub fn leave_by(needed_at: Moment, walk_home: Duration) -> Moment {
+  needed_at - walk_home - turnaround
+}
+
+// `needed_at` is the start of its home's first lecture that isn't over, if it has one.
+pub fn can_return(until: Moment, walk_home: Duration, needed_at: Moment?) -> Bool {
+  if needed_at is some(start) { until <= leave_by(start, walk_home) } else { true }
+}
+
+pub data LoanIndexes { part: store.Index<Text>, broken: store.Index<Text> }
+
+pub LoanIndexes is store.Indexes<Int, Loan> {
+  fn add_keys(edit self, _id: Int, loan: Loan) {
+    for part in loan.parts { @part.add_unique(part.item) }  // No item is promised twice.
+    @broken.add(loan.broken)
+  }
+}
+
+pub type Loans = store.Table<Int, Loan, store.InMemory, LoanIndexes>
+
+pub fn holding(loans: Loans, item: Str) -> (Int, Loan)? { loans.find(it => it.part, item) }
+
+pub fn standing_in_for(loans: Loans, broken: Str) -> List<(Int, Loan)> {
+  loans.all_with_key(it => it.broken, broken).to_list()
+}
