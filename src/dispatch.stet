@@ -4,7 +4,7 @@ import server/store
 import ./fittings { Fitting }
 import ./items
 import ./lenders { Lenders }
-import ./loans { Loan, can_return }
+import ./loans { Loan, Part, leave_by }
 import ./state { State }
 import ./timetable { Lecture }
 import ./walking { Walks }
@@ -50,7 +50,16 @@ fn coming_needs(state: State, now: Moment) -> List<Need> {
 
 fn plan(edit state: State, needs: [Need], now: Moment) {
   job_ids = withdraw_proposals(edit state)
-  var walks = state.walks(), lenders = Lenders(state, now)
+  var walks = state.walks()
+  for (id, loan) in state.loans.all().to_list() {
+    if reviewed(state, edit walks, loan, now) is some(kept) {
+      state.loans.put(id, kept)
+    } else {
+      state.loans.remove(id)
+    }
+  }
+
+  var lenders = Lenders(state, now)
   for need in needs {
     if stretch_loan(edit state, need, now) { continue }
 
@@ -72,11 +81,41 @@ fn plan(edit state: State, needs: [Need], now: Moment) {
 fn withdraw_proposals(edit state: State) -> Map<(Text, Text), Int> {
   var job_ids = Map<(Text, Text), Int>()
   for (id, loan) in state.loans.all().to_list() {
+    if loan.stage is not :proposed { continue }
+
     job_ids[(loan.broken, loan.planned_for)] = id
     state.loans.remove(id)
   }
 
   job_ids
+}
+
+// Returns the loan, cut short if a lender now needs a part back sooner, or none if it has to end.
+fn reviewed(state: State, edit walks: Walks, loan: Loan, now: Moment) -> Loan? {
+  broken = try state.items.get(loan.broken)
+  if broken.works() or broken.home != loan.hall { return none }
+
+  var parts = List<Part>(), until = loan.until
+  for part in loan.parts {
+    item = try state.items.get(part.item)
+    if not item.works() { return none }
+
+    walk_home = try walks.between(loan.hall, item.home)
+    if timetable.needed_at(state.lectures, item.home, now) is some(start) {
+      until = min(until, leave_by(start, walk_home))
+    }
+
+    parts.push(Part { item: part.item, walk_home })
+  }
+
+  lectures = timetable.coming(state.lectures, loan.hall, now, 1)
+  (_, lecture) = try lectures.first()
+  if until <= max(lecture.starts, now) { return none }
+
+  // Rather than fetch what wouldn't last the lecture, look for another lender.
+  if until < min(loan.until, lecture.ends) { return none }
+
+  Loan { ..loan, parts, until }
 }
 
 // Returns true if a loan for this item covers the lecture, or can be kept on until it does.

@@ -1,4 +1,5 @@
-import ./helpers { adapter, at, break_item, corridor, lecture, microphone }
+import ./helpers { adapter, at, break_item, corridor, lecture, microphone, person }
+import ./work
 
 // Runs the dispatcher, and describes each loan by its hall, its parts and its end in minutes.
 fn loans_at(edit state: State, time: Duration) -> List<Text> {
@@ -85,4 +86,41 @@ test "a loan stretches over the next lecture, unless its lender needs it back" {
 
   state.lectures.put("next-door", lecture("b", 90m, 2h))
   expect loans_at(edit state, 10m) == ["a: mic-b until 60", "a: mic-c until 120"]
+}
+
+// The corridor, in which Tom has claimed the job of fetching hall b's microphone.
+fn claimed() -> State {
+  var state = corridor()
+  run(edit state, at(0m))
+  work.claim_job(edit state, 1, person("tom"))
+  state
+}
+
+test "a claimed job keeps its parts, even from a streamed lecture" {
+  var state = claimed()
+  state.lectures.put("live", lecture("c", 5m, 50m, is_streamed: true))
+  break_item(edit state, "mic-c")
+  expect loans_at(edit state, 10m) == ["a: mic-b until 60"]
+}
+
+test "a claimed job is called off if its part breaks, or its lender is booked" {
+  var state = claimed()
+  if each(true, false) {
+    break_item(edit state, "mic-b")
+  } else {
+    state.lectures.put("new", lecture("b", 30m, 2h))
+  }
+
+  expect loans_at(edit state, 1m) == ["a: mic-c until 60"] and not state.loans.has(1)
+}
+
+test "a claimed job is called off if the fault is mended, or the lecture is canceled" {
+  var state = claimed()
+  if each(true, false) {
+    state.items.put("mic-a", microphone("a"))
+  } else {
+    state.lectures.remove("optics")
+  }
+
+  expect loans_at(edit state, 1m).is_empty()
 }

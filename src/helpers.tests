@@ -1,4 +1,5 @@
 // Builds a small campus for tests that need no server. Their times count from 1970.
+import ./access { Person }
 import ./fittings { Fitting }
 import ./items { Fault, Item }
 import ./rooms { Room }
@@ -38,3 +39,5 @@ pub fn corridor() -> State {
   break_item(edit state, "mic-a")
   state
 }
+
+pub fn person(name: Str) -> Person { Person { id: name, name } }

@@ -1,5 +1,6 @@
 // A loan is one substitute for one broken item. Its key is also the id of the job that fetches it.
 import server/store
+import ./access { Person }
 
 // The time that's allowed for unplugging a borrowed item, and for setting it up again at home.
 pub const turnaround = 5m
@@ -7,12 +8,19 @@ pub const turnaround = 5m
 // `walk_home` is from the borrowing hall to the item's own.
 pub data Part { item: Text, walk_home: Duration }
 
+pub type Stage = proposed | claimed(Person)
+
 pub data Loan {
   broken: Text,
   hall: Text,
   planned_for: Text,  // A lecture's id. The loan may go on through later ones.
   parts: List<Part>,  // in the order that they plug together
   until: Moment,
+  stage: Stage = :proposed,
+}
+
+pub fn Loan.is_claimed_by(self, technician: Str) -> Bool {
+  @stage is :claimed(person) and person.id == technician
 }
 
 // The last moment at which an item can set off for a home that needs it at `needed_at`.

@@ -15,6 +15,7 @@ import ./access { Role }
 import ./routes/accounts
 import ./routes/campus
 import ./routes/inventory
+import ./routes/job_board
 import ./routes/lectures
 import ./state { database }
 
@@ -23,6 +24,7 @@ fn add_routes(edit router: http.Router<Text>) {
   campus.add_routes(edit router)
   lectures.add_routes(edit router)
   inventory.add_routes(edit router)
+  job_board.add_routes(edit router)
 
   // The dispatcher runs at the end of every change, so this one has only to happen.
   router.background(() => {

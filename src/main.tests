@@ -1,8 +1,11 @@
 // These tests run the real server on a simulated network, disk and clock.
 import json
+import tasks
 import server/access_test { Customer }
 import server/request_search
-import server/scenarios { Reply, TestClient, anonymous, as_user, day, kill, start, wait }
+import server/scenarios {
+  Reply, TestClient, anonymous, as_user, day, hour, kill, minute, start, wait,
+}
 
 with scenarios
 
@@ -169,6 +172,72 @@ test "a lecturer reports a fault, and a technician clears it" {
   })
 }
 
+// Hall a's microphone fails in its lecture from 09:00 to 10:00. Hall b is a minute away, and has a
+// microphone that needs an adapter from the store. Its own lecture is at 11:00. Returns the job's
+// path.
+fn fail_microphone(sue: TestClient) -> Text {
+  for room in ["a", "b", "store"] { _ = sue.put("/rooms/{room}", `{"name":"Room"}`) }
+  _ = sue.put("/walkways/a/b", `{"seconds":60}`)
+  _ = sue.put("/walkways/b/store", `{"seconds":120}`)
+  _ = book(sue, "optics", "a", "09:00", "10:00")
+  _ = book(sue, "algebra", "b", "11:00", "12:00")
+  _ = add_microphone(sue, "mic-a", "xlr", "a")
+  _ = add_microphone(sue, "mic-b", "trs", "b")
+  _ = add_adapter(sue, "lead", "trs", "xlr", "store")
+  expect sue.post("/items/mic-a/fault", `{}`).status() == 201
+  "/jobs/{sue.get("/jobs").int_at("jobs.0.id")}"
+}
+
+test "a job says what to fetch, from where and with which adapters" {
+  with_server(() => {
+    sue = log_in("sue")
+    (tom, tia) = (hire(sue, "tom", "technician"), hire(sue, "tia", "technician"))
+    path = fail_microphone(sue)
+    job = tom.post("{path}/claim", "")
+    expect job.text_at("technician") == "tom" and job.text_at("replaces") == "mic-a"
+    expect job.text_at("to") == "a" and job.text_at("lecture.id") == "optics"
+    expect job.text_at("pickups.0.item.id") == "mic-b" and job.text_at("pickups.0.from") == "b"
+    expect job.text_at("pickups.1.item.id") == "lead"
+      and job.int_at("pickups.1.walk_seconds") == 180
+
+    expect tia.post("{path}/claim", "").text_at("error") == "already_claimed"
+    expect tia.post("{path}/release", "").text_at("error") == "not_yours"
+    expect tom.post("{path}/release", "").status() == 204
+    expect tia.get(path).text_at("status") == "open"
+    expect tia.post("/jobs/99/claim", "").status() == 404
+  })
+}
+
+test "when two technicians claim a job at once, only one gets it" {
+  with_server(() => {
+    sue = log_in("sue")
+    technicians = [hire(sue, "tom", "technician"), hire(sue, "tia", "technician")]
+    path = fail_microphone(sue)
+    statuses = simulate(
+      only: [],
+      () => tasks.map_index(2, i => technicians[i].post("{path}/claim", "").status()),
+    )
+    expect statuses.has(200) and statuses.has(409)
+  })
+}
+
+test "a replacement is offered an hour before the hall's next lecture, even after a crash" {
+  with_server(() => {
+    sue = log_in("sue")
+    _ = fail_microphone(sue)
+    _ = book(sue, "later", "a", "14:00", "15:00")
+    wait(hour)
+    expect sue.get("/jobs").int_at("jobs.size") == 0
+
+    kill()
+    start([])
+    wait(hour * 3 - minute)
+    expect sue.get("/jobs").int_at("jobs.size") == 0
+    wait(minute * 2)
+    expect sue.get("/jobs").text_at("jobs.0.lecture.id") == "later"
+  })
+}
+
 // The access test and the request search find each route by themselves, and start from this.
 fn set_up_department(name: Str) -> Customer {
   sue = log_in("sue")
@@ -191,6 +260,7 @@ fn set_up_department(name: Str) -> Customer {
       (lecturer, "/people/*"),
       (lecturer, "PUT DELETE /*"),
       (lecturer, "POST /items"),
+      (lecturer, "/jobs/*"),
     ],
   }
 }

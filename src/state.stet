@@ -4,8 +4,9 @@ import server/saved_state { Tx }
 import server/store
 import ./access { Role }
 import ./dispatch { Alarm }
+import ./fittings
 import ./items { Inventory }
-import ./loans { Loans, Part, can_return }
+import ./loans { Loan, Loans, Part, can_return }
 import ./rooms { Room }
 import ./timetable { Timetable }
 import ./walking { Walks, Walkway }
@@ -40,6 +41,17 @@ pub fn State.can_keep(self, parts: [Part], until: Moment, now: Moment) -> Bool {
   })
 }
 
+// Whether the loan is made of different items that work, and that connect in place of the broken
+// one.
+fn State.is_sound(self, loan: Loan) -> Bool {
+  broken = @items.get(loan.broken) else return false
+  ids = Set.of(loan.parts.map(part => part.item))
+  working = loan.parts.filter_map(part => @items.get(part.item)).filter(item => item.works())
+  ids.size == loan.parts.size
+    and working.size == loan.parts.size
+    and fittings.connects(working.map(item => item.fitting), broken.fitting)
+}
+
 // For a room that a request's body names.
 pub fn State.check_room(self, room: Str) {
   if not @rooms.has(room) {
@@ -54,31 +66,46 @@ pub State is saved_state.Stored {
     dispatch.run(edit after, tx.now)
   }
 
-  fn rules(before: State, after: State, edit tx: Tx) {
-    // A new table won't compile until it's listed here. Give it a rule, or write `name: _`.
-    State { rooms, walkways, lectures, items, loans: _, alarm: _, last_job_id: _ } = after
+  fn rules(before: State, after: State, edit tx: Tx) { guard_change(before, after, edit tx) }
+}
 
-    same_campus = rooms.all_changes(before.rooms, (_, _, _) => false)
-      and walkways.all_changes(before.walkways, (_, _, _) => false)
-    is_supervisor = tx.role >= Role.supervisor.rank
-    tx.guard_rule("only a supervisor changes the campus", is_supervisor or same_campus)
+fn guard_change(before: State, after: State, edit tx: Tx) {
+  // A new table won't compile until it's listed here. Give it a rule, or write `name: _`.
+  State { rooms, walkways, lectures, items, loans, alarm: _, last_job_id: _ } = after
 
-    same_inventory = items.all_changes(before.items, (_, was, now) => {
-      was?.home == now?.home and was?.fitting == now?.fitting
-    })
+  same_campus = rooms.all_changes(before.rooms, (_, _, _) => false)
+    and walkways.all_changes(before.walkways, (_, _, _) => false)
+  is_supervisor = tx.role >= Role.supervisor.rank
+  tx.guard_rule("only a supervisor changes the campus", is_supervisor or same_campus)
 
-    tx.guard_rule("only a supervisor changes the inventory", is_supervisor or same_inventory)
+  same_inventory = items.all_changes(before.items, (_, was, now) => {
+    was?.home == now?.home and was?.fitting == now?.fitting
+  })
 
-    same_timetable = lectures.all_changes(before.lectures, (_, was, now) => {
-      now is none and was is some(lecture) and lecture.ends <= tx.now
-    })
+  tx.guard_rule("only a supervisor changes the inventory", is_supervisor or same_inventory)
 
-    tx.guard_rule("only a supervisor changes a coming lecture", is_supervisor or same_timetable)
+  same_timetable = lectures.all_changes(before.lectures, (_, was, now) => {
+    now is none and was is some(lecture) and lecture.ends <= tx.now
+  })
 
-    no_clash = lectures.all_changes(before.lectures, (id, _, now) => {
-      not (now is some(lecture) and timetable.clashes(lectures, id, lecture))
-    })
+  tx.guard_rule("only a supervisor changes a coming lecture", is_supervisor or same_timetable)
 
-    tx.guard_rule("a room has one lecture at a time", no_clash)
-  }
+  no_clash = lectures.all_changes(before.lectures, (id, _, now) => {
+    not (now is some(lecture) and timetable.clashes(lectures, id, lecture))
+  })
+
+  tx.guard_rule("a room has one lecture at a time", no_clash)
+
+  // These two look at every loan, since a change to any other table could spoil one.
+  every_loan = loans.all().values()
+  in_time = every_loan.all(loan => after.can_keep(loan.parts, loan.until, tx.now))
+  tx.guard_rule("what's on loan can be home before it's needed", in_time)
+  tx.guard_rule("a substitute works and connects", every_loan.all(loan => after.is_sound(loan)))
+
+  own_claims = loans.all_new_values(
+    before.loans,
+    loan => loan.stage,
+    stage => { not (stage is :claimed(person) and person.id != tx.user_id) },
+  )
+  tx.guard_rule("a technician claims a job only for themselves", own_claims)
 }

@@ -1,12 +1,12 @@
 // These tests break each rule in `State.rules` on purpose. The routes never do, so nothing else
 // would notice if a rule were weakened or removed.
-import ./helpers { lecture, microphone }
+import ./helpers { break_item, corridor, lecture, microphone, person }
 
 // Returns the name of the rule that stops this edit, or "" if none does.
 fn broken_rule(before: State, role: Role, make_edit: fn(edit State)) -> Text {
   var after = copy before, tx = saved_state.fake_tx("tom", Moment.epoch(), role.rank)
   make_edit(edit after)
-  saved_state.run_rules(before, after, edit tx)
+  guard_change(before, after, edit tx)  // `run_rules` would let the dispatcher mend it first.
   if tx.broken_rule is some(failure) { "{failure.text()}" } else { "" }
 }
 
@@ -42,4 +42,52 @@ test "only a supervisor changes the inventory" {
   expect broken_rule(before, :technician, state => state.items.remove("mic")) == rule
   expect broken_rule(before, :technician, state => state.items.put("mic", microphone("b"))) == rule
   expect broken_rule(before, :technician, state => state.items.put("new", microphone("a"))) == rule
+}
+
+// The corridor, in which job 1 is to fetch hall b's microphone to hall a.
+fn with_loan() -> State {
+  var state = corridor()
+  dispatch.run(edit state, Moment.epoch())
+  state
+}
+
+fn edit_loan(edit state: State, change: fn(edit Loan)) { expect state.loans.update(1, change) }
+
+test "no change may leave a loan that can't be home in time" {
+  rule = "what's on loan can be home before it's needed"
+  expect broken_rule(
+    with_loan(),
+    :supervisor,
+    state => state.lectures.put("b", lecture("b", 66m, 2h)),
+  ) == ""
+  expect broken_rule(
+    with_loan(),
+    :supervisor,
+    state => state.lectures.put("b", lecture("b", 65m, 2h)),
+  ) == rule
+}
+
+test "no change may leave a substitute that's broken or doesn't connect" {
+  rule = "a substitute works and connects"
+  expect broken_rule(with_loan(), :supervisor, state => break_item(edit state, "mic-b")) == rule
+  expect broken_rule(
+    with_loan(),
+    :supervisor,
+    state => state.items.put("mic-b", microphone("b", "usb")),
+  ) == rule
+  expect broken_rule(
+    with_loan(),
+    :supervisor,
+    state => edit_loan(edit state, loan => loan.parts.clear()),
+  ) == rule
+}
+
+test "a technician claims a job only for themselves" {
+  for (name, rule) in [("tom", ""), ("tia", "a technician claims a job only for themselves")] {
+    claim_it = broken_rule(with_loan(), :technician, state => {
+      edit_loan(edit state, loan => { loan.stage = :claimed(person(name)) })
+    })
+
+    expect claim_it == rule
+  }
 }

@@ -1,0 +1,47 @@
+// The jobs that technicians claim and carry out.
+import error
+import json { Json }
+import server/http { Request, Response }
+import server/saved_state { Tx }
+import server/verbs { Verbs }
+import /src/access { Technician }
+import ./job_views { JobView }
+import /src/state { State, database }
+import /src/work
+
+pub fn add_routes(edit router: http.Router<Text>) {
+  router.read("GET /jobs", list_jobs)
+  router.read("GET /jobs/:id", show_job)
+  router.write("POST /jobs/:id/claim", claim_job)
+  router.write("POST /jobs/:id/release", release_job)
+}
+
+data JobList is Json { jobs: List<JobView> }
+
+fn list_jobs(_: Technician, request: Request) -> JobList {
+  now = Clock.now()
+  database.read(request, state => JobList { jobs: job_views.all_jobs(state, now) })
+}
+
+fn show_job(_: Technician, request: Request, id: Int) -> JobView {
+  now = Clock.now()
+  database.read(request, state => error.found(job_views.job(state, id, now)))
+}
+
+fn claim_job(technician: Technician, request: Request, id: Int) -> Response {
+  database.write(request, technician.caller, (state, tx) => {
+    work.claim_job(edit state, id, access.person(tx)) catch refusal { fail refusal.error() }
+    job_response(state, tx, id)
+  })
+}
+
+fn release_job(technician: Technician, request: Request, id: Int) -> Response {
+  database.write(request, technician.caller, (state, tx) => {
+    work.release(edit state, id, tx.user_id) catch refusal { fail refusal.error() }
+    http.empty(204)
+  })
+}
+
+fn job_response(state: State, tx: Tx, id: Int) -> Response {
+  http.json_of(200, job_views.job(state, id, tx.now) else panic("the job isn't finished"))
+}
