@@ -93,7 +93,7 @@ fn withdraw_proposals(edit state: State) -> Map<(Text, Text), Int> {
 // Returns the loan, cut short if a lender now needs a part back sooner, or none if it has to end.
 fn reviewed(state: State, edit walks: Walks, loan: Loan, now: Moment) -> Loan? {
   broken = try state.items.get(loan.broken)
-  if broken.works() or broken.home != loan.hall { return none }
+  if (broken.works() and broken.place is :home) or broken.home != loan.hall { return none }
 
   var parts = List<Part>(), until = loan.until
   for part in loan.parts {
@@ -113,7 +113,7 @@ fn reviewed(state: State, edit walks: Walks, loan: Loan, now: Moment) -> Loan? {
   if until <= max(lecture.starts, now) { return none }
 
   // Rather than fetch what wouldn't last the lecture, look for another lender.
-  if until < min(loan.until, lecture.ends) { return none }
+  if loan.stage is not :delivered and until < min(loan.until, lecture.ends) { return none }
 
   Loan { ..loan, parts, until }
 }

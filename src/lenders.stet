@@ -6,8 +6,15 @@ import ./substitutes { Stock }
 import ./timetable
 import ./walking { Walks }
 
-// An item that works and isn't promised to anyone.
-data Offer { item: Text, fitting: Fitting, room: Text, needed_at: Moment?, is_taken: Bool = false }
+// An item that works, is in a room, and isn't promised to anyone. It may be waiting to go home.
+data Offer {
+  item: Text,
+  fitting: Fitting,
+  room: Text,
+  home: Text,
+  needed_at: Moment?,
+  is_taken: Bool = false,
+}
 
 // What can be borrowed at one moment. An offer's position is its part in `stock`.
 pub type Lenders { now: Moment, offers: List<Offer>, stock: Stock }
@@ -16,9 +23,11 @@ pub fn Lenders.new(state: State, now: Moment) -> Lenders {
   var offers = List<Offer>()
   for (id, item) in state.items.all().to_list() {
     if not item.works() or loans.holding(state.loans, id) is not none { continue }
+    if item.returner() is not none { continue }
 
+    room = item.room() else panic("a carried item has a returner")
     needed_at = timetable.needed_at(state.lectures, item.home, now)
-    offers.push(Offer { item: id, fitting: item.fitting, room: item.home, needed_at })
+    offers.push(Offer { item: id, fitting: item.fitting, room, home: item.home, needed_at })
   }
 
   // The search breaks a tie by position, so put first the items that will be missed last.
@@ -39,8 +48,10 @@ pub fn Lenders.borrow(
     offer = @offers[part]
     if offer.is_taken { return none }
 
-    walk = try walks.between(hall, offer.room)
-    if can_return(until, walk, offer.needed_at) { walk } else { none }
+    walk_home = try walks.between(hall, offer.home)
+    if not can_return(until, walk_home, offer.needed_at) { return none }
+
+    if offer.room == offer.home { walk_home } else { walks.between(hall, offer.room) }
   })
 
   if try walks.round_trips(hall, chosen.map(part => @offers[part].room)) >= time_left {
@@ -52,7 +63,7 @@ pub fn Lenders.borrow(
     offer = @offers[part]
     Part {
       item: offer.item,
-      walk_home: walks.between(hall, offer.room) else panic("it was in reach"),
+      walk_home: walks.between(hall, offer.home) else panic("it was in reach"),
     }
   })
 }

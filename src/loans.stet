@@ -1,4 +1,5 @@
 // A loan is one substitute for one broken item. Its key is also the id of the job that fetches it.
+// It's removed when it ends, which frees its parts for their return jobs.
 import server/store
 import ./access { Person }
 
@@ -8,7 +9,7 @@ pub const turnaround = 5m
 // `walk_home` is from the borrowing hall to the item's own.
 pub data Part { item: Text, walk_home: Duration }
 
-pub type Stage = proposed | claimed(Person)
+pub type Stage = proposed | claimed(Person) | delivered
 
 pub data Loan {
   broken: Text,

@@ -196,7 +196,7 @@ test "a job says what to fetch, from where and with which adapters" {
     job = tom.post("{path}/claim", "")
     expect job.text_at("technician") == "tom" and job.text_at("replaces") == "mic-a"
     expect job.text_at("to") == "a" and job.text_at("lecture.id") == "optics"
-    expect job.text_at("pickups.0.item.id") == "mic-b" and job.text_at("pickups.0.from") == "b"
+    expect job.text_at("pickups.0.item.id") == "mic-b" and job.text_at("pickups.0.item.room") == "b"
     expect job.text_at("pickups.1.item.id") == "lead"
       and job.int_at("pickups.1.walk_seconds") == 180
 
@@ -238,6 +238,45 @@ test "a replacement is offered an hour before the hall's next lecture, even afte
   })
 }
 
+fn collect(technician: TestClient, path: Str, item: Str) -> Reply {
+  technician.post("{path}/collect", json.object().put("item", item).finish())
+}
+
+fn carry_out(technician: TestClient, path: Str) {
+  job = technician.post("{path}/claim", "")
+  for i in 0..job.int_at("pickups.size") {
+    expect collect(technician, path, job.text_at("pickups.{i}.item.id")).status() == 200
+  }
+
+  expect technician.post("{path}/deliver", "").status() == 204
+}
+
+test "a microphone is borrowed from next door, and is back before that hall's lecture" {
+  with_server(() => {
+    sue = log_in("sue")
+    (tom, tia) = (hire(sue, "tom", "technician"), hire(sue, "tia", "technician"))
+    path = fail_microphone(sue)
+    _ = tom.post("{path}/claim", "")
+    _ = collect(tom, path, "mic-b")
+    expect sue.get("/items/mic-b").text_at("carried_by") == "tom"
+    carry_out(tom, path)
+    expect sue.get("/items?room=a").int_at("items.size") == 3
+
+    waiting = tia.get("/jobs")
+    expect waiting.text_at("jobs.0.kind") == "return" and waiting.text_at("jobs.0.to") == "b"
+    expect waiting.text_at("jobs.0.status") == "waiting"
+    expect waiting.text_at("jobs.0.lent_until") == at("10:00")
+    expect waiting.text_at("jobs.0.leave_by") == at("10:54")
+
+    wait(hour)
+    expect tia.get("/jobs").text_at("jobs.0.status") == "open"
+    for i in 0..2 { carry_out(tia, "/jobs/{waiting.int_at("jobs.{i}.id")}") }
+    expect sue.get("/items/mic-b").text_at("room") == "b"
+    expect sue.get("/items/lead").text_at("room") == "store"
+    expect sue.get("/jobs").int_at("jobs.size") == 0
+  })
+}
+
 // The access test and the request search find each route by themselves, and start from this.
 fn set_up_department(name: Str) -> Customer {
   sue = log_in("sue")
@@ -251,6 +290,7 @@ fn set_up_department(name: Str) -> Customer {
   _ = add_microphone(sue, "{name}-spare", "trs", "{name}-store")
   _ = add_adapter(sue, "{name}-lead", "trs", "xlr", "{name}-store")
   _ = lecturer.post("/items/{name}-mic/fault", `{"note":"It hums"}`)
+  carry_out(technician, "/jobs/{sue.get("/jobs").int_at("jobs.0.id")}")
   Customer {
     people: [sue, technician, lecturer],
     refused: [

@@ -5,7 +5,7 @@ import server/store
 import ./access { Role }
 import ./dispatch { Alarm }
 import ./fittings
-import ./items { Inventory }
+import ./items { Inventory, Item }
 import ./loans { Loan, Loans, Part, can_return }
 import ./rooms { Room }
 import ./timetable { Timetable }
@@ -33,6 +33,11 @@ pub fn State.new_job_id(edit self) -> Int {
   @last_job_id
 }
 
+// Returns an item that a job names.
+pub fn State.part(self, id: Str) -> Item {
+  @items.get(id) else panic("the dispatcher ends a loan whose item is removed")
+}
+
 // Whether each of these parts could stay out until then, and still be home in time.
 pub fn State.can_keep(self, parts: [Part], until: Moment, now: Moment) -> Bool {
   parts.all(part => {
@@ -50,6 +55,21 @@ fn State.is_sound(self, loan: Loan) -> Bool {
   ids.size == loan.parts.size
     and working.size == loan.parts.size
     and fittings.connects(working.map(item => item.fitting), broken.fitting)
+}
+
+fn State.may_borrow(self, item: Str, technician: Str, now: Moment) -> Bool {
+  (_, loan) = loans.holding(@loans, item) else return false
+  loan.is_claimed_by(technician) and now < loan.until and @can_keep(loan.parts, loan.until, now)
+}
+
+// A technician picks an item up or puts it down. A supervisor may also say which room it's in.
+fn may_move(from: Item, to: Item, user: Str, is_supervisor: Bool) -> Bool {
+  match (from.carrier(), to.carrier()) {
+    (none, none) => is_supervisor or from.room() == to.room()
+    (none, some(taker)) => taker.id == user
+    (some(holder), none) => is_supervisor or holder.id == user
+    (some(holder), some(taker)) => holder == taker
+  }
 }
 
 // For a room that a request's body names.
@@ -108,4 +128,19 @@ fn guard_change(before: State, after: State, edit tx: Tx) {
     stage => { not (stage is :claimed(person) and person.id != tx.user_id) },
   )
   tx.guard_rule("a technician claims a job only for themselves", own_claims)
+
+  moves_by_hand = items.all_changes(before.items, (_, was, now) => {
+    not (was is some(from)
+      and now is some(to)
+      and not may_move(from, to, tx.user_id, is_supervisor))
+  })
+
+  tx.guard_rule("an item moves only in the hands of whoever says so", moves_by_hand)
+
+  taken_on_loan = items.all_changes(before.items, (id, was, now) => {
+    is_taken = was?.place == some(:home) and now?.carrier() is not none
+    not is_taken or before.may_borrow(id, tx.user_id, tx.now)
+  })
+
+  tx.guard_rule("an item is taken from home only on a loan that ends in time", taken_on_loan)
 }

@@ -91,3 +91,29 @@ test "a technician claims a job only for themselves" {
     expect claim_it == rule
   }
 }
+
+// Puts hall b's microphone in another place, as Tom.
+fn move(before: State, role: Role, place: items.Place) -> Text {
+  broken_rule(before, role, state => state.items.put("mic-b", Item { ..microphone("b"), place }))
+}
+
+test "an item moves only in the hands of whoever says so" {
+  var before = corridor()
+  rule = "an item moves only in the hands of whoever says so"
+  expect move(before, :technician, :left("c", 9, none)) == rule
+  expect move(before, :supervisor, :left("c", 9, none)) == ""
+  expect move(before, :supervisor, :carried(person("tia"), "a", 9)) == rule
+
+  before.items.put("mic-b", Item { ..microphone("b"), place: :carried(person("tia"), "a", 9) })
+  expect move(before, :technician, :home) == rule
+  expect move(before, :technician, :carried(person("tom"), "a", 9)) == rule
+}
+
+test "an item is taken from home only on a loan" {
+  var before = with_loan()
+  expect move(before, :technician, :carried(person("tom"), "a", 9))
+    == "an item is taken from home only on a loan that ends in time"
+
+  edit_loan(edit before, loan => { loan.stage = :claimed(person("tom")) })
+  expect move(before, :technician, :carried(person("tom"), "a", 9)) == ""
+}

@@ -1,30 +1,154 @@
-// What a technician can do with a job.
+// What a technician can do with a job: claim it, collect each of its items, and deliver them. A job
+// either fetches a loan's parts, or returns one item to its home.
 import error
 import ./access { Person }
+import ./items { Item }
+import ./loans { Loan }
 import ./state { State }
 
-pub type Refusal = no_such_job | not_yours | already_claimed
+pub type Refusal =
+  | no_such_job
+  | not_yours
+  | already_claimed
+  | wrong_item
+  | not_collected
+  | carrying
+  | on_loan
+  | too_late
 
 pub table Refusal.error(self) -> error.Error {
   :no_such_job     => error.not_found("there is no such job, or it's no longer needed")
   :not_yours       => error.conflict("you haven't claimed this job", code: "not_yours")
   :already_claimed => error.conflict("another technician has this job", code: "already_claimed")
+  :wrong_item      => error.conflict("that item isn't part of this job", code: "wrong_item")
+  :not_collected   => error.conflict("collect each item first", code: "not_collected")
+  :carrying        => error.conflict("the item has been collected", code: "carrying")
+  :on_loan         => error.conflict("the item is still on loan", code: "on_loan")
+  :too_late        => error.conflict("it's too late to borrow this", code: "too_late")
 }
 
-// Claiming a job again changes nothing.
-pub fn claim_job(edit state: State, id: Int, technician: Person) {
-  var loan = state.loans.get(id) else fail Refusal.no_such_job
-  if loan.stage is :claimed(other) and other.id != technician.id { fail Refusal.already_claimed }
+pub type Job = fetch(Loan) | bring_back(id: Text, item: Item)
 
-  loan.stage = :claimed(technician)
-  state.loans.put(id, loan)
+pub fn find(state: State, job: Int) -> Job? {
+  if state.loans.get(job) is some(loan) and loan.stage is not :delivered { return :fetch(loan) }
+
+  (id, item) = try state.items.find(it => it.return_job, job)
+  :bring_back(id, item)
 }
 
-// Gives up a job that this technician has. The dispatcher then offers it to the others.
-pub fn release(edit state: State, id: Int, technician: Str) {
-  var loan = state.loans.get(id) else fail Refusal.no_such_job
-  if not loan.is_claimed_by(technician) { fail Refusal.not_yours }
+pub fn Job.technician(self) -> Person? {
+  match self {
+    :fetch(loan) => if loan.stage is :claimed(person) { person } else { none }
+    :bring_back(_, item) => item.returner()
+  }
+}
 
-  loan.stage = :proposed
-  state.loans.put(id, loan)
+fn own_job(state: State, job: Int, technician: Person) -> Job {
+  found = find(state, job) else fail Refusal.no_such_job
+  if found.technician()?.id != technician.id { fail Refusal.not_yours }
+
+  found
+}
+
+// Claiming a job again changes nothing. A return can be claimed while its item is still in use.
+pub fn claim_job(edit state: State, job: Int, technician: Person) {
+  found = find(state, job) else fail Refusal.no_such_job
+  if found.technician() is some(holder) {
+    if holder.id == technician.id { return }
+    fail Refusal.already_claimed
+  }
+
+  match found {
+    :fetch(loan) => state.loans.put(job, Loan { ..loan, stage: :claimed(technician) })
+    :bring_back(id, item) => {
+      if loans.holding(state.loans, id) is some((_, loan)) and loan.stage is not :delivered {
+        fail Refusal.on_loan
+      }
+
+      state.items.put(id, item.with_returner(technician))
+    }
+  }
+}
+
+// Gives up a job, for the dispatcher to offer to the others. What has been collected for a fetch
+// stays with the technician, who has its return job.
+pub fn release(edit state: State, job: Int, technician: Person) {
+  match own_job(state, job, technician) {
+    :fetch(loan) => state.loans.put(job, Loan { ..loan, stage: :proposed })
+    :bring_back(id, item) => {
+      if item.carrier() is not none { fail Refusal.carrying }
+
+      state.items.put(id, item.with_returner(none))
+    }
+  }
+}
+
+// Records that the technician has picked up this item. Collecting it again changes nothing.
+pub fn collect(edit state: State, job: Int, id: Str, technician: Person, now: Moment) {
+  match own_job(state, job, technician) {
+    :fetch(loan) => borrow(edit state, loan, id, technician, now)
+    :bring_back(wanted, item) => {
+      if id != wanted { fail Refusal.wrong_item }
+      if loans.holding(state.loans, id) is not none { fail Refusal.on_loan }
+
+      room = item.room() else return
+      state.items.put(id, Item { ..item, place: :carried(technician, room, job) })
+    }
+  }
+}
+
+// This is the moment at which an item is borrowed, and so when its return job is made. Time has
+// passed since the loan was planned, so it's checked again.
+fn borrow(edit state: State, loan: Loan, id: Str, technician: Person, now: Moment) {
+  if not loan.parts.any(part => part.item == id) { fail Refusal.wrong_item }
+
+  item = state.part(id)
+  room = item.room() else return
+  if not state.can_keep(loan.parts, loan.until, now) or not can_arrive(state, loan, room, now) {
+    fail Refusal.too_late
+  }
+
+  return_job = item.return_job() else state.new_job_id()
+  state.items.put(id, Item { ..item, place: :carried(technician, loan.hall, return_job) })
+}
+
+// Whether a technician in `room` can collect the rest, and reach the hall before the loan ends.
+fn can_arrive(state: State, loan: Loan, room: Str, now: Moment) -> Bool {
+  var walks = state.walks()
+  others =
+    loan.parts.filter_map(part => state.part(part.item).room()).filter(other => other != room)
+  walks.between(loan.hall, room) is some(walk)
+    and walks.round_trips(loan.hall, others) is some(detours)
+    and now + walk + detours < loan.until
+}
+
+// Records that the job's items have been put in the room that they were for, which finishes it.
+pub fn deliver(edit state: State, job: Int, technician: Person) {
+  match own_job(state, job, technician) {
+    :fetch(loan) => {
+      if loan.parts.any(part => state.part(part.item).carrier() is none) {
+        fail Refusal.not_collected
+      }
+
+      for part in loan.parts { put_down(edit state, part.item, loan.hall) }
+      state.loans.put(job, Loan { ..loan, stage: :delivered })
+    }
+    :bring_back(id, item) => {
+      if item.carrier() is none { fail Refusal.not_collected }
+      if loans.holding(state.loans, id) is not none { fail Refusal.on_loan }
+
+      put_down(edit state, id, item.home)
+    }
+  }
+}
+
+fn put_down(edit state: State, id: Str, room: Str) {
+  var item = state.part(id)
+  item.place = if room == item.home {
+    :home
+  } else {
+    :left(room, item.return_job() else state.new_job_id(), none)
+  }
+
+  state.items.put(id, item)
 }

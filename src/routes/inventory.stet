@@ -24,7 +24,19 @@ const adapter_kind = "adapter"
 
 data FaultView is Json { note: Text, reported_by: Text, reported_at: Moment }
 
-pub data ItemView { id: Text, kind: Text, socket: Text?, plug: Text, home: Text, fault: FaultView? }
+// It has either `room` or `carried_by`.
+pub data ItemView {
+  id: Text,
+  kind: Text,
+  socket: Text?,
+  plug: Text,
+  home: Text,
+  room: Text?,
+  carried_by: Text?,
+  return_job: Int?,
+  fault: FaultView?,
+}
+
 pub ItemView is Json
 
 pub fn view(id: Str, item: Item) -> ItemView {
@@ -36,7 +48,17 @@ pub fn view(id: Str, item: Item) -> ItemView {
     reported_at,
   })
 
-  ItemView { id, kind, socket, plug: item.fitting.plug, home: item.home, fault }
+  ItemView {
+    id,
+    kind,
+    socket,
+    plug: item.fitting.plug,
+    home: item.home,
+    room: item.room(),
+    carried_by: item.carrier()?.name,
+    return_job: item.return_job(),
+    fault,
+  }
 }
 
 data Wanted is http.Query { room: Id?, from: Text = "", limit: PageSize = 100 }

@@ -6,6 +6,7 @@ import server/saved_state { Tx }
 import server/verbs { Verbs }
 import /src/access { Technician }
 import ./job_views { JobView }
+import /src/names { Id }
 import /src/state { State, database }
 import /src/work
 
@@ -14,6 +15,8 @@ pub fn add_routes(edit router: http.Router<Text>) {
   router.read("GET /jobs/:id", show_job)
   router.write("POST /jobs/:id/claim", claim_job)
   router.write("POST /jobs/:id/release", release_job)
+  router.write("POST /jobs/:id/collect", collect_item)
+  router.write("POST /jobs/:id/deliver", deliver_job)
 }
 
 data JobList is Json { jobs: List<JobView> }
@@ -37,7 +40,31 @@ fn claim_job(technician: Technician, request: Request, id: Int) -> Response {
 
 fn release_job(technician: Technician, request: Request, id: Int) -> Response {
   database.write(request, technician.caller, (state, tx) => {
-    work.release(edit state, id, tx.user_id) catch refusal { fail refusal.error() }
+    work.release(edit state, id, access.person(tx)) catch refusal { fail refusal.error() }
+    http.empty(204)
+  })
+}
+
+data Collected is Json { item: Id }
+
+fn collect_item(
+  technician: Technician,
+  request: Request,
+  id: Int,
+  collected: Collected,
+) -> Response {
+  database.write(request, technician.caller, (state, tx) => {
+    work.collect(edit state, id, collected.item, access.person(tx), tx.now) catch refusal {
+      fail refusal.error()
+    }
+
+    job_response(state, tx, id)
+  })
+}
+
+fn deliver_job(technician: Technician, request: Request, id: Int) -> Response {
+  database.write(request, technician.caller, (state, tx) => {
+    work.deliver(edit state, id, access.person(tx)) catch refusal { fail refusal.error() }
     http.empty(204)
   })
 }

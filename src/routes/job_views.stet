@@ -1,73 +1,126 @@
 // The jobs as a technician sees them.
 import json { Json }
+import /src/items { Item }
 import /src/loans { Loan }
-import ./inventory { ItemView }
-import ./lectures { LectureView }
 import /src/state { State }
 import /src/timetable
 import /src/walking { Walks }
+import /src/work { Job }
+import ./inventory { ItemView }
+import ./lectures { LectureView }
 
-pub type Status = open | claimed
+pub type Kind = fetch | bring_back
+pub Kind is Json { bring_back as "return" }
 
-// `walk_seconds` is between `from` and the job's `to`. It's left out if there's no way through.
-pub data Pickup { item: ItemView, from: Text, walk_seconds: Int? }
+// A return is `waiting` for as long as its item is on loan, even if someone has claimed it.
+pub type Status = open | claimed | waiting
+
+// The item says where it is. `walk_seconds` is from there to the job's `to`, if there's a way.
+pub data Pickup { item: ItemView, walk_seconds: Int? }
 
 pub data JobView {
   id: Int,
+  kind: Kind,
   status: Status,
   technician: Text?,
   to: Text,
   pickups: List<Pickup>,  // in the order that they plug together
   lecture: LectureView?,  // The lecture that's waiting for this job.
+  lent_until: Moment?,
   replaces: Text? = none,
-  lent_until: Moment? = none,
+  leave_by: Moment? = none,
 }
 
 pub JobView is Json
 
-// Returns every job, the most urgent first.
+// Returns every job. Those that can be done now come first, and the most urgent first among those.
 pub fn all_jobs(state: State, now: Moment) -> List<JobView> {
   var walks = state.walks()
-  jobs =
-    state.loans.all().to_list().map(((id, loan)) => fetch_job(state, edit walks, id, loan, now))
-  jobs.sorted_by(job => job.urgency(now))
+  ids = state.loans.all().keys()
+    + items.away(state.items).filter_map(((_, item)) => item.return_job())
+  ids.filter_map(id => view(state, edit walks, id, now)).sorted_by(job => job.urgency(now))
 }
 
 pub fn job(state: State, id: Int, now: Moment) -> JobView? {
   var walks = state.walks()
-  fetch_job(state, edit walks, id, try state.loans.get(id), now)
+  view(state, edit walks, id, now)
 }
 
-fn JobView.urgency(self, now: Moment) -> (Bool, Moment, Bool) {
-  if @lecture is some(lecture) {
-    (false, max(lecture.starts, now), not lecture.streamed)
-  } else {
-    (true, now, true)
+fn JobView.urgency(self, now: Moment) -> (Bool, Bool, Moment, Bool) {
+  is_waiting = @status is :waiting
+  lecture = @lecture else return (is_waiting, true, now, true)
+  (is_waiting, false, max(@leave_by else lecture.starts, now), not lecture.streamed)
+}
+
+fn view(state: State, edit walks: Walks, id: Int, now: Moment) -> JobView? {
+  found = try work.find(state, id)
+  technician = found.technician()?.name
+  match found {
+    :fetch(loan) => fetch_job(state, edit walks, id, loan, technician, now)
+    :bring_back(item_id, item) => return_job(state, edit walks, id, item_id, item, technician, now)
   }
 }
 
-fn fetch_job(state: State, edit walks: Walks, id: Int, loan: Loan, now: Moment) -> JobView {
+fn fetch_job(
+  state: State,
+  edit walks: Walks,
+  id: Int,
+  loan: Loan,
+  technician: Text?,
+  now: Moment,
+) -> JobView {
   // Another loan may see the hall through its first lecture.
   earlier = loans.standing_in_for(state.loans, loan.broken).map(((_, other)) => other.until)
   needed_from = earlier.filter(until => now < until < loan.until).max() else now
   JobView {
     id,
-    status: if loan.stage is :proposed { :open } else { :claimed },
-    technician: if loan.stage is :claimed(person) { person.name } else { none },
+    kind: :fetch,
+    status: if technician is none { :open } else { :claimed },
+    technician,
     to: loan.hall,
-    pickups: loan.parts.map(part => pickup(state, edit walks, part.item, loan.hall)),
+    pickups: loan.parts.map(part => {
+      item = state.part(part.item)
+      walk = if item.room() is some(room) { walks.between(loan.hall, room) } else { none }
+      Pickup { item: inventory.view(part.item, item), walk_seconds: walk?.seconds() }
+    }),
     lecture: next_lecture(state, loan.hall, needed_from),
-    replaces: loan.broken,
     lent_until: loan.until,
+    replaces: loan.broken,
   }
 }
 
-fn pickup(state: State, edit walks: Walks, id: Str, to: Str) -> Pickup {
-  item = state.items.get(id) else panic("a job's items exist")
-  Pickup {
-    item: inventory.view(id, item),
-    from: item.home,
-    walk_seconds: walks.between(to, item.home)?.seconds(),
+fn return_job(
+  state: State,
+  edit walks: Walks,
+  id: Int,
+  item_id: Str,
+  item: Item,
+  technician: Text?,
+  now: Moment,
+) -> JobView {
+  lent_until = loans.holding(state.loans, item_id).map(((_, loan)) => loan.until)
+  walk = walks.between(item.returns_from(), item.home)
+  lecture = next_lecture(state, item.home, now)
+  JobView {
+    id,
+    kind: :bring_back,
+    status: if lent_until is not none {
+      :waiting
+    } else if technician is none {
+      :open
+    } else {
+      :claimed
+    },
+    technician,
+    to: item.home,
+    pickups: [Pickup { item: inventory.view(item_id, item), walk_seconds: walk?.seconds() }],
+    leave_by: if lecture is some(next) and walk is some(time) {
+      loans.leave_by(next.starts, time)
+    } else {
+      none
+    },
+    lecture,
+    lent_until,
   }
 }
 
