@@ -12,9 +12,6 @@ import ./walking { Walks }
 // A hall with a broken item gets a substitute this long before its next lecture.
 pub const lead_time = 1h
 
-// Lenders come free as time passes, so while there's work in hand, it's planned again this often.
-const pace = 1m
-
 // When to run again if nothing else has changed. The table has at most one row.
 pub data AlarmIndexes { rings: store.Due }
 pub type Alarm = store.Table<Int, Moment, store.InMemory, AlarmIndexes>
@@ -29,9 +26,10 @@ data Need { broken: Text, fitting: Fitting, lecture_id: Text, lecture: Lecture }
 pub fn run(edit state: State, now: Moment) {
   needs = coming_needs(state, now)
   pressing = needs.filter(need => need.lecture.starts <= now + lead_time)
-  if not pressing.is_empty() or state.loans.size() > 0 { plan(edit state, pressing, now) }
+  has_work = not pressing.is_empty() or state.loans.size() > 0
+  if has_work { plan(edit state, pressing, now) }
 
-  set_alarm(edit state, needs, now)
+  set_alarm(edit state, needs, has_work, now)
 }
 
 // Returns each broken item's next two lectures, so that one which follows straight on from another
@@ -64,7 +62,7 @@ fn plan(edit state: State, needs: [Need], now: Moment) {
     if stretch_loan(edit state, need, now) { continue }
 
     Lecture { room: hall, ends: until, .. } = need.lecture
-    parts = lenders.borrow(edit walks, need.fitting, hall, until) else continue
+    (parts, fetch_time) = lenders.borrow(edit walks, need.fitting, hall, until) else continue
     id = job_ids.get((need.broken, need.lecture_id)) else state.new_job_id()
     state.loans.insert(id, Loan {
       broken: need.broken,
@@ -72,6 +70,7 @@ fn plan(edit state: State, needs: [Need], now: Moment) {
       planned_for: need.lecture_id,
       parts,
       until,
+      claim_by: until - fetch_time,
     })
   }
 }
@@ -129,8 +128,23 @@ fn stretch_loan(edit state: State, need: Need, now: Moment) -> Bool {
   state.loans.update(id, loan => { loan.until = until })
 }
 
-fn set_alarm(edit state: State, needs: [Need], now: Moment) {
-  times = needs.map(need => max(need.lecture.starts - lead_time, now + pace))
-    + state.loans.all().values().map(loan => min(loan.until, now + pace))
-  if times.min() is some(time) { state.alarm.put(0, time) } else { state.alarm.remove(0) }
+// Sets the alarm for the next moment at which time alone could change the plan.
+fn set_alarm(edit state: State, needs: [Need], has_work: Bool, now: Moment) {
+  var times = List<Moment>()
+  for need in needs {
+    times.extend([need.lecture.starts - lead_time, need.lecture.starts])
+  }
+
+  for loan in state.loans.all().values() {
+    times.push(if loan.stage is :proposed { loan.claim_by } else { loan.until })
+  }
+
+  // A lender comes free when its lecture ends.
+  if has_work and timetable.next_end(state.lectures, now) is some(end) { times.push(end) }
+
+  if times.filter(time => time > now).min() is some(time) {
+    state.alarm.put(0, time)
+  } else {
+    state.alarm.remove(0)
+  }
 }

@@ -23,9 +23,11 @@ test "a hall that's in use lends nothing until its lecture ends" {
   var state = corridor()
   state.lectures.put("next-door", lecture("b", 0m, 20m))
   break_item(edit state, "mic-c")
-  expect loans_at(edit state, 19m).is_empty()
+  expect loans_at(edit state, 5m).is_empty()
   expect state.alarm.get(0) == at(20m)
+  expect loans_at(edit state, 20m - 1s).is_empty()
   expect loans_at(edit state, 20m) == ["a: mic-b until 60"]
+  expect state.alarm.get(0) == at(58m)
 }
 
 test "an adapter has to be as free to borrow as the microphone" {

@@ -36,14 +36,14 @@ pub fn Lenders.new(state: State, now: Moment) -> Lenders {
 }
 
 // Takes the parts of a substitute that can be fetched to `hall` before `until`, and stay till then.
+// Also returns the time that fetching them takes.
 pub fn Lenders.borrow(
   edit self,
   edit walks: Walks,
   wanted: Fitting,
   hall: Str,
   until: Moment,
-) -> List<Part>? {
-  time_left = until - @now
+) -> (List<Part>, Duration)? {
   chosen = try @stock.nearest(wanted, part => {
     offer = @offers[part]
     if offer.is_taken { return none }
@@ -54,16 +54,17 @@ pub fn Lenders.borrow(
     if offer.room == offer.home { walk_home } else { walks.between(hall, offer.room) }
   })
 
-  if try walks.round_trips(hall, chosen.map(part => @offers[part].room)) >= time_left {
-    return none
-  }
+  fetch_time = try walks.round_trips(hall, chosen.map(part => @offers[part].room))
+  if @now + fetch_time >= until { return none }
 
   for part in chosen { @offers[part].is_taken = true }
-  chosen.map(part => {
+  parts = chosen.map(part => {
     offer = @offers[part]
     Part {
       item: offer.item,
       walk_home: walks.between(hall, offer.home) else panic("it was in reach"),
     }
   })
+
+  (parts, fetch_time)
 }

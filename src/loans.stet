@@ -17,6 +17,7 @@ pub data Loan {
   planned_for: Text,  // A lecture's id. The loan may go on through later ones.
   parts: List<Part>,  // in the order that they plug together
   until: Moment,
+  claim_by: Moment,  // From then on, it couldn't be fetched before its lecture ends.
   stage: Stage = :proposed,
 }
 

@@ -45,6 +45,11 @@ pub fn needed_at(timetable: Timetable, room: Str, now: Moment) -> Moment? {
   coming(timetable, room, now, 1).first().map(((_, lecture)) => lecture.starts)
 }
 
+// The next time that a lecture ends, in any room.
+pub fn next_end(timetable: Timetable, now: Moment) -> Moment? {
+  timetable.all_by(it => it.end).after(now).limit(1).values().first()?.ends
+}
+
 // Whether this lecture overlaps another in its room. The table may or may not hold it already.
 pub fn clashes(timetable: Timetable, id: Str, lecture: Lecture) -> Bool {
   coming(timetable, lecture.room, lecture.starts, 2)
