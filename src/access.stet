@@ -26,3 +26,5 @@ pub fn person(tx: Tx) -> Person {
   member = tx.members.get(tx.user_id) else panic("only a member's request has a person")
   Person { id: tx.user_id, name: member.name }
 }
+
+pub fn is_supervisor(tx: Tx) -> Bool { tx.role >= Role.supervisor.rank }

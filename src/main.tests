@@ -277,6 +277,61 @@ test "a microphone is borrowed from next door, and is back before that hall's le
   })
 }
 
+test "a supervisor frees the job of a technician who has vanished, and finds what they took" {
+  with_server(() => {
+    sue = log_in("sue")
+    id = add_person(sue, "tom", "technician")
+    tom = log_in("tom")
+    path = fail_microphone(sue)
+    _ = tom.post("{path}/claim", "")
+    expect sue.post("{path}/release", "").status() == 204
+    expect tom.post("{path}/claim", "").status() == 200
+    _ = collect(tom, path, "mic-b")
+
+    expect sue.delete("/people/{id}").status() == 204
+    expect sue.get(path).status() == 404
+    expect sue.get("/items/mic-b").text_at("carried_by") == "tom"
+
+    // It can be borrowed from where it was found.
+    expect sue.put("/items/mic-b/room", `{"room":"attic"}`).text_at("error") == "unknown_room"
+    expect sue.put("/items/mic-b/room", `{"room":"store"}`).status() == 204
+    jobs = sue.get("/jobs")
+    expect jobs.text_at("jobs.0.status") == "open"
+      and jobs.text_at("jobs.0.pickups.0.item.room") == "store"
+    expect jobs.text_at("jobs.1.kind") == "return" and jobs.text_at("jobs.1.to") == "b"
+  })
+}
+
+test "a supervisor makes a substitute permanent, or moves an item to another room" {
+  with_server(() => {
+    sue = log_in("sue")
+    carry_out(sue, fail_microphone(sue))
+    expect sue.delete("/items/mic-a").status() == 204
+    for item in ["mic-b", "lead"] {
+      expect sue.put("/items/{item}/home", `{"room":"a"}`).status() == 204
+    }
+
+    expect sue.get("/jobs").int_at("jobs.size") == 0
+
+    _ = sue.put("/items/lead/home", `{"room":"store"}`)
+    expect sue.get("/jobs").text_at("jobs.0.to") == "store"
+    expect sue.get("/items/lead").text_at("room") == "a"
+  })
+}
+
+test "a room can be removed once it has no items or lectures" {
+  with_server(() => {
+    sue = log_in("sue")
+    _ = fail_microphone(sue)
+    expect sue.delete("/rooms/store").text_at("error") == "in_use"
+    _ = sue.delete("/items/mic-b")
+    expect sue.delete("/rooms/b").text_at("error") == "in_use"
+    _ = sue.delete("/lectures/algebra")
+    expect sue.delete("/rooms/b").status() == 204
+    expect sue.get("/walkways").int_at("walkways.size") == 0
+  })
+}
+
 // The access test and the request search find each route by themselves, and start from this.
 fn set_up_department(name: Str) -> Customer {
   sue = log_in("sue")

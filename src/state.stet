@@ -2,7 +2,7 @@
 import error
 import server/saved_state { Tx }
 import server/store
-import ./access { Role }
+import ./access
 import ./dispatch { Alarm }
 import ./fittings
 import ./items { Inventory, Item }
@@ -95,7 +95,7 @@ fn guard_change(before: State, after: State, edit tx: Tx) {
 
   same_campus = rooms.all_changes(before.rooms, (_, _, _) => false)
     and walkways.all_changes(before.walkways, (_, _, _) => false)
-  is_supervisor = tx.role >= Role.supervisor.rank
+  is_supervisor = access.is_supervisor(tx)
   tx.guard_rule("only a supervisor changes the campus", is_supervisor or same_campus)
 
   same_inventory = items.all_changes(before.items, (_, was, now) => {

@@ -1,5 +1,6 @@
 // These tests break each rule in `State.rules` on purpose. The routes never do, so nothing else
 // would notice if a rule were weakened or removed.
+import ./access { Role }
 import ./helpers { break_item, corridor, lecture, microphone, person }
 
 // Returns the name of the rule that stops this edit, or "" if none does.

@@ -142,7 +142,7 @@ pub fn deliver(edit state: State, job: Int, technician: Person) {
   }
 }
 
-fn put_down(edit state: State, id: Str, room: Str) {
+pub fn put_down(edit state: State, id: Str, room: Str) {
   var item = state.part(id)
   item.place = if room == item.home {
     :home

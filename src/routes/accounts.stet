@@ -6,6 +6,7 @@ import server/http { Anyone, NoLimit, Request, Response }
 import server/members
 import server/verbs { Verbs }
 import /src/access { Member, Role, Supervisor }
+import /src/corrections
 import /src/state { database }
 
 pub fn add_routes(edit router: http.Router<Text>) {
@@ -68,8 +69,9 @@ fn add_person(caller: Supervisor, request: Request, new: NewPerson) -> Response 
 }
 
 fn disable_person(caller: Supervisor, request: Request, id: Str) -> Response {
-  database.write(request, caller, (_, tx) => {
+  database.write(request, caller, (state, tx) => {
     members.disable(edit tx, id, members.as_staff(caller), database)
+    corrections.release_all(edit state, id)
     http.empty(204)
   })
 }

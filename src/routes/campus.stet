@@ -7,12 +7,14 @@ import /src/access { Member, Supervisor }
 import /src/names { Id, Title }
 import /src/rooms { Room, max_rooms }
 import /src/state { database }
+import /src/timetable
 import /src/walking { WalkSeconds, Walkway, max_walkways }
 
 pub fn add_routes(edit router: http.Router<Text>) {
   router.read("GET /rooms", list_rooms)
   router.read("GET /rooms/:id", show_room)
   router.write("PUT /rooms/:id", put_room)
+  router.write("DELETE /rooms/:id", remove_room)
   router.read("GET /walkways", list_walkways)
   router.write("PUT /walkways/:from/:to", put_walkway)
   router.write("DELETE /walkways/:from/:to", remove_walkway)
@@ -55,6 +57,25 @@ fn put_room(caller: Supervisor, request: Request, id: Id, new: NewRoom) -> Respo
 
     state.rooms.put(id, Room { name: new.name })
     http.json_of(200, RoomView { id, name: new.name })
+  })
+}
+
+// Its walkways go with it.
+fn remove_room(caller: Supervisor, request: Request, id: Id) -> Response {
+  database.write(request, caller, (state, tx) => {
+    if not state.rooms.has(id) { fail error.not_found() }
+
+    has_items = state.items.all().values().any(item => item.home == id or item.returns_from() == id)
+    if has_items or timetable.needed_at(state.lectures, id, tx.now) is not none {
+      fail error.conflict("the room has items or coming lectures", code: "in_use")
+    }
+
+    state.rooms.remove(id)
+    for (a, b) in state.walkways.all().keys() {
+      if a == id or b == id { state.walkways.remove((a, b)) }
+    }
+
+    http.empty(204)
   })
 }
 

@@ -4,6 +4,7 @@ import json { Json }
 import server/http { Request, Response }
 import server/verbs { Verbs }
 import /src/access { Member, Supervisor, Technician }
+import /src/corrections
 import /src/fittings { Fitting }
 import /src/items { Fault, Item, Remark, max_faults, max_items }
 import /src/names { Id }
@@ -15,6 +16,8 @@ pub fn add_routes(edit router: http.Router<Text>) {
   router.read("GET /items/:id", show_item)
   router.write("POST /items", add_item)
   router.write("DELETE /items/:id", remove_item)
+  router.write("PUT /items/:id/room", relocate_item)
+  router.write("PUT /items/:id/home", rehome_item)
   router.read("GET /faults", list_faults)
   router.write("POST /items/:id/fault", report_fault)
   router.write("DELETE /items/:id/fault", clear_fault)
@@ -117,6 +120,26 @@ fn remove_item(caller: Supervisor, request: Request, id: Id) -> Response {
     if not state.items.has(id) { fail error.not_found() }
 
     state.items.remove(id)
+    http.empty(204)
+  })
+}
+
+data Destination is Json { room: Id }
+
+fn relocate_item(caller: Supervisor, request: Request, id: Id, to: Destination) -> Response {
+  database.write(request, caller, (state, _) => {
+    item = error.found(state.items.get(id))
+    state.check_room(to.room)
+    corrections.relocate(edit state, id, item, to.room)
+    http.empty(204)
+  })
+}
+
+fn rehome_item(caller: Supervisor, request: Request, id: Id, to: Destination) -> Response {
+  database.write(request, caller, (state, _) => {
+    item = error.found(state.items.get(id))
+    state.check_room(to.room)
+    corrections.rehome(edit state, id, item, to.room)
     http.empty(204)
   })
 }

@@ -38,9 +38,14 @@ fn claim_job(technician: Technician, request: Request, id: Int) -> Response {
   })
 }
 
+// A supervisor may release anyone's job.
 fn release_job(technician: Technician, request: Request, id: Int) -> Response {
   database.write(request, technician.caller, (state, tx) => {
-    work.release(edit state, id, access.person(tx)) catch refusal { fail refusal.error() }
+    holder = if access.is_supervisor(tx) { work.find(state, id)?.technician() } else { none }
+    work.release(edit state, id, holder else access.person(tx)) catch refusal {
+      fail refusal.error()
+    }
+
     http.empty(204)
   })
 }

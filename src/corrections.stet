@@ -1,0 +1,36 @@
+// What a supervisor does when things haven't gone as the jobs said.
+import ./items { Item }
+import ./loans { Loan }
+import ./state { State }
+import ./work
+
+// Records that the item is in this room, wherever it was thought to be. If that's news, its loan
+// ends, and it has a return job unless it's home.
+pub fn relocate(edit state: State, id: Str, item: Item, room: Str) {
+  if item.room() == some(room) { return }
+
+  if loans.holding(state.loans, id) is some((job, _)) { state.loans.remove(job) }
+  work.put_down(edit state, id, room)
+}
+
+// Gives the item to another room for good. It stays where it is, until its return job moves it.
+pub fn rehome(edit state: State, id: Str, item: Item, home: Str) {
+  if item.home == home { return }
+
+  state.items.put(id, Item { ..item, home })
+  if item.room() is some(room) { work.put_down(edit state, id, room) }
+}
+
+// Frees the jobs of someone who has left. What they were carrying is still theirs to account for,
+// until it's relocated.
+pub fn release_all(edit state: State, technician: Str) {
+  for (job, loan) in state.loans.all().to_list() {
+    if loan.is_claimed_by(technician) { state.loans.put(job, Loan { ..loan, stage: :proposed }) }
+  }
+
+  for (id, item) in items.away(state.items) {
+    if item.place is :left(_, _, some(person)) and person.id == technician {
+      state.items.put(id, item.with_returner(none))
+    }
+  }
+}
