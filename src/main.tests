@@ -332,6 +332,28 @@ test "a room can be removed once it has no items or lectures" {
   })
 }
 
+test "a lecturer is told what's coming, and the supervisor sees what's at risk" {
+  with_server(() => {
+    sue = log_in("sue")
+    lea = hire(sue, "lea", "lecturer")
+    _ = fail_microphone(sue)
+    _ = book(sue, "later", "a", "14:00", "15:00")
+    _ = sue.delete("/items/mic-a/fault")
+    expect sue.get("/risks").int_at("risks.size") == 0
+
+    report = lea.post("/items/mic-a/fault", `{"note":"No sound"}`)
+    expect report.json_at("fault.substitutes.0.items") == `["mic-b","lead"]`
+    first = sue.get("/risks?limit=1")
+    expect first.text_at("risks.0.problems.0.reason") == "substitute_unclaimed"
+    expect first.json_at("has_more") == "true"
+
+    carry_out(sue, "/jobs/{first.int_at("risks.0.problems.0.job")}")
+    expect lea.get("/items/mic-a").text_at("fault.substitutes.0.status") == "delivered"
+    expect sue.get("/risks").text_at("risks.0.lecture.id") == "later"
+    expect sue.get("/risks?hours=4").int_at("risks.size") == 0
+  })
+}
+
 // The access test and the request search find each route by themselves, and start from this.
 fn set_up_department(name: Str) -> Customer {
   sue = log_in("sue")
@@ -339,6 +361,8 @@ fn set_up_department(name: Str) -> Customer {
   lecturer = hire(sue, "{name}-lecturer", "lecturer")
   _ = sue.put("/rooms/{name}-hall", `{"name":"Hall"}`)
   _ = sue.put("/rooms/{name}-store", `{"name":"Store"}`)
+  for room in ["attic", "shed"] { _ = sue.put("/rooms/{name}-{room}", `{"name":"Empty"}`) }
+  _ = sue.delete("/rooms/{name}-shed")
   _ = sue.put("/walkways/{name}-hall/{name}-store", `{"seconds":60}`)
   _ = book(sue, "{name}-optics", "{name}-hall", "09:00", "11:00")
   _ = add_microphone(sue, "{name}-mic", "xlr", "{name}-hall")
@@ -352,10 +376,12 @@ fn set_up_department(name: Str) -> Customer {
       (technician, "/people/*"),
       (technician, "PUT DELETE /* except /items/:id/fault"),
       (technician, "POST /items"),
+      (technician, "/risks"),
       (lecturer, "/people/*"),
       (lecturer, "PUT DELETE /*"),
       (lecturer, "POST /items"),
       (lecturer, "/jobs/*"),
+      (lecturer, "/risks"),
     ],
   }
 }

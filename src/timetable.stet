@@ -40,6 +40,18 @@ pub fn coming(timetable: Timetable, room: Str, time: Moment, limit: Int) -> List
   timetable.all_by(it => it.room_and_end).under(room).after((room, time)).limit(limit).to_list()
 }
 
+// Returns the room's lectures that are in progress at any time from `from` until `to`.
+pub fn between(timetable: Timetable, room: Str, from: Moment, to: Moment) -> List<(Text, Lecture)> {
+  var found = List<(Text, Lecture)>()
+  for row in timetable.all_by(it => it.room_and_end).under(room).after((room, from)) {
+    if row.value().starts >= to { break }
+
+    found.push((row.key(), row.value()))
+  }
+
+  found
+}
+
 // When the room next needs its own items. That's in the past if it has a lecture in progress.
 pub fn needed_at(timetable: Timetable, room: Str, now: Moment) -> Moment? {
   coming(timetable, room, now, 1).first().map(((_, lecture)) => lecture.starts)

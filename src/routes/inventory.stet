@@ -5,10 +5,12 @@ import server/http { Request, Response }
 import server/verbs { Verbs }
 import /src/access { Member, Supervisor, Technician }
 import /src/corrections
+import /src/dispatch
 import /src/fittings { Fitting }
 import /src/items { Fault, Item, Remark, max_faults, max_items }
+import /src/loans { Loan }
 import /src/names { Id }
-import /src/state { database }
+import /src/state { State, database }
 import ./lectures { PageSize }
 
 pub fn add_routes(edit router: http.Router<Text>) {
@@ -25,7 +27,25 @@ pub fn add_routes(edit router: http.Router<Text>) {
 
 const adapter_kind = "adapter"
 
-data FaultView is Json { note: Text, reported_by: Text, reported_at: Moment }
+type Progress = proposed | on_its_way | delivered
+data SubstituteView is Json { status: Progress, items: List<Text>, lent_until: Moment }
+
+data FaultView is Json {
+  note: Text,
+  reported_by: Text,
+  reported_at: Moment,
+  substitutes: List<SubstituteView>,
+}
+
+fn substitute_view(loan: Loan) -> SubstituteView {
+  status: Progress = match loan.stage {
+    :proposed => :proposed
+    :claimed(_) => :on_its_way
+    :delivered => :delivered
+  }
+
+  SubstituteView { status, items: loan.parts.map(part => part.item), lent_until: loan.until }
+}
 
 // It has either `room` or `carried_by`.
 pub data ItemView {
@@ -42,13 +62,12 @@ pub data ItemView {
 
 pub ItemView is Json
 
-pub fn view(id: Str, item: Item) -> ItemView {
+pub fn view(state: State, id: Str, item: Item) -> ItemView {
   kind: Text = if item.fitting.intake is :device(name) { name } else { adapter_kind }
   socket: Text? = if item.fitting.intake is :adapter(connector) { connector } else { none }
-  fault = item.fault.map((Fault { note, reported_by, reported_at }) => FaultView {
-    note,
-    reported_by,
-    reported_at,
+  fault = item.fault.map((Fault { note, reported_by, reported_at }) => {
+    substitutes = loans.standing_in_for(state.loans, id).map(((_, loan)) => substitute_view(loan))
+    FaultView { note, reported_by, reported_at, substitutes }
   })
 
   ItemView {
@@ -72,17 +91,17 @@ fn list_items(_: Member, request: Request, wanted: Wanted) -> ItemPage {
     page = if wanted.room is some(room) {
       state.items
         .all_with_key(it => it.room, room)
-        .page(wanted.from, wanted.limit, (id, item) => view(id, item))
+        .page(wanted.from, wanted.limit, (id, item) => view(state, id, item))
     } else {
-      state.items.all().page(wanted.from, wanted.limit, (id, item) => view(id, item))
+      state.items.all().page(wanted.from, wanted.limit, (id, item) => view(state, id, item))
     }
 
     ItemPage { items: page.items, next: page.next }
   })
 }
 
-fn show_item(_: Member, id: Id) -> ItemView {
-  view(id, error.found(database.state().items.get(id)))
+fn show_item(_: Member, request: Request, id: Id) -> ItemView {
+  database.read(request, state => view(state, id, error.found(state.items.get(id))))
 }
 
 data NewItem is Json { id: Id, kind: Id, socket: Id?, plug: Id, home: Id }
@@ -111,7 +130,7 @@ fn add_item(caller: Supervisor, request: Request, new: NewItem) -> Response {
     }
 
     state.items.insert(new.id, item)
-    http.json_of(201, view(new.id, item))
+    http.json_of(201, view(state, new.id, item))
   })
 }
 
@@ -146,7 +165,7 @@ fn rehome_item(caller: Supervisor, request: Request, id: Id, to: Destination) ->
 
 fn list_faults(_: Member, request: Request) -> ItemPage {
   database.read(request, state => ItemPage {
-    items: items.broken(state.items).map(((id, item)) => view(id, item)),
+    items: items.broken(state.items).map(((id, item)) => view(state, id, item)),
   })
 }
 
@@ -156,7 +175,7 @@ data Report is Json { note: Remark = "" }
 fn report_fault(caller: Member, request: Request, id: Id, report: Report) -> Response {
   database.write(request, caller, (state, tx) => {
     var item = error.found(state.items.get(id))
-    if not item.works() { return http.json_of(200, view(id, item)) }
+    if not item.works() { return http.json_of(200, view(state, id, item)) }
     if state.items.count_by(it => it.works, false) >= max_faults {
       fail error.conflict("there are too many open faults", code: "over_quota")
     }
@@ -168,7 +187,8 @@ fn report_fault(caller: Member, request: Request, id: Id, report: Report) -> Res
     }
 
     state.items.put(id, item)
-    http.json_of(201, view(id, item))
+    dispatch.run(edit state, tx.now)  // ahead of the change's own run, so the reply has the plan
+    http.json_of(201, view(state, id, item))
   })
 }
 

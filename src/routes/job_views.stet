@@ -81,7 +81,7 @@ fn fetch_job(
     pickups: loan.parts.map(part => {
       item = state.part(part.item)
       walk = if item.room() is some(room) { walks.between(loan.hall, room) } else { none }
-      Pickup { item: inventory.view(part.item, item), walk_seconds: walk?.seconds() }
+      Pickup { item: inventory.view(state, part.item, item), walk_seconds: walk?.seconds() }
     }),
     lecture: next_lecture(state, loan.hall, needed_from),
     lent_until: loan.until,
@@ -113,7 +113,7 @@ fn return_job(
     },
     technician,
     to: item.home,
-    pickups: [Pickup { item: inventory.view(item_id, item), walk_seconds: walk?.seconds() }],
+    pickups: [Pickup { item: inventory.view(state, item_id, item), walk_seconds: walk?.seconds() }],
     leave_by: if lecture is some(next) and walk is some(time) {
       loans.leave_by(next.starts, time)
     } else {

@@ -7,11 +7,13 @@ import server/saved_state { Tx }
 import server/verbs { Verbs }
 import /src/access { Member, Supervisor }
 import /src/names { Id, Title }
+import /src/risks { Problem }
 import /src/state { State, database }
 import /src/timetable { Lecture, max_lectures, max_lectures_per_room }
 
 pub fn add_routes(edit router: http.Router<Text>) {
   router.read("GET /lectures", list_lectures)
+  router.read("GET /risks", list_risks)
   router.write("PUT /lectures/:id", put_lecture)
   router.write("DELETE /lectures/:id", remove_lecture)
   router.background(() => {
@@ -52,6 +54,21 @@ fn list_lectures(_: Member, request: Request, wanted: Wanted) -> LecturePage {
     }
 
     LecturePage { lectures: page.items, next: page.next }
+  })
+}
+
+type Hours = Int where 1 <= it <= 336
+data Outlook is http.Query { hours: Hours = 24, limit: PageSize = 100 }
+data RiskView is Json { lecture: LectureView, problems: List<Problem> }
+data RiskList is Json { risks: List<RiskView>, has_more: Bool }
+
+fn list_risks(_: Supervisor, request: Request, outlook: Outlook) -> RiskList {
+  now = Clock.now()
+  database.read(request, state => {
+    found = risks.find(state, now, now + outlook.hours * 1h, outlook.limit + 1)
+    shown = found.first_items(outlook.limit)
+      .map(risk => RiskView { lecture: view(risk.id, risk.lecture), problems: risk.problems })
+    RiskList { risks: shown, has_more: found.size > outlook.limit }
   })
 }
 

@@ -1,0 +1,98 @@
+// Which coming lectures may be short of equipment, and why.
+import json { Json }
+import ./dispatch { lead_time }
+import ./items { Item }
+import ./loans { can_return, leave_by }
+import ./state { State }
+import ./timetable { Lecture }
+import ./walking { Walks }
+
+pub type Reason =
+  | no_substitute    // The item is broken, and nothing can be borrowed for the whole lecture.
+  | not_yet_planned  // It's broken, and it's too early to look for a replacement.
+  | substitute_unclaimed
+  | substitute_on_its_way
+  | return_unclaimed  // It's away, has to set off within the hour, and nobody has the job.
+  | return_late       // It's away, and can't be back and set up by the start.
+
+pub data Problem is Json { item: Text, reason: Reason, job: Int? }
+pub data Risk { id: Text, lecture: Lecture, problems: List<Problem> }
+
+// Returns the lectures at risk that are in progress or start before `horizon`, the most urgent
+// first, and at most `limit` of them.
+pub fn find(state: State, now: Moment, horizon: Moment, limit: Int) -> List<Risk> {
+  missing = state.items.all()
+    .to_list()
+    .filter(((_, item)) => not item.works() or item.place is not :home)
+    .group_by(((_, item)) => item.home)
+
+  var lectures = List<(Text, Lecture)>()
+  for hall, _ in missing {
+    lectures.append(timetable.between(state.lectures, hall, now, horizon))
+  }
+
+  lectures.sort_by(((_, lecture)) => lecture.urgency(now))
+
+  var risks = List<Risk>(), walks = state.walks()
+  for (id, lecture) in lectures {
+    if risks.size >= limit { break }
+
+    problems = missing[lecture.room].filter_map(((item_id, item)) => {
+      problem(state, edit walks, item_id, item, lecture, now)
+    })
+
+    if not problems.is_empty() { risks.push(Risk { id, lecture, problems }) }
+  }
+
+  risks
+}
+
+// `item` belongs to the lecture's hall, and is broken or away.
+fn problem(
+  state: State,
+  edit walks: Walks,
+  id: Str,
+  item: Item,
+  lecture: Lecture,
+  now: Moment,
+) -> Problem? {
+  covering =
+    loans.standing_in_for(state.loans, id).filter(((_, loan)) => loan.until >= lecture.ends)
+  if covering.any(((_, loan)) => loan.stage is :delivered) { return none }
+
+  if item.works() {
+    reason = try return_trouble(state, edit walks, id, item, lecture, now)
+    return Problem { item: id, reason, job: item.return_job() }
+  }
+
+  if covering.min_by(((_, loan)) => loan.until) is some((job, loan)) {
+    reason: Reason = if loan.stage is :proposed {
+      :substitute_unclaimed
+    } else {
+      :substitute_on_its_way
+    }
+
+    return Problem { item: id, reason, job }
+  }
+
+  reason: Reason = if lecture.starts > now + lead_time { :not_yet_planned } else { :no_substitute }
+  Problem { item: id, reason, job: none }
+}
+
+fn return_trouble(
+  state: State,
+  edit walks: Walks,
+  id: Str,
+  item: Item,
+  lecture: Lecture,
+  now: Moment,
+) -> Reason? {
+  walk = walks.between(item.returns_from(), item.home) else return :return_late
+  is_lent = loans.holding(state.loans, id) is not none
+
+  // The dispatcher ends each loan in time, so only an item that's free to go can be late.
+  if not is_lent and not can_return(now, walk, lecture.starts) { return :return_late }
+
+  is_soon = leave_by(lecture.starts, walk) <= now + lead_time
+  if is_soon and item.returner() is none { :return_unclaimed } else { none }
+}

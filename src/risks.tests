@@ -1,0 +1,53 @@
+import ./helpers { at, corridor, lecture, person }
+import ./work
+
+// Runs the dispatcher, and describes the problems of the next day's lectures.
+fn risks_at(edit state: State, time: Duration) -> List<Text> {
+  dispatch.run(edit state, at(time))
+  find(state, at(time), at(time + 24h), 10).flat_map(risk => {
+    risk.problems.map(problem => "{risk.id}: {problem.item} {problem.reason.name}")
+  })
+}
+
+fn fetch_microphone(edit state: State) {
+  dispatch.run(edit state, at(0m))
+  work.claim_job(edit state, 1, person("tom"))
+  work.collect(edit state, 1, "mic-b", person("tom"), at(1m))
+  work.deliver(edit state, 1, person("tom"))
+}
+
+test "a lecture is at risk until its substitute is in the hall" {
+  var state = corridor()
+  expect risks_at(edit state, 0m) == ["optics: mic-a substitute_unclaimed"]
+  work.claim_job(edit state, 1, person("tom"))
+  expect risks_at(edit state, 0m) == ["optics: mic-a substitute_on_its_way"]
+  fetch_microphone(edit state)
+  expect risks_at(edit state, 2m).is_empty()
+}
+
+test "a hall's later lectures are at risk for as long as its item is broken" {
+  var state = corridor()
+  state.lectures.put("later", lecture("a", 5h, 6h))
+  state.lectures.put("next-week", lecture("a", 168h, 169h))
+  for id in ["mic-b", "mic-c"] { state.items.remove(id) }
+  expect risks_at(edit state, 0m) == ["optics: mic-a no_substitute", "later: mic-a not_yet_planned"]
+}
+
+test "a lender's lecture is at risk while nobody has its return, and once that's late" {
+  var state = corridor()
+  state.lectures.put("next-door", lecture("b", 2h, 3h))
+  fetch_microphone(edit state)
+  expect risks_at(edit state, 53m).is_empty()
+  expect risks_at(edit state, 54m) == ["next-door: mic-b return_unclaimed"]
+  work.claim_job(edit state, 2, person("tom"))
+  expect risks_at(edit state, 114m).is_empty()
+  expect risks_at(edit state, 115m) == ["next-door: mic-b return_late"]
+}
+
+test "a lecture is at risk if its substitute is called back before the end" {
+  var state = corridor()
+  state.items.remove("mic-c")
+  fetch_microphone(edit state)
+  state.lectures.put("new", lecture("b", 40m, 2h))
+  expect risks_at(edit state, 10m) == ["optics: mic-a no_substitute", "new: mic-b return_unclaimed"]
+}
