@@ -126,3 +126,12 @@ test "a claimed job is called off if the fault is mended, or the lecture is canc
 
   expect loans_at(edit state, 1m).is_empty()
 }
+
+test "with no time to gather a microphone and its adapter, one that fits is fetched from farther" {
+  var state = corridor()
+  state.walkways.put(("a", "store"), walking.Walkway { seconds: 150 })
+  state.items.put("mic-b", microphone("b", "trs"))
+  state.items.put("lead", adapter("store", "trs", "xlr"))
+  expect loans_at(edit state, 52m) == ["a: mic-b+lead until 60"]
+  expect loans_at(edit state, 53m) == ["a: mic-c until 60"]
+}

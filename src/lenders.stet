@@ -44,27 +44,41 @@ pub fn Lenders.borrow(
   hall: Str,
   until: Moment,
 ) -> (List<Part>, Duration)? {
-  chosen = try @stock.nearest(wanted, part => {
-    offer = @offers[part]
-    if offer.is_taken { return none }
+  var chosen = try @stock.nearest(wanted, part => @offers[part].walk_from(edit walks, hall, until))
 
-    walk_home = try walks.between(hall, offer.home)
-    if not can_return(until, walk_home, offer.needed_at) { return none }
+  // Gathering parts from several rooms can take longer than going farther for one that fits.
+  if @now + @fetch_time(edit walks, hall, chosen) >= until {
+    chosen = try @stock.nearest(wanted, part => {
+      if @offers[part].fitting == wanted {
+        @offers[part].walk_from(edit walks, hall, until)
+      } else {
+        none
+      }
+    })
+  }
 
-    if offer.room == offer.home { walk_home } else { walks.between(hall, offer.room) }
-  })
-
-  fetch_time = try walks.round_trips(hall, chosen.map(part => @offers[part].room))
+  fetch_time = @fetch_time(edit walks, hall, chosen)
   if @now + fetch_time >= until { return none }
 
   for part in chosen { @offers[part].is_taken = true }
   parts = chosen.map(part => {
-    offer = @offers[part]
-    Part {
-      item: offer.item,
-      walk_home: walks.between(hall, offer.home) else panic("it was in reach"),
-    }
+    Offer { item, home, .. } = @offers[part]
+    Part { item, walk_home: walks.between(hall, home) else panic("it was in reach") }
   })
 
   (parts, fetch_time)
+}
+
+// How far this is from `hall`, or none if it can't be lent there until then.
+fn Offer.walk_from(self, edit walks: Walks, hall: Str, until: Moment) -> Duration? {
+  if @is_taken { return none }
+
+  walk_home = try walks.between(hall, @home)
+  if not can_return(until, walk_home, @needed_at) { return none }
+
+  if @room == @home { walk_home } else { walks.between(hall, @room) }
+}
+
+fn Lenders.fetch_time(self, edit walks: Walks, hall: Str, parts: [Size]) -> Duration {
+  walks.round_trips(hall, parts.map(part => @offers[part].room)) else panic("they were in reach")
 }

@@ -1,0 +1,226 @@
+// Plays random days on a small campus, and after each step checks NOTES.md's rules in the plainest
+// way. The checks use none of the dispatcher's searches, indexes or arithmetic.
+import random { Rng }
+import server/saved_state
+import ./corrections
+import ./dispatch
+import ./helpers { adapter, at, break_item, lecture, microphone, person }
+import ./items { Item }
+import ./risks
+import ./state { State }
+import ./timetable { Lecture }
+import ./walking { Walkway }
+import ./work
+
+const rooms: List<Text> = ["a", "b", "c", "d", "store"]
+const plugs: List<Text> = ["xlr", "trs", "usb"]
+const technicians: List<Text> = ["tom", "tia"]
+const item_count = 14
+
+// `whereabouts` is the test's own record of each item's room or carrier.
+type Day {
+  rng: Rng,
+  state: State = State {},
+  time: Duration = 0s,
+  whereabouts: Map<Text, Text> = Map(),
+}
+
+fn Day.pick(edit self, choices: [Text]) -> Text { choices[@rng.below(choices.size)] }
+fn Day.now(self) -> Moment { at(@time) }
+
+fn Day.new(seed: u64) -> Day {
+  var day = Day { rng: random.new(seed) }
+  for i in 1..rooms.size { day.lay_walkway(rooms[i - 1], rooms[i]) }
+  for i in 0..item_count {
+    (home, plug) = (day.pick(rooms), day.pick(plugs))
+    item = if i < 8 { microphone(home, plug) } else { adapter(home, day.pick(plugs), plug) }
+    day.state.items.put("{i}", item)
+    day.whereabouts["{i}"] = home
+  }
+
+  day
+}
+
+fn Day.lay_walkway(edit self, a: Str, b: Str) {
+  if a != b {
+    @state.walkways.put(walking.key(a, b), Walkway { seconds: @rng.below(5) * 60 })
+  }
+}
+
+// Makes one random change, as `user`.
+fn Day.act(edit self, user: Str) {
+  id = "{@rng.below(item_count)}"
+  item = @state.part(id)
+  (room, other) = (@pick(rooms), @pick(rooms))
+  match @rng.below(40) {
+    0..=4 => @book(@pick(rooms[..4]))
+    5 => @state.lectures.remove("{@rng.below(20)}")
+    6..=7 => break_item(edit @state, id)
+    8..=11 => @state.items.put(id, Item { ..item, fault: none })
+    12 => @lay_walkway(room, other)
+    13 => {
+      corrections.relocate(edit @state, id, item, room)
+      @whereabouts[id] = room
+    }
+    14 => corrections.rehome(edit @state, id, item, room)
+    15 => if @rng.below(4) == 0 {
+      @state.walkways.remove(walking.key(room, other))
+    } else {
+      corrections.release_all(edit @state, user)
+    }
+    16..=21 => @wait((1 + @rng.below(15)) * 1m)
+    else => @work(user) catch _ {}  // A refusal changes nothing.
+  }
+}
+
+fn Day.book(edit self, hall: Str) {
+  (id, starts) = ("{@rng.below(20)}", @time + @rng.below(100) * 1m)
+  new = lecture(hall, starts, starts + (10 + @rng.below(50)) * 1m, @rng.below(2) == 0)
+  if not timetable.clashes(@state.lectures, id, new) { @state.lectures.put(id, new) }
+}
+
+// Time passes, up to the alarm at most. The plan mustn't have needed to change before then.
+fn Day.wait(edit self, time: Duration) {
+  @time = min(@time + time, (@state.alarm.get(0) else at(forever)) - at(0s))
+  var earlier = copy @state
+  dispatch.run(edit earlier, @now() - 1ms)
+  expect earlier.loans.all().to_list() == @state.loans.all().to_list()
+}
+
+// Takes the next step of some job, whether or not it's this user's.
+fn Day.work(edit self, user: Str) {
+  jobs =
+    List.filled_by(@state.last_job_id, i => i + 1).filter(job => work.find(@state, job) is not none)
+  job = @rng.choice(jobs) else return
+  found = work.find(@state, job) else panic("it was just found")
+  (ids, to): (List<Text>, Text) = match found {
+    :fetch(loan) => (loan.parts.map(part => part.item), loan.hall)
+    :bring_back(id, item) => ([id], item.home)
+  }
+
+  if found.technician() is none { return work.claim_job(edit @state, job, person(user)) }
+  if @rng.below(20) == 0 { return work.release(edit @state, job, person(user)) }
+
+  if ids.first_where(id => @whereabouts[id] != user) is some(id) {
+    work.collect(edit @state, job, id, person(user), @now())
+    @whereabouts[id] = user
+  } else {
+    work.deliver(edit @state, job, person(user))
+    for id in ids { @whereabouts[id] = to }
+  }
+}
+
+fn Day.walk(self, from: Str, to: Str) -> Duration {
+  var best = Map.of(rooms, room => (room, if room == from { 0s } else { forever }))
+  for _ in rooms {
+    for ((a, b), walkway) in @state.walkways.all().to_list() {
+      best[a] = min(best[a], best[b] + walkway.seconds * 1s)
+      best[b] = min(best[b], best[a] + walkway.seconds * 1s)
+    }
+  }
+
+  best[to]
+}
+
+fn Day.is_spare(self, item: Item, hall: Str, until: Moment) -> Bool {
+  walk = @walk(hall, item.home)
+  walk < 24h and item.fault is none and @state.lectures.all().values().all(other => {
+    other.room != item.home or other.ends <= @now() or until + walk + 5m <= other.starts
+  })
+}
+
+fn Day.check_loans(self) {
+  var promised = List<Text>()
+  for loan in @state.loans.all().values() {
+    wanted = @state.part(loan.broken).fitting
+    var intake = copy wanted.intake
+    for part in loan.parts {
+      item = @state.part(part.item)
+      expect @is_spare(item, loan.hall, loan.until) and item.fitting.intake == intake
+      expect not promised.has(part.item)
+      place = @whereabouts[part.item]
+      expect match loan.stage {
+        :proposed => rooms.has(place)
+        :claimed(technician) => rooms.has(place) or place == technician.id
+        :delivered => place == loan.hall
+      }
+
+      promised.push(part.item)
+      intake = :adapter(item.fitting.plug)
+    }
+
+    expect loan.parts.size > 0 and intake == :adapter(wanted.plug) and @now() < loan.until
+  }
+}
+
+fn Day.check_items(self) {
+  for (id, item) in @state.items.all().to_list() {
+    expect (item.room() else item.carrier()?.id) == some(@whereabouts[id])
+    has_job =
+      item.return_job() is some(job) and work.find(@state, job) == some(:bring_back(id, item))
+    expect has_job == (@whereabouts[id] != item.home)
+  }
+}
+
+// A lecture in progress that lacks an item is at risk. If a free item would fit, it has a loan.
+fn Day.check_lectures(self) {
+  at_risk = risks.find(@state, @now(), @now() + 1h, 100).map(risk => risk.id)
+  loans = @state.loans.all().values()
+  for (lecture_id, running) in @state.lectures.all().to_list() {
+    if not (running.starts <= @now() < running.ends) { continue }
+
+    for (id, item) in @state.items.all().to_list() {
+      if item.home != running.room or (item.works() and @whereabouts[id] == item.home) { continue }
+
+      covering = loans.filter(loan => loan.broken == id and loan.until >= running.ends)
+      expect at_risk.has(lecture_id) or covering.any(loan => loan.stage is :delivered)
+      if covering.is_empty() and not item.works() { expect not @has_free_twin(item, running) }
+    }
+  }
+}
+
+fn Day.has_free_twin(self, broken: Item, running: Lecture) -> Bool {
+  promised = @state.loans.all().values().flat_map(loan => loan.parts.map(part => part.item))
+  @state.items.all().to_list().any(((id, item)) => {
+    item.fitting == broken.fitting
+      and item.place is :home
+      and not promised.has(id)
+      and @is_spare(item, running.room, running.ends)
+      and @now() + @walk(running.room, item.home) * 2 < running.ends
+  })
+}
+
+// Returns whether a substitute with an adapter was ever delivered.
+fn play(seed: u64) -> Bool {
+  var day = Day(seed), used_adapter = false
+  for _ in 0..300 {
+    user = day.pick(technicians)
+    before = copy day.state
+    day.act(user)
+    dispatch.run(edit day.state, day.now())
+
+    var tx = saved_state.fake_tx(user, day.now(), role: 2)
+    saved_state.run_rules(before, day.state, edit tx)
+    expect tx.broken_rule is none
+    day.check_loans()
+    day.check_items()
+    day.check_lectures()
+    if day.state.loans.all()
+        .values()
+        .any(loan => loan.stage is :delivered and loan.parts.size > 1) {
+      used_adapter = true
+    }
+  }
+
+  used_adapter
+}
+
+test "the rules hold all through a random day" (seed: u64) {
+  set_time_limit(120s)
+  _ = play(seed)
+}
+
+test "the rules hold on 200 fixed days, which are busy enough to mean something" {
+  set_time_limit(120s)
+  expect List.filled_by(200, seed => play(u64(seed))).count(used_adapter => used_adapter) >= 20
+}
