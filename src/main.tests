@@ -354,6 +354,66 @@ test "a lecturer is told what's coming, and the supervisor sees what's at risk" 
   })
 }
 
+test "when two halls' faults are reported at once, only one is promised the spare" {
+  with_server(() => {
+    sue = log_in("sue")
+    _ = fail_microphone(sue)
+    _ = sue.delete("/items/mic-a/fault")
+    _ = sue.put("/rooms/c", `{"name":"Hall"}`)
+    _ = sue.put("/walkways/b/c", `{"seconds":30}`)
+    _ = book(sue, "botany", "c", "09:00", "10:00")
+    _ = add_microphone(sue, "mic-c", "xlr", "c")
+
+    paths = ["/items/mic-a/fault", "/items/mic-c/fault"]
+    statuses = simulate(only: [], () => tasks.map_index(2, i => sue.post(paths[i], `{}`).status()))
+    expect statuses == [201, 201]
+    expect sue.get("/jobs").int_at("jobs.size") == 1
+    expect sue.get("/risks").contains("no_substitute")
+  })
+}
+
+test "when a lender is booked just as its item is collected, the item stays or is sent back" {
+  with_server(() => {
+    sue = log_in("sue")
+    tom = hire(sue, "tom", "technician")
+    path = fail_microphone(sue)
+    _ = tom.post("{path}/claim", "")
+    (collected, booked) = simulate(only: [], () => {
+      tasks.all(() => collect(tom, path, "mic-b"), () => book(sue, "new", "b", "09:30", "10:30"))
+    })
+
+    expect booked.status() == 200
+    jobs = tom.get("/jobs")
+    if collected.status() == 200 {
+      expect jobs.int_at("jobs.size") == 1 and jobs.text_at("jobs.0.to") == "b"
+      expect jobs.text_at("jobs.0.status") == "claimed"
+    } else {
+      expect collected.status() == 404 and jobs.int_at("jobs.size") == 0
+      expect tom.get("/items/mic-b").text_at("room") == "b"
+    }
+  })
+}
+
+// `simulate` runs this with a crash, a power loss or a disk fault at each write in turn.
+test "whatever fails, a delivery is saved whole, with its return jobs, or not at all" {
+  with_server(() => {
+    sue = log_in("sue")
+    path = fail_microphone(sue)
+    _ = sue.post("{path}/claim", "")
+    for item in ["mic-b", "lead"] { _ = collect(sue, path, item) }
+    deliverer = sue.with_header("idempotency-key", "delivery")
+    reply = simulate(() => deliverer.post("{path}/deliver", ""))
+
+    in_hall = sue.get("/items?room=a").int_at("items.size")
+    jobs = sue.get("/jobs").int_at("jobs.size")
+    expect (in_hall, jobs) == (3, 2)
+      or ((in_hall, jobs) == (1, 3) and reply.end is not :status(204))
+
+    expect deliverer.post("{path}/deliver", "").status() == 204
+    expect sue.get("/items?room=a").int_at("items.size") == 3
+  })
+}
+
 // The access test and the request search find each route by themselves, and start from this.
 fn set_up_department(name: Str) -> Customer {
   sue = log_in("sue")
