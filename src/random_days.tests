@@ -7,12 +7,13 @@ import ./dispatch
 import ./helpers { adapter, at, break_item, lecture, microphone, person }
 import ./items { Item }
 import ./risks
+import ./rooms { Room }
 import ./state { State }
 import ./timetable { Lecture }
 import ./walking { Walkway }
 import ./work
 
-const rooms: List<Text> = ["a", "b", "c", "d", "store"]
+const room_ids: List<Text> = ["a", "b", "c", "d", "store"]
 const plugs: List<Text> = ["xlr", "trs", "usb"]
 const technicians: List<Text> = ["tom", "tia"]
 const item_count = 14
@@ -30,9 +31,10 @@ fn Day.now(self) -> Moment { at(@time) }
 
 fn Day.new(seed: u64) -> Day {
   var day = Day { rng: random.new(seed) }
-  for i in 1..rooms.size { day.lay_walkway(rooms[i - 1], rooms[i]) }
+  for room in room_ids { day.state.rooms.put(room, Room { name: "Room" }) }
+  for i in 1..room_ids.size { day.lay_walkway(room_ids[i - 1], room_ids[i]) }
   for i in 0..item_count {
-    (home, plug) = (day.pick(rooms), day.pick(plugs))
+    (home, plug) = (day.pick(room_ids), day.pick(plugs))
     item = if i < 8 { microphone(home, plug) } else { adapter(home, day.pick(plugs), plug) }
     day.state.items.put("{i}", item)
     day.whereabouts["{i}"] = home
@@ -51,9 +53,9 @@ fn Day.lay_walkway(edit self, a: Str, b: Str) {
 fn Day.act(edit self, user: Str) {
   id = "{@rng.below(item_count)}"
   item = @state.part(id)
-  (room, other) = (@pick(rooms), @pick(rooms))
+  (room, other) = (@pick(room_ids), @pick(room_ids))
   match @rng.below(40) {
-    0..=4 => @book(@pick(rooms[..4]))
+    0..=4 => @book(@pick(room_ids[..4]))
     5 => @state.lectures.remove("{@rng.below(20)}")
     6..=7 => break_item(edit @state, id)
     8..=11 => @state.items.put(id, Item { ..item, fault: none })
@@ -111,8 +113,8 @@ fn Day.work(edit self, user: Str) {
 }
 
 fn Day.walk(self, from: Str, to: Str) -> Duration {
-  var best = Map.of(rooms, room => (room, if room == from { 0s } else { forever }))
-  for _ in rooms {
+  var best = Map.of(room_ids, room => (room, if room == from { 0s } else { forever }))
+  for _ in room_ids {
     for ((a, b), walkway) in @state.walkways.all().to_list() {
       best[a] = min(best[a], best[b] + walkway.seconds * 1s)
       best[b] = min(best[b], best[a] + walkway.seconds * 1s)
@@ -140,8 +142,8 @@ fn Day.check_loans(self) {
       expect not promised.has(part.item)
       place = @whereabouts[part.item]
       expect match loan.stage {
-        :proposed => rooms.has(place)
-        :claimed(technician) => rooms.has(place) or place == technician.id
+        :proposed => room_ids.has(place)
+        :claimed(technician) => room_ids.has(place) or place == technician.id
         :delivered => place == loan.hall
       }
 
