@@ -7,6 +7,9 @@ pub type Stock {
   pub readonly fittings: List<Fitting> = [],
   parts_by_intake: Map<Intake, List<Size>> = Map(),
 }
+  claim every intake, parts in @parts_by_intake {
+    every part in parts { part < @fittings.size and @fittings[part].intake == intake }
+  }
 
 pub fn Stock.new(fittings: [Fitting]) -> Stock {
   var stock = Stock {}
@@ -31,11 +34,23 @@ Candidate is Ordered
 // It chooses the substitute whose farthest part is nearest. Among those, it leans toward fewer
 // parts, then less walking, then earlier parts. This is Dijkstra's search over types of plug.
 pub fn Stock.nearest(self, wanted: Fitting, walk_to: fn(Size) -> Duration?) -> List<Size>? {
+  // **A substitute connects.**
+  claim if result is some(parts) {
+    leads_to(@fittings, parts, wanted.intake)
+      and @fittings[parts[parts.size - 1]].plug == wanted.plug
+  }
+
   var links = List<Link>(), candidates = Heap<Candidate>(), reached = Set<Str>()
   var intake = copy wanted.intake, previous: Size? = none, so_far = Candidate {}
   loop {
+    invariant is_trail(@fittings, links, wanted.intake)
+    invariant may_follow(@fittings, links, previous, intake, wanted.intake)
+
     if @parts_by_intake.get(intake) is some(parts) {
       for part in parts {
+        invariant is_trail(@fittings, links, wanted.intake)
+        invariant may_follow(@fittings, links, previous, intake, wanted.intake)
+
         walk = walk_to(part) else continue
         candidates.push(so_far.with_part(walk, links.size), (a, b) => a < b)
         links.push(Link { part, previous })
@@ -48,7 +63,9 @@ pub fn Stock.nearest(self, wanted: Fitting, walk_to: fn(Size) -> Duration?) -> L
     }
 
     plug = @fittings[links[so_far.link].part].plug
-    if plug == wanted.plug { return chain_to(links, so_far.link) }
+    if plug == wanted.plug {
+      return chain_to(links, so_far.link, proof_only(@fittings), proof_only(wanted.intake))
+    }
 
     reached.add(plug)
     intake = :adapter(plug)
@@ -60,12 +77,56 @@ fn Candidate.with_part(self, walk: Duration, link: Size) -> Candidate {
   Candidate { farthest: max(@farthest, walk), parts: @parts + 1, total: @total + walk, link }
 }
 
-fn chain_to(links: [Link], last: Size) -> List<Size> {
+fn chain_to(
+  links: [Link],
+  last: Size,
+  fittings: ProofOnly<List<Fitting>>,
+  first: ProofOnly<Intake>,
+) -> List<Size> {
+  proved require is_trail(fittings, links, first)
+  claim leads_to(fittings, result, first) and result[result.size - 1] == links[last].part
+
   var parts: List<Size> = [links[last].part], at = last
   while links[at].previous is some(previous) {
+    invariant at < links.size and parts.size > 0 and parts[0] == links[at].part
+    invariant parts[parts.size - 1] == links[last].part and plug_together(fittings, parts)
+
     at = previous
     parts.insert(0, links[at].part)
   }
 
   parts
+}
+
+// Each part after the first is an adapter whose socket takes the plug of the one before.
+spec fn plug_together(fittings: [Fitting], parts: [Size]) -> Bool {
+  (every part in parts { part < fittings.size }) and every i in 1..parts.size {
+    fittings[parts[i]].intake is :adapter(socket) and socket == fittings[parts[i - 1]].plug
+  }
+}
+
+spec fn leads_to(fittings: [Fitting], parts: [Size], first: Intake) -> Bool {
+  parts.size > 0 and plug_together(fittings, parts) and fittings[parts[0]].intake == first
+}
+
+// Whether a part with this intake may come next after the link at `previous`.
+spec fn may_follow(
+  fittings: [Fitting],
+  links: [Link],
+  previous: Size?,
+  intake: Intake,
+  first: Intake,
+) -> Bool {
+  at = previous else return intake == first
+  at < links.size
+    and links[at].part < fittings.size
+    and intake is :adapter(socket)
+    and socket == fittings[links[at].part].plug
+}
+
+spec fn is_trail(fittings: [Fitting], links: [Link], first: Intake) -> Bool {
+  every link in links {
+    link.part < fittings.size
+      and may_follow(fittings, links, link.previous, fittings[link.part].intake, first)
+  }
 }
