@@ -33,22 +33,29 @@ Candidate is Ordered
 //
 // It chooses the substitute whose farthest part is nearest. Among those, it leans toward fewer
 // parts, then less walking, then earlier parts. This is Dijkstra's search over types of plug.
-pub fn Stock.nearest(self, wanted: Fitting, walk_to: fn(Size) -> Duration?) -> List<Size>? {
+pub fn Stock.nearest(self, wanted: Fitting, walk_to: pure fn(Size) -> Duration?) -> List<Size>? {
   // **A substitute connects.**
   claim if result is some(parts) {
     leads_to(@fittings, parts, wanted.intake)
       and @fittings[parts[parts.size - 1]].plug == wanted.plug
   }
 
+  // **It's made only of what can be had.**
+  claim if result is some(parts) {
+    every part in parts { walk_to(part) is not none }
+  }
+
   var links = List<Link>(), candidates = Heap<Candidate>(), reached = Set<Str>()
   var intake = copy wanted.intake, previous: Size? = none, so_far = Candidate {}
   loop {
     invariant is_trail(@fittings, links, wanted.intake)
+    invariant every link in links { walk_to(link.part) is not none }
     invariant may_follow(@fittings, links, previous, intake, wanted.intake)
 
     if @parts_by_intake.get(intake) is some(parts) {
       for part in parts {
         invariant is_trail(@fittings, links, wanted.intake)
+        invariant every link in links { walk_to(link.part) is not none }
         invariant may_follow(@fittings, links, previous, intake, wanted.intake)
 
         walk = walk_to(part) else continue
@@ -85,11 +92,17 @@ fn chain_to(
 ) -> List<Size> {
   proved require is_trail(fittings, links, first)
   claim leads_to(fittings, result, first) and result[result.size - 1] == links[last].part
+  claim every part in result {
+    any link in links { link.part == part }
+  }
 
   var parts: List<Size> = [links[last].part], at = last
   while links[at].previous is some(previous) {
     invariant at < links.size and parts.size > 0 and parts[0] == links[at].part
     invariant parts[parts.size - 1] == links[last].part and plug_together(fittings, parts)
+    invariant every part in parts {
+      any link in links { link.part == part }
+    }
 
     at = previous
     parts.insert(0, links[at].part)

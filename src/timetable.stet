@@ -57,6 +57,23 @@ pub fn needed_at(timetable: Timetable, room: Str, now: Moment) -> Moment? {
   coming(timetable, room, now, 1).first().map(((_, lecture)) => lecture.starts)
 }
 
+// Whether the room has no lecture at any time from `from` until `to`. This looks at all of its
+// coming lectures, so it's slower than `needed_at`, but doesn't count on their order.
+pub fn is_idle(timetable: Timetable, room: Str, from: Moment, to: Moment) -> Bool {
+  claim result == every id: Text {
+    if timetable.row(id) is some(lecture) and lecture.room == room {
+      lecture.ends <= from or to <= lecture.starts
+    }
+  }
+
+  timetable
+    .all_by(it => it.room_and_end)
+    .under(room)
+    .after((room, from))
+    .values()
+    .all(lecture => to <= lecture.starts)
+}
+
 // The next time that a lecture ends, in any room.
 pub fn next_end(timetable: Timetable, now: Moment) -> Moment? {
   timetable.all_by(it => it.end).after(now).limit(1).values().first()?.ends

@@ -3,8 +3,9 @@
 import error
 import ./access { Person }
 import ./items { Item }
-import ./loans { Loan }
+import ./loans { Loan, turnaround }
 import ./state { State }
+import ./timetable
 
 pub type Refusal =
   | no_such_job
@@ -52,6 +53,11 @@ fn own_job(state: State, job: Int, technician: Person) -> Job {
 
 // Claiming a job again changes nothing. A return can be claimed while its item is still in use.
 pub fn claim_job(edit state: State, job: Int, technician: Person) {
+  // **Nobody takes another technician's job.**
+  claim if find(old state, job)?.technician() is some(holder) {
+    identical(state, old state) and succeeds == (holder.id == technician.id)
+  }
+
   found = find(state, job) else fail Refusal.no_such_job
   if found.technician() is some(holder) {
     if holder.id == technician.id { return }
@@ -100,13 +106,29 @@ pub fn collect(edit state: State, job: Int, id: Str, technician: Person, now: Mo
 // This is the moment at which an item is borrowed, and so when its return job is made. Time has
 // passed since the loan was planned, so it's checked again.
 fn borrow(edit state: State, loan: Loan, id: Str, technician: Person, now: Moment) {
-  if not loan.parts.any(part => part.item == id) { fail Refusal.wrong_item }
+  // **Nothing is borrowed without time to return it.** From now until the loan's end, the walk home
+  // and five minutes more, the item's own hall has no lecture.
+  claim if not identical(state.items, old state.items) {
+    now < loan.until and any part in loan.parts {
+      part.item == id and (old state.items).row(id) is some(item) and every lecture_id: Text {
+        if state.lectures.row(lecture_id) is some(lecture) and lecture.room == item.home {
+          lecture.ends <= now or loan.until + part.walk_home + 5m <= lecture.starts
+        }
+      }
+    }
+  }
 
+  claim state.items.differs_only_at(old state.items, id)
+
+  part = loan.parts.first_where(each => each.item == id) else fail Refusal.wrong_item
   item = state.part(id)
   room = item.room() else return
-  if not state.can_keep(loan.parts, loan.until, now) or not can_arrive(state, loan, room, now) {
-    fail Refusal.too_late
-  }
+  ready_again = loan.until + part.walk_home + turnaround
+  is_in_time = now < loan.until
+    and timetable.is_idle(state.lectures, item.home, now, ready_again)
+    and state.can_keep(loan.parts, loan.until, now)
+    and can_arrive(state, loan, room, now)
+  if not is_in_time { fail Refusal.too_late }
 
   return_job = item.return_job() else state.new_job_id()
   state.items.put(id, Item { ..item, place: :carried(technician, loan.hall, return_job) })
