@@ -148,7 +148,7 @@ fn can_arrive(state: State, loan: Loan, room: Str, now: Moment) -> Bool {
 pub fn deliver(edit state: State, job: Int, technician: Person) {
   match own_job(state, job, technician) {
     :fetch(loan) => {
-      if loan.parts.any(part => state.part(part.item).carrier() is none) {
+      if loan.parts.any(part => state.part(part.item).carrier()?.id != technician.id) {
         fail Refusal.not_collected
       }
 
