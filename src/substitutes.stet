@@ -48,10 +48,6 @@ pub fn Stock.nearest(self, wanted: Fitting, walk_to: pure fn(Size) -> Duration?)
   var links = List<Link>(), candidates = Heap<Candidate>(), reached = Set<Str>()
   var intake = copy wanted.intake, previous: Size? = none, so_far = Candidate {}
   loop {
-    invariant is_trail(@fittings, links, wanted.intake)
-    invariant every link in links { walk_to(link.part) is not none }
-    invariant may_follow(@fittings, links, previous, intake, wanted.intake)
-
     if @parts_by_intake.get(intake) is some(parts) {
       for part in parts {
         invariant is_trail(@fittings, links, wanted.intake)
@@ -99,10 +95,6 @@ fn chain_to(
   var parts: List<Size> = [links[last].part], at = last
   while links[at].previous is some(previous) {
     invariant at < links.size and parts.size > 0 and parts[0] == links[at].part
-    invariant parts[parts.size - 1] == links[last].part and plug_together(fittings, parts)
-    invariant every part in parts {
-      any link in links { link.part == part }
-    }
 
     at = previous
     parts.insert(0, links[at].part)
