@@ -19,3 +19,20 @@
 5. Two technicians never hold the same job, and nobody is recorded as carrying what they didn't pick up.
 6. A lecture that will be short of equipment is shown to the supervisor as at risk.
 7. Only a supervisor changes the rooms, the timetable, the inventory or the accounts.
+
+## Other rules
+- A substitute has to be of the broken item's kind, and end in the broken item's plug. An adapter works in one direction. A broken adapter is replaced by one or more others.
+- The substitute chosen is the one whose farthest part is nearest. Ties lean toward fewer parts, and then the lender that's needed last.
+- Nothing is proposed unless a round trip to each of its rooms fits before the lecture ends. If the nearest substitute doesn't, a single item that fits is tried, and no other combination.
+- Lectures in progress are served first, and then the next to start. Between two of those, a streamed one goes first. Each takes its nearest substitute, even if that leaves a later one with none.
+- A job that nobody has claimed is planned afresh at every change, and may change or vanish. The reply to a claim says what to fetch. A claimed job keeps its items.
+- A hall whose item is broken gets a job an hour before each lecture, for its next two lectures at most. A loan is kept on for that lecture if its lenders can spare it.
+- A loan ends early if a part breaks, is removed or is found elsewhere, if no walkway leads home, if the hall's own item is mended and at home, or if the lecture is canceled. A technician who was carrying its parts then has their return jobs.
+- A pickup is refused as `too_late` if the rest can't reach the hall before the loan ends. The technician then releases the job.
+- Each borrowed item has its own return job, from the moment that it's collected. That can be claimed once the item is delivered, and collected once the loan ends. Until it's claimed, the item can be lent on from where it is.
+- A late return puts its hall's lecture at risk, but nothing is borrowed to cover for it.
+- A broken item's hall has all of its lectures at risk, apart from those that a delivered substitute will last through.
+- Anyone who's logged in may report any item, including one that's missing from its room. A second report changes nothing.
+- Disabling an account frees its jobs. What that person was carrying stays recorded in their hands until a supervisor says where it is. A supervisor can't disable another supervisor.
+- A room can't be removed while it has items or coming lectures. Finished jobs aren't kept, and a lecture is forgotten 30 days after it ends.
+- Quotas: 500 rooms, 5,000 walkways of up to a day each, 5,000 items, 500 open faults, and 200,000 lectures with 5,000 in a room. Past one, a write gets 409 `over_quota`.
