@@ -37,6 +37,8 @@ pub fn Walks.between(edit self, from: Str, to: Str) -> Duration? {
   if from == to { return 0s }
 
   (start, end) = (try @nodes.get(from), try @nodes.get(to))
+
+  // allow(slow-guard): the list of starts has one item
   if not @known.has(start) { @known[start] = @network.shortest_paths([start], @seconds) }
   Duration.from_seconds(try @known[start].cost(end))
 }
