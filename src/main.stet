@@ -1,6 +1,6 @@
 // A dispatcher for lecture support, which mends equipment failures by borrowing from idle halls.
-// NOTES.md lists what must never happen, and `State.rules` in state.stet refuses any change that
-// would let it.
+// NOTES.md lists what must always hold. Every change ends with a run of dispatch.stet, and then has
+// to pass the rules in state.stet.
 
 import cores
 import settings
