@@ -354,6 +354,129 @@ test "a lecturer is told what's coming, and the supervisor sees what's at risk" 
   })
 }
 
+// Hall a's microphone fails in Optics, and Algebra follows from 09:45 to 10:45. The only spare is a
+// round trip of twenty minutes away. Returns the job's path.
+fn fail_far_from_spare(sue: TestClient, optics_ends: Str) -> Text {
+  for room in ["a", "store"] { _ = sue.put("/rooms/{room}", `{"name":"Room"}`) }
+  _ = sue.put("/walkways/a/store", `{"seconds":600}`)
+  _ = book(sue, "optics", "a", "08:00", optics_ends)
+  _ = book(sue, "algebra", "a", "09:45", "10:45")
+  _ = add_microphone(sue, "mic-a", "xlr", "a")
+  _ = add_microphone(sue, "spare", "xlr", "store")
+  expect sue.post("/items/mic-a/fault", `{}`).status() == 201
+  "/jobs/{sue.get("/jobs").int_at("jobs.0.id")}"
+}
+
+// Describes each job by its status, its first item and its lecture.
+fn board(sue: TestClient) -> List<Text> {
+  reply = sue.get("/jobs")
+  List.filled_by(reply.int_at("jobs.size"), i => {
+    ["status", "pickups.0.item.id", "lecture.id"]
+      .map(field => reply.text_at("jobs.{i}.{field}"))
+      .join(" ")
+  })
+}
+
+// Describes each lecture at risk by its first problem's reason and job.
+fn risk_list(sue: TestClient) -> List<Text> {
+  json.parse(sue.get("/risks").body).at("risks").items().map(risk => {
+    problem = risk.at("problems").item(0)
+    job: Text = if problem.at("job").opt_int() is some(id) { " /jobs/{id}" } else { "" }
+    "{risk.at("lecture").at("id").text()} {problem.at("reason").text()}{job}"
+  })
+}
+
+test "a job that can't reach the lecture in progress is for the next one" {
+  with_server(() => {
+    sue = log_in("sue")
+    path = fail_far_from_spare(sue, optics_ends: "09:02")
+    expect board(sue) == ["open spare algebra"]
+    expect sue.get(path).text_at("lecture.id") == "algebra"
+    expect sue.get(path).text_at("lent_until") == at("10:45")
+    expect risk_list(sue) == ["optics no_substitute", "algebra substitute_unclaimed {path}"]
+  })
+}
+
+test "a job for a later lecture is listed below one for a lecture in progress" {
+  with_server(() => {
+    sue = log_in("sue")
+    _ = fail_far_from_spare(sue, optics_ends: "09:02")
+    _ = sue.put("/rooms/c", `{"name":"Hall"}`)
+    _ = sue.put("/walkways/c/store", `{"seconds":60}`)
+    history = json.object().put("room", "c").put("title", "History").put("starts", at("08:30"))
+    _ = sue.put("/lectures/history", history.put("ends", at("09:50")).finish())
+    _ = sue.post("/items", `{"id":"cam-c","kind":"camera","plug":"hdmi","home":"c"}`)
+    _ = sue.post("/items", `{"id":"camera","kind":"camera","plug":"hdmi","home":"store"}`)
+    _ = sue.post("/items/cam-c/fault", `{}`)
+    expect board(sue) == ["open camera history", "open spare algebra"]
+  })
+}
+
+test "a job that's claimed for a later lecture isn't on its way to this one, even after a crash" {
+  with_server(() => {
+    sue = log_in("sue")
+    path = fail_far_from_spare(sue, optics_ends: "09:02")
+    expect sue.post("{path}/claim", "").text_at("lecture.id") == "algebra"
+    risks: List<Text> = ["optics no_substitute", "algebra substitute_on_its_way {path}"]
+    expect board(sue) == ["claimed spare algebra"] and risk_list(sue) == risks
+
+    kill()
+    start([])
+    expect board(sue) == ["claimed spare algebra"] and risk_list(sue) == risks
+    expect collect(sue, path, "spare").text_at("lecture.id") == "algebra"
+  })
+}
+
+test "a substitute that's delivered early serves the lecture in progress too" {
+  with_server(() => {
+    sue = log_in("sue")
+    carry_out(sue, fail_far_from_spare(sue, optics_ends: "09:02"))
+    expect risk_list(sue).is_empty()
+  })
+}
+
+test "an unclaimed job is for the lecture in progress only while it can reach it" {
+  with_server(() => {
+    sue = log_in("sue")
+    path = fail_far_from_spare(sue, optics_ends: "09:30")
+    expect board(sue) == ["open spare optics"]
+    expect sue.get(path).text_at("lent_until") == at("10:45")
+    expect risk_list(sue)
+      == ["optics substitute_unclaimed {path}", "algebra substitute_unclaimed {path}"]
+
+    wait(minute * 11)
+    expect board(sue) == ["open spare algebra"]
+    job = sue.get("/jobs").int_at("jobs.0.id")
+    expect risk_list(sue) == ["optics no_substitute", "algebra substitute_unclaimed /jobs/{job}"]
+  })
+}
+
+test "a claimed job stays with its lecture until that ends, and then passes to the next" {
+  with_server(() => {
+    sue = log_in("sue")
+    path = fail_far_from_spare(sue, optics_ends: "09:30")
+    _ = sue.post("{path}/claim", "")
+    wait(minute * 11)
+    expect board(sue) == ["claimed spare optics"]
+    expect risk_list(sue)
+      == ["optics substitute_on_its_way {path}", "algebra substitute_on_its_way {path}"]
+
+    wait(minute * 20)
+    expect board(sue) == ["claimed spare algebra"]
+    expect risk_list(sue) == ["algebra substitute_on_its_way {path}"]
+  })
+}
+
+test "a claimed job whose lecture is canceled doesn't pass to an earlier one" {
+  with_server(() => {
+    sue = log_in("sue")
+    path = fail_far_from_spare(sue, optics_ends: "09:02")
+    _ = sue.post("{path}/claim", "")
+    expect sue.delete("/lectures/algebra").status() == 204
+    expect board(sue).is_empty() and risk_list(sue) == ["optics no_substitute"]
+  })
+}
+
 test "when two halls' faults are reported at once, only one is promised the spare" {
   with_server(() => {
     sue = log_in("sue")
