@@ -6,8 +6,10 @@ import ./corrections
 import ./dispatch
 import ./helpers { adapter, at, break_item, lecture, microphone, person }
 import ./items { Item }
+import ./loans { Loan }
 import ./risks
 import ./rooms { Room }
+import ./routes/job_views
 import ./state { State }
 import ./timetable { Lecture }
 import ./walking { Walkway }
@@ -18,12 +20,14 @@ const plugs: List<Text> = ["xlr", "trs", "usb"]
 const technicians: List<Text> = ["tom", "tia"]
 const item_count = 14
 
-// `whereabouts` is the test's own record of each item's room or carrier.
+// The test keeps its own record of each item's room or carrier in `whereabouts`, and of the lecture
+// that each fetch job is for in `job_lectures`.
 type Day {
   rng: Rng,
   state: State = State {},
   time: Duration = 0s,
   whereabouts: Map<Text, Text> = Map(),
+  job_lectures: Map<Int, (Text, Lecture)> = Map(),
 }
 
 fn Day.pick(edit self, choices: [Text]) -> Text { choices[@rng.below(choices.size)] }
@@ -164,18 +168,97 @@ fn Day.check_items(self) {
   }
 }
 
+// The hall's lectures that aren't over, in order.
+fn Day.lectures_in(self, hall: Str) -> List<(Text, Lecture)> {
+  @state.lectures.all()
+    .to_list()
+    .filter(((_, lecture)) => lecture.room == hall and @now() < lecture.ends)
+    .sorted_by(((_, lecture)) => lecture.starts)
+}
+
+// The loans for this item that last through the lecture, and are in the hall or are being fetched
+// for that lecture or an earlier one.
+fn Day.covering(self, broken: Str, lecture: Lecture) -> List<(Int, Loan)> {
+  @state.loans.all().to_list().filter(((job, loan)) => {
+    loan.broken == broken
+      and lecture.ends <= loan.until
+      and (loan.stage is :delivered or @job_lectures[job].1.starts <= lecture.starts)
+  })
+}
+
+// Each fetch job is shown for the lecture that it should be, and the most urgent comes first.
+fn Day.check_jobs(edit self) {
+  fetches = job_views.all_jobs(@state, @now()).filter(job => job.kind is :fetch)
+  earlier = replace(edit @job_lectures, Map())
+  for job in fetches {
+    shown = job.lecture else panic("a fetch job is for a lecture")
+    @job_lectures[job.id] = (shown.id, @state.lectures.get(shown.id) else panic("it was shown"))
+  }
+
+  expect fetches.size == @state.loans.all().values().count(loan => loan.stage is not :delivered)
+  for job in fetches {
+    loan = @state.loans.get(job.id) else panic("a fetch job has a loan")
+    expected = if loan.stage is :proposed {
+      @first_to_serve(job.id, loan)
+    } else {
+      @claimed_for(loan, earlier[job.id])
+    }
+
+    expect expected == some(@job_lectures[job.id])
+  }
+
+  lectures = fetches.map(job => @job_lectures[job.id].1)
+  expect lectures.map(lecture => (max(lecture.starts, @now()), not lecture.is_streamed)).is_sorted()
+}
+
+fn Day.first_to_serve(self, job: Int, loan: Loan) -> (Text, Lecture)? {
+  var arrives = @now()
+  for room in Set.of(loan.parts.map(part => @whereabouts[part.item])) {
+    arrives += @walk(loan.hall, room) * 2
+  }
+
+  @lectures_in(loan.hall).first_where(((_, lecture)) => {
+    arrives < lecture.ends <= loan.until
+      and @covering(loan.broken, lecture).all(((other, _)) => other == job)
+  })
+}
+
+// `was_for` is the job's lecture as it stood before this step.
+fn Day.claimed_for(self, loan: Loan, was_for: (Text, Lecture)) -> (Text, Lecture)? {
+  reached = @lectures_in(loan.hall).filter(((_, lecture)) => lecture.starts < loan.until)
+  reached.first_where(((id, _)) => id == was_for.0)
+    else reached.first_where(((_, lecture)) => lecture.starts >= was_for.1.ends)
+}
+
+// The supervisor is told that a substitute is coming for just those lectures that a job covers.
+fn Day.check_risks(self) {
+  for risk in risks.find(@state, @now(), @now() + 24h, 100) {
+    for problem in risk.problems {
+      if @state.part(problem.item).works() { continue }
+
+      covering = @covering(problem.item, risk.lecture)
+      named = covering.first_where(((job, _)) => problem.job == some(job))
+      expect match problem.reason {
+        :substitute_unclaimed => named is some((_, loan)) and loan.stage is :proposed
+        :substitute_on_its_way => named is some((_, loan)) and loan.stage is :claimed(_)
+        :no_substitute | :not_yet_planned => covering.is_empty() and problem.job is none
+        else => false
+      }
+    }
+  }
+}
+
 // A lecture in progress that lacks an item is at risk. If a free item would fit, it has a loan.
 fn Day.check_lectures(self) {
   at_risk = risks.find(@state, @now(), @now() + 1h, 100).map(risk => risk.id)
-  loans = @state.loans.all().values()
   for (lecture_id, running) in @state.lectures.all().to_list() {
     if not (running.starts <= @now() < running.ends) { continue }
 
     for (id, item) in @state.items.all().to_list() {
       if item.home != running.room or (item.works() and @whereabouts[id] == item.home) { continue }
 
-      covering = loans.filter(loan => loan.broken == id and loan.until >= running.ends)
-      expect at_risk.has(lecture_id) or covering.any(loan => loan.stage is :delivered)
+      covering = @covering(id, running)
+      expect at_risk.has(lecture_id) or covering.any(((_, loan)) => loan.stage is :delivered)
       if covering.is_empty() and not item.works() { expect not @has_free_twin(item, running) }
     }
   }
@@ -206,6 +289,8 @@ fn play(seed: u64) -> Bool {
     expect tx.broken_rule is none
     day.check_loans()
     day.check_items()
+    day.check_jobs()
+    day.check_risks()
     day.check_lectures()
     if day.state.loans.all()
         .values()
