@@ -10,6 +10,10 @@
   booking is accepted and the item is called back, even from a lecture in progress.
 - **What is a "replacement"?** We take it to be a substitute that's fetched ahead of a lecture whose
   hall's own item is broken, as when it broke while it was lent out.
+- **What if a claimed job's lecture is moved?** The job follows it, so long as it's in the same hall
+  and starts before the loan ends. Otherwise it counts as canceled.
+- **Does a loan "reach" a later lecture that it won't last through?** We take it that it does, if that
+  starts before the loan ends. The job passes to it, but the lecture's risk doesn't name the job.
 
 ## Rules that must always hold
 1. Nothing is borrowed unless there is time to return it before its own hall needs it.
@@ -19,6 +23,8 @@
 5. Two technicians never hold the same job, and nobody is recorded as carrying what they didn't pick up.
 6. A lecture that will be short of equipment is shown to the supervisor as at risk.
 7. Only a supervisor changes the rooms, the timetable, the inventory or the accounts.
+8. No job is offered for a lecture that it can't reach before the end.
+9. The supervisor is never told that a substitute is coming for a lecture when it's only being fetched for a later one.
 
 ## Other rules
 - A substitute has to be of the broken item's kind, and end in the broken item's plug. An adapter works in one direction. A broken adapter is replaced by one or more others.
@@ -26,6 +32,9 @@
 - Nothing is proposed unless a round trip to each of its rooms fits before the lecture ends. If the nearest substitute doesn't, a single item that fits is tried, and no other combination.
 - Lectures in progress are served first, and then the next to start. Between two of those, a streamed one goes first. Each takes its nearest substitute, even if that leaves a later one with none.
 - A job that nobody has claimed is planned afresh at every change, and may change or vanish. The reply to a claim says what to fetch. A claimed job keeps its items.
+- An unclaimed fetch job is for the first lecture that no other loan covers, and whose end its round trips beat. That lecture decides its place in the list.
+- A claimed job stays with the lecture that it was claimed for, however slow the technician is. If that ends or is canceled, the job passes to a later one that the loan reaches, or is called off.
+- A fetch job covers its own lecture and later ones, if its loan lasts through them, and only their risks name it. An earlier lecture is treated as if there were no such job, so it can get one of its own.
 - A hall whose item is broken gets a job an hour before each lecture, for its next two lectures at most. A loan is kept on for that lecture if its lenders can spare it.
 - A loan ends early if a part breaks, is removed or is found elsewhere, if no walkway leads home, if the hall's own item is mended and at home, or if the lecture is canceled. A technician who was carrying its parts then has their return jobs.
 - A pickup is refused as `too_late` if the rest can't reach the hall before the loan ends. The technician then releases the job.

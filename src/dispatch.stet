@@ -21,7 +21,7 @@ pub AlarmIndexes is store.Indexes<Int, Moment> {
 }
 
 // A lecture that needs a substitute for a broken item.
-data Need { broken: Text, fitting: Fitting, lecture_id: Text, lecture: Lecture }
+data Need { broken: Text, fitting: Fitting, lecture: Lecture }
 
 pub fn run(edit state: State, now: Moment) {
   needs = coming_needs(state, now)
@@ -37,8 +37,8 @@ pub fn run(edit state: State, now: Moment) {
 fn coming_needs(state: State, now: Moment) -> List<Need> {
   var needs = List<Need>()
   for (broken, item) in items.broken(state.items) {
-    for (lecture_id, lecture) in timetable.coming(state.lectures, item.home, now, 2) {
-      needs.push(Need { broken, fitting: item.fitting, lecture_id, lecture })
+    for (_, lecture) in timetable.coming(state.lectures, item.home, now, 2) {
+      needs.push(Need { broken, fitting: item.fitting, lecture })
     }
   }
 
@@ -63,16 +63,26 @@ fn plan(edit state: State, needs: [Need], now: Moment) {
 
     Lecture { room: hall, ends: until, .. } = need.lecture
     (parts, fetch_time) = lenders.borrow(edit walks, need.fitting, hall, until) else continue
-    id = job_ids.get((need.broken, need.lecture_id)) else state.new_job_id()
+    (planned_for, lecture) = first_to_serve(state, need, now + fetch_time, now)
+    id = job_ids.get((need.broken, planned_for)) else state.new_job_id()
     state.loans.insert(id, Loan {
       broken: need.broken,
       hall,
-      planned_for: need.lecture_id,
+      planned_for,
+      needed_from: lecture.starts,
       parts,
       until,
-      claim_by: until - fetch_time,
+      claim_by: lecture.ends - fetch_time,
     })
   }
+}
+
+// The first lecture that a substitute for this need can serve. That may be the one before the
+// need's own, since the search doesn't try every combination for each lecture.
+fn first_to_serve(state: State, need: Need, arrives: Moment, now: Moment) -> (Text, Lecture) {
+  timetable.between(state.lectures, need.lecture.room, arrives, need.lecture.ends)
+      .first_where(((_, lecture)) => state.covering(need.broken, lecture, now).is_empty())
+    else panic("it arrives before the need's own lecture ends, and no loan covers that")
 }
 
 // A loan that nobody has claimed is planned afresh each time, so a more urgent need can take its
@@ -90,6 +100,7 @@ fn withdraw_proposals(edit state: State) -> Map<(Text, Text), Int> {
 }
 
 // Returns the loan, cut short if a lender now needs a part back sooner, or none if it has to end.
+// It's passed on if its lecture is over or gone.
 fn reviewed(state: State, edit walks: Walks, loan: Loan, now: Moment) -> Loan? {
   broken = try state.items.get(loan.broken)
   if (broken.works() and broken.place is :home) or broken.home != loan.hall { return none }
@@ -107,24 +118,24 @@ fn reviewed(state: State, edit walks: Walks, loan: Loan, now: Moment) -> Loan? {
     parts.push(Part { item: part.item, walk_home })
   }
 
-  lectures = timetable.coming(state.lectures, loan.hall, now, 1)
-  (_, lecture) = try lectures.first()
+  (planned_for, lecture) = try loan.lecture(state.lectures, now)
   if until <= max(lecture.starts, now) { return none }
 
   // Rather than fetch what wouldn't last the lecture, look for another lender.
   if loan.stage is not :delivered and until < min(loan.until, lecture.ends) { return none }
 
-  Loan { ..loan, parts, until }
+  Loan { ..loan, parts, until, planned_for, needed_from: lecture.starts }
 }
 
 // Returns true if a loan for this item covers the lecture, or can be kept on until it does.
 fn stretch_loan(edit state: State, need: Need, now: Moment) -> Bool {
   until = need.lecture.ends
-  current = loans.standing_in_for(state.loans, need.broken)
-  if current.any(((_, loan)) => loan.until >= until) { return true }
+  if not state.covering(need.broken, need.lecture, now).is_empty() { return true }
 
-  (id, _) =
-    current.first_where(((_, loan)) => state.can_keep(loan.parts, until, now)) else return false
+  (id, _) = loans.standing_in_for(state.loans, need.broken).first_where(((_, loan)) => {
+    loan.comes_for(need.lecture, state.lectures, now) and state.can_keep(loan.parts, until, now)
+  }) else return false
+
   state.loans.update(id, loan => { loan.until = until })
 }
 

@@ -135,3 +135,92 @@ test "with no time to gather a microphone and its adapter, one that fits is fetc
   expect loans_at(edit state, 52m) == ["a: mic-b+lead until 60"]
   expect loans_at(edit state, 53m) == ["a: mic-c until 60"]
 }
+
+// Runs the dispatcher, and describes each loan by its parts and its lecture.
+fn jobs_at(edit state: State, time: Duration) -> List<Text> {
+  run(edit state, at(time))
+  state.loans.all().values().map(loan => {
+    (id, _) = loan.lecture(state.lectures, at(time)) else panic("a loan has a lecture")
+    "{loan.parts.map(part => part.item).join("+")} for {id}"
+  })
+}
+
+// The corridor with one spare, in the store. With ten minutes of Optics left, Tom has claimed the
+// job of fetching it for a quiz. That's shorter than the round trip, and follows straight on.
+fn claimed_for_quiz() -> State {
+  var state = corridor()
+  for id in ["mic-b", "mic-c"] { state.items.remove(id) }
+  state.items.put("spare", microphone("store"))
+  state.lectures.put("quiz", lecture("a", 1h, 75m))
+  expect jobs_at(edit state, 50m) == ["spare for quiz"]
+  work.claim_job(edit state, 1, person("tom"))
+  state
+}
+
+test "a job that's claimed for a later lecture doesn't keep a nearer spare from this one" {
+  var state = claimed_for_quiz()
+  state.items.put("mic-b", microphone("b"))
+  expect jobs_at(edit state, 51m) == ["spare for quiz", "mic-b for optics"]
+  expect loans_at(edit state, 51m) == ["a: spare until 75", "a: mic-b until 60"]
+}
+
+test "a claimed job follows its lecture when that's moved, even behind another" {
+  var state = claimed_for_quiz()
+  state.lectures.put("quiz", lecture("a", 70m, 85m))
+  state.lectures.put("talk", lecture("a", 1h, 70m))
+  expect jobs_at(edit state, 51m) == ["spare for quiz"]
+
+  state.lectures.remove("quiz")
+  expect jobs_at(edit state, 52m).is_empty()
+}
+
+test "a job that's claimed for a later lecture is called off if it can't serve that one" {
+  var state = claimed_for_quiz()
+  match each(0..4) {
+    0 => state.lectures.remove("quiz")
+    1 => state.lectures.put("quiz", lecture("b", 1h, 75m))
+    2 => state.lectures.put("quiz", lecture("a", 24h, 25h))
+    else => state.lectures.put("new", lecture("store", 80m, 2h))  // It could stay till 65.
+  }
+
+  expect jobs_at(edit state, 51m).is_empty()
+}
+
+test "a claimed job passes to the next lecture if its own is canceled, and stays with that" {
+  var state = corridor()
+  state.lectures.put("second", lecture("a", 1h, 2h))
+  expect jobs_at(edit state, 0m) == ["mic-b for optics"]
+  work.claim_job(edit state, 1, person("tom"))
+  state.lectures.remove("optics")
+  expect jobs_at(edit state, 1m) == ["mic-b for second"]
+
+  state.lectures.put("optics", lecture("a", 0h, 1h))
+  expect jobs_at(edit state, 2m) == ["mic-b for second", "mic-c for optics"]
+}
+
+test "a substitute that's found for the next lecture is for this one while it can reach it" {
+  var state = corridor()
+  state.walkways.put(("a", "store"), walking.Walkway { seconds: 150 })
+  state.items.remove("mic-c")
+  state.items.put("mic-b", microphone("b", "trs"))
+  state.items.put("spare", microphone("store", "trs"))
+  state.items.put("lead", adapter("store", "trs", "xlr"))
+  state.lectures.put("second", lecture("a", 1h, 2h))
+  state.lectures.put("next-door", lecture("b", 90m, 2h))
+
+  // For Optics, the search finds mic-b and the lead, which take seven minutes. These two take five.
+  expect jobs_at(edit state, 54m) == ["spare+lead for optics"]
+  expect state.alarm.get(0) == at(55m)
+  expect jobs_at(edit state, 54m + 1s) == ["spare+lead for optics"] and state.loans.has(1)
+  expect jobs_at(edit state, 55m) == ["spare+lead for second"]
+}
+
+test "a claimed job that was saved without its lecture's start never passes to an earlier one" {
+  var state = corridor()
+  state.lectures.put("second", lecture("a", 1h, 2h))
+  expect jobs_at(edit state, 59m) == ["mic-b for second"]
+  work.claim_job(edit state, 1, person("tom"))
+  expect state.loans.update(1, loan => { loan.needed_from = none })
+  state.lectures.remove("second")
+  expect jobs_at(edit state, 59m).is_empty()
+}

@@ -2,6 +2,7 @@
 // It's removed when it ends, which frees its parts for their return jobs.
 import server/store
 import ./access { Person }
+import ./timetable { Lecture, Timetable }
 
 // The time that's allowed for unplugging a borrowed item, and for setting it up again at home.
 pub const turnaround = 5m
@@ -14,11 +15,37 @@ pub type Stage = proposed | claimed(Person) | delivered
 pub data Loan {
   broken: Text,
   hall: Text,
-  planned_for: Text,  // A lecture's id. The loan may go on through later ones.
+  planned_for: Text,  // The id of its first lecture. The loan may go on through later ones.
   parts: List<Part>,  // in the order that they plug together
   until: Moment,
   claim_by: Moment,  // From then on, it couldn't be fetched before its lecture ends.
   stage: Stage = :proposed,
+  // When `planned_for` starts, to tell which lectures are later if that's canceled. Older data
+  // lacks it, and `claim_by` stands in.
+  needed_from: Moment? = none,
+}
+
+// The first lecture that the loan serves, with its id. Until it's delivered, that's the one that
+// its job is for, which passes to a later lecture once it's over or gone, and never to an earlier
+// one.
+pub fn Loan.lecture(self, lectures: Timetable, now: Moment) -> (Text, Lecture)? {
+  var from = now
+  if @stage is not :delivered {
+    if lectures.get(@planned_for) is some(own) and @reaches(own, now) { return (@planned_for, own) }
+
+    from = max(now, @needed_from else @claim_by)
+  }
+
+  timetable.coming(lectures, @hall, from, 1).first_where(((_, next)) => @reaches(next, now))
+}
+
+fn Loan.reaches(self, lecture: Lecture, now: Moment) -> Bool {
+  lecture.room == @hall and now < lecture.ends and lecture.starts < @until
+}
+
+// Whether the substitute is in its hall, or is being fetched for this lecture or an earlier one.
+pub fn Loan.comes_for(self, lecture: Lecture, lectures: Timetable, now: Moment) -> Bool {
+  @lecture(lectures, now) is some((_, first)) and first.starts <= lecture.starts
 }
 
 pub fn Loan.is_claimed_by(self, technician: Str) -> Bool {

@@ -56,8 +56,7 @@ fn problem(
   lecture: Lecture,
   now: Moment,
 ) -> Problem? {
-  covering =
-    loans.standing_in_for(state.loans, id).filter(((_, loan)) => loan.until >= lecture.ends)
+  covering = state.covering(id, lecture, now)
   if covering.any(((_, loan)) => loan.stage is :delivered) { return none }
 
   if item.works() {

@@ -8,7 +8,7 @@ import ./fittings
 import ./items { Inventory, Item }
 import ./loans { Loan, Loans, Part, can_return }
 import ./rooms { Room }
-import ./timetable { Timetable }
+import ./timetable { Lecture, Timetable }
 import ./walking { Walks, Walkway }
 
 pub type State {
@@ -36,6 +36,12 @@ pub fn State.new_job_id(edit self) -> Int {
 // Returns an item that a job names.
 pub fn State.part(self, id: Str) -> Item {
   @items.get(id) else panic("the dispatcher ends a loan whose item is removed")
+}
+
+// Returns the loans for this item that come for the lecture, and last through it.
+pub fn State.covering(self, broken: Str, lecture: Lecture, now: Moment) -> List<(Int, Loan)> {
+  loans.standing_in_for(@loans, broken)
+    .filter(((_, loan)) => loan.until >= lecture.ends and loan.comes_for(lecture, @lectures, now))
 }
 
 // Whether each of these parts could stay out until then, and still be home in time.

@@ -69,9 +69,6 @@ fn fetch_job(
   technician: Text?,
   now: Moment,
 ) -> JobView {
-  // Another loan may see the hall through its first lecture.
-  earlier = loans.standing_in_for(state.loans, loan.broken).map(((_, other)) => other.until)
-  needed_from = earlier.filter(until => now < until < loan.until).max() else now
   JobView {
     id,
     kind: :fetch,
@@ -83,7 +80,8 @@ fn fetch_job(
       walk = if item.room() is some(room) { walks.between(loan.hall, room) } else { none }
       Pickup { item: inventory.view(state, part.item, item), walk_seconds: walk?.seconds() }
     }),
-    lecture: next_lecture(state, loan.hall, needed_from),
+    lecture: loan.lecture(state.lectures, now)
+      .map(((lecture_id, lecture)) => lectures.view(lecture_id, lecture)),
     lent_until: loan.until,
     replaces: loan.broken,
   }
