@@ -4,7 +4,7 @@ import tasks
 import server/access_test { Customer }
 import server/request_search
 import server/scenarios {
-  Reply, TestClient, anonymous, as_user, day, hour, kill, minute, start, wait,
+  Reply, TestClient, anonymous, as_user, day, hour, kill, minute, set_disk_fault, start, wait,
 }
 
 with scenarios
@@ -474,6 +474,33 @@ test "a claimed job whose lecture is canceled doesn't pass to an earlier one" {
     _ = sue.post("{path}/claim", "")
     expect sue.delete("/lectures/algebra").status() == 204
     expect board(sue).is_empty() and risk_list(sue) == ["optics no_substitute"]
+  })
+}
+
+test "a job isn't offered for a lecture that's out of reach, even while the dispatcher is held up" {
+  with_server(() => {
+    sue = log_in("sue")
+    path = fail_far_from_spare(sue, optics_ends: "09:30")
+    set_disk_fault(:full)
+    wait(minute * 11)
+    expect not board(sue).has("open spare optics")
+    expect risk_list(sue)[0] == "optics no_substitute"
+
+    set_disk_fault(:ok)
+    expect sue.post("{path}/claim", "").status() == 404
+    wait(minute * 2)
+    expect board(sue) == ["open spare algebra"]
+  })
+}
+
+test "a job moves on to the next lecture if its own went out of reach while the server was down" {
+  with_server(() => {
+    sue = log_in("sue")
+    _ = fail_far_from_spare(sue, optics_ends: "09:30")
+    kill()
+    wait(minute * 11)
+    start([])
+    expect board(sue) == ["open spare algebra"]
   })
 }
 
