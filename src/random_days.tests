@@ -211,12 +211,17 @@ fn Day.check_jobs(edit self) {
   expect lectures.map(lecture => (max(lecture.starts, @now()), not lecture.is_streamed)).is_sorted()
 }
 
-fn Day.first_to_serve(self, job: Int, loan: Loan) -> (Text, Lecture)? {
-  var arrives = @now()
+fn Day.round_trips(self, loan: Loan) -> Duration {
+  var total = 0s
   for room in Set.of(loan.parts.map(part => @whereabouts[part.item])) {
-    arrives += @walk(loan.hall, room) * 2
+    total += @walk(loan.hall, room) * 2
   }
 
+  total
+}
+
+fn Day.first_to_serve(self, job: Int, loan: Loan) -> (Text, Lecture)? {
+  arrives = @now() + @round_trips(loan)
   @lectures_in(loan.hall).first_where(((_, lecture)) => {
     arrives < lecture.ends <= loan.until
       and @covering(loan.broken, lecture).all(((other, _)) => other == job)
@@ -244,6 +249,23 @@ fn Day.check_risks(self) {
         :no_substitute | :not_yet_planned => covering.is_empty() and problem.job is none
         else => false
       }
+    }
+  }
+}
+
+// Even if the dispatcher doesn't get to run before `later`, what's offered then can reach its
+// lecture.
+fn Day.check_offers(self, later: Moment) {
+  offers =
+    job_views.all_jobs(@state, later).filter(job => job.kind is :fetch and job.status is :open)
+  for job in offers {
+    loan = @state.loans.get(job.id) else panic("a fetch job has a loan")
+    expect job.lecture is some(lecture) and later + @round_trips(loan) < lecture.ends
+  }
+
+  for problem in risks.find(@state, later, later + 24h, 100).flat_map(risk => risk.problems) {
+    if problem.reason is :substitute_unclaimed {
+      expect offers.any(job => problem.job == some(job.id))
     }
   }
 }
@@ -291,6 +313,7 @@ fn play(seed: u64) -> Bool {
     day.check_items()
     day.check_jobs()
     day.check_risks()
+    day.check_offers(day.now() + 10m)
     day.check_lectures()
     if day.state.loans.all()
         .values()
