@@ -32,7 +32,7 @@
 - Nothing is proposed unless a round trip to each of its rooms fits before the lecture ends. If the nearest substitute doesn't, a single item that fits is tried, and no other combination.
 - Lectures in progress are served first, and then the next to start. Between two of those, a streamed one goes first. Each takes its nearest substitute, even if that leaves a later one with none.
 - A job that nobody has claimed is planned afresh at every change, and may change or vanish. The reply to a claim says what to fetch. A claimed job keeps its items.
-- An unclaimed fetch job is for the first lecture that no other loan covers, and whose end its round trips beat. That lecture decides its place in the list.
+- An unclaimed fetch job is for the first lecture that no other loan covers, and whose end its round trips beat. That lecture decides its place in the list. If it goes out of reach while changes can't be saved, the job is hidden until they can.
 - A claimed job stays with the lecture that it was claimed for, however slow the technician is. If that ends or is canceled, the job passes to a later one that the loan reaches, or is called off.
 - A fetch job covers its own lecture and later ones, if its loan lasts through them, and only their risks name it. An earlier lecture is treated as if there were no such job, so it can get one of its own.
 - A hall whose item is broken gets a job an hour before each lecture, for its next two lectures at most. A loan is kept on for that lecture if its lenders can spare it.

@@ -25,10 +25,14 @@ pub data Loan {
   needed_from: Moment? = none,
 }
 
+// Whether it's too late to claim the job. The dispatcher then plans it afresh, but may be held up.
+pub fn Loan.has_lapsed(self, now: Moment) -> Bool { @stage is :proposed and @claim_by <= now }
+
 // The first lecture that the loan serves, with its id. Until it's delivered, that's the one that
-// its job is for, which passes to a later lecture once it's over or gone, and never to an earlier
-// one.
+// its job is for. Once that's over or gone, the job passes to a later lecture, not an earlier one.
 pub fn Loan.lecture(self, lectures: Timetable, now: Moment) -> (Text, Lecture)? {
+  if @has_lapsed(now) { return none }
+
   var from = now
   if @stage is not :delivered {
     if lectures.get(@planned_for) is some(own) and @reaches(own, now) { return (@planned_for, own) }

@@ -33,6 +33,10 @@ fn show_job(_: Technician, request: Request, id: Int) -> JobView {
 
 fn claim_job(technician: Technician, request: Request, id: Int) -> Response {
   database.write(request, technician.caller, (state, tx) => {
+    if state.loans.get(id) is some(loan) and loan.has_lapsed(tx.now) {
+      fail work.Refusal.no_such_job.error()
+    }
+
     work.claim_job(edit state, id, access.person(tx)) catch refusal { fail refusal.error() }
     job_response(state, tx, id)
   })

@@ -56,6 +56,7 @@ fn view(state: State, edit walks: Walks, id: Int, now: Moment) -> JobView? {
   found = try work.find(state, id)
   technician = found.technician()?.name
   match found {
+    :fetch(loan) if loan.has_lapsed(now) => none
     :fetch(loan) => fetch_job(state, edit walks, id, loan, technician, now)
     :bring_back(item_id, item) => return_job(state, edit walks, id, item_id, item, technician, now)
   }
