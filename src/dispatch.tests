@@ -174,6 +174,17 @@ test "a claimed job follows its lecture when that's moved, even behind another" 
   expect jobs_at(edit state, 52m).is_empty()
 }
 
+test "a claimed job doesn't follow its lecture past the loan's end, even if it's kept on for it" {
+  var state = corridor()
+  state.lectures.put("optics", lecture("a", 0m, 20m))
+  state.lectures.put("second", lecture("a", 20m, 40m))
+  expect loans_at(edit state, 0m) == ["a: mic-b until 40"]
+  work.claim_job(edit state, 1, person("tom"))
+  state.lectures.put("optics", lecture("a", 45m, 1h))
+  expect jobs_at(edit state, 1m) == ["mic-b for second"]
+  expect loans_at(edit state, 1m) == ["a: mic-b until 60"]
+}
+
 test "a job that's claimed for a later lecture is called off if it can't serve that one" {
   var state = claimed_for_quiz()
   match each(0..4) {

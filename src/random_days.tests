@@ -2,8 +2,10 @@
 // way. The checks use none of the dispatcher's searches, indexes or arithmetic.
 import random { Rng }
 import server/saved_state
+import ./access { Role }
 import ./corrections
 import ./dispatch
+import ./fittings { Fitting }
 import ./helpers { adapter, at, break_item, lecture, microphone, person }
 import ./items { Item }
 import ./loans { Loan }
@@ -18,7 +20,7 @@ import ./work
 const room_ids: List<Text> = ["a", "b", "c", "d", "store"]
 const plugs: List<Text> = ["xlr", "trs", "usb"]
 const technicians: List<Text> = ["tom", "tia"]
-const item_count = 14
+const item_count = 18
 
 // The test keeps its own record of each item's room or carrier in `whereabouts`, and of the lecture
 // that each fetch job is for in `job_lectures`.
@@ -37,14 +39,20 @@ fn Day.new(seed: u64) -> Day {
   var day = Day { rng: random.new(seed) }
   for room in room_ids { day.state.rooms.put(room, Room { name: "Room" }) }
   for i in 1..room_ids.size { day.lay_walkway(room_ids[i - 1], room_ids[i]) }
-  for i in 0..item_count {
-    (home, plug) = (day.pick(room_ids), day.pick(plugs))
-    item = if i < 8 { microphone(home, plug) } else { adapter(home, day.pick(plugs), plug) }
-    day.state.items.put("{i}", item)
-    day.whereabouts["{i}"] = home
+  for i in 0..item_count { day.add_item("{i}") }
+  day
+}
+
+fn Day.add_item(edit self, id: Str) {
+  (home, plug) = (@pick(room_ids), @pick(plugs))
+  item = match @rng.below(9) {
+    0..=3 => microphone(home, plug)
+    4..=5 => Item { fitting: Fitting { intake: :device("camera"), plug }, home }
+    else => adapter(home, @pick(plugs), plug)
   }
 
-  day
+  @state.items.insert(id, item)
+  @whereabouts[id] = home
 }
 
 fn Day.lay_walkway(edit self, a: Str, b: Str) {
@@ -53,29 +61,53 @@ fn Day.lay_walkway(edit self, a: Str, b: Str) {
   }
 }
 
-// Makes one random change, as `user`.
-fn Day.act(edit self, user: Str) {
+// Makes one random change, as `user`. Returns the least role that may make it, or none if it's the
+// alarm's.
+fn Day.act(edit self, user: Str) -> Role? {
   id = "{@rng.below(item_count)}"
-  item = @state.part(id)
-  (room, other) = (@pick(room_ids), @pick(room_ids))
+  item = @state.items.get(id) else {
+    @add_item(id)  // A removed item's id comes back as anything at all.
+    return :supervisor
+  }
+
   match @rng.below(40) {
-    0..=4 => @book(@pick(room_ids[..4]))
-    5 => @state.lectures.remove("{@rng.below(20)}")
-    6..=7 => break_item(edit @state, id)
-    8..=11 => @state.items.put(id, Item { ..item, fault: none })
-    12 => @lay_walkway(room, other)
-    13 => {
+    0..=9 => {
+      @supervise(id, item)
+      :supervisor
+    }
+    10..=11 => {
+      break_item(edit @state, id)
+      :lecturer
+    }
+    12..=15 => {
+      @state.items.put(id, Item { ..item, fault: none })
+      :technician
+    }
+    16..=21 => {
+      @wait((1 + @rng.below(15)) * 1m)
+      none
+    }
+    else => {
+      @work(user) catch _ {}  // A refusal changes nothing.
+      :technician
+    }
+  }
+}
+
+fn Day.supervise(edit self, id: Str, item: Item) {
+  (room, other) = (@pick(room_ids), @pick(room_ids))
+  match @rng.below(42) {
+    0..=19 => @book(@pick(room_ids[..4]))
+    20..=23 => @state.lectures.remove("{@rng.below(20)}")
+    24..=27 => @lay_walkway(room, other)
+    28 => @state.walkways.remove(walking.key(room, other))
+    29..=32 => {
       corrections.relocate(edit @state, id, item, room)
       @whereabouts[id] = room
     }
-    14 => corrections.rehome(edit @state, id, item, room)
-    15 => if @rng.below(4) == 0 {
-      @state.walkways.remove(walking.key(room, other))
-    } else {
-      corrections.release_all(edit @state, user)
-    }
-    16..=21 => @wait((1 + @rng.below(15)) * 1m)
-    else => @work(user) catch _ {}  // A refusal changes nothing.
+    33..=36 => corrections.rehome(edit @state, id, item, room)
+    37..=39 => corrections.release_all(edit @state, @pick(technicians))
+    else => @state.items.remove(id)
   }
 }
 
@@ -187,7 +219,7 @@ fn Day.covering(self, broken: Str, lecture: Lecture) -> List<(Int, Loan)> {
 }
 
 // Each fetch job is shown for the lecture that it should be, and the most urgent comes first.
-fn Day.check_jobs(edit self) {
+fn Day.check_jobs(edit self, before: State) {
   fetches = job_views.all_jobs(@state, @now()).filter(job => job.kind is :fetch)
   earlier = replace(edit @job_lectures, Map())
   for job in fetches {
@@ -201,7 +233,7 @@ fn Day.check_jobs(edit self) {
     expected = if loan.stage is :proposed {
       @first_to_serve(job.id, loan)
     } else {
-      @claimed_for(loan, earlier[job.id])
+      @claimed_for(before.loans.get(job.id) else panic("it was offered first"), earlier[job.id])
     }
 
     expect expected == some(@job_lectures[job.id])
@@ -228,7 +260,7 @@ fn Day.first_to_serve(self, job: Int, loan: Loan) -> (Text, Lecture)? {
   })
 }
 
-// `was_for` is the job's lecture as it stood before this step.
+// `loan` and its lecture `was_for` are as they stood before this step, which may keep the loan on.
 fn Day.claimed_for(self, loan: Loan, was_for: (Text, Lecture)) -> (Text, Lecture)? {
   reached = @lectures_in(loan.hall).filter(((_, lecture)) => lecture.starts < loan.until)
   reached.first_where(((id, _)) => id == was_for.0)
@@ -303,15 +335,15 @@ fn play(seed: u64) -> Bool {
   for _ in 0..300 {
     user = day.pick(technicians)
     before = copy day.state
-    day.act(user)
+    role = day.act(user)
     dispatch.run(edit day.state, day.now())
 
-    var tx = saved_state.fake_tx(user, day.now(), role: 2)
+    var tx = saved_state.fake_tx(if role is none { "" } else { user }, day.now(), role?.rank else 0)
     saved_state.run_rules(before, day.state, edit tx)
     expect tx.broken_rule is none
     day.check_loans()
     day.check_items()
-    day.check_jobs()
+    day.check_jobs(before)
     day.check_risks()
     day.check_offers(day.now() + 10m)
     day.check_lectures()
