@@ -493,6 +493,18 @@ test "a job isn't offered for a lecture that's out of reach, even while the disp
   })
 }
 
+test "a late return puts its hall's lecture at risk, even while the dispatcher is held up" {
+  with_server(() => {
+    sue = log_in("sue")
+    carry_out(sue, fail_microphone(sue))
+    path = "/jobs/{sue.get("/items/mic-b").int_at("return_job")}"
+    expect sue.post("{path}/claim", "").status() == 200
+    set_disk_fault(:full)
+    wait(minute * 115)
+    expect risk_list(sue) == ["algebra return_late {path}"]
+  })
+}
+
 test "a job moves on to the next lecture if its own went out of reach while the server was down" {
   with_server(() => {
     sue = log_in("sue")

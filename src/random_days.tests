@@ -9,7 +9,7 @@ import ./fittings { Fitting }
 import ./helpers { adapter, at, break_item, lecture, microphone, person }
 import ./items { Item }
 import ./loans { Loan }
-import ./risks
+import ./risks { Reason }
 import ./rooms { Room }
 import ./routes/job_views
 import ./state { State }
@@ -23,12 +23,13 @@ const technicians: List<Text> = ["tom", "tia"]
 const item_count = 18
 
 // The test keeps its own record of each item's room or carrier in `whereabouts`, and of the lecture
-// that each fetch job is for in `job_lectures`.
+// that each fetch job is for in `job_lectures`. `timed_from` is where an item's walk home begins.
 type Day {
   rng: Rng,
   state: State = State {},
   time: Duration = 0s,
   whereabouts: Map<Text, Text> = Map(),
+  timed_from: Map<Text, Text> = Map(),
   job_lectures: Map<Int, (Text, Lecture)> = Map(),
 }
 
@@ -52,7 +53,12 @@ fn Day.add_item(edit self, id: Str) {
   }
 
   @state.items.insert(id, item)
-  @whereabouts[id] = home
+  @note_room(id, home)
+}
+
+fn Day.note_room(edit self, id: Str, room: Str) {
+  @whereabouts[id] = room
+  @timed_from[id] = room
 }
 
 fn Day.lay_walkway(edit self, a: Str, b: Str) {
@@ -103,7 +109,7 @@ fn Day.supervise(edit self, id: Str, item: Item) {
     28 => @state.walkways.remove(walking.key(room, other))
     29..=32 => {
       corrections.relocate(edit @state, id, item, room)
-      @whereabouts[id] = room
+      @note_room(id, room)
     }
     33..=36 => corrections.rehome(edit @state, id, item, room)
     37..=39 => corrections.release_all(edit @state, @pick(technicians))
@@ -142,9 +148,10 @@ fn Day.work(edit self, user: Str) {
   if ids.first_where(id => @whereabouts[id] != user) is some(id) {
     work.collect(edit @state, job, id, person(user), @now())
     @whereabouts[id] = user
+    if found is :fetch(_) { @timed_from[id] = to }
   } else {
     work.deliver(edit @state, job, person(user))
-    for id in ids { @whereabouts[id] = to }
+    for id in ids { @note_room(id, to) }
   }
 }
 
@@ -239,8 +246,7 @@ fn Day.check_jobs(edit self, before: State) {
     expect expected == some(@job_lectures[job.id])
   }
 
-  lectures = fetches.map(job => @job_lectures[job.id].1)
-  expect lectures.map(lecture => (max(lecture.starts, @now()), not lecture.is_streamed)).is_sorted()
+  expect fetches.map(job => @urgency(@job_lectures[job.id].1)).is_sorted()
 }
 
 fn Day.round_trips(self, loan: Loan) -> Duration {
@@ -283,6 +289,74 @@ fn Day.check_risks(self) {
       }
     }
   }
+}
+
+// The supervisor sees just the lectures that may be short of equipment, each with all of its
+// problems, and the most urgent first.
+fn Day.check_risk_list(edit self) {
+  horizon = @now() + (1 + @rng.below(3)) * 1h
+  found = risks.find(@state, @now(), horizon, 100)
+  expected = @risks_before(horizon)
+  expect found.size == expected.size
+  for risk in found {
+    expect expected.get(risk.id) == some(risk.problems.map(each => (each.item, each.reason)))
+    for problem in risk.problems {
+      item = @state.part(problem.item)
+      expect not item.works() or problem.job == item.return_job()
+    }
+  }
+
+  expect found.map(risk => @urgency(risk.lecture)).is_sorted()
+  if found.size > 1 { expect risks.find(@state, @now(), horizon, 1) == found[..1] }
+}
+
+// The right lectures are listed even if the dispatcher doesn't get to run for this long.
+fn Day.check_risks_after(edit self, delay: Duration) {
+  @time += delay
+  horizon = @now() + 24h
+  listed = risks.find(@state, @now(), horizon, 100).map(risk => risk.id)
+  expect listed.sorted() == @risks_before(horizon).keys().sorted()
+  @time -= delay
+}
+
+// Each lecture's problems, by its id.
+fn Day.risks_before(self, horizon: Moment) -> Map<Text, List<(Text, Reason)>> {
+  var expected = Map<Text, List<(Text, Reason)>>()
+  for (id, item) in @state.items.all().to_list() {
+    if item.works() and @whereabouts[id] == item.home { continue }
+
+    for (lecture_id, lecture) in @lectures_in(item.home) {
+      if lecture.starts < horizon and @trouble(id, item, lecture) is some(reason) {
+        expected.get_or_insert(lecture_id, []).push((id, reason))
+      }
+    }
+  }
+
+  expected
+}
+
+fn Day.urgency(self, lecture: Lecture) -> (Moment, Bool) {
+  (max(lecture.starts, @now()), not lecture.is_streamed)
+}
+
+// Why the lecture is at risk for an item of its hall's that's broken or away, if it is.
+fn Day.trouble(self, id: Str, item: Item, lecture: Lecture) -> Reason? {
+  covering = @covering(id, lecture).map(((_, loan)) => loan).sorted_by(loan => loan.until)
+  if covering.any(loan => loan.stage is :delivered) { return none }
+
+  if not item.works() {
+    return match covering.first()?.stage {
+      none => if lecture.starts <= @now() + 1h { :no_substitute } else { :not_yet_planned }
+      some(:proposed) => :substitute_unclaimed
+      some(_) => :substitute_on_its_way
+    }
+  }
+
+  ready = @now() + @walk(@timed_from[id], item.home) + 5m
+  if ready > lecture.starts { return :return_late }
+
+  is_unclaimed = item.place is :left(_, _, none)
+  if is_unclaimed and lecture.starts <= ready + 1h { :return_unclaimed } else { none }
 }
 
 // Even if the dispatcher doesn't get to run before `later`, what's offered then can reach its
@@ -345,6 +419,8 @@ fn play(seed: u64) -> Bool {
     day.check_items()
     day.check_jobs(before)
     day.check_risks()
+    day.check_risk_list()
+    day.check_risks_after(45m)
     day.check_offers(day.now() + 10m)
     day.check_lectures()
     if day.state.loans.all()

@@ -60,7 +60,7 @@ fn problem(
   if covering.any(((_, loan)) => loan.stage is :delivered) { return none }
 
   if item.works() {
-    reason = try return_trouble(state, edit walks, id, item, lecture, now)
+    reason = try return_trouble(edit walks, item, lecture, now)
     return Problem { item: id, reason, job: item.return_job() }
   }
 
@@ -78,19 +78,11 @@ fn problem(
   Problem { item: id, reason, job: none }
 }
 
-fn return_trouble(
-  state: State,
-  edit walks: Walks,
-  id: Str,
-  item: Item,
-  lecture: Lecture,
-  now: Moment,
-) -> Reason? {
+fn return_trouble(edit walks: Walks, item: Item, lecture: Lecture, now: Moment) -> Reason? {
   walk = walks.between(item.returns_from(), item.home) else return :return_late
-  is_lent = loans.holding(state.loans, id) is not none
 
-  // The dispatcher ends each loan in time, so only an item that's free to go can be late.
-  if not is_lent and not can_return(now, walk, lecture.starts) { return :return_late }
+  // An item on loan can be late too, if it hasn't been fetched yet or the dispatcher is held up.
+  if not can_return(now, walk, lecture.starts) { return :return_late }
 
   is_soon = leave_by(lecture.starts, walk) <= now + lead_time
   if is_soon and item.returner() is none { :return_unclaimed } else { none }

@@ -51,3 +51,14 @@ test "a lecture is at risk if its substitute is called back before the end" {
   state.lectures.put("new", lecture("b", 40m, 2h))
   expect risks_at(edit state, 10m) == ["optics: mic-a no_substitute", "new: mic-b return_unclaimed"]
 }
+
+test "a return is late even if its item is promised to a hall that's nearer its home" {
+  var state = corridor()
+  state.items.remove("mic-c")
+  state.lectures.put("next-door", lecture("b", 66m, 2h))
+  work.put_down(edit state, "mic-b", "store")  // nine minutes from home
+  dispatch.run(edit state, at(0m))
+  work.claim_job(edit state, 2, person("tom"))
+  expect risks_at(edit state, 52m)[1] == "next-door: mic-b return_unclaimed"
+  expect risks_at(edit state, 53m)[1] == "next-door: mic-b return_late"
+}
