@@ -11,7 +11,7 @@ import ./items { Item }
 import ./loans { Loan }
 import ./risks { Reason }
 import ./rooms { Room }
-import ./routes/job_views
+import ./routes/job_views { JobView }
 import ./state { State }
 import ./timetable { Lecture }
 import ./walking { Walkway }
@@ -157,14 +157,20 @@ fn Day.work(edit self, user: Str) {
 
 fn Day.walk(self, from: Str, to: Str) -> Duration {
   var best = Map.of(room_ids, room => (room, if room == from { 0s } else { forever }))
+  walkways = @state.walkways.all().to_list()
   for _ in room_ids {
-    for ((a, b), walkway) in @state.walkways.all().to_list() {
+    for ((a, b), walkway) in walkways {
       best[a] = min(best[a], best[b] + walkway.seconds * 1s)
       best[b] = min(best[b], best[a] + walkway.seconds * 1s)
     }
   }
 
   best[to]
+}
+
+fn Day.walk_seconds(self, from: Str, to: Str) -> Int? {
+  walk = @walk(from, to)
+  if walk < 24h { walk.seconds() } else { none }
 }
 
 fn Day.is_spare(self, item: Item, hall: Str, until: Moment) -> Bool {
@@ -247,6 +253,69 @@ fn Day.check_jobs(edit self, before: State) {
   }
 
   expect fetches.map(job => @urgency(@job_lectures[job.id].1)).is_sorted()
+}
+
+// Each item that's away has its return on the board, and every job says what to carry where. Those
+// that can be done now come first, in the order that they're due, whatever their kind.
+fn Day.check_board(self) {
+  jobs = job_views.all_jobs(@state, @now())
+  away = @state.items.all().to_list().filter(((id, item)) => @whereabouts[id] != item.home)
+  expect jobs.count(job => job.kind is :bring_back) == away.size
+  for (id, item) in away {
+    job = jobs.first_where(each => some(each.id) == item.return_job()) else panic("it isn't listed")
+    @check_return(job, id, item)
+  }
+
+  for job in jobs {
+    if job.kind is :fetch { @check_fetch(job) }
+  }
+
+  expect jobs
+    .map(job => {
+      due = job.leave_by else job.lecture?.starts else at(forever)
+      (job.status is :waiting, max(due, @now()), job.lecture?.streamed != some(true))
+    })
+    .is_sorted()
+}
+
+fn Day.check_fetch(self, job: JobView) {
+  loan = @state.loans.get(job.id) else panic("a fetch job has a loan")
+  expect job.replaces == some(loan.broken) and job.to == @state.part(loan.broken).home
+  expect job.lent_until == some(loan.until)
+  expect job.status == if loan.stage is :proposed { :open } else { :claimed }
+  expect job.pickups.map(pickup => pickup.item.id) == part_ids(loan)
+  for pickup in job.pickups {
+    place = @whereabouts[pickup.item.id]
+    expect (pickup.item.room else pickup.item.carried_by) == some(place)
+    expect pickup.walk_seconds == @walk_seconds(place, job.to)
+  }
+}
+
+fn Day.check_return(self, job: JobView, id: Str, item: Item) {
+  seconds = @walk_seconds(@timed_from[id], item.home)
+  expect job.kind is :bring_back and job.to == item.home
+  expect job.pickups is [pickup] and pickup.item.id == id and pickup.walk_seconds == seconds
+
+  lectures = @lectures_in(item.home)
+  expect job.lecture?.id == lectures.first().map(((lecture_id, _)) => copy lecture_id)
+  if lectures.first() is some((_, next)) and seconds is some(walk) {
+    expect job.leave_by == some(next.starts - walk * 1s - 5m)
+  } else {
+    expect job.leave_by is none
+  }
+
+  expect job.lent_until == @loan_of(id)?.until
+  expect match job.status {
+    :waiting => job.lent_until is not none
+    :open => job.lent_until is none and job.technician is none
+    :claimed => job.lent_until is none and job.technician is not none
+  }
+}
+
+fn part_ids(loan: Loan) -> List<Text> { loan.parts.map(part => part.item) }
+
+fn Day.loan_of(self, id: Str) -> Loan? {
+  @state.loans.all().values().first_where(loan => loan.parts.any(part => part.item == id))
 }
 
 fn Day.round_trips(self, loan: Loan) -> Duration {
@@ -418,6 +487,7 @@ fn play(seed: u64) -> Bool {
     day.check_loans()
     day.check_items()
     day.check_jobs(before)
+    day.check_board()
     day.check_risks()
     day.check_risk_list()
     day.check_risks_after(45m)
