@@ -30,7 +30,7 @@
 - A substitute has to be of the broken item's kind, and end in the broken item's plug. An adapter works in one direction. A broken adapter is replaced by one or more others.
 - The substitute chosen is the one whose farthest part is nearest. Ties lean toward fewer parts, and then the lender that's needed last.
 - Nothing is proposed unless a round trip to each of its rooms fits before the lecture ends. If the nearest substitute doesn't, a single item that fits is tried, and no other combination.
-- Lectures in progress are served first, and then the next to start. Between two of those, a streamed one goes first. Each takes its nearest substitute, even if that leaves a later one with none.
+- Lectures in progress are served first, and then the next to start. Between two of those, a streamed one goes first, and then the one whose broken item's id sorts first. Each takes its nearest substitute, even if that leaves a later one with none.
 - A job that nobody has claimed is planned afresh at every change, and may change or vanish. The reply to a claim says what to fetch. A claimed job keeps its items.
 - An unclaimed fetch job is for the first lecture that no other loan covers, and whose end its round trips beat. That lecture decides its place in the list. If it goes out of reach while changes can't be saved, the job is hidden until they can.
 - A claimed job stays with the lecture that it was claimed for, however slow the technician is. If that ends or is canceled, the job passes to a later one that the loan reaches, or is called off.

@@ -5,10 +5,12 @@ import server/saved_state
 import ./access { Role }
 import ./corrections
 import ./dispatch
+import ./fair_plans
 import ./fittings { Fitting }
 import ./helpers { adapter, at, break_item, lecture, microphone, person }
 import ./items { Item }
 import ./loans { Loan }
+import ./plain { part_ids }
 import ./risks { Reason }
 import ./rooms { Room }
 import ./routes/job_views { JobView }
@@ -155,29 +157,11 @@ fn Day.work(edit self, user: Str) {
   }
 }
 
-fn Day.walk(self, from: Str, to: Str) -> Duration {
-  var best = Map.of(room_ids, room => (room, if room == from { 0s } else { forever }))
-  walkways = @state.walkways.all().to_list()
-  for _ in room_ids {
-    for ((a, b), walkway) in walkways {
-      best[a] = min(best[a], best[b] + walkway.seconds * 1s)
-      best[b] = min(best[b], best[a] + walkway.seconds * 1s)
-    }
-  }
-
-  best[to]
-}
+fn Day.walk(self, from: Str, to: Str) -> Duration { plain.walk(@state, from, to) }
 
 fn Day.walk_seconds(self, from: Str, to: Str) -> Int? {
   walk = @walk(from, to)
   if walk < 24h { walk.seconds() } else { none }
-}
-
-fn Day.is_spare(self, item: Item, hall: Str, until: Moment) -> Bool {
-  walk = @walk(hall, item.home)
-  walk < 24h and item.fault is none and @state.lectures.all().values().all(other => {
-    other.room != item.home or other.ends <= @now() or until + walk + 5m <= other.starts
-  })
 }
 
 fn Day.check_loans(self) {
@@ -187,7 +171,8 @@ fn Day.check_loans(self) {
     var intake = copy wanted.intake
     for part in loan.parts {
       item = @state.part(part.item)
-      expect @is_spare(item, loan.hall, loan.until) and item.fitting.intake == intake
+      expect plain.is_spare(@state, item, loan.hall, loan.until, @now())
+      expect item.fitting.intake == intake and part.walk_home == @walk(loan.hall, item.home)
       expect not promised.has(part.item)
       place = @whereabouts[part.item]
       expect match loan.stage {
@@ -213,12 +198,8 @@ fn Day.check_items(self) {
   }
 }
 
-// The hall's lectures that aren't over, in order.
 fn Day.lectures_in(self, hall: Str) -> List<(Text, Lecture)> {
-  @state.lectures.all()
-    .to_list()
-    .filter(((_, lecture)) => lecture.room == hall and @now() < lecture.ends)
-    .sorted_by(((_, lecture)) => lecture.starts)
+  plain.lectures_in(@state, hall, @now())
 }
 
 // The loans for this item that last through the lecture, and are in the hall or are being fetched
@@ -311,8 +292,6 @@ fn Day.check_return(self, job: JobView, id: Str, item: Item) {
     :claimed => job.lent_until is none and job.technician is not none
   }
 }
-
-fn part_ids(loan: Loan) -> List<Text> { loan.parts.map(part => part.item) }
 
 fn Day.loan_of(self, id: Str) -> Loan? {
   @state.loans.all().values().first_where(loan => loan.parts.any(part => part.item == id))
@@ -467,7 +446,7 @@ fn Day.has_free_twin(self, broken: Item, running: Lecture) -> Bool {
     item.fitting == broken.fitting
       and item.place is :home
       and not promised.has(id)
-      and @is_spare(item, running.room, running.ends)
+      and plain.is_spare(@state, item, running.room, running.ends, @now())
       and @now() + @walk(running.room, item.home) * 2 < running.ends
   })
 }
@@ -493,6 +472,7 @@ fn play(seed: u64) -> Bool {
     day.check_risks_after(45m)
     day.check_offers(day.now() + 10m)
     day.check_lectures()
+    expect fair_plans.is_fair(day.state, day.now())
     if day.state.loans.all()
         .values()
         .any(loan => loan.stage is :delivered and loan.parts.size > 1) {

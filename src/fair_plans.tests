@@ -1,0 +1,176 @@
+// Checks who was given which substitute, by trying every chain of items. It follows NOTES.md: the
+// most urgent lecture takes its nearest substitute, and the next chooses from what's left.
+import random { Rng }
+import ./dispatch
+import ./fittings { Fitting }
+import ./helpers { adapter, at, break_item, lecture, microphone }
+import ./loans { Loan }
+import ./plain { part_ids }
+import ./rooms { Room }
+import ./state { State }
+import ./timetable { Lecture }
+import ./walking { Walkway }
+
+data Need { broken: Text, lecture: Lecture }
+
+// An item that could be lent for a need. `walk` is from its room to the lecture's.
+data Spare { id: Text, fitting: Fitting, room: Text, walk: Duration }
+type Chain = List<Spare>
+
+pub fn is_fair(state: State, now: Moment) -> Bool {
+  var needs = List<Need>()
+  for (broken, item) in state.items.all().to_list() {
+    if item.fault is none { continue }
+
+    for (_, next) in plain.lectures_in(state, item.home, now).first_items(2) {
+      if next.starts <= now + 1h { needs.push(Need { broken, lecture: next }) }
+    }
+  }
+
+  needs.sort_by(need => (max(need.lecture.starts, now), not need.lecture.is_streamed))
+  explains(
+    state,
+    now,
+    needs,
+    state.loans.all().values().filter(loan => loan.stage is not :proposed),
+  )
+}
+
+// Whether serving these needs in turn can lead from the loans that are `settled` to all of them.
+fn explains(state: State, now: Moment, needs: [Need], settled: [Loan]) -> Bool {
+  every_loan = state.loans.all().values()
+  need = needs.first() else return settled.size == every_loan.size
+  Lecture { room: hall, ends, .. } = need.lecture
+
+  coming = settled.filter(loan => comes_for(state, loan, need))
+  if coming.any(loan => ends <= loan.until) { return explains(state, now, needs[1..], settled) }
+
+  should_be_kept_on = coming.any(loan => {
+    loan.parts.all(part => plain.is_spare(state, state.part(part.item), hall, ends, now))
+  })
+
+  if should_be_kept_on { return false }
+
+  spares = spares_for(state, now, need.lecture, settled.flat_map(part_ids))
+  choices(spares, state.part(need.broken).fitting, ends - now).any(chain => {
+    if chain.is_empty() { return explains(state, now, needs[1..], settled) }
+
+    every_loan.any(loan => {
+      part_ids(loan) == chain.map(spare => spare.id)
+        and comes_for(state, loan, need)
+        and ends <= loan.until
+        and explains(state, now, needs[1..], settled + [loan])
+    })
+  })
+}
+
+fn comes_for(state: State, loan: Loan, need: Need) -> Bool {
+  first = state.lectures.get(loan.planned_for) else panic("a loan has a lecture")
+  loan.broken == need.broken and (loan.stage is :delivered or first.starts <= need.lecture.starts)
+}
+
+fn spares_for(state: State, now: Moment, wanting: Lecture, promised: [Text]) -> List<Spare> {
+  state.items.all().to_list().filter_map(((id, item)) => {
+    is_free = item.place is :home | :left(_, _, none) and not promised.has(id)
+    if not is_free or not plain.is_spare(state, item, wanting.room, wanting.ends, now) {
+      return none
+    }
+
+    room = try item.room()
+    walk = plain.walk(state, room, wanting.room)
+    if walk < 24h { Spare { id, fitting: item.fitting, room, walk } } else { none }
+  })
+}
+
+// What may be chosen for a lecture with this long to go. An empty chain stands for no substitute.
+fn choices(spares: [Spare], wanted: Fitting, time_left: Duration) -> List<Chain> {
+  substitutes = chains(spares, wanted)
+  best = nearest(substitutes)
+  var allowed = best.filter(chain => round_trips(chain) < time_left)
+  if best.is_empty() or allowed.size < best.size {
+    singles = substitutes.filter(chain => chain.size == 1 and round_trips(chain) < time_left)
+    if singles.is_empty() { allowed.push([]) } else { allowed.append(nearest(singles)) }
+  }
+
+  allowed
+}
+
+// Every chain that can stand in for `wanted`, and doesn't come back to a plug that it has had.
+fn chains(spares: [Spare], wanted: Fitting) -> List<Chain> {
+  var finished = List<Chain>(), begun: List<Chain> = [[]]
+  while begun.pop() is some(chain) {
+    for spare in spares {
+      fits = match chain.last() {
+        none => spare.fitting.intake == wanted.intake
+        some(last) => spare.fitting.intake == :adapter(last.fitting.plug)
+      }
+
+      if not fits or chain.any(other => other.fitting.plug == spare.fitting.plug) { continue }
+
+      longer = chain + [spare]
+      if spare.fitting.plug == wanted.plug { finished.push(longer) } else { begun.push(longer) }
+    }
+  }
+
+  finished
+}
+
+fn nearest(substitutes: [Chain]) -> List<Chain> {
+  least = substitutes.map(chain => farthest(chain)).min()
+  substitutes.filter(chain => some(farthest(chain)) == least)
+}
+
+fn farthest(chain: Chain) -> Duration {
+  chain.map(spare => spare.walk).max() else panic("a substitute has a part")
+}
+
+fn round_trips(chain: Chain) -> Duration {
+  var total = 0s
+  for _, walk in Map.of(chain, spare => (spare.room, spare.walk)) { total += walk * 2 }
+  total
+}
+
+// Eight rooms, in which half a dozen faults compete for the spares. The lectures are short, so that
+// the nearest substitute often can't be gathered in time.
+fn crowded_campus(edit rng: Rng) -> State {
+  plugs = ["xlr", "trs", "usb", "mini"]
+  var state = State {}
+  for room in 0..8 {
+    state.rooms.put("{room}", Room { name: "Room" })
+    if room > 0 {
+      walkway = Walkway { seconds: rng.below(4) * 60 }
+      state.walkways.put(walking.key("{room}", "{rng.below(room)}"), walkway)
+    }
+
+    var starts = if room < 3 { (rng.below(15) - 5) * 1m } else { rng.below(120) * 1m }
+    for nth in 0..3 {
+      ends = starts + (6 + rng.below(25)) * 1m
+      state.lectures.put("{room}-{nth}", lecture("{room}", starts, ends, rng.below(2) == 0))
+      starts = ends + rng.below(3) * 15m
+    }
+  }
+
+  for id in 0..22 {
+    (home, plug) = ("{if id < 6 { id % 3 } else { rng.below(8) }}", plugs[rng.below(4)])
+    item = if rng.below(2) == 0 {
+      microphone(home, plug)
+    } else {
+      adapter(home, plugs[rng.below(4)], plug)
+    }
+
+    state.items.insert("{id}", item)
+    if id < 6 { break_item(edit state, "{id}") }
+  }
+
+  state
+}
+
+test "each lecture in turn gets the nearest substitute that's left, if there is one" (seed: u64) {
+  set_time_limit(120s)
+  var rng = random.new(seed)
+  for _ in 0..10 {
+    var state = crowded_campus(edit rng)
+    dispatch.run(edit state, at(0m))
+    expect is_fair(state, at(0m))
+  }
+}
