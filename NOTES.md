@@ -39,6 +39,7 @@
 - A loan ends early if a part breaks, is removed or is found elsewhere, if no walkway leads home, if the hall's own item is mended and at home, or if the lecture is canceled. A technician who was carrying its parts then has their return jobs.
 - A pickup is refused as `too_late` if the rest can't reach the hall before the loan ends. The technician then releases the job.
 - Each borrowed item has its own return job, from the moment that it's collected. That can be claimed once the item is delivered, and collected once the loan ends. Until it's claimed, the item can be lent on from where it is.
+- A claimed return is offered afresh if a supervisor finds its item in another room, or gives it another home before it's collected.
 - A late return puts its hall's lecture at risk, even if the item is still on loan, but nothing is borrowed to cover for it.
 - A broken item's hall has all of its lectures at risk, apart from those that a delivered substitute will last through.
 - Anyone who's logged in may report any item, including one that's missing from its room. A second report changes nothing.

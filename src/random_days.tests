@@ -17,7 +17,7 @@ import ./routes/job_views { JobView }
 import ./state { State }
 import ./timetable { Lecture }
 import ./walking { Walkway }
-import ./work
+import ./work { Refusal }
 
 const room_ids: List<Text> = ["a", "b", "c", "d", "store"]
 const plugs: List<Text> = ["xlr", "trs", "usb"]
@@ -25,13 +25,15 @@ const technicians: List<Text> = ["tom", "tia"]
 const item_count = 18
 
 // The test keeps its own record of each item's room or carrier in `whereabouts`, and of the lecture
-// that each fetch job is for in `job_lectures`. `timed_from` is where an item's walk home begins.
+// that each fetch job is for in `job_lectures`. `timed_from` is where an item's walk home begins,
+// and `holders` is who has each job.
 type Day {
   rng: Rng,
   state: State = State {},
   time: Duration = 0s,
   whereabouts: Map<Text, Text> = Map(),
   timed_from: Map<Text, Text> = Map(),
+  holders: Map<Int, Text> = Map(),
   job_lectures: Map<Int, (Text, Lecture)> = Map(),
 }
 
@@ -61,6 +63,7 @@ fn Day.add_item(edit self, id: Str) {
 fn Day.note_room(edit self, id: Str, room: Str) {
   @whereabouts[id] = room
   @timed_from[id] = room
+  if @state.part(id).return_job() is some(job) { _ = @holders.swap_remove(job) }
 }
 
 fn Day.lay_walkway(edit self, a: Str, b: Str) {
@@ -96,7 +99,7 @@ fn Day.act(edit self, user: Str) -> Role? {
       none
     }
     else => {
-      @work(user) catch _ {}  // A refusal changes nothing.
+      @work(user)
       :technician
     }
   }
@@ -111,10 +114,20 @@ fn Day.supervise(edit self, id: Str, item: Item) {
     28 => @state.walkways.remove(walking.key(room, other))
     29..=32 => {
       corrections.relocate(edit @state, id, item, room)
-      @note_room(id, room)
+      if @whereabouts[id] != room { @note_room(id, room) }
     }
-    33..=36 => corrections.rehome(edit @state, id, item, room)
-    37..=39 => corrections.release_all(edit @state, @pick(technicians))
+    33..=36 => {
+      corrections.rehome(edit @state, id, item, room)
+      if item.home != room and item.room() is some(here) { @note_room(id, here) }
+    }
+    37..=39 => {
+      gone = @pick(technicians)
+      corrections.release_all(edit @state, gone)
+      carried = @state.items.all().values().filter(each => each.room() is none)
+      @holders.retain((job, holder) => {
+        holder != gone or carried.any(each => each.return_job() == some(job))
+      })
+    }
     else => @state.items.remove(id)
   }
 }
@@ -144,17 +157,128 @@ fn Day.work(edit self, user: Str) {
     :bring_back(id, item) => ([id], item.home)
   }
 
-  if found.technician() is none { return work.claim_job(edit @state, job, person(user)) }
-  if @rng.below(20) == 0 { return work.release(edit @state, job, person(user)) }
+  holder = @holders.get(job)
+  is_own = holder == some(user)
+  lent_on = if found is :bring_back(id, _) { @loan_of(id) } else { none }
+  if holder is none or @rng.below(20) == 0 {
+    refusal: Refusal? = if is_own {
+      none
+    } else if holder is not none {
+      :already_claimed
+    } else if lent_on is some(loan) and loan.stage is not :delivered {
+      :on_loan
+    } else {
+      none
+    }
 
-  if ids.first_where(id => @whereabouts[id] != user) is some(id) {
-    work.collect(edit @state, job, id, person(user), @now())
-    @whereabouts[id] = user
-    if found is :fetch(_) { @timed_from[id] = to }
+    if attempt(edit @state, refusal, state => work.claim_job(edit state, job, person(user))) {
+      @holders[job] = user
+    }
+  } else if @rng.below(20) == 0 {
+    is_carried = found is :bring_back(id, _) and @whereabouts[id] == user
+    refusal = refusal_for(is_own, is_carried, :carrying)
+    if attempt(edit @state, refusal, state => work.release(edit state, job, person(user))) {
+      _ = @holders.swap_remove(job)
+    }
+  } else if ids.first_where(id => @whereabouts[id] != user) is some(id) {
+    refusal = if found is :fetch(loan) {
+      refusal_for(is_own, @is_too_late(loan, id), :too_late)
+    } else {
+      refusal_for(is_own, lent_on is not none, :on_loan)
+    }
+
+    now = @now()
+    if attempt(
+      edit @state,
+      refusal,
+      state => work.collect(edit state, job, id, person(user), now),
+    ) {
+      @whereabouts[id] = user
+      @holders[@state.part(id).return_job() else panic("it's away")] = user
+      if found is :fetch(_) { @timed_from[id] = to }
+    }
   } else {
-    work.deliver(edit @state, job, person(user))
-    for id in ids { @note_room(id, to) }
+    refusal = refusal_for(is_own, lent_on is not none, :on_loan)
+    if attempt(edit @state, refusal, state => work.deliver(edit state, job, person(user))) {
+      for id in ids { @note_room(id, to) }
+    }
   }
+}
+
+// A step is refused to all but the job's own technician, and to them only if something stops it.
+fn refusal_for(is_own: Bool, is_stopped: Bool, why: Refusal) -> Refusal? {
+  if not is_own { :not_yours } else if is_stopped { why } else { none }
+}
+
+// Returns whether the step was taken. It has to be refused just as expected, and then change
+// nothing.
+fn attempt(edit state: State, expected: Refusal?, step: fn(edit State) fails Refusal) -> Bool {
+  before = (state.items.all().to_list(), state.loans.all().to_list())
+  step(edit state) catch refusal {
+    expect some(refusal) == expected
+    expect (state.items.all().to_list(), state.loans.all().to_list()) == before
+    return false
+  }
+
+  expect expected is none
+  true
+}
+
+// Whether someone who has come for this part can't get it and the rest to the hall in time.
+fn Day.is_too_late(self, loan: Loan, id: Str) -> Bool {
+  here = @whereabouts[id]
+  var arrives = @now() + @walk(here, loan.hall)
+  for room in room_ids {
+    if room != here and loan.parts.any(part => @whereabouts[part.item] == room) {
+      arrives += @walk(loan.hall, room) * 2
+    }
+  }
+
+  arrives >= loan.until
+}
+
+// A job is held by whoever took it on, and by nobody else.
+fn Day.check_holders(self) {
+  for job in job_views.all_jobs(@state, @now()) { expect job.technician == @holders.get(job.id) }
+}
+
+// A loan that was claimed or delivered keeps its parts, and ends early only for a reason. `taken`
+// is the loans as this step left them for the dispatcher.
+fn Day.check_kept(self, taken: [(Int, Loan)]) {
+  for (job, was) in taken {
+    if was.stage is :proposed { continue }
+
+    until = @lasts_until(job, was)
+    expect @state.loans.has(job) == (until is not none)
+    if @state.loans.get(job) is some(loan) and until is some(end) {
+      expect part_ids(loan) == part_ids(was) and loan.stage == was.stage and loan.until >= end
+    }
+  }
+}
+
+fn Day.lasts_until(self, job: Int, loan: Loan) -> Moment? {
+  own = try @state.items.get(loan.broken)
+  if own.home != loan.hall or (own.works() and @whereabouts[loan.broken] == own.home) {
+    return none
+  }
+
+  var until = loan.until
+  for part in loan.parts {
+    item = try @state.items.get(part.item)
+    if not item.works() { return none }
+
+    walk = (try @walk_seconds(loan.hall, item.home)) * 1s
+    for (_, next) in @lectures_in(item.home) { until = min(until, next.starts - walk - 5m) }
+  }
+
+  is_of_use = if loan.stage is :delivered {
+    @lectures_in(loan.hall).any(((_, next)) => next.starts < until)
+  } else {
+    @claimed_for(loan, @job_lectures[job]) is some((_, next))
+      and until >= min(loan.until, next.ends)
+  }
+
+  if is_of_use and @now() < until { until } else { none }
 }
 
 fn Day.walk(self, from: Str, to: Str) -> Duration { plain.walk(@state, from, to) }
@@ -458,13 +582,16 @@ fn play(seed: u64) -> Bool {
     user = day.pick(technicians)
     before = copy day.state
     role = day.act(user)
+    taken = day.state.loans.all().to_list()
     dispatch.run(edit day.state, day.now())
 
     var tx = saved_state.fake_tx(if role is none { "" } else { user }, day.now(), role?.rank else 0)
     saved_state.run_rules(before, day.state, edit tx)
     expect tx.broken_rule is none
     day.check_loans()
+    day.check_kept(taken)
     day.check_items()
+    day.check_holders()
     day.check_jobs(before)
     day.check_board()
     day.check_risks()
@@ -489,6 +616,6 @@ test "the rules hold all through a random day" (seed: u64) {
 }
 
 test "the rules hold on 200 fixed days, which are busy enough to mean something" {
-  set_time_limit(120s)
+  set_time_limit(5m)
   expect List.filled_by(200, seed => play(u64(seed))).count(used_adapter => used_adapter) >= 20
 }
