@@ -45,14 +45,27 @@ pub fn Stock.nearest(self, wanted: Fitting, walk_to: pure fn(Size) -> Duration?)
     every part in parts { walk_to(part) is not none }
   }
 
+  // **No part is used twice.**
+  claim if result is some(parts) { has_different_plugs(@fittings, parts) }
+
   var links = List<Link>(), candidates = Heap<Candidate>(), reached = Set<Str>()
   var intake = copy wanted.intake, previous: Size? = none, so_far = Candidate {}
+  spec var extended: List<Size> = []
   loop {
+    invariant is_trail(@fittings, links, wanted.intake)
+    invariant may_follow(@fittings, links, previous, intake, wanted.intake)
+    invariant builds_on(links, extended) and (previous is none or extended.has(previous else 0))
+    invariant one_for_each_plug(@fittings, links, extended)
+    invariant every at in extended { reached.has(@fittings[links[at].part].plug) }
+
     if @parts_by_intake.get(intake) is some(parts) {
       for part in parts {
         invariant is_trail(@fittings, links, wanted.intake)
         invariant every link in links { walk_to(link.part) is not none }
         invariant may_follow(@fittings, links, previous, intake, wanted.intake)
+        invariant builds_on(links, extended)
+        invariant one_for_each_plug(@fittings, links, extended)
+        invariant every at in extended { reached.has(@fittings[links[at].part].plug) }
 
         walk = walk_to(part) else continue
         candidates.push(so_far.with_part(walk, links.size), (a, b) => a < b)
@@ -66,8 +79,15 @@ pub fn Stock.nearest(self, wanted: Fitting, walk_to: pure fn(Size) -> Duration?)
     }
 
     plug = @fittings[links[so_far.link].part].plug
+    spec extended = extended + [so_far.link]
     if plug == wanted.plug {
-      return chain_to(links, so_far.link, proof_only(@fittings), proof_only(wanted.intake))
+      return chain_to(
+        links,
+        so_far.link,
+        proof_only(@fittings),
+        proof_only(wanted.intake),
+        proof_only(extended),
+      )
     }
 
     reached.add(plug)
@@ -85,8 +105,12 @@ fn chain_to(
   last: Size,
   fittings: ProofOnly<List<Fitting>>,
   first: ProofOnly<Intake>,
+  extended: ProofOnly<List<Size>>,
 ) -> List<Size> {
   proved require is_trail(fittings, links, first)
+  proved require builds_on(links, extended) and extended.has(last)
+  proved require one_for_each_plug(fittings, links, extended)
+  claim has_different_plugs(fittings, result)
   claim leads_to(fittings, result, first) and result[result.size - 1] == links[last].part
   claim every part in result {
     any link in links { link.part == part }
@@ -95,6 +119,11 @@ fn chain_to(
   var parts: List<Size> = [links[last].part], at = last
   while links[at].previous is some(previous) {
     invariant at < links.size and parts.size > 0 and parts[0] == links[at].part
+    invariant extended.has(at) and has_different_plugs(fittings, parts)
+    invariant every earlier in extended {
+      earlier >= at
+        or every part in parts { fittings[part].plug != fittings[links[earlier].part].plug }
+    }
 
     at = previous
     parts.insert(0, links[at].part)
@@ -134,4 +163,27 @@ spec fn is_trail(fittings: [Fitting], links: [Link], first: Intake) -> Bool {
     link.part < fittings.size
       and may_follow(fittings, links, link.previous, fittings[link.part].intake, first)
   }
+}
+
+spec fn has_different_plugs(fittings: [Fitting], parts: [Size]) -> Bool {
+  (every part in parts { part < fittings.size }) and every j in 0..parts.size {
+    every i in 0..j { fittings[parts[i]].plug != fittings[parts[j]].plug }
+  }
+}
+
+// A link only follows an earlier one, whose position is in `extended`.
+spec fn builds_on(links: [Link], extended: [Size]) -> Bool {
+  every at, link in links {
+    if link.previous is some(previous) { previous < at and extended.has(previous) }
+  }
+}
+
+// No two of the links at these positions end in the same plug.
+spec fn one_for_each_plug(fittings: [Fitting], links: [Link], positions: [Size]) -> Bool {
+  (every at in positions { at < links.size and links[at].part < fittings.size })
+    and every a in positions {
+      every b in positions {
+        a == b or fittings[links[a].part].plug != fittings[links[b].part].plug
+      }
+    }
 }
