@@ -25,7 +25,7 @@ pub State is store.Tables
 
 pub const database = saved_state.Database<State>.new()
 
-pub fn State.walks(self) -> Walks { Walks(@walkways.all().to_list()) }
+pub fn State.walks(self) -> Walks { Walks(@walkways) }
 
 // Technicians read these out and type them in, and they're no secret, so they're just counted.
 pub fn State.new_job_id(edit self) -> Int {

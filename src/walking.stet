@@ -1,5 +1,6 @@
 // How long it takes to walk from one room to another, by the quickest chain of walkways.
 import graph
+import server/store
 
 pub const max_walkways = 5_000
 
@@ -12,18 +13,23 @@ pub fn key(a: Str, b: Str) -> (Text, Text) {
   if a < b { (a, b) } else { (b, a) }
 }
 
-pub type Walks {
-  nodes: Map<Text, Size>,  // Only the rooms that have a walkway.
-  network: graph.Network,
-  seconds: List<u32>,
-  known: Map<Size, graph.ShortestPaths> = Map(),  // by starting node
+pub type Walkways = store.Table<(Text, Text), Walkway>
+
+// `nodes` has only the rooms that have a walkway.
+data Layout { nodes: Map<Text, Size>, network: graph.Network, seconds: List<u32> }
+
+// This and `paths_from` are never none. Being optional lets a claim call them.
+fn layout_of(walkways: Walkways) -> Layout? {
+  rows = walkways.all().to_list()
+  var nodes = Map<Text, Size>()
+  edges = rows.map((((a, b), _)) => (node_for(edit nodes, a), node_for(edit nodes, b)))
+  network = try graph.Network.undirected(nodes.size, edges)
+  Layout { nodes, network, seconds: rows.map(((_, walkway)) => u32(walkway.seconds)) }
 }
 
-pub fn Walks.new(walkways: [((Text, Text), Walkway)]) -> Walks {
-  var nodes = Map<Text, Size>()
-  edges = walkways.map((((a, b), _)) => (node_for(edit nodes, a), node_for(edit nodes, b)))
-  network = graph.Network.undirected(nodes.size, edges) else panic("each end has a node")
-  Walks { nodes, network, seconds: walkways.map(((_, walkway)) => u32(walkway.seconds)) }
+fn Layout.paths_from(self, start: Size) -> graph.ShortestPaths? {
+  // allow(slow-guard): the list of starts has one item
+  @network.shortest_paths([start], @seconds)
 }
 
 fn node_for(edit nodes: Map<Text, Size>, room: Str) -> Int {
@@ -31,15 +37,44 @@ fn node_for(edit nodes: Map<Text, Size>, room: Str) -> Int {
   nodes.get_or_insert(room, next)
 }
 
+// The walk that a fresh search of these walkways finds. That it's the quickest is only tested.
+pub spec fn time(walkways: Walkways, from: Str, to: Str) -> Duration? {
+  opaque
+  if from == to { return 0s }
+
+  layout = try layout_of(walkways)
+  (start, end) = (try layout.nodes.get(from), try layout.nodes.get(to))
+  Duration.from_seconds(try (try layout.paths_from(start)).cost(end))
+}
+
+pub type Walks {
+  pub readonly walkways: ProofOnly<Walkways>,
+  layout: Layout,
+  known: Map<Size, graph.ShortestPaths> = Map(),  // by starting node
+}
+  claim identical(layout_of(@walkways), some(@layout))
+  claim every start, paths in @known { identical(@layout.paths_from(start), some(paths)) }
+  claim every method { identical(@walkways, old @walkways) }
+
+pub fn Walks.new(walkways: Walkways) -> Walks {
+  claim identical(result.walkways, walkways)
+
+  layout = layout_of(walkways) else panic("each end has a node")
+  Walks { walkways: proof_only(walkways), layout }
+}
+
 // Returns none if there's no way through. The first call for each `from` searches the whole map, so
 // pass the room that many calls share there.
 pub fn Walks.between(edit self, from: Str, to: Str) -> Duration? {
+  claim result == time(@walkways, from, to)
+
   if from == to { return 0s }
 
-  (start, end) = (try @nodes.get(from), try @nodes.get(to))
+  (start, end) = (try @layout.nodes.get(from), try @layout.nodes.get(to))
+  if not @known.has(start) {
+    @known[start] = @layout.paths_from(start) else panic("a search has a result")
+  }
 
-  // allow(slow-guard): the list of starts has one item
-  if not @known.has(start) { @known[start] = @network.shortest_paths([start], @seconds) }
   Duration.from_seconds(try @known[start].cost(end))
 }
 
