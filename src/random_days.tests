@@ -135,7 +135,7 @@ fn Day.supervise(edit self, id: Str, item: Item) {
 fn Day.book(edit self, hall: Str) {
   (id, starts) = ("{@rng.below(20)}", @time + @rng.below(100) * 1m)
   new = lecture(hall, starts, starts + (10 + @rng.below(50)) * 1m, @rng.below(2) == 0)
-  if not timetable.clashes(@state.lectures, id, new) { @state.lectures.put(id, new) }
+  _ = timetable.book(edit @state.lectures, id, new)
 }
 
 // Time passes, up to the alarm at most. The plan mustn't have needed to change before then.

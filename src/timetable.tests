@@ -21,6 +21,6 @@ test "a lecture clashes just when it overlaps another in its room" (bookings: Li
     })
 
     expect clashes(timetable, id, lecture) == overlaps
-    if not overlaps { timetable.put(id, lecture) }
+    expect book(edit timetable, id, lecture) == not overlaps
   }
 }

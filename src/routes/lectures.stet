@@ -89,11 +89,10 @@ fn put_lecture(caller: Supervisor, request: Request, id: Id, new: NewLecture) ->
   lecture = Lecture { room, title, starts, ends, is_streamed: streamed }
   database.write(request, caller, (state, _) => {
     state.check_room(room)
-    if timetable.clashes(state.lectures, id, lecture) {
+    if not timetable.book(edit state.lectures, id, lecture) {
       fail error.conflict("the room has another lecture then", code: "clash")
     }
 
-    state.lectures.put(id, lecture)
     if state.lectures.size() > max_lectures
         or timetable.count_in(state.lectures, room) > max_lectures_per_room {
       fail error.conflict("there are too many lectures", code: "over_quota")
