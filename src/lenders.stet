@@ -1,9 +1,11 @@
 // Chooses what to borrow, from walking times, connectors and the timetable.
 import ./fittings { Fitting }
+import ./items { Inventory }
 import ./loans { Part, can_return }
+import ./promises { can_lend, fit_together, is_at_hand }
 import ./state { State }
 import ./substitutes { Stock }
-import ./timetable
+import ./timetable { Timetable, has_no_overlap, is_free_until }
 import ./walking { Walks }
 
 // An item that works, is in a room, and isn't promised to anyone. It may be waiting to go home.
@@ -18,16 +20,85 @@ data Offer {
 }
 
 // What can be borrowed at one moment. An offer's position is its part in `stock`.
-pub type Lenders { now: Moment, rooms: List<Text>, offers: List<Offer>, stock: Stock }
+pub type Lenders {
+  pub readonly now: Moment,
+  pub readonly items: ProofOnly<Inventory>,
+  pub readonly lectures: ProofOnly<Timetable>,
+  rooms: List<Text>,
+  offers: List<Offer>,
+  stock: Stock,
+}
+  claim every offer in @offers { offer.is_true(@items, @lectures, @rooms, @now) }
+  claim are_different(@offers)
+  claim @stock.fittings.size == @offers.size
+  claim every part, offer in @offers { @stock.fittings[part] == offer.fitting }
+  claim every method {
+    @now == old @now and identical(@items, old @items) and identical(@lectures, old @lectures)
+  }
+
+spec fn Offer.is_true(
+  self,
+  items: Inventory,
+  lectures: Timetable,
+  rooms: [Text],
+  now: Moment,
+) -> Bool {
+  items.row(@item) is some(item)
+    and item.fault is none
+    and item.place is :home | :left(_, _, none)
+    and item.fitting == @fitting
+    and @home < rooms.size
+    and rooms[@home] == item.home
+    and if has_no_overlap(lectures) { is_free_until(lectures, item.home, now, @needed_at) }
+}
+
+spec fn are_different(offers: [Offer]) -> Bool {
+  every j in 0..offers.size {
+    every i in 0..j { offers[i].item != offers[j].item }
+  }
+}
+
+// None of these parts is still on offer.
+pub spec fn Lenders.withholds(self, parts: [Part]) -> Bool {
+  every offer in @offers {
+    offer.is_taken or every part in parts { part.item != offer.item }
+  }
+}
 
 pub fn Lenders.new(state: State, now: Moment) -> Lenders {
+  claim result.now == now
+  claim identical(result.items, state.items) and identical(result.lectures, state.lectures)
+
+  // **Nothing that's promised to a loan is on offer.**
+  claim every job: Int {
+    if state.loans.row(job) is some(loan) { result.withholds(loan.parts) }
+  }
+
   rooms = state.rooms.all().keys()
   positions = Map.of_pairs(List.filled_by(rooms.size, i => (copy rooms[i], Size(i))))
   needed_at = rooms.map(room => timetable.needed_at(state.lectures, room, now))
   promised = Set.of(state.loans.all().values().flat_map(loan => loan.parts.map(part => part.item)))
+  prove every room, position in positions { position < rooms.size and rooms[position] == room }
+  prove every i in 0..rooms.size {
+    if has_no_overlap(state.lectures) { is_free_until(state.lectures, rooms[i], now, needed_at[i]) }
+  }
+
+  prove every job: Int {
+    if state.loans.row(job) is some(loan) {
+      every part in loan.parts { promised.has(part.item) }
+    }
+  }
 
   var offers = List<Offer>()
-  for (id, item) in state.items.all().to_list() {
+  rows = state.items.all().to_list()
+  for done, (id, item) in rows {
+    invariant every offer in offers { offer.is_true(state.items, state.lectures, rooms, now) }
+    invariant every offer in offers { not promised.has(offer.item) }
+    invariant are_different(offers)
+    invariant every offer in offers {
+      every i in done..rows.size { offer.item != rows[i].0 }
+    }
+
     if not item.works() or promised.has(id) or item.returner() is not none { continue }
 
     room = positions[item.room() else panic("a carried item has a returner")]
@@ -37,7 +108,17 @@ pub fn Lenders.new(state: State, now: Moment) -> Lenders {
 
   // The search breaks a tie by position, so put first the items that will be missed last.
   offers.sort_by(offer => (offer.needed_at is not none, now - (offer.needed_at else now)))
-  Lenders { now, rooms, stock: Stock(offers.map(offer => offer.fitting)), offers }
+  prove every offer in offers { offer.is_true(state.items, state.lectures, rooms, now) }
+  prove every offer in offers { not promised.has(offer.item) }
+  prove are_different(offers)
+  Lenders {
+    now,
+    items: proof_only(state.items),
+    lectures: proof_only(state.lectures),
+    rooms,
+    stock: Stock(offers.map(offer => offer.fitting)),
+    offers,
+  }
 }
 
 // Takes the parts of a substitute that can be fetched to `hall` before `until`, and stay till then.
@@ -49,7 +130,32 @@ pub fn Lenders.borrow(
   hall: Str,
   until: Moment,
 ) -> (List<Part>, Duration)? {
-  walk_to = @rooms.map(room => walks.between(hall, room))
+  // **Each part is really available, and can be home in time.**
+  claim if result is some((parts, _)) and has_no_overlap(@lectures) {
+    every part in parts {
+      is_at_hand(@items, part)
+        and can_lend(@items, @lectures, walks.walkways, part, hall, @now, until)
+    }
+  }
+
+  // **They connect in place of any item with that fitting.**
+  claim every broken: Text {
+    if result is some((parts, _)) and @items.row(broken) is some(own) and own.fitting == wanted {
+      fit_together(@items, parts, broken)
+    }
+  }
+
+  // **No part is handed out twice.**
+  claim if result is some((parts, _)) { @withholds(parts) }
+  claim every others: List<Part> {
+    if (old self).withholds(others) {
+      @withholds(others) and if result is some((parts, _)) { promises.are_apart(parts, others) }
+    }
+  }
+
+  claim identical(walks.walkways, old walks.walkways)
+
+  walk_to = walks.to_each(hall, @rooms)
   var chosen = try @stock.nearest(wanted, part => @offers[part].walk(walk_to, until))
 
   // Gathering parts from several rooms can take longer than going farther for one that fits.
@@ -62,7 +168,20 @@ pub fn Lenders.borrow(
   fetch_time = @fetch_time(edit walks, hall, chosen)
   if @now + fetch_time >= until { return none }
 
-  for part in chosen { @offers[part].is_taken = true }
+  spec offered = @offers
+  prove every part in chosen {
+    part < offered.size and offered[part].walk(walk_to, until) is not none
+  }
+
+  for done, part in chosen {
+    invariant @offers.size == offered.size
+    invariant every i, offer in @offers {
+      offer == Offer { ..offered[i], is_taken: offered[i].is_taken or chosen[..done].has(i) }
+    }
+
+    @offers[part].is_taken = true
+  }
+
   parts = chosen.map(part => {
     Offer { item, home, .. } = @offers[part]
     Part { item, walk_home: walk_to[home] else panic("it was in reach") }

@@ -12,6 +12,8 @@ pub type Stock {
   }
 
 pub fn Stock.new(fittings: [Fitting]) -> Stock {
+  claim result.fittings == fittings
+
   var stock = Stock {}
   for part, fitting in fittings {
     stock.fittings.push(fitting)

@@ -78,6 +78,13 @@ pub fn Walks.between(edit self, from: Str, to: Str) -> Duration? {
   Duration.from_seconds(try @known[start].cost(end))
 }
 
+pub fn Walks.to_each(edit self, from: Str, rooms: [Text]) -> List<Duration?> {
+  claim result.size == rooms.size
+  claim every i, walk in result { walk == time(@walkways, from, rooms[i]) }
+
+  rooms.map(room => @between(from, room))
+}
+
 // The time to walk from `hall` to each of these rooms and back. One tour of them all is no longer.
 pub fn Walks.round_trips(edit self, hall: Str, rooms: [Text]) -> Duration? {
   var total = 0s
