@@ -5,8 +5,9 @@ import ./fittings { Fitting }
 import ./items
 import ./lenders { Lenders }
 import ./loans { Loan, Part, leave_by }
+import ./promises { all_fit, same_substitute, share_nothing }
 import ./state { State }
-import ./timetable { Lecture }
+import ./timetable { Lecture, has_no_overlap }
 import ./walking { Walks }
 
 // A hall with a broken item gets a substitute this long before its next lecture.
@@ -23,7 +24,28 @@ pub AlarmIndexes is store.Indexes<Int, Moment> {
 // A lecture that needs a substitute for a broken item.
 data Need { broken: Text, fitting: Fitting, lecture: Lecture }
 
+spec fn Need.is_real(self, inventory: items.Inventory) -> Bool {
+  inventory.row(@broken) is some(item) and item.fitting == @fitting
+}
+
+// The dispatcher moves no item, changes no lecture or walkway, and gives nobody a job.
+spec fn only_plans(before: State, after: State) -> Bool {
+  identical(after.items, before.items)
+    and identical(after.lectures, before.lectures)
+    and identical(after.walkways, before.walkways)
+    and every job: Int {
+      if after.loans.row(job) is some(loan) and loan.stage is not :proposed {
+        before.loans.row(job) is some(was) and was.stage == loan.stage
+      }
+    }
+}
+
 pub fn run(edit state: State, now: Moment) {
+  // **Whatever a change did, every loan that's left works, connects, has its parts to itself and
+  // can be home in time.**
+  claim if (old state).is_consistent() { state.is_consistent() and state.can_honor_all(now) }
+  claim only_plans(old state, state)
+
   needs = coming_needs(state, now)
   pressing = needs.filter(need => need.lecture.starts <= now + lead_time)
   has_work = not pressing.is_empty() or state.loans.size() > 0
@@ -35,6 +57,8 @@ pub fn run(edit state: State, now: Moment) {
 // Returns each broken item's next two lectures, so that one which follows straight on from another
 // is planned for in time. The most urgent come first.
 fn coming_needs(state: State, now: Moment) -> List<Need> {
+  claim every need in result { need.is_real(state.items) }
+
   var needs = List<Need>()
   for (broken, item) in items.broken(state.items) {
     for (_, lecture) in timetable.coming(state.lectures, item.home, now, 2) {
@@ -47,18 +71,28 @@ fn coming_needs(state: State, now: Moment) -> List<Need> {
 }
 
 fn plan(edit state: State, needs: [Need], now: Moment) {
+  proved require every need in needs { need.is_real(state.items) }
+  spec was_consistent = (old state).is_consistent()
+  claim if was_consistent { state.is_consistent() and state.can_honor_all(now) }
+  claim only_plans(old state, state)
+
   job_ids = withdraw_proposals(edit state)
   var walks = state.walks()
-  for (id, loan) in state.loans.all().to_list() {
-    if reviewed(state, edit walks, loan, now) is some(kept) {
-      state.loans.put(id, kept)
-    } else {
-      state.loans.remove(id)
-    }
-  }
+  review_loans(edit state, edit walks, now)
 
   var lenders = Lenders(state, now)
   for need in needs {
+    invariant only_plans(old state, state) and identical(walks.walkways, state.walkways)
+    invariant identical(lenders.items, state.items)
+      and identical(lenders.lectures, state.lectures)
+      and lenders.now == now
+    invariant if was_consistent { all_fit(state.items, state.loans) }
+    invariant if was_consistent { share_nothing(state.loans) }
+    invariant if was_consistent { state.can_honor_all(now) }
+    invariant every job: Int {
+      if state.loans.row(job) is some(loan) { lenders.withholds(loan.parts) }
+    }
+
     if stretch_loan(edit state, need, now) { continue }
 
     Lecture { room: hall, ends: until, .. } = need.lecture
@@ -88,6 +122,13 @@ fn first_to_serve(state: State, need: Need, arrives: Moment, now: Moment) -> (Te
 // A loan that nobody has claimed is planned afresh each time, so a more urgent need can take its
 // parts. Returns their ids by broken item and lecture, so that each job can keep its own.
 fn withdraw_proposals(edit state: State) -> Map<(Text, Text), Int> {
+  claim only_plans(old state, state)
+  claim every job: Int {
+    if state.loans.row(job) is some(loan) {
+      loan.stage is not :proposed and (old state.loans).row(job) == some(loan)
+    }
+  }
+
   var job_ids = Map<(Text, Text), Int>()
   for (id, loan) in state.loans.all().to_list() {
     if loan.stage is not :proposed { continue }
@@ -99,14 +140,61 @@ fn withdraw_proposals(edit state: State) -> Map<(Text, Text), Int> {
   job_ids
 }
 
+fn review_loans(edit state: State, edit walks: Walks, now: Moment) {
+  proved require identical(walks.walkways, state.walkways)
+  claim only_plans(old state, state) and identical(walks.walkways, state.walkways)
+  claim every job: Int {
+    if state.loans.row(job) is some(loan) {
+      (old state.loans).row(job) is some(was) and is_reviewed(old state, loan, was, now)
+    }
+  }
+
+  rows = state.loans.all().to_list()
+  for done, (id, loan) in rows {
+    invariant only_plans(old state, state) and identical(walks.walkways, state.walkways)
+    invariant every job: Int {
+      if state.loans.row(job) is some(each) {
+        (any i in done..rows.size { rows[i].0 == job })
+          or ((old state.loans).row(job) is some(was) and is_reviewed(old state, each, was, now))
+      }
+    }
+
+    if reviewed(state, edit walks, loan, now) is some(kept) {
+      state.loans.put(id, kept)
+    } else {
+      state.loans.remove(id)
+    }
+  }
+}
+
+spec fn is_reviewed(state: State, loan: Loan, was: Loan, now: Moment) -> Bool {
+  same_substitute(loan, was)
+    and loan.stage == was.stage
+    and if has_no_overlap(state.lectures) and was.stage is not :proposed {
+      state.can_honor(loan, now)
+    }
+}
+
 // Returns the loan, cut short if a lender now needs a part back sooner, or none if it has to end.
 // It's passed on if its lecture is over or gone.
 fn reviewed(state: State, edit walks: Walks, loan: Loan, now: Moment) -> Loan? {
+  proved require identical(walks.walkways, state.walkways)
+  claim identical(walks.walkways, state.walkways)
+  claim if result is some(kept) { is_reviewed(state, kept, loan, now) }
+
   broken = try state.items.get(loan.broken)
   if (broken.works() and broken.place is :home) or broken.home != loan.hall { return none }
 
   var parts = List<Part>(), until = loan.until
-  for part in loan.parts {
+  for done, part in loan.parts {
+    invariant identical(walks.walkways, state.walkways)
+    invariant parts.size == done and every i in 0..done { parts[i].item == loan.parts[i].item }
+    invariant if has_no_overlap(state.lectures) {
+      every each in parts {
+        promises.can_lend(state.items, state.lectures, state.walkways, each, loan.hall, now, until)
+      }
+    }
+
     item = try state.items.get(part.item)
     if not item.works() { return none }
 
@@ -129,6 +217,17 @@ fn reviewed(state: State, edit walks: Walks, loan: Loan, now: Moment) -> Loan? {
 
 // Returns true if a loan for this item covers the lecture, or can be kept on until it does.
 fn stretch_loan(edit state: State, need: Need, now: Moment) -> Bool {
+  claim only_plans(old state, state)
+  claim every job: Int {
+    if state.loans.row(job) is some(loan) {
+      (old state.loans).row(job) is some(was) and loan == Loan { ..was, until: loan.until }
+    }
+  }
+
+  claim if has_no_overlap(state.lectures) and (old state).can_honor_all(now) {
+    state.can_honor_all(now)
+  }
+
   until = need.lecture.ends
   if not state.covering(need.broken, need.lecture, now).is_empty() { return true }
 

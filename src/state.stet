@@ -7,6 +7,7 @@ import ./dispatch { Alarm }
 import ./fittings
 import ./items { Inventory, Item }
 import ./loans { Loan, Loans, Part, can_return }
+import ./promises
 import ./rooms { Room }
 import ./timetable { Lecture, Timetable }
 import ./walking { Walks, Walkway }
@@ -46,10 +47,37 @@ pub fn State.covering(self, broken: Str, lecture: Lecture, now: Moment) -> List<
 
 // Whether each of these parts could stay out until then, and still be home in time.
 pub fn State.can_keep(self, parts: [Part], until: Moment, now: Moment) -> Bool {
+  claim if timetable.has_no_overlap(@lectures) {
+    result == every part in parts {
+      @items.row(part.item) is some(item)
+        and promises.leaves_time(@lectures, item.home, now, until, part.walk_home)
+    }
+  }
+
   parts.all(part => {
     @items.get(part.item) is some(item)
       and can_return(until, part.walk_home, timetable.needed_at(@lectures, item.home, now))
   })
+}
+
+// What the dispatcher counts on, and no change may spoil even for a moment before it runs.
+pub spec fn State.is_consistent(self) -> Bool {
+  timetable.has_no_overlap(@lectures)
+    and promises.all_fit(@items, @loans)
+    and promises.share_nothing(@loans)
+}
+
+pub spec fn State.can_honor(self, loan: Loan, now: Moment) -> Bool {
+  @items.row(loan.broken) is not none and every part in loan.parts {
+    promises.can_lend(@items, @lectures, @walkways, part, loan.hall, now, loan.until)
+      and if loan.stage is :proposed { promises.is_at_hand(@items, part) }
+  }
+}
+
+pub spec fn State.can_honor_all(self, now: Moment) -> Bool {
+  every job: Int {
+    if @loans.row(job) is some(loan) { @can_honor(loan, now) }
+  }
 }
 
 // Whether the loan is made of different items that work, and that connect in place of the broken
