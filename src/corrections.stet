@@ -1,6 +1,7 @@
 // What a supervisor does when things haven't gone as the jobs said.
 import ./items { Item }
 import ./loans { Loan }
+import ./promises
 import ./state { State }
 import ./work
 
@@ -24,6 +25,15 @@ pub fn rehome(edit state: State, id: Str, item: Item, home: Str) {
 // Frees the jobs of someone who has left. What they were carrying is still theirs to account for,
 // until it's relocated.
 pub fn release_all(edit state: State, technician: Str) {
+  claim promises.keeps_substitutes(old state.loans, state.loans)
+  claim every id: Text {
+    if state.items.row(id) is some(item) {
+      (old state.items).row(id) is some(was)
+        and item.fitting == was.fitting
+        and (item.place == was.place or item.place is :left(_, _, none))
+    }
+  }
+
   for (job, loan) in state.loans.all().to_list() {
     if loan.is_claimed_by(technician) { state.loans.put(job, Loan { ..loan, stage: :proposed }) }
   }

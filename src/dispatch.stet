@@ -43,7 +43,7 @@ spec fn only_plans(before: State, after: State) -> Bool {
 pub fn run(edit state: State, now: Moment) {
   // **Whatever a change did, every loan that's left works, connects, has its parts to itself and
   // can be home in time.**
-  claim if (old state).is_consistent() { state.is_consistent() and state.can_honor_all(now) }
+  claim if (old state).is_consistent() { state.is_valid() and state.can_honor_all(now) }
   claim only_plans(old state, state)
 
   needs = coming_needs(state, now)

@@ -32,7 +32,7 @@ pub spec fn can_lend(
 ) -> Bool {
   items.row(part.item) is some(item)
     and item.fault is none
-    and walking.time(walkways, hall, item.home) == some(part.walk_home)
+    and walking.takes(walkways, hall, item.home, part.walk_home)
     and leaves_time(lectures, item.home, now, until, part.walk_home)
 }
 
@@ -90,4 +90,19 @@ pub spec fn same_substitute(loan: Loan, other: Loan) -> Bool {
   loan.broken == other.broken
     and loan.parts.size == other.parts.size
     and every i in 0..loan.parts.size { loan.parts[i].item == other.parts[i].item }
+}
+
+pub spec fn keeps_fittings(before: Inventory, after: Inventory) -> Bool {
+  every id: Text {
+    if before.row(id) is some(was) and after.row(id) is some(item) { item.fitting == was.fitting }
+  }
+}
+
+// No loan is new, or has other parts.
+pub spec fn keeps_substitutes(before: Loans, after: Loans) -> Bool {
+  every job: Int {
+    if after.row(job) is some(loan) {
+      before.row(job) is some(was) and loan.broken == was.broken and loan.parts == was.parts
+    }
+  }
 }

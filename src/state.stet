@@ -1,4 +1,6 @@
 // The stored data, and the rules that every change to it has to pass.
+part state_proofs
+
 import error
 import server/saved_state { Tx }
 import server/store
@@ -60,32 +62,28 @@ pub fn State.can_keep(self, parts: [Part], until: Moment, now: Moment) -> Bool {
   })
 }
 
-// What the dispatcher counts on, and no change may spoil even for a moment before it runs.
-pub spec fn State.is_consistent(self) -> Bool {
-  timetable.has_no_overlap(@lectures)
-    and promises.all_fit(@items, @loans)
-    and promises.share_nothing(@loans)
-}
-
-pub spec fn State.can_honor(self, loan: Loan, now: Moment) -> Bool {
-  @items.row(loan.broken) is not none and every part in loan.parts {
-    promises.can_lend(@items, @lectures, @walkways, part, loan.hall, now, loan.until)
-      and if loan.stage is :proposed { promises.is_at_hand(@items, part) }
-  }
-}
-
-pub spec fn State.can_honor_all(self, now: Moment) -> Bool {
-  every job: Int {
-    if @loans.row(job) is some(loan) { @can_honor(loan, now) }
-  }
-}
-
 // Whether the loan is made of different items that work, and that connect in place of the broken
 // one.
 fn State.is_sound(self, loan: Loan) -> Bool {
+  spec all_work = every part in loan.parts {
+    @items.row(part.item) is some(item) and item.fault is none
+  }
+
+  claim if all_work
+      and @items.row(loan.broken) is not none
+      and promises.fit_together(@items, loan.parts, loan.broken) {
+    result
+  }
+
   broken = @items.get(loan.broken) else return false
   ids = Set.of(loan.parts.map(part => part.item))
   working = loan.parts.filter_map(part => @items.get(part.item)).filter(item => item.works())
+  prove if promises.fit_together(@items, loan.parts, loan.broken) { ids.size == loan.parts.size }
+  prove if all_work { working.size == loan.parts.size }
+  prove if all_work {
+    every i in 0..working.size { @items.row(loan.parts[i].item) == some(working[i]) }
+  }
+
   ids.size == loan.parts.size
     and working.size == loan.parts.size
     and fittings.connects(working.map(item => item.fitting), broken.fitting)
@@ -116,11 +114,29 @@ pub fn State.check_room(self, room: Str) {
 pub State is saved_state.Stored {
   keeps_members = true
 
-  fn add_to_change(_before: State, edit after: State, edit tx: Tx) {
+  fn add_to_change(before: State, edit after: State, edit tx: Tx) {
+    proof stays_consistent(before, after)
+    if not tx.skips_proof {
+      proved require if before.is_valid() { after.is_consistent() }
+    }
+
     dispatch.run(edit after, tx.now)
   }
 
-  fn rules(before: State, after: State, edit tx: Tx) { guard_change(before, after, edit tx) }
+  fn rules(before: State, after: State, edit tx: Tx) {
+    // These are proved of every route and job, including any that's added later.
+    if not tx.skips_proof {
+      proved require if before.is_valid() { after.is_valid() and after.can_honor_all(tx.now) }
+      proved require if before.is_valid() {
+        lends_only_in_time(before, after.items, tx.user_id, tx.now)
+      }
+
+      proved require picks_up_only_by_hand(before.items, after.items, tx.user_id)
+      proved require takes_no_fetch_over(before.loans, after.loans)
+    }
+
+    guard_change(before, after, edit tx)
+  }
 }
 
 fn guard_change(before: State, after: State, edit tx: Tx) {

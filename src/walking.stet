@@ -37,9 +37,13 @@ fn node_for(edit nodes: Map<Text, Size>, room: Str) -> Int {
   nodes.get_or_insert(room, next)
 }
 
-// The walk that a fresh search of these walkways finds. That it's the quickest is only tested.
-pub spec fn time(walkways: Walkways, from: Str, to: Str) -> Duration? {
+// Whether this is the walk that a fresh search finds. That it's the quickest is only tested.
+pub spec fn takes(walkways: Walkways, from: Str, to: Str, walk: Duration?) -> Bool {
   opaque
+  if fresh_search(walkways, from, to) returns found { found == walk }
+}
+
+fn fresh_search(walkways: Walkways, from: Str, to: Str) -> Duration? {
   if from == to { return 0s }
 
   layout = try layout_of(walkways)
@@ -66,7 +70,7 @@ pub fn Walks.new(walkways: Walkways) -> Walks {
 // Returns none if there's no way through. The first call for each `from` searches the whole map, so
 // pass the room that many calls share there.
 pub fn Walks.between(edit self, from: Str, to: Str) -> Duration? {
-  claim result == time(@walkways, from, to)
+  claim takes(@walkways, from, to, result)
 
   if from == to { return 0s }
 
@@ -80,7 +84,7 @@ pub fn Walks.between(edit self, from: Str, to: Str) -> Duration? {
 
 pub fn Walks.to_each(edit self, from: Str, rooms: [Text]) -> List<Duration?> {
   claim result.size == rooms.size
-  claim every i, walk in result { walk == time(@walkways, from, rooms[i]) }
+  claim every i, walk in result { takes(@walkways, from, rooms[i], walk) }
 
   rooms.map(room => @between(from, room))
 }

@@ -33,8 +33,9 @@ test "every walk is the quickest there is" (walkways: List<(Hall, Hall, WalkSeco
   var walks = state.walks()
   for from in Hall.all {
     for to in Hall.all {
-      expect (walks.between(from.name, to.name) else forever)
-        == plain.walk(state, to.name, from.name)
+      walk = walks.between(from.name, to.name)
+      expect (walk else forever) == plain.walk(state, to.name, from.name)
+      expect fresh_search(state.walkways, from.name, to.name) == walk  // what the proofs go by
     }
   }
 }

@@ -10,7 +10,7 @@ import /src/fittings { Fitting }
 import /src/items { Fault, Item, Remark, max_faults, max_items }
 import /src/loans { Loan }
 import /src/names { Id }
-import /src/state { State, database }
+import /src/state { State, database, stays_consistent }
 import ./lectures { PageSize }
 
 pub fn add_routes(edit router: http.Router<Text>) {
@@ -186,7 +186,10 @@ fn report_fault(caller: Member, request: Request, id: Id, report: Report) -> Res
       reported_at: tx.now,
     }
 
+    spec unreported = state
     state.items.put(id, item)
+    proof stays_consistent(unreported, state)
+    prove if unreported.is_valid() { state.is_consistent() }
     dispatch.run(edit state, tx.now)  // ahead of the change's own run, so the reply has the plan
     http.json_of(201, view(state, id, item))
   })
