@@ -82,10 +82,6 @@ fn plan(edit state: State, needs: [Need], now: Moment) {
 
   var lenders = Lenders(state, now)
   for need in needs {
-    invariant only_plans(old state, state) and identical(walks.walkways, state.walkways)
-    invariant identical(lenders.items, state.items)
-      and identical(lenders.lectures, state.lectures)
-      and lenders.now == now
     invariant if was_consistent { all_fit(state.items, state.loans) }
     invariant if was_consistent { share_nothing(state.loans) }
     invariant if was_consistent { state.can_honor_all(now) }
@@ -151,7 +147,6 @@ fn review_loans(edit state: State, edit walks: Walks, now: Moment) {
 
   rows = state.loans.all().to_list()
   for done, (id, loan) in rows {
-    invariant only_plans(old state, state) and identical(walks.walkways, state.walkways)
     invariant every job: Int {
       if state.loans.row(job) is some(each) {
         (any i in done..rows.size { rows[i].0 == job })
@@ -187,7 +182,6 @@ fn reviewed(state: State, edit walks: Walks, loan: Loan, now: Moment) -> Loan? {
 
   var parts = List<Part>(), until = loan.until
   for done, part in loan.parts {
-    invariant identical(walks.walkways, state.walkways)
     invariant parts.size == done and every i in 0..done { parts[i].item == loan.parts[i].item }
     invariant if has_no_overlap(state.lectures) {
       every each in parts {

@@ -78,10 +78,6 @@ pub fn Lenders.new(state: State, now: Moment) -> Lenders {
   positions = Map.of_pairs(List.filled_by(rooms.size, i => (copy rooms[i], Size(i))))
   needed_at = rooms.map(room => timetable.needed_at(state.lectures, room, now))
   promised = Set.of(state.loans.all().values().flat_map(loan => loan.parts.map(part => part.item)))
-  prove every room, position in positions { position < rooms.size and rooms[position] == room }
-  prove every i in 0..rooms.size {
-    if has_no_overlap(state.lectures) { is_free_until(state.lectures, rooms[i], now, needed_at[i]) }
-  }
 
   prove every job: Int {
     if state.loans.row(job) is some(loan) {
@@ -94,7 +90,6 @@ pub fn Lenders.new(state: State, now: Moment) -> Lenders {
   for done, (id, item) in rows {
     invariant every offer in offers { offer.is_true(state.items, state.lectures, rooms, now) }
     invariant every offer in offers { not promised.has(offer.item) }
-    invariant are_different(offers)
     invariant every offer in offers {
       every i in done..rows.size { offer.item != rows[i].0 }
     }
@@ -109,8 +104,6 @@ pub fn Lenders.new(state: State, now: Moment) -> Lenders {
   // The search breaks a tie by position, so put first the items that will be missed last.
   offers.sort_by(offer => (offer.needed_at is not none, now - (offer.needed_at else now)))
   prove every offer in offers { offer.is_true(state.items, state.lectures, rooms, now) }
-  prove every offer in offers { not promised.has(offer.item) }
-  prove are_different(offers)
   Lenders {
     now,
     items: proof_only(state.items),

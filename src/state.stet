@@ -78,7 +78,6 @@ fn State.is_sound(self, loan: Loan) -> Bool {
   broken = @items.get(loan.broken) else return false
   ids = Set.of(loan.parts.map(part => part.item))
   working = loan.parts.filter_map(part => @items.get(part.item)).filter(item => item.works())
-  prove if promises.fit_together(@items, loan.parts, loan.broken) { ids.size == loan.parts.size }
   prove if all_work { working.size == loan.parts.size }
   prove if all_work {
     every i in 0..working.size { @items.row(loan.parts[i].item) == some(working[i]) }

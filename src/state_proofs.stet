@@ -102,8 +102,4 @@ spec fn leaves_planning_alone(before: State, after: State) -> Bool {
 
 pub proof fn stays_consistent(before: State, after: State) {
   claim if before.is_valid() and leaves_planning_alone(before, after) { after.is_consistent() }
-
-  prove if before.is_valid() and leaves_planning_alone(before, after) {
-    promises.all_fit(after.items, after.loans)
-  }
 }

@@ -121,7 +121,6 @@ fn chain_to(
   var parts: List<Size> = [links[last].part], at = last
   while links[at].previous is some(previous) {
     invariant at < links.size and parts.size > 0 and parts[0] == links[at].part
-    invariant extended.has(at) and has_different_plugs(fittings, parts)
     invariant every earlier in extended {
       earlier >= at
         or every part in parts { fittings[part].plug != fittings[links[earlier].part].plug }
