@@ -170,7 +170,9 @@ test "each lecture in turn gets the nearest substitute that's left, if there is 
   var rng = random.new(seed)
   for _ in 0..10 {
     var state = crowded_campus(edit rng)
-    dispatch.run(edit state, at(0m))
-    expect is_fair(state, at(0m))
+    for minute in 0..30 by 3 {
+      dispatch.run(edit state, at(minute * 1m))
+      expect is_fair(state, at(minute * 1m))
+    }
   }
 }
