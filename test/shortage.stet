@@ -1,0 +1,106 @@
+// Every write runs the dispatcher, and is refused if it takes too long. This gives the built server
+// as many faults and items as its quotas allow, with no substitute to be had, so that each search
+// has to look at everything. People must still be able to log in and to report a fault.
+//
+// It runs in an empty folder, with the program's path in PROGRAM, and a free port in PORT and URL.
+import error
+import exec
+import json { Json }
+import settings
+import tasks
+import web
+
+const halls = 5
+const rooms = 500
+const faults = 500
+const spares = 4_500
+
+data Session is Json { token: Text }
+
+// Starts the server, and waits until it says that it's ready.
+fn start() -> exec.Child {
+  program = settings.program("PROGRAM") else panic("PROGRAM isn't set")
+  options = exec.Start {
+    output: :pipe,
+    overrides: exec.any_environment(),
+    settings: [
+      exec.EnvVar { name: "SUPERVISOR_NAME", value: "sue" },
+      exec.EnvVar { name: "SUPERVISOR_PASSWORD", value: "a long password" },
+    ],
+  }
+
+  :started(server) = exec.start(program, options) else panic("the server didn't start")
+  if Exec.stream(server, :output)?.next() is none { panic("the server didn't start") }
+  server
+}
+
+fn log_in() -> web.Client {
+  url = settings.url("URL") else panic("URL isn't set")
+  var api = web.Client { site: web.site(url) }
+  token = api.post_json<Session>("/login", `{"name":"sue","password":"a long password"}`).token
+  api.auth = web.bearer_from_secret(copy token, url)
+  api
+}
+
+// Calls `send` for each of `count` numbers, 16 at a time.
+fn repeat(count: Size, send: concurrent fn(Int) fails error.Error) {
+  _ = tasks.map_index(16, lane => {
+    for i in lane..count by 16 { send(i) }
+  })
+}
+
+fn put(api: web.Client, path: Url, body: json.Whole) {
+  _ = api.request(path, web.Request { method: "PUT", body: :json(body) })
+}
+
+fn add_microphone(api: web.Client, id: Str, plug: Str, home: Str) {
+  item = json.object().put("id", id).put("kind", "microphone").put("plug", plug)
+  _ = api.post("/items", :json(item.put("home", home).finish()))
+}
+
+fn add_adapter(api: web.Client, id: Str, socket: Str, plug: Str, home: Str) {
+  item = json.object().put("id", id).put("kind", "adapter").put("socket", socket).put("plug", plug)
+  _ = api.post("/items", :json(item.put("home", home).finish()))
+}
+
+// Half of the spares are microphones, and half are adapters. None has the halls' plug.
+fn add_spare(api: web.Client, i: Int) {
+  (id, home) = ("spare-{i}", "r{halls + i * 37 % (rooms - halls)}")
+  if i % 2 == 0 {
+    add_microphone(api, id, "plug-{i % 31}", home)
+  } else {
+    add_adapter(api, id, "plug-{i % 31}", "plug-{i / 31 % 31}", home)
+  }
+}
+
+// The halls come first along a corridor, and the other rooms are stores.
+fn build_campus(api: web.Client) {
+  repeat(rooms, i => put(api, "/rooms/r{i}", `{"name":"Room"}`))
+  repeat(rooms - 1, i => put(api, "/walkways/r{i}/r{i + 1}", `{"seconds":1}`))
+  repeat(faults, i => add_microphone(api, "mic-{i}", "xlr", "r{i % halls}"))
+  repeat(spares, i => add_spare(api, i))
+}
+
+// Gives each hall two lectures within the hour.
+fn book_lectures(api: web.Client) {
+  now = Clock.now()
+  for i in 0..2 * halls {
+    starts = now + i / halls * 30m
+    lecture = json.object().put("room", "r{i % halls}").put("title", "Optics").put("starts", starts)
+    put(api, "/lectures/{i}", lecture.put("ends", starts + 30m).finish())
+  }
+}
+
+fn report_fault(api: web.Client, i: Int) { _ = api.post("/items/mic-{i}/fault", :json(`{}`)) }
+
+fn main() {
+  server = start()
+  api = log_in()
+  build_campus(api)
+  repeat(faults - 1, i => report_fault(api, i))
+  book_lectures(api)
+
+  report_fault(log_in(), faults - 1)
+  if api.get_json<json.Tree>("/jobs").at("jobs").items().count() != 0 { panic("nothing is short") }
+  if exec.stop(server, :term, 10s) is not :exited(0) { panic("the server didn't stop cleanly") }
+}
