@@ -1,6 +1,7 @@
 // Every write runs the dispatcher, and is refused if it takes too long. This gives the built server
 // as many faults and items as its quotas allow, with no substitute to be had, so that each search
-// has to look at everything. People must still be able to log in and to report a fault.
+// has to look at everything. Whatever the cause of the shortage, people must still be able to log
+// in and to report a fault.
 //
 // It runs in an empty folder, with the program's path in PROGRAM, and a free port in PORT and URL.
 import error
@@ -15,15 +16,24 @@ const rooms = 500
 const faults = 500
 const spares = 4_500
 
+// What's wrong with the spares, and the data folder of the server that has them.
+table Shortage    | folder: Setting {
+  other_plug      | "other-plug"       // They all have one plug, and there's no adapter for it.
+  wrong_adapters  | "wrong-adapters"   // Adapters join their 31 plugs, but none has the halls'.
+  too_far         | "too-far"          // They fit, but are hours away.
+  too_far_adapted | "too-far-adapted"  // They fit through adapters, but are hours away.
+}
+
 data Session is Json { token: Text }
 
-// Starts the server, and waits until it says that it's ready.
-fn start() -> exec.Child {
+// Starts a server that keeps its data in this folder, and waits until it says that it's ready.
+fn start(folder: Setting) -> exec.Child {
   program = settings.program("PROGRAM") else panic("PROGRAM isn't set")
   options = exec.Start {
     output: :pipe,
     overrides: exec.any_environment(),
     settings: [
+      exec.EnvVar { name: "DATA", value: folder },
       exec.EnvVar { name: "SUPERVISOR_NAME", value: "sue" },
       exec.EnvVar { name: "SUPERVISOR_PASSWORD", value: "a long password" },
     ],
@@ -63,22 +73,30 @@ fn add_adapter(api: web.Client, id: Str, socket: Str, plug: Str, home: Str) {
   _ = api.post("/items", :json(item.put("home", home).finish()))
 }
 
-// Half of the spares are microphones, and half are adapters. None has the halls' plug.
-fn add_spare(api: web.Client, i: Int) {
+fn add_spare(api: web.Client, shortage: Shortage, i: Int) {
   (id, home) = ("spare-{i}", "r{halls + i * 37 % (rooms - halls)}")
-  if i % 2 == 0 {
-    add_microphone(api, id, "plug-{i % 31}", home)
-  } else {
-    add_adapter(api, id, "plug-{i % 31}", "plug-{i / 31 % 31}", home)
+  match shortage {
+    :other_plug => add_microphone(api, id, "trs", home)
+    :too_far => add_microphone(api, id, "xlr", home)
+    :too_far_adapted if i == 0 => add_adapter(api, id, "plug-0", "xlr", "r{rooms - 1}")
+    else => if i % 2 == 0 {
+      add_microphone(api, id, "plug-{i % 31}", home)
+    } else {
+      add_adapter(api, id, "plug-{i % 31}", "plug-{i / 31 % 31}", home)
+    }
   }
 }
 
 // The halls come first along a corridor, and the other rooms are stores.
-fn build_campus(api: web.Client) {
+fn build_campus(api: web.Client, shortage: Shortage) {
   repeat(rooms, i => put(api, "/rooms/r{i}", `{"name":"Room"}`))
   repeat(rooms - 1, i => put(api, "/walkways/r{i}/r{i + 1}", `{"seconds":1}`))
+  if shortage is :too_far | :too_far_adapted {
+    put(api, "/walkways/r{halls - 1}/r{halls}", `{"seconds":7200}`)
+  }
+
   repeat(faults, i => add_microphone(api, "mic-{i}", "xlr", "r{i % halls}"))
-  repeat(spares, i => add_spare(api, i))
+  repeat(spares, i => add_spare(api, shortage, i))
 }
 
 // Gives each hall two lectures within the hour.
@@ -93,14 +111,26 @@ fn book_lectures(api: web.Client) {
 
 fn report_fault(api: web.Client, i: Int) { _ = api.post("/items/mic-{i}/fault", :json(`{}`)) }
 
-fn main() {
-  server = start()
+fn endure(shortage: Shortage) {
+  server = start(shortage.folder)
   api = log_in()
-  build_campus(api)
+  build_campus(api, shortage)
   repeat(faults - 1, i => report_fault(api, i))
   book_lectures(api)
 
   report_fault(log_in(), faults - 1)
   if api.get_json<json.Tree>("/jobs").at("jobs").items().count() != 0 { panic("nothing is short") }
   if exec.stop(server, :term, 10s) is not :exited(0) { panic("the server didn't stop cleanly") }
+}
+
+fn main() {
+  var failures = 0
+  for shortage in Shortage.all {
+    endure(shortage) catch e {
+      Log.line("{shortage.name}: {e}")
+      failures += 1
+    }
+  }
+
+  if failures > 0 { panic("a request was refused") }
 }
