@@ -5,10 +5,12 @@ import ./fittings { Fitting, Intake, connects }
 // The items to choose from. A *part* is a position in `fittings`.
 pub type Stock {
   pub readonly fittings: List<Fitting> = [],
-  parts_by_intake: Map<Intake, List<Size>> = Map(),
+  by_intake_and_plug: Map<Intake, Map<Text, List<Size>>> = Map(),
 }
-  claim every intake, parts in @parts_by_intake {
-    every part in parts { part < @fittings.size and @fittings[part].intake == intake }
+  claim every intake, by_plug in @by_intake_and_plug {
+    every _, parts in by_plug {
+      every part in parts { part < @fittings.size and @fittings[part].intake == intake }
+    }
   }
 
 pub fn Stock.new(fittings: [Fitting]) -> Stock {
@@ -17,10 +19,33 @@ pub fn Stock.new(fittings: [Fitting]) -> Stock {
   var stock = Stock {}
   for part, fitting in fittings {
     stock.fittings.push(fitting)
-    stock.parts_by_intake.get_or_insert(fitting.intake, []).push(part)
+    edit by_plug = stock.by_intake_and_plug.get_or_insert(fitting.intake, Map())
+    by_plug.get_or_insert(fitting.plug, []).push(part)
   }
 
   stock
+}
+
+// The parts with this intake that are worth trying next, in order. Of those that end in the same
+// plug only the nearest is, and none is if the search has reached that plug already.
+fn Stock.worth_trying(
+  self,
+  intake: Intake,
+  reached: Set<Str>,
+  walk_to: pure fn(Size) -> Duration?,
+) -> List<Size> {
+  claim every part in result { part < @fittings.size and @fittings[part].intake == intake }
+
+  var nearest = List<Size>()
+  by_plug = @by_intake_and_plug.get(intake) else return nearest
+  for plug, parts in by_plug {
+    if reached.has(plug) { continue }
+
+    if parts.min_by(part => walk_to(part) else forever) is some(part) { nearest.push(part) }
+  }
+
+  nearest.sort()
+  nearest
 }
 
 // A part at the end of a chain. `previous` is the position of the link before it.
@@ -60,19 +85,17 @@ pub fn Stock.nearest(self, wanted: Fitting, walk_to: pure fn(Size) -> Duration?)
     invariant one_for_each_plug(@fittings, links, extended)
     invariant every at in extended { reached.has(@fittings[links[at].part].plug) }
 
-    if @parts_by_intake.get(intake) is some(parts) {
-      for part in parts {
-        invariant is_trail(@fittings, links, wanted.intake)
-        invariant every link in links { walk_to(link.part) is not none }
-        invariant may_follow(@fittings, links, previous, intake, wanted.intake)
-        invariant builds_on(links, extended)
-        invariant one_for_each_plug(@fittings, links, extended)
-        invariant every at in extended { reached.has(@fittings[links[at].part].plug) }
+    for part in @worth_trying(intake, reached, walk_to) {
+      invariant is_trail(@fittings, links, wanted.intake)
+      invariant every link in links { walk_to(link.part) is not none }
+      invariant may_follow(@fittings, links, previous, intake, wanted.intake)
+      invariant builds_on(links, extended)
+      invariant one_for_each_plug(@fittings, links, extended)
+      invariant every at in extended { reached.has(@fittings[links[at].part].plug) }
 
-        walk = walk_to(part) else continue
-        candidates.push(so_far.with_part(walk, links.size), (a, b) => a < b)
-        links.push(Link { part, previous })
-      }
+      walk = walk_to(part) else continue
+      candidates.push(so_far.with_part(walk, links.size), (a, b) => a < b)
+      links.push(Link { part, previous })
     }
 
     loop {

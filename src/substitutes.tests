@@ -73,3 +73,15 @@ test "it finds a substitute if there is one, and no other is nearer" (
   walks = parts.map(part => samples[part].walk else panic("this part can't be had"))
   expect not is_possible(samples, wanted, (walks.max() else panic("no parts")) - 1)
 }
+
+test "between substitutes that are as near and as long, the earlier parts win, whatever their plugs" {
+  shelf: List<(Fitting, Duration?)> = [
+    (microphone("trs"), 20s),
+    (microphone("usb"), 10s),
+    (microphone("trs"), 10s),
+    (microphone("usb"), 10s),
+    (adapter("trs", "xlr"), 10s),
+    (adapter("usb", "xlr"), 10s),
+  ]
+  expect nearest(shelf, microphone("xlr")) == some([1, 5])
+}

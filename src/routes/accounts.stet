@@ -14,8 +14,9 @@ pub fn add_routes(edit router: http.Router<Text>) {
   router.read("GET /people", list_people)
   router.write("DELETE /people/:id", disable_person)
 
-  // These hash a password, so they get a longer time limit.
-  router.with(members.slow, group => {
+  // These hash a password, so they get a longer time limit. A login that succeeds is a change, and
+  // runs the dispatcher, so it needs the second of CPU time that other changes get by default.
+  router.with(http.Options { ..members.slow, cpu: 1s }, group => {
     group.write("POST /login", log_in)
     group.write("POST /password", change_password)
     group.write("POST /people", add_person)
