@@ -505,6 +505,25 @@ test "a late return puts its hall's lecture at risk, even while the dispatcher i
   })
 }
 
+test "a lender's lecture is at risk as soon as the account of its item's carrier is disabled" {
+  with_server(() => {
+    sue = log_in("sue")
+    id = add_person(sue, "tom", "technician")
+    tom = log_in("tom")
+    path = fail_microphone(sue)
+    _ = tom.post("{path}/claim", "")
+    back = "/jobs/{collect(tom, path, "mic-b").int_at("pickups.0.item.return_job")}"
+    wait(hour)
+    expect risk_list(sue).is_empty()
+
+    expect sue.delete("/people/{id}").status() == 204
+    expect risk_list(sue) == ["algebra carrier_disabled {back}"]
+
+    expect sue.put("/items/mic-b/room", `{"room":"store"}`).status() == 204
+    expect risk_list(sue) == ["algebra return_unclaimed {back}"]
+  })
+}
+
 test "a job moves on to the next lecture if its own went out of reach while the server was down" {
   with_server(() => {
     sue = log_in("sue")
