@@ -21,7 +21,6 @@ import ./work { Refusal }
 
 const room_ids: List<Text> = ["a", "b", "c", "d", "store"]
 const plugs: List<Text> = ["xlr", "trs", "usb"]
-const technicians: List<Text> = ["tom", "tia"]
 const item_count = 18
 
 // The test keeps its own record of each item's room or carrier in `whereabouts`, and of the lecture
@@ -31,6 +30,8 @@ type Day {
   rng: Rng,
   state: State = State {},
   time: Duration = 0s,
+  technicians: List<Text> = ["tom", "tia"],
+  disabled: Set<Text> = Set(),
   whereabouts: Map<Text, Text> = Map(),
   timed_from: Map<Text, Text> = Map(),
   holders: Map<Int, Text> = Map(),
@@ -121,7 +122,7 @@ fn Day.supervise(edit self, id: Str, item: Item) {
       if item.home != room and item.room() is some(here) { @note_room(id, here) }
     }
     37..=39 => {
-      gone = @pick(technicians)
+      gone = @replace_technician()
       corrections.release_all(edit @state, gone)
       carried = @state.items.all().values().filter(each => each.room() is none)
       @holders.retain((job, holder) => {
@@ -130,6 +131,14 @@ fn Day.supervise(edit self, id: Str, item: Item) {
     }
     else => @state.items.remove(id)
   }
+}
+
+// Disables a technician's account, and returns it. Somebody new takes their place.
+fn Day.replace_technician(edit self) -> Text {
+  nth = @rng.below(@technicians.size)
+  gone = replace(edit @technicians[nth], "new-{@disabled.size}")
+  @disabled.add(gone)
+  gone
 }
 
 fn Day.book(edit self, hall: Str) {
@@ -482,6 +491,22 @@ fn Day.check_risk_list(edit self) {
   if found.size > 1 { expect risks.find(@state, @now(), horizon, 1) == found[..1] }
 }
 
+// A lecture within the hour is off the list only if each of its hall's items is at home, has a
+// substitute there, or has a return that's held by someone who can still carry it out.
+fn Day.check_nothing_is_forgotten(self) {
+  horizon = @now() + 1h
+  listed = risks.find(@state, @now(), horizon, 100).map(risk => risk.id)
+  for (id, item) in @state.items.all().to_list() {
+    job = item.return_job() else continue
+    is_in_hand = @holders.get(job) is some(holder) and @technicians.has(holder)
+    for (lecture_id, next) in @lectures_in(item.home) {
+      if next.starts >= horizon or listed.has(lecture_id) { continue }
+
+      expect is_in_hand or @covering(id, next).any(((_, loan)) => loan.stage is :delivered)
+    }
+  }
+}
+
 // The right lectures are listed even if the dispatcher doesn't get to run for this long.
 fn Day.check_risks_after(edit self, delay: Duration) {
   @time += delay
@@ -579,7 +604,7 @@ fn Day.has_free_twin(self, broken: Item, running: Lecture) -> Bool {
 fn play(seed: u64) -> Bool {
   var day = Day(seed), used_adapter = false
   for _ in 0..300 {
-    user = day.pick(technicians)
+    user = day.pick(day.technicians)
     before = copy day.state
     role = day.act(user)
     taken = day.state.loans.all().to_list()
@@ -596,6 +621,7 @@ fn play(seed: u64) -> Bool {
     day.check_board()
     day.check_risks()
     day.check_risk_list()
+    day.check_nothing_is_forgotten()
     day.check_risks_after(45m)
     day.check_offers(day.now() + 10m)
     day.check_lectures()
