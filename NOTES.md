@@ -43,6 +43,6 @@
 - A late return puts its hall's lecture at risk, even if the item is still on loan, but nothing is borrowed to cover for it.
 - A broken item's hall has all of its lectures at risk, apart from those that a delivered substitute will last through.
 - Anyone who's logged in may report any item, including one that's missing from its room. A second report changes nothing.
-- Disabling an account frees its jobs. What that person was carrying stays recorded in their hands until a supervisor says where it is. A supervisor can't disable another supervisor.
+- Disabling an account frees its jobs. What that person was carrying stays recorded in their hands until a supervisor says where it is, and till then its hall's lectures are at risk. A supervisor can't disable another supervisor.
 - A room can't be removed while it has items or coming lectures. Finished jobs aren't kept, and a lecture is forgotten 30 days after it ends.
 - Quotas: 500 rooms, 5,000 walkways of up to a day each, 5,000 items, 500 open faults, and 200,000 lectures with 5,000 in a room. Past one, a write gets 409 `over_quota`.

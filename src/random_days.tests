@@ -456,7 +456,7 @@ fn Day.claimed_for(self, loan: Loan, was_for: (Text, Lecture)) -> (Text, Lecture
 
 // The supervisor is told that a substitute is coming for just those lectures that a job covers.
 fn Day.check_risks(self) {
-  for risk in risks.find(@state, @now(), @now() + 24h, 100) {
+  for risk in risks.find(@state, @disabled, @now(), @now() + 24h, 100) {
     for problem in risk.problems {
       if @state.part(problem.item).works() { continue }
 
@@ -476,7 +476,7 @@ fn Day.check_risks(self) {
 // problems, and the most urgent first.
 fn Day.check_risk_list(edit self) {
   horizon = @now() + (1 + @rng.below(3)) * 1h
-  found = risks.find(@state, @now(), horizon, 100)
+  found = risks.find(@state, @disabled, @now(), horizon, 100)
   expected = @risks_before(horizon)
   expect found.size == expected.size
   for risk in found {
@@ -488,14 +488,16 @@ fn Day.check_risk_list(edit self) {
   }
 
   expect found.map(risk => @urgency(risk.lecture)).is_sorted()
-  if found.size > 1 { expect risks.find(@state, @now(), horizon, 1) == found[..1] }
+  if found.size > 1 {
+    expect risks.find(@state, @disabled, @now(), horizon, 1) == found[..1]
+  }
 }
 
 // A lecture within the hour is off the list only if each of its hall's items is at home, has a
 // substitute there, or has a return that's held by someone who can still carry it out.
 fn Day.check_nothing_is_forgotten(self) {
   horizon = @now() + 1h
-  listed = risks.find(@state, @now(), horizon, 100).map(risk => risk.id)
+  listed = risks.find(@state, @disabled, @now(), horizon, 100).map(risk => risk.id)
   for (id, item) in @state.items.all().to_list() {
     job = item.return_job() else continue
     is_in_hand = @holders.get(job) is some(holder) and @technicians.has(holder)
@@ -511,7 +513,7 @@ fn Day.check_nothing_is_forgotten(self) {
 fn Day.check_risks_after(edit self, delay: Duration) {
   @time += delay
   horizon = @now() + 24h
-  listed = risks.find(@state, @now(), horizon, 100).map(risk => risk.id)
+  listed = risks.find(@state, @disabled, @now(), horizon, 100).map(risk => risk.id)
   expect listed.sorted() == @risks_before(horizon).keys().sorted()
   @time -= delay
 }
@@ -551,6 +553,7 @@ fn Day.trouble(self, id: Str, item: Item, lecture: Lecture) -> Reason? {
 
   ready = @now() + @walk(@timed_from[id], item.home) + 5m
   if ready > lecture.starts { return :return_late }
+  if @disabled.has(@whereabouts[id]) { return :carrier_disabled }
 
   is_unclaimed = item.place is :left(_, _, none)
   if is_unclaimed and lecture.starts <= ready + 1h { :return_unclaimed } else { none }
@@ -566,7 +569,8 @@ fn Day.check_offers(self, later: Moment) {
     expect job.lecture is some(lecture) and later + @round_trips(loan) < lecture.ends
   }
 
-  for problem in risks.find(@state, later, later + 24h, 100).flat_map(risk => risk.problems) {
+  for problem in risks.find(@state, @disabled, later, later + 24h, 100)
+      .flat_map(risk => risk.problems) {
     if problem.reason is :substitute_unclaimed {
       expect offers.any(job => problem.job == some(job.id))
     }
@@ -575,7 +579,7 @@ fn Day.check_offers(self, later: Moment) {
 
 // A lecture in progress that lacks an item is at risk. If a free item would fit, it has a loan.
 fn Day.check_lectures(self) {
-  at_risk = risks.find(@state, @now(), @now() + 1h, 100).map(risk => risk.id)
+  at_risk = risks.find(@state, @disabled, @now(), @now() + 1h, 100).map(risk => risk.id)
   for (lecture_id, running) in @state.lectures.all().to_list() {
     if not (running.starts <= @now() < running.ends) { continue }
 

@@ -14,13 +14,20 @@ pub type Reason =
   | substitute_on_its_way
   | return_unclaimed  // It's away, has to set off within the hour, and nobody has the job.
   | return_late       // It's away, and can't be back and set up by the start.
+  | carrier_disabled  // It's in the hands of someone who can no longer log in to return it.
 
 pub data Problem is Json { item: Text, reason: Reason, job: Int? }
 pub data Risk { id: Text, lecture: Lecture, problems: List<Problem> }
 
 // Returns the lectures at risk that are in progress or start before `horizon`, the most urgent
-// first, and at most `limit` of them.
-pub fn find(state: State, now: Moment, horizon: Moment, limit: Int) -> List<Risk> {
+// first, and at most `limit` of them. `disabled` is the ids of the disabled accounts.
+pub fn find(
+  state: State,
+  disabled: Set<Text>,
+  now: Moment,
+  horizon: Moment,
+  limit: Int,
+) -> List<Risk> {
   missing = state.items.all()
     .to_list()
     .filter(((_, item)) => not item.works() or item.place is not :home)
@@ -38,7 +45,7 @@ pub fn find(state: State, now: Moment, horizon: Moment, limit: Int) -> List<Risk
     if risks.size >= limit { break }
 
     problems = missing[lecture.room].filter_map(((item_id, item)) => {
-      problem(state, edit walks, item_id, item, lecture, now)
+      problem(state, disabled, edit walks, item_id, item, lecture, now)
     })
 
     if not problems.is_empty() { risks.push(Risk { id, lecture, problems }) }
@@ -50,6 +57,7 @@ pub fn find(state: State, now: Moment, horizon: Moment, limit: Int) -> List<Risk
 // `item` belongs to the lecture's hall, and is broken or away.
 fn problem(
   state: State,
+  disabled: Set<Text>,
   edit walks: Walks,
   id: Str,
   item: Item,
@@ -60,7 +68,7 @@ fn problem(
   if covering.any(((_, loan)) => loan.stage is :delivered) { return none }
 
   if item.works() {
-    reason = try return_trouble(edit walks, item, lecture, now)
+    reason = try return_trouble(disabled, edit walks, item, lecture, now)
     return Problem { item: id, reason, job: item.return_job() }
   }
 
@@ -78,11 +86,19 @@ fn problem(
   Problem { item: id, reason, job: none }
 }
 
-fn return_trouble(edit walks: Walks, item: Item, lecture: Lecture, now: Moment) -> Reason? {
+fn return_trouble(
+  disabled: Set<Text>,
+  edit walks: Walks,
+  item: Item,
+  lecture: Lecture,
+  now: Moment,
+) -> Reason? {
   walk = walks.between(item.returns_from(), item.home) else return :return_late
 
   // An item on loan can be late too, if it hasn't been fetched yet or the dispatcher is held up.
   if not can_return(now, walk, lecture.starts) { return :return_late }
+
+  if item.carrier() is some(person) and disabled.has(person.id) { return :carrier_disabled }
 
   is_soon = leave_by(lecture.starts, walk) <= now + lead_time
   if is_soon and item.returner() is none { :return_unclaimed } else { none }

@@ -4,7 +4,7 @@ import ./work
 // Runs the dispatcher, and describes the problems of the next day's lectures.
 fn risks_at(edit state: State, time: Duration) -> List<Text> {
   dispatch.run(edit state, at(time))
-  find(state, at(time), at(time + 24h), 10).flat_map(risk => {
+  find(state, Set(), at(time), at(time + 24h), 10).flat_map(risk => {
     risk.problems.map(problem => "{risk.id}: {problem.item} {problem.reason.name}")
   })
 }

@@ -58,6 +58,10 @@ fn list_people(_: Supervisor) -> PersonList {
   PersonList { people: database.members().list().items.map(member => view(member)) }
 }
 
+pub fn disabled_ids() -> Set<Text> {
+  Set.of(database.members().list().items.filter(member => member.disabled).map(member => member.id))
+}
+
 data NewPerson is Json { name: Text, password: Text, role: Role }
 
 fn add_person(caller: Supervisor, request: Request, new: NewPerson) -> Response {

@@ -6,6 +6,7 @@ import server/jobs
 import server/saved_state { Tx }
 import server/verbs { Verbs }
 import /src/access { Member, Supervisor }
+import ./accounts
 import /src/names { Id, Title }
 import /src/risks { Problem }
 import /src/state { State, database }
@@ -64,8 +65,9 @@ data RiskList is Json { risks: List<RiskView>, has_more: Bool }
 
 fn list_risks(_: Supervisor, request: Request, outlook: Outlook) -> RiskList {
   now = Clock.now()
+  disabled = accounts.disabled_ids()
   database.read(request, state => {
-    found = risks.find(state, now, now + outlook.hours * 1h, outlook.limit + 1)
+    found = risks.find(state, disabled, now, now + outlook.hours * 1h, outlook.limit + 1)
     shown = found.first_items(outlook.limit)
       .map(risk => RiskView { lecture: view(risk.id, risk.lecture), problems: risk.problems })
     RiskList { risks: shown, has_more: found.size > outlook.limit }
