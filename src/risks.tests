@@ -33,6 +33,17 @@ test "a hall's later lectures are at risk for as long as its item is broken" {
   expect risks_at(edit state, 0m) == ["optics: mic-a no_substitute", "later: mic-a not_yet_planned"]
 }
 
+test "a hall's third lecture within the hour isn't planned for until the first has ended" {
+  var state = corridor()
+  state.lectures.put("optics", lecture("a", 0m, 15m))
+  state.lectures.put("second", lecture("a", 15m, 30m))
+  state.lectures.put("third", lecture("a", 30m, 45m))
+  fetch_microphone(edit state)
+  expect risks_at(edit state, 15m - 1s) == ["third: mic-a not_yet_planned"]
+  expect state.alarm.get(0) == at(15m)
+  expect risks_at(edit state, 15m).is_empty()
+}
+
 test "a lender's lecture is at risk while nobody has its return, and once that's late" {
   var state = corridor()
   state.lectures.put("next-door", lecture("b", 2h, 3h))
