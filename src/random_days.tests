@@ -472,6 +472,17 @@ fn Day.check_risks(self) {
   }
 }
 
+// The supervisor is never told that there's no substitute while one that fits is free to fetch.
+fn Day.check_shortages(self) {
+  for risk in risks.find(@state, @disabled, @now(), @now() + 24h, 100) {
+    for problem in risk.problems {
+      if problem.reason is :no_substitute {
+        expect not @has_free_twin(@state.part(problem.item), risk.lecture)
+      }
+    }
+  }
+}
+
 // The supervisor sees just the lectures that may be short of equipment, each with all of its
 // problems, and the most urgent first.
 fn Day.check_risk_list(edit self) {
@@ -593,14 +604,14 @@ fn Day.check_lectures(self) {
   }
 }
 
-fn Day.has_free_twin(self, broken: Item, running: Lecture) -> Bool {
+fn Day.has_free_twin(self, broken: Item, wanting: Lecture) -> Bool {
   promised = @state.loans.all().values().flat_map(loan => loan.parts.map(part => part.item))
   @state.items.all().to_list().any(((id, item)) => {
     item.fitting == broken.fitting
       and item.place is :home
       and not promised.has(id)
-      and plain.is_spare(@state, item, running.room, running.ends, @now())
-      and @now() + @walk(running.room, item.home) * 2 < running.ends
+      and plain.is_spare(@state, item, wanting.room, wanting.ends, @now())
+      and @now() + @walk(wanting.room, item.home) * 2 < wanting.ends
   })
 }
 
@@ -624,6 +635,7 @@ fn play(seed: u64) -> Bool {
     day.check_jobs(before)
     day.check_board()
     day.check_risks()
+    day.check_shortages()
     day.check_risk_list()
     day.check_nothing_is_forgotten()
     day.check_risks_after(45m)
