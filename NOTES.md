@@ -35,7 +35,7 @@
 - An unclaimed fetch job is for the first lecture that no other loan covers, and whose end its round trips beat. That lecture decides its place in the list. If it goes out of reach while changes can't be saved, the job is hidden until they can.
 - A claimed job stays with the lecture that it was claimed for, however slow the technician is. If that ends or is canceled, the job passes to a later one that the loan reaches, or is called off.
 - A fetch job covers its own lecture and later ones, if its loan lasts through them, and only their risks name it. An earlier lecture is treated as if there were no such job, so it can get one of its own.
-- A hall whose item is broken gets a job an hour before each lecture, for its next two lectures at most. A third within the hour is at risk as `no_substitute`, though none was looked for. A loan is kept on for that lecture if its lenders can spare it.
+- A hall whose item is broken gets a job an hour before each lecture, for its next two lectures at most. A third is `not_yet_planned` until the first has ended. A loan is kept on for the next lecture if its lenders can spare it.
 - A loan ends early if a part breaks, is removed or is found elsewhere, if no walkway leads home, if the hall's own item is mended and at home, or if the lecture is canceled. A technician who was carrying its parts then has their return jobs.
 - A pickup is refused as `too_late` if the rest can't reach the hall before the loan ends. The technician then releases the job.
 - Each borrowed item has its own return job, from the moment that it's collected. That can be claimed once the item is delivered, and collected once the loan ends. Until it's claimed, the item can be lent on from where it is.

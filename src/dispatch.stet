@@ -13,6 +13,17 @@ import ./walking { Walks }
 // A hall with a broken item gets a substitute this long before its next lecture.
 pub const lead_time = 1h
 
+// How many of a hall's lectures are planned for at once. With two, one that follows straight on
+// from another is planned for in time.
+const lectures_ahead = 2
+
+// Whether the dispatcher looks for substitutes for this lecture yet.
+pub fn plans_for(state: State, lecture: Lecture, now: Moment) -> Bool {
+  lecture.starts <= now + lead_time
+    and timetable.coming(state.lectures, lecture.room, now, lectures_ahead)
+      .any(((_, next)) => next == lecture)
+}
+
 // When to run again if nothing else has changed. The table has at most one row.
 pub data AlarmIndexes { rings: store.Due }
 pub type Alarm = store.Table<Int, Moment, store.InMemory, AlarmIndexes>
@@ -54,14 +65,13 @@ pub fn run(edit state: State, now: Moment) {
   set_alarm(edit state, needs, has_work, now)
 }
 
-// Returns each broken item's next two lectures, so that one which follows straight on from another
-// is planned for in time. The most urgent come first.
+// Returns each broken item's next lectures, the most urgent first.
 fn coming_needs(state: State, now: Moment) -> List<Need> {
   claim every need in result { need.is_real(state.items) }
 
   var needs = List<Need>()
   for (broken, item) in items.broken(state.items) {
-    for (_, lecture) in timetable.coming(state.lectures, item.home, now, 2) {
+    for (_, lecture) in timetable.coming(state.lectures, item.home, now, lectures_ahead) {
       needs.push(Need { broken, fitting: item.fitting, lecture })
     }
   }

@@ -555,8 +555,13 @@ fn Day.trouble(self, id: Str, item: Item, lecture: Lecture) -> Reason? {
   if covering.any(loan => loan.stage is :delivered) { return none }
 
   if not item.works() {
+    ahead = @lectures_in(lecture.room).count(((_, other)) => other.starts < lecture.starts)
     return match covering.first()?.stage {
-      none => if lecture.starts <= @now() + 1h { :no_substitute } else { :not_yet_planned }
+      none => if lecture.starts <= @now() + 1h and ahead < 2 {
+        :no_substitute
+      } else {
+        :not_yet_planned
+      }
       some(:proposed) => :substitute_unclaimed
       some(_) => :substitute_on_its_way
     }

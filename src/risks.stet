@@ -82,7 +82,12 @@ fn problem(
     return Problem { item: id, reason, job }
   }
 
-  reason: Reason = if lecture.starts > now + lead_time { :not_yet_planned } else { :no_substitute }
+  reason: Reason = if dispatch.plans_for(state, lecture, now) {
+    :no_substitute
+  } else {
+    :not_yet_planned
+  }
+
   Problem { item: id, reason, job: none }
 }
 
