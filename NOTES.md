@@ -14,6 +14,20 @@
   and starts before the loan ends. Otherwise it counts as canceled.
 - **Does a loan "reach" a later lecture that it won't last through?** We take it that it does, if that
   starts before the loan ends. The job passes to it, but the lecture's risk doesn't name the job.
+- **Should a claimed fetch be called off once it's too late to collect?** It isn't, since a claimed job
+  stays however slow its technician is. Until someone releases it or the loan ends, it counts as on its
+  way, and a part that's lying in a third room can't be taken home, even past its `leave_by`.
+- **Should a late return get a replacement?** It doesn't, though a store may have a spare. The lecture
+  is shown as at risk, and reporting the missing item as a fault gets it one.
+- **Is part of a lecture better than nothing?** We take it that it isn't. Nothing is proposed unless it
+  can stay till the end, even if the lender needs it only for the last few minutes.
+- **Should `no_substitute` mean that no plan at all would work?** It doesn't. Lectures choose in turn,
+  and each tries only its nearest substitute and a single item. A microphone and an adapter that lie
+  together in a store can be missed because a nearer microphone makes for too long a walk.
+- **May a lecture in progress take what's waiting for a later one?** Not once that's claimed or
+  delivered, though it may then sit in an empty hall for an hour.
+- **How does a supervisor lose access?** No route disables one, even one who has left. Nor does any
+  reset a forgotten password, or enable an account again.
 
 ## Rules that must always hold
 1. Nothing is borrowed unless there is time to return it before its own hall needs it.
@@ -40,9 +54,11 @@
 - A pickup is refused as `too_late` if the rest can't reach the hall before the loan ends. The technician then releases the job.
 - Each borrowed item has its own return job, from the moment that it's collected. That can be claimed once the item is delivered, and collected once the loan ends. Until it's claimed, the item can be lent on from where it is.
 - A claimed return is offered afresh if a supervisor finds its item in another room, or gives it another home before it's collected.
-- A late return puts its hall's lecture at risk, even if the item is still on loan, but nothing is borrowed to cover for it.
+- A late return puts its hall's lecture at risk, even if the item is still on loan. A carried item is timed as if its whole walk were still ahead, so one that set off just in time shows as late until it arrives.
+- A loan that was kept on for a lecture keeps its `lent_until` if that's canceled, though it ends with the last lecture that it reaches.
+- A fault's `substitutes` are those for any of its hall's lectures, as last saved, and don't say which.
 - A broken item's hall has all of its lectures at risk, apart from those that a delivered substitute will last through.
 - Anyone who's logged in may report any item, including one that's missing from its room. A second report changes nothing.
-- Disabling an account frees its jobs. What that person was carrying stays recorded in their hands until a supervisor says where it is, and till then its hall's lectures are at risk. A supervisor can't disable another supervisor.
+- Disabling an account frees its jobs. What that person was carrying stays recorded in their hands until a supervisor says where it is, and till then its hall's lectures are at risk.
 - A room can't be removed while it has items or coming lectures. Finished jobs aren't kept, and a lecture is forgotten 30 days after it ends.
 - Quotas: 500 rooms, 5,000 walkways of up to a day each, 5,000 items, 500 open faults, and 200,000 lectures with 5,000 in a room. Past one, a write gets 409 `over_quota`.
