@@ -1,33 +1,7 @@
 # Notes
 
 ## Open questions about the spec
-- **When does a hall need an item?** We take it that a hall needs all of its own items during each of
-  its lectures. Spares belong in a room with no lectures, such as a store. A cupboard inside a hall
-  is a room of its own, 0 seconds away.
-- **Does "time to return it" count on a technician being free?** The spec has no shifts, so yes. It
-  is the walk home and five minutes to unplug and set up, for each item by itself.
-- **What if a lecture is booked in a hall whose item is already out?** The timetable wins: the
-  booking is accepted and the item is called back, even from a lecture in progress.
-- **What is a "replacement"?** We take it to be a substitute that's fetched ahead of a lecture whose
-  hall's own item is broken, as when it broke while it was lent out.
-- **What if a claimed job's lecture is moved?** The job follows it, so long as it's in the same hall
-  and starts before the loan ends. Otherwise it counts as canceled.
-- **Does a loan "reach" a later lecture that it won't last through?** We take it that it does, if that
-  starts before the loan ends. The job passes to it, but the lecture's risk doesn't name the job.
-- **Should a claimed fetch be called off once it's too late to collect?** It isn't, since a claimed job
-  stays however slow its technician is. Until someone releases it or the loan ends, it counts as on its
-  way, and a part that's lying in a third room can't be taken home, even past its `leave_by`.
-- **Should a late return get a replacement?** It doesn't, though a store may have a spare. The lecture
-  is shown as at risk, and reporting the missing item as a fault gets it one.
-- **Is part of a lecture better than nothing?** We take it that it isn't. Nothing is proposed unless it
-  can stay till the end, even if the lender needs it only for the last few minutes.
-- **Should `no_substitute` mean that no plan at all would work?** It doesn't. Lectures choose in turn,
-  and each tries only its nearest substitute and a single item. A microphone and an adapter that lie
-  together in a store can be missed because a nearer microphone makes for too long a walk.
-- **May a lecture in progress take what's waiting for a later one?** Not once that's claimed or
-  delivered, though it may then sit in an empty hall for an hour.
-- **How does a supervisor lose access?** No route disables one, even one who has left. Nor does any
-  reset a forgotten password, or enable an account again.
+None.
 
 ## Rules that must always hold
 1. Nothing is borrowed unless there is time to return it before its own hall needs it.
@@ -39,15 +13,24 @@
 7. Only a supervisor changes the rooms, the timetable, the inventory or the accounts.
 8. No job is offered for a lecture that it can't reach before the end.
 9. The supervisor is never told that a substitute is coming for a lecture when it's only being fetched for a later one.
+10. There's always an enabled supervisor, even if two disable each other at the same moment.
 
 ## Other rules
+- A hall needs all of its own items during each of its lectures. Spares belong in a room with no lectures, such as a store. A cupboard inside a hall is a room of its own, 0 seconds away.
+- The time to return an item is its walk home and five minutes to unplug and set up, for each item by itself. It counts on a technician being free.
+- The timetable wins. A lecture can be booked in a hall whose item is out, and the item is called back, even from a lecture in progress.
+- A replacement is a substitute that's fetched ahead of a lecture whose hall's own item is broken, as when it broke while it was lent out. A late return gets none unless the missing item is reported as a fault.
+- Nothing is proposed unless it can stay till the lecture's end, even if the lender needs it only for the last few minutes.
 - A substitute has to be of the broken item's kind, and end in the broken item's plug. An adapter works in one direction. A broken adapter is replaced by one or more others.
 - The substitute chosen is the one whose farthest part is nearest. Ties lean toward fewer parts, and then the lender that's needed last.
 - Nothing is proposed unless a round trip to each of its rooms fits before the lecture ends. If the nearest substitute doesn't, a single item that fits is tried, and no other combination.
 - Lectures in progress are served first, and then the next to start. Between two of those, a streamed one goes first, and then the one whose broken item's id sorts first. Each takes its nearest substitute, even if that leaves a later one with none.
 - A job that nobody has claimed is planned afresh at every change, and may change or vanish. The reply to a claim says what to fetch. A claimed job keeps its items.
+- A lecture in progress doesn't take what's claimed or delivered for a later one, though that may sit in an empty hall for an hour.
 - An unclaimed fetch job is for the first lecture that no other loan covers, and whose end its round trips beat. That lecture decides its place in the list. If it goes out of reach while changes can't be saved, the job is hidden until they can.
 - A claimed job stays with the lecture that it was claimed for, however slow the technician is. If that ends or is canceled, the job passes to a later one that the loan reaches, or is called off.
+- A claimed job follows its lecture when that's moved, so long as it's in the same hall and starts before the loan ends. Otherwise the lecture counts as canceled.
+- A job can pass to a later lecture that its loan won't last through, if that starts before the loan ends. That lecture's risk doesn't name the job.
 - A fetch job covers its own lecture and later ones, if its loan lasts through them, and only their risks name it. An earlier lecture is treated as if there were no such job, so it can get one of its own.
 - A hall whose item is broken gets a job an hour before each lecture, for its next two lectures at most. A third is `not_yet_planned` until the first has ended. A loan is kept on for the next lecture if its lenders can spare it.
 - A loan ends early if a part breaks, is removed or is found elsewhere, if no walkway leads home, if the hall's own item is mended and at home, or if the lecture is canceled. A technician who was carrying its parts then has their return jobs.
@@ -59,6 +42,8 @@
 - A fault's `substitutes` are those for any of its hall's lectures, as last saved, and don't say which.
 - A broken item's hall has all of its lectures at risk, apart from those that a delivered substitute will last through.
 - Anyone who's logged in may report any item, including one that's missing from its room. A second report changes nothing.
-- Disabling an account frees its jobs. What that person was carrying stays recorded in their hands until a supervisor says where it is, and till then its hall's lectures are at risk.
+- A supervisor may disable any account but their own. That ends its sessions and frees its jobs. What that person was carrying stays recorded in their hands, and its hall's lectures are at risk until a supervisor says where it is or enables them again.
+- Enabling an account lets it log in again, and return what it was carrying. Its old tokens stay dead, and its freed jobs aren't given back. Enabling an enabled account changes nothing.
+- A supervisor may set a lecturer's or a technician's password, which ends their sessions. They keep their jobs, and a disabled account stays disabled. No supervisor's password can be set that way, so that none can act as another.
 - A room can't be removed while it has items or coming lectures. Finished jobs aren't kept, and a lecture is forgotten 30 days after it ends.
 - Quotas: 500 rooms, 5,000 walkways of up to a day each, 5,000 items, 500 open faults, and 200,000 lectures with 5,000 in a room. Past one, a write gets 409 `over_quota`.
