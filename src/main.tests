@@ -1,6 +1,7 @@
 // These tests run the real server on a simulated network, disk and clock.
 import json
 import tasks
+import time
 import server/access_test { Customer }
 import server/request_search
 import server/scenarios {
@@ -532,6 +533,143 @@ test "a job moves on to the next lecture if its own went out of reach while the 
     wait(minute * 11)
     start([])
     expect board(sue) == ["open spare algebra"]
+  })
+}
+
+// Books a lecture by its times from `zero`.
+fn book_from(sue: TestClient, zero: Moment, id: Str, room: Str, starts: Duration, ends: Duration) {
+  body = json.object().put("room", room).put("title", "Optics").put("starts", zero + starts)
+  expect sue.put("/lectures/{id}", body.put("ends", zero + ends).finish()).status() == 200
+}
+
+fn wait_until(time: Moment) { wait(time - Clock.now()) }
+
+fn lay_walkway(sue: TestClient, from: Str, to: Str, seconds: Int) {
+  for room in [from, to] { _ = sue.put("/rooms/{room}", `{"name":"Room"}`) }
+  body = json.object().put("seconds", seconds).finish()
+  expect sue.put("/walkways/{from}/{to}", body).status() == 200
+}
+
+// Hall a's microphone fails with this much of Optics left. Returns the time at which it did.
+fn fail_in_optics(sue: TestClient, time_left: Duration) -> Moment {
+  zero = Moment.from_ms(Clock.now().ms())
+  book_from(sue, zero, "optics", "a", -1h, time_left)
+  _ = add_microphone(sue, "mic-a", "xlr", "a")
+  expect sue.post("/items/mic-a/fault", `{}`).status() == 201
+  zero
+}
+
+// Optics has 25 minutes left, and Tom has claimed job 1: to fetch the only spare, from a store
+// that's ten minutes away. Returns the time.
+fn claim_from_store(sue: TestClient, tom: TestClient) -> Moment {
+  lay_walkway(sue, "a", "store", 600)
+  _ = add_microphone(sue, "spare", "xlr", "store")
+  zero = fail_in_optics(sue, 25m)
+  expect tom.post("/jobs/1/claim", "").status() == 200
+  zero
+}
+
+test "a claimed fetch is called off when its walk grows too long, and a nearer spare is offered" {
+  with_server(() => {
+    sue = log_in("sue")
+    tom = hire(sue, "tom", "technician")
+    _ = claim_from_store(sue, tom)
+    lay_walkway(sue, "a", "store", 1_800)
+    lay_walkway(sue, "a", "b", 60)
+    _ = add_microphone(sue, "mic-b", "xlr", "b")
+    expect tom.get("/jobs/1").status() == 404
+    expect board(sue) == ["open mic-b optics"]
+    expect risk_list(sue) == ["optics substitute_unclaimed /jobs/2"]
+  })
+}
+
+test "a claimed fetch is called off by the clock alone" {
+  with_server(() => {
+    sue = log_in("sue")
+    tom = hire(sue, "tom", "technician")
+    ends = claim_from_store(sue, tom) + 25m
+    wait_until(ends - 601s)
+    expect tom.get("/jobs/1").text_at("technician") == "tom"
+    expect risk_list(sue) == ["optics substitute_on_its_way /jobs/1"]
+
+    wait_until(ends - 600s)
+    expect board(sue).is_empty() and risk_list(sue) == ["optics no_substitute"]
+  })
+}
+
+test "a claimed fetch passes to the next lecture when its own is cut too short" {
+  with_server(() => {
+    sue = log_in("sue")
+    tom = hire(sue, "tom", "technician")
+    zero = claim_from_store(sue, tom)
+    book_from(sue, zero, "algebra", "a", 45m, 105m)
+    book_from(sue, zero, "optics", "a", -1h, 5m)
+    expect tom.get("/jobs/1").text_at("technician") == "tom"
+    expect board(sue) == ["claimed spare algebra"]
+    expect risk_list(sue) == ["optics no_substitute", "algebra substitute_on_its_way /jobs/1"]
+  })
+}
+
+test "a fetch is called off for a part that's still to collect, but not once all are in hand" {
+  with_server(() => {
+    sue = log_in("sue")
+    tom = hire(sue, "tom", "technician")
+    lay_walkway(sue, "a", "b", 60)
+    lay_walkway(sue, "a", "store", 600)
+    _ = add_microphone(sue, "mic-b", "trs", "b")
+    _ = add_adapter(sue, "lead", "trs", "xlr", "store")
+    ends = fail_in_optics(sue, 25m) + 25m
+    _ = tom.post("/jobs/1/claim", "")
+    back = "/jobs/{collect(tom, "/jobs/1", "mic-b").int_at("pickups.0.item.return_job")}"
+    if each(true, false) {
+      expect collect(tom, "/jobs/1", "lead").status() == 200
+      wait_until(ends - 60s)
+      expect tom.get("/jobs/1").text_at("technician") == "tom"
+      expect risk_list(sue) == ["optics substitute_on_its_way /jobs/1"]
+    } else {
+      wait_until(ends - 601s)
+      expect tom.get(back).text_at("status") == "waiting"
+      wait_until(ends - 600s)
+      expect tom.get("/jobs/1").status() == 404
+      expect tom.get(back).text_at("status") == "claimed"
+      expect tom.get(back).text_at("technician") == "tom"
+    }
+  })
+}
+
+test "a claimed fetch lets go of a part that's lying in a third room while it can still go home" {
+  with_server(() => {
+    sue = log_in("sue")
+    tom = hire(sue, "tom", "technician")
+    lay_walkway(sue, "a", "b", 60)
+    lay_walkway(sue, "b", "c", 900)
+    _ = add_microphone(sue, "mic-b", "xlr", "b")
+    _ = sue.put("/items/mic-b/room", `{"room":"c"}`)
+    zero = fail_in_optics(sue, 35m)
+    book_from(sue, zero, "botany", "b", 41m, 2h)
+    expect tom.post("/jobs/2/claim", "").text_at("kind") == "fetch"
+    wait_until(zero + 19m - 1s)
+    expect board(sue) == ["claimed mic-b optics", "waiting mic-b botany"]
+
+    wait_until(zero + 19m)
+    expect board(sue) == ["open mic-b botany"]
+    expect time.parse(tom.get("/jobs/1").text_at("leave_by")) == zero + 21m
+  })
+}
+
+test "a hopeless fetch isn't said to be on its way, even while the dispatcher is held up" {
+  with_server(() => {
+    sue = log_in("sue")
+    tom = hire(sue, "tom", "technician")
+    zero = claim_from_store(sue, tom)
+    set_disk_fault(:full)
+    wait_until(zero + 15m)
+    expect board(sue).is_empty() and risk_list(sue) == ["optics no_substitute"]
+    expect sue.get("/faults").int_at("items.0.fault.substitutes.size") == 0
+
+    set_disk_fault(:ok)
+    expect tom.post("/jobs/1/claim", "").status() == 404
+    expect collect(tom, "/jobs/1", "spare").status() == 404
   })
 }
 
