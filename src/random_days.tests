@@ -472,6 +472,26 @@ fn Day.check_risks(self) {
   }
 }
 
+// The supervisor is never told that a substitute is on its way when a part that's still to be
+// collected can't arrive before the lecture ends, even if the dispatcher doesn't run before
+// `later`.
+fn Day.check_arrivals(self, later: Moment) {
+  for risk in risks.find(@state, @disabled, later, later + 24h, 100) {
+    for problem in risk.problems {
+      if problem.reason is not :substitute_on_its_way { continue }
+
+      loan = @state.loans.get(problem.job else panic("it names a job")) else panic("it's a fetch")
+      for room in @rooms_to_visit(loan) {
+        expect later + @walk(room, risk.lecture.room) < risk.lecture.ends
+      }
+    }
+  }
+}
+
+fn Day.rooms_to_visit(self, loan: Loan) -> List<Text> {
+  room_ids.filter(room => loan.parts.any(part => @whereabouts[part.item] == room))
+}
+
 // The supervisor is never told that there's no substitute while one that fits is free to fetch.
 fn Day.check_shortages(self) {
   for risk in risks.find(@state, @disabled, @now(), @now() + 24h, 100) {
@@ -640,6 +660,7 @@ fn play(seed: u64) -> Bool {
     day.check_jobs(before)
     day.check_board()
     day.check_risks()
+    for delay in [0m, 10m] { day.check_arrivals(day.now() + delay) }
     day.check_shortages()
     day.check_risk_list()
     day.check_nothing_is_forgotten()
