@@ -13,7 +13,8 @@ None.
 7. Only a supervisor changes the rooms, the timetable, the inventory or the accounts.
 8. No job is offered for a lecture that it can't reach before the end.
 9. The supervisor is never told that a substitute is coming for a lecture when it's only being fetched for a later one.
-10. There's always an enabled supervisor, even if two disable each other at the same moment.
+10. The supervisor is never told that a substitute is on its way when a part that's still to be collected can't arrive before the lecture ends.
+11. There's always an enabled supervisor, even if two disable each other at the same moment.
 
 ## Other rules
 - A hall needs all of its own items during each of its lectures. Spares belong in a room with no lectures, such as a store. A cupboard inside a hall is a room of its own, 0 seconds away.
@@ -28,18 +29,19 @@ None.
 - A job that nobody has claimed is planned afresh at every change, and may change or vanish. The reply to a claim says what to fetch. A claimed job keeps its items.
 - A lecture in progress doesn't take what's claimed or delivered for a later one, though that may sit in an empty hall for an hour.
 - An unclaimed fetch job is for the first lecture that no other loan covers, and whose end its round trips beat. That lecture decides its place in the list. If it goes out of reach while changes can't be saved, the job is hidden until they can.
-- A claimed job stays with the lecture that it was claimed for, however slow the technician is. If that ends or is canceled, the job passes to a later one that the loan reaches, or is called off.
+- A claimed fetch with a part still to collect is timed as the walk from the farthest room that has one, plus a round trip to each other such room. It can reach a lecture only if that walking, begun now, would be over before both the lecture and the loan end. One whose parts are all collected isn't timed.
+- A claimed fetch stays with its lecture until that ends, is canceled or is out of reach, by the clock alone or after any change. It then passes to the first later lecture that it can reach, with the same technician, or is called off. The lecture that it left is planned afresh. While changes can't be saved, it's still shown for the right lecture or hidden, but its parts aren't freed.
 - A claimed job follows its lecture when that's moved, so long as it's in the same hall and starts before the loan ends. Otherwise the lecture counts as canceled.
 - A job can pass to a later lecture that its loan won't last through, if that starts before the loan ends. That lecture's risk doesn't name the job.
 - A fetch job covers its own lecture and later ones, if its loan lasts through them, and only their risks name it. An earlier lecture is treated as if there were no such job, so it can get one of its own.
 - A hall whose item is broken gets a job an hour before each lecture, for its next two lectures at most. A third is `not_yet_planned` until the first has ended. A loan is kept on for the next lecture if its lenders can spare it.
-- A loan ends early if a part breaks, is removed or is found elsewhere, if no walkway leads home, if the hall's own item is mended and at home, or if the lecture is canceled. A technician who was carrying its parts then has their return jobs.
-- A pickup is refused as `too_late` if the rest can't reach the hall before the loan ends. The technician then releases the job.
+- A loan ends early if a part breaks, is removed or is found elsewhere, if no walkway leads home, if the hall's own item is mended and at home, or if its fetch is called off or the lecture is canceled. A technician who was carrying its parts then has their return jobs.
+- A pickup is refused as `too_late` if the rest can't reach the hall from that room before the loan ends. Starting from a farther room may still work.
 - Each borrowed item has its own return job, from the moment that it's collected. That can be claimed once the item is delivered, and collected once the loan ends. Until it's claimed, the item can be lent on from where it is.
 - A claimed return is offered afresh if a supervisor finds its item in another room, or gives it another home before it's collected.
 - A late return puts its hall's lecture at risk, even if the item is still on loan. A carried item is timed as if its whole walk were still ahead, so one that set off just in time shows as late until it arrives.
 - A loan that was kept on for a lecture keeps its `lent_until` if that's canceled, though it ends with the last lecture that it reaches.
-- A fault's `substitutes` are those for any of its hall's lectures, as last saved, and don't say which.
+- A fault's `substitutes` are those for any of its hall's lectures, as last saved, and don't say which. A claimed one that can no longer reach any is left out.
 - A broken item's hall has all of its lectures at risk, apart from those that a delivered substitute will last through.
 - Anyone who's logged in may report any item, including one that's missing from its room. A second report changes nothing.
 - A supervisor may disable any account but their own. That ends its sessions and frees its jobs. What that person was carrying stays recorded in their hands, and its hall's lectures are at risk until a supervisor says where it is or enables them again.

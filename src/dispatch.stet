@@ -181,7 +181,7 @@ spec fn is_reviewed(state: State, loan: Loan, was: Loan, now: Moment) -> Bool {
 }
 
 // Returns the loan, cut short if a lender now needs a part back sooner, or none if it has to end.
-// It's passed on if its lecture is over or gone.
+// It's passed on if its lecture is over, gone or out of reach.
 fn reviewed(state: State, edit walks: Walks, loan: Loan, now: Moment) -> Loan? {
   proved require identical(walks.walkways, state.walkways)
   claim identical(walks.walkways, state.walkways)
@@ -210,13 +210,17 @@ fn reviewed(state: State, edit walks: Walks, loan: Loan, now: Moment) -> Loan? {
     parts.push(Part { item: part.item, walk_home })
   }
 
-  (planned_for, lecture) = try loan.lecture(state.lectures, now)
+  var timed = Loan { ..loan, walk_left: none }
+  rooms = state.rooms_to_visit(loan)
+  if not rooms.is_empty() { timed.walk_left = try walks.from_farthest(loan.hall, rooms) }
+
+  (planned_for, lecture) = try timed.lecture(state.lectures, now)
   if until <= max(lecture.starts, now) { return none }
 
   // Rather than fetch what wouldn't last the lecture, look for another lender.
   if loan.stage is not :delivered and until < min(loan.until, lecture.ends) { return none }
 
-  Loan { ..loan, parts, until, planned_for, needed_from: lecture.starts }
+  Loan { ..timed, parts, until, planned_for, needed_from: lecture.starts }
 }
 
 // Returns true if a loan for this item covers the lecture, or can be kept on until it does.
@@ -249,9 +253,7 @@ fn set_alarm(edit state: State, needs: [Need], has_work: Bool, now: Moment) {
     times.extend([need.lecture.starts - lead_time, need.lecture.starts])
   }
 
-  for loan in state.loans.all().values() {
-    times.push(if loan.stage is :proposed { loan.claim_by } else { loan.until })
-  }
+  for loan in state.loans.all().values() { times.push(loan.deadline(state.lectures, now)) }
 
   // A lender comes free when its lecture ends.
   if has_work and timetable.next_end(state.lectures, now) is some(end) { times.push(end) }

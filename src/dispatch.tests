@@ -209,6 +209,41 @@ test "a claimed job passes to the next lecture if its own is canceled, and stays
   expect jobs_at(edit state, 2m) == ["mic-b for second", "mic-c for optics"]
 }
 
+test "a claimed fetch is timed from its farthest room, with a round trip to each other one" {
+  var state = corridor()
+  state.items.put("mic-b", microphone("b", "usb"))
+  state.items.put("mic-c", adapter("c", "usb", "trs"))
+  state.items.put("lead", adapter("store", "trs", "xlr"))
+  expect jobs_at(edit state, 0m) == ["mic-b+mic-c+lead for optics"]
+  work.claim_job(edit state, 1, person("tom"))
+  expect jobs_at(edit state, 42m - 1s).size == 1 and state.alarm.get(0) == at(42m)  // 10 + 6 + 2
+  expect jobs_at(edit state, 42m).is_empty()
+}
+
+test "a claimed fetch passes over a later lecture that it can't reach either" {
+  var state = claimed()
+  state.lectures.put("quiz", lecture("a", 1h, 65m))
+  state.lectures.put("talk", lecture("a", 65m, 2h))
+  expect state.loans.update(1, loan => { loan.until = at(2h) })
+  state.items.remove("mic-c")
+  state.walkways.put(("a", "b"), walking.Walkway { seconds: 600 })
+  expect jobs_at(edit state, 55m) == ["mic-b for talk"]
+}
+
+test "a claimed fetch is called off if it can't arrive before its loan ends, or has no way there" {
+  var state = claimed()
+  state.items.remove("mic-c")
+  if each(true, false) {
+    state.lectures.put("optics", lecture("a", 0h, 2h))
+    state.lectures.put("next-door", lecture("b", 66m, 2h))  // so that it can't be kept on
+  } else {
+    work.put_down(edit state, "mic-b", "store")
+    state.walkways.remove(("c", "store"))
+  }
+
+  expect jobs_at(edit state, 59m).is_empty()
+}
+
 test "a substitute that's found for the next lecture is for this one while it can reach it" {
   var state = corridor()
   state.walkways.put(("a", "store"), walking.Walkway { seconds: 150 })

@@ -23,28 +23,48 @@ pub data Loan {
   // When `planned_for` starts, to tell which lectures are later if that's canceled. Older data
   // lacks it, and `claim_by` stands in.
   needed_from: Moment? = none,
+  // The walking that a claimed fetch has ahead of it, while it has a part to collect. The
+  // dispatcher works it out afresh at every change.
+  walk_left: Duration? = none,
 }
 
-// Whether it's too late to claim the job. The dispatcher then plans it afresh, but may be held up.
-pub fn Loan.has_lapsed(self, now: Moment) -> Bool { @stage is :proposed and @claim_by <= now }
+// Whether it's too late to claim the job, or to collect the rest of it for any lecture. The
+// dispatcher then removes it, but may be held up.
+pub fn Loan.has_lapsed(self, lectures: Timetable, now: Moment) -> Bool {
+  (@stage is :proposed or @walk_left is not none) and @lecture(lectures, now) is none
+}
 
 // The first lecture that the loan serves, with its id. Until it's delivered, that's the one that
-// its job is for. Once that's over or gone, the job passes to a later lecture, not an earlier one.
+// its job is for. Once that's over, gone or out of reach, the job passes to a later lecture, not an
+// earlier one.
 pub fn Loan.lecture(self, lectures: Timetable, now: Moment) -> (Text, Lecture)? {
-  if @has_lapsed(now) { return none }
+  arrives = now + (@walk_left else 0s)
+  if @stage is :proposed and @claim_by <= now { return none }
+  if @walk_left is not none and @until <= arrives { return none }
 
-  var from = now
+  var from = arrives
   if @stage is not :delivered {
-    if lectures.get(@planned_for) is some(own) and @reaches(own, now) { return (@planned_for, own) }
-
-    from = max(now, @needed_from else @claim_by)
+    if lectures.get(@planned_for) is some(own) and @reaches(own, now) {
+      if arrives < own.ends { return (@planned_for, own) }
+    } else {
+      from = max(arrives, @needed_from else @claim_by)
+    }
   }
 
-  timetable.coming(lectures, @hall, from, 1).first_where(((_, next)) => @reaches(next, now))
+  timetable.coming(lectures, @hall, from, 1).first_where(((_, next)) => @reaches(next, arrives))
 }
 
-fn Loan.reaches(self, lecture: Lecture, now: Moment) -> Bool {
-  lecture.room == @hall and now < lecture.ends and lecture.starts < @until
+fn Loan.reaches(self, lecture: Lecture, time: Moment) -> Bool {
+  lecture.room == @hall and time < lecture.ends and lecture.starts < @until
+}
+
+// When time alone will end the loan, or put its job's lecture out of reach.
+pub fn Loan.deadline(self, lectures: Timetable, now: Moment) -> Moment {
+  if @stage is :proposed { return @claim_by }
+
+  walk = @walk_left else return @until
+  (_, lecture) = @lecture(lectures, now) else panic("the dispatcher removes a job that has lapsed")
+  min(lecture.ends, @until) - walk
 }
 
 // Whether the substitute is in its hall, or is being fetched for this lecture or an earlier one.

@@ -452,7 +452,7 @@ test "an unclaimed job is for the lecture in progress only while it can reach it
   })
 }
 
-test "a claimed job stays with its lecture until that ends, and then passes to the next" {
+test "a claimed job stays with its lecture while it can reach it, and then passes to the next" {
   with_server(() => {
     sue = log_in("sue")
     path = fail_far_from_spare(sue, optics_ends: "09:30")
@@ -462,7 +462,11 @@ test "a claimed job stays with its lecture until that ends, and then passes to t
     expect risk_list(sue)
       == ["optics substitute_on_its_way {path}", "algebra substitute_on_its_way {path}"]
 
-    wait(minute * 20)
+    wait(minute * 9)
+    expect board(sue) == ["claimed spare algebra"]
+    expect risk_list(sue) == ["optics no_substitute", "algebra substitute_on_its_way {path}"]
+
+    wait(minute * 11)
     expect board(sue) == ["claimed spare algebra"]
     expect risk_list(sue) == ["algebra substitute_on_its_way {path}"]
   })
@@ -542,7 +546,11 @@ fn book_from(sue: TestClient, zero: Moment, id: Str, room: Str, starts: Duration
   expect sue.put("/lectures/{id}", body.put("ends", zero + ends).finish()).status() == 200
 }
 
-fn wait_until(time: Moment) { wait(time - Clock.now()) }
+// Long enough for the dispatcher to save what its alarm rang for.
+const save_time = 100ms
+
+// `wait` drops a fraction of a millisecond, so this adds one.
+fn wait_until(moment: Moment) { wait(moment - Clock.now() + 1ms) }
 
 fn lay_walkway(sue: TestClient, from: Str, to: Str, seconds: Int) {
   for room in [from, to] { _ = sue.put("/rooms/{room}", `{"name":"Room"}`) }
@@ -631,6 +639,7 @@ test "a fetch is called off for a part that's still to collect, but not once all
       expect tom.get(back).text_at("status") == "waiting"
       wait_until(ends - 600s)
       expect tom.get("/jobs/1").status() == 404
+      wait(save_time)
       expect tom.get(back).text_at("status") == "claimed"
       expect tom.get(back).text_at("technician") == "tom"
     }
@@ -651,7 +660,7 @@ test "a claimed fetch lets go of a part that's lying in a third room while it ca
     wait_until(zero + 19m - 1s)
     expect board(sue) == ["claimed mic-b optics", "waiting mic-b botany"]
 
-    wait_until(zero + 19m)
+    wait_until(zero + 19m + save_time)
     expect board(sue) == ["open mic-b botany"]
     expect time.parse(tom.get("/jobs/1").text_at("leave_by")) == zero + 21m
   })

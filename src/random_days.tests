@@ -449,9 +449,19 @@ fn Day.first_to_serve(self, job: Int, loan: Loan) -> (Text, Lecture)? {
 
 // `loan` and its lecture `was_for` are as they stood before this step, which may keep the loan on.
 fn Day.claimed_for(self, loan: Loan, was_for: (Text, Lecture)) -> (Text, Lecture)? {
-  reached = @lectures_in(loan.hall).filter(((_, lecture)) => lecture.starts < loan.until)
-  reached.first_where(((id, _)) => id == was_for.0)
-    else reached.first_where(((_, lecture)) => lecture.starts >= was_for.1.ends)
+  during_loan = @lectures_in(loan.hall).filter(((_, lecture)) => lecture.starts < loan.until)
+  own = during_loan.first_where(((id, _)) => id == was_for.0) else was_for
+  during_loan.first_where(((id, lecture)) => {
+    (id == own.0 or lecture.starts >= own.1.ends) and @can_reach(loan, lecture)
+  })
+}
+
+// A claimed fetch is timed from the farthest room that has a part, with a round trip to each other.
+fn Day.can_reach(self, loan: Loan, lecture: Lecture) -> Bool {
+  var walks = @rooms_to_visit(loan).map(room => @walk(room, loan.hall)).sorted()
+  var arrives = @now() + (walks.pop() else return true)
+  for walk in walks { arrives += walk * 2 }
+  arrives < lecture.ends and arrives < loan.until
 }
 
 // The supervisor is told that a substitute is coming for just those lectures that a job covers.

@@ -41,6 +41,13 @@ pub fn State.part(self, id: Str) -> Item {
   @items.get(id) else panic("the dispatcher ends a loan whose item is removed")
 }
 
+// Returns the room of each part that a claimed fetch has still to collect.
+pub fn State.rooms_to_visit(self, loan: Loan) -> List<Text> {
+  if loan.stage is not :claimed(_) { return [] }
+
+  loan.parts.filter_map(part => @part(part.item).room())
+}
+
 // Returns the loans for this item that come for the lecture, and last through it.
 pub fn State.covering(self, broken: Str, lecture: Lecture, now: Moment) -> List<(Int, Loan)> {
   loans.standing_in_for(@loans, broken)

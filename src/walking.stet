@@ -95,3 +95,10 @@ pub fn Walks.round_trips(edit self, hall: Str, rooms: [Text]) -> Duration? {
   for room in Set.of(rooms) { total += (try @between(hall, room)) * 2 }
   total
 }
+
+// The same for someone who starts in the farthest of the rooms, and so walks that one way.
+pub fn Walks.from_farthest(edit self, hall: Str, rooms: [Text]) -> Duration? {
+  var farthest = 0s
+  for room in rooms { farthest = max(farthest, try @between(hall, room)) }
+  (try @round_trips(hall, rooms)) - farthest
+}

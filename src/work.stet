@@ -92,7 +92,13 @@ pub fn release(edit state: State, job: Int, technician: Person) {
 // Records that the technician has picked up this item. Collecting it again changes nothing.
 pub fn collect(edit state: State, job: Int, id: Str, technician: Person, now: Moment) {
   match own_job(state, job, technician) {
-    :fetch(loan) => borrow(edit state, loan, id, technician, now)
+    :fetch(loan) => {
+      // If the dispatcher is held up, the clock may have called the job off or passed it on.
+      // Picking a part up shortens the walk, but mustn't undo that.
+      (planned_for, lecture) = loan.lecture(state.lectures, now) else fail Refusal.no_such_job
+      borrow(edit state, loan, id, technician, now)
+      state.loans.put(job, Loan { ..loan, planned_for, needed_from: lecture.starts })
+    }
     :bring_back(wanted, item) => {
       if id != wanted { fail Refusal.wrong_item }
       if loans.holding(state.loans, id) is not none { fail Refusal.on_loan }
@@ -137,8 +143,7 @@ fn borrow(edit state: State, loan: Loan, id: Str, technician: Person, now: Momen
 // Whether a technician in `room` can collect the rest, and reach the hall before the loan ends.
 fn can_arrive(state: State, loan: Loan, room: Str, now: Moment) -> Bool {
   var walks = state.walks()
-  others =
-    loan.parts.filter_map(part => state.part(part.item).room()).filter(other => other != room)
+  others = state.rooms_to_visit(loan).filter(other => other != room)
   walks.between(loan.hall, room) is some(walk)
     and walks.round_trips(loan.hall, others) is some(detours)
     and now + walk + detours < loan.until

@@ -48,6 +48,17 @@ test "a technician who comes too late may not take the item" {
   expect collect(edit state, 1, "lead", tom(), at(55m)) fails :too_late
 }
 
+test "a fetch that the clock has passed on isn't brought back by collecting its parts" {
+  var state = claimed()
+  state.lectures.put("second", lecture("a", 1h, 2h))
+  dispatch.run(edit state, at(0m))
+
+  // It's three minutes from c to a, and two to go to b and back. The dispatcher is held up.
+  for id in ["lead", "mic-b"] { collect(edit state, 1, id, tom(), at(55m)) }
+  dispatch.run(edit state, at(55m))
+  expect state.loans.get(1)?.planned_for == some("second")
+}
+
 test "a return can be claimed ahead, but not collected until the loan ends" {
   var state = delivered()
   tia = person("tia")

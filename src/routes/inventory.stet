@@ -37,9 +37,10 @@ data FaultView is Json {
   substitutes: List<SubstituteView>,
 }
 
-fn substitute_view(loan: Loan) -> SubstituteView {
+fn substitute_view(state: State, loan: Loan, now: Moment) -> SubstituteView? {
   status: Progress = match loan.stage {
     :proposed => :proposed
+    :claimed(_) if loan.has_lapsed(state.lectures, now) => return none
     :claimed(_) => :on_its_way
     :delivered => :delivered
   }
@@ -62,11 +63,12 @@ pub data ItemView {
 
 pub ItemView is Json
 
-pub fn view(state: State, id: Str, item: Item) -> ItemView {
+pub fn view(state: State, id: Str, item: Item, now: Moment) -> ItemView {
   kind: Text = if item.fitting.intake is :device(name) { name } else { adapter_kind }
   socket: Text? = if item.fitting.intake is :adapter(connector) { connector } else { none }
   fault = item.fault.map((Fault { note, reported_by, reported_at }) => {
-    substitutes = loans.standing_in_for(state.loans, id).map(((_, loan)) => substitute_view(loan))
+    substitutes = loans.standing_in_for(state.loans, id)
+      .filter_map(((_, loan)) => substitute_view(state, loan, now))
     FaultView { note, reported_by, reported_at, substitutes }
   })
 
@@ -87,13 +89,14 @@ data Wanted is http.Query { room: Id?, from: Text = "", limit: PageSize = 100 }
 data ItemPage is Json { items: List<ItemView>, next: Text? = none }
 
 fn list_items(_: Member, request: Request, wanted: Wanted) -> ItemPage {
+  now = Clock.now()
   database.read(request, state => {
     page = if wanted.room is some(room) {
       state.items
         .all_with_key(it => it.room, room)
-        .page(wanted.from, wanted.limit, (id, item) => view(state, id, item))
+        .page(wanted.from, wanted.limit, (id, item) => view(state, id, item, now))
     } else {
-      state.items.all().page(wanted.from, wanted.limit, (id, item) => view(state, id, item))
+      state.items.all().page(wanted.from, wanted.limit, (id, item) => view(state, id, item, now))
     }
 
     ItemPage { items: page.items, next: page.next }
@@ -101,7 +104,8 @@ fn list_items(_: Member, request: Request, wanted: Wanted) -> ItemPage {
 }
 
 fn show_item(_: Member, request: Request, id: Id) -> ItemView {
-  database.read(request, state => view(state, id, error.found(state.items.get(id))))
+  now = Clock.now()
+  database.read(request, state => view(state, id, error.found(state.items.get(id)), now))
 }
 
 data NewItem is Json { id: Id, kind: Id, socket: Id?, plug: Id, home: Id }
@@ -119,7 +123,7 @@ fn NewItem.fitting(self) -> Fitting {
 
 fn add_item(caller: Supervisor, request: Request, new: NewItem) -> Response {
   item = Item { fitting: new.fitting(), home: new.home }
-  database.write(request, caller, (state, _) => {
+  database.write(request, caller, (state, tx) => {
     state.check_room(new.home)
     if state.items.has(new.id) {
       fail error.conflict("another item has that id", code: "taken")
@@ -130,7 +134,7 @@ fn add_item(caller: Supervisor, request: Request, new: NewItem) -> Response {
     }
 
     state.items.insert(new.id, item)
-    http.json_of(201, view(state, new.id, item))
+    http.json_of(201, view(state, new.id, item, tx.now))
   })
 }
 
@@ -164,8 +168,9 @@ fn rehome_item(caller: Supervisor, request: Request, id: Id, to: Destination) ->
 }
 
 fn list_faults(_: Member, request: Request) -> ItemPage {
+  now = Clock.now()
   database.read(request, state => ItemPage {
-    items: items.broken(state.items).map(((id, item)) => view(state, id, item)),
+    items: items.broken(state.items).map(((id, item)) => view(state, id, item, now)),
   })
 }
 
@@ -175,7 +180,7 @@ data Report is Json { note: Remark = "" }
 fn report_fault(caller: Member, request: Request, id: Id, report: Report) -> Response {
   database.write(request, caller, (state, tx) => {
     var item = error.found(state.items.get(id))
-    if not item.works() { return http.json_of(200, view(state, id, item)) }
+    if not item.works() { return http.json_of(200, view(state, id, item, tx.now)) }
     if state.items.count_by(it => it.works, false) >= max_faults {
       fail error.conflict("there are too many open faults", code: "over_quota")
     }
@@ -191,7 +196,7 @@ fn report_fault(caller: Member, request: Request, id: Id, report: Report) -> Res
     proof stays_consistent(unreported, state)
     prove if unreported.is_valid() { state.is_consistent() }
     dispatch.run(edit state, tx.now)  // ahead of the change's own run, so the reply has the plan
-    http.json_of(201, view(state, id, item))
+    http.json_of(201, view(state, id, item, tx.now))
   })
 }
 

@@ -33,7 +33,7 @@ fn show_job(_: Technician, request: Request, id: Int) -> JobView {
 
 fn claim_job(technician: Technician, request: Request, id: Int) -> Response {
   database.write(request, technician.caller, (state, tx) => {
-    if state.loans.get(id) is some(loan) and loan.has_lapsed(tx.now) {
+    if state.loans.get(id) is some(loan) and loan.has_lapsed(state.lectures, tx.now) {
       fail work.Refusal.no_such_job.error()
     }
 

@@ -56,7 +56,7 @@ fn view(state: State, edit walks: Walks, id: Int, now: Moment) -> JobView? {
   found = try work.find(state, id)
   technician = found.technician()?.name
   match found {
-    :fetch(loan) if loan.has_lapsed(now) => none
+    :fetch(loan) if loan.has_lapsed(state.lectures, now) => none
     :fetch(loan) => fetch_job(state, edit walks, id, loan, technician, now)
     :bring_back(item_id, item) => return_job(state, edit walks, id, item_id, item, technician, now)
   }
@@ -79,7 +79,7 @@ fn fetch_job(
     pickups: loan.parts.map(part => {
       item = state.part(part.item)
       walk = if item.room() is some(room) { walks.between(loan.hall, room) } else { none }
-      Pickup { item: inventory.view(state, part.item, item), walk_seconds: walk?.seconds() }
+      Pickup { item: inventory.view(state, part.item, item, now), walk_seconds: walk?.seconds() }
     }),
     lecture: loan.lecture(state.lectures, now)
       .map(((lecture_id, lecture)) => lectures.view(lecture_id, lecture)),
@@ -112,7 +112,9 @@ fn return_job(
     },
     technician,
     to: item.home,
-    pickups: [Pickup { item: inventory.view(state, item_id, item), walk_seconds: walk?.seconds() }],
+    pickups: [
+      Pickup { item: inventory.view(state, item_id, item, now), walk_seconds: walk?.seconds() },
+    ],
     leave_by: if lecture is some(next) and walk is some(time) {
       loans.leave_by(next.starts, time)
     } else {
