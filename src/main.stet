@@ -10,6 +10,7 @@ import server/config
 import server/http
 import server/jobs
 import server/members
+import server/rules
 import server/saved_state
 import ./access { Role }
 import ./routes/accounts
@@ -42,6 +43,14 @@ fn sign_in(request: http.SignInRequest) -> auth.SignIn<Text> {
   members.identify_caller(request, database.members())
 }
 
+// The saved plan may be an earlier build's, and so may its alarm. If this can't be saved, the next
+// change will do the same.
+fn plan_afresh() {
+  database.change(rules.no_caller(), (state, _) => state.alarm.remove(0)) catch e {
+    Log.line("couldn't plan afresh at the start: {e}")
+  }
+}
+
 fn main() {
   system.private_file_modes()  // so that this machine's other users can't read what it saves
   host = settings.host("HOST") else "127.0.0.1"
@@ -61,6 +70,7 @@ fn main() {
       database,
       Role.supervisor.rank,
     )
+    plan_afresh()
     cores.each(config.core_count(port), _ => {
       http.serve(
         host,

@@ -5,7 +5,8 @@ import time
 import server/access_test { Customer }
 import server/request_search
 import server/scenarios {
-  Reply, TestClient, anonymous, as_user, day, hour, kill, minute, set_disk_fault, start, wait,
+  Reply, TestClient, anonymous, as_user, day, hour, kill, minute, move_clock, set_disk_fault, start,
+  wait,
 }
 
 with scenarios
@@ -679,6 +680,20 @@ test "a hopeless fetch isn't said to be on its way, even while the dispatcher is
     set_disk_fault(:ok)
     expect tom.post("/jobs/1/claim", "").status() == 404
     expect collect(tom, "/jobs/1", "spare").status() == 404
+  })
+}
+
+// Setting the clock back leaves a plan that's out of date with no alarm due, as an upgrade can.
+test "the saved plan is made afresh when the server starts" {
+  with_server(() => {
+    sue = log_in("sue")
+    _ = fail_far_from_spare(sue, optics_ends: "09:02")
+    expect board(sue) == ["open spare algebra"]
+
+    kill()
+    move_clock(-30m)
+    start([])
+    expect board(sue) == ["open spare optics"]
   })
 }
 
