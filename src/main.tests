@@ -683,6 +683,51 @@ test "a hopeless fetch isn't said to be on its way, even while the dispatcher is
   })
 }
 
+// Describes each job by all of its items.
+fn pickups(sue: TestClient) -> List<Text> {
+  json.parse(sue.get("/jobs").body).at("jobs").items().map(job => {
+    job.at("pickups").items().map(pickup => "{pickup.at("item").at("id").text()}").join("+")
+  })
+}
+
+test "with no time to gather the nearest substitute, one that lies in one room is fetched" {
+  with_server(() => {
+    sue = log_in("sue")
+    lay_walkway(sue, "a", "b", 270)
+    lay_walkway(sue, "a", "store", 300)
+    lay_walkway(sue, "a", "c", 400)
+    _ = add_microphone(sue, "near", "trs", "b")
+    _ = add_microphone(sue, "far", "trs", "store")
+    _ = add_adapter(sue, "lead", "trs", "xlr", "store")
+    if each(false, true) { _ = add_microphone(sue, "fits", "xlr", "c") }
+    zero = fail_in_optics(sue, 17m)
+    expect pickups(sue) == ["far+lead"]
+
+    book_from(sue, zero, "optics", "a", -1h, 30m)
+    expect pickups(sue) == ["near+lead"]
+
+    book_from(sue, zero, "optics", "a", -1h, 9m)
+    expect pickups(sue).is_empty() and risk_list(sue) == ["optics no_substitute"]
+  })
+}
+
+test "a lecture isn't said to have no substitute just because the dispatcher is held up" {
+  with_server(() => {
+    sue = log_in("sue")
+    tom = hire(sue, "tom", "technician")
+    zero = claim_from_store(sue, tom)
+    lay_walkway(sue, "a", "b", 60)
+    _ = add_microphone(sue, "mic-b", "xlr", "b")
+    set_disk_fault(:full)
+    wait_until(zero + 15m)
+    expect risk_list(sue) == ["optics not_yet_planned"]
+
+    set_disk_fault(:ok)
+    wait(minute * 2)
+    expect risk_list(sue) == ["optics substitute_unclaimed /jobs/2"]
+  })
+}
+
 // Setting the clock back leaves a plan that's out of date with no alarm due, as an upgrade can.
 test "the saved plan is made afresh when the server starts" {
   with_server(() => {
