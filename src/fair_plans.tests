@@ -6,6 +6,7 @@ import ./fittings { Fitting }
 import ./helpers { adapter, at, break_item, lecture, microphone }
 import ./loans { Loan }
 import ./plain { part_ids }
+import ./risks
 import ./rooms { Room }
 import ./state { State }
 import ./timetable { Lecture }
@@ -130,6 +131,24 @@ fn round_trips(chain: Chain) -> Duration {
   total
 }
 
+// Whether a lecture is said to have no substitute while one room has all the parts of one that's
+// free, can be spared and can be fetched in time. The dispatcher may not have run since `state`, so
+// what's free is judged by what it would leave over.
+pub fn misses_a_substitute(state: State, now: Moment) -> Bool {
+  var planned = copy state
+  dispatch.run(edit planned, now)
+  promised = planned.loans.all().values().flat_map(part_ids)
+  risks.find(state, Set(), now, now + 24h, 100).any(risk => {
+    risk.problems.any(problem => {
+      problem.reason is :no_substitute
+        and chains(spares_for(state, now, risk.lecture, promised), state.part(problem.item).fitting)
+          .any(chain => is_in_one_room(chain) and now + round_trips(chain) < risk.lecture.ends)
+    })
+  })
+}
+
+fn is_in_one_room(chain: Chain) -> Bool { chain.all(spare => spare.room == chain[0].room) }
+
 // Eight rooms, in which half a dozen faults compete for the spares. The lectures are short, so that
 // the nearest substitute often can't be gathered in time.
 fn crowded_campus(edit rng: Rng) -> State {
@@ -173,6 +192,20 @@ test "each lecture in turn gets the nearest substitute that's left, if there is 
     for minute in 0..30 by 3 {
       dispatch.run(edit state, at(minute * 1m))
       expect is_fair(state, at(minute * 1m))
+    }
+  }
+}
+
+test "a substitute in one room is never missed, even while the dispatcher is held up" (seed: u64) {
+  set_time_limit(120s)
+  var rng = random.new(seed)
+  for _ in 0..5 {
+    var state = crowded_campus(edit rng)
+    for minute in 0..30 by 3 {
+      dispatch.run(edit state, at(minute * 1m))
+      for delay in [0m, 10m] {
+        expect not misses_a_substitute(state, at(minute * 1m + delay))
+      }
     }
   }
 }

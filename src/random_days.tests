@@ -678,6 +678,7 @@ fn play(seed: u64) -> Bool {
     day.check_offers(day.now() + 10m)
     day.check_lectures()
     expect fair_plans.is_fair(day.state, day.now())
+    expect not fair_plans.misses_a_substitute(day.state, day.now())
     if day.state.loans.all()
         .values()
         .any(loan => loan.stage is :delivered and loan.parts.size > 1) {
