@@ -14,7 +14,8 @@ None.
 8. No job is offered for a lecture that it can't reach before the end.
 9. The supervisor is never told that a substitute is coming for a lecture when it's only being fetched for a later one.
 10. The supervisor is never told that a substitute is on its way when a part that's still to be collected can't arrive before the lecture ends.
-11. There's always an enabled supervisor, even if two disable each other at the same moment.
+11. `no_substitute` is never given while one room has all the parts of a substitute that's free, can be spared, and can be fetched in time.
+12. There's always an enabled supervisor, even if two disable each other at the same moment.
 
 ## Other rules
 - A hall needs all of its own items during each of its lectures. Spares belong in a room with no lectures, such as a store. A cupboard inside a hall is a room of its own, 0 seconds away.
@@ -24,7 +25,7 @@ None.
 - Nothing is proposed unless it can stay till the lecture's end, even if the lender needs it only for the last few minutes.
 - A substitute has to be of the broken item's kind, and end in the broken item's plug. An adapter works in one direction. A broken adapter is replaced by one or more others.
 - The substitute chosen is the one whose farthest part is nearest. Ties lean toward fewer parts, and then the lender that's needed last.
-- Nothing is proposed unless a round trip to each of its rooms fits before the lecture ends. If the nearest substitute doesn't, a single item that fits is tried, and no other combination.
+- Nothing is proposed unless a round trip to each of its rooms fits before the lecture ends. If the nearest substitute doesn't, one whose parts all lie in one room is offered: the nearest such room, then the fewest parts, then the lender that's needed last.
 - Lectures in progress are served first, and then the next to start. Between two of those, a streamed one goes first, and then the one whose broken item's id sorts first. Each takes its nearest substitute, even if that leaves a later one with none.
 - A job that nobody has claimed is planned afresh at every change, and may change or vanish. The reply to a claim says what to fetch. A claimed job keeps its items.
 - A lecture in progress doesn't take what's claimed or delivered for a later one, though that may sit in an empty hall for an hour.
@@ -34,7 +35,7 @@ None.
 - A claimed job follows its lecture when that's moved, so long as it's in the same hall and starts before the loan ends. Otherwise the lecture counts as canceled.
 - A job can pass to a later lecture that its loan won't last through, if that starts before the loan ends. That lecture's risk doesn't name the job.
 - A fetch job covers its own lecture and later ones, if its loan lasts through them, and only their risks name it. An earlier lecture is treated as if there were no such job, so it can get one of its own.
-- A hall whose item is broken gets a job an hour before each lecture, for its next two lectures at most. A third is `not_yet_planned` until the first has ended. A loan is kept on for the next lecture if its lenders can spare it.
+- A hall whose item is broken gets a job an hour before each lecture, for its next two lectures at most. A third is `not_yet_planned` until the first has ended, and so is a lecture whose job can't be saved yet. A loan is kept on for the next lecture if its lenders can spare it.
 - A loan ends early if a part breaks, is removed or is found elsewhere, if no walkway leads home, if the hall's own item is mended and at home, or if its fetch is called off or the lecture is canceled. A technician who was carrying its parts then has their return jobs.
 - A pickup is refused as `too_late` if the rest can't reach the hall from that room before the loan ends. Starting from a farther room may still work.
 - Each borrowed item has its own return job, from the moment that it's collected. That can be claimed once the item is delivered, and collected once the loan ends. Until it's claimed, the item can be lent on from where it is.

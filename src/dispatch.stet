@@ -24,6 +24,14 @@ pub fn plans_for(state: State, lecture: Lecture, now: Moment) -> Bool {
       .any(((_, next)) => next == lecture)
 }
 
+// What the plan would be if the dispatcher had kept up. It falls behind while changes can't be
+// saved.
+pub fn caught_up(state: State, now: Moment) -> State {
+  var planned = copy state
+  if state.alarm.get(0) is some(time) and time <= now { run(edit planned, now) }
+  planned
+}
+
 // When to run again if nothing else has changed. The table has at most one row.
 pub data AlarmIndexes { rings: store.Due }
 pub type Alarm = store.Table<Int, Moment, store.InMemory, AlarmIndexes>

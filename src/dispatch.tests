@@ -136,6 +136,23 @@ test "with no time to gather a microphone and its adapter, one that fits is fetc
   expect loans_at(edit state, 53m) == ["a: mic-c until 60"]
 }
 
+test "of the rooms with a whole substitute, the nearest lends, then the fewest parts, then as ever" {
+  var state = corridor()
+  state.walkways.put(("a", "store"), walking.Walkway { seconds: 150 })
+  state.items.put("mic-b", microphone("b", "usb"))
+  state.items.put("mic-store", microphone("store", "usb"))
+  state.items.put("first", adapter("store", "usb", "trs"))
+  state.items.put("second", adapter("store", "trs", "xlr"))
+  expect loans_at(edit state, 53m) == ["a: mic-store+first+second until 60"]
+
+  state.walkways.put(("a", "store"), walking.Walkway { seconds: 180 })  // as far as c
+  expect loans_at(edit state, 53m) == ["a: mic-c until 60"]
+
+  state.items.put("spare", microphone("store"))
+  state.lectures.put("later", lecture("c", 2h, 3h))
+  expect loans_at(edit state, 53m) == ["a: spare until 60"]
+}
+
 // Runs the dispatcher, and describes each loan by its parts and its lecture.
 fn jobs_at(edit state: State, time: Duration) -> List<Text> {
   run(edit state, at(time))
@@ -246,19 +263,21 @@ test "a claimed fetch is called off if it can't arrive before its loan ends, or 
 
 test "a substitute that's found for the next lecture is for this one while it can reach it" {
   var state = corridor()
-  state.walkways.put(("a", "store"), walking.Walkway { seconds: 150 })
+  state.walkways.put(("a", "c"), walking.Walkway { seconds: 30 })
+  state.walkways.put(("a", "store"), walking.Walkway { seconds: 120 })
   state.items.remove("mic-c")
-  state.items.put("mic-b", microphone("b", "trs"))
-  state.items.put("spare", microphone("store", "trs"))
-  state.items.put("lead", adapter("store", "trs", "xlr"))
+  state.items.put("mic-b", microphone("b", "usb"))
+  state.items.put("spare", microphone("store", "usb"))
+  state.items.put("lead", adapter("store", "usb", "trs"))
+  state.items.put("tip", adapter("c", "trs", "xlr"))
   state.lectures.put("second", lecture("a", 1h, 2h))
   state.lectures.put("next-door", lecture("b", 90m, 2h))
 
-  // For Optics, the search finds mic-b and the lead, which take seven minutes. These two take five.
-  expect jobs_at(edit state, 54m) == ["spare+lead for optics"]
+  // For Optics, the search finds mic-b and the adapters, which take seven minutes. These take five.
+  expect jobs_at(edit state, 54m) == ["spare+lead+tip for optics"]
   expect state.alarm.get(0) == at(55m)
-  expect jobs_at(edit state, 54m + 1s) == ["spare+lead for optics"] and state.loans.has(1)
-  expect jobs_at(edit state, 55m) == ["spare+lead for second"]
+  expect jobs_at(edit state, 54m + 1s) == ["spare+lead+tip for optics"] and state.loans.has(1)
+  expect jobs_at(edit state, 55m) == ["spare+lead+tip for second"]
 }
 
 test "a claimed job that was saved without its lecture's start never passes to an earlier one" {

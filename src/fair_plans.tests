@@ -89,8 +89,12 @@ fn choices(spares: [Spare], wanted: Fitting, time_left: Duration) -> List<Chain>
   best = nearest(substitutes)
   var allowed = best.filter(chain => round_trips(chain) < time_left)
   if best.is_empty() or allowed.size < best.size {
-    singles = substitutes.filter(chain => chain.size == 1 and round_trips(chain) < time_left)
-    if singles.is_empty() { allowed.push([]) } else { allowed.append(nearest(singles)) }
+    whole =
+      nearest(substitutes.filter(chain => is_in_one_room(chain) and round_trips(chain) < time_left))
+    match whole.map(chain => chain.size).min() {
+      none => allowed.push([])
+      some(fewest) => allowed.append(whole.filter(chain => chain.size == fewest))
+    }
   }
 
   allowed

@@ -3,6 +3,7 @@ import ./fittings { Fitting }
 import ./items { Inventory }
 import ./loans { Part, can_return }
 import ./promises { can_lend, fit_together, is_at_hand }
+import ./shelves { Shelves }
 import ./state { State }
 import ./substitutes { Stock }
 import ./timetable { Timetable, has_no_overlap, is_free_until }
@@ -19,7 +20,7 @@ data Offer {
   is_taken: Bool = false,
 }
 
-// What can be borrowed at one moment. An offer's position is its part in `stock`.
+// What can be borrowed at one moment. An offer's position is its part in `stock` and `shelves`.
 pub type Lenders {
   pub readonly now: Moment,
   pub readonly items: ProofOnly<Inventory>,
@@ -27,6 +28,7 @@ pub type Lenders {
   rooms: List<Text>,
   offers: List<Offer>,
   stock: Stock,
+  shelves: Shelves,
 }
   claim every offer in @offers { offer.is_true(@items, @lectures, @rooms, @now) }
   claim are_different(@offers)
@@ -110,6 +112,7 @@ pub fn Lenders.new(state: State, now: Moment) -> Lenders {
     lectures: proof_only(state.lectures),
     rooms,
     stock: Stock(offers.map(offer => offer.fitting)),
+    shelves: Shelves(offers.map(offer => (offer.room, offer.fitting))),
     offers,
   }
 }
@@ -151,16 +154,19 @@ pub fn Lenders.borrow(
   walk_to = walks.to_each(hall, @rooms)
   var chosen = try @stock.nearest(wanted, part => @offers[part].walk(walk_to, until))
 
-  // Gathering parts from several rooms can take longer than going farther for one that fits.
+  // Gathering parts from several rooms can take longer than going to one that has them all.
   if @now + @fetch_time(edit walks, hall, chosen) >= until {
-    chosen = try @stock.nearest(wanted, part => {
-      if @offers[part].fitting == wanted { @offers[part].walk(walk_to, until) } else { none }
+    room = try @shelves.nearest_room(wanted, part => {
+      walk = try @offers[part].walk(walk_to, until)
+      if @now + walk * 2 < until { walk } else { none }
     })
+
+    chosen = @stock.nearest(wanted, part => {
+      if @offers[part].room == room { @offers[part].walk(walk_to, until) } else { none }
+    }) else panic("the room has a substitute")
   }
 
   fetch_time = @fetch_time(edit walks, hall, chosen)
-  if @now + fetch_time >= until { return none }
-
   spec offered = @offers
   prove every part in chosen {
     part < offered.size and offered[part].walk(walk_to, until) is not none

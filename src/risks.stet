@@ -9,7 +9,7 @@ import ./walking { Walks }
 
 pub type Reason =
   | no_substitute    // The item is broken, and nothing can be borrowed for the whole lecture.
-  | not_yet_planned  // It's broken, and it's too early to look for a replacement.
+  | not_yet_planned  // It's broken, and it's too early to look, or the dispatcher is held up.
   | substitute_unclaimed
   | substitute_on_its_way
   | return_unclaimed  // It's away, has to set off within the hour, and nobody has the job.
@@ -40,12 +40,13 @@ pub fn find(
 
   lectures.sort_by(((_, lecture)) => lecture.urgency(now))
 
+  planned = dispatch.caught_up(state, now)
   var risks = List<Risk>(), walks = state.walks()
   for (id, lecture) in lectures {
     if risks.size >= limit { break }
 
     problems = missing[lecture.room].filter_map(((item_id, item)) => {
-      problem(state, disabled, edit walks, item_id, item, lecture, now)
+      problem(state, planned, disabled, edit walks, item_id, item, lecture, now)
     })
 
     if not problems.is_empty() { risks.push(Risk { id, lecture, problems }) }
@@ -54,9 +55,11 @@ pub fn find(
   risks
 }
 
-// `item` belongs to the lecture's hall, and is broken or away.
+// `item` belongs to the lecture's hall, and is broken or away. `planned` is `state` as it will be
+// once the dispatcher has caught up.
 fn problem(
   state: State,
+  planned: State,
   disabled: Set<Text>,
   edit walks: Walks,
   id: Str,
@@ -82,13 +85,9 @@ fn problem(
     return Problem { item: id, reason, job }
   }
 
-  reason: Reason = if dispatch.plans_for(state, lecture, now) {
-    :no_substitute
-  } else {
-    :not_yet_planned
-  }
-
-  Problem { item: id, reason, job: none }
+  is_short =
+    dispatch.plans_for(state, lecture, now) and planned.covering(id, lecture, now).is_empty()
+  Problem { item: id, reason: if is_short { :no_substitute } else { :not_yet_planned }, job: none }
 }
 
 fn return_trouble(
