@@ -22,6 +22,7 @@ table Shortage    | folder: Setting {
   wrong_adapters  | "wrong-adapters"   // Adapters join their 31 plugs, but none has the halls'.
   too_far         | "too-far"          // They fit, but are hours away.
   too_far_adapted | "too-far-adapted"  // They fit through adapters, but are hours away.
+  scattered       | "scattered"        // Each room is in reach, but a substitute takes too many.
 }
 
 data Session is Json { token: Text }
@@ -79,6 +80,15 @@ fn add_spare(api: web.Client, shortage: Shortage, i: Int) {
     :other_plug => add_microphone(api, id, "trs", home)
     :too_far => add_microphone(api, id, "xlr", home)
     :too_far_adapted if i == 0 => add_adapter(api, id, "plug-0", "xlr", "r{rooms - 1}")
+    :scattered if i < 3 => {
+      add_adapter(
+        api,
+        id,
+        ["plug-0", "one", "two"][i],
+        ["one", "two", "xlr"][i],
+        "r{rooms - 1 - i}",
+      )
+    }
     else => if i % 2 == 0 {
       add_microphone(api, id, "plug-{i % 31}", home)
     } else {
@@ -91,9 +101,13 @@ fn add_spare(api: web.Client, shortage: Shortage, i: Int) {
 fn build_campus(api: web.Client, shortage: Shortage) {
   repeat(rooms, i => put(api, "/rooms/r{i}", `{"name":"Room"}`))
   repeat(rooms - 1, i => put(api, "/walkways/r{i}/r{i + 1}", `{"seconds":1}`))
-  if shortage is :too_far | :too_far_adapted {
-    put(api, "/walkways/r{halls - 1}/r{halls}", `{"seconds":7200}`)
+  seconds = match shortage {
+    :too_far | :too_far_adapted => 7_200
+    :scattered => 300
+    :other_plug | :wrong_adapters => 1
   }
+
+  put(api, "/walkways/r{halls - 1}/r{halls}", json.object().put("seconds", seconds).finish())
 
   repeat(faults, i => add_microphone(api, "mic-{i}", "xlr", "r{i % halls}"))
   repeat(spares, i => add_spare(api, shortage, i))
