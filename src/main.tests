@@ -304,6 +304,61 @@ test "a supervisor frees the job of a technician who has vanished, and finds wha
   })
 }
 
+fn login_status(name: Str, password: Str) -> Int {
+  anonymous()
+    .post("/login", json.object().put("name", name).put("password", password).finish())
+    .status()
+}
+
+fn path_of(supervisor: TestClient, name: Str) -> Text {
+  people = json.parse(supervisor.get("/people").body)
+  person = people.at("people").items().first_where(each => each.at("name").text() == name)
+    else panic("there is no such person")
+  "/people/{person.at("id").text()}"
+}
+
+test "a supervisor disables another, but not themselves" {
+  with_server(() => {
+    sue = log_in("sue")
+    sam = hire(sue, "sam", "supervisor")
+    job = fail_microphone(sue)
+    expect sam.post("{job}/claim", "").status() == 200
+    expect sue.delete(path_of(sue, "sam")).status() == 204
+    expect sam.get("/rooms").status() == 401 and login_status("sam", "sam password") == 403
+    expect sue.get(job).text_at("status") == "open"
+
+    refusal = sue.delete(path_of(sue, "sue"))
+    expect refusal.status() == 403 and refusal.text_at("error") == "outranked"
+  })
+}
+
+test "when two supervisors disable each other at once, one of them is left" {
+  with_server(() => {
+    sue = log_in("sue")
+    supervisors = [sue, hire(sue, "sam", "supervisor")]
+    others = [path_of(sue, "sam"), path_of(sue, "sue")]
+    statuses =
+      simulate(only: [], () => tasks.map_index(2, i => supervisors[i].delete(others[i]).status()))
+    expect statuses.sorted() == [204, 401]
+    for i, status in statuses {
+      expect supervisors[i].get("/people").status() == if status == 204 { 200 } else { 401 }
+    }
+  })
+}
+
+test "a server that's started with a new name has a new supervisor, who can disable the old" {
+  with_server(() => {
+    start(["SUPERVISOR_NAME=sam", "SUPERVISOR_PASSWORD=sam password"])
+    sam = log_in("sam")
+    expect sam.delete(path_of(sam, "sue")).status() == 204
+
+    // The old name neither brings the account back nor changes its password.
+    start(["SUPERVISOR_NAME=sue", "SUPERVISOR_PASSWORD=another password"])
+    expect login_status("sue", "sue password") == 403
+    expect login_status("sue", "another password") == 401
+  })
+}
+
 test "a supervisor makes a substitute permanent, or moves an item to another room" {
   with_server(() => {
     sue = log_in("sue")

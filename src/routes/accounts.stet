@@ -73,9 +73,15 @@ fn add_person(caller: Supervisor, request: Request, new: NewPerson) -> Response 
   })
 }
 
+// A supervisor may disable another, but not themselves, and the store refuses the change of a
+// caller who was disabled meanwhile. So whoever does this is an enabled supervisor afterwards.
 fn disable_person(caller: Supervisor, request: Request, id: Str) -> Response {
   database.write(request, caller, (state, tx) => {
-    members.disable(edit tx, id, members.as_staff(caller), database)
+    if id == tx.user_id {
+      fail error.forbidden("you can't disable your own account", code: "outranked")
+    }
+
+    members.disable(edit tx, id, members.allowed_by_app(), database)
     corrections.release_all(edit state, id)
     http.empty(204)
   })
