@@ -332,6 +332,34 @@ test "a supervisor disables another, but not themselves" {
   })
 }
 
+test "an account of any role can be enabled again, without its old tokens or its jobs" {
+  with_server(() => {
+    sue = log_in("sue")
+    role = each("lecturer", "technician", "supervisor")
+    (sam, path, job) = (hire(sue, "sam", role), path_of(sue, "sam"), fail_microphone(sue))
+    if role != "lecturer" { expect sam.post("{job}/claim", "").status() == 200 }
+    _ = sue.delete(path)
+    expect sue.post("{path}/enable", "").status() == 204
+    expect sam.get("/rooms").status() == 401 and log_in("sam").get("/rooms").status() == 200
+    expect sue.get(job).text_at("status") == "open"
+  })
+}
+
+test "enabling an enabled account changes nothing" {
+  with_server(() => {
+    sue = log_in("sue")
+    (tom, job) = (hire(sue, "tom", "technician"), fail_microphone(sue))
+    _ = tom.post("{job}/claim", "")
+    for name in ["tom", "sue"] {
+      expect sue.post("{path_of(sue, name)}/enable", "").status() == 204
+    }
+
+    expect tom.get(job).text_at("technician") == "tom"
+    expect sue.post("/people/nobody/enable", "").status() == 404
+    expect tom.post("{path_of(sue, "tom")}/enable", "").status() == 403
+  })
+}
+
 test "when two supervisors disable each other at once, one of them is left" {
   with_server(() => {
     sue = log_in("sue")

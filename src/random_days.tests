@@ -108,7 +108,7 @@ fn Day.act(edit self, user: Str) -> Role? {
 
 fn Day.supervise(edit self, id: Str, item: Item) {
   (room, other) = (@pick(room_ids), @pick(room_ids))
-  match @rng.below(42) {
+  match @rng.below(43) {
     0..=19 => @book(@pick(room_ids[..4]))
     20..=23 => @state.lectures.remove("{@rng.below(20)}")
     24..=27 => @lay_walkway(room, other)
@@ -129,6 +129,7 @@ fn Day.supervise(edit self, id: Str, item: Item) {
         holder != gone or carried.any(each => each.return_job() == some(job))
       })
     }
+    40 => @enable_technician()
     else => @state.items.remove(id)
   }
 }
@@ -136,9 +137,16 @@ fn Day.supervise(edit self, id: Str, item: Item) {
 // Disables a technician's account, and returns it. Somebody new takes their place.
 fn Day.replace_technician(edit self) -> Text {
   nth = @rng.below(@technicians.size)
-  gone = replace(edit @technicians[nth], "new-{@disabled.size}")
+  gone = replace(edit @technicians[nth], "new-{@technicians.size + @disabled.size}")
   @disabled.add(gone)
   gone
+}
+
+// Somebody who was disabled comes back to work, with whatever they were carrying.
+fn Day.enable_technician(edit self) {
+  back = @rng.choice(@disabled.keys()) else return
+  _ = @disabled.swap_remove(back)
+  @technicians.push(back)
 }
 
 fn Day.book(edit self, hall: Str) {

@@ -13,6 +13,7 @@ pub fn add_routes(edit router: http.Router<Text>) {
   router.write("POST /logout", log_out)
   router.read("GET /people", list_people)
   router.write("DELETE /people/:id", disable_person)
+  router.write("POST /people/:id/enable", enable_person)
 
   // These hash a password, so they get a longer time limit. A login that succeeds is a change, and
   // runs the dispatcher, so it needs the second of CPU time that other changes get by default.
@@ -83,6 +84,13 @@ fn disable_person(caller: Supervisor, request: Request, id: Str) -> Response {
 
     members.disable(edit tx, id, members.allowed_by_app(), database)
     corrections.release_all(edit state, id)
+    http.empty(204)
+  })
+}
+
+fn enable_person(caller: Supervisor, request: Request, id: Str) -> Response {
+  database.write(request, caller, (_, tx) => {
+    members.enable(edit tx, id, members.allowed_by_app(), database)  // for a supervisor's too
     http.empty(204)
   })
 }
