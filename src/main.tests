@@ -360,6 +360,71 @@ test "enabling an enabled account changes nothing" {
   })
 }
 
+fn give_password(supervisor: TestClient, path: Str, password: Str) -> Reply {
+  supervisor.put("{path}/password", json.object().put("password", password).finish())
+}
+
+test "a supervisor sets a forgotten password, but no supervisor's and no weak one" {
+  with_server(() => {
+    sue = log_in("sue")
+    (lea, sam) = (hire(sue, "lea", "lecturer"), hire(sue, "sam", "supervisor"))
+    for name in ["sam", "sue"] {
+      expect give_password(sue, path_of(sue, name), "a fresh start").status() == 403
+    }
+
+    path = path_of(sue, "lea")
+    weak = give_password(sue, path, "short")
+    expect weak.status() == 400 and weak.text_at("error") == "bad_password"
+    expect give_password(sue, "/people/nobody", "a fresh start").status() == 404
+    expect give_password(lea, path, "a fresh start").status() == 403
+    expect lea.get("/rooms").status() == 200 and sam.get("/rooms").status() == 200
+
+    // A disabled account stays disabled.
+    _ = sue.delete(path)
+    expect give_password(sue, path, "a fresh start").status() == 204
+    expect login_status("lea", "a fresh start") == 403
+    _ = sue.post("{path}/enable", "")
+    expect login_status("lea", "a fresh start") == 200
+  })
+}
+
+test "someone who has guessed at their password too often can log in with a new one" {
+  with_server(() => {
+    sue = log_in("sue")
+    _ = add_person(sue, "tom", "technician")
+    for i in 0..20 { expect login_status("tom", "guess number {i}") == 401 }
+    expect give_password(sue, path_of(sue, "tom"), "a fresh start").status() == 204
+    expect login_status("tom", "a fresh start") == 200
+  })
+}
+
+test "a technician can still return what they carry after a new password, or being disabled" {
+  with_server(() => {
+    sue = log_in("sue")
+    (tom, path) = (hire(sue, "tom", "technician"), path_of(sue, "tom"))
+    lay_walkway(sue, "a", "b", 60)
+    _ = add_microphone(sue, "mic-b", "xlr", "b")
+    _ = sue.put("/items/mic-b/room", `{"room":"a"}`)
+    _ = book(sue, "botany", "b", "09:30", "10:30")
+    _ = tom.post("/jobs/1/claim", "")
+    expect collect(tom, "/jobs/1", "mic-b").status() == 200
+
+    expect give_password(sue, path, "a fresh start").status() == 204
+    expect tom.get("/jobs").status() == 401 and login_status("tom", "tom password") == 401
+    expect login_status("tom", "a fresh start") == 200
+    expect sue.get("/jobs/1").text_at("technician") == "tom"
+
+    _ = sue.delete(path)
+    expect risk_list(sue) == ["botany carrier_disabled /jobs/1"]
+    _ = sue.post("{path}/enable", "")
+    expect risk_list(sue).is_empty()
+
+    login = anonymous().post("/login", "name=tom&password=a+fresh+start", :form)
+    expect as_user("tom").with_login(login).post("/jobs/1/deliver", "").status() == 204
+    expect sue.get("/items/mic-b").text_at("room") == "b"
+  })
+}
+
 test "when two supervisors disable each other at once, one of them is left" {
   with_server(() => {
     sue = log_in("sue")

@@ -21,6 +21,7 @@ pub fn add_routes(edit router: http.Router<Text>) {
     group.write("POST /login", log_in)
     group.write("POST /password", change_password)
     group.write("POST /people", add_person)
+    group.write("PUT /people/:id/password", set_password)
   })
 }
 
@@ -91,6 +92,17 @@ fn disable_person(caller: Supervisor, request: Request, id: Str) -> Response {
 fn enable_person(caller: Supervisor, request: Request, id: Str) -> Response {
   database.write(request, caller, (_, tx) => {
     members.enable(edit tx, id, members.allowed_by_app(), database)  // for a supervisor's too
+    http.empty(204)
+  })
+}
+
+data NewPassword is Json { password: Text }
+
+// `as_staff` covers only the lower roles, so no supervisor can come to act as another.
+fn set_password(caller: Supervisor, request: Request, id: Str, new: NewPassword) -> Response {
+  hash = members.hash_password(new.password, database)
+  database.write(request, caller, (_, tx) => {
+    members.set_password(edit tx, id, hash, members.as_staff(caller), database)
     http.empty(204)
   })
 }
