@@ -36,7 +36,7 @@ None.
 - A job can pass to a later lecture that its loan won't last through, if that starts before the loan ends. That lecture's risk doesn't name the job.
 - A fetch job covers its own lecture and later ones, if its loan lasts through them, and only their risks name it. An earlier lecture is treated as if there were no such job, so it can get one of its own.
 - A hall whose item is broken gets a job an hour before each lecture, for its next two lectures at most. A third is `not_yet_planned` until the first has ended, and so is a lecture whose job can't be saved yet. A loan is kept on for the next lecture if its lenders can spare it.
-- A loan ends early if a part breaks, is removed or is found elsewhere, if no walkway leads home, if the hall's own item is mended and at home, or if its fetch is called off or the lecture is canceled. A technician who was carrying its parts then has their return jobs.
+- A loan ends early if a part breaks, is removed or is found elsewhere, if no walkway leads home, if the hall's own item is mended and at home, if the lecture is canceled, or if its fetch is called off. A technician who was carrying its parts then has their return jobs.
 - A pickup is refused as `too_late` if the rest can't reach the hall from that room before the loan ends. Starting from a farther room may still work.
 - Each borrowed item has its own return job, from the moment that it's collected. That can be claimed once the item is delivered, and collected once the loan ends. Until it's claimed, the item can be lent on from where it is.
 - A claimed return is offered afresh if a supervisor finds its item in another room, or gives it another home before it's collected.

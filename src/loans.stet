@@ -38,6 +38,11 @@ pub fn Loan.has_lapsed(self, lectures: Timetable, now: Moment) -> Bool {
 // its job is for. Once that's over, gone or out of reach, the job passes to a later lecture, not an
 // earlier one.
 pub fn Loan.lecture(self, lectures: Timetable, now: Moment) -> (Text, Lecture)? {
+  // **A fetch is only ever for a lecture that its walking would reach, before the loan ends.**
+  claim if result is some((_, lecture)) and @walk_left is some(walk) {
+    lecture.room == @hall and now + walk < lecture.ends and now + walk < @until
+  }
+
   arrives = now + (@walk_left else 0s)
   if @stage is :proposed and @claim_by <= now { return none }
   if @walk_left is not none and @until <= arrives { return none }
