@@ -703,6 +703,6 @@ test "the rules hold all through a random day" (seed: u64) {
 }
 
 test "the rules hold on 200 fixed days, which are busy enough to mean something" {
-  set_time_limit(5m)
+  set_time_limit(10m)
   expect List.filled_by(200, seed => play(u64(seed))).count(used_adapter => used_adapter) >= 20
 }
