@@ -1,7 +1,8 @@
 # Notes
 
 ## Open questions about the spec
-None.
+- A claimed fetch is cut short while a longer stopgap is also being fetched for its lecture. Is that one a stopgap that the lecture "already has"? For now only those that ended before it count, so the first isn't called off for the sake of its own relief.
+- A hall's item is mended but not yet home, and a stopgap still stands in. For now the reason is that of its return, as before, with `covered_until` added. If the return is claimed and in time, the lecture isn't at risk.
 
 ## Rules that must always hold
 1. Nothing is borrowed unless there is time to return it before its own hall needs it.
@@ -16,32 +17,45 @@ None.
 10. The supervisor is never told that a substitute is on its way when a part that's still to be collected can't arrive before the lecture ends.
 11. `no_substitute` is never given while one room has all the parts of a substitute that's free, can be spared, and can be fetched in time.
 12. There's always an enabled supervisor, even if two disable each other at the same moment.
+13. A lecture that has only stopgaps is always shown as at risk, with the moment that its cover ends.
+14. No lecture goes without a whole substitute because an unclaimed stopgap has the parts.
+15. Every stopgap can be home and set up before its own hall needs it.
 
 ## Other rules
 - A hall needs all of its own items during each of its lectures. Spares belong in a room with no lectures, such as a store. A cupboard inside a hall is a room of its own, 0 seconds away.
 - The time to return an item is its walk home and five minutes to unplug and set up, for each item by itself. It counts on a technician being free.
 - The timetable wins. A lecture can be booked in a hall whose item is out, and the item is called back, even from a lecture in progress.
 - A replacement is a substitute that's fetched ahead of a lecture whose hall's own item is broken, as when it broke while it was lent out. A late return gets none unless the missing item is reported as a fault.
-- Nothing is proposed unless it can stay till the lecture's end, even if the lender needs it only for the last few minutes.
 - A substitute has to be of the broken item's kind, and end in the broken item's plug. An adapter works in one direction. A broken adapter is replaced by one or more others.
 - The substitute chosen is the one whose farthest part is nearest. Ties lean toward fewer parts, and then the lender that's needed last.
 - Nothing is proposed unless a round trip to each of its rooms fits before the lecture ends. If the nearest substitute doesn't, one whose parts all lie in one room is offered: the nearest such room, then the fewest parts, then the lender that's needed last.
 - Lectures in progress are served first, and then the next to start. Between two of those, a streamed one goes first, and then the one whose broken item's id sorts first. Each takes its nearest substitute, even if that leaves a later one with none.
 - A job that nobody has claimed is planned afresh at every change, and may change or vanish. The reply to a claim says what to fetch. A claimed job keeps its items.
 - A lecture in progress doesn't take what's claimed or delivered for a later one, though that may sit in an empty hall for an hour.
-- An unclaimed fetch job is for the first lecture that no other loan covers, and whose end its round trips beat. That lecture decides its place in the list. If it goes out of reach while changes can't be saved, the job is hidden until they can.
+- An unclaimed fetch job is for the first lecture that no other loan covers, that has no other open fetch for the item, and whose end its round trips beat. That lecture decides its place in the list. If it goes out of reach while changes can't be saved, the job is hidden until they can.
 - A claimed fetch with a part still to collect is timed as the walk from the farthest room that has one, plus a round trip to each other such room. It can reach a lecture only if that walking, begun now, would be over before both the lecture and the loan end. One whose parts are all collected isn't timed.
 - A claimed fetch stays with its lecture until that ends, is canceled or is out of reach, by the clock alone or after any change. It then passes to the first later lecture that it can reach, with the same technician, or is called off. The lecture that it left is planned afresh. While changes can't be saved, it's still shown for the right lecture or hidden, but its parts aren't freed.
 - A claimed job follows its lecture when that's moved, so long as it's in the same hall and starts before the loan ends. Otherwise the lecture counts as canceled.
-- A job can pass to a later lecture that its loan won't last through, if that starts before the loan ends. That lecture's risk doesn't name the job.
-- A fetch job covers its own lecture and later ones, if its loan lasts through them, and only their risks name it. An earlier lecture is treated as if there were no such job, so it can get one of its own.
+- A job can pass to a later lecture that its loan won't last through, if that starts before the loan ends. It's then that lecture's stopgap.
+- A fetch job covers its own lecture and later ones, if its loan lasts through them. Only their risks name it, and that of the lecture that it's a stopgap for. An earlier lecture is treated as if there were no such job, so it can get one of its own.
 - A hall whose item is broken gets a job an hour before each lecture, for its next two lectures at most. A third is `not_yet_planned` until the first has ended, and so is a lecture whose job can't be saved yet. A loan is kept on for the next lecture if its lenders can spare it.
 - A loan ends early if a part breaks, is removed or is found elsewhere, if no walkway leads home, if the hall's own item is mended and at home, if the lecture is canceled, or if its fetch is called off. A technician who was carrying its parts then has their return jobs.
 - A pickup is refused as `too_late` if the rest can't reach the hall from that room before the loan ends. Starting from a farther room may still work.
 - Each borrowed item has its own return job, from the moment that it's collected. That can be claimed once the item is delivered, and collected once the loan ends. Until it's claimed, the item can be lent on from where it is.
 - A claimed return is offered afresh if a supervisor finds its item in another room, or gives it another home before it's collected.
 - A late return puts its hall's lecture at risk, even if the item is still on loan. A carried item is timed as if its whole walk were still ahead, so one that set off just in time shows as late until it arrives.
-- A loan that was kept on for a lecture keeps its `lent_until` if that's canceled, though it ends with the last lecture that it reaches.
+- A whole loan that was kept on for a lecture keeps its `lent_until` if that's canceled, though it ends with the last lecture that it reaches.
+- A stopgap is a loan that ends partway through a lecture, two minutes before the earliest `leave_by` that its parts would have from the borrowing hall. Those two minutes never come out of an earlier lecture that it can last through.
+- A stopgap's use runs to its end from the latest of its arrival, the lecture's start, and the end of any stopgap that the lecture already has for that item.
+- Whole substitutes are planned first, for every lecture. Those still without then take turns in the same order. Each keeps on an earlier lecture's loan, the one that stays longest, and then gets one open fetch at most, each only if it gives ten minutes' use. A fetch arrives after a round trip to each of its rooms.
+- The stopgap that's offered has all its parts in one room: the most use, then the nearest room, then the fewest parts, then ties as for any substitute. If no room has one, it's the nearest substitute whose parts could each give ten minutes, if they still do together. Should that turn out to last the lecture, it's lent whole.
+- An unclaimed stopgap follows the clock. It's withdrawn once it can't give ten minutes, and gives way to a nearer one once that gives as much use.
+- A claimed or delivered stopgap's end follows the timetable and the walkways, earlier or later. It becomes whole if its lenders can spare it to the lecture's end. If its lecture is canceled or shortened, `lent_until` goes back to the end of the last lecture that it reaches.
+- A whole loan becomes a stopgap if it's cut short, or if a lecture is moved or lengthened so that it ends partway through.
+- A change that brings a claimed fetch's end forward, to before its lecture's end, calls it off unless it would still give ten minutes' use after its remaining walk. Otherwise the ten minutes don't matter once it's claimed.
+- A lecture with a stopgap goes on looking for a whole substitute or a further stopgap. A stopgap ends, or its fetch is called off, as soon as a delivered substitute for that item will stay longer.
+- If a broken item has stopgaps but no whole substitute for a lecture, the one that stays longest gives the risk's reason. Between two that stay as long, a delivered one goes before a claimed one.
+- A lecture with `stopgaps` false is offered none, and none is kept on for it. One that's already claimed or delivered stays, and its end still follows the timetable.
 - A fault's `substitutes` are those for any of its hall's lectures, as last saved, and don't say which. A claimed one that can no longer reach any is left out.
 - A broken item's hall has all of its lectures at risk, apart from those that a delivered substitute will last through.
 - Anyone who's logged in may report any item, including one that's missing from its room. A second report changes nothing.
