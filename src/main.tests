@@ -116,6 +116,24 @@ test "a hall has one lecture at a time" {
   })
 }
 
+fn book_exam(sue: TestClient, id: Str, room: Str, starts: Str, ends: Str) -> Reply {
+  body = json.object().put("room", room).put("title", "Exam").put("stopgaps", false)
+  sue.put("/lectures/{id}", body.put("starts", at(starts)).put("ends", at(ends)).finish())
+}
+
+test "a lecture takes stopgaps unless it's put without them" {
+  with_server(() => {
+    sue = log_in("sue")
+    _ = sue.put("/rooms/a", `{"name":"Hall"}`)
+    expect book_exam(sue, "optics", "a", "10:00", "11:00").json_at("stopgaps") == "false"
+
+    kill()
+    start([])
+    expect sue.get("/lectures").json_at("lectures.0.stopgaps") == "false"
+    expect book(sue, "optics", "a", "10:00", "11:00").json_at("stopgaps") == "true"
+  })
+}
+
 test "a lecture leaves the list when it ends, and is forgotten after 30 days" {
   with_server(() => {
     sue = log_in("sue")

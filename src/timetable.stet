@@ -9,8 +9,14 @@ pub const max_lectures_per_room = 5_000
 const kept_for = 720h
 
 // The hall is in use from `starts`, and is free again at `ends`.
-pub data Lecture { room: Text, title: Title, starts: Moment, ends: Moment, is_streamed: Bool }
-  where starts < ends
+pub data Lecture {
+  room: Text,
+  title: Title,
+  starts: Moment,
+  ends: Moment,
+  is_streamed: Bool,
+  takes_stopgaps: Bool = true,
+} where starts < ends
 
 // Sorts lectures by who is served first: those in progress, and then the next to start. Between two
 // of those, a streamed one goes first.

@@ -29,13 +29,14 @@ pub data LectureView {
   starts: Moment,
   ends: Moment,
   streamed: Bool,
+  stopgaps: Bool,
 }
 
 pub LectureView is Json
 
 pub fn view(id: Str, lecture: Lecture) -> LectureView {
-  Lecture { room, title, starts, ends, is_streamed } = lecture
-  LectureView { id, room, title, starts, ends, streamed: is_streamed }
+  Lecture { room, title, starts, ends, is_streamed, takes_stopgaps } = lecture
+  LectureView { id, room, title, starts, ends, streamed: is_streamed, stopgaps: takes_stopgaps }
 }
 
 pub type PageSize = Int where 1 <= it <= 1_000
@@ -80,15 +81,16 @@ data NewLecture is Json {
   starts: Moment,
   ends: Moment,
   streamed: Bool = false,
+  stopgaps: Bool = true,
 }
 
 fn put_lecture(caller: Supervisor, request: Request, id: Id, new: NewLecture) -> Response {
-  NewLecture { room, title, starts, ends, streamed } = new
+  NewLecture { room, title, starts, ends, streamed, stopgaps } = new
   if ends <= starts {
     fail error.bad_request("a lecture has to end after it starts")
   }
 
-  lecture = Lecture { room, title, starts, ends, is_streamed: streamed }
+  lecture = Lecture { room, title, starts, ends, is_streamed: streamed, takes_stopgaps: stopgaps }
   database.write(request, caller, (state, _) => {
     state.check_room(room)
     if not timetable.book(edit state.lectures, id, lecture) {
