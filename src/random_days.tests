@@ -353,6 +353,19 @@ fn Day.covering(self, broken: Str, lecture: Lecture) -> List<(Int, Loan)> {
   })
 }
 
+// The same for those that end partway through it. The one that gives a risk its reason is last.
+fn Day.stopgaps(self, broken: Str, lecture: Lecture) -> List<(Int, Loan)> {
+  found = @state.loans.all().to_list().filter(((job, loan)) => {
+    loan.broken == broken
+      and lecture.starts < loan.until < lecture.ends
+      and (loan.stage is :delivered or @job_lectures[job].1.starts <= lecture.starts)
+  })
+
+  found.sorted_by(
+    ((_, loan)) => (loan.until, loan.stage is not :proposed, loan.stage is :delivered)
+  )
+}
+
 // Each fetch job is shown for the lecture that it should be, and the most urgent comes first.
 fn Day.check_jobs(edit self, before: State) {
   fetches = job_views.all_jobs(@state, @now()).filter(job => job.kind is :fetch)
@@ -476,14 +489,22 @@ fn Day.can_reach(self, loan: Loan, lecture: Lecture) -> Bool {
 fn Day.check_risks(self) {
   for risk in risks.find(@state, @disabled, @now(), @now() + 24h, 100) {
     for problem in risk.problems {
+      covering = @covering(problem.item, risk.lecture)
+      stopgaps = if covering.is_empty() { @stopgaps(problem.item, risk.lecture) } else { [] }
+      expect problem.covered_until == stopgaps.map(((_, loan)) => loan.until).max()
       if @state.part(problem.item).works() { continue }
 
-      covering = @covering(problem.item, risk.lecture)
-      named = covering.first_where(((job, _)) => problem.job == some(job))
+      longest = stopgaps.filter(((_, loan)) => problem.covered_until == some(loan.until))
+      named = (covering + longest).first_where(((job, _)) => problem.job == some(job))
       expect match problem.reason {
-        :substitute_unclaimed => named is some((_, loan)) and loan.stage is :proposed
-        :substitute_on_its_way => named is some((_, loan)) and loan.stage is :claimed(_)
-        :no_substitute | :not_yet_planned => covering.is_empty() and problem.job is none
+        :substitute_unclaimed | :stopgap_unclaimed =>
+          named is some((_, loan)) and loan.stage is :proposed
+        :substitute_on_its_way | :stopgap_on_its_way =>
+          named is some((_, loan)) and loan.stage is :claimed(_)
+        :stopgap_in_place =>
+          longest.any(((_, loan)) => loan.stage is :delivered) and problem.job is none
+        :no_substitute | :not_yet_planned =>
+          covering.is_empty() and stopgaps.is_empty() and problem.job is none
         else => false
       }
     }
@@ -496,11 +517,12 @@ fn Day.check_risks(self) {
 fn Day.check_arrivals(self, later: Moment) {
   for risk in risks.find(@state, @disabled, later, later + 24h, 100) {
     for problem in risk.problems {
-      if problem.reason is not :substitute_on_its_way { continue }
+      if problem.reason is not :substitute_on_its_way | :stopgap_on_its_way { continue }
 
       loan = @state.loans.get(problem.job else panic("it names a job")) else panic("it's a fetch")
       for room in @rooms_to_visit(loan) {
-        expect later + @walk(room, risk.lecture.room) < risk.lecture.ends
+        expect later + @walk(room, risk.lecture.room)
+          < (problem.covered_until else risk.lecture.ends)
       }
     }
   }
@@ -592,6 +614,14 @@ fn Day.trouble(self, id: Str, item: Item, lecture: Lecture) -> Reason? {
   covering = @covering(id, lecture).map(((_, loan)) => loan).sorted_by(loan => loan.until)
   if covering.any(loan => loan.stage is :delivered) { return none }
 
+  if not item.works() and covering.is_empty() and @stopgaps(id, lecture).last() is some((_, loan)) {
+    return match loan.stage {
+      :proposed => :stopgap_unclaimed
+      :claimed(_) => :stopgap_on_its_way
+      :delivered => :stopgap_in_place
+    }
+  }
+
   if not item.works() {
     ahead = @lectures_in(lecture.room).count(((_, other)) => other.starts < lecture.starts)
     return match covering.first()?.stage {
@@ -625,7 +655,7 @@ fn Day.check_offers(self, later: Moment) {
 
   for problem in risks.find(@state, @disabled, later, later + 24h, 100)
       .flat_map(risk => risk.problems) {
-    if problem.reason is :substitute_unclaimed {
+    if problem.reason is :substitute_unclaimed | :stopgap_unclaimed {
       expect offers.any(job => problem.job == some(job.id))
     }
   }

@@ -2,21 +2,25 @@
 import json { Json }
 import ./dispatch { lead_time }
 import ./items { Item }
-import ./loans { can_return, leave_by }
+import ./loans { Loan, can_return, leave_by }
 import ./state { State }
 import ./timetable { Lecture }
 import ./walking { Walks }
 
 pub type Reason =
-  | no_substitute    // The item is broken, and nothing can be borrowed for the whole lecture.
+  | no_substitute    // The item is broken, and not even a stopgap can be borrowed.
   | not_yet_planned  // It's broken, and it's too early to look, or the dispatcher is held up.
   | substitute_unclaimed
   | substitute_on_its_way
+  | stopgap_unclaimed  // It's broken, and no loan will last to the lecture's end.
+  | stopgap_on_its_way
+  | stopgap_in_place
   | return_unclaimed  // It's away, has to set off within the hour, and nobody has the job.
   | return_late       // It's away, and can't be back and set up by the start.
   | carrier_disabled  // It's in the hands of someone who can no longer log in to return it.
 
-pub data Problem is Json { item: Text, reason: Reason, job: Int? }
+// `covered_until` is when the last stopgap ends, if the lecture has only stopgaps for the item.
+pub data Problem is Json { item: Text, reason: Reason, job: Int?, covered_until: Moment? = none }
 pub data Risk { id: Text, lecture: Lecture, problems: List<Problem> }
 
 // Returns the lectures at risk that are in progress or start before `horizon`, the most urgent
@@ -70,9 +74,11 @@ fn problem(
   covering = state.covering(id, lecture, now)
   if covering.any(((_, loan)) => loan.stage is :delivered) { return none }
 
+  stopgap = if covering.is_empty() { longest(state.stopgaps(id, lecture, now)) } else { none }
+  covered_until = stopgap.map(((_, loan)) => loan.until)
   if item.works() {
     reason = try return_trouble(disabled, edit walks, item, lecture, now)
-    return Problem { item: id, reason, job: item.return_job() }
+    return Problem { item: id, reason, job: item.return_job(), covered_until }
   }
 
   if covering.min_by(((_, loan)) => loan.until) is some((job, loan)) {
@@ -85,9 +91,23 @@ fn problem(
     return Problem { item: id, reason, job }
   }
 
-  is_short =
-    dispatch.plans_for(state, lecture, now) and planned.covering(id, lecture, now).is_empty()
+  if stopgap is some((job, loan)) {
+    return match loan.stage {
+      :proposed => Problem { item: id, reason: :stopgap_unclaimed, job, covered_until }
+      :claimed(_) => Problem { item: id, reason: :stopgap_on_its_way, job, covered_until }
+      :delivered => Problem { item: id, reason: :stopgap_in_place, job: none, covered_until }
+    }
+  }
+
+  is_short = dispatch.plans_for(state, lecture, now)
+    and planned.covering(id, lecture, now).is_empty()
+    and planned.stopgaps(id, lecture, now).is_empty()
   Problem { item: id, reason: if is_short { :no_substitute } else { :not_yet_planned }, job: none }
+}
+
+// Of those that stay as long, it's the one that's furthest along.
+fn longest(stopgaps: [(Int, Loan)]) -> (Int, Loan)? {
+  stopgaps.max_by(((_, loan)) => (loan.until, loan.stage is :delivered, loan.stage is :claimed(_)))
 }
 
 fn return_trouble(

@@ -1,11 +1,14 @@
-import ./helpers { at, corridor, lecture, person }
+import ./helpers { at, corridor, lecture, microphone, person }
 import ./work
 
 // Runs the dispatcher, and describes the problems of the next day's lectures.
 fn risks_at(edit state: State, time: Duration) -> List<Text> {
   dispatch.run(edit state, at(time))
   find(state, Set(), at(time), at(time + 24h), 10).flat_map(risk => {
-    risk.problems.map(problem => "{risk.id}: {problem.item} {problem.reason.name}")
+    risk.problems.map(problem => {
+      cover = problem.covered_until.map(until => " until {(until - at(0s)) / 1m}") else ""
+      "{risk.id}: {problem.item} {problem.reason.name}{cover}"
+    })
   })
 }
 
@@ -60,7 +63,32 @@ test "a lecture is at risk if its substitute is called back before the end" {
   state.items.remove("mic-c")
   fetch_microphone(edit state)
   state.lectures.put("new", lecture("b", 40m, 2h))
-  expect risks_at(edit state, 10m) == ["optics: mic-a no_substitute", "new: mic-b return_unclaimed"]
+  expect risks_at(edit state, 10m)
+    == ["optics: mic-a stopgap_in_place until 34", "new: mic-b return_unclaimed"]
+}
+
+// The corridor with no spare but hall b's, which is in hall a and has been called back.
+fn called_back() -> State {
+  var state = corridor()
+  state.items.remove("mic-c")
+  fetch_microphone(edit state)
+  state.lectures.put("new", lecture("b", 40m, 2h))
+  dispatch.run(edit state, at(10m))
+  state
+}
+
+test "a stopgap isn't said to be in place after its end, even while the dispatcher is held up" {
+  state = called_back()
+  ends = state.loans.get(1)?.until else panic("it's on loan")
+  expect find(state, Set(), ends - 1s, ends, 1)[0].problems[0].reason == :stopgap_in_place
+  expect find(state, Set(), ends, ends + 1s, 1)[0].problems
+    == [Problem { item: "mic-a", reason: :no_substitute, job: none }]
+}
+
+test "a lecture whose own item is mended but not back is told when its stopgap ends" {
+  var state = called_back()
+  state.items.put("mic-a", Item { ..microphone("a"), place: :left("store", 9, none) })
+  expect risks_at(edit state, 10m)[0] == "optics: mic-a return_late until 34"
 }
 
 test "a return is late even if its item is promised to a hall that's nearer its home" {

@@ -54,6 +54,13 @@ pub fn State.covering(self, broken: Str, lecture: Lecture, now: Moment) -> List<
     .filter(((_, loan)) => loan.until >= lecture.ends and loan.comes_for(lecture, @lectures, now))
 }
 
+// Returns the loans for this item that come for the lecture, and will end partway through it.
+pub fn State.stopgaps(self, broken: Str, lecture: Lecture, now: Moment) -> List<(Int, Loan)> {
+  loans.standing_in_for(@loans, broken).filter(((_, loan)) => {
+    max(lecture.starts, now) < loan.until < lecture.ends and loan.comes_for(lecture, @lectures, now)
+  })
+}
+
 // Whether each of these parts could stay out until then, and still be home in time.
 pub fn State.can_keep(self, parts: [Part], until: Moment, now: Moment) -> Bool {
   claim if timetable.has_no_overlap(@lectures) {
