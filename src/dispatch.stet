@@ -4,7 +4,7 @@ import server/store
 import ./fittings { Fitting }
 import ./items
 import ./lenders { Lenders }
-import ./loans { Loan, Part, leave_by }
+import ./loans { Loan, Part, least_use, leave_by }
 import ./promises { all_fit, same_substitute, share_nothing }
 import ./state { State }
 import ./timetable { Lecture, has_no_overlap }
@@ -163,7 +163,8 @@ fn review_loans(edit state: State, edit walks: Walks, now: Moment) {
     }
   }
 
-  rows = state.loans.all().to_list()
+  // A stopgap's use depends on those that end before it, so they go first.
+  rows = state.loans.all().to_list().sorted_by(((_, loan)) => loan.until)
   for done, (id, loan) in rows {
     invariant every job: Int {
       if state.loans.row(job) is some(each) {
@@ -188,22 +189,24 @@ spec fn is_reviewed(state: State, loan: Loan, was: Loan, now: Moment) -> Bool {
     }
 }
 
-// Returns the loan, cut short if a lender now needs a part back sooner, or none if it has to end.
+// Returns the loan with the end that its lenders now allow, or none if it has to end at once.
 // It's passed on if its lecture is over, gone or out of reach.
 fn reviewed(state: State, edit walks: Walks, loan: Loan, now: Moment) -> Loan? {
   proved require identical(walks.walkways, state.walkways)
   claim identical(walks.walkways, state.walkways)
   claim if result is some(kept) { is_reviewed(state, kept, loan, now) }
 
+  if loan.until <= now { return none }
+
   broken = try state.items.get(loan.broken)
   if (broken.works() and broken.place is :home) or broken.home != loan.hall { return none }
 
-  var parts = List<Part>(), until = loan.until
+  var parts = List<Part>(), latest = try loan.wanted_until(state.lectures, now)
   for done, part in loan.parts {
     invariant parts.size == done and every i in 0..done { parts[i].item == loan.parts[i].item }
     invariant if has_no_overlap(state.lectures) {
       every each in parts {
-        promises.can_lend(state.items, state.lectures, state.walkways, each, loan.hall, now, until)
+        promises.can_lend(state.items, state.lectures, state.walkways, each, loan.hall, now, latest)
       }
     }
 
@@ -212,7 +215,7 @@ fn reviewed(state: State, edit walks: Walks, loan: Loan, now: Moment) -> Loan? {
 
     walk_home = try walks.between(loan.hall, item.home)
     if timetable.needed_at(state.lectures, item.home, now) is some(start) {
-      until = min(until, leave_by(start, walk_home))
+      latest = min(latest, leave_by(start, walk_home))
     }
 
     parts.push(Part { item: part.item, walk_home })
@@ -223,12 +226,18 @@ fn reviewed(state: State, edit walks: Walks, loan: Loan, now: Moment) -> Loan? {
   if not rooms.is_empty() { timed.walk_left = try walks.from_farthest(loan.hall, rooms) }
 
   (planned_for, lecture) = try timed.lecture(state.lectures, now)
+  until = loans.end_by(state.lectures, loan.hall, latest)
   if until <= max(lecture.starts, now) { return none }
 
-  // Rather than fetch what wouldn't last the lecture, look for another lender.
-  if loan.stage is not :delivered and until < min(loan.until, lecture.ends) { return none }
+  // A fetch that has been cut short goes on only if it's still worth the walk.
+  if loan.stage is not :delivered and until < min(loan.until, lecture.ends) {
+    arrives = now + (timed.walk_left else 0s)
+    from = max(arrives, state.short_from(loan.broken, lecture, loan.until, now))
+    if until - from < least_use { return none }
+  }
 
-  Loan { ..timed, parts, until, planned_for, needed_from: lecture.starts }
+  is_stopgap = timetable.partway(state.lectures, loan.hall, until) is not none
+  Loan { ..timed, parts, until, is_stopgap, planned_for, needed_from: lecture.starts }
 }
 
 // Returns true if a loan for this item covers the lecture, or can be kept on until it does.

@@ -105,12 +105,13 @@ test "a claimed job keeps its parts, even from a streamed lecture" {
   expect loans_at(edit state, 10m) == ["a: mic-b until 60"]
 }
 
-test "a claimed job is called off if its part breaks, or its lender is booked" {
+test "a claimed job is called off if its part breaks, or its lender is booked too soon" {
   var state = claimed()
   if each(true, false) {
     break_item(edit state, "mic-b")
   } else {
-    state.lectures.put("new", lecture("b", 30m, 2h))
+    // It could stay from 2 till just short of 12.
+    state.lectures.put("new", lecture("b", 20m - 1s, 2h))
   }
 
   expect loans_at(edit state, 1m) == ["a: mic-c until 60"] and not state.loans.has(1)
@@ -208,7 +209,7 @@ test "a job that's claimed for a later lecture is called off if it can't serve t
     0 => state.lectures.remove("quiz")
     1 => state.lectures.put("quiz", lecture("b", 1h, 75m))
     2 => state.lectures.put("quiz", lecture("a", 24h, 25h))
-    else => state.lectures.put("new", lecture("store", 80m, 2h))  // It could stay till 65.
+    else => state.lectures.put("new", lecture("store", 80m, 2h))  // It could stay till 63.
   }
 
   expect jobs_at(edit state, 51m).is_empty()
@@ -288,4 +289,77 @@ test "a claimed job that was saved without its lecture's start never passes to a
   expect state.loans.update(1, loan => { loan.needed_from = none })
   state.lectures.remove("second")
   expect jobs_at(edit state, 59m).is_empty()
+}
+
+// The corridor with no spare but hall b's, which Tom has claimed.
+fn claimed_last_spare() -> State {
+  var state = claimed()
+  state.items.remove("mic-c")
+  state
+}
+
+fn deliver(edit state: State, job: Int, item: Str, time: Duration) {
+  work.claim_job(edit state, job, person("tom"))
+  work.collect(edit state, job, item, person("tom"), at(time))
+  work.deliver(edit state, job, person("tom"))
+}
+
+test "a claimed fetch that's cut short is a stopgap if it would still give ten minutes" {
+  var state = claimed_last_spare()
+  state.lectures.put("botany", lecture("b", 20m, 2h))
+  expect loans_at(edit state, 1m) == ["a: mic-b until 12"]
+
+  // From then on the ten minutes matter only if it's cut again.
+  expect loans_at(edit state, 8m) == ["a: mic-b until 12"]
+  state.lectures.put("botany", lecture("b", 22m, 2h))
+  expect loans_at(edit state, 8m) == ["a: mic-b until 14"]
+  state.lectures.put("botany", lecture("b", 21m, 2h))
+  expect loans_at(edit state, 8m).is_empty()
+}
+
+test "a stopgap's end follows the walkways and its own lecture" {
+  var state = claimed_last_spare()
+  deliver(edit state, 1, "mic-b", 0m)
+  state.lectures.put("botany", lecture("b", 1h, 2h))
+  expect loans_at(edit state, 10m) == ["a: mic-b until 52"]
+  state.walkways.put(("a", "b"), walking.Walkway { seconds: 0 })
+  expect loans_at(edit state, 10m) == ["a: mic-b until 53"]
+
+  for (ends, until) in [(55, 55), (56, 53), (40, 40), (90, 53)] {
+    state.lectures.put("optics", lecture("a", 0m, ends * 1m))
+    expect loans_at(edit state, 10m) == ["a: mic-b until {until}"]
+  }
+}
+
+test "the time to collect a stopgap doesn't come out of a lecture that it can last through" {
+  var state = claimed_last_spare()
+  state.lectures.put("second", lecture("a", 1h, 2h))
+  expect loans_at(edit state, 0m) == ["a: mic-b until 120"]
+  for (starts, until) in [(90, 82), (69, 61), (67, 60), (66, 60), (65, 57)] {
+    state.lectures.put("botany", lecture("b", starts * 1m, 2h))
+    expect loans_at(edit state, 0m) == ["a: mic-b until {until}"]
+  }
+}
+
+test "a stopgap that ended while the server was down doesn't come back" {
+  var state = claimed_last_spare()
+  deliver(edit state, 1, "mic-b", 0m)
+  state.lectures.put("botany", lecture("b", 30m, 40m))
+  expect loans_at(edit state, 10m) == ["a: mic-b until 22"]
+  expect loans_at(edit state, 45m) == ["a: mic-b until 60"] and not state.loans.has(1)
+}
+
+test "a fetch that's cut short is of use only after the stopgaps that ended before it" {
+  var state = claimed()
+  state.lectures.put("botany", lecture("b", 38m, 2h))
+  expect loans_at(edit state, 0m) == ["a: mic-b until 30", "a: mic-c until 60"]
+  work.claim_job(edit state, 2, person("tia"))
+  state.lectures.put("chemistry", lecture("c", 51m, 2h))
+  expect loans_at(edit state, 0m) == ["a: mic-b until 30", "a: mic-c until 41"]
+
+  // The first isn't called off for the sake of its own relief.
+  state.lectures.put("botany", lecture("b", 37m, 2h))
+  expect loans_at(edit state, 0m) == ["a: mic-b until 29", "a: mic-c until 41"]
+  state.lectures.put("chemistry", lecture("c", 48m, 2h))
+  expect loans_at(edit state, 0m) == ["a: mic-b until 29"]
 }

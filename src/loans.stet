@@ -7,6 +7,13 @@ import ./timetable { Lecture, Timetable }
 // The time that's allowed for unplugging a borrowed item, and for setting it up again at home.
 pub const turnaround = 5m
 
+// A *stopgap* is a loan that ends partway through a lecture. It ends this long before its parts
+// have to set off for home, which leaves time to collect them.
+pub const collection_time = 2m
+
+// A stopgap that would be of use for less than this isn't worth fetching.
+pub const least_use = 10m
+
 // `walk_home` is from the borrowing hall to the item's own.
 pub data Part { item: Text, walk_home: Duration }
 
@@ -26,6 +33,8 @@ pub data Loan {
   // The walking that a claimed fetch has ahead of it, while it has a part to collect. The
   // dispatcher works it out afresh at every change.
   walk_left: Duration? = none,
+  // Whether `until` was partway through a lecture when the dispatcher last ran.
+  is_stopgap: Bool = false,
 }
 
 // Whether it's too late to claim the job, or to collect the rest of it for any lecture. The
@@ -61,6 +70,29 @@ pub fn Loan.lecture(self, lectures: Timetable, now: Moment) -> (Text, Lecture)? 
 
 fn Loan.reaches(self, lecture: Lecture, time: Moment) -> Bool {
   lecture.room == @hall and time < lecture.ends and lecture.starts < @until
+}
+
+// When the loan would end if no lender needed it back. A stopgap would last to the end of the last
+// lecture that it reaches, if there still is one.
+pub fn Loan.wanted_until(self, lectures: Timetable, now: Moment) -> Moment? {
+  if timetable.partway(lectures, @hall, @until) is some(lecture) { return lecture.ends }
+  if not @is_stopgap { return @until }
+
+  timetable.between(lectures, @hall, now, @until).last().map(((_, lecture)) => lecture.ends)
+}
+
+// When a loan ends if it can stay in `hall` until `latest`. The time to collect a stopgap never
+// comes out of an earlier lecture that it can last through.
+pub fn end_by(lectures: Timetable, hall: Str, latest: Moment) -> Moment {
+  claim result <= latest
+
+  if timetable.partway(lectures, hall, latest) is none { return latest }
+
+  early = latest - collection_time
+  timetable.between(lectures, hall, early, latest)
+      .map(((_, lecture)) => lecture.ends)
+      .last_where(end => end <= latest)
+    else early
 }
 
 // When time alone will end the loan, or put its job's lecture out of reach.

@@ -933,7 +933,7 @@ test "when a lender is booked just as its item is collected, the item stays or i
     path = fail_microphone(sue)
     _ = tom.post("{path}/claim", "")
     (collected, booked) = simulate(only: [], () => {
-      tasks.all(() => collect(tom, path, "mic-b"), () => book(sue, "new", "b", "09:30", "10:30"))
+      tasks.all(() => collect(tom, path, "mic-b"), () => book(sue, "new", "b", "09:15", "10:30"))
     })
 
     expect booked.status() == 200

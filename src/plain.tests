@@ -26,6 +26,19 @@ pub fn is_spare(state: State, item: Item, hall: Str, until: Moment, now: Moment)
   })
 }
 
+// The earliest `leave_by` that these items would have from `hall`.
+pub fn leave_by(state: State, ids: [Text], hall: Str, now: Moment) -> Moment {
+  var earliest = now + forever
+  for id in ids {
+    home = state.part(id).home
+    for (_, next) in lectures_in(state, home, now) {
+      earliest = min(earliest, next.starts - walk(state, hall, home) - 5m)
+    }
+  }
+
+  earliest
+}
+
 // The hall's lectures that aren't over, in order.
 pub fn lectures_in(state: State, hall: Str, now: Moment) -> List<(Text, Lecture)> {
   state.lectures.all()

@@ -261,41 +261,80 @@ fn Day.check_holders(self) {
 
 // A loan that was claimed or delivered keeps its parts, and ends early only for a reason. `taken`
 // is the loans as this step left them for the dispatcher.
-fn Day.check_kept(self, taken: [(Int, Loan)]) {
+fn Day.check_kept(self, before: State, taken: [(Int, Loan)]) {
+  var kept = Map<Int, Loan>()
+  for (job, was) in taken.sorted_by(((_, loan)) => loan.until) {
+    if was.stage is not :proposed and @lasts_until(before, kept, job, was) is some(until) {
+      kept[job] = Loan { ..was, until }
+    }
+  }
+
   for (job, was) in taken {
     if was.stage is :proposed { continue }
 
-    until = @lasts_until(job, was)
-    expect @state.loans.has(job) == (until is not none)
-    if @state.loans.get(job) is some(loan) and until is some(end) {
-      expect part_ids(loan) == part_ids(was) and loan.stage == was.stage and loan.until >= end
-    }
+    expect @state.loans.has(job) == kept.has(job)
+    loan = @state.loans.get(job) else continue
+    expect part_ids(loan) == part_ids(was) and loan.stage == was.stage
+
+    // It stays any longer only if it's kept on for another lecture.
+    until = kept[job].until
+    expect loan.until == until
+      or @lectures_in(loan.hall)
+        .any(((_, next)) => until < loan.until and until < next.ends <= loan.until)
   }
 }
 
-fn Day.lasts_until(self, job: Int, loan: Loan) -> Moment? {
+fn ends_partway(state: State, loan: Loan) -> Bool {
+  state.lectures.all()
+    .values()
+    .any(each => each.room == loan.hall and each.starts < loan.until < each.ends)
+}
+
+// `kept` has the loans that were to end before this one, with their new ends.
+fn Day.lasts_until(self, before: State, kept: Map<Int, Loan>, job: Int, loan: Loan) -> Moment? {
   own = try @state.items.get(loan.broken)
   if own.home != loan.hall or (own.works() and @whereabouts[loan.broken] == own.home) {
     return none
   }
 
-  var until = loan.until
   for part in loan.parts {
     item = try @state.items.get(part.item)
-    if not item.works() { return none }
-
-    walk = (try @walk_seconds(loan.hall, item.home)) * 1s
-    for (_, next) in @lectures_in(item.home) { until = min(until, next.starts - walk - 5m) }
+    if not item.works() or @walk_seconds(loan.hall, item.home) is none { return none }
   }
 
+  until = try @new_end(before, loan)
   is_of_use = if loan.stage is :delivered {
     @lectures_in(loan.hall).any(((_, next)) => next.starts < until)
   } else {
-    @claimed_for(loan, @job_lectures[job]) is some((_, next))
-      and until >= min(loan.until, next.ends)
+    (_, next) = try @claimed_for(loan, @job_lectures[job])
+    var from = max(next.starts, @now() + @walk_left(loan))
+    for other_job, other in kept {
+      is_here = other.stage is :delivered
+        or @claimed_for(other, @job_lectures[other_job]) is some((_, first))
+          and first.starts <= next.starts
+      if other.broken == loan.broken and is_here and other.until < min(loan.until, next.ends) {
+        from = max(from, other.until)
+      }
+    }
+
+    until >= min(loan.until, next.ends) or until - from >= 10m
   }
 
-  if is_of_use and @now() < until { until } else { none }
+  if is_of_use and @now() < min(until, loan.until) { until } else { none }
+}
+
+// A loan lasts through each lecture that it reaches and that its lenders can spare it for. If they
+// need it back during one, it ends two minutes early.
+fn Day.new_end(self, before: State, loan: Loan) -> Moment? {
+  leave_by = plain.leave_by(@state, part_ids(loan), loan.hall, @now())
+  reached =
+    @lectures_in(loan.hall).map(((_, next)) => next).filter(next => next.starts < loan.until)
+  if reached.any(next => next.starts < leave_by < next.ends) {
+    return (reached.map(next => next.ends).filter(end => end <= leave_by) + [leave_by - 2m]).max()
+  }
+
+  last = try reached.last()
+  min(leave_by, if ends_partway(before, loan) { last.ends } else { max(last.ends, loan.until) })
 }
 
 fn Day.walk(self, from: Str, to: Str) -> Duration { plain.walk(@state, from, to) }
@@ -477,12 +516,16 @@ fn Day.claimed_for(self, loan: Loan, was_for: (Text, Lecture)) -> (Text, Lecture
   })
 }
 
-// A claimed fetch is timed from the farthest room that has a part, with a round trip to each other.
 fn Day.can_reach(self, loan: Loan, lecture: Lecture) -> Bool {
+  @rooms_to_visit(loan).is_empty() or @now() + @walk_left(loan) < min(lecture.ends, loan.until)
+}
+
+// A claimed fetch is timed from the farthest room that has a part, with a round trip to each other.
+fn Day.walk_left(self, loan: Loan) -> Duration {
   var walks = @rooms_to_visit(loan).map(room => @walk(room, loan.hall)).sorted()
-  var arrives = @now() + (walks.pop() else return true)
-  for walk in walks { arrives += walk * 2 }
-  arrives < lecture.ends and arrives < loan.until
+  var total = walks.pop() else 0s
+  for walk in walks { total += walk * 2 }
+  total
 }
 
 // The supervisor is told that a substitute is coming for just those lectures that a job covers.
@@ -702,7 +745,7 @@ fn play(seed: u64) -> Bool {
     saved_state.run_rules(before, day.state, edit tx)
     expect tx.broken_rule is none
     day.check_loans()
-    day.check_kept(taken)
+    day.check_kept(before, taken)
     day.check_items()
     day.check_holders()
     day.check_jobs(before)

@@ -64,7 +64,7 @@ test "a lecture is at risk if its substitute is called back before the end" {
   fetch_microphone(edit state)
   state.lectures.put("new", lecture("b", 40m, 2h))
   expect risks_at(edit state, 10m)
-    == ["optics: mic-a stopgap_in_place until 34", "new: mic-b return_unclaimed"]
+    == ["optics: mic-a stopgap_in_place until 32", "new: mic-b return_unclaimed"]
 }
 
 // The corridor with no spare but hall b's, which is in hall a and has been called back.
@@ -88,7 +88,7 @@ test "a stopgap isn't said to be in place after its end, even while the dispatch
 test "a lecture whose own item is mended but not back is told when its stopgap ends" {
   var state = called_back()
   state.items.put("mic-a", Item { ..microphone("a"), place: :left("store", 9, none) })
-  expect risks_at(edit state, 10m)[0] == "optics: mic-a return_late until 34"
+  expect risks_at(edit state, 10m)[0] == "optics: mic-a return_late until 32"
 }
 
 test "a return is late even if its item is promised to a hall that's nearer its home" {

@@ -61,6 +61,12 @@ pub fn State.stopgaps(self, broken: Str, lecture: Lecture, now: Moment) -> List<
   })
 }
 
+// The start of the lecture, or the end of its last stopgap for this item that ends before `until`.
+pub fn State.short_from(self, broken: Str, lecture: Lecture, until: Moment, now: Moment) -> Moment {
+  ends = @stopgaps(broken, lecture, now).map(((_, loan)) => loan.until)
+  ends.filter(end => end < until).max() else lecture.starts
+}
+
 // Whether each of these parts could stay out until then, and still be home in time.
 pub fn State.can_keep(self, parts: [Part], until: Moment, now: Moment) -> Bool {
   claim if timetable.has_no_overlap(@lectures) {

@@ -96,6 +96,12 @@ pub fn needed_at(timetable: Timetable, room: Str, now: Moment) -> Moment? {
   next_lecture(timetable, room, now)?.starts
 }
 
+// The room's lecture that starts before `time` and ends after it.
+pub fn partway(timetable: Timetable, room: Str, time: Moment) -> Lecture? {
+  lecture = try next_lecture(timetable, room, time)
+  if lecture.starts < time { lecture } else { none }
+}
+
 fn next_lecture(timetable: Timetable, room: Str, time: Moment) -> Lecture? {
   // The prover finds this and the claim of `first_to_end` only while they're in separate functions.
   claim if result is some(found) {

@@ -88,7 +88,7 @@ test "a lender that's booked calls its item back in time, and another lender tak
   state.items.put("spare", microphone("store"))
   state.lectures.put("new", lecture("b", 40m, 2h))
   dispatch.run(edit state, at(10m))
-  expect state.loans.get(1)?.until == at(34m)
+  expect state.loans.get(1)?.until == at(32m)
   expect state.loans.get(4)?.parts.map(part => part.item) == some(["spare"])
 }
 
