@@ -97,6 +97,7 @@ fn plan(edit state: State, needs: [Need], now: Moment) {
   job_ids = withdraw_proposals(edit state)
   var walks = state.walks()
   review_loans(edit state, edit walks, now)
+  _ = end_relieved(edit state)
 
   var lenders = Lenders(state, now)
   for need in needs {
@@ -123,6 +124,9 @@ fn plan(edit state: State, needs: [Need], now: Moment) {
       claim_by: lecture.ends - fetch_time,
     })
   }
+
+  // A delivered loan that was just kept on may outlast a stopgap, whose parts are then free.
+  if end_relieved(edit state) { plan(edit state, needs, now) }
 }
 
 // The first lecture that a substitute for this need can serve. That may be the one before the
@@ -238,6 +242,22 @@ fn reviewed(state: State, edit walks: Walks, loan: Loan, now: Moment) -> Loan? {
 
   is_stopgap = timetable.partway(state.lectures, loan.hall, until) is not none
   Loan { ..timed, parts, until, is_stopgap, planned_for, needed_from: lecture.starts }
+}
+
+// Ends each stopgap that a delivered substitute will outlast. Returns whether there was one.
+fn end_relieved(edit state: State) -> Bool {
+  claim only_plans(old state, state)
+  claim every job: Int {
+    if state.loans.row(job) is some(loan) { (old state.loans).row(job) == some(loan) }
+  }
+
+  relieved = state.loans.all().to_list().filter(((_, loan)) => {
+    loan.is_stopgap and loans.standing_in_for(state.loans, loan.broken)
+      .any(((_, other)) => { other.stage is :delivered and other.until > loan.until })
+  })
+
+  for (id, _) in relieved { state.loans.remove(id) }
+  not relieved.is_empty()
 }
 
 // Returns true if a loan for this item covers the lecture, or can be kept on until it does.

@@ -363,3 +363,39 @@ test "a fetch that's cut short is of use only after the stopgaps that ended befo
   state.lectures.put("chemistry", lecture("c", 48m, 2h))
   expect loans_at(edit state, 0m) == ["a: mic-b until 29"]
 }
+
+test "a stopgap ends, or is called off, once a substitute that stays longer is delivered" {
+  var state = claimed()
+  if each(true, false) { deliver(edit state, 1, "mic-b", 0m) }
+  state.lectures.put("botany", lecture("b", 38m, 2h))
+  expect loans_at(edit state, 1m) == ["a: mic-b until 30", "a: mic-c until 60"]
+  deliver(edit state, state.last_job_id, "mic-c", 5m)
+  expect loans_at(edit state, 5m) == ["a: mic-c until 60"]
+}
+
+test "a whole loan isn't ended by one that's delivered early for the next lecture" {
+  var state = claimed()
+  deliver(edit state, 1, "mic-b", 0m)
+  state.lectures.put("second", lecture("a", 1h, 2h))
+  state.lectures.put("botany", lecture("b", 66m, 2h))
+  run(edit state, at(1m))
+  deliver(edit state, state.last_job_id, "mic-c", 5m)
+  expect loans_at(edit state, 5m) == ["a: mic-b until 60", "a: mic-c until 120"]
+}
+
+test "a delivered loan that's kept on frees the next lecture's stopgap for another hall" {
+  var state = claimed()
+  deliver(edit state, 1, "mic-b", 0m)
+  state.lectures.put("second", lecture("a", 1h, 2h))
+  state.lectures.put("botany", lecture("b", 66m, 2h))
+  run(edit state, at(1m))
+  work.claim_job(edit state, state.last_job_id, person("tia"))
+  state.lectures.put("chemistry", lecture("c", 100m, 2h))
+  state.items.put("mic-store", microphone("store"))
+  state.lectures.put("talk", lecture("store", 0m, 1h))
+  break_item(edit state, "mic-store")
+  expect loans_at(edit state, 1m) == ["a: mic-b until 60", "a: mic-c until 90"]
+
+  state.lectures.remove("botany")
+  expect loans_at(edit state, 1m) == ["a: mic-b until 120", "store: mic-c until 60"]
+}

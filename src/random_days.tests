@@ -272,7 +272,7 @@ fn Day.check_kept(self, before: State, taken: [(Int, Loan)]) {
   for (job, was) in taken {
     if was.stage is :proposed { continue }
 
-    expect @state.loans.has(job) == kept.has(job)
+    expect @state.loans.has(job) == (kept.get(job) is some(stays) and not @is_relieved(stays))
     loan = @state.loans.get(job) else continue
     expect part_ids(loan) == part_ids(was) and loan.stage == was.stage
 
@@ -282,6 +282,12 @@ fn Day.check_kept(self, before: State, taken: [(Int, Loan)]) {
       or @lectures_in(loan.hall)
         .any(((_, next)) => until < loan.until and until < next.ends <= loan.until)
   }
+}
+
+fn Day.is_relieved(self, loan: Loan) -> Bool {
+  ends_partway(@state, loan) and @state.loans.all().values().any(other => {
+    other.broken == loan.broken and other.stage is :delivered and other.until > loan.until
+  })
 }
 
 fn ends_partway(state: State, loan: Loan) -> Bool {
