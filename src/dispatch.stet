@@ -4,7 +4,7 @@ import server/store
 import ./fittings { Fitting }
 import ./items
 import ./lenders { Lenders }
-import ./loans { Loan, Part, least_use, leave_by }
+import ./loans { Loan, Part, collection_time, least_use, leave_by }
 import ./promises { all_fit, same_substitute, share_nothing }
 import ./state { State }
 import ./timetable { Lecture, has_no_overlap }
@@ -123,6 +123,12 @@ fn plan(edit state: State, needs: [Need], now: Moment) {
       until,
       claim_by: lecture.ends - fetch_time,
     })
+  }
+
+  for need in needs {
+    if need.lecture.takes_stopgaps and state.covering(need.broken, need.lecture, now).is_empty() {
+      keep_on_as_stopgap(edit state, need, now)
+    }
   }
 
   // A delivered loan that was just kept on may outlast a stopgap, whose parts are then free.
@@ -281,6 +287,25 @@ fn stretch_loan(edit state: State, need: Need, now: Moment) -> Bool {
   }) else return false
 
   state.loans.update(id, loan => { loan.until = until })
+}
+
+// Of the loans for earlier lectures, keeps on the one that can stay longest, if it's of enough use.
+// None of them can stay to this lecture's end.
+fn keep_on_as_stopgap(edit state: State, need: Need, now: Moment) {
+  Need { broken, lecture, .. } = need
+  (id, latest) = loans.standing_in_for(state.loans, broken)
+      .filter(((_, loan)) => loan.comes_for(lecture, state.lectures, now))
+      .map(((id, loan)) => (id, state.spared_until(loan.parts, lecture.ends, now)))
+      .max_by(((_, latest)) => latest)
+    else return
+
+  until = latest - collection_time
+  if until - state.short_from(broken, lecture, lecture.ends, now) < least_use { return }
+
+  _ = state.loans.update(id, loan => {
+    loan.until = until
+    loan.is_stopgap = true
+  })
 }
 
 // Sets the alarm for the next moment at which time alone could change the plan.

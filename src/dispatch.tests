@@ -399,3 +399,37 @@ test "a delivered loan that's kept on frees the next lecture's stopgap for anoth
   state.lectures.remove("botany")
   expect loans_at(edit state, 1m) == ["a: mic-b until 120", "store: mic-c until 60"]
 }
+
+test "a loan is kept on into the next lecture if that gives ten minutes, and nothing is whole" {
+  var state = corridor()
+  state.items.remove("mic-c")
+  run(edit state, at(0m))
+  if each(true, false) { deliver(edit state, 1, "mic-b", 0m) }
+  state.lectures.put("second", lecture("a", 1h, 2h))
+  state.lectures.put("botany", lecture("b", 78m - 1s, 2h))
+  expect loans_at(edit state, 1m) == ["a: mic-b until 60"]
+
+  state.lectures.put("botany", lecture("b", 78m, 2h))
+  state.items.put("spare", microphone("store"))
+  expect loans_at(edit state, 1m) == ["a: mic-b until 60", "a: spare until 120"]
+
+  state.items.remove("spare")
+  state.lectures.put("second", Lecture { ..lecture("a", 1h, 2h), takes_stopgaps: false })
+  expect loans_at(edit state, 1m) == ["a: mic-b until 60"]
+
+  state.lectures.put("second", lecture("a", 1h, 2h))
+  expect loans_at(edit state, 1m) == ["a: mic-b until 70"] and state.loans.has(1)
+}
+
+test "a delivered stopgap stays if its lecture opts out, but not if that's canceled" {
+  var state = claimed_last_spare()
+  deliver(edit state, 1, "mic-b", 0m)
+  state.lectures.put("second", lecture("a", 1h, 2h))
+  state.lectures.put("botany", lecture("b", 90m, 2h))
+  expect loans_at(edit state, 1m) == ["a: mic-b until 82"]
+
+  state.lectures.put("second", Lecture { ..lecture("a", 1h, 2h), takes_stopgaps: false })
+  expect loans_at(edit state, 1m) == ["a: mic-b until 82"]
+  state.lectures.remove("second")
+  expect loans_at(edit state, 1m) == ["a: mic-b until 60"]
+}

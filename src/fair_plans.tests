@@ -1,5 +1,6 @@
 // Checks who was given which substitute, by trying every chain of items. It follows NOTES.md: the
-// most urgent lecture takes its nearest substitute, and the next chooses from what's left.
+// most urgent lecture takes its nearest substitute, and the next chooses from what's left. Those
+// that are still without then take a second turn, at stopgaps.
 import random { Rng }
 import ./dispatch
 import ./fittings { Fitting }
@@ -12,7 +13,7 @@ import ./state { State }
 import ./timetable { Lecture }
 import ./walking { Walkway }
 
-data Need { broken: Text, lecture: Lecture }
+data Need { broken: Text, lecture: Lecture, is_second_turn: Bool = false }
 
 // An item that could be lent for a need. `walk` is from its room to the lecture's.
 data Spare { id: Text, fitting: Fitting, room: Text, walk: Duration }
@@ -29,40 +30,83 @@ pub fn is_fair(state: State, now: Moment) -> Bool {
   }
 
   needs.sort_by(need => (max(need.lecture.starts, now), not need.lecture.is_streamed))
+  turns = needs + needs.map(need => Need { ..need, is_second_turn: true })
   explains(
     state,
     now,
-    needs,
+    turns,
     state.loans.all().values().filter(loan => loan.stage is not :proposed),
   )
 }
 
-// Whether serving these needs in turn can lead from the loans that are `settled` to all of them.
-fn explains(state: State, now: Moment, needs: [Need], settled: [Loan]) -> Bool {
+// Whether taking these turns can lead from the loans that are `settled` to just those of `state`.
+fn explains(state: State, now: Moment, turns: [Need], settled: [Loan]) -> Bool {
   every_loan = state.loans.all().values()
-  need = needs.first() else return settled.size == every_loan.size
+  need = turns.first()
+    else return settled.size == every_loan.size and settled.all(loan => every_loan.has(loan))
+
   Lecture { room: hall, ends, .. } = need.lecture
-
   coming = settled.filter(loan => comes_for(state, loan, need))
-  if coming.any(loan => ends <= loan.until) { return explains(state, now, needs[1..], settled) }
+  if coming.any(loan => ends <= loan.until) { return explains(state, now, turns[1..], settled) }
 
-  should_be_kept_on = coming.any(loan => {
-    loan.parts.all(part => plain.is_spare(state, state.part(part.item), hall, ends, now))
-  })
+  lasting = coming.filter(loan => ends <= plain.leave_by(state, part_ids(loan), hall, now))
+  if not lasting.is_empty() {
+    return lasting.any(loan => explains(state, now, turns[1..], kept_on(settled, loan, ends)))
+  }
 
-  if should_be_kept_on { return false }
+  if need.is_second_turn { return explains_stopgaps(state, now, turns, settled) }
 
   spares = spares_for(state, now, need.lecture, settled.flat_map(part_ids))
-  choices(spares, state.part(need.broken).fitting, ends - now).any(chain => {
-    if chain.is_empty() { return explains(state, now, needs[1..], settled) }
+  choices(spares, state.part(need.broken).fitting, ends - now)
+    .any(chain => { explains_choice(state, now, turns, settled, chain, ends) })
+}
 
-    every_loan.any(loan => {
-      part_ids(loan) == chain.map(spare => spare.id)
-        and comes_for(state, loan, need)
-        and ends <= loan.until
-        and explains(state, now, needs[1..], settled + [loan])
+// The same for a turn at stopgaps, by a lecture that has no whole substitute.
+fn explains_stopgaps(state: State, now: Moment, turns: [Need], settled: [Loan]) -> Bool {
+  need = turns[0]
+  if not need.lecture.takes_stopgaps { return explains(state, now, turns[1..], settled) }
+
+  coming = settled.filter(loan => comes_for(state, loan, need))
+  var from = need.lecture.starts
+  for loan in coming { from = max(from, loan.until) }
+
+  ends = coming.map(loan => end_of(state, now, part_ids(loan), need.lecture))
+  if ends.max() is some(until) and until - from >= 10m {
+    return coming.any(loan => {
+      end_of(state, now, part_ids(loan), need.lecture) == until
+        and explains(state, now, turns, kept_on(settled, loan, until))
     })
+  }
+
+  explains(state, now, turns[1..], settled)
+}
+
+// The same if this turn takes `chain` until then, or takes nothing if that's empty.
+fn explains_choice(
+  state: State,
+  now: Moment,
+  turns: [Need],
+  settled: [Loan],
+  chain: Chain,
+  until: Moment,
+) -> Bool {
+  if chain.is_empty() { return explains(state, now, turns[1..], settled) }
+
+  state.loans.all().values().any(loan => {
+    part_ids(loan) == chain.map(spare => spare.id)
+      and comes_for(state, loan, turns[0])
+      and explains(state, now, turns[1..], settled + [Loan { ..loan, until }])
   })
+}
+
+fn kept_on(settled: [Loan], loan: Loan, until: Moment) -> List<Loan> {
+  settled.map(each => if each == loan { Loan { ..loan, until } } else { each })
+}
+
+// When a loan of these items for the lecture would end.
+fn end_of(state: State, now: Moment, ids: [Text], wanting: Lecture) -> Moment {
+  leave_by = plain.leave_by(state, ids, wanting.room, now)
+  if leave_by < wanting.ends { leave_by - 2m } else { wanting.ends }
 }
 
 fn comes_for(state: State, loan: Loan, need: Need) -> Bool {
@@ -168,7 +212,8 @@ fn crowded_campus(edit rng: Rng) -> State {
     var starts = if room < 3 { (rng.below(15) - 5) * 1m } else { rng.below(120) * 1m }
     for nth in 0..3 {
       ends = starts + (6 + rng.below(25)) * 1m
-      state.lectures.put("{room}-{nth}", lecture("{room}", starts, ends, rng.below(2) == 0))
+      new = lecture("{room}", starts, ends, rng.below(2) == 0)
+      state.lectures.put("{room}-{nth}", Lecture { ..new, takes_stopgaps: rng.below(6) > 0 })
       starts = ends + rng.below(3) * 15m
     }
   }

@@ -152,7 +152,7 @@ fn Day.enable_technician(edit self) {
 fn Day.book(edit self, hall: Str) {
   (id, starts) = ("{@rng.below(20)}", @time + @rng.below(100) * 1m)
   new = lecture(hall, starts, starts + (10 + @rng.below(50)) * 1m, @rng.below(2) == 0)
-  _ = timetable.book(edit @state.lectures, id, new)
+  _ = timetable.book(edit @state.lectures, id, Lecture { ..new, takes_stopgaps: @rng.below(6) > 0 })
 }
 
 // Time passes, up to the alarm at most. The plan mustn't have needed to change before then.
@@ -276,12 +276,17 @@ fn Day.check_kept(self, before: State, taken: [(Int, Loan)]) {
     loan = @state.loans.get(job) else continue
     expect part_ids(loan) == part_ids(was) and loan.stage == was.stage
 
-    // It stays any longer only if it's kept on for another lecture.
-    until = kept[job].until
-    expect loan.until == until
-      or @lectures_in(loan.hall)
-        .any(((_, next)) => until < loan.until and until < next.ends <= loan.until)
+    expect loan.until == kept[job].until or @is_kept_on(loan, kept[job].until)
   }
+}
+
+// Whether the loan's end is one that a lecture after `was_until` would give it.
+fn Day.is_kept_on(self, loan: Loan, was_until: Moment) -> Bool {
+  stopgap_end = plain.leave_by(@state, part_ids(loan), loan.hall, @now()) - 2m
+  @lectures_in(loan.hall).any(((_, next)) => {
+    is_stopgap = next.takes_stopgaps and next.starts + 10m <= stopgap_end < next.ends - 2m
+    was_until <= next.starts and loan.until == if is_stopgap { stopgap_end } else { next.ends }
+  })
 }
 
 fn Day.is_relieved(self, loan: Loan) -> Bool {
@@ -371,6 +376,7 @@ fn Day.check_loans(self) {
       intake = :adapter(item.fitting.plug)
     }
 
+    expect loan.is_stopgap == ends_partway(@state, loan)
     expect loan.parts.size > 0 and intake == :adapter(wanted.plug) and @now() < loan.until
   }
 }

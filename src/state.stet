@@ -8,7 +8,7 @@ import ./access
 import ./dispatch { Alarm }
 import ./fittings
 import ./items { Inventory, Item }
-import ./loans { Loan, Loans, Part, can_return }
+import ./loans { Loan, Loans, Part, can_return, leave_by }
 import ./promises
 import ./rooms { Room }
 import ./timetable { Lecture, Timetable }
@@ -80,6 +80,18 @@ pub fn State.can_keep(self, parts: [Part], until: Moment, now: Moment) -> Bool {
     @items.get(part.item) is some(item)
       and can_return(until, part.walk_home, timetable.needed_at(@lectures, item.home, now))
   })
+}
+
+// The last moment, up to `limit`, at which all of these parts could set off for home.
+pub fn State.spared_until(self, parts: [Part], limit: Moment, now: Moment) -> Moment {
+  var latest = limit
+  for part in parts {
+    if timetable.needed_at(@lectures, @part(part.item).home, now) is some(start) {
+      latest = min(latest, leave_by(start, part.walk_home))
+    }
+  }
+
+  latest
 }
 
 // Whether the loan is made of different items that work, and that connect in place of the broken
