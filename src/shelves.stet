@@ -57,3 +57,32 @@ pub fn Shelves.nearest_room(self, wanted: Fitting, walk_to: pure fn(Size) -> Dur
 
   nearest
 }
+
+// Returns the most use that any one room's substitute gives, which is that of its worst part.
+// `use_of` says how much a part gives, which is more than nothing, or none if it can't be had.
+//
+// This is Dijkstra's search over outlets, with the most use first.
+pub fn Shelves.most_use(self, wanted: Fitting, use_of: pure fn(Size) -> Duration?) -> Duration? {
+  var parts = (try @by_intake.get(wanted.intake))[..], so_far = forever, most = 0s
+  var best = List.filled(@adapters.size, 0s), queue = Heap<(Duration, Size)>()
+  while so_far > most {
+    for part in parts {
+      Shelved { plug, outlet, .. } = @parts[part]
+      use = min(so_far, use_of(part) else continue)
+      if use <= most or use <= best[outlet] { continue }
+
+      best[outlet] = use
+      if plug == wanted.plug {
+        most = use
+      } else if not @adapters[outlet].is_empty() {
+        queue.push((use, outlet), (a, b) => a.0 > b.0)
+      }
+    }
+
+    (use, outlet) = queue.pop((a, b) => a.0 > b.0) else break
+    so_far = use
+    parts = if use == best[outlet] { @adapters[outlet][..] } else { [] }
+  }
+
+  if most > 0s { most } else { none }
+}

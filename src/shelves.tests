@@ -30,3 +30,39 @@ test "the room is the best of those that a search of each by itself would find" 
   expect shelves.nearest_room(wanted.fitting(), part => samples[part].walk())
     == best.map(parts => Size(samples[parts[0]].room))
 }
+
+type Minutes = Int where 1 <= it <= 4
+
+test "the most use is the highest bar that some room's parts all clear" (
+  samples: List<(Sample, Minutes)>,
+  wanted: Sample,
+) {
+  shelves = Shelves(samples.map(((sample, _)) => (Size(sample.room), sample.fitting())))
+  cleared = [1, 2, 3, 4].filter(bar => {
+    room = shelves.nearest_room(wanted.fitting(), part => {
+      if samples[part].1 >= bar { samples[part].0.walk() } else { none }
+    })
+
+    room is not none
+  })
+
+  most = shelves.most_use(wanted.fitting(), part => {
+    if samples[part].0.is_free { samples[part].1 * 1m } else { none }
+  })
+
+  expect most == cleared.max().map(bar => bar * 1m)
+}
+
+test "a longer chain gives the most use if its worst part is better" {
+  trs = Sample { socket: none, plug: :trs, room: 0, is_free: true }
+  samples: List<(Sample, Duration)> = [
+    (trs, 10m),
+    (Sample { ..trs, plug: :usb }, 40m),
+    (Sample { ..trs, socket: :usb }, 30m),
+    (Sample { ..trs, socket: :trs, plug: :xlr }, 50m),
+    (Sample { ..trs, plug: :xlr, room: 1 }, 20m),
+    (Sample { ..trs, socket: :usb, plug: :xlr, room: 1 }, 60m),
+  ]
+  shelves = Shelves(samples.map(((sample, _)) => (Size(sample.room), sample.fitting())))
+  expect shelves.most_use(Sample { ..trs, plug: :xlr }.fitting(), part => samples[part].1) == 30m
+}
