@@ -3,7 +3,7 @@
 import server/store
 import ./fittings { Fitting }
 import ./items
-import ./lenders { Lenders }
+import ./lenders { Found, Lenders }
 import ./loans { Loan, Part, collection_time, least_use, leave_by }
 import ./promises { all_fit, same_substitute, share_nothing }
 import ./state { State }
@@ -68,9 +68,8 @@ pub fn run(edit state: State, now: Moment) {
   needs = coming_needs(state, now)
   pressing = needs.filter(need => need.lecture.starts <= now + lead_time)
   has_work = not pressing.is_empty() or state.loans.size() > 0
-  if has_work { plan(edit state, pressing, now) }
-
-  set_alarm(edit state, needs, has_work, now)
+  good_until = if has_work { plan(edit state, pressing, now) } else { none }
+  set_alarm(edit state, needs, has_work, good_until, now)
 }
 
 // Returns each broken item's next lectures, the most urgent first.
@@ -88,7 +87,8 @@ fn coming_needs(state: State, now: Moment) -> List<Need> {
   needs
 }
 
-fn plan(edit state: State, needs: [Need], now: Moment) {
+// Returns when time alone could next change a choice of stopgap, if it could.
+fn plan(edit state: State, needs: [Need], now: Moment) -> Moment? {
   proved require every need in needs { need.is_real(state.items) }
   spec was_consistent = (old state).is_consistent()
   claim if was_consistent { state.is_consistent() and state.can_honor_all(now) }
@@ -111,28 +111,46 @@ fn plan(edit state: State, needs: [Need], now: Moment) {
     if stretch_loan(edit state, need, now) { continue }
 
     Lecture { room: hall, ends: until, .. } = need.lecture
-    (parts, fetch_time) = lenders.borrow(edit walks, need.fitting, hall, until) else continue
-    (planned_for, lecture) = first_to_serve(state, need, now + fetch_time, now)
-    id = job_ids.get((need.broken, planned_for)) else state.new_job_id()
-    state.loans.insert(id, Loan {
-      broken: need.broken,
-      hall,
-      planned_for,
-      needed_from: lecture.starts,
-      parts,
-      until,
-      claim_by: lecture.ends - fetch_time,
-    })
+    found = lenders.borrow(edit walks, need.fitting, hall, until) else continue
+    propose(edit state, job_ids, need, found, now)
   }
 
+  // Stopgaps get only what no lecture can use as a whole substitute.
   for need in needs {
-    if need.lecture.takes_stopgaps and state.covering(need.broken, need.lecture, now).is_empty() {
-      keep_on_as_stopgap(edit state, need, now)
+    Need { broken, fitting, lecture } = need
+    if not state.covering(broken, lecture, now).is_empty() or not lecture.takes_stopgaps {
+      continue
     }
+
+    keep_on_as_stopgap(edit state, need, now)
+    from = state.short_from(broken, lecture, lecture.ends, now)
+    found = lenders.borrow_stopgap(edit walks, fitting, lecture, from) else continue
+    propose(edit state, job_ids, need, found, now)
   }
 
   // A delivered loan that was just kept on may outlast a stopgap, whose parts are then free.
-  if end_relieved(edit state) { plan(edit state, needs, now) }
+  if end_relieved(edit state) { plan(edit state, needs, now) } else { lenders.good_until }
+}
+
+fn propose(
+  edit state: State,
+  job_ids: Map<(Text, Text), Int>,
+  need: Need,
+  found: Found,
+  now: Moment,
+) {
+  (planned_for, lecture) = first_to_serve(state, need, now + found.fetch_time, now)
+  id = job_ids.get((need.broken, planned_for)) else state.new_job_id()
+  state.loans.insert(id, Loan {
+    broken: need.broken,
+    hall: need.lecture.room,
+    planned_for,
+    needed_from: lecture.starts,
+    parts: found.parts,
+    until: found.until,
+    is_stopgap: found.until < need.lecture.ends,
+    claim_by: min(found.lapses, lecture.ends - found.fetch_time),
+  })
 }
 
 // The first lecture that a substitute for this need can serve. That may be the one before the
@@ -309,8 +327,9 @@ fn keep_on_as_stopgap(edit state: State, need: Need, now: Moment) {
 }
 
 // Sets the alarm for the next moment at which time alone could change the plan.
-fn set_alarm(edit state: State, needs: [Need], has_work: Bool, now: Moment) {
+fn set_alarm(edit state: State, needs: [Need], has_work: Bool, good_until: Moment?, now: Moment) {
   var times = List<Moment>()
+  if good_until is some(time) { times.push(time) }
   for need in needs {
     times.extend([need.lecture.starts - lead_time, need.lecture.starts])
   }

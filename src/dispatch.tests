@@ -433,3 +433,57 @@ test "a delivered stopgap stays if its lecture opts out, but not if that's cance
   state.lectures.remove("second")
   expect loans_at(edit state, 1m) == ["a: mic-b until 60"]
 }
+
+// The corridor, in which both lenders are needed before Optics ends.
+fn busy_corridor(botany_starts: Duration, chemistry_starts: Duration) -> State {
+  var state = corridor()
+  state.lectures.put("botany", lecture("b", botany_starts, 2h))
+  state.lectures.put("chemistry", lecture("c", chemistry_starts, 2h))
+  state
+}
+
+test "a stopgap is offered for just as long as it gives ten minutes" {
+  var state = busy_corridor(1h, 0m)
+  expect loans_at(edit state, 40m) == ["a: mic-b until 52"]
+  expect state.alarm.get(0) == at(40m + 1us)
+  expect loans_at(edit state, 40m + 1us).is_empty()
+}
+
+test "the stopgap with the most use is offered, then the nearest, then the one with fewest parts" {
+  var state = busy_corridor(40m, 46m + 1s)
+  expect loans_at(edit state, 0m) == ["a: mic-c until 36"]
+  state.lectures.put("chemistry", lecture("c", 46m, 2h))
+  expect loans_at(edit state, 0m) == ["a: mic-b until 32"]
+
+  state.items.put("mic-0", microphone("b", "trs"))
+  state.items.put("lead", adapter("b", "trs", "xlr"))
+  expect loans_at(edit state, 0m) == ["a: mic-b until 32"]
+
+  // These two lie in b, but belong to the store, so they can stay longer.
+  state.lectures.put("stocktaking", lecture("store", 1h, 2h))
+  for id in ["mic-0", "lead"] {
+    state.items.put(id, items.Item { ..state.part(id), home: "store" })
+    work.put_down(edit state, id, "b")
+  }
+
+  expect loans_at(edit state, 0m) == ["a: mic-0+lead until 43"]
+}
+
+test "a far stopgap gives way by the clock alone, once a nearer one gives as much" {
+  var state = busy_corridor(40m, 43m)
+  expect loans_at(edit state, -30m) == ["a: mic-c until 33"]
+  expect state.alarm.get(0) == at(-5m)
+  expect loans_at(edit state, -5m - 1us) == ["a: mic-c until 33"]
+  expect loans_at(edit state, -5m) == ["a: mic-b until 32"]
+}
+
+test "a lecture gets one open stopgap at a time, after any that's kept on for it" {
+  var state = busy_corridor(30m, 1h)
+  state.lectures.put("optics", lecture("a", 0m, 10m))
+  state.lectures.put("second", lecture("a", 10m, 1h))
+  expect jobs_at(edit state, 0m) == ["mic-b for optics", "mic-c for second"]
+  expect loans_at(edit state, 0m) == ["a: mic-b until 22", "a: mic-c until 50"]
+
+  state.lectures.remove("optics")
+  expect jobs_at(edit state, 0m) == ["mic-c for second"]
+}

@@ -16,7 +16,7 @@ import ./walking { Walkway }
 data Need { broken: Text, lecture: Lecture, is_second_turn: Bool = false }
 
 // An item that could be lent for a need. `walk` is from its room to the lecture's.
-data Spare { id: Text, fitting: Fitting, room: Text, walk: Duration }
+data Spare { id: Text, fitting: Fitting, room: Text, walk: Duration, leave_by: Moment }
 type Chain = List<Spare>
 
 pub fn is_fair(state: State, now: Moment) -> Bool {
@@ -56,7 +56,7 @@ fn explains(state: State, now: Moment, turns: [Need], settled: [Loan]) -> Bool {
 
   if need.is_second_turn { return explains_stopgaps(state, now, turns, settled) }
 
-  spares = spares_for(state, now, need.lecture, settled.flat_map(part_ids))
+  spares = spares_for(state, now, hall, ends, settled.flat_map(part_ids))
   choices(spares, state.part(need.broken).fitting, ends - now)
     .any(chain => { explains_choice(state, now, turns, settled, chain, ends) })
 }
@@ -70,15 +70,21 @@ fn explains_stopgaps(state: State, now: Moment, turns: [Need], settled: [Loan]) 
   var from = need.lecture.starts
   for loan in coming { from = max(from, loan.until) }
 
-  ends = coming.map(loan => end_of(state, now, part_ids(loan), need.lecture))
+  ends = coming.map(
+    loan => end_in(need.lecture, plain.leave_by(state, part_ids(loan), need.lecture.room, now))
+  )
   if ends.max() is some(until) and until - from >= 10m {
-    return coming.any(loan => {
-      end_of(state, now, part_ids(loan), need.lecture) == until
-        and explains(state, now, turns, kept_on(settled, loan, until))
-    })
+    return any i in 0..coming.size {
+      ends[i] == until and explains(state, now, turns, kept_on(settled, coming[i], until))
+    }
   }
 
-  explains(state, now, turns[1..], settled)
+  spares = spares_for(state, now, need.lecture.room, now, settled.flat_map(part_ids))
+  stopgap_choices(spares, state.part(need.broken).fitting, Wait {
+    lecture: need.lecture,
+    from,
+    now,
+  }).any(chain => explains_choice(state, now, turns, settled, chain, end_of(chain, need.lecture)))
 }
 
 // The same if this turn takes `chain` until then, or takes nothing if that's empty.
@@ -103,10 +109,32 @@ fn kept_on(settled: [Loan], loan: Loan, until: Moment) -> List<Loan> {
   settled.map(each => if each == loan { Loan { ..loan, until } } else { each })
 }
 
-// When a loan of these items for the lecture would end.
-fn end_of(state: State, now: Moment, ids: [Text], wanting: Lecture) -> Moment {
-  leave_by = plain.leave_by(state, ids, wanting.room, now)
+// When a loan for the lecture would end, if its parts have to leave by then.
+fn end_in(wanting: Lecture, leave_by: Moment) -> Moment {
   if leave_by < wanting.ends { leave_by - 2m } else { wanting.ends }
+}
+
+fn end_of(chain: Chain, wanting: Lecture) -> Moment {
+  end_in(wanting, chain.map(spare => spare.leave_by).min() else wanting.ends)
+}
+
+// A lecture that has no cover from `from`.
+data Wait { lecture: Lecture, from: Moment, now: Moment }
+
+fn Wait.use_of(self, chain: Chain) -> Duration {
+  end_of(chain, @lecture) - max(@from, @now + round_trips(chain))
+}
+
+// What may be chosen as a stopgap. An empty chain stands for none.
+fn stopgap_choices(spares: [Spare], wanted: Fitting, wait: Wait) -> List<Chain> {
+  whole =
+    chains(spares, wanted).filter(chain => is_in_one_room(chain) and wait.use_of(chain) >= 10m)
+  best = whole.map(chain => wait.rank(chain)).min() else return [[]]
+  whole.filter(chain => wait.rank(chain) == best)
+}
+
+fn Wait.rank(self, chain: Chain) -> (Duration, Duration, Int) {
+  (-@use_of(chain), farthest(chain), chain.size)
 }
 
 fn comes_for(state: State, loan: Loan, need: Need) -> Bool {
@@ -114,16 +142,20 @@ fn comes_for(state: State, loan: Loan, need: Need) -> Bool {
   loan.broken == need.broken and (loan.stage is :delivered or first.starts <= need.lecture.starts)
 }
 
-fn spares_for(state: State, now: Moment, wanting: Lecture, promised: [Text]) -> List<Spare> {
+fn spares_for(
+  state: State,
+  now: Moment,
+  hall: Str,
+  until: Moment,
+  promised: [Text],
+) -> List<Spare> {
   state.items.all().to_list().filter_map(((id, item)) => {
     is_free = item.place is :home | :left(_, _, none) and not promised.has(id)
-    if not is_free or not plain.is_spare(state, item, wanting.room, wanting.ends, now) {
-      return none
-    }
+    if not is_free or not plain.is_spare(state, item, hall, until, now) { return none }
 
     room = try item.room()
-    walk = plain.walk(state, room, wanting.room)
-    if walk < 24h { Spare { id, fitting: item.fitting, room, walk } } else { none }
+    (walk, leave_by) = (plain.walk(state, room, hall), plain.leave_by(state, [id], hall, now))
+    if walk < 24h { Spare { id, fitting: item.fitting, room, walk, leave_by } } else { none }
   })
 }
 
@@ -188,9 +220,15 @@ pub fn misses_a_substitute(state: State, now: Moment) -> Bool {
   promised = planned.loans.all().values().flat_map(part_ids)
   risks.find(state, Set(), now, now + 24h, 100).any(risk => {
     risk.problems.any(problem => {
-      problem.reason is :no_substitute
-        and chains(spares_for(state, now, risk.lecture, promised), state.part(problem.item).fitting)
-          .any(chain => is_in_one_room(chain) and now + round_trips(chain) < risk.lecture.ends)
+      if problem.reason is not :no_substitute { return false }
+
+      Lecture { room: hall, starts, ends, takes_stopgaps, .. } = risk.lecture
+      wait = Wait { lecture: risk.lecture, from: starts, now }
+      chains(spares_for(state, now, hall, now, promised), state.part(problem.item).fitting)
+        .any(chain => {
+          is_whole = end_of(chain, risk.lecture) == ends and now + round_trips(chain) < ends
+          is_in_one_room(chain) and (is_whole or (takes_stopgaps and wait.use_of(chain) >= 10m))
+        })
     })
   })
 }
@@ -255,6 +293,21 @@ test "a substitute in one room is never missed, even while the dispatcher is hel
       for delay in [0m, 10m] {
         expect not misses_a_substitute(state, at(minute * 1m + delay))
       }
+    }
+  }
+}
+
+test "the plan doesn't go out of date before its alarm" (seed: u64) {
+  set_time_limit(120s)
+  var rng = random.new(seed)
+  for _ in 0..5 {
+    var state = crowded_campus(edit rng), now = at(-10m)
+    while now < at(40m) {
+      dispatch.run(edit state, now)
+      planned = state.loans.all().to_list()
+      now = state.alarm.get(0) else break
+      dispatch.run(edit state, now - 1us)
+      expect state.loans.all().to_list() == planned
     }
   }
 }

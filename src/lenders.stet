@@ -1,12 +1,12 @@
 // Chooses what to borrow, from walking times, connectors and the timetable.
 import ./fittings { Fitting }
 import ./items { Inventory }
-import ./loans { Part, can_return }
+import ./loans { Part, can_return, collection_time, least_use, leave_by }
 import ./promises { can_lend, fit_together, is_at_hand }
 import ./shelves { Shelves }
 import ./state { State }
 import ./substitutes { Stock }
-import ./timetable { Timetable, has_no_overlap, is_free_until }
+import ./timetable { Lecture, Timetable, has_no_overlap, is_free_until }
 import ./walking { Walks }
 
 // An item that works, is in a room, and isn't promised to anyone. It may be waiting to go home.
@@ -20,6 +20,12 @@ data Offer {
   is_taken: Bool = false,
 }
 
+// A substitute that has been found. It's no longer worth fetching once it `lapses`.
+pub data Found { parts: List<Part>, until: Moment, fetch_time: Duration, lapses: Moment }
+
+// The time that a stopgap is wanted for, in a hall that has these walks to each room.
+data Gap { walk_to: List<Duration?>, now: Moment, from: Moment, ends: Moment }
+
 // What can be borrowed at one moment. An offer's position is its part in `stock` and `shelves`.
 pub type Lenders {
   pub readonly now: Moment,
@@ -29,6 +35,8 @@ pub type Lenders {
   offers: List<Offer>,
   stock: Stock,
   shelves: Shelves,
+  // The first moment at which time alone could change a choice of stopgap, short of its lapsing.
+  pub readonly good_until: Moment? = none,
 }
   claim every offer in @offers { offer.is_true(@items, @lectures, @rooms, @now) }
   claim are_different(@offers)
@@ -118,16 +126,15 @@ pub fn Lenders.new(state: State, now: Moment) -> Lenders {
 }
 
 // Takes the parts of a substitute that can be fetched to `hall` before `until`, and stay till then.
-// Also returns the time that fetching them takes.
 pub fn Lenders.borrow(
   edit self,
   edit walks: Walks,
   wanted: Fitting,
   hall: Str,
   until: Moment,
-) -> (List<Part>, Duration)? {
+) -> Found? {
   // **Each part is really available, and can be home in time.**
-  claim if result is some((parts, _)) and has_no_overlap(@lectures) {
+  claim if result is some(Found { parts, .. }) and has_no_overlap(@lectures) {
     every part in parts {
       is_at_hand(@items, part)
         and can_lend(@items, @lectures, walks.walkways, part, hall, @now, until)
@@ -136,16 +143,19 @@ pub fn Lenders.borrow(
 
   // **They connect in place of any item with that fitting.**
   claim every broken: Text {
-    if result is some((parts, _)) and @items.row(broken) is some(own) and own.fitting == wanted {
+    if result is some(Found { parts, .. })
+        and @items.row(broken) is some(own)
+        and own.fitting == wanted {
       fit_together(@items, parts, broken)
     }
   }
 
   // **No part is handed out twice.**
-  claim if result is some((parts, _)) { @withholds(parts) }
+  claim if result is some(Found { parts, .. }) { @withholds(parts) }
   claim every others: List<Part> {
     if (old self).withholds(others) {
-      @withholds(others) and if result is some((parts, _)) { promises.are_apart(parts, others) }
+      @withholds(others)
+        and if result is some(Found { parts, .. }) { promises.are_apart(parts, others) }
     }
   }
 
@@ -167,11 +177,74 @@ pub fn Lenders.borrow(
   }
 
   fetch_time = @fetch_time(edit walks, hall, chosen)
-  spec offered = @offers
-  prove every part in chosen {
-    part < offered.size and offered[part].walk(walk_to, until) is not none
+  Found { parts: @hand_out(chosen, walk_to), until, fetch_time, lapses: until - fetch_time }
+}
+
+// Takes the parts of a stopgap for a lecture that's short of one from `from`.
+pub fn Lenders.borrow_stopgap(
+  edit self,
+  edit walks: Walks,
+  wanted: Fitting,
+  lecture: Lecture,
+  from: Moment,
+) -> Found? {
+  gap = Gap { walk_to: walks.to_each(lecture.room, @rooms), now: @now, from, ends: lecture.ends }
+  most = try @shelves.most_use(wanted, part => @offers[part].use(gap))
+  room = @shelves.nearest_room(wanted, part => @offers[part].walk_for(gap, most))
+    else panic("a room gives that much")
+  chosen = @stock.nearest(wanted, part => {
+    if @offers[part].room == room { @offers[part].walk_for(gap, most) } else { none }
+  }) else panic("the room has a substitute")
+
+  until = @end_of(chosen, gap)
+  fetch_time = @fetch_time(edit walks, lecture.room, chosen)
+  if @overtaken_at(wanted, gap, until, fetch_time) is some(time) { @expire_at(time) }
+
+  lapses = lapse_time(until, fetch_time)
+  Found { parts: @hand_out(chosen, gap.walk_to), until, fetch_time, lapses }
+}
+
+// The first moment at which it's too late to set off for a stopgap, which may give just ten
+// minutes.
+fn lapse_time(until: Moment, fetch_time: Duration) -> Moment {
+  until - least_use - fetch_time + 1us
+}
+
+// When a nearer room will give as much use as the one that was chosen. That can happen before the
+// gap begins, since a far room's use starts to run down sooner.
+fn Lenders.overtaken_at(
+  self,
+  wanted: Fitting,
+  gap: Gap,
+  until: Moment,
+  fetch_time: Duration,
+) -> Moment? {
+  if gap.from <= gap.now { return none }
+
+  rival_use = try @shelves.most_use(wanted, part => {
+    offer = @offers[part]
+    round_trip = (try gap.walk_to[offer.room]) * 2
+    will_catch_up =
+      round_trip < fetch_time and (try offer.end(gap)) - round_trip >= until - fetch_time
+    if will_catch_up { offer.use(gap) } else { none }
+  })
+
+  until - fetch_time - rival_use
+}
+
+fn Lenders.expire_at(edit self, time: Moment) { @good_until = min(time, @good_until else time) }
+
+fn Lenders.end_of(self, parts: [Size], gap: Gap) -> Moment {
+  var until = gap.ends
+  for part in parts {
+    until = min(until, @offers[part].end(gap) else panic("it was in reach"))
   }
 
+  until
+}
+
+fn Lenders.hand_out(edit self, chosen: [Size], walk_to: [Duration?]) -> List<Part> {
+  spec offered = @offers
   for done, part in chosen {
     invariant @offers.size == offered.size
     invariant every i, offer in @offers {
@@ -181,12 +254,10 @@ pub fn Lenders.borrow(
     @offers[part].is_taken = true
   }
 
-  parts = chosen.map(part => {
+  chosen.map(part => {
     Offer { item, home, .. } = @offers[part]
     Part { item, walk_home: walk_to[home] else panic("it was in reach") }
   })
-
-  (parts, fetch_time)
 }
 
 // How far this is from a hall that has these walks to each room, or none if it can't be lent there
@@ -197,6 +268,26 @@ fn Offer.walk(self, walk_to: [Duration?], until: Moment) -> Duration? {
   } else {
     none
   }
+}
+
+// When a loan of this by itself would end, or none if it can't be lent to that hall.
+fn Offer.end(self, gap: Gap) -> Moment? {
+  if @is_taken { return none }
+
+  walk_home = try gap.walk_to[@home]
+  latest = leave_by(@needed_at else return gap.ends, walk_home)
+  if latest < gap.ends { latest - collection_time } else { gap.ends }
+}
+
+// The use that it would give by itself, or none if that's too little.
+fn Offer.use(self, gap: Gap) -> Duration? {
+  use = (try @end(gap)) - max(gap.from, gap.now + (try gap.walk_to[@room]) * 2)
+  if use >= least_use { use } else { none }
+}
+
+// How far away it is, or none unless it would give this much use.
+fn Offer.walk_for(self, gap: Gap, use: Duration) -> Duration? {
+  if (try @use(gap)) >= use { gap.walk_to[@room] } else { none }
 }
 
 fn Lenders.fetch_time(self, edit walks: Walks, hall: Str, parts: [Size]) -> Duration {

@@ -25,7 +25,7 @@ pub data Loan {
   planned_for: Text,  // The id of its first lecture. The loan may go on through later ones.
   parts: List<Part>,  // in the order that they plug together
   until: Moment,
-  claim_by: Moment,  // From then on, it couldn't be fetched before its lecture ends.
+  claim_by: Moment,  // From then on, it couldn't be fetched in time to be of use.
   stage: Stage = :proposed,
   // When `planned_for` starts, to tell which lectures are later if that's canceled. Older data
   // lacks it, and `claim_by` stands in.

@@ -159,7 +159,7 @@ fn Day.book(edit self, hall: Str) {
 fn Day.wait(edit self, time: Duration) {
   @time = min(@time + time, (@state.alarm.get(0) else at(forever)) - at(0s))
   var earlier = copy @state
-  dispatch.run(edit earlier, @now() - 1ms)
+  dispatch.run(edit earlier, @now() - 1us)
   expect earlier.loans.all().to_list() == @state.loans.all().to_list()
 }
 
@@ -514,7 +514,9 @@ fn Day.round_trips(self, loan: Loan) -> Duration {
 fn Day.first_to_serve(self, job: Int, loan: Loan) -> (Text, Lecture)? {
   arrives = @now() + @round_trips(loan)
   @lectures_in(loan.hall).first_where(((_, lecture)) => {
-    arrives < lecture.ends <= loan.until
+    is_long_enough = lecture.ends <= loan.until or max(arrives, lecture.starts) + 10m <= loan.until
+    arrives < lecture.ends
+      and is_long_enough
       and @covering(loan.broken, lecture).all(((other, _)) => other == job)
   })
 }
@@ -705,7 +707,10 @@ fn Day.check_offers(self, later: Moment) {
     job_views.all_jobs(@state, later).filter(job => job.kind is :fetch and job.status is :open)
   for job in offers {
     loan = @state.loans.get(job.id) else panic("a fetch job has a loan")
-    expect job.lecture is some(lecture) and later + @round_trips(loan) < lecture.ends
+    arrives = later + @round_trips(loan)
+    expect job.lecture is some(lecture)
+      and arrives < lecture.ends
+      and (lecture.ends <= loan.until or (lecture.stopgaps and arrives + 10m <= loan.until))
   }
 
   for problem in risks.find(@state, @disabled, later, later + 24h, 100)
@@ -743,10 +748,12 @@ fn Day.has_free_twin(self, broken: Item, wanting: Lecture) -> Bool {
   })
 }
 
-// Returns whether a substitute with an adapter was ever delivered.
-fn play(seed: u64) -> Bool {
-  var day = Day(seed), used_adapter = false
-  for _ in 0..300 {
+// Whether a substitute with an adapter was ever in its hall, and whether a stopgap was.
+data Delivered { adapter: Bool = false, stopgap: Bool = false }
+
+fn play(seed: u64) -> Delivered {
+  var day = Day(seed), delivered = Delivered {}
+  for _ in 0..350 {
     user = day.pick(day.technicians)
     before = copy day.state
     role = day.act(user)
@@ -772,14 +779,15 @@ fn play(seed: u64) -> Bool {
     day.check_lectures()
     expect fair_plans.is_fair(day.state, day.now())
     expect not fair_plans.misses_a_substitute(day.state, day.now())
-    if day.state.loans.all()
-        .values()
-        .any(loan => loan.stage is :delivered and loan.parts.size > 1) {
-      used_adapter = true
+    for loan in day.state.loans.all().values() {
+      if loan.stage is not :delivered { continue }
+
+      if loan.parts.size > 1 { delivered.adapter = true }
+      if loan.is_stopgap { delivered.stopgap = true }
     }
   }
 
-  used_adapter
+  delivered
 }
 
 test "the rules hold all through a random day" (seed: u64) {
@@ -789,5 +797,6 @@ test "the rules hold all through a random day" (seed: u64) {
 
 test "the rules hold on 200 fixed days, which are busy enough to mean something" {
   set_time_limit(10m)
-  expect List.filled_by(200, seed => play(u64(seed))).count(used_adapter => used_adapter) >= 20
+  days = List.filled_by(200, seed => play(u64(seed)))
+  expect days.count(day => day.adapter) >= 20 and days.count(day => day.stopgap) >= 20
 }
