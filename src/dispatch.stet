@@ -118,9 +118,7 @@ fn plan(edit state: State, needs: [Need], now: Moment) -> Moment? {
   // Stopgaps get only what no lecture can use as a whole substitute.
   for need in needs {
     Need { broken, fitting, lecture } = need
-    if not state.covering(broken, lecture, now).is_empty() or not lecture.takes_stopgaps {
-      continue
-    }
+    if stretch_loan(edit state, need, now) or not lecture.takes_stopgaps { continue }
 
     keep_on_as_stopgap(edit state, need, now)
     from = state.short_from(broken, lecture, lecture.ends, now)
@@ -154,11 +152,16 @@ fn propose(
 }
 
 // The first lecture that a substitute for this need can serve. That may be the one before the
-// need's own, since the search doesn't try every combination for each lecture.
+// need's own, since the search doesn't try every combination for each lecture. But no lecture gets
+// a second open fetch.
 fn first_to_serve(state: State, need: Need, arrives: Moment, now: Moment) -> (Text, Lecture) {
+  others = loans.standing_in_for(state.loans, need.broken)
   timetable.between(state.lectures, need.lecture.room, arrives, need.lecture.ends)
-      .first_where(((_, lecture)) => state.covering(need.broken, lecture, now).is_empty())
-    else panic("it arrives before the need's own lecture ends, and no loan covers that")
+      .first_where(((id, lecture)) => {
+        state.covering(need.broken, lecture, now).is_empty()
+          and not others.any(((_, loan)) => loan.stage is :proposed and loan.planned_for == id)
+      })
+    else panic("it arrives before the need's own lecture ends, and that has no loan yet")
 }
 
 // A loan that nobody has claimed is planned afresh each time, so a more urgent need can take its

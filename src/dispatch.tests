@@ -1,4 +1,5 @@
 import ./helpers { adapter, at, break_item, corridor, lecture, microphone, person }
+import ./rooms { Room }
 import ./work
 
 // Runs the dispatcher, and describes each loan by its hall, its parts and its end in minutes.
@@ -42,6 +43,9 @@ test "an adapter has to be as free to borrow as the microphone" {
   expect loans_at(edit state, 0m) == ["a: mic-b+lead-store until 60"]
 
   break_item(edit state, "lead-store")
+  expect loans_at(edit state, 0m) == ["a: mic-b+lead-c until 20"]
+
+  state.lectures.put("busy", lecture("c", 20m, 40m))
   expect loans_at(edit state, 0m).is_empty()
 }
 
@@ -486,4 +490,80 @@ test "a lecture gets one open stopgap at a time, after any that's kept on for it
 
   state.lectures.remove("optics")
   expect jobs_at(edit state, 0m) == ["mic-c for second"]
+}
+
+// The busy corridor, in which the halls' microphones need an adapter from the store. That's five
+// minutes from hall a.
+fn scattered(botany_starts: Duration, chemistry_starts: Duration) -> State {
+  var state = busy_corridor(botany_starts, chemistry_starts)
+  state.walkways.put(("a", "store"), walking.Walkway { seconds: 300 })
+  for hall in ["b", "c"] { state.items.put("mic-{hall}", microphone(hall, "trs")) }
+  state.items.put("lead", adapter("store", "trs", "xlr"))
+  state
+}
+
+test "a stopgap is gathered from several rooms only if no room has one" {
+  var state = scattered(1h, 0m)
+  expect loans_at(edit state, 30m) == ["a: mic-b+lead until 52"]
+  expect loans_at(edit state, 30m + 1us).is_empty()
+
+  state.lectures.put("chemistry", lecture("c", 26m, 2h))
+  state.items.put("mic-c", microphone("c"))
+  expect loans_at(edit state, 0m) == ["a: mic-c until 16"]
+}
+
+test "a farther stopgap is gathered once the nearest has a part that can't give ten minutes" {
+  var state = scattered(28m, 1h)
+  expect loans_at(edit state, 0m).is_empty() and state.alarm.get(0) == at(8m + 1us)
+  expect loans_at(edit state, 8m).is_empty()
+  expect loans_at(edit state, 8m + 1us) == ["a: mic-c+lead until 50"]
+}
+
+// The search for a whole substitute finds only mic-b and two adapters, which take 18 minutes to
+// gather. A microphone and an adapter that are farther away take 14.
+fn missed_by_the_first_search() -> State {
+  var state = scattered(0m, 0m)
+  for id in ["botany", "chemistry"] { state.lectures.remove(id) }
+  for room in ["d", "e"] { state.rooms.put(room, Room { name: "Room" }) }
+  state.walkways.put(("a", "d"), walking.Walkway { seconds: 360 })
+  state.walkways.put(("a", "e"), walking.Walkway { seconds: 60 })
+  state.items.remove("mic-c")
+  state.items.put("mic-b", microphone("b", "usb"))
+  state.items.put("tip", adapter("c", "usb", "trs"))
+  state.items.put("mic-d", microphone("d", "mini"))
+  state.items.put("plug", adapter("e", "mini", "xlr"))
+  state
+}
+
+test "a stopgap that would last through an earlier lecture is for that, unless it has an open job" {
+  var state = missed_by_the_first_search()
+  state.lectures.put("optics", lecture("a", 0m, 16m))
+  state.lectures.put("second", lecture("a", 16m, 1h))
+  state.lectures.put("botany", lecture("b", 22m, 2h))
+  state.lectures.put("drama", lecture("d", 53m, 2h))
+  expect jobs_at(edit state, 0m) == ["mic-d+plug for optics"]
+  expect loans_at(edit state, 0m) == ["a: mic-d+plug until 40"]
+
+  state.items.put("near", microphone("e"))
+  state.items.put("plug", items.Item {
+    ..adapter("store", "mini", "xlr"),
+    place: :left("e", 99, none),
+  })
+
+  state.lectures.put("english", lecture("e", 21m, 2h))
+  expect jobs_at(edit state, 0m) == ["near for optics", "mic-d+plug for second"]
+}
+
+test "a substitute that's gathered as a stopgap is lent whole if it can be" {
+  var state = missed_by_the_first_search()
+  state.lectures.put("optics", lecture("a", 0m, 30m))
+  state.walkways.put(("a", "c"), walking.Walkway { seconds: 330 })
+  state.walkways.put(("b", "c"), walking.Walkway { seconds: 330 })
+  state.walkways.put(("a", "b"), walking.Walkway { seconds: 300 })
+
+  // Those three now take 31 minutes, and a lecture that's later in the queue takes one of them.
+  state.items.put("mic-c", microphone("c", "usb"))
+  break_item(edit state, "mic-c")
+  state.lectures.put("chemistry", lecture("c", 50m, 1h))
+  expect loans_at(edit state, 0m) == ["c: mic-b until 60", "a: mic-d+plug until 30"]
 }

@@ -127,10 +127,16 @@ fn Wait.use_of(self, chain: Chain) -> Duration {
 
 // What may be chosen as a stopgap. An empty chain stands for none.
 fn stopgap_choices(spares: [Spare], wanted: Fitting, wait: Wait) -> List<Chain> {
-  whole =
-    chains(spares, wanted).filter(chain => is_in_one_room(chain) and wait.use_of(chain) >= 10m)
-  best = whole.map(chain => wait.rank(chain)).min() else return [[]]
-  whole.filter(chain => wait.rank(chain) == best)
+  every_chain = chains(spares, wanted)
+  together = every_chain.filter(chain => is_in_one_room(chain) and wait.use_of(chain) >= 10m)
+  if together.map(chain => wait.rank(chain)).min() is some(best) {
+    return together.filter(chain => wait.rank(chain) == best)
+  }
+
+  tried = nearest(every_chain.filter(chain => chain.all(spare => wait.use_of([spare]) >= 10m)))
+  var allowed = tried.filter(chain => wait.use_of(chain) >= 10m)
+  if tried.is_empty() or allowed.size < tried.size { allowed.push([]) }
+  allowed
 }
 
 fn Wait.rank(self, chain: Chain) -> (Duration, Duration, Int) {

@@ -180,7 +180,8 @@ pub fn Lenders.borrow(
   Found { parts: @hand_out(chosen, walk_to), until, fetch_time, lapses: until - fetch_time }
 }
 
-// Takes the parts of a stopgap for a lecture that's short of one from `from`.
+// Takes the parts of a stopgap for a lecture that has no cover from `from`. If they're
+// gathered from several rooms, they may turn out to last the whole lecture.
 pub fn Lenders.borrow_stopgap(
   edit self,
   edit walks: Walks,
@@ -189,19 +190,38 @@ pub fn Lenders.borrow_stopgap(
   from: Moment,
 ) -> Found? {
   gap = Gap { walk_to: walks.to_each(lecture.room, @rooms), now: @now, from, ends: lecture.ends }
-  most = try @shelves.most_use(wanted, part => @offers[part].use(gap))
-  room = @shelves.nearest_room(wanted, part => @offers[part].walk_for(gap, most))
-    else panic("a room gives that much")
-  chosen = @stock.nearest(wanted, part => {
-    if @offers[part].room == room { @offers[part].walk_for(gap, most) } else { none }
-  }) else panic("the room has a substitute")
+  in_one_room = @best_in_one_room(wanted, gap)
+  chosen =
+    in_one_room else try @stock.nearest(wanted, part => @offers[part].walk_for(gap, least_use))
 
   until = @end_of(chosen, gap)
   fetch_time = @fetch_time(edit walks, lecture.room, chosen)
-  if @overtaken_at(wanted, gap, until, fetch_time) is some(time) { @expire_at(time) }
-
   lapses = lapse_time(until, fetch_time)
+  if lapses <= @now {
+    // Once one of these can't give ten minutes even by itself, the nearest will be another.
+    for part in chosen {
+      @expire_at(lapse_time(@end_of([part], gap), @fetch_time(edit walks, lecture.room, [part])))
+    }
+
+    return none
+  }
+
+  if in_one_room is not none and @overtaken_at(wanted, gap, until, fetch_time) is some(time) {
+    @expire_at(time)
+  }
+
   Found { parts: @hand_out(chosen, gap.walk_to), until, fetch_time, lapses }
+}
+
+// Of the stopgaps whose parts all lie in one room, the nearest of those that give the most use.
+fn Lenders.best_in_one_room(self, wanted: Fitting, gap: Gap) -> List<Size>? {
+  most = try @shelves.most_use(wanted, part => @offers[part].use(gap))
+  room = @shelves.nearest_room(wanted, part => @offers[part].walk_for(gap, most))
+    else panic("a room gives that much")
+
+  @stock.nearest(wanted, part => {
+    if @offers[part].room == room { @offers[part].walk_for(gap, most) } else { none }
+  })
 }
 
 // The first moment at which it's too late to set off for a stopgap, which may give just ten

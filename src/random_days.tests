@@ -517,6 +517,11 @@ fn Day.first_to_serve(self, job: Int, loan: Loan) -> (Text, Lecture)? {
     is_long_enough = lecture.ends <= loan.until or max(arrives, lecture.starts) + 10m <= loan.until
     arrives < lecture.ends
       and is_long_enough
+      and @stopgaps(loan.broken, lecture).all(
+        ((other, each)) => other == job
+          or each.stage is not :proposed
+          or @job_lectures[other].1 != lecture
+      )
       and @covering(loan.broken, lecture).all(((other, _)) => other == job)
   })
 }
