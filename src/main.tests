@@ -92,6 +92,11 @@ test "a room's neighbors follow the walkways" {
 // A scene begins just after 09:00 on this day.
 fn at(time: Str) -> Text { "2027-03-01T{time}:00.000Z" }
 
+fn hour_and_minute(moment: Str) -> Text {
+  expect moment == at(moment[11..16])
+  moment[11..16]
+}
+
 fn book(sue: TestClient, id: Str, room: Str, starts: Str, ends: Str) -> Reply {
   body = json.object().put("room", room).put("title", "Optics").put("streamed", true)
   sue.put("/lectures/{id}", body.put("starts", at(starts)).put("ends", at(ends)).finish())
@@ -545,12 +550,13 @@ fn board(sue: TestClient) -> List<Text> {
   })
 }
 
-// Describes each lecture at risk by its first problem's reason and job.
+// Describes each lecture at risk by its first problem's reason, job and end of cover.
 fn risk_list(sue: TestClient) -> List<Text> {
   json.parse(sue.get("/risks").body).at("risks").items().map(risk => {
     problem = risk.at("problems").item(0)
     job: Text = if problem.at("job").opt_int() is some(id) { " /jobs/{id}" } else { "" }
-    "{risk.at("lecture").at("id").text()} {problem.at("reason").text()}{job}"
+    cover = problem.at("covered_until").opt_text().map(until => " {hour_and_minute(until)}") else ""
+    "{risk.at("lecture").at("id").text()} {problem.at("reason").text()}{job}{cover}"
   })
 }
 
@@ -891,6 +897,256 @@ test "a lecture isn't said to have no substitute just because the dispatcher is 
     set_disk_fault(:ok)
     wait(minute * 2)
     expect risk_list(sue) == ["optics substitute_unclaimed /jobs/2"]
+  })
+}
+
+fn wait_for(time_of_day: Str, offset: Duration = 0s) {
+  wait_until((time.parse(at(time_of_day)) else panic("it isn't a time")) + offset)
+}
+
+// It's 09:10, and hall a's microphone has just failed in Optics, which ends at 10:00. Hall b is a
+// minute away, and needs its own for Botany at 10:00. Job 1 is to fetch that.
+fn with_busy_neighbor(scene: fn(TestClient, TestClient)) {
+  with_server(() => {
+    sue = log_in("sue")
+    tom = hire(sue, "tom", "technician")
+    lay_walkway(sue, "a", "b", 60)
+    for hall in ["a", "b"] { _ = add_microphone(sue, "mic-{hall}", "xlr", hall) }
+    _ = book(sue, "optics", "a", "09:00", "10:00")
+    _ = book(sue, "botany", "b", "10:00", "11:00")
+    wait_for("09:10", -1s)  // so that a few more requests are in by 09:10
+    expect sue.post("/items/mic-a/fault", `{}`).text_at("fault.substitutes.0.lent_until")
+      == at("09:52")
+    scene(sue, tom)
+  })
+}
+
+// Describes each fetch job by its items, its lecture and the end of its loan.
+fn fetches(sue: TestClient) -> List<Text> {
+  jobs = json.parse(sue.get("/jobs").body)
+  jobs.at("jobs").items().filter(job => job.at("kind").text() == "fetch").map(job => {
+    ids = job.at("pickups").items().map(pickup => "{pickup.at("item").at("id").text()}").join("+")
+    "{ids} {job.at("lecture").at("id").text()} {hour_and_minute(job.at("lent_until").text())}"
+  })
+}
+
+fn risk_of(sue: TestClient, lecture: Str) -> Text {
+  risk_list(sue).filter_map(risk => risk.strip_prefix("{lecture} ").map(rest => "{rest}")).first()
+    else "safe"
+}
+
+test "a hall that's needed on the hour lends a stopgap, and has it back in time" {
+  with_busy_neighbor((sue, tom) => {
+    expect fetches(tom) == ["mic-b optics 09:52"]
+    expect risk_list(sue) == ["optics stopgap_unclaimed /jobs/1 09:52"]
+    _ = tom.post("/jobs/1/claim", "")
+    expect risk_list(sue) == ["optics stopgap_on_its_way /jobs/1 09:52"]
+    carry_out(tom, "/jobs/1")
+    expect risk_of(sue, "optics") == "stopgap_in_place 09:52"
+
+    wait_for("09:52", save_time)
+    expect board(tom) == ["open mic-b botany"]
+    expect tom.get("/jobs/2").text_at("leave_by") == at("09:54")
+    expect risk_list(sue) == ["optics no_substitute", "botany return_unclaimed /jobs/2"]
+  })
+}
+
+test "an unclaimed stopgap is withdrawn by the clock, even while the dispatcher is held up" {
+  with_busy_neighbor((sue, tom) => {
+    if each(false, true) { set_disk_fault(:full) }
+    wait_for("09:40", -save_time)
+    expect fetches(tom) == ["mic-b optics 09:52"]
+    wait_for("09:40", 1s)
+    expect board(tom).is_empty() and risk_list(sue) == ["optics no_substitute"]
+
+    set_disk_fault(:ok)
+    expect tom.post("/jobs/1/claim", "").status() == 404
+  })
+}
+
+test "a claimed stopgap is timed like any fetch" {
+  with_busy_neighbor((sue, tom) => {
+    wait_for("09:40", -save_time)
+    expect tom.post("/jobs/1/claim", "").status() == 200
+    wait_for("09:51", -1s)
+    expect tom.get("/jobs/1").text_at("technician") == "tom"
+    wait_for("09:51")
+    expect tom.get("/jobs/1").status() == 404 and risk_list(sue) == ["optics no_substitute"]
+  })
+}
+
+test "the stopgap with the most use is offered, unless the lecture opts out or one can be whole" {
+  with_busy_neighbor((sue, tom) => {
+    _ = book(sue, "botany", "b", "09:40", "11:00")
+    lay_walkway(sue, "a", "c", 180)
+    _ = book(sue, "chemistry", "c", "10:00", "11:00")
+    _ = add_microphone(sue, "mic-c", "xlr", "c")
+    expect fetches(tom) == ["mic-c optics 09:50"]
+
+    _ = book_exam(sue, "optics", "a", "09:00", "10:00")
+    expect board(tom).is_empty() and risk_list(sue) == ["optics no_substitute"]
+
+    lay_walkway(sue, "a", "store", 600)
+    _ = add_microphone(sue, "spare", "xlr", "store")
+    if each(false, true) { _ = book(sue, "optics", "a", "09:00", "10:00") }
+    expect fetches(tom) == ["spare optics 10:00"]
+    expect risk_list(sue) == ["optics substitute_unclaimed /jobs/2"]
+  })
+}
+
+test "a stopgap with an adapter waits for both, and ends when the first is needed" {
+  with_busy_neighbor((sue, tom) => {
+    _ = sue.delete("/items/mic-b")
+    _ = add_microphone(sue, "mic-b", "trs", "b")
+    if each(true, false) {
+      lay_walkway(sue, "a", "store", 300)
+      _ = add_adapter(sue, "lead", "trs", "xlr", "store")
+      wait_for("09:30", -save_time)
+      expect fetches(tom) == ["mic-b+lead optics 09:52"]
+      wait_for("09:30", 1s)
+      expect board(tom).is_empty()
+    } else {
+      lay_walkway(sue, "a", "c", 180)
+      _ = book(sue, "chemistry", "c", "09:50", "11:00")
+      _ = add_adapter(sue, "lead", "trs", "xlr", "c")
+      _ = sue.put("/items/lead/room", `{"room":"b"}`)
+      expect fetches(tom) == ["mic-b+lead optics 09:40"]
+    }
+  })
+}
+
+test "a farther stopgap is offered with no write, once the nearest is out of the way" {
+  with_busy_neighbor((sue, tom) => {
+    _ = sue.delete("/items/mic-b")
+    lay_walkway(sue, "a", "c", 180)
+    lay_walkway(sue, "a", "store", 300)
+    _ = book(sue, "botany", "b", "09:38", "11:00")
+    _ = book(sue, "chemistry", "c", "10:00", "11:00")
+    for hall in ["b", "c"] { _ = add_microphone(sue, "mic-{hall}", "trs", hall) }
+    _ = add_adapter(sue, "lead", "trs", "xlr", "store")
+    expect board(tom).is_empty()
+    wait_for("09:18", save_time)
+    expect fetches(tom) == ["mic-c+lead optics 09:50"]
+  })
+}
+
+test "a later lecture's whole substitute goes before a stopgap" {
+  with_busy_neighbor((sue, tom) => {
+    lay_walkway(sue, "b", "d", 60)
+    _ = book(sue, "drama", "d", "09:20", "09:50")
+    _ = add_microphone(sue, "mic-d", "xlr", "d")
+    _ = sue.post("/items/mic-d/fault", `{}`)
+    expect fetches(tom) == ["mic-b drama 09:50"] and risk_of(sue, "optics") == "no_substitute"
+
+    _ = sue.delete("/lectures/drama")
+    expect fetches(tom) == ["mic-b optics 09:52"]
+    expect risk_list(sue) == ["optics stopgap_unclaimed /jobs/3 09:52"]
+  })
+}
+
+// Tom delivers hall b's microphone. Hall c is two minutes away, and its own comes free at 09:45.
+fn await_relief(sue: TestClient, tom: TestClient) {
+  carry_out(tom, "/jobs/1")
+  lay_walkway(sue, "a", "c", 120)
+  _ = book(sue, "chemistry", "c", "09:00", "09:45")
+  _ = add_microphone(sue, "mic-c", "xlr", "c")
+  expect fetches(tom).is_empty()
+}
+
+test "a stopgap is relieved when another hall's lecture ends, and can go home at once" {
+  with_busy_neighbor((sue, tom) => {
+    await_relief(sue, tom)
+    wait_for("09:45", save_time)
+    expect fetches(tom) == ["mic-c optics 10:00"]
+    expect risk_of(sue, "optics") == "substitute_unclaimed /jobs/3"
+
+    _ = tom.post("/jobs/3/claim", "")
+    wait_for("09:49")
+    expect tom.get("/jobs/2").text_at("status") == "waiting"
+    carry_out(tom, "/jobs/3")
+    expect tom.get("/jobs/2").text_at("status") == "open" and risk_of(sue, "optics") == "safe"
+  })
+}
+
+test "a further stopgap has to give ten minutes after the one that's in place" {
+  with_busy_neighbor((sue, tom) => {
+    await_relief(sue, tom)
+    _ = book(sue, "optics", "a", "09:00", "11:00")
+    is_enough = each(true, false)
+    _ = book(sue, "next", "c", if is_enough { "10:11" } else { "10:10" }, "11:00")
+    wait_for("09:45", save_time)
+    if is_enough {
+      expect fetches(tom) == ["mic-c optics 10:02"]
+      expect risk_of(sue, "optics") == "stopgap_unclaimed /jobs/3 10:02"
+    } else {
+      expect fetches(tom).is_empty() and risk_of(sue, "optics") == "stopgap_in_place 09:52"
+    }
+  })
+}
+
+test "a delivered stopgap's end follows its lender's timetable, even after a crash" {
+  with_busy_neighbor((sue, tom) => {
+    carry_out(tom, "/jobs/1")
+    kill()
+    start([])
+    for (starts, until) in [
+      ("09:45", "09:37"),
+      ("10:05", "09:57"),
+      ("10:06", "10:00"),
+      ("10:00", "09:52"),
+    ] {
+      _ = book(sue, "botany", "b", starts, "11:00")
+      expect tom.get("/jobs/2").text_at("lent_until") == at(until)
+      expect risk_of(sue, "optics")
+        == if until == "10:00" { "safe" } else { "stopgap_in_place {until}" }
+    }
+  })
+}
+
+test "a claimed stopgap that's cut short is called off unless it still gives ten minutes" {
+  with_busy_neighbor((sue, tom) => {
+    _ = tom.post("/jobs/1/claim", "")
+    _ = book(sue, "botany", "b", "09:29", "11:00")
+    expect risk_list(sue) == ["optics stopgap_on_its_way /jobs/1 09:21"]
+    _ = book(sue, "botany", "b", "09:28", "11:00")
+    expect tom.get("/jobs/1").status() == 404 and risk_list(sue) == ["optics no_substitute"]
+  })
+}
+
+test "one job serves a whole lecture and the start of the next, unless that opts out" {
+  with_busy_neighbor((sue, tom) => {
+    _ = book(sue, "optics", "a", "09:00", "09:30")
+    if each(true, false) {
+      _ = book(sue, "algebra", "a", "09:30", "10:30")
+      expect fetches(tom) == ["mic-b optics 09:52"]
+      expect risk_list(sue)
+        == ["optics substitute_unclaimed /jobs/1", "algebra stopgap_unclaimed /jobs/1 09:52"]
+      carry_out(tom, "/jobs/1")
+      expect risk_of(sue, "optics") == "safe"
+        and risk_of(sue, "algebra") == "stopgap_in_place 09:52"
+    } else {
+      _ = book_exam(sue, "algebra", "a", "09:30", "10:30")
+      expect fetches(tom) == ["mic-b optics 09:30"] and risk_of(sue, "algebra") == "no_substitute"
+    }
+  })
+}
+
+test "when a stopgap is claimed just as another hall needs it whole, only one of them has it" {
+  with_busy_neighbor((sue, tom) => {
+    lay_walkway(sue, "b", "d", 60)
+    _ = book(sue, "drama", "d", "09:20", "09:50")
+    _ = add_microphone(sue, "mic-d", "xlr", "d")
+    (claimed, reported) = simulate(only: [], () => {
+      tasks.all(() => tom.post("/jobs/1/claim", ""), () => sue.post("/items/mic-d/fault", `{}`))
+    })
+
+    expect reported.status() == 201
+    if claimed.status() == 200 {
+      expect risk_list(sue) == ["optics stopgap_on_its_way /jobs/1 09:52", "drama no_substitute"]
+    } else {
+      expect claimed.status() == 404
+      expect risk_list(sue) == ["optics no_substitute", "drama substitute_unclaimed /jobs/2"]
+    }
   })
 }
 
