@@ -35,6 +35,7 @@ pub type Lenders {
   offers: List<Offer>,
   stock: Stock,
   shelves: Shelves,
+  one_shelf: Shelves,  // The same, as if the whole campus were one room.
   // The first moment at which time alone could change a choice of stopgap, short of its lapsing.
   pub readonly good_until: Moment? = none,
 }
@@ -121,6 +122,7 @@ pub fn Lenders.new(state: State, now: Moment) -> Lenders {
     rooms,
     stock: Stock(offers.map(offer => offer.fitting)),
     shelves: Shelves(offers.map(offer => (offer.room, offer.fitting))),
+    one_shelf: Shelves(offers.map(offer => (Size(0), offer.fitting))),
     offers,
   }
 }
@@ -162,6 +164,8 @@ pub fn Lenders.borrow(
   claim identical(walks.walkways, old walks.walkways)
 
   walk_to = walks.to_each(hall, @rooms)
+  if not @has_any(wanted, offer => offer.walk(walk_to, until) is not none) { return none }
+
   var chosen = try @stock.nearest(wanted, part => @offers[part].walk(walk_to, until))
 
   // Gathering parts from several rooms can take longer than going to one that has them all.
@@ -190,6 +194,8 @@ pub fn Lenders.borrow_stopgap(
   from: Moment,
 ) -> Found? {
   gap = Gap { walk_to: walks.to_each(lecture.room, @rooms), now: @now, from, ends: lecture.ends }
+  if not @has_any(wanted, offer => offer.use(gap) is not none) { return none }
+
   in_one_room = @best_in_one_room(wanted, gap)
   chosen =
     in_one_room else try @stock.nearest(wanted, part => @offers[part].walk_for(gap, least_use))
@@ -211,6 +217,13 @@ pub fn Lenders.borrow_stopgap(
   }
 
   Found { parts: @hand_out(chosen, gap.walk_to), until, fetch_time, lapses }
+}
+
+// Whether any substitute can be made of the offers that will do. In a shortage every lecture's
+// searches would look at everything, and this finds out several times sooner that they'd fail.
+fn Lenders.has_any(self, wanted: Fitting, will_do: pure fn(Offer) -> Bool) -> Bool {
+  room = @one_shelf.nearest_room(wanted, part => if will_do(@offers[part]) { 0s } else { none })
+  room is not none
 }
 
 // Of the stopgaps whose parts all lie in one room, the nearest of those that give the most use.

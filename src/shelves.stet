@@ -40,7 +40,7 @@ pub fn Shelves.nearest_room(self, wanted: Fitting, walk_to: pure fn(Size) -> Dur
   var queue = copy try @by_intake.get(wanted.intake), next = 0
   var is_reached = List.filled(@adapters.size, false)
   var nearest: Size? = none, least_walk = forever
-  while queue.get(next) is some(part) {
+  while least_walk > 0s and queue.get(next) is some(part) {
     next += 1
     Shelved { room, plug, outlet } = @parts[part]
     walk = walk_to(part) else continue
