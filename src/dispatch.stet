@@ -127,6 +127,7 @@ fn plan(edit state: State, needs: [Need], now: Moment) -> Moment? {
   }
 
   // A delivered loan that was just kept on may outlast a stopgap, whose parts are then free.
+  // allow(may-not-terminate): each round ends a claimed or delivered loan, and makes none
   if end_relieved(edit state) { plan(edit state, needs, now) } else { lenders.good_until }
 }
 
