@@ -22,6 +22,9 @@ pub type State {
   pub loans: Loans = store.Table(),
   pub alarm: Alarm = store.Table(),
   pub last_job_id: Int = 0,
+  // Counts the changes that ran the dispatcher themselves as their last step. They don't run it
+  // again, since at the quotas twice could pass a change's limit on CPU time.
+  pub early_plans: Int = 0,
 }
 
 pub State is store.Tables
@@ -151,7 +154,7 @@ pub State is saved_state.Stored {
       proved require if before.is_valid() { after.is_consistent() }
     }
 
-    dispatch.run(edit after, tx.now)
+    if after.early_plans == before.early_plans { dispatch.run(edit after, tx.now) }
   }
 
   fn rules(before: State, after: State, edit tx: Tx) {
@@ -172,7 +175,8 @@ pub State is saved_state.Stored {
 
 fn guard_change(before: State, after: State, edit tx: Tx) {
   // A new table won't compile until it's listed here. Give it a rule, or write `name: _`.
-  State { rooms, walkways, lectures, items, loans, alarm: _, last_job_id: _ } = after
+  State { rooms, walkways, lectures, items, loans, alarm: _, last_job_id: _, early_plans: _ } =
+    after
 
   same_campus = rooms.all_changes(before.rooms, (_, _, _) => false)
     and walkways.all_changes(before.walkways, (_, _, _) => false)

@@ -195,7 +195,8 @@ fn report_fault(caller: Member, request: Request, id: Id, report: Report) -> Res
     state.items.put(id, item)
     proof stays_consistent(unreported, state)
     prove if unreported.is_valid() { state.is_consistent() }
-    dispatch.run(edit state, tx.now)  // ahead of the change's own run, so the reply has the plan
+    dispatch.run(edit state, tx.now)  // here, so that the reply has the plan
+    state.early_plans += 1
     http.json_of(201, view(state, id, item, tx.now))
   })
 }
