@@ -1,7 +1,7 @@
 // Every write runs the dispatcher, and is refused if it takes too long. This gives the built server
-// as many faults and items as its quotas allow, with no substitute to be had, so that each search
-// has to look at everything. Whatever the cause of the shortage, people must still be able to log
-// in and to report a fault.
+// as many faults and items as its quotas allow, with no whole substitute to be had, so that each
+// search has to look at everything. Whatever the cause of the shortage, people must still be able
+// to log in and to report a fault.
 //
 // It runs in an empty folder, with the program's path in PROGRAM, and a free port in PORT and URL.
 import error
@@ -17,12 +17,15 @@ const faults = 500
 const spares = 4_500
 
 // What's wrong with the spares, and the data folder of the server that has them.
-table Shortage    | folder: Setting {
-  other_plug      | "other-plug"       // They all have one plug, and there's no adapter for it.
-  wrong_adapters  | "wrong-adapters"   // Adapters join their 31 plugs, but none has the halls'.
-  too_far         | "too-far"          // They fit, but are hours away.
-  too_far_adapted | "too-far-adapted"  // They fit through adapters, but are hours away.
-  scattered       | "scattered"        // Each room is in reach, but a substitute takes too many.
+table Shortage    | folder: Setting   | has_stopgaps: Bool {
+  other_plug      | "other-plug"      | false  // They have one plug, and no adapter takes it.
+  wrong_adapters  | "wrong-adapters"  | false  // Adapters join 31 plugs, but not the halls'.
+  too_far         | "too-far"         | false  // They fit, but are hours away.
+  too_far_adapted | "too-far-adapted" | false  // The same, through adapters.
+  scattered       | "scattered"       | false  // A substitute takes too many rooms.
+  needed          | "needed"          | true   // They fit, but their own rooms need them soon.
+  needed_adapted  | "needed-adapted"  | true   // The same, with adapters beside them.
+  needed_apart    | "needed-apart"    | true   // The same, with the last adapters elsewhere.
 }
 
 data Session is Json { token: Text }
@@ -78,8 +81,11 @@ fn add_spare(api: web.Client, shortage: Shortage, i: Int) {
   (id, home) = ("spare-{i}", "r{halls + i * 37 % (rooms - halls)}")
   match shortage {
     :other_plug => add_microphone(api, id, "trs", home)
-    :too_far => add_microphone(api, id, "xlr", home)
+    :too_far | :needed => add_microphone(api, id, "xlr", home)
     :too_far_adapted if i == 0 => add_adapter(api, id, "plug-0", "xlr", "r{rooms - 1}")
+    :needed_adapted if i < 1_000 => add_adapter(api, id, "plug-{i % 31}", "xlr", home)
+    :needed_apart if i < 1_000 => add_adapter(api, id, "plug-{i % 31}", "xlr", "r{halls}")
+    :needed_apart if home == "r{halls}" => add_microphone(api, id, "trs", home)
     :scattered if i < 3 => {
       add_adapter(
         api,
@@ -97,14 +103,14 @@ fn add_spare(api: web.Client, shortage: Shortage, i: Int) {
   }
 }
 
-// The halls come first along a corridor, and the other rooms are stores.
+// The halls come first along a corridor, and the other rooms have the spares.
 fn build_campus(api: web.Client, shortage: Shortage) {
   repeat(rooms, i => put(api, "/rooms/r{i}", `{"name":"Room"}`))
   repeat(rooms - 1, i => put(api, "/walkways/r{i}/r{i + 1}", `{"seconds":1}`))
   seconds = match shortage {
     :too_far | :too_far_adapted => 7_200
     :scattered => 300
-    :other_plug | :wrong_adapters => 1
+    :other_plug | :wrong_adapters | :needed | :needed_adapted | :needed_apart => 1
   }
 
   put(api, "/walkways/r{halls - 1}/r{halls}", json.object().put("seconds", seconds).finish())
@@ -113,14 +119,21 @@ fn build_campus(api: web.Client, shortage: Shortage) {
   repeat(spares, i => add_spare(api, shortage, i))
 }
 
-// Gives each hall two lectures within the hour.
-fn book_lectures(api: web.Client) {
-  now = Clock.now()
-  for i in 0..2 * halls {
-    starts = now + i / halls * 30m
-    lecture = json.object().put("room", "r{i % halls}").put("title", "Optics").put("starts", starts)
-    put(api, "/lectures/{i}", lecture.put("ends", starts + 30m).finish())
+fn book(api: web.Client, id: Int, room: Int, starts: Moment, length: Duration) {
+  lecture = json.object().put("room", "r{room}").put("title", "Optics").put("starts", starts)
+  put(api, "/lectures/{id}", lecture.put("ends", starts + length).finish())
+}
+
+// Gives each hall two lectures within the hour. For stopgaps, every lender is needed as the first
+// one ends.
+fn book_lectures(api: web.Client, shortage: Shortage) {
+  first = Clock.now() + if shortage.has_stopgaps { 5m } else { 0m }
+  length = if shortage.has_stopgaps { 50m } else { 30m }
+  if shortage.has_stopgaps {
+    repeat(rooms - halls, i => book(api, 2 * halls + i, halls + i, first + length, length))
   }
+
+  for i in 0..2 * halls { book(api, i, i % halls, first + i / halls * length, length) }
 }
 
 fn report_fault(api: web.Client, i: Int) { _ = api.post("/items/mic-{i}/fault", :json(`{}`)) }
@@ -130,10 +143,21 @@ fn endure(shortage: Shortage) {
   api = log_in()
   build_campus(api, shortage)
   repeat(faults - 1, i => report_fault(api, i))
-  book_lectures(api)
+  book_lectures(api, shortage)
 
   report_fault(log_in(), faults - 1)
-  if api.get_json<json.Tree>("/jobs").at("jobs").items().count() != 0 { panic("nothing is short") }
+  jobs = api.get_json<json.Tree>("/jobs").at("jobs").items().count()
+  risks = api.get_json<json.Tree>("/risks")
+  stopgaps = risks.at("risks")
+    .item(0)
+    .at("problems")
+    .items()
+    .filter(problem => problem.at("reason").text() == "stopgap_unclaimed").size
+  expected = if shortage.has_stopgaps { faults } else { 0 }
+  if jobs != expected or stopgaps != expected / halls {
+    panic("the shortage isn't the one that was meant")
+  }
+
   if exec.stop(server, :term, 10s) is not :exited(0) { panic("the server didn't stop cleanly") }
 }
 
