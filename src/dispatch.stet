@@ -101,6 +101,7 @@ fn plan(edit state: State, needs: [Need], now: Moment) -> Moment? {
 
   var lenders = Lenders(state, now)
   for need in needs {
+    invariant only_plans(old state, state)
     invariant if was_consistent { all_fit(state.items, state.loans) }
     invariant if was_consistent { share_nothing(state.loans) }
     invariant if was_consistent { state.can_honor_all(now) }
@@ -117,6 +118,14 @@ fn plan(edit state: State, needs: [Need], now: Moment) -> Moment? {
 
   // Stopgaps get only what no lecture can use as a whole substitute.
   for need in needs {
+    invariant only_plans(old state, state)
+    invariant if was_consistent { all_fit(state.items, state.loans) }
+    invariant if was_consistent { share_nothing(state.loans) }
+    invariant if was_consistent { state.can_honor_all(now) }
+    invariant every job: Int {
+      if state.loans.row(job) is some(loan) { lenders.withholds(loan.parts) }
+    }
+
     Need { broken, fitting, lecture } = need
     if stretch_loan(edit state, need, now) or not lecture.takes_stopgaps { continue }
 
@@ -280,8 +289,10 @@ fn end_relieved(edit state: State) -> Bool {
   }
 
   relieved = state.loans.all().to_list().filter(((_, loan)) => {
-    loan.is_stopgap and loans.standing_in_for(state.loans, loan.broken)
-      .any(((_, other)) => { other.stage is :delivered and other.until > loan.until })
+    loan.is_stopgap
+      and loan.stage is not :proposed
+      and loans.standing_in_for(state.loans, loan.broken)
+        .any(((_, other)) => { other.stage is :delivered and other.until > loan.until })
   })
 
   for (id, _) in relieved { state.loans.remove(id) }
@@ -314,6 +325,19 @@ fn stretch_loan(edit state: State, need: Need, now: Moment) -> Bool {
 // Of the loans for earlier lectures, keeps on the one that can stay longest, if it's of enough use.
 // None of them can stay to this lecture's end.
 fn keep_on_as_stopgap(edit state: State, need: Need, now: Moment) {
+  proved require need.lecture.takes_stopgaps
+  claim only_plans(old state, state)
+  claim every job: Int {
+    if state.loans.row(job) is some(loan) {
+      (old state.loans).row(job) is some(was)
+        and loan == Loan { ..was, until: loan.until, is_stopgap: loan.is_stopgap }
+    }
+  }
+
+  claim if has_no_overlap(state.lectures) and (old state).can_honor_all(now) {
+    state.can_honor_all(now)
+  }
+
   Need { broken, lecture, .. } = need
   (id, latest) = loans.standing_in_for(state.loans, broken)
       .filter(((_, loan)) => loan.comes_for(lecture, state.lectures, now))

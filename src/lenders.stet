@@ -135,6 +135,8 @@ pub fn Lenders.borrow(
   hall: Str,
   until: Moment,
 ) -> Found? {
+  claim if result is some(found) { found.until == until }
+
   // **Each part is really available, and can be home in time.**
   claim if result is some(Found { parts, .. }) and has_no_overlap(@lectures) {
     every part in parts {
@@ -193,6 +195,40 @@ pub fn Lenders.borrow_stopgap(
   lecture: Lecture,
   from: Moment,
 ) -> Found? {
+  proved require lecture.takes_stopgaps
+
+  // **Each part is really available, and can be home in time. If it can't stay to the lecture's
+  // end, there are two minutes more to collect it.**
+  claim if result is some(Found { parts, until, .. }) and has_no_overlap(@lectures) {
+    every part in parts {
+      is_at_hand(@items, part)
+        and can_lend(@items, @lectures, walks.walkways, part, lecture.room, @now, until)
+        and if until < lecture.ends {
+          can_lend(@items, @lectures, walks.walkways, part, lecture.room, @now, until + 2m)
+        }
+    }
+  }
+
+  // **They connect in place of any item with that fitting.**
+  claim every broken: Text {
+    if result is some(Found { parts, .. })
+        and @items.row(broken) is some(own)
+        and own.fitting == wanted {
+      fit_together(@items, parts, broken)
+    }
+  }
+
+  // **No part is handed out twice.**
+  claim if result is some(Found { parts, .. }) { @withholds(parts) }
+  claim every others: List<Part> {
+    if (old self).withholds(others) {
+      @withholds(others)
+        and if result is some(Found { parts, .. }) { promises.are_apart(parts, others) }
+    }
+  }
+
+  claim identical(walks.walkways, old walks.walkways)
+
   gap = Gap { walk_to: walks.to_each(lecture.room, @rooms), now: @now, from, ends: lecture.ends }
   if not @has_any(wanted, offer => offer.use(gap) is not none) { return none }
 
@@ -268,12 +304,8 @@ fn Lenders.overtaken_at(
 fn Lenders.expire_at(edit self, time: Moment) { @good_until = min(time, @good_until else time) }
 
 fn Lenders.end_of(self, parts: [Size], gap: Gap) -> Moment {
-  var until = gap.ends
-  for part in parts {
-    until = min(until, @offers[part].end(gap) else panic("it was in reach"))
-  }
-
-  until
+  ends = parts.map(part => @offers[part].end(gap) else panic("it was in reach"))
+  ends.min() else panic("a substitute has a part")
 }
 
 fn Lenders.hand_out(edit self, chosen: [Size], walk_to: [Duration?]) -> List<Part> {

@@ -71,6 +71,13 @@ fn problem(
   lecture: Lecture,
   now: Moment,
 ) -> Problem? {
+  // **A lecture that has only stopgaps for a broken item is at risk, with the end of the last.**
+  claim if not item.works() and state.covering(id, lecture, now).is_empty() {
+    result is some(found)
+      and found.covered_until
+        == state.stopgaps(id, lecture, now).map(((_, loan)) => loan.until).max()
+  }
+
   covering = state.covering(id, lecture, now)
   if covering.any(((_, loan)) => loan.stage is :delivered) { return none }
 

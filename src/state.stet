@@ -87,6 +87,13 @@ pub fn State.can_keep(self, parts: [Part], until: Moment, now: Moment) -> Bool {
 
 // The last moment, up to `limit`, at which all of these parts could set off for home.
 pub fn State.spared_until(self, parts: [Part], limit: Moment, now: Moment) -> Moment {
+  claim if timetable.has_no_overlap(@lectures) {
+    every part in parts {
+      @items.row(part.item) is some(item)
+        and promises.leaves_time(@lectures, item.home, now, result, part.walk_home)
+    }
+  }
+
   var latest = limit
   for part in parts {
     if timetable.needed_at(@lectures, @part(part.item).home, now) is some(start) {
