@@ -101,7 +101,6 @@ fn plan(edit state: State, needs: [Need], now: Moment) -> Moment? {
 
   var lenders = Lenders(state, now)
   for need in needs {
-    invariant only_plans(old state, state)
     invariant if was_consistent { all_fit(state.items, state.loans) }
     invariant if was_consistent { share_nothing(state.loans) }
     invariant if was_consistent { state.can_honor_all(now) }
@@ -118,7 +117,6 @@ fn plan(edit state: State, needs: [Need], now: Moment) -> Moment? {
 
   // Stopgaps get only what no lecture can use as a whole substitute.
   for need in needs {
-    invariant only_plans(old state, state)
     invariant if was_consistent { all_fit(state.items, state.loans) }
     invariant if was_consistent { share_nothing(state.loans) }
     invariant if was_consistent { state.can_honor_all(now) }

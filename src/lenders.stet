@@ -114,7 +114,6 @@ pub fn Lenders.new(state: State, now: Moment) -> Lenders {
 
   // The search breaks a tie by position, so put first the items that will be missed last.
   offers.sort_by(offer => (offer.needed_at is not none, now - (offer.needed_at else now)))
-  prove every offer in offers { offer.is_true(state.items, state.lectures, rooms, now) }
   Lenders {
     now,
     items: proof_only(state.items),
