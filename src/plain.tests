@@ -31,9 +31,8 @@ pub fn leave_by(state: State, ids: [Text], hall: Str, now: Moment) -> Moment {
   var earliest = now + forever
   for id in ids {
     home = state.part(id).home
-    for (_, next) in lectures_in(state, home, now) {
-      earliest = min(earliest, next.starts - walk(state, hall, home) - 5m)
-    }
+    (_, next) = lectures_in(state, home, now).first() else continue
+    earliest = min(earliest, next.starts - walk(state, hall, home) - 5m)
   }
 
   earliest
