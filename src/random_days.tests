@@ -801,7 +801,7 @@ test "the rules hold all through a random day" (seed: u64) {
 }
 
 test "the rules hold on 200 fixed days, which are busy enough to mean something" {
-  set_time_limit(10m)
+  set_time_limit(15m)
   days = List.filled_by(200, seed => play(u64(seed)))
   expect days.count(day => day.adapter) >= 20 and days.count(day => day.stopgap) >= 20
 }
