@@ -1,8 +1,7 @@
 # Notes
 
 ## Open questions about the spec
-- A claimed fetch is cut short while a longer stopgap is also being fetched for its lecture. Is that one a stopgap that the lecture "already has"? For now only those that ended before it count, so the first isn't called off for the sake of its own relief.
-- A hall's item is mended but not yet home, and a stopgap still stands in. For now the reason is that of its return, as before, with `covered_until` added. If the return is claimed and in time, the lecture isn't at risk.
+None.
 
 ## Rules that must always hold
 1. Nothing is borrowed unless there is time to return it before its own hall needs it.
@@ -20,6 +19,8 @@
 13. A lecture that has only stopgaps is always shown as at risk, with the moment that its cover ends.
 14. No lecture goes without a whole substitute because an unclaimed stopgap has the parts.
 15. Every stopgap can be home and set up before its own hall needs it.
+16. A job that's handed over is never open in between, and is never planned afresh because of the handover.
+17. A job goes straight from one person to another only by a handover that its holder or a supervisor asked for.
 
 ## Other rules
 - A hall needs all of its own items during each of its lectures. Spares belong in a room with no lectures, such as a store. A cupboard inside a hall is a room of its own, 0 seconds away.
@@ -31,6 +32,9 @@
 - Nothing is proposed unless a round trip to each of its rooms fits before the lecture ends. If the nearest substitute doesn't, one whose parts all lie in one room is offered: the nearest such room, then the fewest parts, then the lender that's needed last.
 - Lectures in progress are served first, and then the next to start. Between two of those, a streamed one goes first, and then the one whose broken item's id sorts first. Each takes its nearest substitute, even if that leaves a later one with none.
 - A job that nobody has claimed is planned afresh at every change, and may change or vanish. The reply to a claim says what to fetch. A claimed job keeps its items.
+- A claimed fetch or return, even one that's `waiting`, can be handed to an enabled technician or supervisor, who then holds it as if they had claimed it. The name is matched as at login, whatever its case.
+- A handover is refused with 404 if the job is gone or called off, even by the clock while changes can't be saved. Then come `not_yours`, `unknown_technician` and `carrying`, in that order.
+- A job can't be handed over once any of its items has been collected (`carrying`), since the colleague hasn't picked that up (rule 5). Handing it to its own holder still succeeds, and changes nothing.
 - A lecture in progress doesn't take what's claimed or delivered for a later one, though that may sit in an empty hall for an hour.
 - An unclaimed fetch job is for the first lecture that no other loan covers, that has no other open fetch for the item, and whose end its round trips beat. That lecture decides its place in the list. If it goes out of reach while changes can't be saved, the job is hidden until they can.
 - A claimed fetch with a part still to collect is timed as the walk from the farthest room that has one, plus a round trip to each other such room. It can reach a lecture only if that walking, begun now, would be over before both the lecture and the loan end. One whose parts are all collected isn't timed.
@@ -52,9 +56,10 @@
 - An unclaimed stopgap follows the clock. It's withdrawn once it can't give ten minutes, and gives way to a nearer one once that gives as much use.
 - A claimed or delivered stopgap's end follows the timetable and the walkways, earlier or later. It becomes whole if its lenders can spare it to the lecture's end. If its lecture is canceled or shortened, `lent_until` goes back to the end of the last lecture that it reaches.
 - A whole loan becomes a stopgap if it's cut short, or if a lecture is moved or lengthened so that it ends partway through.
-- A change that brings a claimed fetch's end forward, to before its lecture's end, calls it off unless it would still give ten minutes' use after its remaining walk. Otherwise the ten minutes don't matter once it's claimed.
+- A change that brings a claimed fetch's end forward, to before its lecture's end, calls it off unless it would still give ten minutes' use after its remaining walk. Otherwise the ten minutes don't matter once it's claimed. Of the lecture's other stopgaps, only those that ended before it count, so it isn't called off for the sake of its own relief.
 - A lecture with a stopgap goes on looking for a whole substitute or a further stopgap. A stopgap ends, or its fetch is called off, as soon as a delivered substitute for that item will stay longer.
 - If a broken item has stopgaps but no whole substitute for a lecture, the one that stays longest gives the risk's reason. Between two that stay as long, a delivered one goes before a claimed one.
+- If a hall's item is mended but not yet home while a stopgap stands in, the risk has its return's reason, with `covered_until` added. If the return is claimed and in time, the lecture isn't at risk.
 - A lecture with `stopgaps` false is offered none, and none is kept on for it. One that's already claimed or delivered stays, and its end still follows the timetable.
 - A fault's `substitutes` are those for any of its hall's lectures, as last saved, and don't say which. A claimed one that can no longer reach any is left out.
 - A broken item's hall has all of its lectures at risk, apart from those that a delivered substitute will last through.
