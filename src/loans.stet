@@ -109,6 +109,11 @@ pub fn Loan.comes_for(self, lecture: Lecture, lectures: Timetable, now: Moment) 
   @lecture(lectures, now) is some((_, first)) and first.starts <= lecture.starts
 }
 
+// The technician who has its fetch job.
+pub fn Loan.fetcher(self) -> Person? {
+  if @stage is :claimed(person) { person } else { none }
+}
+
 pub fn Loan.is_claimed_by(self, technician: Str) -> Bool {
   @stage is :claimed(person) and person.id == technician
 }

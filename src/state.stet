@@ -4,7 +4,7 @@ part state_proofs
 import error
 import server/saved_state { Tx }
 import server/store
-import ./access
+import ./access { Person }
 import ./dispatch { Alarm }
 import ./fittings
 import ./items { Inventory, Item }
@@ -145,6 +145,12 @@ fn may_move(from: Item, to: Item, user: Str, is_supervisor: Bool) -> Bool {
   }
 }
 
+// Whether `user` may take a job that `from` held, and leave it with `to`.
+fn may_hand_over(from: Person?, to: Person?, user: Str, is_supervisor: Bool) -> Bool {
+  holder = from else return true
+  to is none or to == from or holder.id == user or is_supervisor
+}
+
 // For a room that a request's body names.
 pub fn State.check_room(self, room: Str) {
   if not @rooms.has(room) {
@@ -214,11 +220,10 @@ fn guard_change(before: State, after: State, edit tx: Tx) {
   tx.guard_rule("what's on loan can be home before it's needed", in_time)
   tx.guard_rule("a substitute works and connects", every_loan.all(loan => after.is_sound(loan)))
 
-  own_claims = loans.all_new_values(
-    before.loans,
-    loan => loan.stage,
-    stage => { not (stage is :claimed(person) and person.id != tx.user_id) },
-  )
+  own_claims = loans.all_changes(before.loans, (_, was, now) => {
+    not (was?.fetcher() is none and now?.fetcher() is some(person) and person.id != tx.user_id)
+  })
+
   tx.guard_rule("a technician claims a job only for themselves", own_claims)
 
   moves_by_hand = items.all_changes(before.items, (_, was, now) => {
@@ -235,4 +240,14 @@ fn guard_change(before: State, after: State, edit tx: Tx) {
   })
 
   tx.guard_rule("an item is taken from home only on a loan that ends in time", taken_on_loan)
+
+  fair_fetches = loans.all_changes(before.loans, (_, was, now) => {
+    may_hand_over(was?.fetcher(), now?.fetcher(), tx.user_id, is_supervisor)
+  })
+
+  fair_returns = items.all_changes(before.items, (_, was, now) => {
+    may_hand_over(was?.returner(), now?.returner(), tx.user_id, is_supervisor)
+  })
+
+  tx.guard_rule("only its holder or a supervisor hands a job over", fair_fetches and fair_returns)
 }

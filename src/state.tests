@@ -84,8 +84,9 @@ test "no change may leave a substitute that's broken or doesn't connect" {
 }
 
 test "a technician claims a job only for themselves" {
+  role = each(Role.technician, Role.supervisor)
   for (name, rule) in [("tom", ""), ("tia", "a technician claims a job only for themselves")] {
-    claim_it = broken_rule(with_loan(), :technician, state => {
+    claim_it = broken_rule(with_loan(), role, state => {
       edit_loan(edit state, loan => { loan.stage = :claimed(person(name)) })
     })
 
@@ -96,6 +97,24 @@ test "a technician claims a job only for themselves" {
 // Puts hall b's microphone in another place, as Tom.
 fn move(before: State, role: Role, place: items.Place) -> Text {
   broken_rule(before, role, state => state.items.put("mic-b", Item { ..microphone("b"), place }))
+}
+
+test "only its holder or a supervisor hands a job over" {
+  (holder, role, rule) = each(
+    ("tom", Role.technician, ""),
+    ("tia", Role.supervisor, ""),
+    ("tia", Role.technician, "only its holder or a supervisor hands a job over"),
+  )
+
+  taker = person(if holder == "tom" { "una" } else { each("tom", "una") })
+  var fetching = with_loan(), returning = corridor()
+  edit_loan(edit fetching, loan => { loan.stage = :claimed(person(holder)) })
+  expect broken_rule(fetching, role, state => {
+    edit_loan(edit state, loan => { loan.stage = :claimed(taker) })
+  }) == rule
+
+  returning.items.put("mic-b", Item { ..microphone("b"), place: :left("c", 9, person(holder)) })
+  expect move(returning, role, :left("c", 9, taker)) == rule
 }
 
 test "an item moves only in the hands of whoever says so" {

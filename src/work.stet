@@ -39,7 +39,7 @@ pub fn find(state: State, job: Int) -> Job? {
 
 pub fn Job.technician(self) -> Person? {
   match self {
-    :fetch(loan) => if loan.stage is :claimed(person) { person } else { none }
+    :fetch(loan) => loan.fetcher()
     :bring_back(_, item) => item.returner()
   }
 }
