@@ -36,6 +36,7 @@ type Day {
   timed_from: Map<Text, Text> = Map(),
   holders: Map<Int, Text> = Map(),
   job_lectures: Map<Int, (Text, Lecture)> = Map(),
+  handovers: Int = 0,
 }
 
 fn Day.pick(edit self, choices: [Text]) -> Text { choices[@rng.below(choices.size)] }
@@ -82,7 +83,7 @@ fn Day.act(edit self, user: Str) -> Role? {
     return :supervisor
   }
 
-  match @rng.below(40) {
+  match @rng.below(42) {
     0..=9 => {
       @supervise(id, item)
       :supervisor
@@ -98,6 +99,11 @@ fn Day.act(edit self, user: Str) -> Role? {
     16..=21 => {
       @wait((1 + @rng.below(15)) * 1m)
       none
+    }
+    22..=23 => {
+      is_supervisor = @rng.below(3) == 0
+      @hand_over(user, is_supervisor)
+      if is_supervisor { :supervisor } else { :technician }
     }
     else => {
       @work(user)
@@ -220,6 +226,49 @@ fn Day.work(edit self, user: Str) {
       for id in ids { @note_room(id, to) }
     }
   }
+}
+
+// Tries to hand over a job, which is usually one that someone holds. The plan has to be the same
+// as without the handover, but for that one name.
+fn Day.hand_over(edit self, user: Str, is_supervisor: Bool) {
+  listed = job_views.all_jobs(@state, @now())
+  held = listed.filter(job => @holders.has(job.id)).map(job => job.id)
+  any_job = 1 + @rng.below(@state.last_job_id + 1)
+  job = if @rng.below(5) == 0 { any_job } else { @rng.choice(held) else any_job }
+  colleague: Text? = if @rng.below(10) == 0 { none } else { @pick(@technicians) }
+
+  holder = @holders.get(job)
+  shown = listed.first_where(each => each.id == job)
+  refusal: Refusal? = if shown is none {
+    :no_such_job
+  } else if holder is none or (holder != some(user) and not is_supervisor) {
+    :not_yours
+  } else if colleague is none {
+    :unknown_technician
+  } else if colleague != holder
+      and shown is some(view)
+      and view.pickups.any(pickup => not room_ids.has(@whereabouts[pickup.item.id])) {
+    :carrying
+  } else {
+    none
+  }
+
+  var without = copy @state
+  taker = colleague.map(name => person(name))
+  is_handed = attempt(edit @state, refusal, state => {
+    work.hand_over(edit state, job, taker, user, is_supervisor)
+  })
+
+  if not is_handed { return }
+
+  if colleague != holder { @handovers += 1 }
+  @holders[job] = colleague else panic("it was accepted")
+  var handed = copy @state
+  dispatch.run(edit without, @now())
+  dispatch.run(edit handed, @now())
+  expect job_views.all_jobs(handed, @now()) == job_views.all_jobs(without, @now()).map(each => {
+    JobView { ..each, technician: if each.id == job { colleague } else { each.technician } }
+  })
 }
 
 // A step is refused to all but the job's own technician, and to them only if something stops it.
@@ -753,12 +802,13 @@ fn Day.has_free_twin(self, broken: Item, wanting: Lecture) -> Bool {
   })
 }
 
-// Whether a substitute with an adapter was ever in its hall, and whether a stopgap was.
-data Delivered { adapter: Bool = false, stopgap: Bool = false }
+// Whether a substitute with an adapter was ever in its hall, whether a stopgap was, and whether a
+// job changed hands.
+data Seen { adapter: Bool = false, stopgap: Bool = false, handover: Bool = false }
 
-fn play(seed: u64) -> Delivered {
-  var day = Day(seed), delivered = Delivered {}
-  for _ in 0..350 {
+fn play(seed: u64) -> Seen {
+  var day = Day(seed), seen = Seen {}
+  for _ in 0..370 {
     user = day.pick(day.technicians)
     before = copy day.state
     role = day.act(user)
@@ -787,12 +837,12 @@ fn play(seed: u64) -> Delivered {
     for loan in day.state.loans.all().values() {
       if loan.stage is not :delivered { continue }
 
-      if loan.parts.size > 1 { delivered.adapter = true }
-      if loan.is_stopgap { delivered.stopgap = true }
+      if loan.parts.size > 1 { seen.adapter = true }
+      if loan.is_stopgap { seen.stopgap = true }
     }
   }
 
-  delivered
+  Seen { ..seen, handover: day.handovers > 0 }
 }
 
 test "the rules hold all through a random day" (seed: u64) {
@@ -804,4 +854,5 @@ test "the rules hold on 200 fixed days, which are busy enough to mean something"
   set_time_limit(15m)
   days = List.filled_by(200, seed => play(u64(seed)))
   expect days.count(day => day.adapter) >= 20 and days.count(day => day.stopgap) >= 20
+  expect days.count(day => day.handover) >= 20
 }

@@ -16,16 +16,18 @@ pub type Refusal =
   | carrying
   | on_loan
   | too_late
+  | unknown_technician
 
 pub table Refusal.error(self) -> error.Error {
-  :no_such_job     => error.not_found("there is no such job, or it's no longer needed")
-  :not_yours       => error.conflict("you haven't claimed this job", code: "not_yours")
-  :already_claimed => error.conflict("another technician has this job", code: "already_claimed")
-  :wrong_item      => error.conflict("that item isn't part of this job", code: "wrong_item")
-  :not_collected   => error.conflict("collect each item first", code: "not_collected")
-  :carrying        => error.conflict("the item has been collected", code: "carrying")
-  :on_loan         => error.conflict("the item is still on loan", code: "on_loan")
-  :too_late        => error.conflict("it's too late to borrow this", code: "too_late")
+  :no_such_job        => error.not_found("there is no such job, or it's no longer needed")
+  :not_yours          => error.conflict("you haven't claimed this job", code: "not_yours")
+  :already_claimed    => error.conflict("another technician has this job", code: "already_claimed")
+  :wrong_item         => error.conflict("that item isn't part of this job", code: "wrong_item")
+  :not_collected      => error.conflict("collect each item first", code: "not_collected")
+  :carrying           => error.conflict("the item has been collected", code: "carrying")
+  :on_loan            => error.conflict("the item is still on loan", code: "on_loan")
+  :too_late           => error.conflict("it's too late to borrow this", code: "too_late")
+  :unknown_technician => error.conflict("that isn't an enabled technician", code: "unknown_technician")
 }
 
 pub type Job = fetch(Loan) | bring_back(id: Text, item: Item)
@@ -85,6 +87,33 @@ pub fn release(edit state: State, job: Int, technician: Person) {
       if item.carrier() is not none { fail Refusal.carrying }
 
       state.items.put(id, item.with_returner(none))
+    }
+  }
+}
+
+// Gives a job that someone holds to a colleague, at the request of `user`. `colleague` is none if
+// the person who was named can't take jobs.
+pub fn hand_over(edit state: State, job: Int, colleague: Person?, user: Str, is_supervisor: Bool) {
+  found = find(state, job) else fail Refusal.no_such_job
+  holder = found.technician() else fail Refusal.not_yours
+  if holder.id != user and not is_supervisor { fail Refusal.not_yours }
+
+  taker = colleague else fail Refusal.unknown_technician
+  if taker.id == holder.id { return }
+
+  // What's been collected is in the holder's hands, and can't be recorded in anyone else's.
+  match found {
+    :fetch(loan) => {
+      if loan.parts.any(part => state.part(part.item).carrier() is not none) {
+        fail Refusal.carrying
+      }
+
+      state.loans.put(job, Loan { ..loan, stage: :claimed(taker) })
+    }
+    :bring_back(id, item) => {
+      if item.carrier() is not none { fail Refusal.carrying }
+
+      state.items.put(id, item.with_returner(taker))
     }
   }
 }

@@ -83,6 +83,46 @@ test "a technician who gives up a fetch has to take back what they collected" {
   expect state.loans.size() == 0 and find(state, 2)?.technician() == some(tom())
 }
 
+test "a fetch is handed over whole, but not once any of its parts has been collected" {
+  var state = claimed()
+  una = person("una")
+  offered = state.loans.get(1) else panic("it was claimed")
+  hand_over(edit state, 1, una, "tom", is_supervisor: false)
+  expect state.loans.get(1) == Loan { ..offered, stage: :claimed(una) }
+
+  collect(edit state, 1, each("mic-b", "lead"), una, at(1m))
+  for job in [1, 2] {
+    expect hand_over(edit state, job, tom(), "una", is_supervisor: false) fails :carrying
+    expect hand_over(edit state, job, tom(), "sue", is_supervisor: true) fails :carrying
+    hand_over(edit state, job, una, "una", is_supervisor: false)
+    expect find(state, job)?.technician() == some(una)
+  }
+}
+
+test "a return is handed over by itself, until its item is collected" {
+  var state = delivered()
+  una = person("una")
+  for job in [2, 3] { claim_job(edit state, job, tom()) }
+  hand_over(edit state, 2, una, "tom", is_supervisor: false)
+  expect state.part("mic-b").place == :left("a", 2, una)
+  expect state.part("lead").place == :left("a", 3, tom())
+
+  dispatch.run(edit state, at(1h))
+  collect(edit state, 2, "mic-b", una, at(1h))
+  expect hand_over(edit state, 2, tom(), "una", is_supervisor: false) fails :carrying
+}
+
+test "a handover's refusals come in order" {
+  var state = claimed()
+  collect(edit state, 1, "mic-b", tom(), at(1m))
+  expect hand_over(edit state, 9, none, "vic", is_supervisor: false) fails :no_such_job
+  expect hand_over(edit state, 1, none, "vic", is_supervisor: false) fails :not_yours
+  expect hand_over(edit state, 1, none, "tom", is_supervisor: false) fails :unknown_technician
+
+  state = delivered()
+  expect hand_over(edit state, 2, none, "sue", is_supervisor: true) fails :not_yours
+}
+
 test "a lender that's booked calls its item back in time, and another lender takes over" {
   var state = delivered()
   state.items.put("spare", microphone("store"))
