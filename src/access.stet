@@ -27,4 +27,12 @@ pub fn person(tx: Tx) -> Person {
   Person { id: tx.user_id, name: member.name }
 }
 
+// The enabled technician or supervisor who logs in with this name.
+pub fn technician_named(tx: Tx, name: Str) -> Person? {
+  member = try tx.members.by_name(name)
+  if member.disabled or member.role < Role.technician.rank { return none }
+
+  Person { id: member.id, name: member.name }
+}
+
 pub fn is_supervisor(tx: Tx) -> Bool { tx.role >= Role.supervisor.rank }

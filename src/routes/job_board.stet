@@ -15,6 +15,7 @@ pub fn add_routes(edit router: http.Router<Text>) {
   router.read("GET /jobs/:id", show_job)
   router.write("POST /jobs/:id/claim", claim_job)
   router.write("POST /jobs/:id/release", release_job)
+  router.write("POST /jobs/:id/handover", hand_over_job)
   router.write("POST /jobs/:id/collect", collect_item)
   router.write("POST /jobs/:id/deliver", deliver_job)
 }
@@ -33,10 +34,7 @@ fn show_job(_: Technician, request: Request, id: Int) -> JobView {
 
 fn claim_job(technician: Technician, request: Request, id: Int) -> Response {
   database.write(request, technician.caller, (state, tx) => {
-    if state.loans.get(id) is some(loan) and loan.has_lapsed(state.lectures, tx.now) {
-      fail work.Refusal.no_such_job.error()
-    }
-
+    refuse_if_lapsed(state, tx, id)
     work.claim_job(edit state, id, access.person(tx)) catch refusal { fail refusal.error() }
     job_response(state, tx, id)
   })
@@ -51,6 +49,25 @@ fn release_job(technician: Technician, request: Request, id: Int) -> Response {
     }
 
     http.empty(204)
+  })
+}
+
+data Handover is Json { to: Text }
+
+fn hand_over_job(
+  technician: Technician,
+  request: Request,
+  id: Int,
+  handover: Handover,
+) -> Response {
+  database.write(request, technician.caller, (state, tx) => {
+    refuse_if_lapsed(state, tx, id)
+    colleague = access.technician_named(tx, handover.to)
+    work.hand_over(edit state, id, colleague, tx.user_id, access.is_supervisor(tx)) catch refusal {
+      fail refusal.error()
+    }
+
+    job_response(state, tx, id)
   })
 }
 
@@ -76,6 +93,13 @@ fn deliver_job(technician: Technician, request: Request, id: Int) -> Response {
     work.deliver(edit state, id, access.person(tx)) catch refusal { fail refusal.error() }
     http.empty(204)
   })
+}
+
+// The clock may have called a fetch off while the dispatcher is held up.
+fn refuse_if_lapsed(state: State, tx: Tx, id: Int) {
+  if state.loans.get(id) is some(loan) and loan.has_lapsed(state.lectures, tx.now) {
+    fail work.Refusal.no_such_job.error()
+  }
 }
 
 fn job_response(state: State, tx: Tx, id: Int) -> Response {
