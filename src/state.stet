@@ -179,7 +179,9 @@ pub State is saved_state.Stored {
       }
 
       proved require picks_up_only_by_hand(before.items, after.items, tx.user_id)
-      proved require takes_no_fetch_over(before.loans, after.loans)
+      spec is_supervisor = access.is_supervisor(tx)
+      proved require passes_fetches_on_request(before, after.loans, tx.user_id, is_supervisor)
+      proved require passes_returns_on_request(before.items, after.items, tx.user_id, is_supervisor)
     }
 
     guard_change(before, after, edit tx)

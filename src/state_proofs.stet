@@ -75,12 +75,37 @@ spec fn picks_up_only_by_hand(before: Inventory, after: Inventory, user: Str) ->
   }
 }
 
-// A fetch job never goes straight from one technician to another.
-spec fn takes_no_fetch_over(before: Loans, after: Loans) -> Bool {
+// A fetch job goes straight from one person to another only at the request of its holder or a
+// supervisor, and only while none of its parts is in anyone's hands.
+spec fn passes_fetches_on_request(
+  before: State,
+  after: Loans,
+  user: Str,
+  is_supervisor: Bool,
+) -> Bool {
   every job: Int {
-    if before.row(job)?.stage is some(:claimed(holder))
-        and after.row(job)?.stage is some(:claimed(person)) {
-      person == holder
+    if before.loans.row(job) is some(loan)
+        and loan.stage is :claimed(holder)
+        and after.row(job)?.stage is some(:claimed(person))
+        and person != holder {
+      (holder.id == user or is_supervisor) and every part in loan.parts {
+        before.items.row(part.item)?.place is not some(:carried(_, _, _))
+      }
+    }
+  }
+}
+
+// Likewise for the return of an item that stays in a room.
+spec fn passes_returns_on_request(
+  before: Inventory,
+  after: Inventory,
+  user: Str,
+  is_supervisor: Bool,
+) -> Bool {
+  every id: Text {
+    if before.row(id)?.place is some(:left(_, _, some(holder)))
+        and after.row(id)?.place is some(:left(_, _, some(person))) {
+      person == holder or holder.id == user or is_supervisor
     }
   }
 }

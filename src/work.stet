@@ -94,6 +94,26 @@ pub fn release(edit state: State, job: Int, technician: Person) {
 // Gives a job that someone holds to a colleague, at the request of `user`. `colleague` is none if
 // the person who was named can't take jobs.
 pub fn hand_over(edit state: State, job: Int, colleague: Person?, user: Str, is_supervisor: Bool) {
+  // **A handover changes who holds the job, and nothing else.** A refusal changes nothing.
+  claim if fails { identical(state, old state) }
+  claim if succeeds {
+    find(old state, job) is some(was)
+      and colleague is some(person)
+      and if was.technician()?.id == person.id {
+        identical(state, old state)
+      } else {
+        is_handed_over(old state, state, job, was, person)
+      }
+  }
+
+  // It's refused only for one of these reasons.
+  claim succeeds
+    == (find(old state, job) is some(was)
+      and was.technician() is some(from)
+      and (from.id == user or is_supervisor)
+      and colleague is some(to)
+      and (to.id == from.id or not is_under_way(old state, was)))
+
   found = find(state, job) else fail Refusal.no_such_job
   holder = found.technician() else fail Refusal.not_yours
   if holder.id != user and not is_supervisor { fail Refusal.not_yours }
@@ -115,6 +135,29 @@ pub fn hand_over(edit state: State, job: Int, colleague: Person?, user: Str, is_
 
       state.items.put(id, item.with_returner(taker))
     }
+  }
+}
+
+// Whether any of the job's items is in someone's hands.
+spec fn is_under_way(state: State, job: Job) -> Bool {
+  match job {
+    :fetch(loan) => any part in loan.parts {
+      state.items.row(part.item)?.place is some(:carried(_, _, _))
+    }
+    :bring_back(_, item) => item.place is :carried(_, _, _)
+  }
+}
+
+// The two states differ only in that `taker` has this job.
+spec fn is_handed_over(before: State, after: State, job: Int, was: Job, taker: Person) -> Bool {
+  match was {
+    :fetch(loan) => identical(after, State { ..before, loans: after.loans })
+      and after.loans.differs_only_at(before.loans, job)
+      and after.loans.row(job) == some(Loan { ..loan, stage: :claimed(taker) })
+    :bring_back(id, item) => identical(after, State { ..before, items: after.items })
+      and after.items.differs_only_at(before.items, id)
+      and item.place is :left(room, _, _)
+      and after.items.row(id) == some(Item { ..item, place: :left(room, job, taker) })
   }
 }
 
