@@ -105,9 +105,15 @@ fn main() {
 
   if api.send("/rooms/extra", put(`{"name":"Hall"}`)).status() != some(409) { panic("no quota") }
   repeat("claims", 1, _ => { _ = api.post("/jobs/1/claim", :json(`{}`)) })
+  _ = api.post("/people", :json(`{"name":"una","password":"another password","role":"technician"}`))
+  repeat("handovers", 1, _ => { _ = api.post("/jobs/1/handover", :json(`{"to":"una"}`)) })
 
   _ = exec.stop(server, :kill, 0s)
   server = start()
+  if api.get_json<json.Tree>("/jobs/1").at("technician").text() != "una" {
+    panic("the handover is lost")
+  }
+
   if count(api, "/jobs", "jobs") != 2 * busy_halls { panic("a fault has no job") }
   if count(api, "/faults", "items") != 2 * busy_halls { panic("a fault is lost") }
   if count(api, "/risks?hours=336&limit=1000", "risks") != 1_000 { panic("a risk is missed") }
