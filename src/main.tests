@@ -1150,6 +1150,85 @@ test "when a stopgap is claimed just as another hall needs it whole, only one of
   })
 }
 
+// Adds a store that's this far from hall a, and has a spare.
+fn stock_store(sue: TestClient, seconds: Int) {
+  lay_walkway(sue, "a", "store", seconds)
+  _ = add_microphone(sue, "spare", "xlr", "store")
+}
+
+test "a lecture that waits for a distant spare gets a second fetch, from next door" {
+  with_busy_neighbor((sue, tom) => {
+    stock_store(sue, 1_440)
+    expect fetches(tom) == ["mic-b optics 09:52", "spare optics 10:00"]
+    expect risk_list(sue) == ["optics substitute_unclaimed /jobs/1"]
+
+    was = tom.get("/jobs").body
+    una = hire(sue, "una", "technician")
+    expect una.get("/jobs").body == was
+
+    expect tom.post("/jobs/1/claim", "").text_at("pickups.0.item.id") == "spare"
+    expect board(sue) == ["open mic-b optics", "claimed spare optics"]
+    _ = una.post("/jobs/2/claim", "")
+    expect board(sue) == ["claimed mic-b optics", "claimed spare optics"]
+    carry_out(una, "/jobs/2")
+    expect risk_of(sue, "optics") == "substitute_on_its_way /jobs/1"
+    expect una.get("/jobs/3").text_at("status") == "waiting"
+
+    carry_out(tom, "/jobs/1")
+    expect una.get("/jobs/3").text_at("status") == "open"
+  })
+}
+
+test "a second fetch has to come ten minutes sooner, for a lecture that takes stopgaps" {
+  with_busy_neighbor((sue, tom) => {
+    stock_store(sue, 360)
+    expect fetches(tom) == ["mic-b optics 09:52", "spare optics 10:00"]
+    if each(true, false) {
+      lay_walkway(sue, "a", "store", 359)
+    } else {
+      _ = book_exam(sue, "optics", "a", "09:00", "10:00")
+    }
+
+    expect fetches(tom) == ["spare optics 10:00"]
+  })
+}
+
+test "a second fetch appears when its lecture starts, with no write" {
+  with_busy_neighbor((sue, tom) => {
+    stock_store(sue, 360)
+    _ = book(sue, "optics", "a", "09:15", "10:00")
+    wait_for("09:15", -save_time)
+    expect fetches(tom) == ["spare optics 10:00"]
+    wait_for("09:15", save_time)
+    expect fetches(tom) == ["mic-b optics 09:52", "spare optics 10:00"]
+  })
+}
+
+test "another lecture's stopgap goes before a second fetch" {
+  with_busy_neighbor((sue, tom) => {
+    stock_store(sue, 360)
+    lay_walkway(sue, "b", "d", 60)
+    _ = book(sue, "drama", "d", "09:00", "10:00")
+    _ = add_microphone(sue, "mic-d", "xlr", "d")
+    _ = sue.post("/items/mic-d/fault", `{}`)
+    expect fetches(tom) == ["spare optics 10:00", "mic-b drama 09:52"]
+  })
+}
+
+test "a second fetch is lent whole if it can be, and is withdrawn once the first is collected" {
+  with_busy_neighbor((sue, tom) => {
+    stock_store(sue, 360)
+    _ = tom.post("/jobs/1/claim", "")
+    _ = sue.delete("/lectures/botany")
+    expect fetches(tom) == ["mic-b optics 10:00", "spare optics 10:00"]
+    expect tom.get("/jobs/2").text_at("status") == "open"
+    expect risk_list(sue) == ["optics substitute_on_its_way /jobs/1"]
+
+    expect collect(tom, "/jobs/1", "spare").status() == 200
+    expect fetches(tom) == ["spare optics 10:00"] and tom.get("/jobs/2").status() == 404
+  })
+}
+
 type Shift { sue: TestClient, tom: TestClient, una: TestClient, vic: TestClient }
 
 // It's 09:10, and hall a's microphone is broken in Optics, which ends at 10:00. Tom has just
