@@ -1,10 +1,11 @@
 // Checks who was given which substitute, by trying every chain of items. It follows NOTES.md: the
 // most urgent lecture takes its nearest substitute, and the next chooses from what's left. Those
-// that are still without then take a second turn, at stopgaps.
+// that are still without then take a turn at stopgaps. Those that are kept waiting have a last one,
+// at second fetches, which can't change what the earlier turns gave.
 import random { Rng }
 import ./dispatch
 import ./fittings { Fitting }
-import ./helpers { adapter, at, break_item, lecture, microphone }
+import ./helpers { adapter, at, break_item, lecture, microphone, person }
 import ./loans { Loan }
 import ./plain { part_ids }
 import ./risks
@@ -12,8 +13,10 @@ import ./rooms { Room }
 import ./state { State }
 import ./timetable { Lecture }
 import ./walking { Walkway }
+import ./work
 
-data Need { broken: Text, lecture: Lecture, is_second_turn: Bool = false }
+type Turn = whole | stopgap | second_fetch
+data Need { broken: Text, lecture: Lecture, turn: Turn = :whole }
 
 // An item that could be lent for a need. `walk` is from its room to the lecture's.
 data Spare { id: Text, fitting: Fitting, room: Text, walk: Duration, leave_by: Moment }
@@ -30,7 +33,7 @@ pub fn is_fair(state: State, now: Moment) -> Bool {
   }
 
   needs.sort_by(need => (max(need.lecture.starts, now), not need.lecture.is_streamed))
-  turns = needs + needs.map(need => Need { ..need, is_second_turn: true })
+  turns = Turn.all.flat_map(turn => needs.map(need => Need { ..need, turn }))
   explains(
     state,
     now,
@@ -45,6 +48,8 @@ fn explains(state: State, now: Moment, turns: [Need], settled: [Loan]) -> Bool {
   need = turns.first()
     else return settled.size == every_loan.size and settled.all(loan => every_loan.has(loan))
 
+  if need.turn is :second_fetch { return explains_second_fetch(state, now, turns, settled) }
+
   Lecture { room: hall, ends, .. } = need.lecture
   coming = settled.filter(loan => comes_for(state, loan, need))
   if coming.any(loan => ends <= loan.until) { return explains(state, now, turns[1..], settled) }
@@ -54,7 +59,7 @@ fn explains(state: State, now: Moment, turns: [Need], settled: [Loan]) -> Bool {
     return lasting.any(loan => explains(state, now, turns[1..], kept_on(settled, loan, ends)))
   }
 
-  if need.is_second_turn { return explains_stopgaps(state, now, turns, settled) }
+  if need.turn is :stopgap { return explains_stopgaps(state, now, turns, settled) }
 
   spares = spares_for(state, now, hall, ends, settled.flat_map(part_ids))
   choices(spares, state.part(need.broken).fitting, ends - now)
@@ -85,6 +90,29 @@ fn explains_stopgaps(state: State, now: Moment, turns: [Need], settled: [Loan]) 
     from,
     now,
   }).any(chain => explains_choice(state, now, turns, settled, chain, end_of(chain, need.lecture)))
+}
+
+// The same for a turn at a second fetch.
+fn explains_second_fetch(state: State, now: Moment, turns: [Need], settled: [Loan]) -> Bool {
+  need = turns[0]
+  Lecture { room: hall, starts, ends, takes_stopgaps, .. } = need.lecture
+  coming = settled.filter(loan => comes_for(state, loan, need))
+  if now < starts or not takes_stopgaps or coming.size != 1 or coming[0].until < ends {
+    return explains(state, now, turns[1..], settled)
+  }
+
+  var first_takes = 0s
+  for room in Set.of(part_ids(coming[0]).filter_map(id => state.part(id).room())) {
+    first_takes += plain.walk(state, hall, room) * 2
+  }
+
+  spares = spares_for(state, now, hall, now, settled.flat_map(part_ids))
+  sooner = chains(spares, state.part(need.broken).fitting)
+    .filter(chain => round_trips(chain) + 10m <= first_takes)
+  best = Wait { lecture: need.lecture, from: starts, now }.best_in_one_room(sooner)
+  if best.is_empty() { return explains(state, now, turns[1..], settled) }
+
+  best.any(chain => explains_choice(state, now, turns, settled, chain, end_of(chain, need.lecture)))
 }
 
 // The same if this turn takes `chain` until then, or takes nothing if that's empty.
@@ -128,15 +156,19 @@ fn Wait.use_of(self, chain: Chain) -> Duration {
 // What may be chosen as a stopgap. An empty chain stands for none.
 fn stopgap_choices(spares: [Spare], wanted: Fitting, wait: Wait) -> List<Chain> {
   every_chain = chains(spares, wanted)
-  together = every_chain.filter(chain => is_in_one_room(chain) and wait.use_of(chain) >= 10m)
-  if together.map(chain => wait.rank(chain)).min() is some(best) {
-    return together.filter(chain => wait.rank(chain) == best)
-  }
+  together = wait.best_in_one_room(every_chain)
+  if not together.is_empty() { return together }
 
   tried = nearest(every_chain.filter(chain => chain.all(spare => wait.use_of([spare]) >= 10m)))
   var allowed = tried.filter(chain => wait.use_of(chain) >= 10m)
   if tried.is_empty() or allowed.size < tried.size { allowed.push([]) }
   allowed
+}
+
+fn Wait.best_in_one_room(self, candidates: [Chain]) -> List<Chain> {
+  together = candidates.filter(chain => is_in_one_room(chain) and @use_of(chain) >= 10m)
+  best = together.map(chain => @rank(chain)).min()
+  together.filter(chain => some(@rank(chain)) == best)
 }
 
 fn Wait.rank(self, chain: Chain) -> (Duration, Duration, Int) {
@@ -314,6 +346,70 @@ test "the plan doesn't go out of date before its alarm" (seed: u64) {
       now = state.alarm.get(0) else break
       dispatch.run(edit state, now - 1us)
       expect state.loans.all().to_list() == planned
+    }
+  }
+}
+
+// Eight rooms that are up to twelve minutes from the next. Three halls have long lectures and
+// faults, the others are needed sooner or later, and the last is a store.
+fn sprawling_campus(edit rng: Rng) -> State {
+  var state = State {}
+  for room in 0..8 {
+    state.rooms.put("{room}", Room { name: "Room" })
+    if room > 0 {
+      walkway = Walkway { seconds: rng.below(if room < 6 { 4 } else { 13 }) * 60 }
+      state.walkways.put(walking.key("{room}", "{rng.below(room)}"), walkway)
+    }
+
+    if room == 7 { continue }
+
+    var starts = if room < 3 { (rng.below(20) - 10) * 1m } else { rng.below(90) * 1m }
+    for nth in 0..2 {
+      ends = starts + (25 + rng.below(50)) * 1m
+      new = lecture("{room}", starts, ends, rng.below(2) == 0)
+      state.lectures.put("{room}-{nth}", Lecture { ..new, takes_stopgaps: rng.below(6) > 0 })
+      starts = ends
+    }
+  }
+
+  for id in 0..16 {
+    home = "{if id < 3 { id } else { min(3 + rng.below(6), 7) }}"
+    item = if id >= 3 and rng.below(4) == 0 {
+      adapter(home, "trs", "xlr")
+    } else {
+      microphone(home, if rng.below(3) == 0 { "trs" } else { "xlr" })
+    }
+
+    state.items.insert("{id}", item)
+    if id < 3 { break_item(edit state, "{id}") }
+  }
+
+  state
+}
+
+// Claims some fetch, or collects a part of it, or delivers it.
+fn advance_a_fetch(edit state: State, edit rng: Rng, now: Moment) {
+  job = rng.choice(state.loans.all().keys()) else return
+  :fetch(loan) = work.find(state, job) else return
+  if loan.stage is :proposed { return work.claim_job(edit state, job, person("tom")) }
+
+  id = part_ids(loan).first_where(id => state.part(id).room() is not none)
+    else return work.deliver(edit state, job, person("tom"))
+  work.collect(edit state, job, id, person("tom"), now) catch :too_late {}
+}
+
+test "no lecture is kept waiting for what it could have sooner, and none pays for that" (
+  seed: u64,
+) {
+  set_time_limit(120s)
+  var rng = random.new(seed)
+  for _ in 0..5 {
+    var state = sprawling_campus(edit rng)
+    for minute in 0..40 by 4 {
+      now = at(minute * 1m)
+      dispatch.run(edit state, now)
+      expect is_fair(state, now)
+      advance_a_fetch(edit state, edit rng, now)
     }
   }
 }
