@@ -1,7 +1,7 @@
 # Notes
 
 ## Open questions about the spec
-None.
+- May a second fetch use an item that has an open return job? It does, as any loan may. That return stays open until the second fetch is claimed, and whichever of the two is claimed first has the item.
 
 ## Rules that must always hold
 1. Nothing is borrowed unless there is time to return it before its own hall needs it.
@@ -21,6 +21,7 @@ None.
 15. Every stopgap can be home and set up before its own hall needs it.
 16. A job that's handed over is never open in between, and is never planned afresh because of the handover.
 17. A job goes straight from one person to another only by a handover that its holder or a supervisor asked for.
+18. A second fetch that nobody has claimed never costs any lecture a substitute or a stopgap.
 
 ## Other rules
 - A hall needs all of its own items during each of its lectures. Spares belong in a room with no lectures, such as a store. A cupboard inside a hall is a room of its own, 0 seconds away.
@@ -36,7 +37,7 @@ None.
 - A handover is refused with 404 if the job is gone or called off, even by the clock while changes can't be saved. Then come `not_yours`, `unknown_technician` and `carrying`, in that order.
 - A job can't be handed over once any of its items has been collected (`carrying`), since the colleague hasn't picked that up (rule 5). Handing it to its own holder still succeeds, and changes nothing.
 - A lecture in progress doesn't take what's claimed or delivered for a later one, though that may sit in an empty hall for an hour.
-- An unclaimed fetch job is for the first lecture that no other loan covers, that has no other open fetch for the item, and whose end its round trips beat. That lecture decides its place in the list. If it goes out of reach while changes can't be saved, the job is hidden until they can.
+- Apart from a second fetch, an unclaimed fetch job is for the first lecture that no other loan covers, that has no other open fetch for the item, and whose end its round trips beat. That lecture decides its place in the list. If it goes out of reach while changes can't be saved, the job is hidden until they can.
 - A claimed fetch with a part still to collect is timed as the walk from the farthest room that has one, plus a round trip to each other such room. It can reach a lecture only if that walking, begun now, would be over before both the lecture and the loan end. One whose parts are all collected isn't timed.
 - A claimed fetch stays with its lecture until that ends, is canceled or is out of reach, by the clock alone or after any change. It then passes to the first later lecture that it can reach, with the same technician, or is called off. The lecture that it left is planned afresh. While changes can't be saved, it's still shown for the right lecture or hidden, but its parts aren't freed.
 - A claimed job follows its lecture when that's moved, so long as it's in the same hall and starts before the loan ends. Otherwise the lecture counts as canceled.
@@ -58,6 +59,8 @@ None.
 - A whole loan becomes a stopgap if it's cut short, or if a lecture is moved or lengthened so that it ends partway through.
 - A change that brings a claimed fetch's end forward, to before its lecture's end, calls it off unless it would still give ten minutes' use after its remaining walk. Otherwise the ten minutes don't matter once it's claimed. Of the lecture's other stopgaps, only those that ended before it count, so it isn't called off for the sake of its own relief.
 - A lecture with a stopgap goes on looking for a whole substitute or a further stopgap. A stopgap ends, or its fetch is called off, as soon as a delivered substitute for that item will stay longer.
+- Second fetches are planned last, in the same order. The first fetch is timed as a round trip to each room that still has a part to collect, even if it's claimed. The second is chosen as a stopgap is, from those that lie in one room and come at least ten minutes sooner. It has to give ten minutes' use, even if it's lent whole.
+- An unclaimed second fetch is one of its fault's `substitutes`, but covers no lecture and isn't kept on. Once it's claimed it's a loan like any other. If it's whole, an unclaimed first fetch is then withdrawn, and a claimed one goes on.
 - If a broken item has stopgaps but no whole substitute for a lecture, the one that stays longest gives the risk's reason. Between two that stay as long, a delivered one goes before a claimed one.
 - If a hall's item is mended but not yet home while a stopgap stands in, the risk has its return's reason, with `covered_until` added. If the return is claimed and in time, the lecture isn't at risk.
 - A lecture with `stopgaps` false is offered none, and none is kept on for it. One that's already claimed or delivered stays, and its end still follows the timetable.

@@ -4,7 +4,7 @@ import server/store
 import ./fittings { Fitting }
 import ./items
 import ./lenders { Found, Lenders }
-import ./loans { Loan, Part, collection_time, least_use, leave_by }
+import ./loans { Loan, Part, collection_time, least_gain, least_use, leave_by }
 import ./promises { all_fit, same_substitute, share_nothing }
 import ./state { State }
 import ./timetable { Lecture, has_no_overlap }
@@ -41,7 +41,10 @@ pub AlarmIndexes is store.Indexes<Int, Moment> {
 }
 
 // A lecture that needs a substitute for a broken item.
-data Need { broken: Text, fitting: Fitting, lecture: Lecture }
+data Need { broken: Text, fitting: Fitting, lecture_id: Text, lecture: Lecture }
+
+// What an unclaimed job is for. It keeps its id from one plan to the next while this is the same.
+data Purpose { broken: Text, planned_for: Text, is_second_fetch: Bool }
 
 spec fn Need.is_real(self, inventory: items.Inventory) -> Bool {
   inventory.row(@broken) is some(item) and item.fitting == @fitting
@@ -78,8 +81,8 @@ fn coming_needs(state: State, now: Moment) -> List<Need> {
 
   var needs = List<Need>()
   for (broken, item) in items.broken(state.items) {
-    for (_, lecture) in timetable.coming(state.lectures, item.home, now, lectures_ahead) {
-      needs.push(Need { broken, fitting: item.fitting, lecture })
+    for (lecture_id, lecture) in timetable.coming(state.lectures, item.home, now, lectures_ahead) {
+      needs.push(Need { broken, fitting: item.fitting, lecture_id, lecture })
     }
   }
 
@@ -124,7 +127,7 @@ fn plan(edit state: State, needs: [Need], now: Moment) -> Moment? {
       if state.loans.row(job) is some(loan) { lenders.withholds(loan.parts) }
     }
 
-    Need { broken, fitting, lecture } = need
+    Need { broken, fitting, lecture, .. } = need
     if stretch_loan(edit state, need, now) or not lecture.takes_stopgaps { continue }
 
     keep_on_as_stopgap(edit state, need, now)
@@ -133,20 +136,56 @@ fn plan(edit state: State, needs: [Need], now: Moment) -> Moment? {
     propose(edit state, job_ids, need, found, now)
   }
 
+  // Second fetches get only what no other job needs.
+  for need in needs {
+    invariant if was_consistent { all_fit(state.items, state.loans) }
+    invariant if was_consistent { share_nothing(state.loans) }
+    invariant if was_consistent { state.can_honor_all(now) }
+    invariant every job: Int {
+      if state.loans.row(job) is some(loan) { lenders.withholds(loan.parts) }
+    }
+
+    Need { fitting, lecture, .. } = need
+    if now < lecture.starts or not lecture.takes_stopgaps { continue }
+
+    wait = wait_for_only_substitute(state, edit walks, need, now) else continue
+    if wait < least_gain { continue }
+
+    found = lenders.borrow_stopgap(edit walks, fitting, lecture, now, within: wait - least_gain)
+      else continue
+    propose(edit state, job_ids, need, found, now, is_second_fetch: true)
+  }
+
   // A delivered loan that was just kept on may outlast a stopgap, whose parts are then free.
   // allow(may-not-terminate): each round ends a claimed or delivered loan, and makes none
   if end_relieved(edit state) { plan(edit state, needs, now) } else { lenders.good_until }
 }
 
+// If all that the lecture has is one whole substitute, returns the round trips to the rooms where
+// that has a part to collect.
+fn wait_for_only_substitute(state: State, edit walks: Walks, need: Need, now: Moment) -> Duration? {
+  [(_, loan)] = state.covering(need.broken, need.lecture, now) else return none
+  if not state.stopgaps(need.broken, need.lecture, now).is_empty() { return none }
+
+  walks.round_trips(loan.hall, state.rooms_to_visit(loan))
+}
+
 fn propose(
   edit state: State,
-  job_ids: Map<(Text, Text), Int>,
+  job_ids: Map<Purpose, Int>,
   need: Need,
   found: Found,
   now: Moment,
+  is_second_fetch: Bool = false,
 ) {
-  (planned_for, lecture) = first_to_serve(state, need, now + found.fetch_time, now)
-  id = job_ids.get((need.broken, planned_for)) else state.new_job_id()
+  (planned_for, lecture) = if is_second_fetch {
+    (need.lecture_id, need.lecture)
+  } else {
+    first_to_serve(state, need, now + found.fetch_time, now)
+  }
+
+  id = job_ids.get(Purpose { broken: need.broken, planned_for, is_second_fetch })
+    else state.new_job_id()
   state.loans.insert(id, Loan {
     broken: need.broken,
     hall: need.lecture.room,
@@ -155,13 +194,14 @@ fn propose(
     parts: found.parts,
     until: found.until,
     is_stopgap: found.until < need.lecture.ends,
+    is_second_fetch,
     claim_by: min(found.lapses, lecture.ends - found.fetch_time),
   })
 }
 
 // The first lecture that a substitute for this need can serve. That may be the one before the
-// need's own, since the search doesn't try every combination for each lecture. But no lecture gets
-// a second open fetch.
+// need's own, since the search doesn't try every combination for each lecture. But it passes over
+// one that has an open fetch already.
 fn first_to_serve(state: State, need: Need, arrives: Moment, now: Moment) -> (Text, Lecture) {
   others = loans.standing_in_for(state.loans, need.broken)
   timetable.between(state.lectures, need.lecture.room, arrives, need.lecture.ends)
@@ -173,8 +213,8 @@ fn first_to_serve(state: State, need: Need, arrives: Moment, now: Moment) -> (Te
 }
 
 // A loan that nobody has claimed is planned afresh each time, so a more urgent need can take its
-// parts. Returns their ids by broken item and lecture, so that each job can keep its own.
-fn withdraw_proposals(edit state: State) -> Map<(Text, Text), Int> {
+// parts. Returns their ids, so that each job can keep its own.
+fn withdraw_proposals(edit state: State) -> Map<Purpose, Int> {
   claim only_plans(old state, state)
   claim every job: Int {
     if state.loans.row(job) is some(loan) {
@@ -182,11 +222,12 @@ fn withdraw_proposals(edit state: State) -> Map<(Text, Text), Int> {
     }
   }
 
-  var job_ids = Map<(Text, Text), Int>()
+  var job_ids = Map<Purpose, Int>()
   for (id, loan) in state.loans.all().to_list() {
     if loan.stage is not :proposed { continue }
 
-    job_ids[(loan.broken, loan.planned_for)] = id
+    Loan { broken, planned_for, is_second_fetch, .. } = loan
+    job_ids[Purpose { broken, planned_for, is_second_fetch }] = id
     state.loans.remove(id)
   }
 

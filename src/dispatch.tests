@@ -567,3 +567,62 @@ test "a substitute that's gathered as a stopgap is lent whole if it can be" {
   state.lectures.put("chemistry", lecture("c", 50m, 1h))
   expect loans_at(edit state, 0m) == ["c: mic-b until 60", "a: mic-d+plug until 30"]
 }
+
+// The corridor with a spare in the store, which is a round trip of twenty minutes away. Hall b's
+// microphone can stay until 32, and hall c's until 50.
+fn waiting_for_store() -> State {
+  var state = busy_corridor(40m, 1h)
+  state.items.put("spare", microphone("store"))
+  state
+}
+
+test "a second fetch is the stopgap with the most use, of those that come ten minutes sooner" {
+  var state = waiting_for_store()
+  state.walkways.put(("c", "store"), walking.Walkway { seconds: 300 })
+  expect loans_at(edit state, 0m) == ["a: spare until 60", "a: mic-c until 50"]
+
+  state.walkways.put(("c", "store"), walking.Walkway { seconds: 299 })
+  expect loans_at(edit state, 20m) == ["a: spare until 60", "a: mic-b until 32"]
+  expect state.loans.all().keys() == [1, 2] and state.alarm.get(0) == at(20m + 1us)
+  expect loans_at(edit state, 20m + 1us) == ["a: spare until 60"]
+}
+
+test "a second fetch is never gathered from several rooms" {
+  var state = waiting_for_store()
+  state.items.put("mic-b", microphone("b", "trs"))
+  state.items.put("mic-c", adapter("c", "trs", "xlr"))
+  expect loans_at(edit state, 0m) == ["a: spare until 60"]
+}
+
+test "the first fetch is timed by the rooms where it still has a part to collect" {
+  var state = waiting_for_store()
+  state.items.put("spare", microphone("store", "trs"))
+  state.items.put("mic-c", adapter("store", "trs", "xlr"))
+  work.put_down(edit state, "mic-c", "c")
+  expect loans_at(edit state, 0m) == ["a: spare+mic-c until 60", "a: mic-b until 32"]
+
+  work.claim_job(edit state, 2, person("tom"))
+  (collected, expected) = each(("mic-c", 2), ("spare", 1))
+  work.collect(edit state, 2, collected, person("tom"), at(0m))
+  expect loans_at(edit state, 0m).size == expected
+}
+
+test "a second fetch is kept on for the next lecture only once it's claimed" {
+  var state = waiting_for_store()
+  for id in ["mic-b", "mic-c"] { state.items.remove(id) }
+  state.lectures.put("optics", lecture("a", 0m, 30m))
+  state.lectures.put("stocktaking", lecture("store", 45m, 2h))
+  run(edit state, at(0m))
+  work.claim_job(edit state, 1, person("tom"))
+  state.items.put("mic-c", microphone("c"))
+  expect loans_at(edit state, 0m) == ["a: spare until 30", "a: mic-c until 30"]
+
+  // The next lecture's own job comes first, so there's nothing left for a second fetch.
+  state.lectures.put("second", lecture("a", 30m, 45m))
+  if each(true, false) {
+    expect jobs_at(edit state, 0m) == ["spare for optics", "mic-c for second"]
+  } else {
+    work.claim_job(edit state, 2, person("tia"))
+    expect loans_at(edit state, 0m) == ["a: spare until 30", "a: mic-c until 45"]
+  }
+}

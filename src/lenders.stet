@@ -23,8 +23,15 @@ data Offer {
 // A substitute that has been found. It's no longer worth fetching once it `lapses`.
 pub data Found { parts: List<Part>, until: Moment, fetch_time: Duration, lapses: Moment }
 
-// The time that a stopgap is wanted for, in a hall that has these walks to each room.
-data Gap { walk_to: List<Duration?>, now: Moment, from: Moment, ends: Moment }
+// The time that a stopgap is wanted for, in a hall that has these walks to each room. Its round
+// trip may take `longest_trip` at most.
+data Gap {
+  walk_to: List<Duration?>,
+  now: Moment,
+  from: Moment,
+  ends: Moment,
+  longest_trip: Duration,
+}
 
 // What can be borrowed at one moment. An offer's position is its part in `stock` and `shelves`.
 pub type Lenders {
@@ -186,13 +193,15 @@ pub fn Lenders.borrow(
 }
 
 // Takes the parts of a stopgap for a lecture that has no cover from `from`. If they're
-// gathered from several rooms, they may turn out to last the whole lecture.
+// gathered from several rooms, they may turn out to last the whole lecture. So may those for a
+// second fetch, which have to lie in one room, and be fetched `within` that time.
 pub fn Lenders.borrow_stopgap(
   edit self,
   edit walks: Walks,
   wanted: Fitting,
   lecture: Lecture,
   from: Moment,
+  within: Duration? = none,
 ) -> Found? {
   proved require lecture.takes_stopgaps
 
@@ -228,10 +237,19 @@ pub fn Lenders.borrow_stopgap(
 
   claim identical(walks.walkways, old walks.walkways)
 
-  gap = Gap { walk_to: walks.to_each(lecture.room, @rooms), now: @now, from, ends: lecture.ends }
+  gap = Gap {
+    walk_to: walks.to_each(lecture.room, @rooms),
+    now: @now,
+    from,
+    ends: lecture.ends,
+    longest_trip: within else forever,
+  }
+
   if not @has_any(wanted, offer => offer.use(gap) is not none) { return none }
 
   in_one_room = @best_in_one_room(wanted, gap)
+  if in_one_room is none and within is not none { return none }
+
   chosen =
     in_one_room else try @stock.nearest(wanted, part => @offers[part].walk_for(gap, least_use))
 
@@ -343,10 +361,11 @@ fn Offer.end(self, gap: Gap) -> Moment? {
   if latest < gap.ends { latest - collection_time } else { gap.ends }
 }
 
-// The use that it would give by itself, or none if that's too little.
+// The use that it would give by itself, or none if that's too little or would begin too late.
 fn Offer.use(self, gap: Gap) -> Duration? {
-  use = (try @end(gap)) - max(gap.from, gap.now + (try gap.walk_to[@room]) * 2)
-  if use >= least_use { use } else { none }
+  round_trip = (try gap.walk_to[@room]) * 2
+  use = (try @end(gap)) - max(gap.from, gap.now + round_trip)
+  if use >= least_use and round_trip <= gap.longest_trip { use } else { none }
 }
 
 // How far away it is, or none unless it would give this much use.

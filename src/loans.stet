@@ -14,6 +14,10 @@ pub const collection_time = 2m
 // A stopgap that would be of use for less than this isn't worth fetching.
 pub const least_use = 10m
 
+// A lecture in progress that's waiting for a whole substitute gets a *second fetch* beside that, if
+// it would arrive this much sooner.
+pub const least_gain = 10m
+
 // `walk_home` is from the borrowing hall to the item's own.
 pub data Part { item: Text, walk_home: Duration }
 
@@ -35,7 +39,11 @@ pub data Loan {
   walk_left: Duration? = none,
   // Whether `until` was partway through a lecture when the dispatcher last ran.
   is_stopgap: Bool = false,
+  is_second_fetch: Bool = false,
 }
+
+// Until a second fetch is claimed, no other job and no risk takes account of it.
+pub fn Loan.is_tentative(self) -> Bool { @is_second_fetch and @stage is :proposed }
 
 // Whether it's too late to claim the job, or to collect the rest of it for any lecture. The
 // dispatcher then removes it, but may be held up.
@@ -106,7 +114,9 @@ pub fn Loan.deadline(self, lectures: Timetable, now: Moment) -> Moment {
 
 // Whether the substitute is in its hall, or is being fetched for this lecture or an earlier one.
 pub fn Loan.comes_for(self, lecture: Lecture, lectures: Timetable, now: Moment) -> Bool {
-  @lecture(lectures, now) is some((_, first)) and first.starts <= lecture.starts
+  not @is_tentative()
+    and @lecture(lectures, now) is some((_, first))
+    and first.starts <= lecture.starts
 }
 
 // The technician who has its fetch job.
@@ -140,6 +150,12 @@ pub LoanIndexes is store.Indexes<Int, Loan> {
 pub type Loans = store.Table<Int, Loan, store.InMemory, LoanIndexes>
 
 pub fn holding(loans: Loans, item: Str) -> (Int, Loan)? { loans.find(it => it.part, item) }
+
+// The loan that this item's return has to wait for.
+pub fn detaining(loans: Loans, item: Str) -> Loan? {
+  (_, loan) = try holding(loans, item)
+  if loan.is_tentative() { none } else { loan }
+}
 
 pub fn standing_in_for(loans: Loans, broken: Str) -> List<(Int, Loan)> {
   loans.all_with_key(it => it.broken, broken).to_list()

@@ -896,7 +896,7 @@ test "a lecture isn't said to have no substitute just because the dispatcher is 
 
     set_disk_fault(:ok)
     wait(minute * 2)
-    expect risk_list(sue) == ["optics substitute_unclaimed /jobs/2"]
+    expect risk_list(sue) == ["optics substitute_unclaimed /jobs/3"]  // Job 2 was a second fetch.
   })
 }
 
@@ -988,8 +988,11 @@ test "the stopgap with the most use is offered, unless the lecture opts out or o
 
     lay_walkway(sue, "a", "store", 600)
     _ = add_microphone(sue, "spare", "xlr", "store")
-    if each(false, true) { _ = book(sue, "optics", "a", "09:00", "10:00") }
     expect fetches(tom) == ["spare optics 10:00"]
+    expect risk_list(sue) == ["optics substitute_unclaimed /jobs/2"]
+
+    _ = book(sue, "optics", "a", "09:00", "10:00")
+    expect fetches(tom) == ["mic-c optics 09:50", "spare optics 10:00"]
     expect risk_list(sue) == ["optics substitute_unclaimed /jobs/2"]
   })
 }
@@ -1226,6 +1229,34 @@ test "a second fetch is lent whole if it can be, and is withdrawn once the first
 
     expect collect(tom, "/jobs/1", "spare").status() == 200
     expect fetches(tom) == ["spare optics 10:00"] and tom.get("/jobs/2").status() == 404
+  })
+}
+
+test "an item's return waits for a second fetch only once that's claimed" {
+  with_busy_neighbor((sue, tom) => {
+    stock_store(sue, 1_440)
+    _ = sue.put("/items/mic-b/room", `{"room":"a"}`)
+    expect board(sue) == ["open mic-b optics", "open spare optics", "open mic-b botany"]
+    (fetch, back) = ("/jobs/4", "/jobs/3")
+    if each(true, false) {
+      expect tom.post("{back}/claim", "").text_at("status") == "claimed"
+      expect fetches(tom) == ["spare optics 10:00"]
+    } else {
+      expect tom.post("{fetch}/claim", "").text_at("kind") == "fetch"
+      expect tom.get(back).text_at("status") == "waiting"
+    }
+  })
+}
+
+test "a claimed second fetch keeps its id and its place when it's released, even after a crash" {
+  with_busy_neighbor((sue, tom) => {
+    stock_store(sue, 1_440)
+    was = tom.get("/jobs").body
+    expect tom.post("/jobs/2/claim", "").status() == 200
+    kill()
+    start([])
+    expect tom.post("/jobs/2/release", "").status() == 204
+    expect tom.get("/jobs").body == was
   })
 }
 

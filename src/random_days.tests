@@ -25,9 +25,11 @@ const item_count = 18
 
 // The test keeps its own record of each item's room or carrier in `whereabouts`, and of the lecture
 // that each fetch job is for in `job_lectures`. `timed_from` is where an item's walk home begins,
-// and `holders` is who has each job.
+// and `holders` is who has each job. On a sprawling day the store is far away, the lectures are
+// long, and most items are microphones.
 type Day {
   rng: Rng,
+  is_sprawling: Bool,
   state: State = State {},
   time: Duration = 0s,
   technicians: List<Text> = ["tom", "tia"],
@@ -42,8 +44,8 @@ type Day {
 fn Day.pick(edit self, choices: [Text]) -> Text { choices[@rng.below(choices.size)] }
 fn Day.now(self) -> Moment { at(@time) }
 
-fn Day.new(seed: u64) -> Day {
-  var day = Day { rng: random.new(seed) }
+fn Day.new(seed: u64, is_sprawling: Bool) -> Day {
+  var day = Day { rng: random.new(seed), is_sprawling }
   for room in room_ids { day.state.rooms.put(room, Room { name: "Room" }) }
   for i in 1..room_ids.size { day.lay_walkway(room_ids[i - 1], room_ids[i]) }
   for i in 0..item_count { day.add_item("{i}") }
@@ -53,6 +55,8 @@ fn Day.new(seed: u64) -> Day {
 fn Day.add_item(edit self, id: Str) {
   (home, plug) = (@pick(room_ids), @pick(plugs))
   item = match @rng.below(9) {
+    0..=6 if @is_sprawling => microphone(home, if plug == "usb" { "xlr" } else { plug })
+    _ if @is_sprawling => adapter(home, "trs", "xlr")
     0..=3 => microphone(home, plug)
     4..=5 => Item { fitting: Fitting { intake: :device("camera"), plug }, home }
     else => adapter(home, @pick(plugs), plug)
@@ -70,7 +74,8 @@ fn Day.note_room(edit self, id: Str, room: Str) {
 
 fn Day.lay_walkway(edit self, a: Str, b: Str) {
   if a != b {
-    @state.walkways.put(walking.key(a, b), Walkway { seconds: @rng.below(5) * 60 })
+    detour = if @is_sprawling and (a == "store" or b == "store") { 480 } else { 0 }
+    @state.walkways.put(walking.key(a, b), Walkway { seconds: detour + @rng.below(5) * 60 })
   }
 }
 
@@ -157,7 +162,8 @@ fn Day.enable_technician(edit self) {
 
 fn Day.book(edit self, hall: Str) {
   (id, starts) = ("{@rng.below(20)}", @time + @rng.below(100) * 1m)
-  new = lecture(hall, starts, starts + (10 + @rng.below(50)) * 1m, @rng.below(2) == 0)
+  length = (10 + @rng.below(50)) * if @is_sprawling { 2m } else { 1m }
+  new = lecture(hall, starts, starts + length, @rng.below(2) == 0)
   _ = timetable.book(edit @state.lectures, id, Lecture { ..new, takes_stopgaps: @rng.below(6) > 0 })
 }
 
@@ -169,11 +175,12 @@ fn Day.wait(edit self, time: Duration) {
   expect earlier.loans.all().to_list() == @state.loans.all().to_list()
 }
 
-// Takes the next step of some job, whether or not it's this user's.
+// Takes the next step of some job. Half of the time it's one of this user's, if they have any.
 fn Day.work(edit self, user: Str) {
   jobs =
     List.filled_by(@state.last_job_id, i => i + 1).filter(job => work.find(@state, job) is not none)
-  job = @rng.choice(jobs) else return
+  own = jobs.filter(job => @holders.get(job) == some(user))
+  job = @rng.choice(if own.is_empty() or @rng.below(2) == 0 { jobs } else { own }) else return
   found = work.find(@state, job) else panic("it was just found")
   (ids, to): (List<Text>, Text) = match found {
     :fetch(loan) => (loan.parts.map(part => part.item), loan.hall)
@@ -444,10 +451,11 @@ fn Day.lectures_in(self, hall: Str) -> List<(Text, Lecture)> {
 }
 
 // The loans for this item that last through the lecture, and are in the hall or are being fetched
-// for that lecture or an earlier one.
+// for that lecture or an earlier one. A second fetch counts only once it's claimed.
 fn Day.covering(self, broken: Str, lecture: Lecture) -> List<(Int, Loan)> {
   @state.loans.all().to_list().filter(((job, loan)) => {
     loan.broken == broken
+      and not is_only_offered(loan)
       and lecture.ends <= loan.until
       and (loan.stage is :delivered or @job_lectures[job].1.starts <= lecture.starts)
   })
@@ -457,6 +465,7 @@ fn Day.covering(self, broken: Str, lecture: Lecture) -> List<(Int, Loan)> {
 fn Day.stopgaps(self, broken: Str, lecture: Lecture) -> List<(Int, Loan)> {
   found = @state.loans.all().to_list().filter(((job, loan)) => {
     loan.broken == broken
+      and not is_only_offered(loan)
       and lecture.starts < loan.until < lecture.ends
       and (loan.stage is :delivered or @job_lectures[job].1.starts <= lecture.starts)
   })
@@ -465,6 +474,8 @@ fn Day.stopgaps(self, broken: Str, lecture: Lecture) -> List<(Int, Loan)> {
     ((_, loan)) => (loan.until, loan.stage is not :proposed, loan.stage is :delivered)
   )
 }
+
+fn is_only_offered(loan: Loan) -> Bool { loan.is_second_fetch and loan.stage is :proposed }
 
 // Each fetch job is shown for the lecture that it should be, and the most urgent comes first.
 fn Day.check_jobs(edit self, before: State) {
@@ -478,7 +489,12 @@ fn Day.check_jobs(edit self, before: State) {
   expect fetches.size == @state.loans.all().values().count(loan => loan.stage is not :delivered)
   for job in fetches {
     loan = @state.loans.get(job.id) else panic("a fetch job has a loan")
-    expected = if loan.stage is :proposed {
+    expected = if is_only_offered(loan) {
+      (_, running) = @job_lectures[job.id]
+      expect @covering(loan.broken, running) is [(first, _)]
+        and fetches.find_where(each => each.id == first) == fetches.find(job).map(at => at + 1)
+      @lectures_in(loan.hall).first_where(((_, next)) => next.starts <= @now())
+    } else if loan.stage is :proposed {
       @first_to_serve(job.id, loan)
     } else {
       @claimed_for(before.loans.get(job.id) else panic("it was offered first"), earlier[job.id])
@@ -548,7 +564,9 @@ fn Day.check_return(self, job: JobView, id: Str, item: Item) {
 }
 
 fn Day.loan_of(self, id: Str) -> Loan? {
-  @state.loans.all().values().first_where(loan => loan.parts.any(part => part.item == id))
+  @state.loans.all()
+    .values()
+    .first_where(loan => not is_only_offered(loan) and part_ids(loan).has(id))
 }
 
 fn Day.round_trips(self, loan: Loan) -> Duration {
@@ -802,12 +820,17 @@ fn Day.has_free_twin(self, broken: Item, wanting: Lecture) -> Bool {
   })
 }
 
-// Whether a substitute with an adapter was ever in its hall, whether a stopgap was, and whether a
-// job changed hands.
-data Seen { adapter: Bool = false, stopgap: Bool = false, handover: Bool = false }
+// Whether a substitute with an adapter was ever in its hall, whether a stopgap was, whether a job
+// changed hands, and whether a second fetch was offered.
+data Seen {
+  adapter: Bool = false,
+  stopgap: Bool = false,
+  handover: Bool = false,
+  second_fetch: Bool = false,
+}
 
-fn play(seed: u64) -> Seen {
-  var day = Day(seed), seen = Seen {}
+fn play(seed: u64, is_sprawling: Bool = false) -> Seen {
+  var day = Day(seed, is_sprawling), seen = Seen {}
   for _ in 0..370 {
     user = day.pick(day.technicians)
     before = copy day.state
@@ -835,6 +858,7 @@ fn play(seed: u64) -> Seen {
     expect fair_plans.is_fair(day.state, day.now())
     expect not fair_plans.misses_a_substitute(day.state, day.now())
     for loan in day.state.loans.all().values() {
+      if loan.is_second_fetch { seen.second_fetch = true }
       if loan.stage is not :delivered { continue }
 
       if loan.parts.size > 1 { seen.adapter = true }
@@ -855,4 +879,10 @@ test "the rules hold on 200 fixed days, which are busy enough to mean something"
   days = List.filled_by(200, seed => play(u64(seed)))
   expect days.count(day => day.adapter) >= 20 and days.count(day => day.stopgap) >= 20
   expect days.count(day => day.handover) >= 20
+}
+
+test "the rules hold on 100 sprawling days, which have second fetches" {
+  set_time_limit(15m)
+  days = List.filled_by(100, seed => play(u64(seed), is_sprawling: true))
+  expect days.count(day => day.second_fetch) >= 20
 }

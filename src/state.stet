@@ -44,9 +44,9 @@ pub fn State.part(self, id: Str) -> Item {
   @items.get(id) else panic("the dispatcher ends a loan whose item is removed")
 }
 
-// Returns the room of each part that a claimed fetch has still to collect.
+// Returns the room of each part that a fetch has still to collect.
 pub fn State.rooms_to_visit(self, loan: Loan) -> List<Text> {
-  if loan.stage is not :claimed(_) { return [] }
+  if loan.stage is :delivered { return [] }
 
   loan.parts.filter_map(part => @part(part.item).room())
 }

@@ -69,7 +69,7 @@ pub fn claim_job(edit state: State, job: Int, technician: Person) {
   match found {
     :fetch(loan) => state.loans.put(job, Loan { ..loan, stage: :claimed(technician) })
     :bring_back(id, item) => {
-      if loans.holding(state.loans, id) is some((_, loan)) and loan.stage is not :delivered {
+      if loans.detaining(state.loans, id) is some(loan) and loan.stage is not :delivered {
         fail Refusal.on_loan
       }
 

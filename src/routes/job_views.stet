@@ -36,9 +36,21 @@ pub JobView is Json
 // Returns every job. Those that can be done now come first, and the most urgent first among those.
 pub fn all_jobs(state: State, now: Moment) -> List<JobView> {
   var walks = state.walks()
-  ids = state.loans.all().keys()
+  ids = state.loans.all().keys().sorted_by(id => place_in_list(state, id))
     + items.away(state.items).filter_map(((_, item)) => item.return_job())
   ids.filter_map(id => view(state, edit walks, id, now)).sorted_by(job => job.urgency(now))
+}
+
+// Fetches that are as urgent go by their ids, except that a second fetch goes just before the ones
+// that its lecture already had for that item.
+fn place_in_list(state: State, id: Int) -> (Int, Int) {
+  loan = state.loans.get(id) else panic("the id is a loan's")
+  if not loan.is_second_fetch { return (id, 0) }
+
+  (first, _) = loans.standing_in_for(state.loans, loan.broken)
+      .first_where(((_, each)) => each.planned_for == loan.planned_for)
+    else panic("it's one of them")
+  (first, -id)
 }
 
 pub fn job(state: State, id: Int, now: Moment) -> JobView? {
@@ -97,7 +109,7 @@ fn return_job(
   technician: Text?,
   now: Moment,
 ) -> JobView {
-  lent_until = loans.holding(state.loans, item_id).map(((_, loan)) => loan.until)
+  lent_until = loans.detaining(state.loans, item_id)?.until
   walk = walks.between(item.returns_from(), item.home)
   lecture = next_lecture(state, item.home, now)
   JobView {
