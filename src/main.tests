@@ -1477,6 +1477,61 @@ test "when a job is handed over just as its item is collected, only one of those
   })
 }
 
+fn give_to(sue: TestClient, item: Str, home: Str) -> Reply {
+  sue.put("/items/{item}/home", json.object().put("room", home).finish())
+}
+
+test "a broken item isn't written off or given away while it has a substitute" {
+  with_claimed_job(shift => {
+    Shift { sue, tom, .. } = shift
+    _ = sue.delete("/lectures/botany")
+    _ = book(sue, "algebra", "a", "10:00", "11:00")
+    lay_walkway(sue, "a", "store", 60)
+    refusal = sue.delete("/items/mic-a")
+    expect conflict(refusal) == "has_substitute"
+    expect refusal.text_at("message").contains("clear the fault first")
+
+    carry_out(tom, "/jobs/1")
+    was = sue.get("/items").body
+    expect conflict(sue.delete("/items/mic-a")) == "has_substitute"
+    expect conflict(give_to(sue, "mic-a", "store")) == "has_substitute"
+    expect conflict(give_to(sue, "mic-a", "attic")) == "unknown_room"
+    expect give_to(sue, "mic-a", "a").status() == 204 and sue.get("/items").body == was
+    expect sue.put("/items/mic-a/room", `{"room":"store"}`).status() == 204
+    back = tom.get("/jobs/2")
+    expect back.text_at("status") == "waiting" and back.text_at("lent_until") == at("11:00")
+
+    expect sue.delete("/items/mic-a/fault").status() == 204
+    expect sue.delete("/items/mic-a").status() == 204
+    expect tom.get("/jobs/2").text_at("status") == "open"
+  })
+}
+
+test "a broken item can be removed if its fetch is unclaimed, or the clock has called that off" {
+  with_claimed_job(shift => {
+    Shift { sue, tom, .. } = shift
+    if each(true, false) {
+      _ = tom.post("/jobs/1/release", "")
+    } else {
+      set_disk_fault(:full)  // which holds the dispatcher up
+      wait_for("09:59")
+      set_disk_fault(:ok)
+    }
+
+    expect sue.delete("/items/mic-a").status() == 204 and board(sue).is_empty()
+  })
+}
+
+test "when a broken item is removed just as its substitute is claimed, only one of those happens" {
+  with_busy_neighbor((sue, tom) => {
+    (claimed, removed) = simulate(only: [], () => {
+      tasks.all(() => tom.post("/jobs/1/claim", ""), () => sue.delete("/items/mic-a"))
+    })
+
+    expect (claimed.status(), removed.status()) is (200, 409) | (404, 204)
+  })
+}
+
 // Setting the clock back leaves a plan that's out of date with no alarm due, as an upgrade can.
 test "the saved plan is made afresh when the server starts" {
   with_server(() => {
