@@ -75,6 +75,24 @@ spec fn picks_up_only_by_hand(before: Inventory, after: Inventory, user: Str) ->
   }
 }
 
+// The loan is claimed or delivered, and has time left once what's still to be collected arrives.
+spec fn is_counted_on(loan: Loan, now: Moment) -> Bool {
+  loan.stage is :claimed(_) | :delivered and now + (loan.walk_left else 0s) < loan.until
+}
+
+// A loan is for one of its hall's items, and can't go on without that. So a broken item stays its
+// hall's for as long as its substitute is claimed or delivered.
+spec fn keeps_what_is_stood_in_for(before: State, after: Inventory, now: Moment) -> Bool {
+  every job: Int {
+    if before.loans.row(job) is some(loan)
+        and is_counted_on(loan, now)
+        and before.items.row(loan.broken) is some(own)
+        and own.fault is not none {
+      after.row(loan.broken) is some(item) and item.home == own.home
+    }
+  }
+}
+
 // A fetch job goes straight from one person to another only at the request of its holder or a
 // supervisor, and only while none of its parts is in anyone's hands.
 spec fn passes_fetches_on_request(
