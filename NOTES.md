@@ -22,6 +22,7 @@
 16. A job that's handed over is never open in between, and is never planned afresh because of the handover.
 17. A job goes straight from one person to another only by a handover that its holder or a supervisor asked for.
 18. A second fetch that nobody has claimed never costs any lecture a substitute or a stopgap.
+19. No lecture loses a claimed or delivered substitute because its broken item is removed or given away.
 
 ## Other rules
 - A hall needs all of its own items during each of its lectures. Spares belong in a room with no lectures, such as a store. A cupboard inside a hall is a room of its own, 0 seconds away.
@@ -44,7 +45,7 @@
 - A job can pass to a later lecture that its loan won't last through, if that starts before the loan ends. It's then that lecture's stopgap.
 - A fetch job covers its own lecture and later ones, if its loan lasts through them. Only their risks name it, and that of the lecture that it's a stopgap for. An earlier lecture is treated as if there were no such job, so it can get one of its own.
 - A hall whose item is broken gets a job an hour before each lecture, for its next two lectures at most. A third is `not_yet_planned` until the first has ended, and so is a lecture whose job can't be saved yet. A loan is kept on for the next lecture if its lenders can spare it.
-- A loan ends early if a part breaks, is removed or is found elsewhere, if no walkway leads home, if the hall's own item is mended and at home, if the lecture is canceled, or if its fetch is called off. A technician who was carrying its parts then has their return jobs.
+- A loan ends early if a part breaks, is removed or is found elsewhere, if no walkway leads home, if the hall's own item is mended and is then at home, removed or given away, if the lecture is canceled, or if its fetch is called off. A technician who was carrying its parts then has their return jobs.
 - A pickup is refused as `too_late` if the rest can't reach the hall from that room before the loan ends. Starting from a farther room may still work.
 - Each borrowed item has its own return job, from the moment that it's collected. That can be claimed once the item is delivered, and collected once the loan ends. Until it's claimed, the item can be lent on from where it is.
 - A claimed return is offered afresh if a supervisor finds its item in another room, or gives it another home before it's collected.

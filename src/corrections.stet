@@ -1,4 +1,5 @@
 // What a supervisor does when things haven't gone as the jobs said.
+import error
 import ./items { Item }
 import ./loans { Loan }
 import ./promises
@@ -15,11 +16,29 @@ pub fn relocate(edit state: State, id: Str, item: Item, room: Str) {
 }
 
 // Gives the item to another room for good. It stays where it is, until its return job moves it.
-pub fn rehome(edit state: State, id: Str, item: Item, home: Str) {
+pub fn rehome(edit state: State, id: Str, item: Item, home: Str, now: Moment) {
   if item.home == home { return }
 
+  refuse_if_substituted(state, id, item, now)
   state.items.put(id, Item { ..item, home })
   if item.room() is some(room) { work.put_down(edit state, id, room) }
+}
+
+pub fn write_off(edit state: State, id: Str, item: Item, now: Moment) {
+  refuse_if_substituted(state, id, item, now)
+  state.items.remove(id)
+}
+
+// A substitute's loan would end if its hall no longer owned the broken item.
+fn refuse_if_substituted(state: State, id: Str, item: Item, now: Moment) {
+  if item.works() { return }
+
+  if state.loans.all().values().any(loan => loan.broken == id and loan.is_in_force(now)) {
+    fail error.conflict(
+      "a substitute for this item is claimed or delivered; clear the fault first to allow this",
+      code: "has_substitute",
+    )
+  }
 }
 
 // Frees the jobs of someone who has left. What they were carrying is still theirs to account for,

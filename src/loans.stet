@@ -51,6 +51,11 @@ pub fn Loan.has_lapsed(self, lectures: Timetable, now: Moment) -> Bool {
   (@stage is :proposed or @walk_left is not none) and @lecture(lectures, now) is none
 }
 
+// Whether it's claimed or delivered, and hasn't run out while the dispatcher is held up.
+pub fn Loan.is_in_force(self, now: Moment) -> Bool {
+  @stage is not :proposed and now + (@walk_left else 0s) < @until
+}
+
 // The first lecture that the loan serves, with its id. Until it's delivered, that's the one that
 // its job is for. Once that's over, gone or out of reach, the job passes to a later lecture, not an
 // earlier one.

@@ -479,6 +479,7 @@ test "a supervisor makes a substitute permanent, or moves an item to another roo
   with_server(() => {
     sue = log_in("sue")
     carry_out(sue, fail_microphone(sue))
+    expect sue.delete("/items/mic-a/fault").status() == 204
     expect sue.delete("/items/mic-a").status() == 204
     for item in ["mic-b", "lead"] {
       expect sue.put("/items/{item}/home", `{"room":"a"}`).status() == 204

@@ -1,5 +1,6 @@
 // Plays random days on a small campus, and after each step checks NOTES.md's rules in the plainest
 // way. The checks use none of the dispatcher's searches, indexes or arithmetic.
+import error
 import random { Rng }
 import server/saved_state
 import ./access { Role }
@@ -118,7 +119,7 @@ fn Day.act(edit self, user: Str) -> Role? {
 }
 
 fn Day.supervise(edit self, id: Str, item: Item) {
-  (room, other) = (@pick(room_ids), @pick(room_ids))
+  (room, other, now) = (@pick(room_ids), @pick(room_ids), @now())
   match @rng.below(43) {
     0..=19 => @book(@pick(room_ids[..4]))
     20..=23 => @state.lectures.remove("{@rng.below(20)}")
@@ -129,8 +130,13 @@ fn Day.supervise(edit self, id: Str, item: Item) {
       if @whereabouts[id] != room { @note_room(id, room) }
     }
     33..=36 => {
-      corrections.rehome(edit @state, id, item, room)
-      if item.home != room and item.room() is some(here) { @note_room(id, here) }
+      is_refused = item.home != room and @has_substitute(id)
+      attempt_disposal(
+        edit @state,
+        is_refused,
+        state => corrections.rehome(edit state, id, item, room, now),
+      )
+      if item.home != room and not is_refused and item.room() is some(here) { @note_room(id, here) }
     }
     37..=39 => {
       gone = @replace_technician()
@@ -141,8 +147,31 @@ fn Day.supervise(edit self, id: Str, item: Item) {
       })
     }
     40 => @enable_technician()
-    else => @state.items.remove(id)
+    else => {
+      is_refused = @has_substitute(id)
+      attempt_disposal(
+        edit @state,
+        is_refused,
+        state => corrections.write_off(edit state, id, item, now),
+      )
+    }
   }
+}
+
+fn Day.has_substitute(self, id: Str) -> Bool {
+  not @state.part(id).works()
+    and @state.loans.all().values().any(loan => loan.broken == id and loan.stage is not :proposed)
+}
+
+// Removing an item, or giving it away, has to be refused just as expected, and then change nothing.
+fn attempt_disposal(edit state: State, is_refused: Bool, step: fn(edit State) fails error.Error) {
+  before = state.items.all().to_list()
+  step(edit state) catch _ {
+    expect is_refused and state.items.all().to_list() == before
+    return
+  }
+
+  expect not is_refused
 }
 
 // Disables a technician's account, and returns it. Somebody new takes their place.

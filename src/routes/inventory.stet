@@ -139,10 +139,8 @@ fn add_item(caller: Supervisor, request: Request, new: NewItem) -> Response {
 }
 
 fn remove_item(caller: Supervisor, request: Request, id: Id) -> Response {
-  database.write(request, caller, (state, _) => {
-    if not state.items.has(id) { fail error.not_found() }
-
-    state.items.remove(id)
+  database.write(request, caller, (state, tx) => {
+    corrections.write_off(edit state, id, error.found(state.items.get(id)), tx.now)
     http.empty(204)
   })
 }
@@ -159,10 +157,10 @@ fn relocate_item(caller: Supervisor, request: Request, id: Id, to: Destination) 
 }
 
 fn rehome_item(caller: Supervisor, request: Request, id: Id, to: Destination) -> Response {
-  database.write(request, caller, (state, _) => {
+  database.write(request, caller, (state, tx) => {
     item = error.found(state.items.get(id))
     state.check_room(to.room)
-    corrections.rehome(edit state, id, item, to.room)
+    corrections.rehome(edit state, id, item, to.room, tx.now)
     http.empty(204)
   })
 }
