@@ -1533,6 +1533,82 @@ test "when a broken item is removed just as its substitute is claimed, only one 
   })
 }
 
+// It's just short of 09:10, and hall a's microphone has failed in Optics, which ends at 10:00.
+fn with_failed_microphone(scene: fn(TestClient, TestClient)) {
+  with_server(() => {
+    sue = log_in("sue")
+    tom = hire(sue, "tom", "technician")
+    _ = sue.put("/rooms/a", `{"name":"Room"}`)
+    _ = add_microphone(sue, "mic-a", "xlr", "a")
+    _ = book(sue, "optics", "a", "09:00", "10:00")
+    wait_for("09:10", -1s)
+    expect sue.post("/items/mic-a/fault", `{}`).status() == 201
+    scene(sue, tom)
+  })
+}
+
+// Books a lecture that starts a second before this time.
+fn book_just_before(sue: TestClient, id: Str, room: Str, starts: Str) {
+  book_from(sue, time.parse(at(starts)) else panic("it isn't a time"), id, room, -1s, 1h)
+}
+
+// Halls b and c are five minutes from a, and both have a lecture at 10:10. Tom collects b's
+// microphone and an adapter for job 1. Their returns are jobs 2 and 3.
+fn collect_two_parts(sue: TestClient, tom: TestClient, lead_home: Str) {
+  for hall in ["b", "c"] { lay_walkway(sue, "a", hall, 300) }
+  _ = book(sue, "botany", "b", "10:10", "11:00")
+  _ = book(sue, "chemistry", "c", "10:10", "11:00")
+  _ = add_microphone(sue, "mic-b", "trs", "b")
+  _ = add_adapter(sue, "lead", "trs", "xlr", lead_home)
+  _ = tom.post("/jobs/1/claim", "")
+  for item in ["mic-b", "lead"] { expect collect(tom, "/jobs/1", item).status() == 200 }
+}
+
+fn deliver_and_claim_returns(tom: TestClient) {
+  carry_out(tom, "/jobs/1")
+  for job in [2, 3] { expect tom.post("/jobs/{job}/claim", "").status() == 200 }
+}
+
+test "two returns clash if one person can't make both, until one is handed over" {
+  with_failed_microphone((sue, tom) => {
+    collect_two_parts(sue, tom, lead_home: "c")
+    expect risk_list(sue) == ["optics substitute_on_its_way /jobs/1"]
+    carry_out(tom, "/jobs/1")
+    expect risk_list(sue)
+      == ["chemistry return_unclaimed /jobs/3", "botany return_unclaimed /jobs/2"]
+    for job in [2, 3] { expect tom.post("/jobs/{job}/claim", "").status() == 200 }
+    expect risk_list(sue) == ["chemistry returns_clash /jobs/3", "botany returns_clash /jobs/2"]
+
+    _ = add_person(sue, "una", "technician")
+    expect hand_over(tom, each("/jobs/2", "/jobs/3"), "una").status() == 200
+    expect risk_list(sue).is_empty()
+  })
+}
+
+test "two returns don't clash if there's just time for one after the other" {
+  with_failed_microphone((sue, tom) => {
+    collect_two_parts(sue, tom, lead_home: "c")
+    deliver_and_claim_returns(tom)
+    _ = book(sue, "chemistry", "c", "10:25", "11:00")
+    expect risk_list(sue).is_empty()
+
+    book_just_before(sue, "chemistry", "c", "10:25")
+    expect risk_list(sue) == ["botany returns_clash /jobs/2", "chemistry returns_clash /jobs/3"]
+
+    // Chemistry is past the horizon, but still clashes with Botany.
+    wait_for("09:11")
+    expect sue.get("/risks?hours=1").int_at("risks.size") == 1
+  })
+}
+
+test "two returns to one hall don't clash" {
+  with_failed_microphone((sue, tom) => {
+    collect_two_parts(sue, tom, lead_home: "b")
+    deliver_and_claim_returns(tom)
+    expect risk_list(sue).is_empty()
+  })
+}
+
 // Setting the clock back leaves a plan that's out of date with no alarm due, as an upgrade can.
 test "the saved plan is made afresh when the server starts" {
   with_server(() => {
