@@ -1,4 +1,8 @@
-import ./helpers { at, corridor, lecture, microphone, person }
+import random { Rng }
+import ./helpers { adapter, at, break_item, corridor, lecture, microphone, person }
+import ./plain
+import ./rooms { Room }
+import ./walking { Walkway }
 import ./work
 
 // Runs the dispatcher, and describes the problems of the next day's lectures.
@@ -100,4 +104,96 @@ test "a return is late even if its item is promised to a hall that's nearer its 
   work.claim_job(edit state, 2, person("tom"))
   expect risks_at(edit state, 52m)[1] == "next-door: mic-b return_unclaimed"
   expect risks_at(edit state, 53m)[1] == "next-door: mic-b return_late"
+}
+
+// Six rooms, with items that are on loan to the first, on their way there, or just lying about. Tom
+// and Una hold their returns, and a few are in hand or broken.
+fn scattered_items(edit rng: Rng) -> State {
+  var state = State {}
+  for room in 0..6 {
+    state.rooms.put("{room}", Room { name: "Room" })
+    if room > 0 and rng.below(12) > 0 {
+      walkway = Walkway { seconds: rng.below(6) * 60 }
+      state.walkways.put(walking.key("{room}", "{rng.below(room)}"), walkway)
+    }
+  }
+
+  state.lectures.put("optics", lecture("0", 0m, 30m))
+  for id in 0..10 {
+    home = "{if id < 2 { 0 } else { 1 + rng.below(5) }}"
+    item = match id {
+      0..=1 => microphone(home)
+      2..=6 => microphone(home, "trs")
+      else => adapter(home, "trs", "xlr")
+    }
+
+    state.items.put("{id}", item)
+    if id < 2 { break_item(edit state, "{id}") }
+  }
+
+  dispatch.run(edit state, at(0m))
+  for (job, loan) in state.loans.all().to_list() {
+    work.claim_job(edit state, job, person("tom"))
+    for part in loan.parts {
+      work.collect(edit state, job, part.item, person("tom"), at(0m))
+    }
+
+    if rng.below(4) > 0 { work.deliver(edit state, job, person("tom")) }
+  }
+
+  for id in List.filled_by(8, i => "{i + 2}") {
+    is_lent = loans.holding(state.loans, id) is not none
+    if not is_lent { work.put_down(edit state, id, "{rng.below(6)}") }
+    :left(_, job, _) = state.part(id).place else continue
+    holder = person(if rng.below(3) == 0 { "una" } else { "tom" })
+    work.claim_job(edit state, job, holder)
+    if not is_lent and rng.below(4) == 0 { work.collect(edit state, job, id, holder, at(0m)) }
+    if rng.below(12) == 0 { break_item(edit state, id) }
+  }
+
+  for room in 1..6 {
+    starts = (30 + rng.below(25)) * 1m
+    for nth in 0..rng.below(3) {
+      state.lectures.put(
+        "{room}-{nth}",
+        lecture("{room}", starts + nth * 5m, starts + (nth + 1) * 5m),
+      )
+    }
+  }
+
+  state
+}
+
+test "a held return is a risk just when it's late, by itself or with another" (seed: u64) {
+  set_time_limit(120s)
+  var rng = random.new(seed)
+  for _ in 0..5 {
+    var state = scattered_items(edit rng)
+    for minute in 0..55 by 5 {
+      now = at(minute * 1m)
+      dispatch.run(edit state, now)
+      errands = items.away(state.items).filter_map(((id, item)) => {
+        plain.errand(state, id, plain.walk(state, item.returns_from(), item.home), now)
+      })
+
+      found = find(state, Set(), now, now + 24h, 100)
+      for errand in errands {
+        for nth, (id, next) in plain.lectures_in(state, state.part(errand.item).home, now) {
+          problems = found
+            .filter(risk => risk.id == id)
+            .flat_map(risk => risk.problems)
+            .filter(problem => problem.item == errand.item)
+          expected: List<Text> = if now + errand.walk_home + 5m > next.starts {
+            ["return_late"]
+          } else if nth == 0 and plain.clashes(state, errand, errands, now) {
+            ["returns_clash"]
+          } else {
+            []
+          }
+
+          expect problems.map(problem => "{problem.reason.name}") == expected
+        }
+      }
+    }
+  }
 }
