@@ -2,6 +2,7 @@
 
 ## Open questions about the spec
 - May a second fetch use an item that has an open return job? It does, as any loan may. That return stays open until the second fetch is claimed, and whichever of the two is claimed first has the item.
+- Is a lecture `returns_clash` if a delivered substitute will last through it? It isn't, just as it's never `return_late`. The other return's lecture still is.
 
 ## Rules that must always hold
 1. Nothing is borrowed unless there is time to return it before its own hall needs it.
@@ -23,6 +24,7 @@
 17. A job goes straight from one person to another only by a handover that its holder or a supervisor asked for.
 18. A second fetch that nobody has claimed never costs any lecture a substitute or a stopgap.
 19. No lecture loses a claimed or delivered substitute because its broken item is removed or given away.
+20. A lecture is shown as at risk whenever its return is late, by itself or in a pair, whoever holds or carries it.
 
 ## Other rules
 - A hall needs all of its own items during each of its lectures. Spares belong in a room with no lectures, such as a store. A cupboard inside a hall is a room of its own, 0 seconds away.
@@ -50,6 +52,8 @@
 - Each borrowed item has its own return job, from the moment that it's collected. That can be claimed once the item is delivered, and collected once the loan ends. Until it's claimed, the item can be lent on from where it is.
 - A claimed return is offered afresh if a supervisor finds its item in another room, or gives it another home before it's collected.
 - A late return puts its hall's lecture at risk, even if the item is still on loan. A carried item is timed as if its whole walk were still ahead, so one that set off just in time shows as late until it arrives.
+- Two returns clash if they're of working items to different homes, one person holds both, neither is late by itself, and neither order gets both set up in time. The first sets off now, or at its `lent_until` if that's later, and takes its walk and five minutes. The second takes the walk between the homes and five minutes, whenever its own loan ends. With no way between the homes, they clash.
+- A clash is a risk only for each return's own lecture, which is its home's next, and only if there's no other reason. Parts that are still being fetched don't count. Nothing is refused for it.
 - A whole loan that was kept on for a lecture keeps its `lent_until` if that's canceled, though it ends with the last lecture that it reaches.
 - A stopgap is a loan that ends partway through a lecture, two minutes before the earliest `leave_by` that its parts would have from the borrowing hall. Those two minutes never come out of an earlier lecture that it can last through.
 - A stopgap's use runs to its end from the latest of its arrival, the lecture's start, and the end of any stopgap that the lecture already has for that item.

@@ -76,8 +76,11 @@ fn is_on_time(state: State, round: [Errand], now: Moment) -> Bool {
   var clock = round[0].sets_off
   for i, each in round {
     home = state.part(each.item).home
-    clock += 5m + if i == 0 { each.walk_home } else { walk(state, state.part(round[i - 1].item).home, home) }
-    if lectures_in(state, home, now).first() is some((_, next)) and clock > next.starts { return false }
+    clock += 5m
+      + if i == 0 { each.walk_home } else { walk(state, state.part(round[i - 1].item).home, home) }
+    if lectures_in(state, home, now).first() is some((_, next)) and clock > next.starts {
+      return false
+    }
   }
 
   true

@@ -750,11 +750,12 @@ fn Day.check_risks_after(edit self, delay: Duration) {
 // Each lecture's problems, by its id.
 fn Day.risks_before(self, horizon: Moment) -> Map<Text, List<(Text, Reason)>> {
   var expected = Map<Text, List<(Text, Reason)>>()
+  clashing = @clashing()
   for (id, item) in @state.items.all().to_list() {
     if item.works() and @whereabouts[id] == item.home { continue }
 
     for (lecture_id, lecture) in @lectures_in(item.home) {
-      if lecture.starts < horizon and @trouble(id, item, lecture) is some(reason) {
+      if lecture.starts < horizon and @trouble(id, item, lecture, clashing) is some(reason) {
         expected.get_or_insert(lecture_id, []).push((id, reason))
       }
     }
@@ -763,12 +764,25 @@ fn Day.risks_before(self, horizon: Moment) -> Map<Text, List<(Text, Reason)>> {
   expected
 }
 
+// The items whose returns clash, going by the loans that a dispatcher would have if it had kept up.
+fn Day.clashing(self) -> List<Text> {
+  var planned = copy @state
+  dispatch.run(edit planned, @now())
+  errands = @state.items.all().to_list().filter_map(((id, item)) => {
+    if item.returner() is none { return none }
+
+    plain.errand(planned, id, @walk(@timed_from[id], item.home), @now())
+  })
+
+  errands.filter(own => plain.clashes(@state, own, errands, @now())).map(own => own.item)
+}
+
 fn Day.urgency(self, lecture: Lecture) -> (Moment, Bool) {
   (max(lecture.starts, @now()), not lecture.is_streamed)
 }
 
 // Why the lecture is at risk for an item of its hall's that's broken or away, if it is.
-fn Day.trouble(self, id: Str, item: Item, lecture: Lecture) -> Reason? {
+fn Day.trouble(self, id: Str, item: Item, lecture: Lecture, clashing: [Text]) -> Reason? {
   covering = @covering(id, lecture).map(((_, loan)) => loan).sorted_by(loan => loan.until)
   if covering.any(loan => loan.stage is :delivered) { return none }
 
@@ -796,6 +810,7 @@ fn Day.trouble(self, id: Str, item: Item, lecture: Lecture) -> Reason? {
   ready = @now() + @walk(@timed_from[id], item.home) + 5m
   if ready > lecture.starts { return :return_late }
   if @disabled.has(@whereabouts[id]) { return :carrier_disabled }
+  if clashing.has(id) and @lectures_in(item.home)[0].1 == lecture { return :returns_clash }
 
   is_unclaimed = item.place is :left(_, _, none)
   if is_unclaimed and lecture.starts <= ready + 1h { :return_unclaimed } else { none }

@@ -1,5 +1,6 @@
 // Which coming lectures may be short of equipment, and why.
 import json { Json }
+import ./clashes
 import ./dispatch { lead_time }
 import ./items { Item }
 import ./loans { Loan, can_return, leave_by }
@@ -18,6 +19,7 @@ pub type Reason =
   | return_unclaimed  // It's away, has to set off within the hour, and nobody has the job.
   | return_late       // It's away, and can't be back and set up by the start.
   | carrier_disabled  // It's in the hands of someone who can no longer log in to return it.
+  | returns_clash     // It's away, and whoever has the job can't make both it and another return.
 
 // `covered_until` is when the last stopgap ends, if the lecture has only stopgaps for the item.
 pub data Problem is Json { item: Text, reason: Reason, job: Int?, covered_until: Moment? = none }
@@ -46,11 +48,12 @@ pub fn find(
 
   planned = dispatch.caught_up(state, now)
   var risks = List<Risk>(), walks = state.walks()
+  clashing = clashes.find(planned, edit walks, now)
   for (id, lecture) in lectures {
     if risks.size >= limit { break }
 
     problems = missing[lecture.room].filter_map(((item_id, item)) => {
-      problem(state, planned, disabled, edit walks, item_id, item, lecture, now)
+      problem(state, planned, disabled, clashing, edit walks, item_id, item, lecture, now)
     })
 
     if not problems.is_empty() { risks.push(Risk { id, lecture, problems }) }
@@ -60,11 +63,12 @@ pub fn find(
 }
 
 // `item` belongs to the lecture's hall, and is broken or away. `planned` is `state` as it will be
-// once the dispatcher has caught up.
+// once the dispatcher has caught up, and `clashing` is the items whose returns clash with another.
 fn problem(
   state: State,
   planned: State,
   disabled: Set<Text>,
+  clashing: Set<Text>,
   edit walks: Walks,
   id: Str,
   item: Item,
@@ -84,7 +88,10 @@ fn problem(
   stopgap = if covering.is_empty() { longest(state.stopgaps(id, lecture, now)) } else { none }
   covered_until = stopgap.map(((_, loan)) => loan.until)
   if item.works() {
-    reason = try return_trouble(disabled, edit walks, item, lecture, now)
+    // A return is for its home's first lecture that isn't over.
+    is_clash = clashing.has(id)
+      and timetable.needed_at(state.lectures, item.home, now) == some(lecture.starts)
+    reason = try return_trouble(disabled, is_clash, edit walks, item, lecture, now)
     return Problem { item: id, reason, job: item.return_job(), covered_until }
   }
 
@@ -119,6 +126,7 @@ fn longest(stopgaps: [(Int, Loan)]) -> (Int, Loan)? {
 
 fn return_trouble(
   disabled: Set<Text>,
+  is_clash: Bool,
   edit walks: Walks,
   item: Item,
   lecture: Lecture,
@@ -130,6 +138,7 @@ fn return_trouble(
   if not can_return(now, walk, lecture.starts) { return :return_late }
 
   if item.carrier() is some(person) and disabled.has(person.id) { return :carrier_disabled }
+  if is_clash { return :returns_clash }
 
   is_soon = leave_by(lecture.starts, walk) <= now + lead_time
   if is_soon and item.returner() is none { :return_unclaimed } else { none }
