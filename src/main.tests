@@ -1609,6 +1609,67 @@ test "two returns to one hall don't clash" {
   })
 }
 
+// Hall b is a minute from a, and its microphone is lying in c, 15 minutes farther on. Tom collects
+// it for job 3, and its return is job 2.
+fn collect_from_afar(sue: TestClient, tom: TestClient) {
+  lay_walkway(sue, "a", "b", 60)
+  lay_walkway(sue, "b", "c", 900)
+  _ = add_microphone(sue, "mic-b", "xlr", "b")
+  _ = sue.put("/items/mic-b/room", `{"room":"c"}`)
+  _ = tom.post("/jobs/3/claim", "")
+  expect collect(tom, "/jobs/3", "mic-b").status() == 200
+}
+
+// Describes a return by its walk and its `leave_by`.
+fn timing(job: Reply) -> Text {
+  "{job.int_at("pickups.0.walk_seconds")} s from {hour_and_minute(job.text_at("leave_by"))}"
+}
+
+test "an item that's carried from a far room is timed from there, even after a crash" {
+  with_failed_microphone((sue, tom) => {
+    collect_from_afar(sue, tom)
+    expect tom.get("/jobs/2").int_at("pickups.0.walk_seconds") == 900
+    _ = book(sue, "botany", "b", "09:22", "11:00")
+    if each(false, true) {
+      kill()
+      start([])
+    }
+
+    expect risk_of(sue, "botany") == "return_late /jobs/2"
+    expect timing(tom.get("/jobs/2")) == "900 s from 09:02"
+    expect conflict(sue.delete("/rooms/c")) == "in_use"
+  })
+}
+
+test "a fetch from a far room is called off if it's cut too short for the whole walk" {
+  with_failed_microphone((sue, tom) => {
+    collect_from_afar(sue, tom)
+    if each(true, false) {
+      _ = book(sue, "botany", "b", "09:29", "11:00")
+      expect risk_list(sue) == ["optics no_substitute", "botany return_late /jobs/2"]
+    } else {
+      book_just_before(sue, "botany", "b", "09:44")
+      expect risk_list(sue) == ["optics no_substitute"]
+    }
+
+    expect tom.get("/jobs/3").status() == 404
+  })
+}
+
+test "a fetch from a far room goes on if it would give ten minutes, and is then timed from its hall" {
+  with_failed_microphone((sue, tom) => {
+    collect_from_afar(sue, tom)
+    _ = book(sue, "botany", "b", "09:44", "11:00")
+    expect fetches(tom) == ["mic-b optics 09:36"]
+      and tom.get("/jobs/3").text_at("technician") == "tom"
+    expect timing(tom.get("/jobs/2")) == "900 s from 09:24"
+
+    carry_out(tom, "/jobs/3")
+    expect timing(tom.get("/jobs/2")) == "60 s from 09:38"
+    expect sue.delete("/rooms/c").status() == 204
+  })
+}
+
 // Setting the clock back leaves a plan that's out of date with no alarm due, as an upgrade can.
 test "the saved plan is made afresh when the server starts" {
   with_server(() => {
