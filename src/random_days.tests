@@ -25,9 +25,9 @@ const plugs: List<Text> = ["xlr", "trs", "usb"]
 const item_count = 18
 
 // The test keeps its own record of each item's room or carrier in `whereabouts`, and of the lecture
-// that each fetch job is for in `job_lectures`. `timed_from` is where an item's walk home begins,
-// and `holders` is who has each job. On a sprawling day the store is far away, the lectures are
-// long, and most items are microphones.
+// that each fetch job is for in `job_lectures`. `timed_from` is the last room that an item was in,
+// and any hall that it was picked up for. `holders` is who has each job. On a sprawling day the
+// store is far away, the lectures are long, and most items are microphones.
 type Day {
   rng: Rng,
   is_sprawling: Bool,
@@ -36,7 +36,7 @@ type Day {
   technicians: List<Text> = ["tom", "tia"],
   disabled: Set<Text> = Set(),
   whereabouts: Map<Text, Text> = Map(),
-  timed_from: Map<Text, Text> = Map(),
+  timed_from: Map<Text, List<Text>> = Map(),
   holders: Map<Int, Text> = Map(),
   job_lectures: Map<Int, (Text, Lecture)> = Map(),
   handovers: Int = 0,
@@ -69,7 +69,7 @@ fn Day.add_item(edit self, id: Str) {
 
 fn Day.note_room(edit self, id: Str, room: Str) {
   @whereabouts[id] = room
-  @timed_from[id] = room
+  @timed_from[id] = [room]
   if @state.part(id).return_job() is some(job) { _ = @holders.swap_remove(job) }
 }
 
@@ -254,7 +254,7 @@ fn Day.work(edit self, user: Str) {
     ) {
       @whereabouts[id] = user
       @holders[@state.part(id).return_job() else panic("it's away")] = user
-      if found is :fetch(_) { @timed_from[id] = to }
+      if found is :fetch(_) { @timed_from[id].push(to) }
     }
   } else {
     refusal = refusal_for(is_own, lent_on is not none, :on_loan)
@@ -404,6 +404,10 @@ fn Day.lasts_until(self, before: State, kept: Map<Int, Loan>, job: Int, loan: Lo
   } else {
     (_, next) = try @claimed_for(loan, @job_lectures[job])
     var from = max(next.starts, @now() + @walk_left(loan))
+    for part in loan.parts {
+      from = max(from, @now() + @walk(@timed_from[part.item][0], loan.hall))
+    }
+
     for other_job, other in kept {
       is_here = other.stage is :delivered
         or @claimed_for(other, @job_lectures[other_job]) is some((_, first))
@@ -438,6 +442,11 @@ fn Day.walk(self, from: Str, to: Str) -> Duration { plain.walk(@state, from, to)
 fn Day.walk_seconds(self, from: Str, to: Str) -> Int? {
   walk = @walk(from, to)
   if walk < 24h { walk.seconds() } else { none }
+}
+
+// The room that the item may be farthest from home in.
+fn Day.farthest_room(self, id: Str) -> Text {
+  @timed_from[id].max_by(room => @walk(room, @state.part(id).home)) else panic("it was in a room")
 }
 
 fn Day.check_loans(self) {
@@ -572,7 +581,7 @@ fn Day.check_fetch(self, job: JobView) {
 }
 
 fn Day.check_return(self, job: JobView, id: Str, item: Item) {
-  seconds = @walk_seconds(@timed_from[id], item.home)
+  seconds = @walk_seconds(@farthest_room(id), item.home)
   expect job.kind is :bring_back and job.to == item.home
   expect job.pickups is [pickup] and pickup.item.id == id and pickup.walk_seconds == seconds
 
@@ -771,7 +780,7 @@ fn Day.clashing(self) -> List<Text> {
   errands = @state.items.all().to_list().filter_map(((id, item)) => {
     if item.returner() is none { return none }
 
-    plain.errand(planned, id, @walk(@timed_from[id], item.home), @now())
+    plain.errand(planned, id, @walk(@farthest_room(id), item.home), @now())
   })
 
   errands.filter(own => plain.clashes(@state, own, errands, @now())).map(own => own.item)
@@ -807,7 +816,7 @@ fn Day.trouble(self, id: Str, item: Item, lecture: Lecture, clashing: [Text]) ->
     }
   }
 
-  ready = @now() + @walk(@timed_from[id], item.home) + 5m
+  ready = @now() + @walk(@farthest_room(id), item.home) + 5m
   if ready > lecture.starts { return :return_late }
   if @disabled.has(@whereabouts[id]) { return :carrier_disabled }
   if clashing.has(id) and @lectures_in(item.home)[0].1 == lecture { return :returns_clash }
