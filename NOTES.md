@@ -2,6 +2,7 @@
 
 ## Open questions about the spec
 - May a second fetch use an item that has an open return job? It does, as any loan may. That return stays open until the second fetch is claimed, and whichever of the two is claimed first has the item.
+- May the room where an item was picked up for a fetch be removed while that's in hand? It gets `in_use`, as the borrowing hall does, since the item's walk home is timed from both.
 - Is a lecture `returns_clash` if a delivered substitute will last through it? It isn't, just as it's never `return_late`. The other return's lecture still is.
 
 ## Rules that must always hold
@@ -52,6 +53,7 @@
 - Each borrowed item has its own return job, from the moment that it's collected. That can be claimed once the item is delivered, and collected once the loan ends. Until it's claimed, the item can be lent on from where it is.
 - A claimed return is offered afresh if a supervisor finds its item in another room, or gives it another home before it's collected.
 - A late return puts its hall's lecture at risk, even if the item is still on loan. A carried item is timed as if its whole walk were still ahead, so one that set off just in time shows as late until it arrives.
+- From its pickup for a fetch until it's put down, even if the fetch is called off, an item's walk home is the longer of those from where it was picked up and from the borrowing hall. With no way from either one, it's late. That times its return and the risks, but not its loan's end. One that was already being carried in older data is timed from the hall.
 - Two returns clash if they're of working items to different homes, one person holds both, neither is late by itself, and neither order gets both set up in time. The first sets off now, or at its `lent_until` if that's later, and takes its walk and five minutes. The second takes the walk between the homes and five minutes, whenever its own loan ends. With no way between the homes, they clash.
 - A clash is a risk only for each return's own lecture, which is its home's next, and only if there's no other reason. Parts that are still being fetched don't count. Nothing is refused for it.
 - A whole loan that was kept on for a lecture keeps its `lent_until` if that's canceled, though it ends with the last lecture that it reaches.
@@ -62,7 +64,7 @@
 - An unclaimed stopgap follows the clock. It's withdrawn once it can't give ten minutes, and gives way to a nearer one once that gives as much use.
 - A claimed or delivered stopgap's end follows the timetable and the walkways, earlier or later. It becomes whole if its lenders can spare it to the lecture's end. If its lecture is canceled or shortened, `lent_until` goes back to the end of the last lecture that it reaches.
 - A whole loan becomes a stopgap if it's cut short, or if a lecture is moved or lengthened so that it ends partway through.
-- A change that brings a claimed fetch's end forward, to before its lecture's end, calls it off unless it would still give ten minutes' use after its remaining walk. Otherwise the ten minutes don't matter once it's claimed. Of the lecture's other stopgaps, only those that ended before it count, so it isn't called off for the sake of its own relief.
+- A change that brings a claimed fetch's end forward, to before its lecture's end, calls it off unless it would still give ten minutes' use after its remaining walk. That's at least the whole walk to the hall from each room where a part in hand was picked up. Otherwise the ten minutes don't matter once it's claimed. Of the lecture's other stopgaps, only those that ended before it count, so it isn't called off for the sake of its own relief.
 - A lecture with a stopgap goes on looking for a whole substitute or a further stopgap. A stopgap ends, or its fetch is called off, as soon as a delivered substitute for that item will stay longer.
 - Second fetches are planned last, in the same order. The first fetch is timed as a round trip to each room that still has a part to collect, even if it's claimed. The second is chosen as a stopgap is, from those that lie in one room and come at least ten minutes sooner. It has to give ten minutes' use, even if it's lent whole.
 - An unclaimed second fetch is one of its fault's `substitutes`, but covers no lecture and isn't kept on. Once it's claimed it's a loan like any other. If it's whole, an unclaimed first fetch is then withdrawn, and a claimed one goes on.
@@ -75,5 +77,5 @@
 - A supervisor may disable any account but their own. That ends its sessions and frees its jobs. What that person was carrying stays recorded in their hands, and its hall's lectures are at risk until a supervisor says where it is or enables them again.
 - Enabling an account lets it log in again, and return what it was carrying. Its old tokens stay dead, and its freed jobs aren't given back. Enabling an enabled account changes nothing.
 - A supervisor may set a lecturer's or a technician's password, which ends their sessions. They keep their jobs, and a disabled account stays disabled. No supervisor's password can be set that way, so that none can act as another.
-- A room can't be removed while it has items or coming lectures. Finished jobs aren't kept, and a lecture is forgotten 30 days after it ends.
+- A room can't be removed while it has items or coming lectures, or while a carried item's walk home is timed from it. Finished jobs aren't kept, and a lecture is forgotten 30 days after it ends.
 - Quotas: 500 rooms, 5,000 walkways of up to a day each, 5,000 items, 500 open faults, and 200,000 lectures with 5,000 in a room. Past one, a write gets 409 `over_quota`.

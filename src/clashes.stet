@@ -37,7 +37,7 @@ fn errand(state: State, edit walks: Walks, id: Str, item: Item, now: Moment) -> 
   if not item.works() or loan?.fetcher() is not none { return none }
 
   due = try timetable.needed_at(state.lectures, item.home, now)
-  walk = try walks.between(item.returns_from(), item.home)
+  walk = try item.walk_home(edit walks)
   if not can_return(now, walk, due) { return none }
 
   sets_off = max(now, loan?.until else now)

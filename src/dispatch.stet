@@ -309,9 +309,11 @@ fn reviewed(state: State, edit walks: Walks, loan: Loan, now: Moment) -> Loan? {
   until = loans.end_by(state.lectures, loan.hall, latest)
   if until <= max(lecture.starts, now) { return none }
 
-  // A fetch that has been cut short goes on only if it's still worth the walk.
+  // A fetch that has been cut short goes on only if it's still worth the walk. What's in hand may
+  // have the whole of its way ahead.
   if loan.stage is not :delivered and until < min(loan.until, lecture.ends) {
-    arrives = now + (timed.walk_left else 0s)
+    pickups = loan.parts.filter_map(part => state.part(part.item).fetched_from)
+    arrives = now + max(timed.walk_left else 0s, try walks.longest(loan.hall, pickups))
     from = max(arrives, state.short_from(loan.broken, lecture, loan.until, now))
     if until - from < least_use { return none }
   }

@@ -626,3 +626,33 @@ test "a second fetch is kept on for the next lecture only once it's claimed" {
     expect loans_at(edit state, 0m) == ["a: spare until 30", "a: mic-c until 45"]
   }
 }
+
+// Tom has collected the store's spare, which is ten minutes from hall a.
+fn carrying_spare() -> State {
+  var state = corridor()
+  for id in ["mic-b", "mic-c"] { state.items.remove(id) }
+  state.items.put("spare", microphone("store"))
+  run(edit state, at(0m))
+  work.claim_job(edit state, 1, person("tom"))
+  work.collect(edit state, 1, "spare", person("tom"), at(0m))
+  state
+}
+
+test "a fetch in hand that's cut short has to give ten minutes after its whole walk" {
+  var state = carrying_spare()
+  state.lectures.put("stocktaking", lecture("store", 42m, 2h))
+  expect loans_at(edit state, 5m) == ["a: spare until 25"]
+
+  // It's timed only when it's cut short.
+  expect loans_at(edit state, 6m) == ["a: spare until 25"]
+  state.lectures.put("stocktaking", lecture("store", 42m - 1s, 2h))
+  expect loans_at(edit state, 5m).is_empty()
+}
+
+test "an item that was being carried in older data is timed as it was then" {
+  var state = carrying_spare(), walks = state.walks()
+  expect state.items.update("spare", item => { item.fetched_from = none })
+  expect state.part("spare").walk_home(edit walks) == 10m
+  state.lectures.put("stocktaking", lecture("store", 32m, 2h))
+  expect loans_at(edit state, 5m) == ["a: spare until 15"]
+}

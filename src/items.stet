@@ -2,6 +2,7 @@
 import server/store
 import ./access { Person }
 import ./fittings { Fitting }
+import ./walking { Walks }
 
 pub const max_items = 5_000
 pub const max_faults = 500
@@ -10,14 +11,21 @@ pub type Remark = Text where it.size <= 1_000
 pub data Fault { note: Remark, reported_by: Text, reported_at: Moment }
 
 // Where an item is. Its return job is part of its place, so it can't be away without one.
-// `returns_from` is the room that the walk home is timed from.
+// `returns_from` is where it was picked up for its return, or the hall that it was picked up for.
 pub type Place =
   | home
   | left(room: Text, return_job: Int, claimed_by: Person?)
   | carried(by: Person, returns_from: Text, return_job: Int)
 
 // An item's plug is also the socket that its home has for it, which a substitute has to fit.
-pub data Item { fitting: Fitting, home: Text, place: Place = :home, fault: Fault? = none }
+pub data Item {
+  fitting: Fitting,
+  home: Text,
+  place: Place = :home,
+  fault: Fault? = none,
+  // The room where it was picked up for a fetch, until it's put down. Older data lacks it.
+  fetched_from: Text? = none,
+}
 
 pub fn Item.works(self) -> Bool { @fault is none }
 
@@ -46,6 +54,13 @@ pub fn Item.returns_from(self) -> Text {
     :home => @home
     :left(room, _, _) | :carried(_, room, _) => room
   }
+}
+
+// The longest that its walk home may be, or none if there may be no way. One that was picked up for
+// a fetch may be anywhere between that room and the hall.
+pub fn Item.walk_home(self, edit walks: Walks) -> Duration? {
+  walk = try walks.between(@returns_from(), @home)
+  if @fetched_from is some(room) { max(walk, try walks.between(room, @home)) } else { walk }
 }
 
 // The technician who has its return job.

@@ -132,7 +132,7 @@ fn return_trouble(
   lecture: Lecture,
   now: Moment,
 ) -> Reason? {
-  walk = walks.between(item.returns_from(), item.home) else return :return_late
+  walk = item.walk_home(edit walks) else return :return_late
 
   // An item on loan can be late too, if it hasn't been fetched yet or the dispatcher is held up.
   if not can_return(now, walk, lecture.starts) { return :return_late }

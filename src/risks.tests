@@ -173,7 +173,13 @@ test "a held return is a risk just when it's late, by itself or with another" (s
       now = at(minute * 1m)
       dispatch.run(edit state, now)
       errands = items.away(state.items).filter_map(((id, item)) => {
-        plain.errand(state, id, plain.walk(state, item.returns_from(), item.home), now)
+        rooms = [item.returns_from(), item.fetched_from else item.home]
+        plain.errand(
+          state,
+          id,
+          try rooms.map(room => plain.walk(state, room, item.home)).max(),
+          now,
+        )
       })
 
       found = find(state, Set(), now, now + 24h, 100)

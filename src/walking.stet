@@ -89,6 +89,13 @@ pub fn Walks.to_each(edit self, from: Str, rooms: [Text]) -> List<Duration?> {
   rooms.map(room => @between(from, room))
 }
 
+// The walk between `hall` and the farthest of these rooms.
+pub fn Walks.longest(edit self, hall: Str, rooms: [Text]) -> Duration? {
+  var longest = 0s
+  for room in rooms { longest = max(longest, try @between(hall, room)) }
+  longest
+}
+
 // The time to walk from `hall` to each of these rooms and back. One tour of them all is no longer.
 pub fn Walks.round_trips(edit self, hall: Str, rooms: [Text]) -> Duration? {
   var total = 0s
@@ -98,7 +105,5 @@ pub fn Walks.round_trips(edit self, hall: Str, rooms: [Text]) -> Duration? {
 
 // The same for someone who starts in the farthest of the rooms, and so walks that one way.
 pub fn Walks.from_farthest(edit self, hall: Str, rooms: [Text]) -> Duration? {
-  var farthest = 0s
-  for room in rooms { farthest = max(farthest, try @between(hall, room)) }
-  (try @round_trips(hall, rooms)) - farthest
+  (try @round_trips(hall, rooms)) - (try @longest(hall, rooms))
 }

@@ -209,7 +209,11 @@ fn borrow(edit state: State, loan: Loan, id: Str, technician: Person, now: Momen
   if not is_in_time { fail Refusal.too_late }
 
   return_job = item.return_job() else state.new_job_id()
-  state.items.put(id, Item { ..item, place: :carried(technician, loan.hall, return_job) })
+  state.items.put(id, Item {
+    ..item,
+    place: :carried(technician, loan.hall, return_job),
+    fetched_from: room,
+  })
 }
 
 // Whether a technician in `room` can collect the rest, and reach the hall before the loan ends.
@@ -243,6 +247,7 @@ pub fn deliver(edit state: State, job: Int, technician: Person) {
 
 pub fn put_down(edit state: State, id: Str, room: Str) {
   var item = state.part(id)
+  item.fetched_from = none
   item.place = if room == item.home {
     :home
   } else {

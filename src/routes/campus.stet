@@ -65,7 +65,10 @@ fn remove_room(caller: Supervisor, request: Request, id: Id) -> Response {
   database.write(request, caller, (state, tx) => {
     if not state.rooms.has(id) { fail error.not_found() }
 
-    has_items = state.items.all().values().any(item => item.home == id or item.returns_from() == id)
+    has_items = state.items.all().values().any(item => {
+      item.home == id or item.returns_from() == id or item.fetched_from == some(id)
+    })
+
     if has_items or timetable.needed_at(state.lectures, id, tx.now) is not none {
       fail error.conflict("the room has items or coming lectures", code: "in_use")
     }

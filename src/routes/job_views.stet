@@ -110,7 +110,7 @@ fn return_job(
   now: Moment,
 ) -> JobView {
   lent_until = loans.detaining(state.loans, item_id)?.until
-  walk = walks.between(item.returns_from(), item.home)
+  walk = item.walk_home(edit walks)
   lecture = next_lecture(state, item.home, now)
   JobView {
     id,
