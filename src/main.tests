@@ -1670,6 +1670,66 @@ test "a fetch from a far room goes on if it would give ten minutes, and is then 
   })
 }
 
+// Tom delivers hall b's microphone with its adapter, and claims their returns, which are jobs 2
+// and 3.
+fn deliver_with_adapter(sue: TestClient, tom: TestClient) {
+  for hall in ["b", "c"] { lay_walkway(sue, "a", hall, 60) }
+  _ = add_microphone(sue, "mic-b", "trs", "b")
+  _ = add_adapter(sue, "lead", "trs", "xlr", "b")
+  deliver_and_claim_returns(tom)
+}
+
+// Returns a job's status and its technician.
+fn standing(job: Reply) -> (Text, Text?) {
+  (job.text_at("status"), json.parse(job.body).at("technician").opt_text())
+}
+
+test "when a delivered adapter fails, its microphone is lent again though its return was claimed" {
+  with_failed_microphone((sue, tom) => {
+    deliver_with_adapter(sue, tom)
+    has_another = each(true, false)
+    if has_another { _ = add_adapter(sue, "lead2", "trs", "xlr", "c") }
+    if each(true, false) {
+      expect hire(sue, "lea", "lecturer").post("/items/lead/fault", `{}`).status() == 201
+      expect standing(tom.get("/jobs/3")) == ("claimed", some("tom"))
+    } else {
+      expect sue.delete("/items/lead").status() == 204
+    }
+
+    if has_another {
+      expect fetches(tom) == ["mic-b+lead2 optics 10:00"]
+      expect tom.get("/jobs/4").text_at("pickups.0.item.room") == "a"
+      expect risk_list(sue) == ["optics substitute_unclaimed /jobs/4"]
+      expect standing(tom.get("/jobs/2")) == ("waiting", none)
+    } else {
+      expect risk_list(sue) == ["optics no_substitute"]
+      expect standing(tom.get("/jobs/2")) == ("open", none)
+    }
+  })
+}
+
+test "a return stays claimed if an adapter fails once the clock has ended their loan" {
+  with_failed_microphone((sue, tom) => {
+    deliver_with_adapter(sue, tom)
+    if each(false, true) { set_disk_fault(:full) }  // which holds the dispatcher up
+    wait_for("10:00", save_time)
+    set_disk_fault(:ok)
+    expect sue.post("/items/lead/fault", `{}`).status() == 201
+    expect standing(tom.get("/jobs/2")) == ("claimed", some("tom"))
+  })
+}
+
+test "a microphone that's in hand when its adapter fails goes home first" {
+  with_failed_microphone((sue, tom) => {
+    collect_two_parts(sue, tom, lead_home: "b")
+    _ = add_adapter(sue, "lead2", "trs", "xlr", "c")
+    expect sue.post("/items/lead/fault", `{}`).status() == 201
+    expect fetches(tom).is_empty() and standing(tom.get("/jobs/2")) == ("claimed", some("tom"))
+    carry_out(tom, "/jobs/2")
+    expect fetches(tom) == ["mic-b+lead2 optics 10:00"]
+  })
+}
+
 // Setting the clock back leaves a plan that's out of date with no alarm due, as an upgrade can.
 test "the saved plan is made afresh when the server starts" {
   with_server(() => {
