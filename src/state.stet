@@ -180,6 +180,7 @@ pub State is saved_state.Stored {
 
       proved require picks_up_only_by_hand(before.items, after.items, tx.user_id)
       proved require keeps_what_is_stood_in_for(before, after.items, tx.now)
+      proved require frees_what_still_works(before, after.items, tx.now)
       spec is_supervisor = access.is_supervisor(tx)
       proved require passes_fetches_on_request(before, after.loans, tx.user_id, is_supervisor)
       proved require passes_returns_on_request(before.items, after.items, tx.user_id, is_supervisor)

@@ -93,6 +93,27 @@ spec fn keeps_what_is_stood_in_for(before: State, after: Inventory, now: Moment)
   }
 }
 
+// If a delivered substitute loses a part, no claim on a return keeps the rest from being lent
+// again.
+spec fn frees_what_still_works(before: State, after: Inventory, now: Moment) -> Bool {
+  every job: Int {
+    if before.loans.row(job) is some(loan)
+        and loan.stage is :delivered
+        and is_counted_on(loan, now)
+        and any part in loan.parts { works(before.items, part) and not works(after, part) } {
+      every part in loan.parts {
+        if works(after, part) {
+          after.row(part.item)?.place is not some(:left(_, _, some(_)))
+        }
+      }
+    }
+  }
+}
+
+spec fn works(inventory: Inventory, part: Part) -> Bool {
+  inventory.row(part.item) is some(item) and item.fault is none
+}
+
 // A fetch job goes straight from one person to another only at the request of its holder or a
 // supervisor, and only while none of its parts is in anyone's hands.
 spec fn passes_fetches_on_request(
