@@ -3,6 +3,7 @@
 ## Open questions about the spec
 - May a second fetch use an item that has an open return job? It does, as any loan may. That return stays open until the second fetch is claimed, and whichever of the two is claimed first has the item.
 - May the room where an item was picked up for a fetch be removed while that's in hand? It gets `in_use`, as the borrowing hall does, since the item's walk home is timed from both.
+- Should the other parts' returns also be released when a part of a delivered loan is found in another room? They aren't, since the ticket names only a part that's broken or removed. So a claimed return can still send a working microphone home then.
 - Is a lecture `returns_clash` if a delivered substitute will last through it? It isn't, just as it's never `return_late`. The other return's lecture still is.
 
 ## Rules that must always hold
@@ -51,7 +52,7 @@
 - A loan ends early if a part breaks, is removed or is found elsewhere, if no walkway leads home, if the hall's own item is mended and is then at home, removed or given away, if the lecture is canceled, or if its fetch is called off. A technician who was carrying its parts then has their return jobs.
 - A pickup is refused as `too_late` if the rest can't reach the hall from that room before the loan ends. Starting from a farther room may still work.
 - Each borrowed item has its own return job, from the moment that it's collected. That can be claimed once the item is delivered, and collected once the loan ends. Until it's claimed, the item can be lent on from where it is.
-- A claimed return is offered afresh if a supervisor finds its item in another room, or gives it another home before it's collected.
+- A claimed return is offered afresh if a supervisor finds its item in another room, or gives it another home before it's collected. So are those of a delivered loan's other parts, when one is reported broken or removed before the loan ends. The broken part's own return stays claimed.
 - A late return puts its hall's lecture at risk, even if the item is still on loan. A carried item is timed as if its whole walk were still ahead, so one that set off just in time shows as late until it arrives.
 - From its pickup for a fetch until it's put down, even if the fetch is called off, an item's walk home is the longer of those from where it was picked up and from the borrowing hall. With no way from either one, it's late. That times its return and the risks, but not its loan's end. One that was already being carried in older data is timed from the hall.
 - Two returns clash if they're of working items to different homes, one person holds both, neither is late by itself, and neither order gets both set up in time. The first sets off now, or at its `lent_until` if that's later, and takes its walk and five minutes. The second takes the walk between the homes and five minutes, whenever its own loan ends. With no way between the homes, they clash.

@@ -26,6 +26,7 @@ pub fn rehome(edit state: State, id: Str, item: Item, home: Str, now: Moment) {
 
 pub fn write_off(edit state: State, id: Str, item: Item, now: Moment) {
   refuse_if_substituted(state, id, item, now)
+  work.release_other_parts(edit state, id, now)
   state.items.remove(id)
 }
 

@@ -73,6 +73,14 @@ fn Day.note_room(edit self, id: Str, room: Str) {
   if @state.part(id).return_job() is some(job) { _ = @holders.swap_remove(job) }
 }
 
+// If this item is part of a delivered substitute, nobody holds the other parts' returns any more.
+fn Day.note_loss(edit self, id: Str) {
+  loan = @loan_of(id) else return
+  for other in part_ids(loan) {
+    if other != id and loan.stage is :delivered { @note_room(other, loan.hall) }
+  }
+}
+
 fn Day.lay_walkway(edit self, a: Str, b: Str) {
   if a != b {
     detour = if @is_sprawling and (a == "store" or b == "store") { 480 } else { 0 }
@@ -95,6 +103,8 @@ fn Day.act(edit self, user: Str) -> Role? {
       :supervisor
     }
     10..=11 => {
+      @note_loss(id)
+      work.release_other_parts(edit @state, id, @now())
       break_item(edit @state, id)
       :lecturer
     }
@@ -149,6 +159,7 @@ fn Day.supervise(edit self, id: Str, item: Item) {
     40 => @enable_technician()
     else => {
       is_refused = @has_substitute(id)
+      @note_loss(id)
       attempt_disposal(
         edit @state,
         is_refused,

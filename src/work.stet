@@ -2,7 +2,7 @@
 // either fetches a loan's parts, or returns one item to its home.
 import error
 import ./access { Person }
-import ./items { Item }
+import ./items { Inventory, Item }
 import ./loans { Loan, turnaround }
 import ./state { State }
 import ./timetable
@@ -88,6 +88,47 @@ pub fn release(edit state: State, job: Int, technician: Person) {
 
       state.items.put(id, item.with_returner(none))
     }
+  }
+}
+
+// For an item that's broken or removed. If it's part of a delivered substitute, this releases the
+// returns of the other parts, so that those can be lent again.
+pub fn release_other_parts(edit state: State, id: Str, now: Moment) {
+  claim identical(state, State { ..old state, items: state.items })
+  claim only_releases(old state.items, state.items)
+  claim every job: Int {
+    if state.loans.row(job) is some(loan) and is_using(loan, id, now) {
+      every part in loan.parts { part.item == id or is_released(state.items, part.item) }
+    }
+  }
+
+  others = state.loans.all()
+    .values()
+    .filter(loan => is_using(loan, id, now))
+    .flat_map(loan => loan.parts.map(part => part.item))
+    .filter(other => other != id)
+  for done, other in others {
+    invariant only_releases(old state.items, state.items)
+    invariant every i in 0..done { is_released(state.items, others[i]) }
+
+    state.items.put(other, state.part(other).with_returner(none))
+  }
+}
+
+fn is_using(loan: Loan, id: Str, now: Moment) -> Bool {
+  loan.stage is :delivered and loan.is_in_force(now) and loan.parts.any(part => part.item == id)
+}
+
+spec fn is_released(inventory: Inventory, id: Str) -> Bool {
+  inventory.row(id) is some(item) and item.place is :left(_, _, none)
+}
+
+spec fn only_releases(before: Inventory, after: Inventory) -> Bool {
+  every id: Text {
+    after.row(id) == before.row(id)
+      or (before.row(id) is some(was)
+        and was.place is :left(room, job, _)
+        and after.row(id) == some(Item { ..was, place: :left(room, job, none) }))
   }
 }
 

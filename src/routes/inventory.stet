@@ -11,6 +11,7 @@ import /src/items { Fault, Item, Remark, max_faults, max_items }
 import /src/loans { Loan }
 import /src/names { Id }
 import /src/state { State, database, stays_consistent }
+import /src/work
 import ./lectures { PageSize }
 
 pub fn add_routes(edit router: http.Router<Text>) {
@@ -190,6 +191,7 @@ fn report_fault(caller: Member, request: Request, id: Id, report: Report) -> Res
     }
 
     spec unreported = state
+    work.release_other_parts(edit state, id, tx.now)
     state.items.put(id, item)
     proof stays_consistent(unreported, state)
     prove if unreported.is_valid() { state.is_consistent() }
