@@ -1,7 +1,8 @@
 // Every write runs the dispatcher, and is refused if it takes too long. This gives the built server
 // as many faults and items as its quotas allow, with no whole substitute to be had, so that each
 // search has to look at everything. Whatever the cause of the shortage, people must still be able
-// to log in and to report a fault.
+// to log in and to report a fault. So must they when every fault needs a second fetch. Last, one
+// person holds the return of every item, and the risks still have to be listed.
 //
 // It runs in an empty folder, with the program's path in PROGRAM, and a free port in PORT and URL.
 import error
@@ -26,6 +27,7 @@ table Shortage    | folder: Setting   | has_stopgaps: Bool {
   needed          | "needed"          | true   // They fit, but their own rooms need them soon.
   needed_adapted  | "needed-adapted"  | true   // The same, with adapters beside them.
   needed_apart    | "needed-apart"    | true   // The same, with the last adapters elsewhere.
+  distant_whole   | "distant-whole"   | true   // Stopgaps are near, and whole ones far away.
 }
 
 data Session is Json { token: Text }
@@ -83,6 +85,9 @@ fn add_spare(api: web.Client, shortage: Shortage, i: Int) {
     :other_plug => add_microphone(api, id, "trs", home)
     :too_far | :needed => add_microphone(api, id, "xlr", home)
     :too_far_adapted if i == 0 => add_adapter(api, id, "plug-0", "xlr", "r{rooms - 1}")
+    :distant_whole if i >= spares - faults => add_microphone(api, id, "xlr", "r{rooms - 1}")
+    :distant_whole if i % 2 == 0 => add_microphone(api, id, "plug-{i % (rooms - halls) % 31}", home)
+    :distant_whole => add_adapter(api, id, "plug-{i % (rooms - halls) % 31}", "xlr", home)
     :needed_adapted if i < 1_000 => add_adapter(api, id, "plug-{i % 31}", "xlr", home)
     :needed_apart if i < 1_000 => add_adapter(api, id, "plug-{i % 31}", "xlr", "r{halls}")
     :needed_apart if home == "r{halls}" => add_microphone(api, id, "trs", home)
@@ -110,7 +115,11 @@ fn build_campus(api: web.Client, shortage: Shortage) {
   seconds = match shortage {
     :too_far | :too_far_adapted => 7_200
     :scattered => 300
-    :other_plug | :wrong_adapters | :needed | :needed_adapted | :needed_apart => 1
+    :other_plug | :wrong_adapters | :needed | :needed_adapted | :needed_apart | :distant_whole => 1
+  }
+
+  if shortage is :distant_whole {
+    put(api, "/walkways/r{rooms - 2}/r{rooms - 1}", `{"seconds":400}`)
   }
 
   put(api, "/walkways/r{halls - 1}/r{halls}", json.object().put("seconds", seconds).finish())
@@ -125,12 +134,14 @@ fn book(api: web.Client, id: Int, room: Int, starts: Moment, length: Duration) {
 }
 
 // Gives each hall two lectures within the hour. For stopgaps, every lender is needed as the first
-// one ends.
+// one ends, apart from the far store.
 fn book_lectures(api: web.Client, shortage: Shortage) {
-  first = Clock.now() + if shortage.has_stopgaps { 5m } else { 0m }
+  has_store = shortage is :distant_whole
+  first = Clock.now() + if shortage.has_stopgaps and not has_store { 5m } else { 0m }
   length = if shortage.has_stopgaps { 50m } else { 30m }
   if shortage.has_stopgaps {
-    repeat(rooms - halls, i => book(api, 2 * halls + i, halls + i, first + length, length))
+    lenders = rooms - halls - if has_store { 1 } else { 0 }
+    repeat(lenders, i => book(api, 2 * halls + i, halls + i, first + length, length))
   }
 
   for i in 0..2 * halls { book(api, i, i % halls, first + i / halls * length, length) }
@@ -147,17 +158,48 @@ fn endure(shortage: Shortage) {
 
   report_fault(log_in(), faults - 1)
   jobs = api.get_json<json.Tree>("/jobs").at("jobs").items().count()
-  risks = api.get_json<json.Tree>("/risks")
-  stopgaps = risks.at("risks")
-    .item(0)
-    .at("problems")
-    .items()
-    .filter(problem => problem.at("reason").text() == "stopgap_unclaimed").size
-  expected = if shortage.has_stopgaps { faults } else { 0 }
-  if jobs != expected or stopgaps != expected / halls {
+  expected = if shortage is :distant_whole {
+    (2 * faults, 0)
+  } else if shortage.has_stopgaps {
+    (faults, faults / halls)
+  } else {
+    (0, 0)
+  }
+
+  if (jobs, count_problems(api, "stopgap_unclaimed")) != expected {
     panic("the shortage isn't the one that was meant")
   }
 
+  if exec.stop(server, :term, 10s) is not :exited(0) { panic("the server didn't stop cleanly") }
+}
+
+// Counts those of the most urgent lecture.
+fn count_problems(api: web.Client, reason: Str) -> Size {
+  risks = api.get_json<json.Tree>("/risks")
+  risks.at("risks")
+    .item(0)
+    .at("problems")
+    .items()
+    .filter(problem => problem.at("reason").text() == reason).size
+}
+
+// Every room's items are lying next door. Only the returns to the first two rooms clash, so each of
+// the others has to be timed against all the rest.
+fn hold_every_return() {
+  server = start("returns")
+  api = log_in()
+  items = faults + spares
+  repeat(rooms, i => put(api, "/rooms/r{i}", `{"name":"Room"}`))
+  repeat(rooms - 1, i => put(api, "/walkways/r{i}/r{i + 1}", `{"seconds":1}`))
+  repeat(items, i => {
+    add_microphone(api, "mic-{i}", "xlr", "r{i % rooms}")
+    put(api, "/items/mic-{i}/room", json.object().put("room", "r{(i + 1) % rooms}").finish())
+  })
+
+  repeat(items, i => { _ = api.post("/jobs/{i + 1}/claim", :json(`{}`)) })
+  now = Clock.now()
+  repeat(rooms, i => book(api, i, i, now + if i < 2 { 9m } else { 2h }, 1h))
+  if count_problems(api, "returns_clash") != items / rooms { panic("a clash is missed") }
   if exec.stop(server, :term, 10s) is not :exited(0) { panic("the server didn't stop cleanly") }
 }
 
@@ -171,4 +213,6 @@ fn main() {
   }
 
   if failures > 0 { panic("a request was refused") }
+
+  hold_every_return()
 }
