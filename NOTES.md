@@ -43,7 +43,7 @@
 - A job can't be handed over once any of its items has been collected (`carrying`), since the colleague hasn't picked that up (rule 5). Handing it to its own holder still succeeds, and changes nothing.
 - A lecture in progress doesn't take what's claimed or delivered for a later one, though that may sit in an empty hall for an hour.
 - Apart from a second fetch, an unclaimed fetch job is for the first lecture that no other loan covers, that has no other open fetch for the item, and whose end its round trips beat. That lecture decides its place in the list. If it goes out of reach while changes can't be saved, the job is hidden until they can.
-- A claimed fetch with a part still to collect is timed as the walk from the farthest room that has one, plus a round trip to each other such room. It can reach a lecture only if that walking, begun now, would be over before both the lecture and the loan end. One whose parts are all collected isn't timed.
+- A claimed fetch with a part still to collect is timed as the walk from the farthest room that has one, plus a round trip to each other such room. It can reach a lecture only if that walking, begun now, would be over before both the lecture and the loan end. One whose parts are all collected isn't timed, unless its end is brought forward.
 - A claimed fetch stays with its lecture until that ends, is canceled or is out of reach, by the clock alone or after any change. It then passes to the first later lecture that it can reach, with the same technician, or is called off. The lecture that it left is planned afresh. While changes can't be saved, it's still shown for the right lecture or hidden, but its parts aren't freed.
 - A claimed job follows its lecture when that's moved, so long as it's in the same hall and starts before the loan ends. Otherwise the lecture counts as canceled.
 - A job can pass to a later lecture that its loan won't last through, if that starts before the loan ends. It's then that lecture's stopgap.
