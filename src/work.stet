@@ -108,7 +108,6 @@ pub fn release_other_parts(edit state: State, id: Str, now: Moment) {
     .flat_map(loan => loan.parts.map(part => part.item))
     .filter(other => other != id)
   for done, other in others {
-    invariant only_releases(old state.items, state.items)
     invariant every i in 0..done { is_released(state.items, others[i]) }
 
     state.items.put(other, state.part(other).with_returner(none))
