@@ -200,7 +200,7 @@ test "a lecturer reports a fault, and a technician clears it" {
 // Hall a's microphone fails in its lecture from 09:00 to 10:00. Hall b is a minute away, and has a
 // microphone that needs an adapter from the store. Its own lecture is at 11:00. Returns the job's
 // path.
-fn fail_microphone(sue: TestClient) -> Text {
+fn offer_two_part_fetch(sue: TestClient) -> Text {
   for room in ["a", "b", "store"] { _ = sue.put("/rooms/{room}", `{"name":"Room"}`) }
   _ = sue.put("/walkways/a/b", `{"seconds":60}`)
   _ = sue.put("/walkways/b/store", `{"seconds":120}`)
@@ -217,7 +217,7 @@ test "a job says what to fetch, from where and with which adapters" {
   with_server(() => {
     sue = log_in("sue")
     (tom, tia) = (hire(sue, "tom", "technician"), hire(sue, "tia", "technician"))
-    path = fail_microphone(sue)
+    path = offer_two_part_fetch(sue)
     job = tom.post("{path}/claim", "")
     expect job.text_at("technician") == "tom" and job.text_at("replaces") == "mic-a"
     expect job.text_at("to") == "a" and job.text_at("lecture.id") == "optics"
@@ -237,7 +237,7 @@ test "when two technicians claim a job at once, only one gets it" {
   with_server(() => {
     sue = log_in("sue")
     technicians = [hire(sue, "tom", "technician"), hire(sue, "tia", "technician")]
-    path = fail_microphone(sue)
+    path = offer_two_part_fetch(sue)
     statuses = simulate(
       only: [],
       () => tasks.map_index(2, i => technicians[i].post("{path}/claim", "").status()),
@@ -249,7 +249,7 @@ test "when two technicians claim a job at once, only one gets it" {
 test "a replacement is offered an hour before the hall's next lecture, even after a crash" {
   with_server(() => {
     sue = log_in("sue")
-    _ = fail_microphone(sue)
+    _ = offer_two_part_fetch(sue)
     _ = book(sue, "later", "a", "14:00", "15:00")
     wait(hour)
     expect sue.get("/jobs").int_at("jobs.size") == 0
@@ -261,6 +261,10 @@ test "a replacement is offered an hour before the hall's next lecture, even afte
     wait(minute * 2)
     expect sue.get("/jobs").text_at("jobs.0.lecture.id") == "later"
   })
+}
+
+fn claim_job(technician: TestClient, path: Str) {
+  expect technician.post("{path}/claim", "").status() == 200
 }
 
 fn collect(technician: TestClient, path: Str, item: Str) -> Reply {
@@ -280,7 +284,7 @@ test "a microphone is borrowed from next door, and is back before that hall's le
   with_server(() => {
     sue = log_in("sue")
     (tom, tia) = (hire(sue, "tom", "technician"), hire(sue, "tia", "technician"))
-    path = fail_microphone(sue)
+    path = offer_two_part_fetch(sue)
     _ = tom.post("{path}/claim", "")
     _ = collect(tom, path, "mic-b")
     expect sue.get("/items/mic-b").text_at("carried_by") == "tom"
@@ -307,7 +311,7 @@ test "a supervisor frees the job of a technician who has vanished, and finds wha
     sue = log_in("sue")
     id = add_person(sue, "tom", "technician")
     tom = log_in("tom")
-    path = fail_microphone(sue)
+    path = offer_two_part_fetch(sue)
     _ = tom.post("{path}/claim", "")
     expect sue.post("{path}/release", "").status() == 204
     expect tom.post("{path}/claim", "").status() == 200
@@ -344,7 +348,7 @@ test "a supervisor disables another, but not themselves" {
   with_server(() => {
     sue = log_in("sue")
     sam = hire(sue, "sam", "supervisor")
-    job = fail_microphone(sue)
+    job = offer_two_part_fetch(sue)
     expect sam.post("{job}/claim", "").status() == 200
     expect sue.delete(path_of(sue, "sam")).status() == 204
     expect sam.get("/rooms").status() == 401 and login_status("sam", "sam password") == 403
@@ -359,7 +363,7 @@ test "an account of any role can be enabled again, without its old tokens or its
   with_server(() => {
     sue = log_in("sue")
     role = each("lecturer", "technician", "supervisor")
-    (sam, path, job) = (hire(sue, "sam", role), path_of(sue, "sam"), fail_microphone(sue))
+    (sam, path, job) = (hire(sue, "sam", role), path_of(sue, "sam"), offer_two_part_fetch(sue))
     if role != "lecturer" { expect sam.post("{job}/claim", "").status() == 200 }
     _ = sue.delete(path)
     expect sue.post("{path}/enable", "").status() == 204
@@ -371,7 +375,7 @@ test "an account of any role can be enabled again, without its old tokens or its
 test "enabling an enabled account changes nothing" {
   with_server(() => {
     sue = log_in("sue")
-    (tom, job) = (hire(sue, "tom", "technician"), fail_microphone(sue))
+    (tom, job) = (hire(sue, "tom", "technician"), offer_two_part_fetch(sue))
     _ = tom.post("{job}/claim", "")
     for name in ["tom", "sue"] {
       expect sue.post("{path_of(sue, name)}/enable", "").status() == 204
@@ -478,7 +482,7 @@ test "a server that's started with a new name has a new supervisor, who can disa
 test "a supervisor makes a substitute permanent, or moves an item to another room" {
   with_server(() => {
     sue = log_in("sue")
-    carry_out(sue, fail_microphone(sue))
+    carry_out(sue, offer_two_part_fetch(sue))
     expect sue.delete("/items/mic-a/fault").status() == 204
     expect sue.delete("/items/mic-a").status() == 204
     for item in ["mic-b", "lead"] {
@@ -496,7 +500,7 @@ test "a supervisor makes a substitute permanent, or moves an item to another roo
 test "a room can be removed once it has no items or lectures" {
   with_server(() => {
     sue = log_in("sue")
-    _ = fail_microphone(sue)
+    _ = offer_two_part_fetch(sue)
     expect sue.delete("/rooms/store").text_at("error") == "in_use"
     _ = sue.delete("/items/mic-b")
     expect sue.delete("/rooms/b").text_at("error") == "in_use"
@@ -510,7 +514,7 @@ test "a lecturer is told what's coming, and the supervisor sees what's at risk" 
   with_server(() => {
     sue = log_in("sue")
     lea = hire(sue, "lea", "lecturer")
-    _ = fail_microphone(sue)
+    _ = offer_two_part_fetch(sue)
     _ = book(sue, "later", "a", "14:00", "15:00")
     _ = sue.delete("/items/mic-a/fault")
     expect sue.get("/risks").int_at("risks.size") == 0
@@ -675,7 +679,7 @@ test "a job isn't offered for a lecture that's out of reach, even while the disp
 test "a late return puts its hall's lecture at risk, even while the dispatcher is held up" {
   with_server(() => {
     sue = log_in("sue")
-    carry_out(sue, fail_microphone(sue))
+    carry_out(sue, offer_two_part_fetch(sue))
     path = "/jobs/{sue.get("/items/mic-b").int_at("return_job")}"
     expect sue.post("{path}/claim", "").status() == 200
     set_disk_fault(:full)
@@ -689,7 +693,7 @@ test "a lender's lecture is at risk as soon as the account of its item's carrier
     sue = log_in("sue")
     id = add_person(sue, "tom", "technician")
     tom = log_in("tom")
-    path = fail_microphone(sue)
+    path = offer_two_part_fetch(sue)
     _ = tom.post("{path}/claim", "")
     back = "/jobs/{collect(tom, path, "mic-b").int_at("pickups.0.item.return_job")}"
     wait(hour)
@@ -905,19 +909,36 @@ fn wait_for(time_of_day: Str, offset: Duration = 0s) {
   wait_until((time.parse(at(time_of_day)) else panic("it isn't a time")) + offset)
 }
 
-// It's 09:10, and hall a's microphone has just failed in Optics, which ends at 10:00. Hall b is a
-// minute away, and needs its own for Botany at 10:00. Job 1 is to fetch that.
-fn with_busy_neighbor(scene: fn(TestClient, TestClient)) {
+fn report(reporter: TestClient, item: Str) {
+  expect reporter.post("/items/{item}/fault", `{}`).status() == 201
+}
+
+// The campus that most scenes start from, with the supervisor Sue and the technician Tom. Optics is
+// in hall a from 09:00 to 10:00, with the microphone mic-a. Given `botany_at`, hall b is a minute
+// away, and needs its own microphone from then on. It's a second short of 09:10, so that a few more
+// requests are in by then.
+fn with_optics(botany_at: Str? = none, scene: fn(TestClient, TestClient)) {
   with_server(() => {
     sue = log_in("sue")
     tom = hire(sue, "tom", "technician")
-    lay_walkway(sue, "a", "b", 60)
-    for hall in ["a", "b"] { _ = add_microphone(sue, "mic-{hall}", "xlr", hall) }
+    _ = sue.put("/rooms/a", `{"name":"Room"}`)
+    _ = add_microphone(sue, "mic-a", "xlr", "a")
     _ = book(sue, "optics", "a", "09:00", "10:00")
-    _ = book(sue, "botany", "b", "10:00", "11:00")
-    wait_for("09:10", -1s)  // so that a few more requests are in by 09:10
-    expect sue.post("/items/mic-a/fault", `{}`).text_at("fault.substitutes.0.lent_until")
-      == at("09:52")
+    if botany_at is some(starts) {
+      lay_walkway(sue, "a", "b", 60)
+      _ = add_microphone(sue, "mic-b", "xlr", "b")
+      _ = book(sue, "botany", "b", starts, "12:00")
+    }
+
+    wait_for("09:10", -1s)
+    scene(sue, tom)
+  })
+}
+
+// The same once mic-a has been reported. If there's a hall b, job 1 is to fetch its microphone.
+fn with_fault(botany_at: Str? = none, scene: fn(TestClient, TestClient)) {
+  with_optics(botany_at, (sue, tom) => {
+    report(sue, "mic-a")
     scene(sue, tom)
   })
 }
@@ -937,7 +958,9 @@ fn risk_of(sue: TestClient, lecture: Str) -> Text {
 }
 
 test "a hall that's needed on the hour lends a stopgap, and has it back in time" {
-  with_busy_neighbor((sue, tom) => {
+  with_optics(botany_at: "10:00", (sue, tom) => {
+    expect sue.post("/items/mic-a/fault", `{}`).text_at("fault.substitutes.0.lent_until")
+      == at("09:52")
     expect fetches(tom) == ["mic-b optics 09:52"]
     expect risk_list(sue) == ["optics stopgap_unclaimed /jobs/1 09:52"]
     _ = tom.post("/jobs/1/claim", "")
@@ -953,7 +976,7 @@ test "a hall that's needed on the hour lends a stopgap, and has it back in time"
 }
 
 test "an unclaimed stopgap is withdrawn by the clock, even while the dispatcher is held up" {
-  with_busy_neighbor((sue, tom) => {
+  with_fault(botany_at: "10:00", (sue, tom) => {
     if each(false, true) { set_disk_fault(:full) }
     wait_for("09:40", -save_time)
     expect fetches(tom) == ["mic-b optics 09:52"]
@@ -966,7 +989,7 @@ test "an unclaimed stopgap is withdrawn by the clock, even while the dispatcher 
 }
 
 test "a claimed stopgap is timed like any fetch" {
-  with_busy_neighbor((sue, tom) => {
+  with_fault(botany_at: "10:00", (sue, tom) => {
     wait_for("09:40", -save_time)
     expect tom.post("/jobs/1/claim", "").status() == 200
     wait_for("09:51", -1s)
@@ -977,7 +1000,7 @@ test "a claimed stopgap is timed like any fetch" {
 }
 
 test "the stopgap with the most use is offered, unless the lecture opts out or one can be whole" {
-  with_busy_neighbor((sue, tom) => {
+  with_fault(botany_at: "10:00", (sue, tom) => {
     _ = book(sue, "botany", "b", "09:40", "11:00")
     lay_walkway(sue, "a", "c", 180)
     _ = book(sue, "chemistry", "c", "10:00", "11:00")
@@ -999,7 +1022,7 @@ test "the stopgap with the most use is offered, unless the lecture opts out or o
 }
 
 test "a stopgap with an adapter waits for both, and ends when the first is needed" {
-  with_busy_neighbor((sue, tom) => {
+  with_fault(botany_at: "10:00", (sue, tom) => {
     _ = sue.delete("/items/mic-b")
     _ = add_microphone(sue, "mic-b", "trs", "b")
     if each(true, false) {
@@ -1020,7 +1043,7 @@ test "a stopgap with an adapter waits for both, and ends when the first is neede
 }
 
 test "a farther stopgap is offered with no write, once the nearest is out of the way" {
-  with_busy_neighbor((sue, tom) => {
+  with_fault(botany_at: "10:00", (sue, tom) => {
     _ = sue.delete("/items/mic-b")
     lay_walkway(sue, "a", "c", 180)
     lay_walkway(sue, "a", "store", 300)
@@ -1035,7 +1058,7 @@ test "a farther stopgap is offered with no write, once the nearest is out of the
 }
 
 test "a later lecture's whole substitute goes before a stopgap" {
-  with_busy_neighbor((sue, tom) => {
+  with_fault(botany_at: "10:00", (sue, tom) => {
     lay_walkway(sue, "b", "d", 60)
     _ = book(sue, "drama", "d", "09:20", "09:50")
     _ = add_microphone(sue, "mic-d", "xlr", "d")
@@ -1058,7 +1081,7 @@ fn await_relief(sue: TestClient, tom: TestClient) {
 }
 
 test "a stopgap is relieved when another hall's lecture ends, and can go home at once" {
-  with_busy_neighbor((sue, tom) => {
+  with_fault(botany_at: "10:00", (sue, tom) => {
     await_relief(sue, tom)
     wait_for("09:45", save_time)
     expect fetches(tom) == ["mic-c optics 10:00"]
@@ -1073,7 +1096,7 @@ test "a stopgap is relieved when another hall's lecture ends, and can go home at
 }
 
 test "a further stopgap has to give ten minutes after the one that's in place" {
-  with_busy_neighbor((sue, tom) => {
+  with_fault(botany_at: "10:00", (sue, tom) => {
     await_relief(sue, tom)
     _ = book(sue, "optics", "a", "09:00", "11:00")
     is_enough = each(true, false)
@@ -1089,7 +1112,7 @@ test "a further stopgap has to give ten minutes after the one that's in place" {
 }
 
 test "a delivered stopgap's end follows its lender's timetable, even after a crash" {
-  with_busy_neighbor((sue, tom) => {
+  with_fault(botany_at: "10:00", (sue, tom) => {
     carry_out(tom, "/jobs/1")
     kill()
     start([])
@@ -1108,7 +1131,7 @@ test "a delivered stopgap's end follows its lender's timetable, even after a cra
 }
 
 test "a claimed stopgap that's cut short is called off unless it still gives ten minutes" {
-  with_busy_neighbor((sue, tom) => {
+  with_fault(botany_at: "10:00", (sue, tom) => {
     _ = tom.post("/jobs/1/claim", "")
     _ = book(sue, "botany", "b", "09:29", "11:00")
     expect risk_list(sue) == ["optics stopgap_on_its_way /jobs/1 09:21"]
@@ -1118,7 +1141,7 @@ test "a claimed stopgap that's cut short is called off unless it still gives ten
 }
 
 test "one job serves a whole lecture and the start of the next, unless that opts out" {
-  with_busy_neighbor((sue, tom) => {
+  with_fault(botany_at: "10:00", (sue, tom) => {
     _ = book(sue, "optics", "a", "09:00", "09:30")
     if each(true, false) {
       _ = book(sue, "algebra", "a", "09:30", "10:30")
@@ -1136,7 +1159,7 @@ test "one job serves a whole lecture and the start of the next, unless that opts
 }
 
 test "when a stopgap is claimed just as another hall needs it whole, only one of them has it" {
-  with_busy_neighbor((sue, tom) => {
+  with_fault(botany_at: "10:00", (sue, tom) => {
     lay_walkway(sue, "b", "d", 60)
     _ = book(sue, "drama", "d", "09:20", "09:50")
     _ = add_microphone(sue, "mic-d", "xlr", "d")
@@ -1161,7 +1184,7 @@ fn stock_store(sue: TestClient, seconds: Int) {
 }
 
 test "a lecture that waits for a distant spare gets a second fetch, from next door" {
-  with_busy_neighbor((sue, tom) => {
+  with_fault(botany_at: "10:00", (sue, tom) => {
     stock_store(sue, 1_440)
     expect fetches(tom) == ["mic-b optics 09:52", "spare optics 10:00"]
     expect risk_list(sue) == ["optics substitute_unclaimed /jobs/1"]
@@ -1184,7 +1207,7 @@ test "a lecture that waits for a distant spare gets a second fetch, from next do
 }
 
 test "a second fetch has to come ten minutes sooner, for a lecture that takes stopgaps" {
-  with_busy_neighbor((sue, tom) => {
+  with_fault(botany_at: "10:00", (sue, tom) => {
     stock_store(sue, 360)
     expect fetches(tom) == ["mic-b optics 09:52", "spare optics 10:00"]
     if each(true, false) {
@@ -1198,7 +1221,7 @@ test "a second fetch has to come ten minutes sooner, for a lecture that takes st
 }
 
 test "a second fetch appears when its lecture starts, with no write" {
-  with_busy_neighbor((sue, tom) => {
+  with_fault(botany_at: "10:00", (sue, tom) => {
     stock_store(sue, 360)
     _ = book(sue, "optics", "a", "09:15", "10:00")
     wait_for("09:15", -save_time)
@@ -1209,7 +1232,7 @@ test "a second fetch appears when its lecture starts, with no write" {
 }
 
 test "another lecture's stopgap goes before a second fetch" {
-  with_busy_neighbor((sue, tom) => {
+  with_fault(botany_at: "10:00", (sue, tom) => {
     stock_store(sue, 360)
     lay_walkway(sue, "b", "d", 60)
     _ = book(sue, "drama", "d", "09:00", "10:00")
@@ -1220,7 +1243,7 @@ test "another lecture's stopgap goes before a second fetch" {
 }
 
 test "a second fetch is lent whole if it can be, and is withdrawn once the first is collected" {
-  with_busy_neighbor((sue, tom) => {
+  with_fault(botany_at: "10:00", (sue, tom) => {
     stock_store(sue, 360)
     _ = tom.post("/jobs/1/claim", "")
     _ = sue.delete("/lectures/botany")
@@ -1234,7 +1257,7 @@ test "a second fetch is lent whole if it can be, and is withdrawn once the first
 }
 
 test "an item's return waits for a second fetch only once that's claimed" {
-  with_busy_neighbor((sue, tom) => {
+  with_fault(botany_at: "10:00", (sue, tom) => {
     stock_store(sue, 1_440)
     _ = sue.put("/items/mic-b/room", `{"room":"a"}`)
     expect board(sue) == ["open mic-b optics", "open spare optics", "open mic-b botany"]
@@ -1250,7 +1273,7 @@ test "an item's return waits for a second fetch only once that's claimed" {
 }
 
 test "a claimed second fetch keeps its id and its place when it's released, even after a crash" {
-  with_busy_neighbor((sue, tom) => {
+  with_fault(botany_at: "10:00", (sue, tom) => {
     stock_store(sue, 1_440)
     was = tom.get("/jobs").body
     expect tom.post("/jobs/2/claim", "").status() == 200
@@ -1258,31 +1281,6 @@ test "a claimed second fetch keeps its id and its place when it's released, even
     start([])
     expect tom.post("/jobs/2/release", "").status() == 204
     expect tom.get("/jobs").body == was
-  })
-}
-
-type Shift { sue: TestClient, tom: TestClient, una: TestClient, vic: TestClient }
-
-// It's 09:10, and hall a's microphone is broken in Optics, which ends at 10:00. Tom has just
-// claimed job 1, to fetch hall b's. That's a minute away, and has Botany at 11:00.
-fn with_claimed_job(scene: fn(Shift)) {
-  with_server(() => {
-    sue = log_in("sue")
-    shift = Shift {
-      sue,
-      tom: hire(sue, "tom", "technician"),
-      una: hire(sue, "una", "technician"),
-      vic: hire(sue, "vic", "technician"),
-    }
-
-    lay_walkway(sue, "a", "b", 60)
-    for hall in ["a", "b"] { _ = add_microphone(sue, "mic-{hall}", "xlr", hall) }
-    _ = book(sue, "optics", "a", "09:00", "10:00")
-    _ = book(sue, "botany", "b", "11:00", "12:00")
-    wait_for("09:10")
-    _ = sue.post("/items/mic-a/fault", `{}`)
-    expect shift.tom.post("/jobs/1/claim", "").status() == 200
-    scene(shift)
   })
 }
 
@@ -1296,8 +1294,10 @@ fn conflict(reply: Reply) -> Text {
 }
 
 test "a colleague carries on with a job that's handed to them, and its former holder can't" {
-  with_claimed_job(shift => {
-    Shift { sue, tom, una, vic } = shift
+  with_fault(botany_at: "11:00", (sue, tom) => {
+    una = hire(sue, "una", "technician")
+    vic = hire(sue, "vic", "technician")
+    claim_job(tom, "/jobs/1")
     was = tom.get("/jobs/1").body
     reply = hand_over(tom, "/jobs/1", "una")
     expect reply.status() == 200 and reply.text_at("technician") == "una"
@@ -1319,8 +1319,9 @@ test "a colleague carries on with a job that's handed to them, and its former ho
 }
 
 test "a job that's handed over isn't planned afresh, though a nearer spare has turned up" {
-  with_claimed_job(shift => {
-    Shift { sue, tom, .. } = shift
+  with_fault(botany_at: "11:00", (sue, tom) => {
+    _ = add_person(sue, "una", "technician")
+    claim_job(tom, "/jobs/1")
     lay_walkway(sue, "a", "store", 30)
     _ = add_microphone(sue, "spare", "xlr", "store")
     expect hand_over(tom, "/jobs/1", "una").text_at("pickups.0.item.id") == "mic-b"
@@ -1329,8 +1330,9 @@ test "a job that's handed over isn't planned afresh, though a nearer spare has t
 }
 
 test "a stopgap is handed over with under ten minutes left, until the clock calls it off" {
-  with_claimed_job(shift => {
-    Shift { sue, tom, una, .. } = shift
+  with_fault(botany_at: "11:00", (sue, tom) => {
+    una = hire(sue, "una", "technician")
+    claim_job(tom, "/jobs/1")
     _ = book(sue, "botany", "b", "10:00", "12:00")
     wait_for("09:45")
     expect hand_over(tom, "/jobs/1", "una").text_at("lent_until") == at("09:52")
@@ -1345,8 +1347,9 @@ test "a stopgap is handed over with under ten minutes left, until the clock call
 }
 
 test "a return is handed over while it's still waiting" {
-  with_claimed_job(shift => {
-    Shift { sue, tom, una, .. } = shift
+  with_fault(botany_at: "11:00", (sue, tom) => {
+    una = hire(sue, "una", "technician")
+    claim_job(tom, "/jobs/1")
     carry_out(tom, "/jobs/1")
     _ = tom.post("/jobs/2/claim", "")
     reply = hand_over(tom, "/jobs/2", "una")
@@ -1363,8 +1366,9 @@ test "a return is handed over while it's still waiting" {
 }
 
 test "a job is handed over only while someone holds it, by them or by a supervisor" {
-  with_claimed_job(shift => {
-    Shift { sue, vic, .. } = shift
+  with_fault(botany_at: "11:00", (sue, tom) => {
+    vic = hire(sue, "vic", "technician")
+    claim_job(tom, "/jobs/1")
     for name in ["vic", "nobody"] {
       expect conflict(hand_over(vic, "/jobs/1", name)) == "not_yours"
     }
@@ -1380,8 +1384,10 @@ test "a job is handed over only while someone holds it, by them or by a supervis
 }
 
 test "a job is handed only to an enabled technician, by the name that they log in with" {
-  with_claimed_job(shift => {
-    Shift { sue, tom, .. } = shift
+  with_fault(botany_at: "11:00", (sue, tom) => {
+    _ = add_person(sue, "una", "technician")
+    _ = add_person(sue, "vic", "technician")
+    claim_job(tom, "/jobs/1")
     _ = add_person(sue, "lea", "lecturer")
     _ = sue.delete(path_of(sue, "una"))
     was = tom.get("/jobs").body
@@ -1399,8 +1405,9 @@ test "a job is handed only to an enabled technician, by the name that they log i
 }
 
 test "a job that was handed over is freed by disabling its new holder, and not its former one" {
-  with_claimed_job(shift => {
-    Shift { sue, tom, .. } = shift
+  with_fault(botany_at: "11:00", (sue, tom) => {
+    _ = add_person(sue, "una", "technician")
+    claim_job(tom, "/jobs/1")
     _ = hand_over(tom, "/jobs/1", "una")
     expect sue.delete(path_of(sue, "tom")).status() == 204
     expect sue.get("/jobs/1").text_at("technician") == "una"
@@ -1414,8 +1421,9 @@ test "a job that was handed over is freed by disabling its new holder, and not i
 }
 
 test "a job stays with whoever has its item in hand" {
-  with_claimed_job(shift => {
-    Shift { sue, tom, .. } = shift
+  with_fault(botany_at: "11:00", (sue, tom) => {
+    _ = add_person(sue, "una", "technician")
+    claim_job(tom, "/jobs/1")
     _ = collect(tom, "/jobs/1", "mic-b")
     was = tom.get("/jobs").body
     for path in ["/jobs/1", "/jobs/2"] {
@@ -1431,19 +1439,22 @@ test "a job stays with whoever has its item in hand" {
 }
 
 test "when a job is handed to two people at once, only one gets it" {
-  with_claimed_job(shift => {
+  with_fault(botany_at: "11:00", (sue, tom) => {
+    _ = add_person(sue, "una", "technician")
+    _ = add_person(sue, "vic", "technician")
+    claim_job(tom, "/jobs/1")
     names = ["una", "vic"]
-    replies =
-      simulate(only: [], () => tasks.map_index(2, i => hand_over(shift.tom, "/jobs/1", names[i])))
+    replies = simulate(only: [], () => tasks.map_index(2, i => hand_over(tom, "/jobs/1", names[i])))
     winner = replies.find_where(reply => reply.status() == 200) else panic("both were refused")
     expect conflict(replies[1 - winner]) == "not_yours"
-    expect shift.sue.get("/jobs/1").text_at("technician") == names[winner]
+    expect sue.get("/jobs/1").text_at("technician") == names[winner]
   })
 }
 
 test "when a colleague is disabled just as a job is handed to them, they don't keep it" {
-  with_claimed_job(shift => {
-    Shift { sue, tom, .. } = shift
+  with_fault(botany_at: "11:00", (sue, tom) => {
+    _ = add_person(sue, "una", "technician")
+    claim_job(tom, "/jobs/1")
     path = path_of(sue, "una")
     (handed, disabled) = simulate(only: [], () => {
       tasks.all(() => hand_over(tom, "/jobs/1", "una"), () => sue.delete(path))
@@ -1460,8 +1471,9 @@ test "when a colleague is disabled just as a job is handed to them, they don't k
 }
 
 test "when a job is handed over just as its item is collected, only one of those happens" {
-  with_claimed_job(shift => {
-    Shift { sue, tom, .. } = shift
+  with_fault(botany_at: "11:00", (sue, tom) => {
+    _ = add_person(sue, "una", "technician")
+    claim_job(tom, "/jobs/1")
     (handed, collected) = simulate(only: [], () => {
       tasks.all(() => hand_over(sue, "/jobs/1", "una"), () => collect(tom, "/jobs/1", "mic-b"))
     })
@@ -1483,8 +1495,8 @@ fn give_to(sue: TestClient, item: Str, home: Str) -> Reply {
 }
 
 test "a broken item isn't written off or given away while it has a substitute" {
-  with_claimed_job(shift => {
-    Shift { sue, tom, .. } = shift
+  with_fault(botany_at: "11:00", (sue, tom) => {
+    claim_job(tom, "/jobs/1")
     _ = sue.delete("/lectures/botany")
     _ = book(sue, "algebra", "a", "10:00", "11:00")
     lay_walkway(sue, "a", "store", 60)
@@ -1509,8 +1521,8 @@ test "a broken item isn't written off or given away while it has a substitute" {
 }
 
 test "a broken item can be removed if its fetch is unclaimed, or the clock has called that off" {
-  with_claimed_job(shift => {
-    Shift { sue, tom, .. } = shift
+  with_fault(botany_at: "11:00", (sue, tom) => {
+    claim_job(tom, "/jobs/1")
     if each(true, false) {
       _ = tom.post("/jobs/1/release", "")
     } else {
@@ -1524,26 +1536,12 @@ test "a broken item can be removed if its fetch is unclaimed, or the clock has c
 }
 
 test "when a broken item is removed just as its substitute is claimed, only one of those happens" {
-  with_busy_neighbor((sue, tom) => {
+  with_fault(botany_at: "10:00", (sue, tom) => {
     (claimed, removed) = simulate(only: [], () => {
       tasks.all(() => tom.post("/jobs/1/claim", ""), () => sue.delete("/items/mic-a"))
     })
 
     expect (claimed.status(), removed.status()) is (200, 409) | (404, 204)
-  })
-}
-
-// It's just short of 09:10, and hall a's microphone has failed in Optics, which ends at 10:00.
-fn with_failed_microphone(scene: fn(TestClient, TestClient)) {
-  with_server(() => {
-    sue = log_in("sue")
-    tom = hire(sue, "tom", "technician")
-    _ = sue.put("/rooms/a", `{"name":"Room"}`)
-    _ = add_microphone(sue, "mic-a", "xlr", "a")
-    _ = book(sue, "optics", "a", "09:00", "10:00")
-    wait_for("09:10", -1s)
-    expect sue.post("/items/mic-a/fault", `{}`).status() == 201
-    scene(sue, tom)
   })
 }
 
@@ -1570,7 +1568,7 @@ fn deliver_and_claim_returns(tom: TestClient) {
 }
 
 test "two returns clash if one person can't make both, until one is handed over" {
-  with_failed_microphone((sue, tom) => {
+  with_fault((sue, tom) => {
     collect_two_parts(sue, tom, lead_home: "c")
     expect risk_list(sue) == ["optics substitute_on_its_way /jobs/1"]
     carry_out(tom, "/jobs/1")
@@ -1586,7 +1584,7 @@ test "two returns clash if one person can't make both, until one is handed over"
 }
 
 test "two returns don't clash if there's just time for one after the other" {
-  with_failed_microphone((sue, tom) => {
+  with_fault((sue, tom) => {
     collect_two_parts(sue, tom, lead_home: "c")
     deliver_and_claim_returns(tom)
     _ = book(sue, "chemistry", "c", "10:25", "11:00")
@@ -1602,7 +1600,7 @@ test "two returns don't clash if there's just time for one after the other" {
 }
 
 test "two returns to one hall don't clash" {
-  with_failed_microphone((sue, tom) => {
+  with_fault((sue, tom) => {
     collect_two_parts(sue, tom, lead_home: "b")
     deliver_and_claim_returns(tom)
     expect risk_list(sue).is_empty()
@@ -1626,7 +1624,7 @@ fn timing(job: Reply) -> Text {
 }
 
 test "an item that's carried from a far room is timed from there, even after a crash" {
-  with_failed_microphone((sue, tom) => {
+  with_fault((sue, tom) => {
     collect_from_afar(sue, tom)
     expect tom.get("/jobs/2").int_at("pickups.0.walk_seconds") == 900
     _ = book(sue, "botany", "b", "09:22", "11:00")
@@ -1642,7 +1640,7 @@ test "an item that's carried from a far room is timed from there, even after a c
 }
 
 test "a fetch from a far room is called off if it's cut too short for the whole walk" {
-  with_failed_microphone((sue, tom) => {
+  with_fault((sue, tom) => {
     collect_from_afar(sue, tom)
     if each(true, false) {
       _ = book(sue, "botany", "b", "09:29", "11:00")
@@ -1657,7 +1655,7 @@ test "a fetch from a far room is called off if it's cut too short for the whole 
 }
 
 test "a fetch from a far room goes on if it would give ten minutes, and is then timed from its hall" {
-  with_failed_microphone((sue, tom) => {
+  with_fault((sue, tom) => {
     collect_from_afar(sue, tom)
     _ = book(sue, "botany", "b", "09:44", "11:00")
     expect fetches(tom) == ["mic-b optics 09:36"]
@@ -1685,7 +1683,7 @@ fn standing(job: Reply) -> (Text, Text?) {
 }
 
 test "when a delivered adapter fails, its microphone is lent again though its return was claimed" {
-  with_failed_microphone((sue, tom) => {
+  with_fault((sue, tom) => {
     deliver_with_adapter(sue, tom)
     has_another = each(true, false)
     if has_another { _ = add_adapter(sue, "lead2", "trs", "xlr", "c") }
@@ -1709,7 +1707,7 @@ test "when a delivered adapter fails, its microphone is lent again though its re
 }
 
 test "a return stays claimed if an adapter fails once the clock has ended their loan" {
-  with_failed_microphone((sue, tom) => {
+  with_fault((sue, tom) => {
     deliver_with_adapter(sue, tom)
     if each(false, true) { set_disk_fault(:full) }  // which holds the dispatcher up
     wait_for("10:00", save_time)
@@ -1720,7 +1718,7 @@ test "a return stays claimed if an adapter fails once the clock has ended their 
 }
 
 test "a microphone that's in hand when its adapter fails goes home first" {
-  with_failed_microphone((sue, tom) => {
+  with_fault((sue, tom) => {
     collect_two_parts(sue, tom, lead_home: "b")
     _ = add_adapter(sue, "lead2", "trs", "xlr", "c")
     expect sue.post("/items/lead/fault", `{}`).status() == 201
@@ -1747,7 +1745,7 @@ test "the saved plan is made afresh when the server starts" {
 test "when two halls' faults are reported at once, only one is promised the spare" {
   with_server(() => {
     sue = log_in("sue")
-    _ = fail_microphone(sue)
+    _ = offer_two_part_fetch(sue)
     _ = sue.delete("/items/mic-a/fault")
     _ = sue.put("/rooms/c", `{"name":"Hall"}`)
     _ = sue.put("/walkways/b/c", `{"seconds":30}`)
@@ -1766,7 +1764,7 @@ test "when a lender is booked just as its item is collected, the item stays or i
   with_server(() => {
     sue = log_in("sue")
     tom = hire(sue, "tom", "technician")
-    path = fail_microphone(sue)
+    path = offer_two_part_fetch(sue)
     _ = tom.post("{path}/claim", "")
     (collected, booked) = simulate(only: [], () => {
       tasks.all(() => collect(tom, path, "mic-b"), () => book(sue, "new", "b", "09:15", "10:30"))
@@ -1788,7 +1786,7 @@ test "when a lender is booked just as its item is collected, the item stays or i
 test "whatever fails, a delivery is saved whole, with its return jobs, or not at all" {
   with_server(() => {
     sue = log_in("sue")
-    path = fail_microphone(sue)
+    path = offer_two_part_fetch(sue)
     _ = sue.post("{path}/claim", "")
     for item in ["mic-b", "lead"] { _ = collect(sue, path, item) }
     deliverer = sue.with_header("idempotency-key", "delivery")
