@@ -89,16 +89,31 @@ test "a room's neighbors follow the walkways" {
   })
 }
 
-// A scene begins just after 09:00 on this day.
-fn at(time: Str) -> Text { "2027-03-01T{time}:00.000Z" }
+// Returns a time such as "09:10" or "09:10:30" as the server writes it. A scene begins just after
+// 09:00 on this day.
+fn at(time_of_day: Str) -> Text {
+  seconds = if time_of_day.count(":") == 1 { ":00" } else { "" }
+  "2027-03-01T{time_of_day}{seconds}.000Z"
+}
 
 fn hour_and_minute(moment: Str) -> Text {
   expect moment == at(moment[11..16])
   moment[11..16]
 }
 
-fn book(sue: TestClient, id: Str, room: Str, starts: Str, ends: Str) -> Reply {
-  body = json.object().put("room", room).put("title", "Optics").put("streamed", true)
+// Leaves out each setting that's the server's default.
+fn book(
+  sue: TestClient,
+  id: Str,
+  room: Str,
+  starts: Str,
+  ends: Str,
+  streamed: Bool = true,
+  stopgaps: Bool = true,
+) -> Reply {
+  var body = json.object().put("room", room).put("title", "Lecture")
+  if streamed { body = body.put("streamed", true) }
+  if not stopgaps { body = body.put("stopgaps", false) }
   sue.put("/lectures/{id}", body.put("starts", at(starts)).put("ends", at(ends)).finish())
 }
 
@@ -121,16 +136,12 @@ test "a hall has one lecture at a time" {
   })
 }
 
-fn book_exam(sue: TestClient, id: Str, room: Str, starts: Str, ends: Str) -> Reply {
-  body = json.object().put("room", room).put("title", "Exam").put("stopgaps", false)
-  sue.put("/lectures/{id}", body.put("starts", at(starts)).put("ends", at(ends)).finish())
-}
-
 test "a lecture takes stopgaps unless it's put without them" {
   with_server(() => {
     sue = log_in("sue")
     _ = sue.put("/rooms/a", `{"name":"Hall"}`)
-    expect book_exam(sue, "optics", "a", "10:00", "11:00").json_at("stopgaps") == "false"
+    expect book(sue, "optics", "a", "10:00", "11:00", stopgaps: false).json_at("stopgaps")
+      == "false"
 
     kill()
     start([])
@@ -582,8 +593,7 @@ test "a job for a later lecture is listed below one for a lecture in progress" {
     _ = fail_far_from_spare(sue, optics_ends: "09:02")
     _ = sue.put("/rooms/c", `{"name":"Hall"}`)
     _ = sue.put("/walkways/c/store", `{"seconds":60}`)
-    history = json.object().put("room", "c").put("title", "History").put("starts", at("08:30"))
-    _ = sue.put("/lectures/history", history.put("ends", at("09:50")).finish())
+    _ = book(sue, "history", "c", "08:30", "09:50", streamed: false)
     _ = sue.post("/items", `{"id":"cam-c","kind":"camera","plug":"hdmi","home":"c"}`)
     _ = sue.post("/items", `{"id":"camera","kind":"camera","plug":"hdmi","home":"store"}`)
     _ = sue.post("/items/cam-c/fault", `{}`)
@@ -718,17 +728,8 @@ test "a job moves on to the next lecture if its own went out of reach while the 
   })
 }
 
-// Books a lecture by its times from `zero`.
-fn book_from(sue: TestClient, zero: Moment, id: Str, room: Str, starts: Duration, ends: Duration) {
-  body = json.object().put("room", room).put("title", "Optics").put("starts", zero + starts)
-  expect sue.put("/lectures/{id}", body.put("ends", zero + ends).finish()).status() == 200
-}
-
 // Long enough for the dispatcher to save what its alarm rang for.
 const save_time = 100ms
-
-// `wait` drops a fraction of a millisecond, so this adds one.
-fn wait_until(moment: Moment) { wait(moment - Clock.now() + 1ms) }
 
 fn lay_walkway(sue: TestClient, from: Str, to: Str, seconds: Int) {
   for room in [from, to] { _ = sue.put("/rooms/{room}", `{"name":"Room"}`) }
@@ -736,30 +737,17 @@ fn lay_walkway(sue: TestClient, from: Str, to: Str, seconds: Int) {
   expect sue.put("/walkways/{from}/{to}", body).status() == 200
 }
 
-// Hall a's microphone fails with this much of Optics left. Returns the time at which it did.
-fn fail_in_optics(sue: TestClient, time_left: Duration) -> Moment {
-  zero = Moment.from_ms(Clock.now().ms())
-  book_from(sue, zero, "optics", "a", -1h, time_left)
-  _ = add_microphone(sue, "mic-a", "xlr", "a")
-  expect sue.post("/items/mic-a/fault", `{}`).status() == 201
-  zero
-}
-
-// Optics has 25 minutes left, and Tom has claimed job 1: to fetch the only spare, from a store
-// that's ten minutes away. Returns the time.
-fn claim_from_store(sue: TestClient, tom: TestClient) -> Moment {
-  lay_walkway(sue, "a", "store", 600)
-  _ = add_microphone(sue, "spare", "xlr", "store")
-  zero = fail_in_optics(sue, 25m)
-  expect tom.post("/jobs/1/claim", "").status() == 200
-  zero
+// Optics now ends at 09:35, and Tom has claimed job 1: to fetch the only spare, from a store that's
+// ten minutes away.
+fn claim_from_store(sue: TestClient, tom: TestClient) {
+  _ = book(sue, "optics", "a", "09:00", "09:35")
+  stock_store(sue, 600)
+  claim_job(tom, "/jobs/1")
 }
 
 test "a claimed fetch is called off when its walk grows too long, and a nearer spare is offered" {
-  with_server(() => {
-    sue = log_in("sue")
-    tom = hire(sue, "tom", "technician")
-    _ = claim_from_store(sue, tom)
+  with_fault((sue, tom) => {
+    claim_from_store(sue, tom)
     lay_walkway(sue, "a", "store", 1_800)
     lay_walkway(sue, "a", "b", 60)
     _ = add_microphone(sue, "mic-b", "xlr", "b")
@@ -770,26 +758,22 @@ test "a claimed fetch is called off when its walk grows too long, and a nearer s
 }
 
 test "a claimed fetch is called off by the clock alone" {
-  with_server(() => {
-    sue = log_in("sue")
-    tom = hire(sue, "tom", "technician")
-    ends = claim_from_store(sue, tom) + 25m
-    wait_until(ends - 601s)
+  with_fault((sue, tom) => {
+    claim_from_store(sue, tom)
+    wait_for("09:24:59")
     expect tom.get("/jobs/1").text_at("technician") == "tom"
     expect risk_list(sue) == ["optics substitute_on_its_way /jobs/1"]
 
-    wait_until(ends - 600s)
+    wait_for("09:25")
     expect board(sue).is_empty() and risk_list(sue) == ["optics no_substitute"]
   })
 }
 
 test "a claimed fetch passes to the next lecture when its own is cut too short" {
-  with_server(() => {
-    sue = log_in("sue")
-    tom = hire(sue, "tom", "technician")
-    zero = claim_from_store(sue, tom)
-    book_from(sue, zero, "algebra", "a", 45m, 105m)
-    book_from(sue, zero, "optics", "a", -1h, 5m)
+  with_fault((sue, tom) => {
+    claim_from_store(sue, tom)
+    expect book(sue, "algebra", "a", "09:55", "10:55").status() == 200
+    expect book(sue, "optics", "a", "09:00", "09:15").status() == 200
     expect tom.get("/jobs/1").text_at("technician") == "tom"
     expect board(sue) == ["claimed spare algebra"]
     expect risk_list(sue) == ["optics no_substitute", "algebra substitute_on_its_way /jobs/1"]
@@ -797,25 +781,24 @@ test "a claimed fetch passes to the next lecture when its own is cut too short" 
 }
 
 test "a fetch is called off for a part that's still to collect, but not once all are in hand" {
-  with_server(() => {
-    sue = log_in("sue")
-    tom = hire(sue, "tom", "technician")
+  with_optics((sue, tom) => {
     lay_walkway(sue, "a", "b", 60)
     lay_walkway(sue, "a", "store", 600)
     _ = add_microphone(sue, "mic-b", "trs", "b")
     _ = add_adapter(sue, "lead", "trs", "xlr", "store")
-    ends = fail_in_optics(sue, 25m) + 25m
+    expect book(sue, "optics", "a", "09:00", "09:35").status() == 200
+    report(sue, "mic-a")
     _ = tom.post("/jobs/1/claim", "")
     back = "/jobs/{collect(tom, "/jobs/1", "mic-b").int_at("pickups.0.item.return_job")}"
     if each(true, false) {
       expect collect(tom, "/jobs/1", "lead").status() == 200
-      wait_until(ends - 60s)
+      wait_for("09:34")
       expect tom.get("/jobs/1").text_at("technician") == "tom"
       expect risk_list(sue) == ["optics substitute_on_its_way /jobs/1"]
     } else {
-      wait_until(ends - 601s)
+      wait_for("09:24:59")
       expect tom.get(back).text_at("status") == "waiting"
-      wait_until(ends - 600s)
+      wait_for("09:25")
       expect tom.get("/jobs/1").status() == 404
       wait(save_time)
       expect tom.get(back).text_at("status") == "claimed"
@@ -825,32 +808,29 @@ test "a fetch is called off for a part that's still to collect, but not once all
 }
 
 test "a claimed fetch lets go of a part that's lying in a third room while it can still go home" {
-  with_server(() => {
-    sue = log_in("sue")
-    tom = hire(sue, "tom", "technician")
+  with_optics((sue, tom) => {
     lay_walkway(sue, "a", "b", 60)
     lay_walkway(sue, "b", "c", 900)
     _ = add_microphone(sue, "mic-b", "xlr", "b")
     _ = sue.put("/items/mic-b/room", `{"room":"c"}`)
-    zero = fail_in_optics(sue, 35m)
-    book_from(sue, zero, "botany", "b", 41m, 2h)
+    expect book(sue, "optics", "a", "09:00", "09:45").status() == 200
+    report(sue, "mic-a")
+    expect book(sue, "botany", "b", "09:51", "11:10").status() == 200
     expect tom.post("/jobs/2/claim", "").text_at("kind") == "fetch"
-    wait_until(zero + 19m - 1s)
+    wait_for("09:28:59")
     expect board(sue) == ["claimed mic-b optics", "waiting mic-b botany"]
 
-    wait_until(zero + 19m + save_time)
+    wait_for("09:29", save_time)
     expect board(sue) == ["open mic-b botany"]
-    expect time.parse(tom.get("/jobs/1").text_at("leave_by")) == zero + 21m
+    expect tom.get("/jobs/1").text_at("leave_by") == at("09:31")
   })
 }
 
 test "a hopeless fetch isn't said to be on its way, even while the dispatcher is held up" {
-  with_server(() => {
-    sue = log_in("sue")
-    tom = hire(sue, "tom", "technician")
-    zero = claim_from_store(sue, tom)
+  with_fault((sue, tom) => {
+    claim_from_store(sue, tom)
     set_disk_fault(:full)
-    wait_until(zero + 15m)
+    wait_for("09:25")
     expect board(sue).is_empty() and risk_list(sue) == ["optics no_substitute"]
     expect sue.get("/faults").int_at("items.0.fault.substitutes.size") == 0
 
@@ -868,8 +848,7 @@ fn pickups(sue: TestClient) -> List<Text> {
 }
 
 test "with no time to gather the nearest substitute, one that lies in one room is fetched" {
-  with_server(() => {
-    sue = log_in("sue")
+  with_optics((sue, _) => {
     lay_walkway(sue, "a", "b", 270)
     lay_walkway(sue, "a", "store", 300)
     lay_walkway(sue, "a", "c", 400)
@@ -877,26 +856,25 @@ test "with no time to gather the nearest substitute, one that lies in one room i
     _ = add_microphone(sue, "far", "trs", "store")
     _ = add_adapter(sue, "lead", "trs", "xlr", "store")
     if each(false, true) { _ = add_microphone(sue, "fits", "xlr", "c") }
-    zero = fail_in_optics(sue, 17m)
+    expect book(sue, "optics", "a", "09:00", "09:27").status() == 200
+    report(sue, "mic-a")
     expect pickups(sue) == ["far+lead"]
 
-    book_from(sue, zero, "optics", "a", -1h, 30m)
+    expect book(sue, "optics", "a", "09:00", "09:40").status() == 200
     expect pickups(sue) == ["near+lead"]
 
-    book_from(sue, zero, "optics", "a", -1h, 9m)
+    expect book(sue, "optics", "a", "09:00", "09:19").status() == 200
     expect pickups(sue).is_empty() and risk_list(sue) == ["optics no_substitute"]
   })
 }
 
 test "a lecture isn't said to have no substitute just because the dispatcher is held up" {
-  with_server(() => {
-    sue = log_in("sue")
-    tom = hire(sue, "tom", "technician")
-    zero = claim_from_store(sue, tom)
+  with_fault((sue, tom) => {
+    claim_from_store(sue, tom)
     lay_walkway(sue, "a", "b", 60)
     _ = add_microphone(sue, "mic-b", "xlr", "b")
     set_disk_fault(:full)
-    wait_until(zero + 15m)
+    wait_for("09:25")
     expect risk_list(sue) == ["optics not_yet_planned"]
 
     set_disk_fault(:ok)
@@ -906,7 +884,8 @@ test "a lecture isn't said to have no substitute just because the dispatcher is 
 }
 
 fn wait_for(time_of_day: Str, offset: Duration = 0s) {
-  wait_until((time.parse(at(time_of_day)) else panic("it isn't a time")) + offset)
+  moment = time.parse(at(time_of_day)) else panic("it isn't a time")
+  wait(moment + offset - Clock.now() + 1ms)  // `wait` drops a fraction of a millisecond.
 }
 
 fn report(reporter: TestClient, item: Str) {
@@ -1007,7 +986,7 @@ test "the stopgap with the most use is offered, unless the lecture opts out or o
     _ = add_microphone(sue, "mic-c", "xlr", "c")
     expect fetches(tom) == ["mic-c optics 09:50"]
 
-    _ = book_exam(sue, "optics", "a", "09:00", "10:00")
+    _ = book(sue, "optics", "a", "09:00", "10:00", stopgaps: false)
     expect board(tom).is_empty() and risk_list(sue) == ["optics no_substitute"]
 
     lay_walkway(sue, "a", "store", 600)
@@ -1152,7 +1131,7 @@ test "one job serves a whole lecture and the start of the next, unless that opts
       expect risk_of(sue, "optics") == "safe"
         and risk_of(sue, "algebra") == "stopgap_in_place 09:52"
     } else {
-      _ = book_exam(sue, "algebra", "a", "09:30", "10:30")
+      _ = book(sue, "algebra", "a", "09:30", "10:30", stopgaps: false)
       expect fetches(tom) == ["mic-b optics 09:30"] and risk_of(sue, "algebra") == "no_substitute"
     }
   })
@@ -1213,7 +1192,7 @@ test "a second fetch has to come ten minutes sooner, for a lecture that takes st
     if each(true, false) {
       lay_walkway(sue, "a", "store", 359)
     } else {
-      _ = book_exam(sue, "optics", "a", "09:00", "10:00")
+      _ = book(sue, "optics", "a", "09:00", "10:00", stopgaps: false)
     }
 
     expect fetches(tom) == ["spare optics 10:00"]
@@ -1545,11 +1524,6 @@ test "when a broken item is removed just as its substitute is claimed, only one 
   })
 }
 
-// Books a lecture that starts a second before this time.
-fn book_just_before(sue: TestClient, id: Str, room: Str, starts: Str) {
-  book_from(sue, time.parse(at(starts)) else panic("it isn't a time"), id, room, -1s, 1h)
-}
-
 // Halls b and c are five minutes from a, and both have a lecture at 10:10. Tom collects b's
 // microphone and an adapter for job 1. Their returns are jobs 2 and 3.
 fn collect_two_parts(sue: TestClient, tom: TestClient, lead_home: Str) {
@@ -1590,7 +1564,7 @@ test "two returns don't clash if there's just time for one after the other" {
     _ = book(sue, "chemistry", "c", "10:25", "11:00")
     expect risk_list(sue).is_empty()
 
-    book_just_before(sue, "chemistry", "c", "10:25")
+    expect book(sue, "chemistry", "c", "10:24:59", "11:00").status() == 200
     expect risk_list(sue) == ["botany returns_clash /jobs/2", "chemistry returns_clash /jobs/3"]
 
     // Chemistry is past the horizon, but still clashes with Botany.
@@ -1646,7 +1620,7 @@ test "a fetch from a far room is called off if it's cut too short for the whole 
       _ = book(sue, "botany", "b", "09:29", "11:00")
       expect risk_list(sue) == ["optics no_substitute", "botany return_late /jobs/2"]
     } else {
-      book_just_before(sue, "botany", "b", "09:44")
+      expect book(sue, "botany", "b", "09:43:59", "11:00").status() == 200
       expect risk_list(sue) == ["optics no_substitute"]
     }
 
