@@ -556,13 +556,13 @@ fn fail_far_from_spare(sue: TestClient, optics_ends: Str) -> Text {
   "/jobs/{sue.get("/jobs").int_at("jobs.0.id")}"
 }
 
-// Describes each job by its status, its first item and its lecture.
-fn board(sue: TestClient) -> List<Text> {
-  reply = sue.get("/jobs")
-  List.filled_by(reply.int_at("jobs.size"), i => {
-    ["status", "pickups.0.item.id", "lecture.id"]
-      .map(field => reply.text_at("jobs.{i}.{field}"))
-      .join(" ")
+// Describes each job by its status, its kind and its items, and by any lecture and end of its loan.
+fn board(technician: TestClient) -> List<Text> {
+  json.parse(technician.get("/jobs").body).at("jobs").items().map(job => {
+    ids = job.at("pickups").items().map(pickup => "{pickup.at("item").at("id").text()}").join("+")
+    lecture = job.at("lecture").at("id").opt_text().map(id => " {id}") else ""
+    until = job.at("lent_until").opt_text().map(end => " {hour_and_minute(end)}") else ""
+    "{job.at("status").text()} {job.at("kind").text()} {ids}{lecture}{until}"
   })
 }
 
@@ -580,7 +580,7 @@ test "a job that can't reach the lecture in progress is for the next one" {
   with_server(() => {
     sue = log_in("sue")
     path = fail_far_from_spare(sue, optics_ends: "09:02")
-    expect board(sue) == ["open spare algebra"]
+    expect board(sue) == ["open fetch spare algebra 10:45"]
     expect sue.get(path).text_at("lecture.id") == "algebra"
     expect sue.get(path).text_at("lent_until") == at("10:45")
     expect risk_list(sue) == ["optics no_substitute", "algebra substitute_unclaimed {path}"]
@@ -597,7 +597,7 @@ test "a job for a later lecture is listed below one for a lecture in progress" {
     _ = sue.post("/items", `{"id":"cam-c","kind":"camera","plug":"hdmi","home":"c"}`)
     _ = sue.post("/items", `{"id":"camera","kind":"camera","plug":"hdmi","home":"store"}`)
     _ = sue.post("/items/cam-c/fault", `{}`)
-    expect board(sue) == ["open camera history", "open spare algebra"]
+    expect board(sue) == ["open fetch camera history 09:50", "open fetch spare algebra 10:45"]
   })
 }
 
@@ -607,11 +607,11 @@ test "a job that's claimed for a later lecture isn't on its way to this one, eve
     path = fail_far_from_spare(sue, optics_ends: "09:02")
     expect sue.post("{path}/claim", "").text_at("lecture.id") == "algebra"
     risks: List<Text> = ["optics no_substitute", "algebra substitute_on_its_way {path}"]
-    expect board(sue) == ["claimed spare algebra"] and risk_list(sue) == risks
+    expect board(sue) == ["claimed fetch spare algebra 10:45"] and risk_list(sue) == risks
 
     kill()
     start([])
-    expect board(sue) == ["claimed spare algebra"] and risk_list(sue) == risks
+    expect board(sue) == ["claimed fetch spare algebra 10:45"] and risk_list(sue) == risks
     expect collect(sue, path, "spare").text_at("lecture.id") == "algebra"
   })
 }
@@ -628,13 +628,13 @@ test "an unclaimed job is for the lecture in progress only while it can reach it
   with_server(() => {
     sue = log_in("sue")
     path = fail_far_from_spare(sue, optics_ends: "09:30")
-    expect board(sue) == ["open spare optics"]
+    expect board(sue) == ["open fetch spare optics 10:45"]
     expect sue.get(path).text_at("lent_until") == at("10:45")
     expect risk_list(sue)
       == ["optics substitute_unclaimed {path}", "algebra substitute_unclaimed {path}"]
 
     wait(minute * 11)
-    expect board(sue) == ["open spare algebra"]
+    expect board(sue) == ["open fetch spare algebra 10:45"]
     job = sue.get("/jobs").int_at("jobs.0.id")
     expect risk_list(sue) == ["optics no_substitute", "algebra substitute_unclaimed /jobs/{job}"]
   })
@@ -646,16 +646,16 @@ test "a claimed job stays with its lecture while it can reach it, and then passe
     path = fail_far_from_spare(sue, optics_ends: "09:30")
     _ = sue.post("{path}/claim", "")
     wait(minute * 11)
-    expect board(sue) == ["claimed spare optics"]
+    expect board(sue) == ["claimed fetch spare optics 10:45"]
     expect risk_list(sue)
       == ["optics substitute_on_its_way {path}", "algebra substitute_on_its_way {path}"]
 
     wait(minute * 9)
-    expect board(sue) == ["claimed spare algebra"]
+    expect board(sue) == ["claimed fetch spare algebra 10:45"]
     expect risk_list(sue) == ["optics no_substitute", "algebra substitute_on_its_way {path}"]
 
     wait(minute * 11)
-    expect board(sue) == ["claimed spare algebra"]
+    expect board(sue) == ["claimed fetch spare algebra 10:45"]
     expect risk_list(sue) == ["algebra substitute_on_its_way {path}"]
   })
 }
@@ -676,13 +676,13 @@ test "a job isn't offered for a lecture that's out of reach, even while the disp
     path = fail_far_from_spare(sue, optics_ends: "09:30")
     set_disk_fault(:full)
     wait(minute * 11)
-    expect not board(sue).has("open spare optics")
+    expect board(sue).is_empty()
     expect risk_list(sue)[0] == "optics no_substitute"
 
     set_disk_fault(:ok)
     expect sue.post("{path}/claim", "").status() == 404
     wait(minute * 2)
-    expect board(sue) == ["open spare algebra"]
+    expect board(sue) == ["open fetch spare algebra 10:45"]
   })
 }
 
@@ -724,7 +724,7 @@ test "a job moves on to the next lecture if its own went out of reach while the 
     kill()
     wait(minute * 11)
     start([])
-    expect board(sue) == ["open spare algebra"]
+    expect board(sue) == ["open fetch spare algebra 10:45"]
   })
 }
 
@@ -752,7 +752,7 @@ test "a claimed fetch is called off when its walk grows too long, and a nearer s
     lay_walkway(sue, "a", "b", 60)
     _ = add_microphone(sue, "mic-b", "xlr", "b")
     expect tom.get("/jobs/1").status() == 404
-    expect board(sue) == ["open mic-b optics"]
+    expect board(sue) == ["open fetch mic-b optics 09:35"]
     expect risk_list(sue) == ["optics substitute_unclaimed /jobs/2"]
   })
 }
@@ -775,7 +775,7 @@ test "a claimed fetch passes to the next lecture when its own is cut too short" 
     expect book(sue, "algebra", "a", "09:55", "10:55").status() == 200
     expect book(sue, "optics", "a", "09:00", "09:15").status() == 200
     expect tom.get("/jobs/1").text_at("technician") == "tom"
-    expect board(sue) == ["claimed spare algebra"]
+    expect board(sue) == ["claimed fetch spare algebra 10:55"]
     expect risk_list(sue) == ["optics no_substitute", "algebra substitute_on_its_way /jobs/1"]
   })
 }
@@ -818,10 +818,10 @@ test "a claimed fetch lets go of a part that's lying in a third room while it ca
     expect book(sue, "botany", "b", "09:51", "11:10").status() == 200
     expect tom.post("/jobs/2/claim", "").text_at("kind") == "fetch"
     wait_for("09:28:59")
-    expect board(sue) == ["claimed mic-b optics", "waiting mic-b botany"]
+    expect board(sue) == ["claimed fetch mic-b optics 09:45", "waiting return mic-b botany 09:45"]
 
     wait_for("09:29", save_time)
-    expect board(sue) == ["open mic-b botany"]
+    expect board(sue) == ["open return mic-b botany"]
     expect tom.get("/jobs/1").text_at("leave_by") == at("09:31")
   })
 }
@@ -840,13 +840,6 @@ test "a hopeless fetch isn't said to be on its way, even while the dispatcher is
   })
 }
 
-// Describes each job by all of its items.
-fn pickups(sue: TestClient) -> List<Text> {
-  json.parse(sue.get("/jobs").body).at("jobs").items().map(job => {
-    job.at("pickups").items().map(pickup => "{pickup.at("item").at("id").text()}").join("+")
-  })
-}
-
 test "with no time to gather the nearest substitute, one that lies in one room is fetched" {
   with_optics((sue, _) => {
     lay_walkway(sue, "a", "b", 270)
@@ -858,13 +851,13 @@ test "with no time to gather the nearest substitute, one that lies in one room i
     if each(false, true) { _ = add_microphone(sue, "fits", "xlr", "c") }
     expect book(sue, "optics", "a", "09:00", "09:27").status() == 200
     report(sue, "mic-a")
-    expect pickups(sue) == ["far+lead"]
+    expect board(sue) == ["open fetch far+lead optics 09:27"]
 
     expect book(sue, "optics", "a", "09:00", "09:40").status() == 200
-    expect pickups(sue) == ["near+lead"]
+    expect board(sue) == ["open fetch near+lead optics 09:40"]
 
     expect book(sue, "optics", "a", "09:00", "09:19").status() == 200
-    expect pickups(sue).is_empty() and risk_list(sue) == ["optics no_substitute"]
+    expect board(sue).is_empty() and risk_list(sue) == ["optics no_substitute"]
   })
 }
 
@@ -922,15 +915,6 @@ fn with_fault(botany_at: Str? = none, scene: fn(TestClient, TestClient)) {
   })
 }
 
-// Describes each fetch job by its items, its lecture and the end of its loan.
-fn fetches(sue: TestClient) -> List<Text> {
-  jobs = json.parse(sue.get("/jobs").body)
-  jobs.at("jobs").items().filter(job => job.at("kind").text() == "fetch").map(job => {
-    ids = job.at("pickups").items().map(pickup => "{pickup.at("item").at("id").text()}").join("+")
-    "{ids} {job.at("lecture").at("id").text()} {hour_and_minute(job.at("lent_until").text())}"
-  })
-}
-
 fn risk_of(sue: TestClient, lecture: Str) -> Text {
   risk_list(sue).filter_map(risk => risk.strip_prefix("{lecture} ").map(rest => "{rest}")).first()
     else "safe"
@@ -940,7 +924,7 @@ test "a hall that's needed on the hour lends a stopgap, and has it back in time"
   with_optics(botany_at: "10:00", (sue, tom) => {
     expect sue.post("/items/mic-a/fault", `{}`).text_at("fault.substitutes.0.lent_until")
       == at("09:52")
-    expect fetches(tom) == ["mic-b optics 09:52"]
+    expect board(tom) == ["open fetch mic-b optics 09:52"]
     expect risk_list(sue) == ["optics stopgap_unclaimed /jobs/1 09:52"]
     _ = tom.post("/jobs/1/claim", "")
     expect risk_list(sue) == ["optics stopgap_on_its_way /jobs/1 09:52"]
@@ -948,7 +932,7 @@ test "a hall that's needed on the hour lends a stopgap, and has it back in time"
     expect risk_of(sue, "optics") == "stopgap_in_place 09:52"
 
     wait_for("09:52", save_time)
-    expect board(tom) == ["open mic-b botany"]
+    expect board(tom) == ["open return mic-b botany"]
     expect tom.get("/jobs/2").text_at("leave_by") == at("09:54")
     expect risk_list(sue) == ["optics no_substitute", "botany return_unclaimed /jobs/2"]
   })
@@ -958,7 +942,7 @@ test "an unclaimed stopgap is withdrawn by the clock, even while the dispatcher 
   with_fault(botany_at: "10:00", (sue, tom) => {
     if each(false, true) { set_disk_fault(:full) }
     wait_for("09:40", -save_time)
-    expect fetches(tom) == ["mic-b optics 09:52"]
+    expect board(tom) == ["open fetch mic-b optics 09:52"]
     wait_for("09:40", 1s)
     expect board(tom).is_empty() and risk_list(sue) == ["optics no_substitute"]
 
@@ -984,18 +968,18 @@ test "the stopgap with the most use is offered, unless the lecture opts out or o
     lay_walkway(sue, "a", "c", 180)
     _ = book(sue, "chemistry", "c", "10:00", "11:00")
     _ = add_microphone(sue, "mic-c", "xlr", "c")
-    expect fetches(tom) == ["mic-c optics 09:50"]
+    expect board(tom) == ["open fetch mic-c optics 09:50"]
 
     _ = book(sue, "optics", "a", "09:00", "10:00", stopgaps: false)
     expect board(tom).is_empty() and risk_list(sue) == ["optics no_substitute"]
 
     lay_walkway(sue, "a", "store", 600)
     _ = add_microphone(sue, "spare", "xlr", "store")
-    expect fetches(tom) == ["spare optics 10:00"]
+    expect board(tom) == ["open fetch spare optics 10:00"]
     expect risk_list(sue) == ["optics substitute_unclaimed /jobs/2"]
 
     _ = book(sue, "optics", "a", "09:00", "10:00")
-    expect fetches(tom) == ["mic-c optics 09:50", "spare optics 10:00"]
+    expect board(tom) == ["open fetch mic-c optics 09:50", "open fetch spare optics 10:00"]
     expect risk_list(sue) == ["optics substitute_unclaimed /jobs/2"]
   })
 }
@@ -1008,7 +992,7 @@ test "a stopgap with an adapter waits for both, and ends when the first is neede
       lay_walkway(sue, "a", "store", 300)
       _ = add_adapter(sue, "lead", "trs", "xlr", "store")
       wait_for("09:30", -save_time)
-      expect fetches(tom) == ["mic-b+lead optics 09:52"]
+      expect board(tom) == ["open fetch mic-b+lead optics 09:52"]
       wait_for("09:30", 1s)
       expect board(tom).is_empty()
     } else {
@@ -1016,7 +1000,8 @@ test "a stopgap with an adapter waits for both, and ends when the first is neede
       _ = book(sue, "chemistry", "c", "09:50", "11:00")
       _ = add_adapter(sue, "lead", "trs", "xlr", "c")
       _ = sue.put("/items/lead/room", `{"room":"b"}`)
-      expect fetches(tom) == ["mic-b+lead optics 09:40"]
+      expect board(tom)
+        == ["open fetch mic-b+lead optics 09:40", "waiting return lead chemistry 09:40"]
     }
   })
 }
@@ -1032,7 +1017,7 @@ test "a farther stopgap is offered with no write, once the nearest is out of the
     _ = add_adapter(sue, "lead", "trs", "xlr", "store")
     expect board(tom).is_empty()
     wait_for("09:18", save_time)
-    expect fetches(tom) == ["mic-c+lead optics 09:50"]
+    expect board(tom) == ["open fetch mic-c+lead optics 09:50"]
   })
 }
 
@@ -1042,10 +1027,11 @@ test "a later lecture's whole substitute goes before a stopgap" {
     _ = book(sue, "drama", "d", "09:20", "09:50")
     _ = add_microphone(sue, "mic-d", "xlr", "d")
     _ = sue.post("/items/mic-d/fault", `{}`)
-    expect fetches(tom) == ["mic-b drama 09:50"] and risk_of(sue, "optics") == "no_substitute"
+    expect board(tom) == ["open fetch mic-b drama 09:50"]
+      and risk_of(sue, "optics") == "no_substitute"
 
     _ = sue.delete("/lectures/drama")
-    expect fetches(tom) == ["mic-b optics 09:52"]
+    expect board(tom) == ["open fetch mic-b optics 09:52"]
     expect risk_list(sue) == ["optics stopgap_unclaimed /jobs/3 09:52"]
   })
 }
@@ -1056,14 +1042,14 @@ fn await_relief(sue: TestClient, tom: TestClient) {
   lay_walkway(sue, "a", "c", 120)
   _ = book(sue, "chemistry", "c", "09:00", "09:45")
   _ = add_microphone(sue, "mic-c", "xlr", "c")
-  expect fetches(tom).is_empty()
+  expect board(tom) == ["waiting return mic-b botany 09:52"]
 }
 
 test "a stopgap is relieved when another hall's lecture ends, and can go home at once" {
   with_fault(botany_at: "10:00", (sue, tom) => {
     await_relief(sue, tom)
     wait_for("09:45", save_time)
-    expect fetches(tom) == ["mic-c optics 10:00"]
+    expect board(tom) == ["open fetch mic-c optics 10:00", "waiting return mic-b botany 09:52"]
     expect risk_of(sue, "optics") == "substitute_unclaimed /jobs/3"
 
     _ = tom.post("/jobs/3/claim", "")
@@ -1082,10 +1068,11 @@ test "a further stopgap has to give ten minutes after the one that's in place" {
     _ = book(sue, "next", "c", if is_enough { "10:11" } else { "10:10" }, "11:00")
     wait_for("09:45", save_time)
     if is_enough {
-      expect fetches(tom) == ["mic-c optics 10:02"]
+      expect board(tom) == ["open fetch mic-c optics 10:02", "waiting return mic-b botany 09:52"]
       expect risk_of(sue, "optics") == "stopgap_unclaimed /jobs/3 10:02"
     } else {
-      expect fetches(tom).is_empty() and risk_of(sue, "optics") == "stopgap_in_place 09:52"
+      expect board(tom) == ["waiting return mic-b botany 09:52"]
+        and risk_of(sue, "optics") == "stopgap_in_place 09:52"
     }
   })
 }
@@ -1124,7 +1111,7 @@ test "one job serves a whole lecture and the start of the next, unless that opts
     _ = book(sue, "optics", "a", "09:00", "09:30")
     if each(true, false) {
       _ = book(sue, "algebra", "a", "09:30", "10:30")
-      expect fetches(tom) == ["mic-b optics 09:52"]
+      expect board(tom) == ["open fetch mic-b optics 09:52"]
       expect risk_list(sue)
         == ["optics substitute_unclaimed /jobs/1", "algebra stopgap_unclaimed /jobs/1 09:52"]
       carry_out(tom, "/jobs/1")
@@ -1132,7 +1119,8 @@ test "one job serves a whole lecture and the start of the next, unless that opts
         and risk_of(sue, "algebra") == "stopgap_in_place 09:52"
     } else {
       _ = book(sue, "algebra", "a", "09:30", "10:30", stopgaps: false)
-      expect fetches(tom) == ["mic-b optics 09:30"] and risk_of(sue, "algebra") == "no_substitute"
+      expect board(tom) == ["open fetch mic-b optics 09:30"]
+        and risk_of(sue, "algebra") == "no_substitute"
     }
   })
 }
@@ -1165,7 +1153,7 @@ fn stock_store(sue: TestClient, seconds: Int) {
 test "a lecture that waits for a distant spare gets a second fetch, from next door" {
   with_fault(botany_at: "10:00", (sue, tom) => {
     stock_store(sue, 1_440)
-    expect fetches(tom) == ["mic-b optics 09:52", "spare optics 10:00"]
+    expect board(tom) == ["open fetch mic-b optics 09:52", "open fetch spare optics 10:00"]
     expect risk_list(sue) == ["optics substitute_unclaimed /jobs/1"]
 
     was = tom.get("/jobs").body
@@ -1173,9 +1161,9 @@ test "a lecture that waits for a distant spare gets a second fetch, from next do
     expect una.get("/jobs").body == was
 
     expect tom.post("/jobs/1/claim", "").text_at("pickups.0.item.id") == "spare"
-    expect board(sue) == ["open mic-b optics", "claimed spare optics"]
+    expect board(sue) == ["open fetch mic-b optics 09:52", "claimed fetch spare optics 10:00"]
     _ = una.post("/jobs/2/claim", "")
-    expect board(sue) == ["claimed mic-b optics", "claimed spare optics"]
+    expect board(sue) == ["claimed fetch mic-b optics 09:52", "claimed fetch spare optics 10:00"]
     carry_out(una, "/jobs/2")
     expect risk_of(sue, "optics") == "substitute_on_its_way /jobs/1"
     expect una.get("/jobs/3").text_at("status") == "waiting"
@@ -1188,14 +1176,14 @@ test "a lecture that waits for a distant spare gets a second fetch, from next do
 test "a second fetch has to come ten minutes sooner, for a lecture that takes stopgaps" {
   with_fault(botany_at: "10:00", (sue, tom) => {
     stock_store(sue, 360)
-    expect fetches(tom) == ["mic-b optics 09:52", "spare optics 10:00"]
+    expect board(tom) == ["open fetch mic-b optics 09:52", "open fetch spare optics 10:00"]
     if each(true, false) {
       lay_walkway(sue, "a", "store", 359)
     } else {
       _ = book(sue, "optics", "a", "09:00", "10:00", stopgaps: false)
     }
 
-    expect fetches(tom) == ["spare optics 10:00"]
+    expect board(tom) == ["open fetch spare optics 10:00"]
   })
 }
 
@@ -1204,9 +1192,9 @@ test "a second fetch appears when its lecture starts, with no write" {
     stock_store(sue, 360)
     _ = book(sue, "optics", "a", "09:15", "10:00")
     wait_for("09:15", -save_time)
-    expect fetches(tom) == ["spare optics 10:00"]
+    expect board(tom) == ["open fetch spare optics 10:00"]
     wait_for("09:15", save_time)
-    expect fetches(tom) == ["mic-b optics 09:52", "spare optics 10:00"]
+    expect board(tom) == ["open fetch mic-b optics 09:52", "open fetch spare optics 10:00"]
   })
 }
 
@@ -1217,7 +1205,7 @@ test "another lecture's stopgap goes before a second fetch" {
     _ = book(sue, "drama", "d", "09:00", "10:00")
     _ = add_microphone(sue, "mic-d", "xlr", "d")
     _ = sue.post("/items/mic-d/fault", `{}`)
-    expect fetches(tom) == ["spare optics 10:00", "mic-b drama 09:52"]
+    expect board(tom) == ["open fetch spare optics 10:00", "open fetch mic-b drama 09:52"]
   })
 }
 
@@ -1226,12 +1214,13 @@ test "a second fetch is lent whole if it can be, and is withdrawn once the first
     stock_store(sue, 360)
     _ = tom.post("/jobs/1/claim", "")
     _ = sue.delete("/lectures/botany")
-    expect fetches(tom) == ["mic-b optics 10:00", "spare optics 10:00"]
+    expect board(tom) == ["open fetch mic-b optics 10:00", "claimed fetch spare optics 10:00"]
     expect tom.get("/jobs/2").text_at("status") == "open"
     expect risk_list(sue) == ["optics substitute_on_its_way /jobs/1"]
 
     expect collect(tom, "/jobs/1", "spare").status() == 200
-    expect fetches(tom) == ["spare optics 10:00"] and tom.get("/jobs/2").status() == 404
+    expect board(tom) == ["claimed fetch spare optics 10:00", "waiting return spare 10:00"]
+      and tom.get("/jobs/2").status() == 404
   })
 }
 
@@ -1239,11 +1228,15 @@ test "an item's return waits for a second fetch only once that's claimed" {
   with_fault(botany_at: "10:00", (sue, tom) => {
     stock_store(sue, 1_440)
     _ = sue.put("/items/mic-b/room", `{"room":"a"}`)
-    expect board(sue) == ["open mic-b optics", "open spare optics", "open mic-b botany"]
+    expect board(sue) == [
+      "open fetch mic-b optics 09:52",
+      "open fetch spare optics 10:00",
+      "open return mic-b botany",
+    ]
     (fetch, back) = ("/jobs/4", "/jobs/3")
     if each(true, false) {
       expect tom.post("{back}/claim", "").text_at("status") == "claimed"
-      expect fetches(tom) == ["spare optics 10:00"]
+      expect board(tom) == ["open fetch spare optics 10:00", "claimed return mic-b botany"]
     } else {
       expect tom.post("{fetch}/claim", "").text_at("kind") == "fetch"
       expect tom.get(back).text_at("status") == "waiting"
@@ -1281,7 +1274,7 @@ test "a colleague carries on with a job that's handed to them, and its former ho
     reply = hand_over(tom, "/jobs/1", "una")
     expect reply.status() == 200 and reply.text_at("technician") == "una"
     expect reply.body == was.replace(`"tom"`, `"una"`)
-    expect board(sue) == ["claimed mic-b optics"] and fetches(sue) == ["mic-b optics 10:00"]
+    expect board(sue) == ["claimed fetch mic-b optics 10:00"]
     expect risk_list(sue) == ["optics substitute_on_its_way /jobs/1"]
 
     expect conflict(collect(tom, "/jobs/1", "mic-b")) == "not_yours"
@@ -1304,7 +1297,7 @@ test "a job that's handed over isn't planned afresh, though a nearer spare has t
     lay_walkway(sue, "a", "store", 30)
     _ = add_microphone(sue, "spare", "xlr", "store")
     expect hand_over(tom, "/jobs/1", "una").text_at("pickups.0.item.id") == "mic-b"
-    expect board(sue) == ["claimed mic-b optics"]
+    expect board(sue) == ["claimed fetch mic-b optics 10:00"]
   })
 }
 
@@ -1336,7 +1329,7 @@ test "a return is handed over while it's still waiting" {
     expect reply.text_at("leave_by") == at("10:54")
 
     wait_for("10:00", save_time)
-    expect board(sue) == ["claimed mic-b botany"] and risk_list(sue).is_empty()
+    expect board(sue) == ["claimed return mic-b botany"] and risk_list(sue).is_empty()
     expect conflict(collect(tom, "/jobs/2", "mic-b")) == "not_yours"
     expect collect(una, "/jobs/2", "mic-b").status() == 200
     expect una.post("/jobs/2/deliver", "").status() == 204
@@ -1632,7 +1625,7 @@ test "a fetch from a far room goes on if it would give ten minutes, and is then 
   with_fault((sue, tom) => {
     collect_from_afar(sue, tom)
     _ = book(sue, "botany", "b", "09:44", "11:00")
-    expect fetches(tom) == ["mic-b optics 09:36"]
+    expect board(tom) == ["claimed fetch mic-b optics 09:36", "waiting return mic-b botany 09:36"]
       and tom.get("/jobs/3").text_at("technician") == "tom"
     expect timing(tom.get("/jobs/2")) == "900 s from 09:24"
 
@@ -1669,7 +1662,8 @@ test "when a delivered adapter fails, its microphone is lent again though its re
     }
 
     if has_another {
-      expect fetches(tom) == ["mic-b+lead2 optics 10:00"]
+      expect board(tom).filter(job => job.contains("fetch"))
+        == ["open fetch mic-b+lead2 optics 10:00"]
       expect tom.get("/jobs/4").text_at("pickups.0.item.room") == "a"
       expect risk_list(sue) == ["optics substitute_unclaimed /jobs/4"]
       expect standing(tom.get("/jobs/2")) == ("waiting", none)
@@ -1696,9 +1690,10 @@ test "a microphone that's in hand when its adapter fails goes home first" {
     collect_two_parts(sue, tom, lead_home: "b")
     _ = add_adapter(sue, "lead2", "trs", "xlr", "c")
     expect sue.post("/items/lead/fault", `{}`).status() == 201
-    expect fetches(tom).is_empty() and standing(tom.get("/jobs/2")) == ("claimed", some("tom"))
+    expect board(tom) == ["claimed return mic-b botany", "claimed return lead botany"]
+      and standing(tom.get("/jobs/2")) == ("claimed", some("tom"))
     carry_out(tom, "/jobs/2")
-    expect fetches(tom) == ["mic-b+lead2 optics 10:00"]
+    expect board(tom) == ["open fetch mic-b+lead2 optics 10:00", "claimed return lead botany"]
   })
 }
 
@@ -1707,12 +1702,12 @@ test "the saved plan is made afresh when the server starts" {
   with_server(() => {
     sue = log_in("sue")
     _ = fail_far_from_spare(sue, optics_ends: "09:02")
-    expect board(sue) == ["open spare algebra"]
+    expect board(sue) == ["open fetch spare algebra 10:45"]
 
     kill()
     move_clock(-30m)
     start([])
-    expect board(sue) == ["open spare optics"]
+    expect board(sue) == ["open fetch spare optics 09:02"]
   })
 }
 
