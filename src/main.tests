@@ -1,24 +1,20 @@
 // These tests run the real server on a simulated network, disk and clock.
 import json
 import tasks
-import time
 import server/access_test { Customer }
 import server/request_search
 import server/scenarios {
   Reply, TestClient, anonymous, as_user, day, hour, kill, minute, move_clock, set_disk_fault, start,
   wait,
 }
+import ./scenes/helpers {
+  add_adapter, add_microphone, add_person, at, board, book, carry_out, claim_job, collect, conflict,
+  hand_over, hire, hour_and_minute, lay_walkway, log_in, login_status, offer_two_part_fetch,
+  path_of, report, risk_list, risk_of, save_time, stock_store, wait_for, with_fault, with_optics,
+  with_server,
+}
 
 with scenarios
-
-fn with_server(scene: fn()) {
-  scenarios.run(main, settings: ["SUPERVISOR_NAME=sue", "SUPERVISOR_PASSWORD=sue password"], scene)
-}
-
-fn log_in(name: Str) -> TestClient {
-  as_user(name)
-    .with_login(anonymous().post("/login", "name={name}&password={name}+password", :form))
-}
 
 test "a room outlasts a crash, and only those who have logged in see it" {
   with_server(() => {
@@ -33,17 +29,6 @@ test "a room outlasts a crash, and only those who have logged in see it" {
     expect sue.post("/logout", "").status() == 204
     expect sue.get("/rooms").status() == 401
   })
-}
-
-// Returns the new person's id.
-fn add_person(sue: TestClient, name: Str, role: Str) -> Text {
-  body = json.object().put("name", name).put("password", "{name} password").put("role", role)
-  sue.post("/people", body.finish()).text_at("id")
-}
-
-fn hire(sue: TestClient, name: Str, role: Str) -> TestClient {
-  _ = add_person(sue, name, role)
-  log_in(name)
 }
 
 test "a supervisor hands out accounts, and takes them away" {
@@ -87,34 +72,6 @@ test "a room's neighbors follow the walkways" {
     expect sue.get("/walkways").json_at("walkways") == `[{"from":"a","to":"c","seconds":30}]`
     expect sue.get("/rooms/a").int_at("neighbors.size") == 1
   })
-}
-
-// Returns a time such as "09:10" or "09:10:30" as the server writes it. A scene begins just after
-// 09:00 on this day.
-fn at(time_of_day: Str) -> Text {
-  seconds = if time_of_day.count(":") == 1 { ":00" } else { "" }
-  "2027-03-01T{time_of_day}{seconds}.000Z"
-}
-
-fn hour_and_minute(moment: Str) -> Text {
-  expect moment == at(moment[11..16])
-  moment[11..16]
-}
-
-// Leaves out each setting that's the server's default.
-fn book(
-  sue: TestClient,
-  id: Str,
-  room: Str,
-  starts: Str,
-  ends: Str,
-  streamed: Bool = true,
-  stopgaps: Bool = true,
-) -> Reply {
-  var body = json.object().put("room", room).put("title", "Lecture")
-  if streamed { body = body.put("streamed", true) }
-  if not stopgaps { body = body.put("stopgaps", false) }
-  sue.put("/lectures/{id}", body.put("starts", at(starts)).put("ends", at(ends)).finish())
 }
 
 test "a hall has one lecture at a time" {
@@ -164,16 +121,6 @@ test "a lecture leaves the list when it ends, and is forgotten after 30 days" {
   })
 }
 
-fn add_microphone(sue: TestClient, id: Str, plug: Str, home: Str) -> Reply {
-  body = json.object().put("id", id).put("kind", "microphone").put("plug", plug).put("home", home)
-  sue.post("/items", body.finish())
-}
-
-fn add_adapter(sue: TestClient, id: Str, socket: Str, plug: Str, home: Str) -> Reply {
-  body = json.object().put("id", id).put("kind", "adapter").put("socket", socket).put("plug", plug)
-  sue.post("/items", body.put("home", home).finish())
-}
-
 test "a supervisor keeps the inventory" {
   with_server(() => {
     sue = log_in("sue")
@@ -206,22 +153,6 @@ test "a lecturer reports a fault, and a technician clears it" {
     expect tom.delete("/items/mic/fault").status() == 204
     expect sue.get("/faults").int_at("items.size") == 0
   })
-}
-
-// Hall a's microphone fails in its lecture from 09:00 to 10:00. Hall b is a minute away, and has a
-// microphone that needs an adapter from the store. Its own lecture is at 11:00. Returns the job's
-// path.
-fn offer_two_part_fetch(sue: TestClient) -> Text {
-  for room in ["a", "b", "store"] { _ = sue.put("/rooms/{room}", `{"name":"Room"}`) }
-  _ = sue.put("/walkways/a/b", `{"seconds":60}`)
-  _ = sue.put("/walkways/b/store", `{"seconds":120}`)
-  _ = book(sue, "optics", "a", "09:00", "10:00")
-  _ = book(sue, "algebra", "b", "11:00", "12:00")
-  _ = add_microphone(sue, "mic-a", "xlr", "a")
-  _ = add_microphone(sue, "mic-b", "trs", "b")
-  _ = add_adapter(sue, "lead", "trs", "xlr", "store")
-  expect sue.post("/items/mic-a/fault", `{}`).status() == 201
-  "/jobs/{sue.get("/jobs").int_at("jobs.0.id")}"
 }
 
 test "a job says what to fetch, from where and with which adapters" {
@@ -274,23 +205,6 @@ test "a replacement is offered an hour before the hall's next lecture, even afte
   })
 }
 
-fn claim_job(technician: TestClient, path: Str) {
-  expect technician.post("{path}/claim", "").status() == 200
-}
-
-fn collect(technician: TestClient, path: Str, item: Str) -> Reply {
-  technician.post("{path}/collect", json.object().put("item", item).finish())
-}
-
-fn carry_out(technician: TestClient, path: Str) {
-  job = technician.post("{path}/claim", "")
-  for i in 0..job.int_at("pickups.size") {
-    expect collect(technician, path, job.text_at("pickups.{i}.item.id")).status() == 200
-  }
-
-  expect technician.post("{path}/deliver", "").status() == 204
-}
-
 test "a microphone is borrowed from next door, and is back before that hall's lecture" {
   with_server(() => {
     sue = log_in("sue")
@@ -340,19 +254,6 @@ test "a supervisor frees the job of a technician who has vanished, and finds wha
       and jobs.text_at("jobs.0.pickups.0.item.room") == "store"
     expect jobs.text_at("jobs.1.kind") == "return" and jobs.text_at("jobs.1.to") == "b"
   })
-}
-
-fn login_status(name: Str, password: Str) -> Int {
-  anonymous()
-    .post("/login", json.object().put("name", name).put("password", password).finish())
-    .status()
-}
-
-fn path_of(supervisor: TestClient, name: Str) -> Text {
-  people = json.parse(supervisor.get("/people").body)
-  person = people.at("people").items().first_where(each => each.at("name").text() == name)
-    else panic("there is no such person")
-  "/people/{person.at("id").text()}"
 }
 
 test "a supervisor disables another, but not themselves" {
@@ -556,26 +457,6 @@ fn fail_far_from_spare(sue: TestClient, optics_ends: Str) -> Text {
   "/jobs/{sue.get("/jobs").int_at("jobs.0.id")}"
 }
 
-// Describes each job by its status, its kind and its items, and by any lecture and end of its loan.
-fn board(technician: TestClient) -> List<Text> {
-  json.parse(technician.get("/jobs").body).at("jobs").items().map(job => {
-    ids = job.at("pickups").items().map(pickup => "{pickup.at("item").at("id").text()}").join("+")
-    lecture = job.at("lecture").at("id").opt_text().map(id => " {id}") else ""
-    until = job.at("lent_until").opt_text().map(end => " {hour_and_minute(end)}") else ""
-    "{job.at("status").text()} {job.at("kind").text()} {ids}{lecture}{until}"
-  })
-}
-
-// Describes each lecture at risk by its first problem's reason, job and end of cover.
-fn risk_list(sue: TestClient) -> List<Text> {
-  json.parse(sue.get("/risks").body).at("risks").items().map(risk => {
-    problem = risk.at("problems").item(0)
-    job: Text = if problem.at("job").opt_int() is some(id) { " /jobs/{id}" } else { "" }
-    cover = problem.at("covered_until").opt_text().map(until => " {hour_and_minute(until)}") else ""
-    "{risk.at("lecture").at("id").text()} {problem.at("reason").text()}{job}{cover}"
-  })
-}
-
 test "a job that can't reach the lecture in progress is for the next one" {
   with_server(() => {
     sue = log_in("sue")
@@ -728,15 +609,6 @@ test "a job moves on to the next lecture if its own went out of reach while the 
   })
 }
 
-// Long enough for the dispatcher to save what its alarm rang for.
-const save_time = 100ms
-
-fn lay_walkway(sue: TestClient, from: Str, to: Str, seconds: Int) {
-  for room in [from, to] { _ = sue.put("/rooms/{room}", `{"name":"Room"}`) }
-  body = json.object().put("seconds", seconds).finish()
-  expect sue.put("/walkways/{from}/{to}", body).status() == 200
-}
-
 // Optics now ends at 09:35, and Tom has claimed job 1: to fetch the only spare, from a store that's
 // ten minutes away.
 fn claim_from_store(sue: TestClient, tom: TestClient) {
@@ -874,50 +746,6 @@ test "a lecture isn't said to have no substitute just because the dispatcher is 
     wait(minute * 2)
     expect risk_list(sue) == ["optics substitute_unclaimed /jobs/3"]  // Job 2 was a second fetch.
   })
-}
-
-fn wait_for(time_of_day: Str, offset: Duration = 0s) {
-  moment = time.parse(at(time_of_day)) else panic("it isn't a time")
-  wait(moment + offset - Clock.now() + 1ms)  // `wait` drops a fraction of a millisecond.
-}
-
-fn report(reporter: TestClient, item: Str) {
-  expect reporter.post("/items/{item}/fault", `{}`).status() == 201
-}
-
-// The campus that most scenes start from, with the supervisor Sue and the technician Tom. Optics is
-// in hall a from 09:00 to 10:00, with the microphone mic-a. Given `botany_at`, hall b is a minute
-// away, and needs its own microphone from then on. It's a second short of 09:10, so that a few more
-// requests are in by then.
-fn with_optics(botany_at: Str? = none, scene: fn(TestClient, TestClient)) {
-  with_server(() => {
-    sue = log_in("sue")
-    tom = hire(sue, "tom", "technician")
-    _ = sue.put("/rooms/a", `{"name":"Room"}`)
-    _ = add_microphone(sue, "mic-a", "xlr", "a")
-    _ = book(sue, "optics", "a", "09:00", "10:00")
-    if botany_at is some(starts) {
-      lay_walkway(sue, "a", "b", 60)
-      _ = add_microphone(sue, "mic-b", "xlr", "b")
-      _ = book(sue, "botany", "b", starts, "12:00")
-    }
-
-    wait_for("09:10", -1s)
-    scene(sue, tom)
-  })
-}
-
-// The same once mic-a has been reported. If there's a hall b, job 1 is to fetch its microphone.
-fn with_fault(botany_at: Str? = none, scene: fn(TestClient, TestClient)) {
-  with_optics(botany_at, (sue, tom) => {
-    report(sue, "mic-a")
-    scene(sue, tom)
-  })
-}
-
-fn risk_of(sue: TestClient, lecture: Str) -> Text {
-  risk_list(sue).filter_map(risk => risk.strip_prefix("{lecture} ").map(rest => "{rest}")).first()
-    else "safe"
 }
 
 test "a hall that's needed on the hour lends a stopgap, and has it back in time" {
@@ -1144,12 +972,6 @@ test "when a stopgap is claimed just as another hall needs it whole, only one of
   })
 }
 
-// Adds a store that's this far from hall a, and has a spare.
-fn stock_store(sue: TestClient, seconds: Int) {
-  lay_walkway(sue, "a", "store", seconds)
-  _ = add_microphone(sue, "spare", "xlr", "store")
-}
-
 test "a lecture that waits for a distant spare gets a second fetch, from next door" {
   with_fault(botany_at: "10:00", (sue, tom) => {
     stock_store(sue, 1_440)
@@ -1254,15 +1076,6 @@ test "a claimed second fetch keeps its id and its place when it's released, even
     expect tom.post("/jobs/2/release", "").status() == 204
     expect tom.get("/jobs").body == was
   })
-}
-
-fn hand_over(caller: TestClient, path: Str, to: Str) -> Reply {
-  caller.post("{path}/handover", json.object().put("to", to).finish())
-}
-
-fn conflict(reply: Reply) -> Text {
-  expect reply.status() == 409
-  reply.text_at("error")
 }
 
 test "a colleague carries on with a job that's handed to them, and its former holder can't" {
