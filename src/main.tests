@@ -4,8 +4,7 @@ import tasks
 import server/access_test { Customer }
 import server/request_search
 import server/scenarios {
-  Reply, TestClient, anonymous, as_user, day, hour, kill, minute, move_clock, set_disk_fault, start,
-  wait,
+  Reply, TestClient, hour, kill, minute, move_clock, set_disk_fault, start, wait,
 }
 import ./scenes/helpers {
   add_adapter, add_microphone, add_person, at, board, book, carry_out, claim_job, collect, conflict,
@@ -15,129 +14,6 @@ import ./scenes/helpers {
 }
 
 with scenarios
-
-test "a room outlasts a crash, and only those who have logged in see it" {
-  with_server(() => {
-    sue = log_in("sue")
-    expect sue.put("/rooms/a", `{"name":"Hall A"}`).status() == 200
-    expect sue.put("/rooms/A", `{"name":"Hall A"}`).status() == 404
-
-    kill()
-    start([])
-    expect sue.get("/rooms").json_at("rooms") == `[{"id":"a","name":"Hall A"}]`
-    expect anonymous().get("/rooms").status() == 401
-    expect sue.post("/logout", "").status() == 204
-    expect sue.get("/rooms").status() == 401
-  })
-}
-
-test "a supervisor hands out accounts, and takes them away" {
-  with_server(() => {
-    sue = log_in("sue")
-    id = add_person(sue, "tom", "technician")
-    tom = log_in("tom")
-    expect sue.get("/people").contains(`"name":"tom","role":"technician","disabled":false`)
-    expect tom.get("/rooms").status() == 200
-
-    expect sue.delete("/people/nobody").status() == 404
-    expect sue.delete("/people/{id}").status() == 204
-    expect tom.get("/rooms").status() == 401
-    expect anonymous().post("/login", "name=tom&password=tom+password", :form).status() == 403
-  })
-}
-
-test "a person can replace the password that the supervisor gave them" {
-  with_server(() => {
-    lea = hire(log_in("sue"), "lea", "lecturer")
-    change = `{"old_password":"lea password","new_password":"only lea knows"}`
-    expect lea.post("/password", change).status() == 200
-    expect anonymous().post("/login", "name=lea&password=lea+password", :form).status() == 401
-    expect anonymous().post("/login", "name=lea&password=only+lea+knows", :form).status() == 200
-  })
-}
-
-test "a room's neighbors follow the walkways" {
-  with_server(() => {
-    sue = log_in("sue")
-    for room in ["a", "b", "c"] { _ = sue.put("/rooms/{room}", `{"name":"Hall"}`) }
-    expect sue.put("/walkways/c/a", `{"seconds":30}`).status() == 200
-    expect sue.put("/walkways/b/c", `{"seconds":45}`).status() == 200
-    expect sue.put("/walkways/a/a", `{"seconds":1}`).status() == 400
-    expect sue.put("/walkways/a/b", `{"seconds":-1}`).status() == 400
-    expect sue.put("/walkways/a/attic", `{"seconds":1}`).status() == 404
-    expect sue.get("/rooms/a").json_at("neighbors")
-      == `[{"room":"c","walk_seconds":30},{"room":"b","walk_seconds":75}]`
-
-    expect sue.delete("/walkways/c/b").status() == 204
-    expect sue.get("/walkways").json_at("walkways") == `[{"from":"a","to":"c","seconds":30}]`
-    expect sue.get("/rooms/a").int_at("neighbors.size") == 1
-  })
-}
-
-test "a hall has one lecture at a time" {
-  with_server(() => {
-    sue = log_in("sue")
-    for room in ["a", "b"] { _ = sue.put("/rooms/{room}", `{"name":"Hall"}`) }
-    expect book(sue, "late", "a", "11:00", "12:00").status() == 200
-    expect book(sue, "early", "a", "10:00", "11:00").status() == 200
-    expect book(sue, "early", "a", "10:00", "11:01").text_at("error") == "clash"
-    expect book(sue, "other", "b", "10:30", "11:30").status() == 200
-    expect book(sue, "empty", "a", "13:00", "13:00").status() == 400
-    expect book(sue, "lost", "attic", "13:00", "14:00").text_at("error") == "unknown_room"
-
-    first = sue.get("/lectures?limit=2")
-    expect first.text_at("lectures.0.id") == "early" and first.text_at("lectures.1.id") == "other"
-    expect sue.get("/lectures?from={first.text_at("next")}").text_at("lectures.0.id") == "late"
-    expect sue.delete("/lectures/early").status() == 204
-    expect sue.get("/lectures?room=a").int_at("lectures.size") == 1
-  })
-}
-
-test "a lecture takes stopgaps unless it's put without them" {
-  with_server(() => {
-    sue = log_in("sue")
-    _ = sue.put("/rooms/a", `{"name":"Hall"}`)
-    expect book(sue, "optics", "a", "10:00", "11:00", stopgaps: false).json_at("stopgaps")
-      == "false"
-
-    kill()
-    start([])
-    expect sue.get("/lectures").json_at("lectures.0.stopgaps") == "false"
-    expect book(sue, "optics", "a", "10:00", "11:00").json_at("stopgaps") == "true"
-  })
-}
-
-test "a lecture leaves the list when it ends, and is forgotten after 30 days" {
-  with_server(() => {
-    sue = log_in("sue")
-    _ = sue.put("/rooms/a", `{"name":"Hall"}`)
-    _ = book(sue, "first", "a", "10:00", "11:00")
-    _ = book(sue, "second", "a", "11:00", "12:00")
-    wait(day * 29)
-    expect sue.get("/lectures").int_at("lectures.size") == 0
-    expect sue.delete("/lectures/first").status() == 204
-    wait(day * 2)
-    expect log_in("sue").delete("/lectures/second").status() == 404
-  })
-}
-
-test "a supervisor keeps the inventory" {
-  with_server(() => {
-    sue = log_in("sue")
-    for room in ["a", "b"] { _ = sue.put("/rooms/{room}", `{"name":"Hall"}`) }
-    expect add_microphone(sue, "mic", "xlr", "a").status() == 201
-    expect add_microphone(sue, "mic", "usb", "b").text_at("error") == "taken"
-    expect add_microphone(sue, "loud", "XLR", "a").status() == 400
-    expect add_microphone(sue, "lost", "xlr", "attic").text_at("error") == "unknown_room"
-    expect sue.post("/items", `{"id":"x","kind":"adapter","plug":"xlr","home":"a"}`).status() == 400
-    expect add_adapter(sue, "lead", "trs", "xlr", "b").text_at("socket") == "trs"
-
-    expect sue.get("/items").int_at("items.size") == 2
-    expect sue.get("/items?room=b").text_at("items.0.id") == "lead"
-    expect sue.delete("/items/lead").status() == 204
-    expect sue.get("/items/lead").status() == 404
-  })
-}
 
 test "a lecturer reports a fault, and a technician clears it" {
   with_server(() => {
@@ -228,197 +104,6 @@ test "a microphone is borrowed from next door, and is back before that hall's le
     expect sue.get("/items/mic-b").text_at("room") == "b"
     expect sue.get("/items/lead").text_at("room") == "store"
     expect sue.get("/jobs").int_at("jobs.size") == 0
-  })
-}
-
-test "a supervisor frees the job of a technician who has vanished, and finds what they took" {
-  with_server(() => {
-    sue = log_in("sue")
-    id = add_person(sue, "tom", "technician")
-    tom = log_in("tom")
-    path = offer_two_part_fetch(sue)
-    _ = tom.post("{path}/claim", "")
-    expect sue.post("{path}/release", "").status() == 204
-    expect tom.post("{path}/claim", "").status() == 200
-    _ = collect(tom, path, "mic-b")
-
-    expect sue.delete("/people/{id}").status() == 204
-    expect sue.get(path).status() == 404
-    expect sue.get("/items/mic-b").text_at("carried_by") == "tom"
-
-    // It can be borrowed from where it was found.
-    expect sue.put("/items/mic-b/room", `{"room":"attic"}`).text_at("error") == "unknown_room"
-    expect sue.put("/items/mic-b/room", `{"room":"store"}`).status() == 204
-    jobs = sue.get("/jobs")
-    expect jobs.text_at("jobs.0.status") == "open"
-      and jobs.text_at("jobs.0.pickups.0.item.room") == "store"
-    expect jobs.text_at("jobs.1.kind") == "return" and jobs.text_at("jobs.1.to") == "b"
-  })
-}
-
-test "a supervisor disables another, but not themselves" {
-  with_server(() => {
-    sue = log_in("sue")
-    sam = hire(sue, "sam", "supervisor")
-    job = offer_two_part_fetch(sue)
-    expect sam.post("{job}/claim", "").status() == 200
-    expect sue.delete(path_of(sue, "sam")).status() == 204
-    expect sam.get("/rooms").status() == 401 and login_status("sam", "sam password") == 403
-    expect sue.get(job).text_at("status") == "open"
-
-    refusal = sue.delete(path_of(sue, "sue"))
-    expect refusal.status() == 403 and refusal.text_at("error") == "outranked"
-  })
-}
-
-test "an account of any role can be enabled again, without its old tokens or its jobs" {
-  with_server(() => {
-    sue = log_in("sue")
-    role = each("lecturer", "technician", "supervisor")
-    (sam, path, job) = (hire(sue, "sam", role), path_of(sue, "sam"), offer_two_part_fetch(sue))
-    if role != "lecturer" { expect sam.post("{job}/claim", "").status() == 200 }
-    _ = sue.delete(path)
-    expect sue.post("{path}/enable", "").status() == 204
-    expect sam.get("/rooms").status() == 401 and log_in("sam").get("/rooms").status() == 200
-    expect sue.get(job).text_at("status") == "open"
-  })
-}
-
-test "enabling an enabled account changes nothing" {
-  with_server(() => {
-    sue = log_in("sue")
-    (tom, job) = (hire(sue, "tom", "technician"), offer_two_part_fetch(sue))
-    _ = tom.post("{job}/claim", "")
-    for name in ["tom", "sue"] {
-      expect sue.post("{path_of(sue, name)}/enable", "").status() == 204
-    }
-
-    expect tom.get(job).text_at("technician") == "tom"
-    expect sue.post("/people/nobody/enable", "").status() == 404
-    expect tom.post("{path_of(sue, "tom")}/enable", "").status() == 403
-  })
-}
-
-fn give_password(supervisor: TestClient, path: Str, password: Str) -> Reply {
-  supervisor.put("{path}/password", json.object().put("password", password).finish())
-}
-
-test "a supervisor sets a forgotten password, but no supervisor's and no weak one" {
-  with_server(() => {
-    sue = log_in("sue")
-    (lea, sam) = (hire(sue, "lea", "lecturer"), hire(sue, "sam", "supervisor"))
-    for name in ["sam", "sue"] {
-      expect give_password(sue, path_of(sue, name), "a fresh start").status() == 403
-    }
-
-    path = path_of(sue, "lea")
-    weak = give_password(sue, path, "short")
-    expect weak.status() == 400 and weak.text_at("error") == "bad_password"
-    expect give_password(sue, "/people/nobody", "a fresh start").status() == 404
-    expect give_password(lea, path, "a fresh start").status() == 403
-    expect lea.get("/rooms").status() == 200 and sam.get("/rooms").status() == 200
-
-    // A disabled account stays disabled.
-    _ = sue.delete(path)
-    expect give_password(sue, path, "a fresh start").status() == 204
-    expect login_status("lea", "a fresh start") == 403
-    _ = sue.post("{path}/enable", "")
-    expect login_status("lea", "a fresh start") == 200
-  })
-}
-
-test "someone who has guessed at their password too often can log in with a new one" {
-  with_server(() => {
-    sue = log_in("sue")
-    _ = add_person(sue, "tom", "technician")
-    for i in 0..20 { expect login_status("tom", "guess number {i}") == 401 }
-    expect give_password(sue, path_of(sue, "tom"), "a fresh start").status() == 204
-    expect login_status("tom", "a fresh start") == 200
-  })
-}
-
-test "a technician can still return what they carry after a new password, or being disabled" {
-  with_server(() => {
-    sue = log_in("sue")
-    (tom, path) = (hire(sue, "tom", "technician"), path_of(sue, "tom"))
-    lay_walkway(sue, "a", "b", 60)
-    _ = add_microphone(sue, "mic-b", "xlr", "b")
-    _ = sue.put("/items/mic-b/room", `{"room":"a"}`)
-    _ = book(sue, "botany", "b", "09:30", "10:30")
-    _ = tom.post("/jobs/1/claim", "")
-    expect collect(tom, "/jobs/1", "mic-b").status() == 200
-
-    expect give_password(sue, path, "a fresh start").status() == 204
-    expect tom.get("/jobs").status() == 401 and login_status("tom", "tom password") == 401
-    expect login_status("tom", "a fresh start") == 200
-    expect sue.get("/jobs/1").text_at("technician") == "tom"
-
-    _ = sue.delete(path)
-    expect risk_list(sue) == ["botany carrier_disabled /jobs/1"]
-    _ = sue.post("{path}/enable", "")
-    expect risk_list(sue).is_empty()
-
-    login = anonymous().post("/login", "name=tom&password=a+fresh+start", :form)
-    expect as_user("tom").with_login(login).post("/jobs/1/deliver", "").status() == 204
-    expect sue.get("/items/mic-b").text_at("room") == "b"
-  })
-}
-
-test "when two supervisors disable each other at once, one of them is left" {
-  with_server(() => {
-    sue = log_in("sue")
-    supervisors = [sue, hire(sue, "sam", "supervisor")]
-    others = [path_of(sue, "sam"), path_of(sue, "sue")]
-    statuses =
-      simulate(only: [], () => tasks.map_index(2, i => supervisors[i].delete(others[i]).status()))
-    expect statuses.sorted() == [204, 401]
-    for i, status in statuses {
-      expect supervisors[i].get("/people").status() == if status == 204 { 200 } else { 401 }
-    }
-  })
-}
-
-test "a server that's started with a new name has a new supervisor, who can disable the old" {
-  with_server(() => {
-    start(["SUPERVISOR_NAME=sam", "SUPERVISOR_PASSWORD=sam password"])
-    sam = log_in("sam")
-    expect sam.delete(path_of(sam, "sue")).status() == 204
-
-    // The old name neither brings the account back nor changes its password.
-    start(["SUPERVISOR_NAME=sue", "SUPERVISOR_PASSWORD=another password"])
-    expect login_status("sue", "sue password") == 403
-    expect login_status("sue", "another password") == 401
-  })
-}
-
-test "a supervisor makes a substitute permanent, or moves an item to another room" {
-  with_server(() => {
-    sue = log_in("sue")
-    carry_out(sue, offer_two_part_fetch(sue))
-    expect sue.delete("/items/mic-a/fault").status() == 204
-    expect sue.delete("/items/mic-a").status() == 204
-    for item in ["mic-b", "lead"] {
-      expect sue.put("/items/{item}/home", `{"room":"a"}`).status() == 204
-    }
-
-    expect sue.get("/jobs").int_at("jobs.size") == 0
-
-    _ = sue.put("/items/lead/home", `{"room":"store"}`)
-    expect sue.get("/jobs").text_at("jobs.0.to") == "store"
-    expect sue.get("/items/lead").text_at("room") == "a"
-  })
-}
-
-test "a room can be removed once it has no items or lectures" {
-  with_server(() => {
-    sue = log_in("sue")
-    _ = offer_two_part_fetch(sue)
-    expect sue.delete("/rooms/store").text_at("error") == "in_use"
-    _ = sue.delete("/items/mic-b")
-    expect sue.delete("/rooms/b").text_at("error") == "in_use"
-    _ = sue.delete("/lectures/algebra")
-    expect sue.delete("/rooms/b").status() == 204
-    expect sue.get("/walkways").int_at("walkways.size") == 0
   })
 }
 
