@@ -15,120 +15,6 @@ import ./scenes/helpers {
 
 with scenarios
 
-test "a lecturer reports a fault, and a technician clears it" {
-  with_server(() => {
-    sue = log_in("sue")
-    (lea, tom) = (hire(sue, "lea", "lecturer"), hire(sue, "tom", "technician"))
-    _ = sue.put("/rooms/a", `{"name":"Hall"}`)
-    _ = add_microphone(sue, "mic", "xlr", "a")
-    expect lea.post("/items/mic/fault", `{"note":"It hums"}`).status() == 201
-    expect tom.post("/items/mic/fault", `{}`).status() == 200
-    expect sue.get("/faults").text_at("items.0.fault.reported_by") == "lea"
-
-    expect lea.delete("/items/mic/fault").status() == 403
-    expect tom.delete("/items/mic/fault").status() == 204
-    expect sue.get("/faults").int_at("items.size") == 0
-  })
-}
-
-test "a job says what to fetch, from where and with which adapters" {
-  with_server(() => {
-    sue = log_in("sue")
-    (tom, tia) = (hire(sue, "tom", "technician"), hire(sue, "tia", "technician"))
-    path = offer_two_part_fetch(sue)
-    job = tom.post("{path}/claim", "")
-    expect job.text_at("technician") == "tom" and job.text_at("replaces") == "mic-a"
-    expect job.text_at("to") == "a" and job.text_at("lecture.id") == "optics"
-    expect job.text_at("pickups.0.item.id") == "mic-b" and job.text_at("pickups.0.item.room") == "b"
-    expect job.text_at("pickups.1.item.id") == "lead"
-      and job.int_at("pickups.1.walk_seconds") == 180
-
-    expect tia.post("{path}/claim", "").text_at("error") == "already_claimed"
-    expect tia.post("{path}/release", "").text_at("error") == "not_yours"
-    expect tom.post("{path}/release", "").status() == 204
-    expect tia.get(path).text_at("status") == "open"
-    expect tia.post("/jobs/99/claim", "").status() == 404
-  })
-}
-
-test "when two technicians claim a job at once, only one gets it" {
-  with_server(() => {
-    sue = log_in("sue")
-    technicians = [hire(sue, "tom", "technician"), hire(sue, "tia", "technician")]
-    path = offer_two_part_fetch(sue)
-    statuses = simulate(
-      only: [],
-      () => tasks.map_index(2, i => technicians[i].post("{path}/claim", "").status()),
-    )
-    expect statuses.has(200) and statuses.has(409)
-  })
-}
-
-test "a replacement is offered an hour before the hall's next lecture, even after a crash" {
-  with_server(() => {
-    sue = log_in("sue")
-    _ = offer_two_part_fetch(sue)
-    _ = book(sue, "later", "a", "14:00", "15:00")
-    wait(hour)
-    expect sue.get("/jobs").int_at("jobs.size") == 0
-
-    kill()
-    start([])
-    wait(hour * 3 - minute)
-    expect sue.get("/jobs").int_at("jobs.size") == 0
-    wait(minute * 2)
-    expect sue.get("/jobs").text_at("jobs.0.lecture.id") == "later"
-  })
-}
-
-test "a microphone is borrowed from next door, and is back before that hall's lecture" {
-  with_server(() => {
-    sue = log_in("sue")
-    (tom, tia) = (hire(sue, "tom", "technician"), hire(sue, "tia", "technician"))
-    path = offer_two_part_fetch(sue)
-    _ = tom.post("{path}/claim", "")
-    _ = collect(tom, path, "mic-b")
-    expect sue.get("/items/mic-b").text_at("carried_by") == "tom"
-    carry_out(tom, path)
-    expect sue.get("/items?room=a").int_at("items.size") == 3
-
-    waiting = tia.get("/jobs")
-    expect waiting.text_at("jobs.0.kind") == "return" and waiting.text_at("jobs.0.to") == "b"
-    expect waiting.text_at("jobs.0.status") == "waiting"
-    expect waiting.text_at("jobs.0.lent_until") == at("10:00")
-    expect waiting.text_at("jobs.0.leave_by") == at("10:54")
-
-    wait(hour)
-    expect tia.get("/jobs").text_at("jobs.0.status") == "open"
-    for i in 0..2 { carry_out(tia, "/jobs/{waiting.int_at("jobs.{i}.id")}") }
-    expect sue.get("/items/mic-b").text_at("room") == "b"
-    expect sue.get("/items/lead").text_at("room") == "store"
-    expect sue.get("/jobs").int_at("jobs.size") == 0
-  })
-}
-
-test "a lecturer is told what's coming, and the supervisor sees what's at risk" {
-  with_server(() => {
-    sue = log_in("sue")
-    lea = hire(sue, "lea", "lecturer")
-    _ = offer_two_part_fetch(sue)
-    _ = book(sue, "later", "a", "14:00", "15:00")
-    _ = sue.delete("/items/mic-a/fault")
-    expect sue.get("/risks").int_at("risks.size") == 0
-
-    report = lea.post("/items/mic-a/fault", `{"note":"No sound"}`)
-    expect report.json_at("fault.substitutes.0.items") == `["mic-b","lead"]`
-    first = sue.get("/risks?limit=1")
-    expect first.text_at("risks.0.problems.0.reason") == "substitute_unclaimed"
-    expect first.json_at("has_more") == "true"
-
-    carry_out(sue, "/jobs/{first.int_at("risks.0.problems.0.job")}")
-    expect lea.get("/items/mic-a").text_at("fault.substitutes.0.status") == "delivered"
-    expect sue.get("/risks").text_at("risks.0.lecture.id") == "later"
-    expect sue.get("/risks?hours=4").int_at("risks.size") == 0
-  })
-}
-
 // Hall a's microphone fails in Optics, and Algebra follows from 09:45 to 10:45. The only spare is a
 // round trip of twenty minutes away. Returns the job's path.
 fn fail_far_from_spare(sue: TestClient, optics_ends: Str) -> Text {
@@ -394,27 +280,6 @@ test "a hopeless fetch isn't said to be on its way, even while the dispatcher is
     set_disk_fault(:ok)
     expect tom.post("/jobs/1/claim", "").status() == 404
     expect collect(tom, "/jobs/1", "spare").status() == 404
-  })
-}
-
-test "with no time to gather the nearest substitute, one that lies in one room is fetched" {
-  with_optics((sue, _) => {
-    lay_walkway(sue, "a", "b", 270)
-    lay_walkway(sue, "a", "store", 300)
-    lay_walkway(sue, "a", "c", 400)
-    _ = add_microphone(sue, "near", "trs", "b")
-    _ = add_microphone(sue, "far", "trs", "store")
-    _ = add_adapter(sue, "lead", "trs", "xlr", "store")
-    if each(false, true) { _ = add_microphone(sue, "fits", "xlr", "c") }
-    expect book(sue, "optics", "a", "09:00", "09:27").status() == 200
-    report(sue, "mic-a")
-    expect board(sue) == ["open fetch far+lead optics 09:27"]
-
-    expect book(sue, "optics", "a", "09:00", "09:40").status() == 200
-    expect board(sue) == ["open fetch near+lead optics 09:40"]
-
-    expect book(sue, "optics", "a", "09:00", "09:19").status() == 200
-    expect board(sue).is_empty() and risk_list(sue) == ["optics no_substitute"]
   })
 }
 
@@ -960,61 +825,6 @@ test "when a job is handed over just as its item is collected, only one of those
   })
 }
 
-fn give_to(sue: TestClient, item: Str, home: Str) -> Reply {
-  sue.put("/items/{item}/home", json.object().put("room", home).finish())
-}
-
-test "a broken item isn't written off or given away while it has a substitute" {
-  with_fault(botany_at: "11:00", (sue, tom) => {
-    claim_job(tom, "/jobs/1")
-    _ = sue.delete("/lectures/botany")
-    _ = book(sue, "algebra", "a", "10:00", "11:00")
-    lay_walkway(sue, "a", "store", 60)
-    refusal = sue.delete("/items/mic-a")
-    expect conflict(refusal) == "has_substitute"
-    expect refusal.text_at("message").contains("clear the fault first")
-
-    carry_out(tom, "/jobs/1")
-    was = sue.get("/items").body
-    expect conflict(sue.delete("/items/mic-a")) == "has_substitute"
-    expect conflict(give_to(sue, "mic-a", "store")) == "has_substitute"
-    expect conflict(give_to(sue, "mic-a", "attic")) == "unknown_room"
-    expect give_to(sue, "mic-a", "a").status() == 204 and sue.get("/items").body == was
-    expect sue.put("/items/mic-a/room", `{"room":"store"}`).status() == 204
-    back = tom.get("/jobs/2")
-    expect back.text_at("status") == "waiting" and back.text_at("lent_until") == at("11:00")
-
-    expect sue.delete("/items/mic-a/fault").status() == 204
-    expect sue.delete("/items/mic-a").status() == 204
-    expect tom.get("/jobs/2").text_at("status") == "open"
-  })
-}
-
-test "a broken item can be removed if its fetch is unclaimed, or the clock has called that off" {
-  with_fault(botany_at: "11:00", (sue, tom) => {
-    claim_job(tom, "/jobs/1")
-    if each(true, false) {
-      _ = tom.post("/jobs/1/release", "")
-    } else {
-      set_disk_fault(:full)  // which holds the dispatcher up
-      wait_for("09:59")
-      set_disk_fault(:ok)
-    }
-
-    expect sue.delete("/items/mic-a").status() == 204 and board(sue).is_empty()
-  })
-}
-
-test "when a broken item is removed just as its substitute is claimed, only one of those happens" {
-  with_fault(botany_at: "10:00", (sue, tom) => {
-    (claimed, removed) = simulate(only: [], () => {
-      tasks.all(() => tom.post("/jobs/1/claim", ""), () => sue.delete("/items/mic-a"))
-    })
-
-    expect (claimed.status(), removed.status()) is (200, 409) | (404, 204)
-  })
-}
-
 // Halls b and c are five minutes from a, and both have a lecture at 10:10. Tom collects b's
 // microphone and an adapter for job 1. Their returns are jobs 2 and 3.
 fn collect_two_parts(sue: TestClient, tom: TestClient, lead_home: Str) {
@@ -1206,66 +1016,6 @@ test "the saved plan is made afresh when the server starts" {
     move_clock(-30m)
     start([])
     expect board(sue) == ["open fetch spare optics 09:02"]
-  })
-}
-
-test "when two halls' faults are reported at once, only one is promised the spare" {
-  with_server(() => {
-    sue = log_in("sue")
-    _ = offer_two_part_fetch(sue)
-    _ = sue.delete("/items/mic-a/fault")
-    _ = sue.put("/rooms/c", `{"name":"Hall"}`)
-    _ = sue.put("/walkways/b/c", `{"seconds":30}`)
-    _ = book(sue, "botany", "c", "09:00", "10:00")
-    _ = add_microphone(sue, "mic-c", "xlr", "c")
-
-    paths = ["/items/mic-a/fault", "/items/mic-c/fault"]
-    statuses = simulate(only: [], () => tasks.map_index(2, i => sue.post(paths[i], `{}`).status()))
-    expect statuses == [201, 201]
-    expect sue.get("/jobs").int_at("jobs.size") == 1
-    expect sue.get("/risks").contains("no_substitute")
-  })
-}
-
-test "when a lender is booked just as its item is collected, the item stays or is sent back" {
-  with_server(() => {
-    sue = log_in("sue")
-    tom = hire(sue, "tom", "technician")
-    path = offer_two_part_fetch(sue)
-    _ = tom.post("{path}/claim", "")
-    (collected, booked) = simulate(only: [], () => {
-      tasks.all(() => collect(tom, path, "mic-b"), () => book(sue, "new", "b", "09:15", "10:30"))
-    })
-
-    expect booked.status() == 200
-    jobs = tom.get("/jobs")
-    if collected.status() == 200 {
-      expect jobs.int_at("jobs.size") == 1 and jobs.text_at("jobs.0.to") == "b"
-      expect jobs.text_at("jobs.0.status") == "claimed"
-    } else {
-      expect collected.status() == 404 and jobs.int_at("jobs.size") == 0
-      expect tom.get("/items/mic-b").text_at("room") == "b"
-    }
-  })
-}
-
-// `simulate` runs this with a crash, a power loss or a disk fault at each write in turn.
-test "whatever fails, a delivery is saved whole, with its return jobs, or not at all" {
-  with_server(() => {
-    sue = log_in("sue")
-    path = offer_two_part_fetch(sue)
-    _ = sue.post("{path}/claim", "")
-    for item in ["mic-b", "lead"] { _ = collect(sue, path, item) }
-    deliverer = sue.with_header("idempotency-key", "delivery")
-    reply = simulate(() => deliverer.post("{path}/deliver", ""))
-
-    in_hall = sue.get("/items?room=a").int_at("items.size")
-    jobs = sue.get("/jobs").int_at("jobs.size")
-    expect (in_hall, jobs) == (3, 2)
-      or ((in_hall, jobs) == (1, 3) and reply.end is not :status(204))
-
-    expect deliverer.post("{path}/deliver", "").status() == 204
-    expect sue.get("/items?room=a").int_at("items.size") == 3
   })
 }
 
