@@ -4,7 +4,7 @@ import tasks
 import server/scenarios { Reply, TestClient, set_disk_fault }
 import ./helpers {
   add_microphone, at, board, book, carry_out, claim_job, conflict, hire, lay_walkway, log_in,
-  offer_two_part_fetch, wait_for, with_fault, with_server,
+  offer_two_part_fetch, stock_store, wait_for, with_fault, with_optics, with_server,
 }
 
 with scenarios
@@ -44,6 +44,24 @@ test "a lecturer is told what's coming, and the supervisor sees what's at risk" 
     expect lea.get("/items/mic-a").text_at("fault.substitutes.0.status") == "delivered"
     expect sue.get("/risks").text_at("risks.0.lecture.id") == "later"
     expect sue.get("/risks?hours=4").int_at("risks.size") == 0
+  })
+}
+
+test "a report's reply has the plan, and a second report changes nothing" {
+  with_optics(botany_at: "10:00", (sue, tom) => {
+    stock_store(sue, 600)
+    first = sue.post("/items/mic-a/fault", `{"note":"No sound"}`)
+    expect first.status() == 201 and first.int_at("fault.substitutes.size") == 2
+    for i, (item, until) in [("spare", "10:00"), ("mic-b", "09:52")] {
+      expect first.text_at("fault.substitutes.{i}.status") == "proposed"
+      expect first.json_at("fault.substitutes.{i}.items") == json.encode([item])
+      expect first.text_at("fault.substitutes.{i}.lent_until") == at(until)
+    }
+
+    jobs = tom.get("/jobs").body
+    second = tom.post("/items/mic-a/fault", `{"note":"It hums"}`)
+    expect second.status() == 200 and second.body == first.body
+    expect tom.get("/jobs").body == jobs
   })
 }
 

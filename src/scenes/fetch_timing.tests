@@ -226,6 +226,25 @@ test "a fetch is called off for a part that's still to collect, but not once all
   })
 }
 
+test "a partly collected fetch is timed only by the parts that are still to collect" {
+  with_fault((sue, tom) => {
+    lay_walkway(sue, "a", "b", 900)
+    lay_walkway(sue, "a", "c", 60)
+    _ = add_microphone(sue, "mic-b", "trs", "b")
+    _ = add_adapter(sue, "lead", "trs", "xlr", "c")
+    claim_job(tom, "/jobs/1")
+    expect collect(tom, "/jobs/1", "mic-b").status() == 200
+    expect book(sue, "optics", "a", "09:00", "09:15").status() == 200
+    expect risk_list(sue) == ["optics substitute_on_its_way /jobs/1"]
+
+    wait_for("09:10")
+    expect book(sue, "optics", "a", "09:00", "09:11").status() == 200
+    expect tom.get("/jobs/1").status() == 404 and board(tom) == ["claimed return mic-b"]
+    expect tom.get("/jobs/2").text_at("technician") == "tom"
+    expect risk_list(sue) == ["optics no_substitute"]
+  })
+}
+
 test "a claimed fetch lets go of a part that's lying in a third room while it can still go home" {
   with_optics((sue, tom) => {
     lay_walkway(sue, "a", "b", 60)

@@ -3,9 +3,9 @@
 import json
 import server/scenarios { Reply, TestClient, hour, kill, minute, set_disk_fault, start, wait }
 import ./helpers {
-  add_adapter, add_microphone, add_person, board, book, carry_out, collect, conflict, hand_over,
-  hire, hour_and_minute, lay_walkway, log_in, offer_two_part_fetch, risk_list, risk_of, save_time,
-  wait_for, with_fault, with_server,
+  add_adapter, add_microphone, add_person, board, book, carry_out, claim_job, collect, conflict,
+  hand_over, hire, hour_and_minute, lay_walkway, log_in, offer_two_part_fetch, report, risk_list,
+  risk_of, save_time, stock_store, wait_for, with_fault, with_optics, with_server,
 }
 
 with scenarios
@@ -98,6 +98,28 @@ test "two returns to one hall don't clash" {
   })
 }
 
+test "a broken item's return clashes with none, and a lecture with a substitute is safe from one" {
+  with_optics((sue, tom) => {
+    lay_walkway(sue, "a", "b", 60)
+    lay_walkway(sue, "a", "c", 300)
+    _ = book(sue, "optics", "a", "09:25", "10:00")
+    _ = book(sue, "chemistry", "c", "09:25", "10:00")
+    _ = add_microphone(sue, "mic-b", "xlr", "b")
+    _ = sue.post("/items", `{"id":"cam-c","kind":"camera","plug":"hdmi","home":"c"}`)
+    _ = sue.put("/items/mic-a/room", `{"room":"c"}`)
+    _ = sue.put("/items/cam-c/room", `{"room":"a"}`)
+    for job in [1, 2] { claim_job(tom, "/jobs/{job}") }
+    expect risk_list(sue) == ["chemistry returns_clash /jobs/2", "optics returns_clash /jobs/1"]
+
+    report(sue, "mic-a")
+    expect risk_list(sue) == ["optics substitute_unclaimed /jobs/3"]
+
+    carry_out(hire(sue, "una", "technician"), "/jobs/3")
+    expect sue.delete("/items/mic-a/fault").status() == 204
+    expect risk_list(sue) == ["chemistry returns_clash /jobs/2"]
+  })
+}
+
 // Hall b is a minute from a, and its microphone is lying in c, 15 minutes farther on. Tom collects
 // it for job 3, and its return is job 2.
 fn collect_from_afar(sue: TestClient, tom: TestClient) {
@@ -159,6 +181,32 @@ test "a fetch from a far room goes on if it would give ten minutes, and is then 
   })
 }
 
+test "a second fetch from a third room is timed from there until it's delivered, even after a crash" {
+  with_optics(botany_at: "10:00", (sue, tom) => {
+    stock_store(sue, 600)
+    lay_walkway(sue, "b", "c", 120)
+    _ = sue.put("/items/mic-b/room", `{"room":"c"}`)
+    report(sue, "mic-a")
+    claim_job(tom, "/jobs/3")
+    expect collect(tom, "/jobs/3", "mic-b").status() == 200
+    paths = ["/jobs", "/items", "/risks"]
+    was = paths.map(path => sue.get(path).body)
+
+    kill()
+    start([])
+    expect paths.map(path => sue.get(path).body) == was
+    expect board(tom) == [
+      "claimed fetch mic-b optics 09:52",
+      "open fetch spare optics 10:00",
+      "waiting return mic-b botany 09:52",
+    ]
+    expect timing(tom.get("/jobs/1")) == "120 s from 09:53"
+
+    carry_out(tom, "/jobs/3")
+    expect timing(tom.get("/jobs/1")) == "60 s from 09:54"
+  })
+}
+
 // Tom delivers hall b's microphone with its adapter, and claims their returns, which are jobs 2
 // and 3.
 fn deliver_with_adapter(sue: TestClient, tom: TestClient) {
@@ -195,6 +243,19 @@ test "when a delivered adapter fails, its microphone is lent again though its re
       expect risk_list(sue) == ["optics no_substitute"]
       expect standing(tom.get("/jobs/2")) == ("open", none)
     }
+  })
+}
+
+test "a delivered adapter that's found elsewhere doesn't release its microphone's return" {
+  with_fault((sue, tom) => {
+    deliver_with_adapter(sue, tom)
+    expect sue.put("/items/lead/room", `{"room":"c"}`).status() == 204
+    expect standing(tom.get("/jobs/3")) == ("open", none)
+    expect standing(tom.get("/jobs/2")) == ("claimed", some("tom"))
+    expect risk_list(sue) == ["optics no_substitute"]
+
+    expect tom.post("/jobs/2/release", "").status() == 204
+    expect board(tom)[0] == "open fetch mic-b+lead optics 10:00"
   })
 }
 

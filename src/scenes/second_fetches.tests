@@ -1,8 +1,8 @@
 // A second fetch, for a lecture in progress that's waiting for a distant substitute.
 import server/scenarios { kill, start }
 import ./helpers {
-  add_microphone, board, book, carry_out, collect, hire, lay_walkway, risk_list, risk_of, save_time,
-  stock_store, wait_for, with_fault,
+  add_microphone, board, book, carry_out, claim_job, collect, hire, lay_walkway, risk_list, risk_of,
+  save_time, stock_store, wait_for, with_fault,
 }
 
 with scenarios
@@ -78,6 +78,31 @@ test "a second fetch is lent whole if it can be, and is withdrawn once the first
     expect collect(tom, "/jobs/1", "spare").status() == 200
     expect board(tom) == ["claimed fetch spare optics 10:00", "waiting return spare 10:00"]
       and tom.get("/jobs/2").status() == 404
+  })
+}
+
+test "a claimed second fetch that becomes whole takes the place of an unclaimed first" {
+  with_fault(botany_at: "10:00", (sue, tom) => {
+    stock_store(sue, 600)
+    claim_job(hire(sue, "una", "technician"), "/jobs/2")
+    expect sue.delete("/lectures/botany").status() == 204
+    expect board(tom) == ["claimed fetch mic-b optics 10:00"]
+    expect tom.get("/jobs/2").text_at("technician") == "una" and tom.get("/jobs/1").status() == 404
+    expect risk_list(sue) == ["optics substitute_on_its_way /jobs/2"]
+  })
+}
+
+test "a claimed first fetch goes on until it's released, though a whole second one is delivered" {
+  with_fault(botany_at: "10:00", (sue, tom) => {
+    stock_store(sue, 600)
+    claim_job(tom, "/jobs/1")
+    expect sue.delete("/lectures/botany").status() == 204
+    carry_out(hire(sue, "una", "technician"), "/jobs/2")
+    expect risk_list(sue).is_empty()
+    expect board(tom) == ["claimed fetch spare optics 10:00", "waiting return mic-b 10:00"]
+
+    expect tom.post("/jobs/1/release", "").status() == 204
+    expect board(tom) == ["waiting return mic-b 10:00"]
   })
 }
 
