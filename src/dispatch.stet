@@ -113,8 +113,7 @@ fn plan(edit state: State, needs: [Need], now: Moment) -> Moment? {
 
     if stretch_loan(edit state, need, now) { continue }
 
-    Lecture { room: hall, ends: until, .. } = need.lecture
-    found = lenders.borrow(edit walks, need.fitting, hall, until) else continue
+    found = lenders.borrow(edit walks, need.fitting, need.lecture, :whole) else continue
     propose(edit state, job_ids, need, found, now)
   }
 
@@ -132,7 +131,7 @@ fn plan(edit state: State, needs: [Need], now: Moment) -> Moment? {
 
     keep_on_as_stopgap(edit state, need, now)
     from = state.short_from(broken, lecture, lecture.ends, now)
-    found = lenders.borrow_stopgap(edit walks, fitting, lecture, from) else continue
+    found = lenders.borrow(edit walks, fitting, lecture, :stopgap(from)) else continue
     propose(edit state, job_ids, need, found, now)
   }
 
@@ -151,8 +150,8 @@ fn plan(edit state: State, needs: [Need], now: Moment) -> Moment? {
     wait = wait_for_only_substitute(state, edit walks, need, now) else continue
     if wait < least_gain { continue }
 
-    found = lenders.borrow_stopgap(edit walks, fitting, lecture, now, within: wait - least_gain)
-      else continue
+    found =
+      lenders.borrow(edit walks, fitting, lecture, :second_fetch(wait - least_gain)) else continue
     propose(edit state, job_ids, need, found, now, is_second_fetch: true)
   }
 

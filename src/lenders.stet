@@ -23,14 +23,24 @@ data Offer {
 // A substitute that has been found. It's no longer worth fetching once it `lapses`.
 pub data Found { parts: List<Part>, until: Moment, fetch_time: Duration, lapses: Moment }
 
+// The three ways to borrow for a lecture.
+pub type Terms =
+  | whole                                 // It stays to the lecture's end.
+  | stopgap(from: Moment)                 // The lecture has no cover from then on.
+  | second_fetch(longest_trip: Duration)  // It lies in one room, whose round trip is no longer.
+
+// A substitute whose parts are still on offer, at these positions.
+data Choice { parts: List<Size>, until: Moment, fetch_time: Duration, lapses: Moment }
+
 // The time that a stopgap is wanted for, in a hall that has these walks to each room. Its round
 // trip may take `longest_trip` at most.
 data Gap {
+  hall: Text,
   walk_to: List<Duration?>,
   now: Moment,
   from: Moment,
   ends: Moment,
-  longest_trip: Duration,
+  longest_trip: Duration = forever,
 }
 
 // What can be borrowed at one moment. An offer's position is its part in `stock` and `shelves`.
@@ -133,77 +143,16 @@ pub fn Lenders.new(state: State, now: Moment) -> Lenders {
   }
 }
 
-// Takes the parts of a substitute that can be fetched to `hall` before `until`, and stay till then.
+// Takes the parts of a substitute for this lecture off offer, if there's one on these terms.
 pub fn Lenders.borrow(
   edit self,
   edit walks: Walks,
   wanted: Fitting,
-  hall: Str,
-  until: Moment,
-) -> Found? {
-  claim if result is some(found) { found.until == until }
-
-  // **Each part is really available, and can be home in time.**
-  claim if result is some(Found { parts, .. }) and has_no_overlap(@lectures) {
-    every part in parts {
-      is_at_hand(@items, part)
-        and can_lend(@items, @lectures, walks.walkways, part, hall, @now, until)
-    }
-  }
-
-  // **They connect in place of any item with that fitting.**
-  claim every broken: Text {
-    if result is some(Found { parts, .. })
-        and @items.row(broken) is some(own)
-        and own.fitting == wanted {
-      fit_together(@items, parts, broken)
-    }
-  }
-
-  // **No part is handed out twice.**
-  claim if result is some(Found { parts, .. }) { @withholds(parts) }
-  claim every others: List<Part> {
-    if (old self).withholds(others) {
-      @withholds(others)
-        and if result is some(Found { parts, .. }) { promises.are_apart(parts, others) }
-    }
-  }
-
-  claim identical(walks.walkways, old walks.walkways)
-
-  walk_to = walks.to_each(hall, @rooms)
-  if not @has_any(wanted, offer => offer.walk(walk_to, until) is not none) { return none }
-
-  var chosen = try @stock.nearest(wanted, part => @offers[part].walk(walk_to, until))
-
-  // Gathering parts from several rooms can take longer than going to one that has them all.
-  if @now + @fetch_time(edit walks, hall, chosen) >= until {
-    room = try @shelves.nearest_room(wanted, part => {
-      walk = try @offers[part].walk(walk_to, until)
-      if @now + walk * 2 < until { walk } else { none }
-    })
-
-    chosen = @stock.nearest(wanted, part => {
-      if @offers[part].room == room { @offers[part].walk(walk_to, until) } else { none }
-    }) else panic("the room has a substitute")
-  }
-
-  fetch_time = @fetch_time(edit walks, hall, chosen)
-  Found { parts: @hand_out(chosen, walk_to), until, fetch_time, lapses: until - fetch_time }
-}
-
-// Takes the parts of a stopgap for a lecture that has no cover from `from`. If they're
-// gathered from several rooms, they may turn out to last the whole lecture. So may those for a
-// second fetch, which have to lie in one room, and be fetched `within` that time.
-pub fn Lenders.borrow_stopgap(
-  edit self,
-  edit walks: Walks,
-  wanted: Fitting,
   lecture: Lecture,
-  from: Moment,
-  within: Duration? = none,
+  terms: Terms,
 ) -> Found? {
-  proved require lecture.takes_stopgaps
+  proved require terms is :whole or lecture.takes_stopgaps
+  claim if result is some(found) and terms is :whole { found.until == lecture.ends }
 
   // **Each part is really available, and can be home in time. If it can't stay to the lecture's
   // end, there are two minutes more to collect it.**
@@ -237,39 +186,81 @@ pub fn Lenders.borrow_stopgap(
 
   claim identical(walks.walkways, old walks.walkways)
 
-  gap = Gap {
-    walk_to: walks.to_each(lecture.room, @rooms),
-    now: @now,
-    from,
-    ends: lecture.ends,
-    longest_trip: within else forever,
+  Lecture { room: hall, ends, .. } = lecture
+  walk_to = walks.to_each(hall, @rooms)
+  choice = match terms {
+    :whole => @choose_whole(edit walks, wanted, hall, walk_to, ends)
+    :stopgap(from) =>
+      @choose_stopgap(edit walks, wanted, Gap { hall, walk_to, now: @now, from, ends })
+    :second_fetch(longest_trip) => {
+      gap = Gap { hall, walk_to, now: @now, from: @now, ends, longest_trip }
+      @choose_second_fetch(edit walks, wanted, gap)
+    }
   }
 
+  Choice { parts, until, fetch_time, lapses } = try choice
+  Found { parts: @hand_out(parts, walk_to), until, fetch_time, lapses }
+}
+
+// Chooses what can be fetched to `hall` before `until`, and stay till then.
+fn Lenders.choose_whole(
+  self,
+  edit walks: Walks,
+  wanted: Fitting,
+  hall: Str,
+  walk_to: [Duration?],
+  until: Moment,
+) -> Choice? {
+  if not @has_any(wanted, offer => offer.walk(walk_to, until) is not none) { return none }
+
+  var parts = try @stock.nearest(wanted, part => @offers[part].walk(walk_to, until))
+
+  // Gathering parts from several rooms can take longer than going to one that has them all.
+  if @now + @fetch_time(edit walks, hall, parts) >= until {
+    room = try @shelves.nearest_room(wanted, part => {
+      walk = try @offers[part].walk(walk_to, until)
+      if @now + walk * 2 < until { walk } else { none }
+    })
+
+    parts = @stock.nearest(wanted, part => {
+      if @offers[part].room == room { @offers[part].walk(walk_to, until) } else { none }
+    }) else panic("the room has a substitute")
+  }
+
+  fetch_time = @fetch_time(edit walks, hall, parts)
+  Choice { parts, until, fetch_time, lapses: until - fetch_time }
+}
+
+// If no room has all the parts, they're gathered from several, and may then turn out to last the
+// whole lecture.
+fn Lenders.choose_stopgap(edit self, edit walks: Walks, wanted: Fitting, gap: Gap) -> Choice? {
   if not @has_any(wanted, offer => offer.use(gap) is not none) { return none }
 
-  in_one_room = @best_in_one_room(wanted, gap)
-  if in_one_room is none and within is not none { return none }
-
-  chosen =
-    in_one_room else try @stock.nearest(wanted, part => @offers[part].walk_for(gap, least_use))
-
-  until = @end_of(chosen, gap)
-  fetch_time = @fetch_time(edit walks, lecture.room, chosen)
-  lapses = lapse_time(until, fetch_time)
-  if lapses <= @now {
-    // Once one of these can't give ten minutes even by itself, the nearest will be another.
-    for part in chosen {
-      @expire_at(lapse_time(@end_of([part], gap), @fetch_time(edit walks, lecture.room, [part])))
-    }
-
-    return none
+  if @best_in_one_room(wanted, gap) is some(parts) {
+    best = @timed(edit walks, parts, gap)
+    if @overtaken_at(wanted, gap, best.until, best.fetch_time) is some(time) { @expire_at(time) }
+    return best
   }
 
-  if in_one_room is not none and @overtaken_at(wanted, gap, until, fetch_time) is some(time) {
-    @expire_at(time)
-  }
+  parts = try @stock.nearest(wanted, part => @offers[part].walk_for(gap, least_use))
+  gathered = @timed(edit walks, parts, gap)
+  if @now < gathered.lapses { return gathered }
 
-  Found { parts: @hand_out(chosen, gap.walk_to), until, fetch_time, lapses }
+  // Once one of these can't give ten minutes even by itself, the nearest will be another.
+  for part in parts { @expire_at(@timed(edit walks, [part], gap).lapses) }
+  none
+}
+
+fn Lenders.choose_second_fetch(self, edit walks: Walks, wanted: Fitting, gap: Gap) -> Choice? {
+  if not @has_any(wanted, offer => offer.use(gap) is not none) { return none }
+
+  @timed(edit walks, try @best_in_one_room(wanted, gap), gap)
+}
+
+// It lapses at the first moment that's too late to set off and still give ten minutes.
+fn Lenders.timed(self, edit walks: Walks, parts: [Size], gap: Gap) -> Choice {
+  (until, fetch_time) = (@end_of(parts, gap), @fetch_time(edit walks, gap.hall, parts))
+  Choice { parts, until, fetch_time, lapses: until - least_use - fetch_time + 1us }
 }
 
 // Whether any substitute can be made of the offers that will do. In a shortage every lecture's
@@ -288,12 +279,6 @@ fn Lenders.best_in_one_room(self, wanted: Fitting, gap: Gap) -> List<Size>? {
   @stock.nearest(wanted, part => {
     if @offers[part].room == room { @offers[part].walk_for(gap, most) } else { none }
   })
-}
-
-// The first moment at which it's too late to set off for a stopgap, which may give just ten
-// minutes.
-fn lapse_time(until: Moment, fetch_time: Duration) -> Moment {
-  until - least_use - fetch_time + 1us
 }
 
 // When a nearer room will give as much use as the one that was chosen. That can happen before the
