@@ -43,8 +43,17 @@ pub AlarmIndexes is store.Indexes<Int, Moment> {
 // A lecture that needs a substitute for a broken item.
 data Need { broken: Text, fitting: Fitting, lecture_id: Text, lecture: Lecture }
 
+// Every need has each of these turns before any has the next. So stopgaps get only what no lecture
+// can use as a whole substitute, and second fetches only what no other job needs.
+type Turn = whole | stopgap | second_fetch
+
 // What an unclaimed job is for. It keeps its id from one plan to the next while this is the same.
 data Purpose { broken: Text, planned_for: Text, is_second_fetch: Bool }
+
+fn purpose_of(loan: Loan) -> Purpose {
+  Loan { broken, planned_for, is_second_fetch, .. } = loan
+  Purpose { broken, planned_for, is_second_fetch }
+}
 
 spec fn Need.is_real(self, inventory: items.Inventory) -> Bool {
   inventory.row(@broken) is some(item) and item.fitting == @fitting
@@ -103,61 +112,86 @@ fn plan(edit state: State, needs: [Need], now: Moment) -> Moment? {
   _ = end_relieved(edit state)
 
   var lenders = Lenders(state, now)
-  for need in needs {
-    invariant if was_consistent { all_fit(state.items, state.loans) }
-    invariant if was_consistent { share_nothing(state.loans) }
-    invariant if was_consistent { state.can_honor_all(now) }
-    invariant every job: Int {
-      if state.loans.row(job) is some(loan) { lenders.withholds(loan.parts) }
+  for turn in Turn.all {
+    invariant if was_consistent { is_sound_so_far(state, lenders, now) }
+
+    for need in needs {
+      invariant if was_consistent { is_sound_so_far(state, lenders, now) }
+
+      proposal = match turn {
+        :whole => whole_turn(edit state, edit lenders, edit walks, need, now)
+        :stopgap => stopgap_turn(edit state, edit lenders, edit walks, need, now)
+        :second_fetch => second_fetch_turn(state, edit lenders, edit walks, need, now)
+      }
+
+      if proposal is some(loan) { propose(edit state, job_ids, loan) }
     }
-
-    if stretch_loan(edit state, need, now) { continue }
-
-    found = lenders.borrow(edit walks, need.fitting, need.lecture, :whole) else continue
-    propose(edit state, job_ids, need, found, now)
-  }
-
-  // Stopgaps get only what no lecture can use as a whole substitute.
-  for need in needs {
-    invariant if was_consistent { all_fit(state.items, state.loans) }
-    invariant if was_consistent { share_nothing(state.loans) }
-    invariant if was_consistent { state.can_honor_all(now) }
-    invariant every job: Int {
-      if state.loans.row(job) is some(loan) { lenders.withholds(loan.parts) }
-    }
-
-    Need { broken, fitting, lecture, .. } = need
-    if stretch_loan(edit state, need, now) or not lecture.takes_stopgaps { continue }
-
-    keep_on_as_stopgap(edit state, need, now)
-    from = state.short_from(broken, lecture, lecture.ends, now)
-    found = lenders.borrow(edit walks, fitting, lecture, :stopgap(from)) else continue
-    propose(edit state, job_ids, need, found, now)
-  }
-
-  // Second fetches get only what no other job needs.
-  for need in needs {
-    invariant if was_consistent { all_fit(state.items, state.loans) }
-    invariant if was_consistent { share_nothing(state.loans) }
-    invariant if was_consistent { state.can_honor_all(now) }
-    invariant every job: Int {
-      if state.loans.row(job) is some(loan) { lenders.withholds(loan.parts) }
-    }
-
-    Need { fitting, lecture, .. } = need
-    if now < lecture.starts or not lecture.takes_stopgaps { continue }
-
-    wait = wait_for_only_substitute(state, edit walks, need, now) else continue
-    if wait < least_gain { continue }
-
-    found =
-      lenders.borrow(edit walks, fitting, lecture, :second_fetch(wait - least_gain)) else continue
-    propose(edit state, job_ids, need, found, now, is_second_fetch: true)
   }
 
   // A delivered loan that was just kept on may outlast a stopgap, whose parts are then free.
   // allow(may-not-terminate): each round ends a claimed or delivered loan, and makes none
   if end_relieved(edit state) { plan(edit state, needs, now) } else { lenders.good_until }
+}
+
+// What every turn keeps true: the loans keep their promises, and none of their parts is on offer.
+spec fn is_sound_so_far(state: State, lenders: Lenders, now: Moment) -> Bool {
+  all_fit(state.items, state.loans)
+    and share_nothing(state.loans)
+    and state.can_honor_all(now)
+    and every job: Int {
+      if state.loans.row(job) is some(loan) { lenders.withholds(loan.parts) }
+    }
+}
+
+// This and the other turns return the new loan to propose, if the need gets one.
+fn whole_turn(
+  edit state: State,
+  edit lenders: Lenders,
+  edit walks: Walks,
+  need: Need,
+  now: Moment,
+) -> Loan? {
+  if stretch_loan(edit state, need, now) { return none }
+
+  found = try lenders.borrow(edit walks, need.fitting, need.lecture, :whole)
+  need.loan(found, first_to_serve(state, need, now + found.fetch_time, now))
+}
+
+fn stopgap_turn(
+  edit state: State,
+  edit lenders: Lenders,
+  edit walks: Walks,
+  need: Need,
+  now: Moment,
+) -> Loan? {
+  // Besides passing over a lecture that's covered, this tries any loan that an earlier lecture has
+  // just got in this turn. One that was gathered from several rooms may last through both.
+  if stretch_loan(edit state, need, now) { return none }
+
+  Need { broken, fitting, lecture, .. } = need
+  if not lecture.takes_stopgaps { return none }
+
+  keep_on_as_stopgap(edit state, need, now)
+  from = state.short_from(broken, lecture, lecture.ends, now)
+  found = try lenders.borrow(edit walks, fitting, lecture, :stopgap(from))
+  need.loan(found, first_to_serve(state, need, now + found.fetch_time, now))
+}
+
+fn second_fetch_turn(
+  state: State,
+  edit lenders: Lenders,
+  edit walks: Walks,
+  need: Need,
+  now: Moment,
+) -> Loan? {
+  Need { fitting, lecture_id, lecture, .. } = need
+  if now < lecture.starts or not lecture.takes_stopgaps { return none }
+
+  wait = try wait_for_only_substitute(state, edit walks, need, now)
+  if wait < least_gain { return none }
+
+  found = try lenders.borrow(edit walks, fitting, lecture, :second_fetch(wait - least_gain))
+  Loan { ..need.loan(found, (lecture_id, lecture)), is_second_fetch: true }
 }
 
 // If all that the lecture has is one whole substitute, returns the round trips to the rooms where
@@ -169,33 +203,24 @@ fn wait_for_only_substitute(state: State, edit walks: Walks, need: Need, now: Mo
   walks.round_trips(loan.hall, state.rooms_to_visit(loan))
 }
 
-fn propose(
-  edit state: State,
-  job_ids: Map<Purpose, Int>,
-  need: Need,
-  found: Found,
-  now: Moment,
-  is_second_fetch: Bool = false,
-) {
-  (planned_for, lecture) = if is_second_fetch {
-    (need.lecture_id, need.lecture)
-  } else {
-    first_to_serve(state, need, now + found.fetch_time, now)
-  }
-
-  id = job_ids.get(Purpose { broken: need.broken, planned_for, is_second_fetch })
-    else state.new_job_id()
-  state.loans.insert(id, Loan {
-    broken: need.broken,
-    hall: need.lecture.room,
+// The loan of what was found for this need, whose job is for the lecture `first`.
+fn Need.loan(self, found: Found, first: (Text, Lecture)) -> Loan {
+  (planned_for, lecture) = first
+  Loan {
+    broken: @broken,
+    hall: @lecture.room,
     planned_for,
     needed_from: lecture.starts,
     parts: found.parts,
     until: found.until,
-    is_stopgap: found.until < need.lecture.ends,
-    is_second_fetch,
+    is_stopgap: found.until < @lecture.ends,
     claim_by: min(found.lapses, lecture.ends - found.fetch_time),
-  })
+  }
+}
+
+fn propose(edit state: State, job_ids: Map<Purpose, Int>, take loan: Loan) {
+  id = job_ids.get(purpose_of(loan)) else state.new_job_id()
+  state.loans.insert(id, loan)
 }
 
 // The first lecture that a substitute for this need can serve. That may be the one before the
@@ -225,8 +250,7 @@ fn withdraw_proposals(edit state: State) -> Map<Purpose, Int> {
   for (id, loan) in state.loans.all().to_list() {
     if loan.stage is not :proposed { continue }
 
-    Loan { broken, planned_for, is_second_fetch, .. } = loan
-    job_ids[Purpose { broken, planned_for, is_second_fetch }] = id
+    job_ids[purpose_of(loan)] = id
     state.loans.remove(id)
   }
 

@@ -554,7 +554,8 @@ test "a stopgap that would last through an earlier lecture is for that, unless i
   expect jobs_at(edit state, 0m) == ["near for optics", "mic-d+plug for second"]
 }
 
-test "a substitute that's gathered as a stopgap is lent whole if it can be" {
+// The same, where only hall a's turn at stopgaps finds the ones that are farther away.
+fn left_over_for_stopgap() -> State {
   var state = missed_by_the_first_search()
   state.lectures.put("optics", lecture("a", 0m, 30m))
   state.walkways.put(("a", "c"), walking.Walkway { seconds: 330 })
@@ -565,7 +566,18 @@ test "a substitute that's gathered as a stopgap is lent whole if it can be" {
   state.items.put("mic-c", microphone("c", "usb"))
   break_item(edit state, "mic-c")
   state.lectures.put("chemistry", lecture("c", 50m, 1h))
+  state
+}
+
+test "a substitute that's gathered as a stopgap is lent whole if it can be" {
+  var state = left_over_for_stopgap()
   expect loans_at(edit state, 0m) == ["c: mic-b until 60", "a: mic-d+plug until 30"]
+}
+
+test "a substitute that's gathered as a stopgap is kept on through the next lecture if it can be" {
+  var state = left_over_for_stopgap()
+  state.lectures.put("quiz", Lecture { ..lecture("a", 30m, 31m), takes_stopgaps: false })
+  expect loans_at(edit state, 0m) == ["c: mic-b until 60", "a: mic-d+plug until 31"]
 }
 
 // The corridor with a spare in the store, which is a round trip of twenty minutes away. Hall b's
