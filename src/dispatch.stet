@@ -4,7 +4,7 @@ import server/store
 import ./fittings { Fitting }
 import ./items
 import ./lenders { Found, Lenders }
-import ./loans { Loan, Part, collection_time, least_gain, least_use, leave_by }
+import ./loans { Loan, Part, least_gain, least_use }
 import ./promises { all_fit, same_substitute, share_nothing }
 import ./state { State }
 import ./timetable { Lecture, has_no_overlap }
@@ -293,56 +293,81 @@ spec fn is_reviewed(state: State, loan: Loan, was: Loan, now: Moment) -> Bool {
 }
 
 // Returns the loan with the end that its lenders now allow, or none if it has to end at once.
-// It's passed on if its lecture is over, gone or out of reach.
 fn reviewed(state: State, edit walks: Walks, loan: Loan, now: Moment) -> Loan? {
   proved require identical(walks.walkways, state.walkways)
   claim identical(walks.walkways, state.walkways)
   claim if result is some(kept) { is_reviewed(state, kept, loan, now) }
 
-  if loan.until <= now { return none }
+  if loan.until <= now or not is_still_needed(state, loan) { return none }
 
-  broken = try state.items.get(loan.broken)
-  if (broken.works() and broken.place is :home) or broken.home != loan.hall { return none }
+  parts = try usable_parts(state, edit walks, loan)
+  latest = state.spared_until(parts, try loan.wanted_until(state.lectures, now), now)
+  until = loans.end_by(state.lectures, loan.hall, latest)
 
-  var parts = List<Part>(), latest = try loan.wanted_until(state.lectures, now)
+  (passed, lecture) = try passed_on(state, edit walks, loan, now)
+  if until <= max(lecture.starts, now) { return none }
+
+  is_cut_short = loan.stage is not :delivered and until < min(loan.until, lecture.ends)
+  if is_cut_short and not is_worth_the_walk(state, edit walks, passed, lecture, until, now) {
+    return none
+  }
+
+  is_stopgap = timetable.partway(state.lectures, loan.hall, until) is not none
+  Loan { ..passed, parts, until, is_stopgap }
+}
+
+// Whether the hall still owns the item that the loan stands in for, and is still without it.
+fn is_still_needed(state: State, loan: Loan) -> Bool {
+  own = state.items.get(loan.broken) else return false
+  own.home == loan.hall and not (own.works() and own.place is :home)
+}
+
+// The loan's parts with the walks home that the map now gives, or none if one of them is removed,
+// is broken or has no way home.
+fn usable_parts(state: State, edit walks: Walks, loan: Loan) -> List<Part>? {
+  var parts = List<Part>()
   for done, part in loan.parts {
     invariant parts.size == done and every i in 0..done { parts[i].item == loan.parts[i].item }
-    invariant if has_no_overlap(state.lectures) {
-      every each in parts {
-        promises.can_lend(state.items, state.lectures, state.walkways, each, loan.hall, now, latest)
-      }
+    invariant every each in parts {
+      state.items.row(each.item) is some(item)
+        and item.fault is none
+        and walking.takes(walks.walkways, loan.hall, item.home, each.walk_home)
     }
 
     item = try state.items.get(part.item)
     if not item.works() { return none }
 
-    walk_home = try walks.between(loan.hall, item.home)
-    if timetable.needed_at(state.lectures, item.home, now) is some(start) {
-      latest = min(latest, leave_by(start, walk_home))
-    }
-
-    parts.push(Part { item: part.item, walk_home })
+    parts.push(Part { item: part.item, walk_home: try walks.between(loan.hall, item.home) })
   }
 
+  parts
+}
+
+// Times what's left of the loan's fetch, and returns the loan with the lecture that it's now for.
+// That's a later one if its own is over, gone or out of reach.
+fn passed_on(state: State, edit walks: Walks, loan: Loan, now: Moment) -> (Loan, Lecture)? {
   var timed = Loan { ..loan, walk_left: none }
   rooms = state.rooms_to_visit(loan)
   if not rooms.is_empty() { timed.walk_left = try walks.from_farthest(loan.hall, rooms) }
 
   (planned_for, lecture) = try timed.lecture(state.lectures, now)
-  until = loans.end_by(state.lectures, loan.hall, latest)
-  if until <= max(lecture.starts, now) { return none }
+  (Loan { ..timed, planned_for, needed_from: lecture.starts }, lecture)
+}
 
-  // A fetch that has been cut short goes on only if it's still worth the walk. What's in hand may
-  // have the whole of its way ahead.
-  if loan.stage is not :delivered and until < min(loan.until, lecture.ends) {
-    pickups = loan.parts.filter_map(part => state.part(part.item).fetched_from)
-    arrives = now + max(timed.walk_left else 0s, try walks.longest(loan.hall, pickups))
-    from = max(arrives, state.short_from(loan.broken, lecture, loan.until, now))
-    if until - from < least_use { return none }
-  }
-
-  is_stopgap = timetable.partway(state.lectures, loan.hall, until) is not none
-  Loan { ..timed, parts, until, is_stopgap, planned_for, needed_from: lecture.starts }
+// Whether a fetch would still give ten minutes' use if its end were brought forward to `until`.
+// What's in hand may have the whole of its way ahead.
+fn is_worth_the_walk(
+  state: State,
+  edit walks: Walks,
+  loan: Loan,
+  lecture: Lecture,
+  until: Moment,
+  now: Moment,
+) -> Bool {
+  pickups = loan.parts.filter_map(part => state.part(part.item).fetched_from)
+  carrying = walks.longest(loan.hall, pickups) else return false
+  arrives = now + max(loan.walk_left else 0s, carrying)
+  until - max(arrives, state.short_from(loan.broken, lecture, loan.until, now)) >= least_use
 }
 
 // Ends each stopgap that a delivered substitute will outlast. Returns whether there was one.
@@ -409,7 +434,7 @@ fn keep_on_as_stopgap(edit state: State, need: Need, now: Moment) {
       .max_by(((_, latest)) => latest)
     else return
 
-  until = latest - collection_time
+  until = loans.end_during(lecture.ends, latest)
   if until - state.short_from(broken, lecture, lecture.ends, now) < least_use { return }
 
   _ = state.loans.update(id, loan => {

@@ -1,7 +1,7 @@
 // Chooses what to borrow, from walking times, connectors and the timetable.
 import ./fittings { Fitting }
 import ./items { Inventory }
-import ./loans { Part, can_return, collection_time, least_use, leave_by }
+import ./loans { Part, can_return, least_use, leave_by }
 import ./promises { can_lend, fit_together, is_at_hand }
 import ./shelves { Shelves }
 import ./state { State }
@@ -342,8 +342,7 @@ fn Offer.end(self, gap: Gap) -> Moment? {
   if @is_taken { return none }
 
   walk_home = try gap.walk_to[@home]
-  latest = leave_by(@needed_at else return gap.ends, walk_home)
-  if latest < gap.ends { latest - collection_time } else { gap.ends }
+  loans.end_during(gap.ends, leave_by(@needed_at else return gap.ends, walk_home))
 }
 
 // The use that it would give by itself, or none if that's too little or would begin too late.

@@ -9,7 +9,7 @@ pub const turnaround = 5m
 
 // A *stopgap* is a loan that ends partway through a lecture. It ends this long before its parts
 // have to set off for home, which leaves time to collect them.
-pub const collection_time = 2m
+const collection_time = 2m
 
 // A stopgap that would be of use for less than this isn't worth fetching.
 pub const least_use = 10m
@@ -37,7 +37,9 @@ pub data Loan {
   // The walking that a claimed fetch has ahead of it, while it has a part to collect. The
   // dispatcher works it out afresh at every change.
   walk_left: Duration? = none,
-  // Whether `until` was partway through a lecture when the dispatcher last ran.
+  // Whether `until` was partway through some lecture when the dispatcher last ran. It's saved
+  // since the timetable no longer shows that once the lecture is canceled or shortened. It's only
+  // for deciding the loan's own end. To find what a lecture has, ask `State.stopgaps`.
   is_stopgap: Bool = false,
   is_second_fetch: Bool = false,
 }
@@ -94,14 +96,20 @@ pub fn Loan.wanted_until(self, lectures: Timetable, now: Moment) -> Moment? {
   timetable.between(lectures, @hall, now, @until).last().map(((_, lecture)) => lecture.ends)
 }
 
-// When a loan ends if it can stay in `hall` until `latest`. The time to collect a stopgap never
-// comes out of an earlier lecture that it can last through.
+// When a loan for a lecture that ends at `lecture_ends` has to end, if its parts can stay until
+// `latest`. This is where a stopgap's two minutes come off.
+pub fn end_during(lecture_ends: Moment, latest: Moment) -> Moment {
+  if latest < lecture_ends { latest - collection_time } else { lecture_ends }
+}
+
+// The same for whichever of the hall's lectures `latest` falls in. The two minutes never come out
+// of an earlier lecture that the loan can last through. That can't arise for a stopgap that's being
+// offered or kept on, since it has to give its own lecture ten minutes.
 pub fn end_by(lectures: Timetable, hall: Str, latest: Moment) -> Moment {
   claim result <= latest
 
-  if timetable.partway(lectures, hall, latest) is none { return latest }
-
-  early = latest - collection_time
+  cut = timetable.partway(lectures, hall, latest) else return latest
+  early = end_during(cut.ends, latest)
   timetable.between(lectures, hall, early, latest)
       .map(((_, lecture)) => lecture.ends)
       .last_where(end => end <= latest)
@@ -154,9 +162,11 @@ pub LoanIndexes is store.Indexes<Int, Loan> {
 
 pub type Loans = store.Table<Int, Loan, store.InMemory, LoanIndexes>
 
+// The loan that this item is a part of, even if that's only tentative.
 pub fn holding(loans: Loans, item: Str) -> (Int, Loan)? { loans.find(it => it.part, item) }
 
-// The loan that this item's return has to wait for.
+// The loan that this item's return has to wait for. Every step of a return asks this, and not
+// `holding`, since a tentative loan gives way to a return.
 pub fn detaining(loans: Loans, item: Str) -> Loan? {
   (_, loan) = try holding(loans, item)
   if loan.is_tentative() { none } else { loan }

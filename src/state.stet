@@ -58,6 +58,8 @@ pub fn State.covering(self, broken: Str, lecture: Lecture, now: Moment) -> List<
 }
 
 // Returns the loans for this item that come for the lecture, and will end partway through it.
+// `Loan.is_stopgap` can't say that, since one loan may last through a lecture and be the next one's
+// stopgap.
 pub fn State.stopgaps(self, broken: Str, lecture: Lecture, now: Moment) -> List<(Int, Loan)> {
   loans.standing_in_for(@loans, broken).filter(((_, loan)) => {
     max(lecture.starts, now) < loan.until < lecture.ends and loan.comes_for(lecture, @lectures, now)

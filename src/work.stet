@@ -213,7 +213,7 @@ pub fn collect(edit state: State, job: Int, id: Str, technician: Person, now: Mo
     }
     :bring_back(wanted, item) => {
       if id != wanted { fail Refusal.wrong_item }
-      if loans.holding(state.loans, id) is not none { fail Refusal.on_loan }
+      if loans.detaining(state.loans, id) is not none { fail Refusal.on_loan }
 
       room = item.room() else return
       state.items.put(id, Item { ..item, place: :carried(technician, room, job) })
@@ -278,7 +278,7 @@ pub fn deliver(edit state: State, job: Int, technician: Person) {
     }
     :bring_back(id, item) => {
       if item.carrier() is none { fail Refusal.not_collected }
-      if loans.holding(state.loans, id) is not none { fail Refusal.on_loan }
+      if loans.detaining(state.loans, id) is not none { fail Refusal.on_loan }
 
       put_down(edit state, id, item.home)
     }
