@@ -74,7 +74,10 @@ spec fn only_plans(before: State, after: State) -> Bool {
 pub fn run(edit state: State, now: Moment) {
   // **Whatever a change did, every loan that's left works, connects, has its parts to itself and
   // can be home in time.**
-  claim if (old state).is_consistent() { state.is_valid() and state.can_honor_all(now) }
+  claim if (old state).is_consistent() {
+    state.is_consistent() and state.has_current_walks() and state.can_honor_all(now)
+  }
+
   claim only_plans(old state, state)
 
   needs = coming_needs(state, now)
@@ -82,6 +85,18 @@ pub fn run(edit state: State, now: Moment) {
   has_work = not pressing.is_empty() or state.loans.size() > 0
   good_until = if has_work { plan(edit state, pressing, now) } else { none }
   set_alarm(edit state, needs, has_work, good_until, now)
+}
+
+// For a change whose reply shows the plan. This has to be its last edit, since it isn't planned
+// again. At the quotas, two runs could pass a change's limit on CPU time.
+pub fn run_early(edit state: State, now: Moment) {
+  run(edit state, now)
+  state.is_planned = true
+}
+
+// Every change ends with this, so each is planned just once.
+pub fn end_change(edit state: State, now: Moment) {
+  if state.is_planned { state.is_planned = false } else { run(edit state, now) }
 }
 
 // Returns each broken item's next lectures, the most urgent first.

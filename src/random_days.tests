@@ -7,9 +7,10 @@ import ./access { Role }
 import ./corrections
 import ./dispatch
 import ./fair_plans
+import ./faults
 import ./fittings { Fitting }
-import ./helpers { adapter, at, break_item, lecture, microphone, person }
-import ./items { Item }
+import ./helpers { adapter, at, lecture, microphone, person }
+import ./items { Fault, Item }
 import ./loans { Loan }
 import ./plain { part_ids }
 import ./risks { Reason }
@@ -104,8 +105,8 @@ fn Day.act(edit self, user: Str) -> Role? {
     }
     10..=11 => {
       @note_loss(id)
-      work.release_other_parts(edit @state, id, @now())
-      break_item(edit @state, id)
+      fault = Fault { note: "", reported_by: user, reported_at: @now() }
+      expect faults.report(edit @state, id, item, fault, @now()) == (item.fault is none)
       :lecturer
     }
     12..=15 => {
@@ -899,8 +900,10 @@ fn play(seed: u64, is_sprawling: Bool = false) -> Seen {
     user = day.pick(day.technicians)
     before = copy day.state
     role = day.act(user)
-    taken = day.state.loans.all().to_list()
-    dispatch.run(edit day.state, day.now())
+
+    // A report changes no loan before it plans.
+    taken = (if day.state.is_planned { before.loans } else { day.state.loans }).all().to_list()
+    dispatch.end_change(edit day.state, day.now())
 
     var tx = saved_state.fake_tx(if role is none { "" } else { user }, day.now(), role?.rank else 0)
     saved_state.run_rules(before, day.state, edit tx)

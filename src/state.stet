@@ -22,12 +22,11 @@ pub type State {
   pub loans: Loans = store.Table(),
   pub alarm: Alarm = store.Table(),
   pub last_job_id: Int = 0,
-  // Counts the changes that ran the dispatcher themselves as their last step. They don't run it
-  // again, since at the quotas twice could pass a change's limit on CPU time.
-  pub early_plans: Int = 0,
+  // Whether the change that's under way has run the dispatcher already. It's false between changes.
+  pub is_planned: Bool = false,
 }
 
-pub State is store.Tables
+pub State is store.Tables { removed = ["early_plans"] }
 
 pub const database = saved_state.Database<State>.new()
 
@@ -169,7 +168,7 @@ pub State is saved_state.Stored {
       proved require if before.is_valid() { after.is_consistent() }
     }
 
-    if after.early_plans == before.early_plans { dispatch.run(edit after, tx.now) }
+    dispatch.end_change(edit after, tx.now)
   }
 
   fn rules(before: State, after: State, edit tx: Tx) {
@@ -194,8 +193,7 @@ pub State is saved_state.Stored {
 
 fn guard_change(before: State, after: State, edit tx: Tx) {
   // A new table won't compile until it's listed here. Give it a rule, or write `name: _`.
-  State { rooms, walkways, lectures, items, loans, alarm: _, last_job_id: _, early_plans: _ } =
-    after
+  State { rooms, walkways, lectures, items, loans, alarm: _, last_job_id: _, is_planned: _ } = after
 
   same_campus = rooms.all_changes(before.rooms, (_, _, _) => false)
     and walkways.all_changes(before.walkways, (_, _, _) => false)

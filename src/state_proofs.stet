@@ -26,10 +26,12 @@ pub spec fn State.can_honor_all(self, now: Moment) -> Bool {
 
 // What's true between one change and the next. The guards and the dispatcher have always kept it,
 // so it's true of older data too.
-pub spec fn State.is_valid(self) -> Bool { @is_consistent() and @has_current_walks() }
+pub spec fn State.is_valid(self) -> Bool {
+  @is_consistent() and @has_current_walks() and not @is_planned
+}
 
 // Every item that a loan names exists, and each stored walk home is the one that the map gives.
-spec fn State.has_current_walks(self) -> Bool {
+pub spec fn State.has_current_walks(self) -> Bool {
   opaque
   every job: Int {
     if @loans.row(job) is some(loan) {

@@ -5,13 +5,12 @@ import server/http { Request, Response }
 import server/verbs { Verbs }
 import /src/access { Member, Supervisor, Technician }
 import /src/corrections
-import /src/dispatch
+import /src/faults
 import /src/fittings { Fitting }
-import /src/items { Fault, Item, Remark, max_faults, max_items }
+import /src/items { Fault, Item, Remark, max_items }
 import /src/loans { Loan }
 import /src/names { Id }
-import /src/state { State, database, stays_consistent }
-import /src/work
+import /src/state { State, database }
 import ./lectures { PageSize }
 
 pub fn add_routes(edit router: http.Router<Text>) {
@@ -178,26 +177,10 @@ data Report is Json { note: Remark = "" }
 // A second report of the same fault changes nothing, and gets 200 in place of 201.
 fn report_fault(caller: Member, request: Request, id: Id, report: Report) -> Response {
   database.write(request, caller, (state, tx) => {
-    var item = error.found(state.items.get(id))
-    if not item.works() { return http.json_of(200, view(state, id, item, tx.now)) }
-    if state.items.count_by(it => it.works, false) >= max_faults {
-      fail error.conflict("there are too many open faults", code: "over_quota")
-    }
-
-    item.fault = Fault {
-      note: report.note,
-      reported_by: access.person(tx).name,
-      reported_at: tx.now,
-    }
-
-    spec unreported = state
-    work.release_other_parts(edit state, id, tx.now)
-    state.items.put(id, item)
-    proof stays_consistent(unreported, state)
-    prove if unreported.is_valid() { state.is_consistent() }
-    dispatch.run(edit state, tx.now)  // here, so that the reply has the plan
-    state.early_plans += 1
-    http.json_of(201, view(state, id, item, tx.now))
+    item = error.found(state.items.get(id))
+    fault = Fault { note: report.note, reported_by: access.person(tx).name, reported_at: tx.now }
+    is_new = faults.report(edit state, id, item, fault, tx.now)
+    http.json_of(if is_new { 201 } else { 200 }, view(state, id, state.part(id), tx.now))
   })
 }
 
