@@ -1,10 +1,9 @@
 // What a supervisor does when things haven't gone as the jobs said.
-import error
 import ./items { Item }
 import ./loans { Loan }
 import ./promises
 import ./state { State }
-import ./work
+import ./work { Refusal }
 
 // Records that the item is in this room, wherever it was thought to be. If that's news, its loan
 // ends, and it has a return job unless it's home.
@@ -35,10 +34,7 @@ fn refuse_if_substituted(state: State, id: Str, item: Item, now: Moment) {
   if item.works() { return }
 
   if state.loans.all().values().any(loan => loan.broken == id and loan.is_in_force(now)) {
-    fail error.conflict(
-      "a substitute for this item is claimed or delivered; clear the fault first to allow this",
-      code: "has_substitute",
-    )
+    fail Refusal.has_substitute
   }
 }
 

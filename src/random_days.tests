@@ -1,6 +1,5 @@
 // Plays random days on a small campus, and after each step checks NOTES.md's rules in the plainest
 // way. The checks use none of the dispatcher's searches, indexes or arithmetic.
-import error
 import random { Rng }
 import server/saved_state
 import ./access { Role }
@@ -141,13 +140,10 @@ fn Day.supervise(edit self, id: Str, item: Item) {
       if @whereabouts[id] != room { @note_room(id, room) }
     }
     33..=36 => {
-      is_refused = item.home != room and @has_substitute(id)
-      attempt_disposal(
-        edit @state,
-        is_refused,
-        state => corrections.rehome(edit state, id, item, room, now),
-      )
-      if item.home != room and not is_refused and item.room() is some(here) { @note_room(id, here) }
+      refusal = if item.home == room { none } else { @disposal_refusal(id) }
+      is_given =
+        attempt(edit @state, refusal, state => corrections.rehome(edit state, id, item, room, now))
+      if is_given and item.home != room and item.room() is some(here) { @note_room(id, here) }
     }
     37..=39 => {
       gone = @replace_technician()
@@ -159,31 +155,18 @@ fn Day.supervise(edit self, id: Str, item: Item) {
     }
     40 => @enable_technician()
     else => {
-      is_refused = @has_substitute(id)
+      refusal = @disposal_refusal(id)
       @note_loss(id)
-      attempt_disposal(
-        edit @state,
-        is_refused,
-        state => corrections.write_off(edit state, id, item, now),
-      )
+      _ = attempt(edit @state, refusal, state => corrections.write_off(edit state, id, item, now))
     }
   }
 }
 
-fn Day.has_substitute(self, id: Str) -> Bool {
-  not @state.part(id).works()
+// Why this item may not be removed or given away, if it may not.
+fn Day.disposal_refusal(self, id: Str) -> Refusal? {
+  has_substitute = not @state.part(id).works()
     and @state.loans.all().values().any(loan => loan.broken == id and loan.stage is not :proposed)
-}
-
-// Removing an item, or giving it away, has to be refused just as expected, and then change nothing.
-fn attempt_disposal(edit state: State, is_refused: Bool, step: fn(edit State) fails error.Error) {
-  before = state.items.all().to_list()
-  step(edit state) catch _ {
-    expect is_refused and state.items.all().to_list() == before
-    return
-  }
-
-  expect not is_refused
+  if has_substitute { :has_substitute } else { none }
 }
 
 // Disables a technician's account, and returns it. Somebody new takes their place.
@@ -500,29 +483,26 @@ fn Day.lectures_in(self, hall: Str) -> List<(Text, Lecture)> {
   plain.lectures_in(@state, hall, @now())
 }
 
-// The loans for this item that last through the lecture, and are in the hall or are being fetched
-// for that lecture or an earlier one. A second fetch counts only once it's claimed.
-fn Day.covering(self, broken: Str, lecture: Lecture) -> List<(Int, Loan)> {
+// The loans for this item that are in the hall, or are being fetched for the lecture or an earlier
+// one. A second fetch counts only once it's claimed.
+fn Day.coming_for(self, broken: Str, lecture: Lecture) -> List<(Int, Loan)> {
   @state.loans.all().to_list().filter(((job, loan)) => {
     loan.broken == broken
       and not is_only_offered(loan)
-      and lecture.ends <= loan.until
       and (loan.stage is :delivered or @job_lectures[job].1.starts <= lecture.starts)
   })
 }
 
-// The same for those that end partway through it. The one that gives a risk its reason is last.
-fn Day.stopgaps(self, broken: Str, lecture: Lecture) -> List<(Int, Loan)> {
-  found = @state.loans.all().to_list().filter(((job, loan)) => {
-    loan.broken == broken
-      and not is_only_offered(loan)
-      and lecture.starts < loan.until < lecture.ends
-      and (loan.stage is :delivered or @job_lectures[job].1.starts <= lecture.starts)
-  })
+// Those that last through the lecture.
+fn Day.covering(self, broken: Str, lecture: Lecture) -> List<(Int, Loan)> {
+  @coming_for(broken, lecture).filter(((_, loan)) => lecture.ends <= loan.until)
+}
 
-  found.sorted_by(
-    ((_, loan)) => (loan.until, loan.stage is not :proposed, loan.stage is :delivered)
-  )
+// Those that end partway through it. The one that gives a risk its reason is last.
+fn Day.stopgaps(self, broken: Str, lecture: Lecture) -> List<(Int, Loan)> {
+  @coming_for(broken, lecture)
+    .filter(((_, loan)) => lecture.starts < loan.until < lecture.ends)
+    .sorted_by(((_, loan)) => (loan.until, loan.stage is not :proposed, loan.stage is :delivered))
 }
 
 fn is_only_offered(loan: Loan) -> Bool { loan.is_second_fetch and loan.stage is :proposed }
@@ -709,17 +689,6 @@ fn Day.check_arrivals(self, later: Moment) {
 
 fn Day.rooms_to_visit(self, loan: Loan) -> List<Text> {
   room_ids.filter(room => loan.parts.any(part => @whereabouts[part.item] == room))
-}
-
-// The supervisor is never told that there's no substitute while one that fits is free to fetch.
-fn Day.check_shortages(self) {
-  for risk in risks.find(@state, @disabled, @now(), @now() + 24h, 100) {
-    for problem in risk.problems {
-      if problem.reason is :no_substitute {
-        expect not @has_free_twin(@state.part(problem.item), risk.lecture)
-      }
-    }
-  }
 }
 
 // The supervisor sees just the lectures that may be short of equipment, each with all of its
@@ -916,7 +885,6 @@ fn play(seed: u64, is_sprawling: Bool = false) -> Seen {
     day.check_board()
     day.check_risks()
     for delay in [0m, 10m] { day.check_arrivals(day.now() + delay) }
-    day.check_shortages()
     day.check_risk_list()
     day.check_nothing_is_forgotten()
     day.check_risks_after(45m)

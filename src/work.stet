@@ -7,6 +7,7 @@ import ./loans { Loan, turnaround }
 import ./state { State }
 import ./timetable
 
+// Why a step of a job, or one of a supervisor's corrections, is refused.
 pub type Refusal =
   | no_such_job
   | not_yours
@@ -17,6 +18,7 @@ pub type Refusal =
   | on_loan
   | too_late
   | unknown_technician
+  | has_substitute
 
 pub table Refusal.error(self) -> error.Error {
   :no_such_job        => error.not_found("there is no such job, or it's no longer needed")
@@ -28,6 +30,7 @@ pub table Refusal.error(self) -> error.Error {
   :on_loan            => error.conflict("the item is still on loan", code: "on_loan")
   :too_late           => error.conflict("it's too late to borrow this", code: "too_late")
   :unknown_technician => error.conflict("that isn't an enabled technician", code: "unknown_technician")
+  :has_substitute     => error.conflict("a substitute for this item is claimed or delivered; clear the fault first to allow this", code: "has_substitute")
 }
 
 pub type Job = fetch(Loan) | bring_back(id: Text, item: Item)

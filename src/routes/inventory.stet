@@ -140,7 +140,8 @@ fn add_item(caller: Supervisor, request: Request, new: NewItem) -> Response {
 
 fn remove_item(caller: Supervisor, request: Request, id: Id) -> Response {
   database.write(request, caller, (state, tx) => {
-    corrections.write_off(edit state, id, error.found(state.items.get(id)), tx.now)
+    item = error.found(state.items.get(id))
+    corrections.write_off(edit state, id, item, tx.now) catch refusal { fail refusal.error() }
     http.empty(204)
   })
 }
@@ -160,7 +161,7 @@ fn rehome_item(caller: Supervisor, request: Request, id: Id, to: Destination) ->
   database.write(request, caller, (state, tx) => {
     item = error.found(state.items.get(id))
     state.check_room(to.room)
-    corrections.rehome(edit state, id, item, to.room, tx.now)
+    corrections.rehome(edit state, id, item, to.room, tx.now) catch refusal { fail refusal.error() }
     http.empty(204)
   })
 }
