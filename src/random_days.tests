@@ -24,6 +24,9 @@ const room_ids: List<Text> = ["a", "b", "c", "d", "store"]
 const plugs: List<Text> = ["xlr", "trs", "usb"]
 const item_count = 18
 
+// The lecture that each fetch job is for, with its id.
+type JobLectures = Map<Int, (Text, Lecture)>
+
 // The test keeps its own record of each item's room or carrier in `whereabouts`, and of the lecture
 // that each fetch job is for in `job_lectures`. `timed_from` is the last room that an item was in,
 // and any hall that it was picked up for. `holders` is who has each job. On a sprawling day the
@@ -38,7 +41,7 @@ type Day {
   whereabouts: Map<Text, Text> = Map(),
   timed_from: Map<Text, List<Text>> = Map(),
   holders: Map<Int, Text> = Map(),
-  job_lectures: Map<Int, (Text, Lecture)> = Map(),
+  job_lectures: JobLectures = Map(),
   handovers: Int = 0,
 }
 
@@ -79,6 +82,17 @@ fn Day.note_loss(edit self, id: Str) {
   for other in part_ids(loan) {
     if other != id and loan.stage is :delivered { @note_room(other, loan.hall) }
   }
+}
+
+// Records the lecture that each fetch job is now shown for, and returns the record that it had.
+fn Day.note_job_lectures(edit self) -> JobLectures {
+  earlier = replace(edit @job_lectures, Map())
+  for job in job_views.all_jobs(@state, @now()).filter(job => job.kind is :fetch) {
+    shown = job.lecture else panic("a fetch job is for a lecture")
+    @job_lectures[job.id] = (shown.id, @state.lectures.get(shown.id) else panic("it was shown"))
+  }
+
+  earlier
 }
 
 fn Day.lay_walkway(edit self, a: Str, b: Str) {
@@ -191,9 +205,14 @@ fn Day.book(edit self, hall: Str) {
   _ = timetable.book(edit @state.lectures, id, Lecture { ..new, takes_stopgaps: @rng.below(6) > 0 })
 }
 
-// Time passes, up to the alarm at most. The plan mustn't have needed to change before then.
+// Time passes, up to the alarm at most.
 fn Day.wait(edit self, time: Duration) {
   @time = min(@time + time, (@state.alarm.get(0) else at(forever)) - at(0s))
+  @check_plan_lasted_until_now()
+}
+
+// The plan didn't need to change before its alarm.
+fn Day.check_plan_lasted_until_now(self) {
   var earlier = copy @state
   dispatch.run(edit earlier, @now() - 1us)
   expect earlier.loans.all().to_list() == @state.loans.all().to_list()
@@ -259,8 +278,7 @@ fn Day.work(edit self, user: Str) {
   }
 }
 
-// Tries to hand over a job, which is usually one that someone holds. The plan has to be the same
-// as without the handover, but for that one name.
+// Tries to hand over a job, which is usually one that someone holds.
 fn Day.hand_over(edit self, user: Str, is_supervisor: Bool) {
   listed = job_views.all_jobs(@state, @now())
   held = listed.filter(job => @holders.has(job.id)).map(job => job.id)
@@ -284,7 +302,7 @@ fn Day.hand_over(edit self, user: Str, is_supervisor: Bool) {
     none
   }
 
-  var without = copy @state
+  before = copy @state
   taker = colleague.map(name => person(name))
   is_handed = attempt(edit @state, refusal, state => {
     work.hand_over(edit state, job, taker, user, is_supervisor)
@@ -294,11 +312,16 @@ fn Day.hand_over(edit self, user: Str, is_supervisor: Bool) {
 
   if colleague != holder { @handovers += 1 }
   @holders[job] = colleague else panic("it was accepted")
-  var handed = copy @state
+  @check_handover_changes_only_the_holder(before, job)
+}
+
+// The plan is the same as it would be without the handover, but for that one name.
+fn Day.check_handover_changes_only_the_holder(self, before: State, job: Int) {
+  var without = copy before, handed = copy @state
   dispatch.run(edit without, @now())
   dispatch.run(edit handed, @now())
   expect job_views.all_jobs(handed, @now()) == job_views.all_jobs(without, @now()).map(each => {
-    JobView { ..each, technician: if each.id == job { colleague } else { each.technician } }
+    JobView { ..each, technician: if each.id == job { @holders[job] } else { each.technician } }
   })
 }
 
@@ -335,13 +358,13 @@ fn Day.is_too_late(self, loan: Loan, id: Str) -> Bool {
 }
 
 // A job is held by whoever took it on, and by nobody else.
-fn Day.check_holders(self) {
+fn Day.check_jobs_stay_with_their_holders(self) {
   for job in job_views.all_jobs(@state, @now()) { expect job.technician == @holders.get(job.id) }
 }
 
 // A loan that was claimed or delivered keeps its parts, and ends early only for a reason. `taken`
 // is the loans as this step left them for the dispatcher.
-fn Day.check_kept(self, before: State, taken: [(Int, Loan)]) {
+fn Day.check_loans_end_only_for_a_reason(self, before: State, taken: [(Int, Loan)]) {
   var kept = Map<Int, Loan>()
   for (job, was) in taken.sorted_by(((_, loan)) => loan.until) {
     if was.stage is not :proposed and @lasts_until(before, kept, job, was) is some(until) {
@@ -444,7 +467,7 @@ fn Day.farthest_room(self, id: Str) -> Text {
   @timed_from[id].max_by(room => @walk(room, @state.part(id).home)) else panic("it was in a room")
 }
 
-fn Day.check_loans(self) {
+fn Day.check_loans_connect_and_leave_time(self) {
   var promised = List<Text>()
   for loan in @state.loans.all().values() {
     wanted = @state.part(loan.broken).fitting
@@ -470,7 +493,7 @@ fn Day.check_loans(self) {
   }
 }
 
-fn Day.check_items(self) {
+fn Day.check_each_item_is_in_one_place(self) {
   for (id, item) in @state.items.all().to_list() {
     expect (item.room() else item.carrier()?.id) == some(@whereabouts[id])
     has_job =
@@ -508,14 +531,9 @@ fn Day.stopgaps(self, broken: Str, lecture: Lecture) -> List<(Int, Loan)> {
 fn is_only_offered(loan: Loan) -> Bool { loan.is_second_fetch and loan.stage is :proposed }
 
 // Each fetch job is shown for the lecture that it should be, and the most urgent comes first.
-fn Day.check_jobs(edit self, before: State) {
+// `earlier` is the lectures that they were for before this step.
+fn Day.check_fetches_are_for_the_right_lectures(self, before: State, earlier: JobLectures) {
   fetches = job_views.all_jobs(@state, @now()).filter(job => job.kind is :fetch)
-  earlier = replace(edit @job_lectures, Map())
-  for job in fetches {
-    shown = job.lecture else panic("a fetch job is for a lecture")
-    @job_lectures[job.id] = (shown.id, @state.lectures.get(shown.id) else panic("it was shown"))
-  }
-
   expect fetches.size == @state.loans.all().values().count(loan => loan.stage is not :delivered)
   for job in fetches {
     loan = @state.loans.get(job.id) else panic("a fetch job has a loan")
@@ -538,17 +556,17 @@ fn Day.check_jobs(edit self, before: State) {
 
 // Each item that's away has its return on the board, and every job says what to carry where. Those
 // that can be done now come first, in the order that they're due, whatever their kind.
-fn Day.check_board(self) {
+fn Day.check_board_lists_every_job(self) {
   jobs = job_views.all_jobs(@state, @now())
   away = @state.items.all().to_list().filter(((id, item)) => @whereabouts[id] != item.home)
   expect jobs.count(job => job.kind is :bring_back) == away.size
   for (id, item) in away {
     job = jobs.first_where(each => some(each.id) == item.return_job()) else panic("it isn't listed")
-    @check_return(job, id, item)
+    @check_return_is_shown_truly(job, id, item)
   }
 
   for job in jobs {
-    if job.kind is :fetch { @check_fetch(job) }
+    if job.kind is :fetch { @check_fetch_is_shown_truly(job) }
   }
 
   expect jobs
@@ -559,7 +577,7 @@ fn Day.check_board(self) {
     .is_sorted()
 }
 
-fn Day.check_fetch(self, job: JobView) {
+fn Day.check_fetch_is_shown_truly(self, job: JobView) {
   loan = @state.loans.get(job.id) else panic("a fetch job has a loan")
   expect job.replaces == some(loan.broken) and job.to == @state.part(loan.broken).home
   expect job.lent_until == some(loan.until)
@@ -572,7 +590,7 @@ fn Day.check_fetch(self, job: JobView) {
   }
 }
 
-fn Day.check_return(self, job: JobView, id: Str, item: Item) {
+fn Day.check_return_is_shown_truly(self, job: JobView, id: Str, item: Item) {
   seconds = @walk_seconds(@farthest_room(id), item.home)
   expect job.kind is :bring_back and job.to == item.home
   expect job.pickups is [pickup] and pickup.item.id == id and pickup.walk_seconds == seconds
@@ -645,7 +663,7 @@ fn Day.walk_left(self, loan: Loan) -> Duration {
 }
 
 // The supervisor is told that a substitute is coming for just those lectures that a job covers.
-fn Day.check_risks(self) {
+fn Day.check_risks_name_the_covering_job(self) {
   for risk in risks.find(@state, @disabled, @now(), @now() + 24h, 100) {
     for problem in risk.problems {
       covering = @covering(problem.item, risk.lecture)
@@ -673,7 +691,7 @@ fn Day.check_risks(self) {
 // The supervisor is never told that a substitute is on its way when a part that's still to be
 // collected can't arrive before the lecture ends, even if the dispatcher doesn't run before
 // `later`.
-fn Day.check_arrivals(self, later: Moment) {
+fn Day.check_what_is_on_its_way_can_arrive(self, later: Moment) {
   for risk in risks.find(@state, @disabled, later, later + 24h, 100) {
     for problem in risk.problems {
       if problem.reason is not :substitute_on_its_way | :stopgap_on_its_way { continue }
@@ -693,8 +711,7 @@ fn Day.rooms_to_visit(self, loan: Loan) -> List<Text> {
 
 // The supervisor sees just the lectures that may be short of equipment, each with all of its
 // problems, and the most urgent first.
-fn Day.check_risk_list(edit self) {
-  horizon = @now() + (1 + @rng.below(3)) * 1h
+fn Day.check_just_the_short_lectures_are_listed(self, horizon: Moment) {
   found = risks.find(@state, @disabled, @now(), horizon, 100)
   expected = @risks_before(horizon)
   expect found.size == expected.size
@@ -714,7 +731,7 @@ fn Day.check_risk_list(edit self) {
 
 // A lecture within the hour is off the list only if each of its hall's items is at home, has a
 // substitute there, or has a return that's held by someone who can still carry it out.
-fn Day.check_nothing_is_forgotten(self) {
+fn Day.check_unattended_returns_are_risks(self) {
   horizon = @now() + 1h
   listed = risks.find(@state, @disabled, @now(), horizon, 100).map(risk => risk.id)
   for (id, item) in @state.items.all().to_list() {
@@ -729,12 +746,11 @@ fn Day.check_nothing_is_forgotten(self) {
 }
 
 // The right lectures are listed even if the dispatcher doesn't get to run for this long.
-fn Day.check_risks_after(edit self, delay: Duration) {
-  @time += delay
-  horizon = @now() + 24h
-  listed = risks.find(@state, @disabled, @now(), horizon, 100).map(risk => risk.id)
-  expect listed.sorted() == @risks_before(horizon).keys().sorted()
-  @time -= delay
+fn Day.check_risks_follow_the_clock(self, delay: Duration) {
+  later = Day { ..self, state: copy @state, time: @time + delay }
+  horizon = later.now() + 24h
+  listed = risks.find(@state, @disabled, later.now(), horizon, 100).map(risk => risk.id)
+  expect listed.sorted() == later.risks_before(horizon).keys().sorted()
 }
 
 // Each lecture's problems, by its id.
@@ -808,7 +824,7 @@ fn Day.trouble(self, id: Str, item: Item, lecture: Lecture, clashing: [Text]) ->
 
 // Even if the dispatcher doesn't get to run before `later`, what's offered then can reach its
 // lecture.
-fn Day.check_offers(self, later: Moment) {
+fn Day.check_open_fetches_can_arrive(self, later: Moment) {
   offers =
     job_views.all_jobs(@state, later).filter(job => job.kind is :fetch and job.status is :open)
   for job in offers {
@@ -827,20 +843,40 @@ fn Day.check_offers(self, later: Moment) {
   }
 }
 
-// A lecture in progress that lacks an item is at risk. If a free item would fit, it has a loan.
-fn Day.check_lectures(self) {
+// A lecture in progress that lacks an item is at risk, unless it has a substitute in its hall.
+fn Day.check_lacking_lectures_are_at_risk(self) {
   at_risk = risks.find(@state, @disabled, @now(), @now() + 1h, 100).map(risk => risk.id)
+  for (lecture_id, running, id) in @lacking() {
+    expect at_risk.has(lecture_id)
+      or @covering(id, running).any(((_, loan)) => loan.stage is :delivered)
+  }
+}
+
+// A lecture in progress has a loan for a broken item, if a free one just like it could be fetched.
+fn Day.check_free_twins_are_lent(self) {
+  for (_, running, id) in @lacking() {
+    item = @state.part(id)
+    if @covering(id, running).is_empty() and not item.works() {
+      expect not @has_free_twin(item, running)
+    }
+  }
+}
+
+// Each lecture in progress, by its id, with the id of each of its hall's items that's broken or
+// away.
+fn Day.lacking(self) -> List<(Text, Lecture, Text)> {
+  var found = List<(Text, Lecture, Text)>()
   for (lecture_id, running) in @state.lectures.all().to_list() {
     if not (running.starts <= @now() < running.ends) { continue }
 
     for (id, item) in @state.items.all().to_list() {
       if item.home != running.room or (item.works() and @whereabouts[id] == item.home) { continue }
 
-      covering = @covering(id, running)
-      expect at_risk.has(lecture_id) or covering.any(((_, loan)) => loan.stage is :delivered)
-      if covering.is_empty() and not item.works() { expect not @has_free_twin(item, running) }
+      found.push((lecture_id, running, id))
     }
   }
+
+  found
 }
 
 fn Day.has_free_twin(self, broken: Item, wanting: Lecture) -> Bool {
@@ -877,19 +913,22 @@ fn play(seed: u64, is_sprawling: Bool = false) -> Seen {
     var tx = saved_state.fake_tx(if role is none { "" } else { user }, day.now(), role?.rank else 0)
     saved_state.run_rules(before, day.state, edit tx)
     expect tx.broken_rule is none
-    day.check_loans()
-    day.check_kept(before, taken)
-    day.check_items()
-    day.check_holders()
-    day.check_jobs(before)
-    day.check_board()
-    day.check_risks()
-    for delay in [0m, 10m] { day.check_arrivals(day.now() + delay) }
-    day.check_risk_list()
-    day.check_nothing_is_forgotten()
-    day.check_risks_after(45m)
-    day.check_offers(day.now() + 10m)
-    day.check_lectures()
+    day.check_loans_connect_and_leave_time()
+    day.check_loans_end_only_for_a_reason(before, taken)
+    day.check_each_item_is_in_one_place()
+    day.check_jobs_stay_with_their_holders()
+    earlier = day.note_job_lectures()
+    day.check_fetches_are_for_the_right_lectures(before, earlier)
+    day.check_board_lists_every_job()
+    day.check_risks_name_the_covering_job()
+    for delay in [0m, 10m] { day.check_what_is_on_its_way_can_arrive(day.now() + delay) }
+    horizon = day.now() + (1 + day.rng.below(3)) * 1h
+    day.check_just_the_short_lectures_are_listed(horizon)
+    day.check_unattended_returns_are_risks()
+    day.check_risks_follow_the_clock(45m)
+    day.check_open_fetches_can_arrive(day.now() + 10m)
+    day.check_lacking_lectures_are_at_risk()
+    day.check_free_twins_are_lent()
     expect fair_plans.is_fair(day.state, day.now())
     expect not fair_plans.misses_a_substitute(day.state, day.now())
     for loan in day.state.loans.all().values() {
