@@ -1,4 +1,4 @@
-import ./helpers { adapter, at, break_item, corridor, lecture, microphone, person }
+import ./helpers { adapter, at, break_item, carry_out_fetch, corridor, lecture, microphone, person }
 import ./rooms { Room }
 import ./work
 
@@ -95,7 +95,7 @@ test "a loan stretches over the next lecture, unless its lender needs it back" {
 }
 
 // The corridor, in which Tom has claimed the job of fetching hall b's microphone.
-fn claimed() -> State {
+fn claimed_next_door() -> State {
   var state = corridor()
   run(edit state, at(0m))
   work.claim_job(edit state, 1, person("tom"))
@@ -103,14 +103,14 @@ fn claimed() -> State {
 }
 
 test "a claimed job keeps its parts, even from a streamed lecture" {
-  var state = claimed()
+  var state = claimed_next_door()
   state.lectures.put("live", lecture("c", 5m, 50m, is_streamed: true))
   break_item(edit state, "mic-c")
   expect loans_at(edit state, 10m) == ["a: mic-b until 60"]
 }
 
 test "a claimed job is called off if its part breaks, or its lender is booked too soon" {
-  var state = claimed()
+  var state = claimed_next_door()
   if each(true, false) {
     break_item(edit state, "mic-b")
   } else {
@@ -122,7 +122,7 @@ test "a claimed job is called off if its part breaks, or its lender is booked to
 }
 
 test "a claimed job is called off if the fault is mended, or the lecture is canceled" {
-  var state = claimed()
+  var state = claimed_next_door()
   if each(true, false) {
     state.items.put("mic-a", microphone("a"))
   } else {
@@ -234,16 +234,17 @@ test "a claimed job passes to the next lecture if its own is canceled, and stays
 test "a claimed fetch is timed from its farthest room, with a round trip to each other one" {
   var state = corridor()
   state.items.put("mic-b", microphone("b", "usb"))
-  state.items.put("mic-c", adapter("c", "usb", "trs"))
+  state.items.remove("mic-c")
+  state.items.put("tip", adapter("c", "usb", "trs"))
   state.items.put("lead", adapter("store", "trs", "xlr"))
-  expect jobs_at(edit state, 0m) == ["mic-b+mic-c+lead for optics"]
+  expect jobs_at(edit state, 0m) == ["mic-b+tip+lead for optics"]
   work.claim_job(edit state, 1, person("tom"))
   expect jobs_at(edit state, 42m - 1s).size == 1 and state.alarm.get(0) == at(42m)  // 10 + 6 + 2
   expect jobs_at(edit state, 42m).is_empty()
 }
 
 test "a claimed fetch passes over a later lecture that it can't reach either" {
-  var state = claimed()
+  var state = claimed_next_door()
   state.lectures.put("quiz", lecture("a", 1h, 65m))
   state.lectures.put("talk", lecture("a", 65m, 2h))
   expect state.loans.update(1, loan => { loan.until = at(2h) })
@@ -253,7 +254,7 @@ test "a claimed fetch passes over a later lecture that it can't reach either" {
 }
 
 test "a claimed fetch is called off if it can't arrive before its loan ends, or has no way there" {
-  var state = claimed()
+  var state = claimed_next_door()
   state.items.remove("mic-c")
   if each(true, false) {
     state.lectures.put("optics", lecture("a", 0h, 2h))
@@ -297,15 +298,9 @@ test "a claimed job that was saved without its lecture's start never passes to a
 
 // The corridor with no spare but hall b's, which Tom has claimed.
 fn claimed_last_spare() -> State {
-  var state = claimed()
+  var state = claimed_next_door()
   state.items.remove("mic-c")
   state
-}
-
-fn deliver(edit state: State, job: Int, item: Str, time: Duration) {
-  work.claim_job(edit state, job, person("tom"))
-  work.collect(edit state, job, item, person("tom"), at(time))
-  work.deliver(edit state, job, person("tom"))
 }
 
 test "a claimed fetch that's cut short is a stopgap if it would still give ten minutes" {
@@ -323,7 +318,7 @@ test "a claimed fetch that's cut short is a stopgap if it would still give ten m
 
 test "a stopgap's end follows the walkways and its own lecture" {
   var state = claimed_last_spare()
-  deliver(edit state, 1, "mic-b", 0m)
+  carry_out_fetch(edit state, 1, "mic-b", 0m)
   state.lectures.put("botany", lecture("b", 1h, 2h))
   expect loans_at(edit state, 10m) == ["a: mic-b until 52"]
   state.walkways.put(("a", "b"), walking.Walkway { seconds: 0 })
@@ -347,14 +342,14 @@ test "the time to collect a stopgap doesn't come out of a lecture that it can la
 
 test "a stopgap that ended while the server was down doesn't come back" {
   var state = claimed_last_spare()
-  deliver(edit state, 1, "mic-b", 0m)
+  carry_out_fetch(edit state, 1, "mic-b", 0m)
   state.lectures.put("botany", lecture("b", 30m, 40m))
   expect loans_at(edit state, 10m) == ["a: mic-b until 22"]
   expect loans_at(edit state, 45m) == ["a: mic-b until 60"] and not state.loans.has(1)
 }
 
 test "a fetch that's cut short is of use only after the stopgaps that ended before it" {
-  var state = claimed()
+  var state = claimed_next_door()
   state.lectures.put("botany", lecture("b", 38m, 2h))
   expect loans_at(edit state, 0m) == ["a: mic-b until 30", "a: mic-c until 60"]
   work.claim_job(edit state, 2, person("tia"))
@@ -369,27 +364,27 @@ test "a fetch that's cut short is of use only after the stopgaps that ended befo
 }
 
 test "a stopgap ends, or is called off, once a substitute that stays longer is delivered" {
-  var state = claimed()
-  if each(true, false) { deliver(edit state, 1, "mic-b", 0m) }
+  var state = claimed_next_door()
+  if each(true, false) { carry_out_fetch(edit state, 1, "mic-b", 0m) }
   state.lectures.put("botany", lecture("b", 38m, 2h))
   expect loans_at(edit state, 1m) == ["a: mic-b until 30", "a: mic-c until 60"]
-  deliver(edit state, state.last_job_id, "mic-c", 5m)
+  carry_out_fetch(edit state, state.last_job_id, "mic-c", 5m)
   expect loans_at(edit state, 5m) == ["a: mic-c until 60"]
 }
 
 test "a whole loan isn't ended by one that's delivered early for the next lecture" {
-  var state = claimed()
-  deliver(edit state, 1, "mic-b", 0m)
+  var state = claimed_next_door()
+  carry_out_fetch(edit state, 1, "mic-b", 0m)
   state.lectures.put("second", lecture("a", 1h, 2h))
   state.lectures.put("botany", lecture("b", 66m, 2h))
   run(edit state, at(1m))
-  deliver(edit state, state.last_job_id, "mic-c", 5m)
+  carry_out_fetch(edit state, state.last_job_id, "mic-c", 5m)
   expect loans_at(edit state, 5m) == ["a: mic-b until 60", "a: mic-c until 120"]
 }
 
 test "a delivered loan that's kept on frees the next lecture's stopgap for another hall" {
-  var state = claimed()
-  deliver(edit state, 1, "mic-b", 0m)
+  var state = claimed_next_door()
+  carry_out_fetch(edit state, 1, "mic-b", 0m)
   state.lectures.put("second", lecture("a", 1h, 2h))
   state.lectures.put("botany", lecture("b", 66m, 2h))
   run(edit state, at(1m))
@@ -408,7 +403,7 @@ test "a loan is kept on into the next lecture if that gives ten minutes, and not
   var state = corridor()
   state.items.remove("mic-c")
   run(edit state, at(0m))
-  if each(true, false) { deliver(edit state, 1, "mic-b", 0m) }
+  if each(true, false) { carry_out_fetch(edit state, 1, "mic-b", 0m) }
   state.lectures.put("second", lecture("a", 1h, 2h))
   state.lectures.put("botany", lecture("b", 78m - 1s, 2h))
   expect loans_at(edit state, 1m) == ["a: mic-b until 60"]
@@ -427,7 +422,7 @@ test "a loan is kept on into the next lecture if that gives ten minutes, and not
 
 test "a delivered stopgap stays if its lecture opts out, but not if that's canceled" {
   var state = claimed_last_spare()
-  deliver(edit state, 1, "mic-b", 0m)
+  carry_out_fetch(edit state, 1, "mic-b", 0m)
   state.lectures.put("second", lecture("a", 1h, 2h))
   state.lectures.put("botany", lecture("b", 90m, 2h))
   expect loans_at(edit state, 1m) == ["a: mic-b until 82"]
@@ -602,19 +597,21 @@ test "a second fetch is the stopgap with the most use, of those that come ten mi
 test "a second fetch is never gathered from several rooms" {
   var state = waiting_for_store()
   state.items.put("mic-b", microphone("b", "trs"))
-  state.items.put("mic-c", adapter("c", "trs", "xlr"))
+  state.items.remove("mic-c")
+  state.items.put("lead", adapter("c", "trs", "xlr"))
   expect loans_at(edit state, 0m) == ["a: spare until 60"]
 }
 
 test "the first fetch is timed by the rooms where it still has a part to collect" {
   var state = waiting_for_store()
   state.items.put("spare", microphone("store", "trs"))
-  state.items.put("mic-c", adapter("store", "trs", "xlr"))
-  work.put_down(edit state, "mic-c", "c")
-  expect loans_at(edit state, 0m) == ["a: spare+mic-c until 60", "a: mic-b until 32"]
+  state.items.remove("mic-c")
+  state.items.put("lead", adapter("store", "trs", "xlr"))
+  work.put_down(edit state, "lead", "c")
+  expect loans_at(edit state, 0m) == ["a: spare+lead until 60", "a: mic-b until 32"]
 
   work.claim_job(edit state, 2, person("tom"))
-  (collected, expected) = each(("mic-c", 2), ("spare", 1))
+  (collected, expected) = each(("lead", 2), ("spare", 1))
   work.collect(edit state, 2, collected, person("tom"), at(0m))
   expect loans_at(edit state, 0m).size == expected
 }

@@ -6,6 +6,7 @@ import ./rooms { Room }
 import ./state { State }
 import ./timetable { Lecture }
 import ./walking { Walkway }
+import ./work
 
 pub fn at(time: Duration) -> Moment { Moment.epoch() + time }
 
@@ -41,3 +42,10 @@ pub fn corridor() -> State {
 }
 
 pub fn person(name: Str) -> Person { Person { id: name, name } }
+
+// Tom claims the fetch, collects its one item at this time, and delivers it.
+pub fn carry_out_fetch(edit state: State, job: Int, item: Str, time: Duration) {
+  work.claim_job(edit state, job, person("tom"))
+  work.collect(edit state, job, item, person("tom"), at(time))
+  work.deliver(edit state, job, person("tom"))
+}

@@ -1,5 +1,5 @@
 import random { Rng }
-import ./helpers { adapter, at, break_item, corridor, lecture, microphone, person }
+import ./helpers { adapter, at, break_item, carry_out_fetch, corridor, lecture, microphone, person }
 import ./plain
 import ./rooms { Room }
 import ./walking { Walkway }
@@ -16,19 +16,12 @@ fn risks_at(edit state: State, time: Duration) -> List<Text> {
   })
 }
 
-fn fetch_microphone(edit state: State) {
-  dispatch.run(edit state, at(0m))
-  work.claim_job(edit state, 1, person("tom"))
-  work.collect(edit state, 1, "mic-b", person("tom"), at(1m))
-  work.deliver(edit state, 1, person("tom"))
-}
-
 test "a lecture is at risk until its substitute is in the hall" {
   var state = corridor()
   expect risks_at(edit state, 0m) == ["optics: mic-a substitute_unclaimed"]
   work.claim_job(edit state, 1, person("tom"))
   expect risks_at(edit state, 0m) == ["optics: mic-a substitute_on_its_way"]
-  fetch_microphone(edit state)
+  carry_out_fetch(edit state, 1, "mic-b", 1m)
   expect risks_at(edit state, 2m).is_empty()
 }
 
@@ -45,7 +38,8 @@ test "a hall's third lecture within the hour isn't planned for until the first h
   state.lectures.put("optics", lecture("a", 0m, 15m))
   state.lectures.put("second", lecture("a", 15m, 30m))
   state.lectures.put("third", lecture("a", 30m, 45m))
-  fetch_microphone(edit state)
+  dispatch.run(edit state, at(0m))
+  carry_out_fetch(edit state, 1, "mic-b", 1m)
   expect risks_at(edit state, 15m - 1s) == ["third: mic-a not_yet_planned"]
   expect state.alarm.get(0) == at(15m)
   expect risks_at(edit state, 15m).is_empty()
@@ -54,7 +48,8 @@ test "a hall's third lecture within the hour isn't planned for until the first h
 test "a lender's lecture is at risk while nobody has its return, and once that's late" {
   var state = corridor()
   state.lectures.put("next-door", lecture("b", 2h, 3h))
-  fetch_microphone(edit state)
+  dispatch.run(edit state, at(0m))
+  carry_out_fetch(edit state, 1, "mic-b", 1m)
   expect risks_at(edit state, 53m).is_empty()
   expect risks_at(edit state, 54m) == ["next-door: mic-b return_unclaimed"]
   work.claim_job(edit state, 2, person("tom"))
@@ -65,7 +60,8 @@ test "a lender's lecture is at risk while nobody has its return, and once that's
 test "a lecture is at risk if its substitute is called back before the end" {
   var state = corridor()
   state.items.remove("mic-c")
-  fetch_microphone(edit state)
+  dispatch.run(edit state, at(0m))
+  carry_out_fetch(edit state, 1, "mic-b", 1m)
   state.lectures.put("new", lecture("b", 40m, 2h))
   expect risks_at(edit state, 10m)
     == ["optics: mic-a stopgap_in_place until 32", "new: mic-b return_unclaimed"]
@@ -75,7 +71,8 @@ test "a lecture is at risk if its substitute is called back before the end" {
 fn called_back() -> State {
   var state = corridor()
   state.items.remove("mic-c")
-  fetch_microphone(edit state)
+  dispatch.run(edit state, at(0m))
+  carry_out_fetch(edit state, 1, "mic-b", 1m)
   state.lectures.put("new", lecture("b", 40m, 2h))
   dispatch.run(edit state, at(10m))
   state

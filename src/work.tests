@@ -4,7 +4,7 @@ import ./helpers { adapter, at, break_item, corridor, lecture, microphone, perso
 fn tom() -> Person { person("tom") }
 
 // The corridor, in which Tom has claimed job 1: to fetch hall b's microphone and hall c's adapter.
-fn claimed() -> State {
+fn claimed_with_adapter() -> State {
   var state = corridor()
   state.items.put("mic-b", microphone("b", "trs"))
   state.items.put("lead", adapter("c", "trs", "xlr"))
@@ -15,15 +15,15 @@ fn claimed() -> State {
 }
 
 // The same once he has delivered them. Their return jobs are 2 and 3.
-fn delivered() -> State {
-  var state = claimed()
+fn delivered_with_adapter() -> State {
+  var state = claimed_with_adapter()
   for id in ["mic-b", "lead"] { collect(edit state, 1, id, tom(), at(1m)) }
   deliver(edit state, 1, tom())
   state
 }
 
 test "a fetch is delivered only by its technician, and only with all of its parts" {
-  var state = claimed()
+  var state = claimed_with_adapter()
   expect collect(edit state, 1, "mic-b", person("tia"), at(1m)) fails :not_yours
   expect collect(edit state, 1, "mic-a", tom(), at(1m)) fails :wrong_item
   for _ in 0..2 { collect(edit state, 1, "mic-b", tom(), at(1m)) }
@@ -38,7 +38,7 @@ test "a fetch is delivered only by its technician, and only with all of its part
 }
 
 test "a technician who comes too late may not take the item" {
-  var state = claimed()
+  var state = claimed_with_adapter()
 
   // It's a minute from b to a, and six to go to c and back.
   expect collect(edit state, 1, "mic-b", tom(), at(53m)) fails :too_late
@@ -49,7 +49,7 @@ test "a technician who comes too late may not take the item" {
 }
 
 test "a fetch that the clock has passed on isn't brought back by collecting its parts" {
-  var state = claimed()
+  var state = claimed_with_adapter()
   state.lectures.put("second", lecture("a", 1h, 2h))
   dispatch.run(edit state, at(0m))
 
@@ -60,7 +60,7 @@ test "a fetch that the clock has passed on isn't brought back by collecting its 
 }
 
 test "a return can be claimed ahead, but not collected until the loan ends" {
-  var state = delivered()
+  var state = delivered_with_adapter()
   tia = person("tia")
   claim_job(edit state, 2, tia)
   expect claim_job(edit state, 2, tom()) fails :already_claimed
@@ -76,7 +76,7 @@ test "a return can be claimed ahead, but not collected until the loan ends" {
 }
 
 test "a technician who gives up a fetch has to take back what they collected" {
-  var state = claimed()
+  var state = claimed_with_adapter()
   collect(edit state, 1, "mic-b", tom(), at(1m))
   release(edit state, 1, tom())
   dispatch.run(edit state, at(2m))
@@ -84,7 +84,7 @@ test "a technician who gives up a fetch has to take back what they collected" {
 }
 
 test "a fetch is handed over whole, but not once any of its parts has been collected" {
-  var state = claimed()
+  var state = claimed_with_adapter()
   una = person("una")
   offered = state.loans.get(1) else panic("it was claimed")
   hand_over(edit state, 1, una, "tom", is_supervisor: false)
@@ -100,7 +100,7 @@ test "a fetch is handed over whole, but not once any of its parts has been colle
 }
 
 test "a return is handed over by itself, until its item is collected" {
-  var state = delivered()
+  var state = delivered_with_adapter()
   una = person("una")
   for job in [2, 3] { claim_job(edit state, job, tom()) }
   hand_over(edit state, 2, una, "tom", is_supervisor: false)
@@ -113,18 +113,18 @@ test "a return is handed over by itself, until its item is collected" {
 }
 
 test "a handover's refusals come in order" {
-  var state = claimed()
+  var state = claimed_with_adapter()
   collect(edit state, 1, "mic-b", tom(), at(1m))
   expect hand_over(edit state, 9, none, "vic", is_supervisor: false) fails :no_such_job
   expect hand_over(edit state, 1, none, "vic", is_supervisor: false) fails :not_yours
   expect hand_over(edit state, 1, none, "tom", is_supervisor: false) fails :unknown_technician
 
-  state = delivered()
+  state = delivered_with_adapter()
   expect hand_over(edit state, 2, none, "sue", is_supervisor: true) fails :not_yours
 }
 
 test "a lender that's booked calls its item back in time, and another lender takes over" {
-  var state = delivered()
+  var state = delivered_with_adapter()
   state.items.put("spare", microphone("store"))
   state.lectures.put("new", lecture("b", 40m, 2h))
   dispatch.run(edit state, at(10m))
@@ -133,7 +133,7 @@ test "a lender that's booked calls its item back in time, and another lender tak
 }
 
 test "if a borrowed item breaks, both halls get a replacement, with the adapter that's there" {
-  var state = delivered()
+  var state = delivered_with_adapter()
   state.items.put("spare-1", microphone("store", "trs"))
   state.items.put("spare-2", microphone("store", "trs"))
   state.lectures.put("next-door", lecture("b", 70m, 2h))
