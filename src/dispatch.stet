@@ -363,7 +363,7 @@ fn usable_parts(state: State, edit walks: Walks, loan: Loan) -> List<Part>? {
 fn passed_on(state: State, edit walks: Walks, loan: Loan, now: Moment) -> (Loan, Lecture)? {
   var timed = Loan { ..loan, walk_left: none }
   rooms = state.rooms_to_visit(loan)
-  if not rooms.is_empty() { timed.walk_left = try walks.from_farthest(loan.hall, rooms) }
+  if not rooms.is_empty() { timed.walk_left = try walks.time_to_gather(loan.hall, rooms) }
 
   (planned_for, lecture) = try timed.lecture(state.lectures, now)
   (Loan { ..timed, planned_for, needed_from: lecture.starts }, lecture)
@@ -380,7 +380,7 @@ fn is_worth_the_walk(
   now: Moment,
 ) -> Bool {
   pickups = loan.parts.filter_map(part => state.part(part.item).fetched_from)
-  carrying = walks.longest(loan.hall, pickups) else return false
+  carrying = walks.longest_one_way(loan.hall, pickups) else return false
   arrives = now + max(loan.walk_left else 0s, carrying)
   until - max(arrives, state.short_from(loan.broken, lecture, loan.until, now)) >= least_use
 }

@@ -1,6 +1,6 @@
 // Which coming lectures may be short of equipment, and why.
 import json { Json }
-import ./clashes
+import ./return_clashes
 import ./dispatch { lead_time }
 import ./items { Item }
 import ./loans { Loan, can_return, leave_by }
@@ -48,7 +48,7 @@ pub fn find(
 
   planned = dispatch.caught_up(state, now)
   var risks = List<Risk>(), walks = state.walks()
-  clashing = clashes.find(planned, edit walks, now)
+  clashing = return_clashes.find(planned, edit walks, now)
   for (id, lecture) in lectures {
     if risks.size >= limit { break }
 

@@ -213,7 +213,7 @@ fn guard_change(before: State, after: State, edit tx: Tx) {
   tx.guard_rule("only a supervisor changes a coming lecture", is_supervisor or same_timetable)
 
   no_clash = lectures.all_changes(before.lectures, (id, _, now) => {
-    not (now is some(lecture) and timetable.clashes(lectures, id, lecture))
+    not (now is some(lecture) and timetable.overlaps_another(lectures, id, lecture))
   })
 
   tx.guard_rule("a room has one lecture at a time", no_clash)

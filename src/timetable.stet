@@ -171,7 +171,7 @@ pub fn book(edit timetable: Timetable, id: Str, lecture: Lecture) -> Bool {
 }
 
 // Whether this lecture overlaps another in its room. The table may or may not hold it already.
-pub fn clashes(timetable: Timetable, id: Str, lecture: Lecture) -> Bool {
+pub fn overlaps_another(timetable: Timetable, id: Str, lecture: Lecture) -> Bool {
   coming(timetable, lecture.room, lecture.starts, 2)
     .any(((other_id, other)) => { other_id != id and other.starts < lecture.ends })
 }

@@ -20,7 +20,7 @@ test "a lecture clashes just when it overlaps another in its room" (bookings: Li
         and max(other.starts, lecture.starts) < min(other.ends, lecture.ends)
     })
 
-    expect clashes(timetable, id, lecture) == overlaps
+    expect overlaps_another(timetable, id, lecture) == overlaps
     expect book(edit timetable, id, lecture) == not overlaps
   }
 }

@@ -90,7 +90,7 @@ pub fn Walks.to_each(edit self, from: Str, rooms: [Text]) -> List<Duration?> {
 }
 
 // The walk between `hall` and the farthest of these rooms.
-pub fn Walks.longest(edit self, hall: Str, rooms: [Text]) -> Duration? {
+pub fn Walks.longest_one_way(edit self, hall: Str, rooms: [Text]) -> Duration? {
   var longest = 0s
   for room in rooms { longest = max(longest, try @between(hall, room)) }
   longest
@@ -103,7 +103,8 @@ pub fn Walks.round_trips(edit self, hall: Str, rooms: [Text]) -> Duration? {
   total
 }
 
-// The same for someone who starts in the farthest of the rooms, and so walks that one way.
-pub fn Walks.from_farthest(edit self, hall: Str, rooms: [Text]) -> Duration? {
-  (try @round_trips(hall, rooms)) - (try @longest(hall, rooms))
+// The time to bring something from each of these rooms to `hall`, for someone who starts in the
+// farthest. That's one way from there, and a round trip to each of the others.
+pub fn Walks.time_to_gather(edit self, hall: Str, rooms: [Text]) -> Duration? {
+  (try @round_trips(hall, rooms)) - (try @longest_one_way(hall, rooms))
 }
