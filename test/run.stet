@@ -1,38 +1,12 @@
 // A short check of the built server, on real sockets, files and time. slow/largest_campus.stet
 // fills it to its quotas.
-//
-// It runs in an empty folder, with the program's path in PROGRAM, a free port in PORT, and its
-// address in URL.
 import exec
 import json { Json }
-import settings
 import tasks
 import web
+import ./harness { add_microphone, log_in, put, start, stop }
 
-data Session is Json { token: Text }
 data Job is Json { status: Text }
-
-// Starts the server, and waits until it says that it's ready.
-fn start() -> exec.Child {
-  program = settings.program("PROGRAM") else panic("PROGRAM isn't set")
-  options = exec.Start {
-    output: :pipe,
-    error: :inherit,
-    overrides: exec.any_environment(),
-    settings: [
-      exec.EnvVar { name: "SUPERVISOR_NAME", value: "sue" },
-      exec.EnvVar { name: "SUPERVISOR_PASSWORD", value: "a long password" },
-    ],
-  }
-
-  :started(server) = exec.start(program, options) else panic("the server didn't start")
-  if Exec.stream(server, :output)?.next() is none { panic("the server didn't start") }
-  server
-}
-
-fn put(api: web.Client, path: Url, body: json.Whole) {
-  _ = api.request(path, web.Request { method: "PUT", body: :json(body) })
-}
 
 fn book(api: web.Client, ends: Moment) {
   lecture = json.object().put("room", "a").put("title", "Optics").put("starts", ends - 2h)
@@ -42,14 +16,11 @@ fn book(api: web.Client, ends: Moment) {
 fn return_status(api: web.Client) -> Text { api.get_json<Job>("/jobs/2").status }
 
 fn main() {
-  url = settings.url("URL") else panic("URL isn't set")
-  var api = web.Client { site: web.site(url) }, server = start()
-  token = api.post_json<Session>("/login", `{"name":"sue","password":"a long password"}`).token
-  api.auth = web.bearer_from_secret(copy token, url)
+  var server = start(shows_log: true)
+  api = log_in()
   for room in ["a", "b"] { put(api, "/rooms/{room}", `{"name":"Hall"}`) }
   put(api, "/walkways/a/b", `{"seconds":0}`)
-  _ = api.post("/items", :json(`{"id":"mic-a","kind":"microphone","plug":"xlr","home":"a"}`))
-  _ = api.post("/items", :json(`{"id":"mic-b","kind":"microphone","plug":"xlr","home":"b"}`))
+  for room in ["a", "b"] { add_microphone(api, "mic-{room}", "xlr", room) }
   book(api, ends: Clock.now() + 1h)
 
   _ = api.post("/items/mic-a/fault", :json(`{}`))
@@ -59,7 +30,7 @@ fn main() {
 
   // The loan is really on the disk.
   _ = exec.stop(server, :kill, 0s)
-  server = start()
+  server = start(shows_log: true)
   if return_status(api) != "waiting" { panic("the loan is lost") }
 
   // The return job opens by itself when the lecture ends.
@@ -70,5 +41,5 @@ fn main() {
     _ = tasks.sleep(100ms)
   }
 
-  if exec.stop(server, :term, 10s) is not :exited(0) { panic("the server didn't stop cleanly") }
+  stop(server)
 }

@@ -3,14 +3,9 @@
 // search has to look at everything. Whatever the cause of the shortage, people must still be able
 // to log in and to report a fault. So must they when every fault needs a second fetch. Last, one
 // person holds the return of every item, and the risks still have to be listed.
-//
-// It runs in an empty folder, with the program's path in PROGRAM, and a free port in PORT and URL.
-import error
-import exec
-import json { Json }
-import settings
-import tasks
+import json
 import web
+import ./harness { add_adapter, add_microphone, log_in, put, repeat, start, stop }
 
 const halls = 5
 const rooms = 500
@@ -28,55 +23,6 @@ table Shortage    | folder: Setting   | has_stopgaps: Bool {
   needed_adapted  | "needed-adapted"  | true   // The same, with adapters beside them.
   needed_apart    | "needed-apart"    | true   // The same, with the last adapters elsewhere.
   distant_whole   | "distant-whole"   | true   // Stopgaps are near, and whole ones far away.
-}
-
-data Session is Json { token: Text }
-
-// Starts a server that keeps its data in this folder, and waits until it says that it's ready.
-fn start(folder: Setting) -> exec.Child {
-  program = settings.program("PROGRAM") else panic("PROGRAM isn't set")
-  options = exec.Start {
-    output: :pipe,
-    overrides: exec.any_environment(),
-    settings: [
-      exec.EnvVar { name: "DATA", value: folder },
-      exec.EnvVar { name: "SUPERVISOR_NAME", value: "sue" },
-      exec.EnvVar { name: "SUPERVISOR_PASSWORD", value: "a long password" },
-    ],
-  }
-
-  :started(server) = exec.start(program, options) else panic("the server didn't start")
-  if Exec.stream(server, :output)?.next() is none { panic("the server didn't start") }
-  server
-}
-
-fn log_in() -> web.Client {
-  url = settings.url("URL") else panic("URL isn't set")
-  var api = web.Client { site: web.site(url) }
-  token = api.post_json<Session>("/login", `{"name":"sue","password":"a long password"}`).token
-  api.auth = web.bearer_from_secret(copy token, url)
-  api
-}
-
-// Calls `send` for each of `count` numbers, 16 at a time.
-fn repeat(count: Size, send: concurrent fn(Int) fails error.Error) {
-  _ = tasks.map_index(16, lane => {
-    for i in lane..count by 16 { send(i) }
-  })
-}
-
-fn put(api: web.Client, path: Url, body: json.Whole) {
-  _ = api.request(path, web.Request { method: "PUT", body: :json(body) })
-}
-
-fn add_microphone(api: web.Client, id: Str, plug: Str, home: Str) {
-  item = json.object().put("id", id).put("kind", "microphone").put("plug", plug)
-  _ = api.post("/items", :json(item.put("home", home).finish()))
-}
-
-fn add_adapter(api: web.Client, id: Str, socket: Str, plug: Str, home: Str) {
-  item = json.object().put("id", id).put("kind", "adapter").put("socket", socket).put("plug", plug)
-  _ = api.post("/items", :json(item.put("home", home).finish()))
 }
 
 fn add_spare(api: web.Client, shortage: Shortage, i: Int) {
@@ -170,7 +116,7 @@ fn endure(shortage: Shortage) {
     panic("the shortage isn't the one that was meant")
   }
 
-  if exec.stop(server, :term, 10s) is not :exited(0) { panic("the server didn't stop cleanly") }
+  stop(server)
 }
 
 // Counts those of the most urgent lecture.
@@ -200,7 +146,7 @@ fn hold_every_return() {
   now = Clock.now()
   repeat(rooms, i => book(api, i, i, now + if i < 2 { 9m } else { 2h }, 1h))
   if count_problems(api, "returns_clash") != items / rooms { panic("a clash is missed") }
-  if exec.stop(server, :term, 10s) is not :exited(0) { panic("the server didn't stop cleanly") }
+  stop(server)
 }
 
 fn main() {
