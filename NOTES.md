@@ -24,6 +24,7 @@
 - A substitute is of the broken item's kind, and ends in its plug. An adapter works in one direction, and a broken one is replaced by one or more others.
 - Lectures in progress choose first, and then the next to start. Between two of those, a streamed one goes first, and then the one whose broken item's id sorts first. Every lecture has its turn at whole substitutes, then at stopgaps, and then at second fetches.
 - The nearest substitute is the one whose farthest part is nearest. Ties lean toward fewer parts, and then the lender that's needed last. It's proposed only if a round trip to each of its rooms fits before the lecture ends. Otherwise the nearest room that has a whole one lends, with the same ties.
+- A replacement is a substitute that's fetched ahead of a lecture whose hall's own item is broken, as when it broke while it was lent out.
 - A loan is kept on for its hall's next lecture if its lenders can spare it. It keeps that `lent_until` if the lecture is canceled, though it ends with the last lecture that it reaches.
 
 ### Fetches
