@@ -139,6 +139,17 @@ fn plan(edit state: State, needs: [Need], now: Moment) -> Moment? {
         :second_fetch => second_fetch_turn(state, edit lenders, edit walks, need, now)
       }
 
+      // These keep the proof of the invariant short.
+      prove if was_consistent { is_sound_so_far(state, lenders, now) }
+      prove if was_consistent and proposal is some(loan) {
+        promises.fit_together(state.items, loan.parts, loan.broken)
+          and state.can_honor(loan, now)
+          and lenders.withholds(loan.parts)
+          and every job: Int {
+            if state.loans.row(job) is some(other) { promises.are_apart(loan.parts, other.parts) }
+          }
+      }
+
       if proposal is some(loan) { propose(edit state, job_ids, loan) }
     }
   }

@@ -199,6 +199,14 @@ pub fn Lenders.borrow(
   }
 
   Choice { parts, until, fetch_time, lapses } = try choice
+
+  // This keeps the proof that they can be home in time short.
+  prove every part in parts {
+    part < @offers.size
+      and walk_to[@offers[part].home] is some(walk)
+      and can_return(if until < ends { until + 2m } else { until }, walk, @offers[part].needed_at)
+  }
+
   Found { parts: @hand_out(parts, walk_to), until, fetch_time, lapses }
 }
 
